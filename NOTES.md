@@ -1,0 +1,34 @@
+# Notes
+
+## Open questions
+The brief leaves these open. Each has an answer for now, which the owner may want to change.
+- **What are the age groups and sizes?** Mini is 6 and under, Petite 7–8, Junior 9–11, Teen 12–14 and Senior 15 and over. A Solo is 1 dancer, a Duo/Trio 2–3, a Small Group 4–9 and a Large Group 10 or more.
+- **What earns each band?** A score is out of 100: 40 for technique, 30 for performance and 30 for choreography. Gold starts at 85 and silver at 70. Anything lower is bronze.
+- **Who wins a tie?** Routines that tie for the top score share the win.
+- **What if a birth date turns out to be wrong after a routine is scored?** A correction that would move a scored routine is refused until the results are published. The other choice would be to move the routine, which could take a win from a child who did nothing wrong.
+- **May teachers know ages?** They see each dancer's age in whole years on the contest date, since they can't plan a cast without it. Someone who notes the ages for several contest dates can narrow down a birthday.
+
+## Rules that always hold
+Who may see and do what:
+- **The director** sets up the contest, keeps the roster, gives out roles, sets the running order and publishes the results. They may enter routines and change anyone's, but can't score.
+- **A teacher** sees the dancers' names and ages and every routine, and enters, changes and withdraws their own.
+- **A judge** sees the routines and who is in them, but no dancer's age, and scores them.
+- **Someone who has joined but has no role yet** sees nothing of the contest.
+- Only the director sees birth dates.
+- Teachers see no score until the results are published. A judge's marks and comments then go only to the routine's own teacher.
+
+Divisions:
+- A routine's division comes from the size of its cast and their average age. Nobody chooses it.
+- Ages are taken on the contest date, and the average is rounded down.
+- A routine never competes more than one age group below its oldest dancer.
+- A cast has at least one dancer, all from the roster, and nobody is in it twice.
+- A cast change never moves a routine to a division that the person wasn't shown first.
+
+Scores and results:
+- Only a judge scores, never before the contest date, and never a routine that they entered.
+- A routine has one score, which only the judge who gave it can correct.
+- Once a routine is scored, its cast and division can't change, it can't be withdrawn, and its score can't be taken away.
+- Once any routine is scored, the contest date can't change.
+- Every scored routine earns a band on its own score, whatever the others get.
+- A division with two or more entries has a winner once they're all scored, and nobody in it scored higher. A lone entry doesn't win.
+- Results are published only when every routine is scored, and no score or routine changes after that.
