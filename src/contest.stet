@@ -1,0 +1,84 @@
+// The contest's name and date, which the director sets.
+import calls { Edit }
+import text_search
+import time { Date }
+import tzdata
+import server/backend { Now, Tx, User }
+import ./access
+import ./state { Contest, State }
+
+pub type Name = state.Name
+
+pub data Details { name: Name, date: Date, time_zone: Text? }
+
+// `days_to_go` is 0 on the day itself, and negative after it.
+pub data Overview { details: Details, days_to_go: Int }
+
+// A date that's further off than this is a slip of the finger.
+const max_days_ahead = 2 * 366
+
+fn details_of(contest: Contest) -> Details {
+  Details { name: contest.name, date: contest.date, time_zone: contest.time_zone }
+}
+
+// The date in the studio's time zone.
+pub fn today(contest: Contest, now: Moment) -> Date {
+  zone = tzdata.load(contest.time_zone) else panic("only a known time zone is saved")
+  zone.to_local(now).date
+}
+
+// Gives none until the director has set up a contest, and to someone who has no role yet.
+export query overview(user: User, db: State, now: Now) -> Overview? {
+  if not access.reader(user).may(:see_contest) { return none }
+  contest = try db.contest()
+  days_to_go = time.days_between(today(contest, now), contest.date)
+  Overview { details: details_of(contest), days_to_go }
+}
+
+export query details(user: User, db: State) -> Details {
+  details_of(access.contest(db, access.reader(user), :run_contest))
+}
+
+export query time_zones(user: User, search: Text) -> List<Text> {
+  access.reader(user).permit(:run_contest)
+  wanted = search.replace(" ", "_")
+  var found = tzdata.names().filter(name => text_search.contains(name, wanted))
+  found.truncate(20)
+  found
+}
+
+export mutation create(edit db: State, edit tx: Tx, details: Details) {
+  access.writer(tx).permit(:run_contest)
+  if db.contest() is not none { fail calls.invalid("The contest has already been set up.") }
+  contest = contest_from(details)
+  check_date(contest, tx.now)
+  db.contests.put(db.contest_number() + 1, contest)
+}
+
+export mutation update(edit db: State, edit tx: Tx, change: Edit<Details>) -> Details {
+  saved = access.contest(db, access.writer(tx), :run_contest)
+  contest = contest_from(change.over(details_of(saved)))
+  if contest.date != saved.date { check_date(contest, tx.now) }
+  db.contests.put(db.contest_number(), contest)
+  details_of(contest)
+}
+
+fn contest_from(details: Details) -> Contest {
+  time_zone = details.time_zone else ""
+  zone = tzdata.load(time_zone)
+    else fail calls.invalid("Choose the studio's time zone.", field: "time_zone")
+
+  starts_at = zone.start_of_day(details.date)
+  Contest { name: details.name, date: details.date, time_zone, starts_at }
+}
+
+fn check_date(contest: Contest, now: Moment) {
+  days_ahead = time.days_between(today(contest, now), contest.date)
+  if days_ahead < 0 {
+    fail calls.invalid("That date has already passed.", field: "date")
+  }
+
+  if days_ahead > max_days_ahead {
+    fail calls.invalid("Choose a date in the next two years.", field: "date")
+  }
+}
