@@ -32,3 +32,9 @@ Scores and results:
 - Every scored routine earns a band on its own score, whatever the others get.
 - A division with two or more entries has a winner once they're all scored, and nobody in it scored higher. A lone entry doesn't win.
 - Results are published only when every routine is scored, and no score or routine changes after that.
+
+## Other rules
+- The contest date is chosen from today to two years ahead. "Today" is in the contest's time zone.
+- A dancer who was born on February 29 turns a year older on March 1 in other years.
+- Two dancers can't have the same name, since teachers choose by name.
+- A birth date is refused if it's in the future, or makes the dancer over 21 today.

@@ -30,6 +30,14 @@ h2 { font-size: 1.35rem }
 .marquee h1 { color: inherit; font-size: clamp(1.8rem, 4vw, 2.6rem) }
 .marquee p { color: var(--footlights); font-size: 1.05rem }
 
+/* Each age group's colors. */
+.mini { --tint: light-dark(#ffe8d6, #4a2c14); --ink: light-dark(#8a3d05, #ffc9a0) }
+.petite { --tint: light-dark(#fde2ef, #4d1d35); --ink: light-dark(#9b1658, #ffb6d8) }
+.junior { --tint: light-dark(#d6f3ee, #12403a); --ink: light-dark(#0a5f54, #97e6d8) }
+.teen { --tint: light-dark(#deeaff, #1c3358); --ink: light-dark(#1c4ba0, #b0ccff) }
+.senior { --tint: light-dark(#ece2ff, #35265a); --ink: light-dark(#5a2ca8, #d2bcff) }
+.tinted { color: var(--ink); background: var(--tint) }
+
 /* The frame. */
 .brand { font-family: var(--font-heading); font-size: 1.15rem }
 .me { flex-wrap: nowrap; justify-content: space-between }

@@ -1,17 +1,20 @@
 // Who may see and do what. Queries and mutations get their rows from these functions, and don't
 // test the user themselves.
 import calls
+import time { Date }
 import server/backend { Tx, User }
+import server/private_rows
 import ./roles
 import ./roles { Role }
 import ./state { Contest, State }
 
-pub type Action = see_contest | run_contest
+pub type Action = see_contest | see_ages | keep_roster | run_contest
 
 table may(role: Role, action: Action) -> Bool {
   :waiting  | _            => false
   _         | :see_contest => true
   :director | _            => true
+  :teacher  | :see_ages    => true
   _         | _            => false
 }
 
@@ -20,6 +23,8 @@ claim every action: Action { not may(:waiting, action) }
 
 table refusal(action: Action) -> Str {
   :see_contest => "You've joined. The director will give you a role soon."
+  :see_ages    => "Only teachers and the director can see the roster."
+  :keep_roster => "Only the director can change the roster."
   :run_contest => "Only the director can do that."
 }
 
@@ -41,4 +46,12 @@ pub fn Caller.permit(self, action: Action) {
 pub fn contest(db: State, caller: Caller, action: Action) -> Contest {
   caller.permit(action)
   db.contest() else fail calls.not_found("The contest hasn't been set up yet.")
+}
+
+pub fn birth_date(db: State, caller: Caller, dancer_id: Str) -> Date? {
+  claim if result is not none { caller.role is :director }
+
+  if not caller.may(:keep_roster) { return none }
+  stored = try db.birth_dates.get(dancer_id)
+  stored.read(private_rows.read_as(state.office))
 }

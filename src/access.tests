@@ -3,6 +3,7 @@ import server/scenarios { anonymous }
 import server/two_worlds
 import ./account { director, joined }
 import ./contest { set_up_contest }
+import ./dancers { born }
 import ./main { play }
 import ./people { invited, judge, teacher }
 
@@ -14,6 +15,7 @@ test "each route keeps users apart" with scenarios {
     :shared("/_calls/account/join"),
     :shared("/_calls/reset/*"),
     :shared("/_calls/contest/overview"),
+    :shared("/_calls/dancers/list"),
   ])
 }
 
@@ -29,6 +31,8 @@ const for_everyone = """
   /_calls/account/* /_calls/reset/* /_calls/session /_calls/sign_out /_calls/contest/overview
   """
 
+const for_teachers = "/_calls/dancers/list"
+
 // This is called for each of two teachers, on one server.
 fn set_up_users(name: Str) -> Customer {
   (user, office) = (teacher(name), director())
@@ -36,15 +40,15 @@ fn set_up_users(name: Str) -> Customer {
     (judge("judge-{name}"), joined("new-{name}"), joined("old-{name}"))
   expect signed_out.post("/_calls/sign_out", "").status() == 204
   (leaver, leaver_id) = invited("left-{name}", :director)
+  _ = office.send(Server.dancers.add(born("dancer-{name}", "2017-01-01")))
   Customer {
-    people: [copy user],
+    people: [user],
     staff: [copy office, copy panel],
-    staff_only: ["/_calls/people/*", "/_calls/contest/* except /_calls/contest/overview"],
+    staff_only: ["/_calls/* except {for_everyone} {for_teachers}"],
     refused: [
       (signed_out, "/_calls/account/me"),
       (newcomer, "/_calls/* except {for_everyone}"),
       (panel, "/_calls/* except {for_everyone}"),
-      (user, "/_calls/* except {for_everyone}"),
     ],
     leavers: [(leaver, office.new_call(Server.people.set_disabled(leaver_id, true)))],
   }
@@ -61,6 +65,19 @@ test "only the director can tell what someone's email address is" with scenarios
       outsiders: [bo, anonymous()],
       () => office.post_call(Server.people.invite("Ann", "ann@example.com", :teacher)),
       () => office.post_call(Server.people.invite("Ann", "amy@example.com", :teacher)),
+    )
+  })
+}
+
+test "only the director can tell two birth dates apart that give the same age" with scenarios {
+  set_time_limit(5m)
+  two_worlds.run(play, worlds => {
+    (office, ann, jo) = (set_up_contest(), teacher("ann"), judge("jo"))
+    _ = worlds.secretly_either(
+      owner: office,
+      outsiders: [ann, jo, joined("new"), anonymous()],
+      () => office.post_call(Server.dancers.add(born("Mia", "2016-03-03"))),
+      () => office.post_call(Server.dancers.add(born("Mia", "2017-03-02"))),
     )
   })
 }

@@ -4,8 +4,10 @@ part rules
 
 import time { Date }
 import server/members
+import server/private_rows { Private }
 import server/saved_state
 import server/store
+import ../share/ages { Age, age_on }
 import ./roles
 import ./roles { Role }
 
@@ -22,12 +24,35 @@ pub type State {
 
   // Contests are numbered from 1, and the last is the one that's being held.
   pub contests: store.Table<Int, Contest> = store.Table(),
+
+  // Both are by the dancer's id. The roster is kept from one contest to the next.
+  pub dancers: store.Table<Text, Name> = store.Table(),
+  pub birth_dates: store.Table<Text, Private<Date>> = store.Table(),
 }
 
 pub State is store.Tables
 
 pub fn State.contest_number(self) -> Int { @contests.size() }
 pub fn State.contest(self) -> Contest? { @contests.get(@contest_number()) }
+
+// Birth dates belong to the director's office, and not to whoever typed them.
+pub const office = "director"
+
+// A dancer's age on the contest date, which is all that teachers learn of their birth date.
+pub fn State.age_of(self, dancer_id: Str) -> Age? {
+  stored = try @birth_dates.get(dancer_id)
+  age_on(try @contest()?.date, try stored.read(private_rows.read_as(office)))
+}
+
+pub fn State.put_dancer(edit self, id: Str, name: Name, birth_date: Date) {
+  @dancers.put(id, name)
+  @birth_dates.put(id, Private(office, birth_date))
+}
+
+pub fn State.remove_dancer(edit self, id: Str) {
+  @dancers.remove(id)
+  @birth_dates.remove(id)
+}
 
 pub const database = saved_state.Database<State>.new()
 

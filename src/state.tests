@@ -15,6 +15,7 @@ fn sample_contest() -> Contest {
 fn sample_state() -> State {
   var sample = State {}
   sample.contests.insert(1, sample_contest())
+  sample.put_dancer("mia", "Mia", Date { year: 2017, month: 1, day: 1 })
   sample
 }
 
@@ -39,4 +40,18 @@ test "only the director sets up the contest" {
   expect broken_rule("di", :director, db => db.contests.put(1, renamed)) == ""
   expect broken_rule("ann", each(Role.waiting, :teacher, :judge), db => db.contests.put(1, renamed))
     == "only the director sets up the contest"
+}
+
+test "only the director keeps the roster" {
+  expect broken_rule("di", :director, db => db.remove_dancer("mia")) == ""
+  (role, rule) = (each(Role.teacher, :judge), "only the director keeps the roster")
+  expect broken_rule("ann", role, db => db.dancers.put("mia", "Maya")) == rule
+  expect broken_rule("ann", role, db => db.put_dancer("mia", "Mia", contest_day)) == rule
+}
+
+test "every dancer has a birth date, which goes when they do" {
+  rule = "every dancer has a birth date, which goes when they do"
+  expect broken_rule("di", :director, db => db.dancers.put("leo", "Leo")) == rule
+  expect broken_rule("di", :director, db => db.dancers.remove("mia")) == rule
+  expect broken_rule("di", :director, db => db.birth_dates.remove("mia")) == rule
 }

@@ -4,6 +4,7 @@ import site
 import ./layout { Layout, Lobby }
 import ./account_screen
 import ./contest_screen
+import ./dancers_screen
 import ./home_screen
 import ./people_screen
 import ./reset_screens

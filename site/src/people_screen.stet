@@ -81,8 +81,8 @@ view InviteDialog(on.close) {
         <small>"A director sees every birth date, and can demote or disable you."</small>
       </label>
       <footer>
-        <button class="primary">"Invite"</button>
         <button type="button" on.click={on.close()}>"Cancel"</button>
+        <button class="primary">"Invite"</button>
       </footer>
     </form>
   </dialog.Dialog>

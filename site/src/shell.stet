@@ -18,6 +18,9 @@ pub view Shell(children: view()) in Layout {
         if @me.allowed.has(:see_contest) {
           <NavLink to="/" section=""><Icon name={icons.layout_grid}/>"Divisions"</NavLink>
         }
+        if @me.allowed.has(:see_ages) {
+          <NavLink to="/dancers" section="dancers"><Icon name={icons.users}/>"Dancers"</NavLink>
+        }
         if @me.allowed.has(:run_contest) {
           <NavLink to="/contest" section="contest"><Icon name={icons.calendar}/>"Contest"</NavLink>
           <NavLink to="/people" section="people"><Icon name={icons.key_round}/>"People"</NavLink>

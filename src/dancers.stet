@@ -1,0 +1,90 @@
+// The studio's roster. The director keeps it, and teachers choose their casts from it.
+import calls { Edit, Seen }
+import time { Date }
+import unicode
+import server/backend { Tx, User }
+import ../share/ages { Age, age_on }
+import ./access
+import ./contest
+import ./state { Contest, State }
+
+pub type Name = state.Name
+
+// `age` is on the contest date.
+pub data Dancer { key id: Text, name: Name, age: Age }
+
+pub data Details { name: Name, birth_date: Date }
+
+// Only the director is sent `details`.
+pub data ListedDancer { dancer: Dancer, details: Details? }
+
+// This is a children's contest, so a date that makes someone older than this has the wrong year.
+const oldest_believable = 21
+
+pub fn dancer(db: State, id: Str) -> Dancer? {
+  Dancer { id, name: try db.dancers.get(id), age: try db.age_of(id) }
+}
+
+fn details_of(db: State, caller: access.Caller, id: Str) -> Details? {
+  Details { name: try db.dancers.get(id), birth_date: try access.birth_date(db, caller, id) }
+}
+
+export query list(user: User, db: State) -> List<ListedDancer> {
+  caller = access.reader(user)
+  _ = access.contest(db, caller, :see_ages)
+  db.dancers.all().keys().filter_map(id => {
+    some(ListedDancer { dancer: try dancer(db, id), details: details_of(db, caller, id) })
+  })
+}
+
+export mutation add(edit db: State, edit tx: Tx, details: Details) -> Text {
+  held = access.contest(db, access.writer(tx), :keep_roster)
+  check_name(db, details.name)
+  check_birth_date(held, details.birth_date, tx.now)
+  id = tx.new_id()
+  db.put_dancer(id, details.name, details.birth_date)
+  id
+}
+
+export mutation update(edit db: State, edit tx: Tx, id: Text, change: Edit<Details>) -> Details {
+  caller = access.writer(tx)
+  held = access.contest(db, caller, :keep_roster)
+  saved = details_of(db, caller, id) else fail calls.not_found("That dancer has been removed.")
+  details = change.over(saved)
+  if unicode.name_key(details.name) != unicode.name_key(saved.name) { check_name(db, details.name) }
+  if details.birth_date != saved.birth_date { check_birth_date(held, details.birth_date, tx.now) }
+  db.put_dancer(id, details.name, details.birth_date)
+  details
+}
+
+export mutation remove(edit db: State, edit tx: Tx, seen: Seen<Dancer>) {
+  access.writer(tx).permit(:keep_roster)
+  saved = dancer(db, seen.value.id) else return
+  seen.check_unchanged(saved)
+  db.remove_dancer(saved.id)
+}
+
+// Teachers choose by name, so two dancers can't share one.
+fn check_name(db: State, name: Str) {
+  key = unicode.name_key(name)
+  if db.dancers.all().values().any(other => unicode.name_key(other) == key) {
+    fail calls.invalid(
+      "{name} is already on the roster. If this is someone else, add an initial.",
+      field: "name",
+    )
+  }
+}
+
+fn check_birth_date(held: Contest, birth_date: Date, now: Moment) {
+  today = contest.today(held, now)
+  if birth_date > today {
+    fail calls.invalid("That birth date is in the future.", field: "birth_date")
+  }
+
+  if age_on(today, birth_date) > oldest_believable {
+    fail calls.invalid(
+      "That would make them over {oldest_believable}. Check the year.",
+      field: "birth_date",
+    )
+  }
+}

@@ -1,0 +1,92 @@
+import test_tabs { BrowserTab, css }
+import server/scenarios { TestClient }
+import ./contest { day, set_up_contest, showcase_on }
+import ./main { play }
+import ./people { judge, teacher }
+
+pub fn born(name: Str, birth_date: Str) -> Details { Details { name, birth_date: day(birth_date) } }
+
+pub fn find_dancer(viewer: TestClient, name: Str) -> ListedDancer {
+  roster = viewer.send(Server.dancers.list())
+  roster.first_where(listed => listed.dancer.name == name) else panic("{name} isn't listed")
+}
+
+// The cells of a table's body, in reading order.
+pub fn cells(tab: BrowserTab) -> List<Text> {
+  tab.texts(css("tbody tr > *")).filter(text => not text.is_blank())
+}
+
+test "the director adds, corrects and removes a dancer" with scenarios, test_tabs {
+  play(() => {
+    tab = set_up_contest().open_tab("/dancers")
+    expect tab.is_visible("Nobody is on the roster yet.")
+    tab.click("Add a dancer")
+    tab.type("Full name", "Mia Park")
+    tab.type("Date of birth", "2015-03-02")
+    tab.click("Add")
+    tab.click("Done")
+
+    // She's 11 today, and turns 12 on the day of the contest.
+    expect cells(tab) == ["Mia Park", "12", "Teen", "Mar 2, 2015"]
+
+    tab.click("Edit Mia Park")
+    tab.type("Date of birth", "2015-03-03")
+    tab.click("Save")
+    expect cells(tab) == ["Mia Park", "11", "Junior", "Mar 3, 2015"]
+
+    tab.click("Remove Mia Park")
+    tab.click("Remove")
+    expect tab.is_visible("Nobody is on the roster yet.")
+  })
+}
+
+test "a teacher is sent ages but no birth dates, and a judge neither" with scenarios, test_tabs {
+  play(() => {
+    office = set_up_contest()
+    _ = office.send(Server.dancers.add(born("Mia", "2015-07-19")))
+    _ = office.send(Server.dancers.add(born("Leo", "2020-11-30")))
+    tab = teacher("ann").open_tab("/dancers")
+    expect cells(tab) == ["Leo", "6", "Mini", "Mia", "11", "Junior"]
+    expect not tab.received_text().contains("2015-07") and not tab.is_visible("Add a dancer")
+    expect judge("jo").send(Server.dancers.list()) fails e and e.kind is :forbidden
+  })
+}
+
+test "a teacher can't change the roster" with scenarios {
+  play(() => {
+    (office, ann, mia) = (set_up_contest(), teacher("ann"), born("Mia", "2015-07-19"))
+    id = office.send(Server.dancers.add(mia))
+    expect ann.send(Server.dancers.add(born("Leo", "2020-11-30"))) fails e and e.kind is :forbidden
+    expect ann.send(Server.dancers.update(id, Edit.of(mia, mia))) fails e and e.kind is :forbidden
+    expect ann.send(Server.dancers.remove(Seen.of(find_dancer(ann, "Mia").dancer))) fails e
+      and e.kind is :forbidden
+  })
+}
+
+test "a repeated name or an unlikely birth date is refused" with scenarios {
+  play(() => {
+    office = set_up_contest()
+    _ = office.send(Server.dancers.add(born("Mia Park", "2015-07-19")))
+    leo = born("Leo", "2005-03-02")
+    leo_id = office.send(Server.dancers.add(leo))
+
+    (details, reason) = each(
+      (born("MIA PARK", "2016-01-01"), "is already on the roster"),
+      (born("Zoe", "2027-03-02"), "in the future"),
+      (born("Zoe", "2005-03-01"), "Check the year"),
+    )
+    expect office.send(Server.dancers.add(details)) fails e and e.message.contains(reason)
+    expect office.send(Server.dancers.update(leo_id, Edit.of(leo, details))) fails e
+      and e.message.contains(reason)
+  })
+}
+
+test "ages follow the contest date when it moves" with scenarios {
+  play(() => {
+    office = set_up_contest()
+    _ = office.send(Server.dancers.add(born("Mia", "2015-07-19")))
+    later = Edit.of(showcase_on("2027-03-02"), showcase_on("2027-07-19"))
+    _ = office.send(Server.contest.update(later))
+    expect find_dancer(office, "Mia").dancer.age == 12
+  })
+}
