@@ -38,3 +38,4 @@ Scores and results:
 - A dancer who was born on February 29 turns a year older on March 1 in other years.
 - Two dancers can't have the same name, since teachers choose by name.
 - A birth date is refused if it's in the future, or makes the dancer over 21 today.
+- A pasted list of dancers takes dates year first, and adds nobody if any line is wrong.

@@ -5,6 +5,7 @@ import ./account { director, joined }
 import ./contest { set_up_contest }
 import ./dancers { born }
 import ./main { play }
+import ./pasted_roster
 import ./people { invited, judge, teacher }
 
 // This finds each export by itself, and fails if one teacher can change what's another's, or if a
@@ -40,7 +41,7 @@ fn set_up_users(name: Str) -> Customer {
     (judge("judge-{name}"), joined("new-{name}"), joined("old-{name}"))
   expect signed_out.post("/_calls/sign_out", "").status() == 204
   (leaver, leaver_id) = invited("left-{name}", :director)
-  _ = office.send(Server.dancers.add(born("dancer-{name}", "2017-01-01")))
+  _ = office.send(Server.pasted_roster.add("dancer-{name}, 2017-01-01"))
   Customer {
     people: [user],
     staff: [copy office, copy panel],

@@ -39,8 +39,7 @@ export query list(user: User, db: State) -> List<ListedDancer> {
 
 export mutation add(edit db: State, edit tx: Tx, details: Details) -> Text {
   held = access.contest(db, access.writer(tx), :keep_roster)
-  check_name(db, details.name)
-  check_birth_date(held, details.birth_date, tx.now)
+  check_new(db, held, details, tx.now)
   id = tx.new_id()
   db.put_dancer(id, details.name, details.birth_date)
   id
@@ -62,6 +61,11 @@ export mutation remove(edit db: State, edit tx: Tx, seen: Seen<Dancer>) {
   saved = dancer(db, seen.value.id) else return
   seen.check_unchanged(saved)
   db.remove_dancer(saved.id)
+}
+
+pub fn check_new(db: State, held: Contest, details: Details, now: Moment) {
+  check_name(db, details.name)
+  check_birth_date(held, details.birth_date, now)
 }
 
 // Teachers choose by name, so two dancers can't share one.

@@ -4,6 +4,7 @@ import editing { Draft }
 import widgets/dialog
 import widgets/toasts
 import ../../src/dancers { Details }
+import ../../src/pasted_roster
 import ./layout { Field }
 
 // This stays open, since dancers are usually added a class at a time.
@@ -24,6 +25,32 @@ pub view AddDancerDialog(on.close) {
       <footer>
         <button type="button" on.click={on.close()}>"Done"</button>
         <button class="primary">"Add"</button>
+      </footer>
+    </form>
+  </dialog.Dialog>
+}
+
+pub view PasteDancersDialog(on.close) {
+  <dialog.Dialog aria-label="Pasted dancers" on.close={on.close()}>
+    <form
+      data-never-store=""
+      on.submit={
+        added = await Server.pasted_roster.add(form)
+        toasts.show("{added.with_noun("dancer", "dancers")} added.", kind: :success)
+        on.close()
+      }
+    >
+      <h2>"Paste a list"</h2>
+      <p class="muted">"Copy a column of names and one of birth dates, written year first."</p>
+      <div>
+        <label>
+          "One dancer on each line"
+          <textarea name="lines" rows="8" placeholder="Mia Park, 2015-03-24" required></textarea>
+        </label>
+      </div>
+      <footer>
+        <button type="button" on.click={on.close()}>"Cancel"</button>
+        <button class="primary">"Add them"</button>
       </footer>
     </form>
   </dialog.Dialog>

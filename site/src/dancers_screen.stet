@@ -10,7 +10,7 @@ import ../../share/divisions { AgeGroup, age_group_of }
 import ../../src/account
 import ../../src/dancers { ListedDancer }
 import ./badges { AgeGroupBadge }
-import ./dancer_forms { AddDancerDialog, EditDancerDialog }
+import ./dancer_forms { AddDancerDialog, EditDancerDialog, PasteDancersDialog }
 import ./shell { Shell }
 
 data Row { id: Text, name: Text, age: Int, age_group: AgeGroup, birth_date: Date? }
@@ -46,6 +46,7 @@ view DancersScreen() at "/dancers" in Shell {
   live columns = columns_for(@is_keeper)
   live table = data_table.table(@rows, row => row.id, @columns, default_sort: "name")
   var is_adding = false
+  var is_pasting = false
   var editing_id: Text? = none
 
   <title>"Dancers"</title>
@@ -55,6 +56,7 @@ view DancersScreen() at "/dancers" in Shell {
       <p>"Ages are taken on the contest date. Only the director sees birth dates."</p>
     </hgroup>
     if @is_keeper {
+      <button on.click={@is_pasting = true}>"Paste a list"</button>
       <button class="primary" on.click={@is_adding = true}>"Add a dancer"</button>
     }
   </header>
@@ -72,6 +74,7 @@ view DancersScreen() at "/dancers" in Shell {
   </DataTable>
 
   if @is_adding { <AddDancerDialog on.close={@is_adding = false}/> }
+  if @is_pasting { <PasteDancersDialog on.close={@is_pasting = false}/> }
   if @roster.first_where(it => it.dancer.id == @editing_id) is some(listed)
       and listed.details is some(details) {
     <EditDancerDialog id={listed.dancer.id} saved={details} on.close={@editing_id = none}/>

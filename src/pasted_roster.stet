@@ -1,0 +1,47 @@
+// Adds a whole class at once, from two columns that were copied out of a spreadsheet.
+import calls
+import time { Date }
+import unicode
+import server/backend { Tx }
+import ./access
+import ./dancers
+import ./dancers { Details }
+import ./state { Name, State }
+
+// Returns how many were added. If any line is wrong, nobody is.
+export mutation add(edit db: State, edit tx: Tx, lines: Text) -> Int {
+  held = access.contest(db, access.writer(tx), :keep_roster)
+  var added = 0
+  for index, line in lines.lines() {
+    if line.is_blank() { continue }
+    details = parse_line(line)
+      else fail at_line(index, "Write a name and then a date, as in “Mia Park, 2015-03-24”.")
+
+    dancers.check_new(db, held, details, tx.now) catch refusal {
+      fail at_line(index, refusal.message)
+    }
+
+    db.put_dancer(tx.new_id(), details.name, details.birth_date)
+    added += 1
+  }
+
+  if added == 0 {
+    fail calls.invalid("Paste at least one dancer.", field: "lines")
+  }
+
+  added
+}
+
+fn at_line(index: Int, problem: Str) -> calls.CallError {
+  calls.invalid("Line {index + 1}: {problem}", field: "lines")
+}
+
+// The year has to come first, since 3/4/2015 is a different day in different countries.
+fn parse_line(line: Str) -> Details? {
+  trimmed = unicode.trim(line)
+  (name, date) = trimmed.cut_last(if trimmed.has('\t') { '\t' } else { ',' })
+  Details {
+    name: try Name.of(unicode.trim(name)),
+    birth_date: try Date.parse(unicode.trim(try date)),
+  }
+}

@@ -1,0 +1,30 @@
+import test_tabs
+import server/scenarios
+import ./contest { set_up_contest }
+import ./dancers { born, cells }
+import ./main { play }
+
+test "a line is a name and a date, with a comma or a tab between them" {
+  expect parse_line(each("Mia Park, 2015-03-24", " Mia Park\t2015-03-24\t"))
+    == born("Mia Park", "2015-03-24")
+  expect parse_line("Park, Mia,2015-03-24") == born("Park, Mia", "2015-03-24")
+  expect parse_line(each("Mia", ",2015-03-24", "Mia, 3/4/2015", "Mia, 2015-02-30")) is none
+}
+
+test "a pasted list is added whole, or not at all" with scenarios, test_tabs {
+  play(() => {
+    tab = set_up_contest().open_tab("/dancers")
+    tab.click("Paste a list")
+    tab.paste("One dancer on each line", "Mia, 2015-07-19\n\nLeo, 2020-11-30\nmia, 2016-01-01")
+    tab.click("Add them")
+    expect tab.is_visible(
+      "Line 4: mia is already on the roster. If this is someone else, add an initial."
+    )
+
+    tab.type("One dancer on each line", "")
+    tab.paste("One dancer on each line", "Mia, 2015-07-19\r\nLeo, 2020-11-30\n")
+    tab.click("Add them")
+    expect tab.is_visible("2 dancers added.")
+    expect cells(tab) == ["Leo", "6", "Mini", "Nov 30, 2020", "Mia", "11", "Junior", "Jul 19, 2015"]
+  })
+}
