@@ -39,3 +39,5 @@ Scores and results:
 - Two dancers can't have the same name, since teachers choose by name.
 - A birth date is refused if it's in the future, or makes the dancer over 21 today.
 - A pasted list of dancers takes dates year first, and adds nobody if any line is wrong.
+- A dancer can't be taken off the roster while they're in a cast.
+- A routine's style has no bearing on its division.

@@ -12,6 +12,8 @@
 h1 { font-size: 2rem }
 h2 { font-size: 1.35rem }
 .slim { max-width: 32rem }
+.workbench { display: grid; grid-template-columns: repeat(auto-fit, minmax(min(24rem, 100%), 1fr)); gap: 1.5rem; align-items: start }
+.picker { display: grid; gap: 0.4rem }
 .list > li { align-items: center }
 .refusal { max-width: 36rem; margin: 15vh auto }
 .refusal h1 { color: var(--foreground); font-size: 1.5rem }

@@ -8,24 +8,25 @@ import ./roles
 import ./roles { Role }
 import ./state { Contest, State }
 
-pub type Action = see_contest | see_ages | keep_roster | run_contest
+pub type Action = see_contest | see_ages | enter_routines | keep_roster | run_contest
 
 table may(role: Role, action: Action) -> Bool {
-  :waiting  | _            => false
-  _         | :see_contest => true
-  :director | _            => true
-  :teacher  | :see_ages    => true
-  _         | _            => false
+  :waiting  | _                            => false
+  _         | :see_contest                 => true
+  :director | _                            => true
+  :teacher  | :see_ages or :enter_routines => true
+  _         | _                            => false
 }
 
 // Someone without a role may do nothing.
 claim every action: Action { not may(:waiting, action) }
 
 table refusal(action: Action) -> Str {
-  :see_contest => "You've joined. The director will give you a role soon."
-  :see_ages    => "Only teachers and the director can see the roster."
-  :keep_roster => "Only the director can change the roster."
-  :run_contest => "Only the director can do that."
+  :see_contest    => "You've joined. The director will give you a role soon."
+  :see_ages       => "Only teachers and the director can see the roster."
+  :enter_routines => "Only teachers and the director can enter or change a routine."
+  :keep_roster    => "Only the director can change the roster."
+  :run_contest    => "Only the director can do that."
 }
 
 // Who is asking. Only this module can make one.

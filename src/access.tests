@@ -7,6 +7,7 @@ import ./dancers { born }
 import ./main { play }
 import ./pasted_roster
 import ./people { invited, judge, teacher }
+import ./studio { enter }
 
 // This finds each export by itself, and fails if one teacher can change what's another's, or if a
 // role can use an export that isn't listed for it below.
@@ -17,6 +18,8 @@ test "each route keeps users apart" with scenarios {
     :shared("/_calls/reset/*"),
     :shared("/_calls/contest/overview"),
     :shared("/_calls/dancers/list"),
+    :shared("/_calls/entries/*"),
+    :shared_input("/_calls/routines/*", "cast"),
   ])
 }
 
@@ -32,7 +35,8 @@ const for_everyone = """
   /_calls/account/* /_calls/reset/* /_calls/session /_calls/sign_out /_calls/contest/overview
   """
 
-const for_teachers = "/_calls/dancers/list"
+const for_teachers = "/_calls/entries/* /_calls/dancers/list /_calls/routines/*"
+const for_judges = "/_calls/entries/*"
 
 // This is called for each of two teachers, on one server.
 fn set_up_users(name: Str) -> Customer {
@@ -42,6 +46,7 @@ fn set_up_users(name: Str) -> Customer {
   expect signed_out.post("/_calls/sign_out", "").status() == 204
   (leaver, leaver_id) = invited("left-{name}", :director)
   _ = office.send(Server.pasted_roster.add("dancer-{name}, 2017-01-01"))
+  _ = enter(user, "routine-{name}", "dancer-{name}")
   Customer {
     people: [user],
     staff: [copy office, copy panel],
@@ -49,7 +54,7 @@ fn set_up_users(name: Str) -> Customer {
     refused: [
       (signed_out, "/_calls/account/me"),
       (newcomer, "/_calls/* except {for_everyone}"),
-      (panel, "/_calls/* except {for_everyone}"),
+      (panel, "/_calls/* except {for_everyone} {for_judges}"),
     ],
     leavers: [(leaver, office.new_call(Server.people.set_disabled(leaver_id, true)))],
   }

@@ -60,6 +60,12 @@ export mutation remove(edit db: State, edit tx: Tx, seen: Seen<Dancer>) {
   access.writer(tx).permit(:keep_roster)
   saved = dancer(db, seen.value.id) else return
   seen.check_unchanged(saved)
+  if db.routines_with(saved.id).first() is some((_, routine)) {
+    fail calls.invalid(
+      "{saved.name} is in the cast of {routine.title}, so they have to stay on the roster."
+    )
+  }
+
   db.remove_dancer(saved.id)
 }
 

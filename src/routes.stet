@@ -5,9 +5,11 @@ import ./account
 import ./account_mail
 import ./contest
 import ./dancers
+import ./entries
 import ./pasted_roster
 import ./people
 import ./reset
+import ./routines
 import ./state { database }
 
 // To keep one user from filling the server, add `calls_per_tenant` (`stet doc OVERLOAD`).
@@ -22,9 +24,11 @@ pub fn add(edit router: backend.Router) {
   account.add_routes(edit router)
   contest.add_routes(edit router)
   dancers.add_routes(edit router)
+  entries.add_routes(edit router)
   pasted_roster.add_routes(edit router)
   people.add_routes(edit router)
   reset.add_routes(edit router)
+  routines.add_routes(edit router)
   backend.add_sign_out(edit router, database)
   router.background(() => account_mail.send_codes(database))
   router.background(() => account_mail.send_links(database))

@@ -8,6 +8,8 @@ import server/private_rows { Private }
 import server/saved_state
 import server/store
 import ../share/ages { Age, age_on }
+import ../share/divisions { Division, place }
+import ../share/styles { Style }
 import ./roles
 import ./roles { Role }
 
@@ -15,8 +17,24 @@ import ./roles { Role }
 pub type Name = Text
   where not it.is_blank() and it.char_count() <= 100, "Enter a name of up to 100 characters."
 
+pub type Title = Text
+  where not it.is_blank() and it.char_count() <= 80, "Enter a title of up to 80 characters."
+
+// The ids of a routine's dancers.
+pub type Cast = List<Text>
+  where not it.is_empty() and Set.of(it).size == it.size, "Choose some dancers, and each just once."
+
 // `starts_at` is when `date` begins in the studio's time zone.
 pub data Contest { name: Name, date: Date, time_zone: Text, starts_at: Moment }
+
+// A routine's division isn't saved. It's worked out from the cast, so it can't be out of date.
+pub data Routine { contest: Int, teacher_id: Text, title: Title, style: Style, cast: Cast }
+
+pub data RoutineIndexes { contest: store.Index<Int> }
+
+pub RoutineIndexes is store.Indexes<Text, Routine> {
+  fn add_keys(edit self, _id: Text, routine: Routine) { @contest.add(routine.contest) }
+}
 
 pub type State {
   // By user id. Show these to others, and not email addresses.
@@ -28,6 +46,8 @@ pub type State {
   // Both are by the dancer's id. The roster is kept from one contest to the next.
   pub dancers: store.Table<Text, Name> = store.Table(),
   pub birth_dates: store.Table<Text, Private<Date>> = store.Table(),
+
+  pub routines: store.Table<Text, Routine, store.InMemory, RoutineIndexes> = store.Table(),
 }
 
 pub State is store.Tables
@@ -52,6 +72,26 @@ pub fn State.put_dancer(edit self, id: Str, name: Name, birth_date: Date) {
 pub fn State.remove_dancer(edit self, id: Str) {
   @dancers.remove(id)
   @birth_dates.remove(id)
+}
+
+// The routines in the contest that's being held, with their ids, in the order they were entered.
+pub fn State.entered(self) -> List<(Text, Routine)> {
+  @routines.all_with_key(it => it.contest, @contest_number()).to_list()
+}
+
+pub fn State.routines_with(self, dancer_id: Str) -> List<(Text, Routine)> {
+  @entered().filter(((_, routine)) => routine.cast.any(id => id == dancer_id))
+}
+
+// Returns none if someone in the cast isn't on the roster.
+pub fn State.division_for(self, cast: [Text]) -> Division? {
+  cast_ages = cast.filter_map(id => @age_of(id))
+  if cast_ages.size < cast.size { return none }
+  place(cast_ages)?.division
+}
+
+pub fn State.division_of(self, routine: Routine) -> Division {
+  @division_for(routine.cast) else panic("a cast's dancers are on the roster")
 }
 
 pub const database = saved_state.Database<State>.new()

@@ -12,10 +12,18 @@ fn sample_contest() -> Contest {
   }
 }
 
+fn solo_by(teacher_id: Str, dancer_id: Str) -> Routine {
+  Routine { contest: 1, teacher_id, title: "Firefly", style: :jazz, cast: [Text(dancer_id)] }
+}
+
+// Ann has entered a solo for Zoe.
 fn sample_state() -> State {
   var sample = State {}
   sample.contests.insert(1, sample_contest())
   sample.put_dancer("mia", "Mia", Date { year: 2017, month: 1, day: 1 })
+  sample.put_dancer("zoe", "Zoe", Date { year: 2012, month: 1, day: 1 })
+  sample.put_dancer("eve", "Eve", Date { year: 2012, month: 1, day: 1 })
+  sample.routines.insert("firefly", solo_by("ann", "zoe"))
   sample
 }
 
@@ -54,4 +62,20 @@ test "every dancer has a birth date, which goes when they do" {
   expect broken_rule("di", :director, db => db.dancers.put("leo", "Leo")) == rule
   expect broken_rule("di", :director, db => db.dancers.remove("mia")) == rule
   expect broken_rule("di", :director, db => db.birth_dates.remove("mia")) == rule
+}
+
+test "only its teacher or the director changes a routine" {
+  rule = "only its teacher or the director changes a routine"
+  expect broken_rule("ann", :teacher, db => db.routines.put("firefly", solo_by("ann", "mia"))) == ""
+  expect broken_rule("di", :director, db => db.routines.remove("firefly")) == ""
+  expect broken_rule("ann", :judge, db => db.routines.remove("firefly")) == rule
+  expect broken_rule("bo", :teacher, db => db.routines.remove("firefly")) == rule
+  expect broken_rule("bo", :teacher, db => db.routines.put("firefly", solo_by("bo", "zoe"))) == rule
+  expect broken_rule("bo", :teacher, db => db.routines.put("new", solo_by("ann", "zoe"))) == rule
+}
+
+test "everyone in a cast is on the roster" {
+  rule = "everyone in a cast is on the roster"
+  expect broken_rule("ann", :teacher, db => db.routines.put("new", solo_by("ann", "leo"))) == rule
+  expect broken_rule("di", :director, db => db.remove_dancer("zoe")) == rule
 }

@@ -5,9 +5,11 @@ import ./layout { Layout, Lobby }
 import ./account_screen
 import ./contest_screen
 import ./dancers_screen
+import ./entry_screen
 import ./home_screen
 import ./people_screen
 import ./reset_screens
+import ./routines_screen
 import ./sign_in { SignInForm }
 
 const config = site.Config {}

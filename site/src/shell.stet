@@ -17,6 +17,7 @@ pub view Shell(children: view()) in Layout {
       <nav>
         if @me.allowed.has(:see_contest) {
           <NavLink to="/" section=""><Icon name={icons.layout_grid}/>"Divisions"</NavLink>
+          <NavLink to="/routines" section="routines"><Icon name={icons.music}/>"Routines"</NavLink>
         }
         if @me.allowed.has(:see_ages) {
           <NavLink to="/dancers" section="dancers"><Icon name={icons.users}/>"Dancers"</NavLink>

@@ -1,0 +1,37 @@
+// The field in which a teacher chooses a cast.
+import text_search
+import widgets/combobox { MultiSelect, Option }
+import ../../share/divisions { Placement, place }
+import ../../src/dancers { Dancer }
+
+// Leaves out anyone who has been taken off the roster since they were chosen.
+pub fn dancers_with(ids: [Text], roster: [Dancer]) -> List<Dancer> {
+  ids.filter_map(id => roster.first_where(dancer => dancer.id == id).map(dancer => copy dancer))
+}
+
+pub fn placement_of(cast: [Dancer]) -> Placement? { place(cast.map(dancer => dancer.age)) }
+
+fn option_for(dancer: Dancer) -> Option {
+  Option { value: dancer.id, label: "{dancer.name}, {dancer.age}" }
+}
+
+pub view CastPicker(roster: List<Dancer>, edit ids: List<Text>) {
+  var search = ""
+  live matches = roster
+    .filter(dancer => text_search.contains(dancer.name, @search))
+    .sorted_by(dancer => (dancer.age, dancer.name[..]))
+
+  <div class="picker">
+    <label for="cast">"Cast"</label>
+    <MultiSelect
+      id="cast"
+      placeholder="Add a dancer"
+      chosen={dancers_with(@ids, roster).map(dancer => option_for(dancer))}
+      options={@matches.map(dancer => option_for(dancer))}
+      no_options="Nobody else on the roster has that name."
+      on.search={@search = value}
+      on.change={@ids = value.map(option => option.value)}
+    />
+    <small class="muted">"Each number is the dancer's age on the contest date."</small>
+  </div>
+}

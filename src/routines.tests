@@ -1,0 +1,89 @@
+import calls { Seen }
+import test_tabs { BrowserTab, css }
+import server/scenarios { kill, start, wait }
+import ./dancers { cells, find_dancer }
+import ./entries
+import ./main { play }
+import ./people { judge, teacher }
+import ./studio { cast_of, enter, open_studio }
+
+pub fn add_to_cast(tab: BrowserTab, names: Str) {
+  for name in names.words() {
+    tab.type("Cast", name)
+    tab.click(css("[role=option]", showing: name))
+  }
+}
+
+test "a teacher enters a routine, and sees its division as they choose" with scenarios, test_tabs {
+  play(() => {
+    tab = open_studio().1.open_tab("/routines")
+    expect tab.is_visible("No routines have been entered yet.")
+    tab.click("Enter a routine")
+    tab.type("Title", "Firefly")
+    tab.type("Style", "hip_hop")
+    tab.click("Enter it")
+    expect tab.is_visible("Choose at least one dancer.")
+
+    add_to_cast(tab, "Gus")
+    expect tab.is_visible("Teen Solo")
+    add_to_cast(tab, "Fay")
+    expect tab.is_visible("Junior Duo/Trio")
+    tab.click("Enter it")
+    tab.visit("/routines")
+    expect cells(tab) == ["Firefly", "Junior Duo/Trio", "Hip-hop", "Ann", "Gus, Fay"]
+  })
+}
+
+test "routines are listed by division, and can be found by a dancer" with scenarios, test_tabs {
+  play(() => {
+    ((_, ann), bo) = (open_studio(), teacher("Bo"))
+    _ = (enter(ann, "A", "Jun"), enter(bo, "B", "Ava Bea Cal Jun"), enter(ann, "C", "Ava"))
+    tab = judge("jo").open_tab("/routines")
+    expect tab.texts(css("tbody .badge.tinted")) == ["Mini Solo", "Teen Small Group", "Senior Solo"]
+    expect not tab.is_visible("Enter a routine")
+    tab.type("Search", "Cal")
+    wait(1s)
+    expect cells(tab) == ["B", "Teen Small Group", "Jazz", "Bo", "Ava, Bea, Cal, Jun"]
+  })
+}
+
+test "a teacher can't choose the division, or a dancer who isn't on the roster" with scenarios {
+  play(() => {
+    (_, ann) = open_studio()
+    ((cast, teen_solo), (_, mini_solo)) = (cast_of(ann, "Gus"), cast_of(ann, "Ava"))
+    details = Details { title: "Firefly", style: :tap }
+    expect ann.send(Server.routines.enter(cast, mini_solo, details)) fails e
+      and e.message.contains("would now be in Teen Solo")
+    expect ann.send(Server.routines.enter(["nobody"], teen_solo, details)) fails e
+      and e.message == "Someone in that cast is no longer on the roster."
+    expect judge("jo").send(Server.routines.enter(cast, teen_solo, details)) fails e
+      and e.kind is :forbidden
+  })
+}
+
+test "a cast has at least one dancer, and nobody twice" {
+  expect Cast.of(["a", "b"]) is not none
+  expect Cast.of([]) is none and Cast.of(["a", "b", "a"]) is none
+}
+
+test "a dancer who is in a routine stays on the roster" with scenarios {
+  play(() => {
+    (office, ann) = open_studio()
+    _ = enter(ann, "Firefly", "Dee Eli")
+    expect office.send(Server.dancers.remove(Seen.of(find_dancer(office, "Eli").dancer))) fails e
+      and e.message == "Eli is in the cast of Firefly, so they have to stay on the roster."
+  })
+}
+
+test "a routine is entered once, even if it's sent again after a crash" with scenarios {
+  play(() => {
+    (_, ann) = open_studio()
+    (cast, division) = cast_of(ann, "Dee")
+    entering = Server.routines.enter(cast, division, Details { title: "Firefly", style: :tap })
+    same_call = ann.with_header("idempotency-key", "k1")
+    id = same_call.send(entering)
+    kill()
+    start([])
+    expect same_call.send(entering) == id and ann.send(Server.entries.list()).size == 1
+  })
+}

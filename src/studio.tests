@@ -1,0 +1,48 @@
+// A small studio for scenes to start from. Its dancers go up in age through the alphabet.
+import server/scenarios { TestClient }
+import ../share/divisions { Division, place }
+import ./contest { set_up_contest }
+import ./dancers { find_dancer }
+import ./entries { Entry }
+import ./pasted_roster
+import ./people { teacher }
+import ./routines { Cast, Details }
+
+// On the contest date, Ava is 6, Bea 7, Cal 8, Dee 9, Eli 10, Fay 11, Gus 12, Hal 13, Ivy 14 and
+// Jun 15.
+const roster = """
+  Ava, 2020-06-01
+  Bea, 2019-06-01
+  Cal, 2018-06-01
+  Dee, 2017-06-01
+  Eli, 2016-06-01
+  Fay, 2015-06-01
+  Gus, 2014-06-01
+  Hal, 2013-06-01
+  Ivy, 2012-06-01
+  Jun, 2011-06-01
+  """
+
+// Sets up tomorrow's contest and the roster. Returns the director, and a teacher called Ann.
+pub fn open_studio() -> (TestClient, TestClient) {
+  office = set_up_contest()
+  _ = office.send(Server.pasted_roster.add(roster))
+  (office, teacher("Ann"))
+}
+
+// Returns the cast that has these names, as in "Dee Eli", and the division that a page would show.
+pub fn cast_of(viewer: TestClient, names: Str) -> (Cast, Division) {
+  chosen = names.words().list().map(name => copy find_dancer(viewer, name).dancer)
+  placement = place(chosen.map(dancer => dancer.age)) else panic("name a dancer")
+  (Cast.of(chosen.map(dancer => dancer.id)) else panic("name each once"), placement.division)
+}
+
+// Returns the new routine's id.
+pub fn enter(owner: TestClient, title: Str, names: Str) -> Text {
+  (cast, division) = cast_of(owner, names)
+  owner.send(Server.routines.enter(cast, division, Details { title, style: :jazz }))
+}
+
+pub fn entry_of(viewer: TestClient, id: Str) -> Entry {
+  viewer.send(Server.entries.list()).first_where(entry => entry.id == id) else panic("not listed")
+}
