@@ -10,7 +10,7 @@
 }
 
 h1 { font-size: 2rem }
-h2 { font-size: 1.35rem }
+h2 { font-family: var(--font-heading); font-size: 1.35rem }
 .slim { max-width: 32rem }
 .workbench { display: grid; grid-template-columns: repeat(auto-fit, minmax(min(24rem, 100%), 1fr)); gap: 1.5rem; align-items: start }
 .picker { display: grid; gap: 0.4rem }

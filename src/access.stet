@@ -6,7 +6,7 @@ import server/backend { Tx, User }
 import server/private_rows
 import ./roles
 import ./roles { Role }
-import ./state { Contest, State }
+import ./state { Contest, Routine, State }
 
 pub type Action = see_contest | see_ages | enter_routines | keep_roster | run_contest
 
@@ -55,4 +55,22 @@ pub fn birth_date(db: State, caller: Caller, dancer_id: Str) -> Date? {
   if not caller.may(:keep_roster) { return none }
   stored = try db.birth_dates.get(dancer_id)
   stored.read(private_rows.read_as(state.office))
+}
+
+pub fn routine(db: State, caller: Caller, id: Str) -> Routine {
+  caller.permit(:see_contest)
+  db.routines.get(id) else fail calls.not_found("That routine has been withdrawn.")
+}
+
+pub fn may_change(caller: Caller, saved: Routine) -> Bool {
+  caller.may(:enter_routines) and (caller.role is :director or saved.teacher_id == caller.id)
+}
+
+pub fn routine_to_change(db: State, caller: Caller, id: Str) -> Routine {
+  saved = routine(db, caller, id)
+  if not may_change(caller, saved) {
+    fail calls.forbidden("Only its teacher or the director can change that routine.")
+  }
+
+  saved
 }

@@ -1,5 +1,6 @@
+import calls { Edit }
 import server/access_test { Customer }
-import server/scenarios { anonymous }
+import server/scenarios { TestClient, anonymous }
 import server/two_worlds
 import ./account { director, joined }
 import ./contest { set_up_contest }
@@ -7,7 +8,8 @@ import ./dancers { born }
 import ./main { play }
 import ./pasted_roster
 import ./people { invited, judge, teacher }
-import ./studio { enter }
+import ./routines
+import ./studio { enter, seen_by }
 
 // This finds each export by itself, and fails if one teacher can change what's another's, or if a
 // role can use an export that isn't listed for it below.
@@ -46,7 +48,7 @@ fn set_up_users(name: Str) -> Customer {
   expect signed_out.post("/_calls/sign_out", "").status() == 204
   (leaver, leaver_id) = invited("left-{name}", :director)
   _ = office.send(Server.pasted_roster.add("dancer-{name}, 2017-01-01"))
-  _ = enter(user, "routine-{name}", "dancer-{name}")
+  work_on_routines(user, name)
   Customer {
     people: [user],
     staff: [copy office, copy panel],
@@ -58,6 +60,20 @@ fn set_up_users(name: Str) -> Customer {
     ],
     leavers: [(leaver, office.new_call(Server.people.set_disabled(leaver_id, true)))],
   }
+}
+
+// The test copies these calls, which it couldn't make up by itself.
+fn work_on_routines(owner: TestClient, name: Str) {
+  id = enter(owner, "draft-{name}", "dancer-{name}")
+  was = routines.Details { title: "draft-{name}", style: :jazz }
+  _ = owner.send(Server.routines.update(id, Edit.of(was, routines.Details {
+    ..was,
+    title: "routine-{name}",
+  })))
+
+  owner.send(
+    Server.routines.withdraw(seen_by(owner, enter(owner, "spare-{name}", "dancer-{name}")))
+  )
 }
 
 // Each test below plays a scene twice, changing only a secret, and fails if any export then sends

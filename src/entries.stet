@@ -5,20 +5,33 @@ import ../share/styles { Style }
 import ./access
 import ./access { Caller }
 import ./account
+import ./dancers
+import ./dancers { Dancer }
 import ./state { Routine, State }
+
+pub type Title = state.Title
 
 pub data Performer { key id: Text, name: Text }
 
 // Every role may see all of this.
 pub data Entry {
   key id: Text,
-  title: Text,
+  title: Title,
   style: Style,
   teacher: Text,
   is_mine: Bool,
   cast: List<Performer>,
   division: Division,
 }
+
+// What a decision about a routine depends on. A screen may be out of date, so the page passes this
+// back in place of an id, and the mutation refuses if it has changed since.
+pub data Lineup { key id: Text, cast: List<Text> }
+
+// `dancers` is the cast with their ages, and is empty for someone who may not see those.
+pub data RoutinePage { entry: Entry, lineup: Lineup, dancers: List<Dancer>, may_change: Bool }
+
+pub fn lineup(id: Str, routine: Routine) -> Lineup { Lineup { id, cast: routine.cast } }
 
 pub fn entry(db: State, caller: Caller, id: Str, routine: Routine) -> Entry {
   Entry {
@@ -40,4 +53,16 @@ export query list(user: User, db: State) -> List<Entry> {
   caller = access.reader(user)
   caller.permit(:see_contest)
   db.entered().map(((id, routine)) => entry(db, caller, id, routine))
+}
+
+export query one(user: User, db: State, id: Text) -> RoutinePage {
+  caller = access.reader(user)
+  routine = access.routine(db, caller, id)
+  shown_ids: List<Text> = if caller.may(:see_ages) { routine.cast } else { [] }
+  RoutinePage {
+    entry: entry(db, caller, id, routine),
+    lineup: lineup(id, routine),
+    dancers: shown_ids.filter_map(dancer_id => dancers.dancer(db, dancer_id)),
+    may_change: access.may_change(caller, routine),
+  }
 }

@@ -1,9 +1,11 @@
 // What a teacher does with a routine.
-import calls
+import calls { Edit, Seen }
 import server/backend { Tx }
 import ../share/divisions { Division }
 import ../share/styles { Style }
 import ./access
+import ./entries
+import ./entries { Lineup }
 import ./state { Routine, State }
 
 pub type Cast = state.Cast
@@ -33,6 +35,20 @@ export mutation enter(
   })
 
   id
+}
+
+export mutation update(edit db: State, edit tx: Tx, id: Text, change: Edit<Details>) -> Details {
+  saved = access.routine_to_change(db, access.writer(tx), id)
+  details = change.over(Details { title: saved.title, style: saved.style })
+  db.routines.put(id, Routine { ..saved, title: details.title, style: details.style })
+  details
+}
+
+export mutation withdraw(edit db: State, edit tx: Tx, seen: Seen<Lineup>) {
+  id = seen.value.id
+  saved = access.routine_to_change(db, access.writer(tx), id)
+  seen.check_unchanged(entries.lineup(id, saved))
+  db.routines.remove(id)
 }
 
 // A page's ages are out of date if the director has just changed a birth date or the contest's.

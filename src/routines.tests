@@ -1,11 +1,10 @@
-import calls { Seen }
 import test_tabs { BrowserTab, css }
 import server/scenarios { kill, start, wait }
 import ./dancers { cells, find_dancer }
 import ./entries
 import ./main { play }
 import ./people { judge, teacher }
-import ./studio { cast_of, enter, open_studio }
+import ./studio { cast_of, enter, entry_of, open_studio, seen_by }
 
 pub fn add_to_cast(tab: BrowserTab, names: Str) {
   for name in names.words() {
@@ -85,5 +84,36 @@ test "a routine is entered once, even if it's sent again after a crash" with sce
     kill()
     start([])
     expect same_call.send(entering) == id and ann.send(Server.entries.list()).size == 1
+  })
+}
+
+test "a teacher renames a routine, and then withdraws it" with scenarios, test_tabs {
+  play(() => {
+    (_, ann) = open_studio()
+    tab = ann.open_tab("/routines/{enter(ann, "Firefly", "Dee")}")
+    tab.click("Edit details")
+    tab.type("Title", "Glowworm")
+    tab.type("Style", "ballet")
+    tab.click("Save")
+    expect tab.texts(css("header hgroup > *")) == ["Glowworm", "Ballet · Ann"]
+
+    tab.click("Withdraw")
+    tab.click("Withdraw it")
+    expect tab.address() == "/routines" and tab.is_visible("No routines have been entered yet.")
+  })
+}
+
+test "another teacher can't change a routine, but the director can" with scenarios, test_tabs {
+  play(() => {
+    ((office, ann), other) = (open_studio(), each(teacher("Bo"), judge("jo")))
+    id = enter(ann, "Firefly", "Dee")
+    renaming =
+      Edit.of(Details { title: "Firefly", style: :jazz }, Details { title: "Moth", style: :tap })
+    expect not other.open_tab("/routines/{id}").is_visible("Edit details")
+    expect other.send(Server.routines.update(id, renaming)) fails e and e.kind is :forbidden
+    expect other.send(Server.routines.withdraw(seen_by(other, id))) fails e and e.kind is :forbidden
+
+    _ = office.send(Server.routines.update(id, renaming))
+    expect entry_of(ann, id).title == "Moth" and entry_of(ann, id).is_mine
   })
 }

@@ -1,9 +1,10 @@
 // A small studio for scenes to start from. Its dancers go up in age through the alphabet.
+import calls { Seen }
 import server/scenarios { TestClient }
 import ../share/divisions { Division, place }
 import ./contest { set_up_contest }
 import ./dancers { find_dancer }
-import ./entries { Entry }
+import ./entries { Entry, Lineup }
 import ./pasted_roster
 import ./people { teacher }
 import ./routines { Cast, Details }
@@ -45,4 +46,8 @@ pub fn enter(owner: TestClient, title: Str, names: Str) -> Text {
 
 pub fn entry_of(viewer: TestClient, id: Str) -> Entry {
   viewer.send(Server.entries.list()).first_where(entry => entry.id == id) else panic("not listed")
+}
+
+pub fn seen_by(viewer: TestClient, id: Str) -> Seen<Lineup> {
+  Seen.of(viewer.send(Server.entries.one(id)).lineup)
 }

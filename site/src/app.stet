@@ -9,6 +9,7 @@ import ./entry_screen
 import ./home_screen
 import ./people_screen
 import ./reset_screens
+import ./routine_screen
 import ./routines_screen
 import ./sign_in { SignInForm }
 

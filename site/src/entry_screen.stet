@@ -5,8 +5,8 @@ import widgets/toasts
 import ../../share/styles { Style }
 import ../../src/dancers
 import ../../src/routines { Cast, Details }
-import ./badges { DivisionBadge }
 import ./cast_picker { CastPicker, dancers_with, placement_of }
+import ./division_card { DivisionCard }
 import ./layout { Field }
 import ./shell { Shell }
 
@@ -20,9 +20,9 @@ view EntryScreen() at "/routines/new" in Shell {
     (some(ids), some(placement)) = (Cast.of(@cast.map(dancer => dancer.id)), placement_of(@cast))
       else fail calls.invalid("Choose at least one dancer.")
 
-    _ = await Server.routines.enter(ids, placement.division, details)
+    id = await Server.routines.enter(ids, placement.division, details)
     toasts.show("{details.title} is entered in {placement.division.label()}.", kind: :success)
-    router.push("/routines")
+    router.push("/routines/{id}")
   }
 
   <title>"Enter a routine"</title>
@@ -40,9 +40,7 @@ view EntryScreen() at "/routines/new" in Shell {
         <button class="primary">"Enter it"</button>
       </footer>
     </form>
-    if placement_of(@cast) is some(placement) {
-      <p role="status"><DivisionBadge division={placement.division}/></p>
-    }
+    <DivisionCard cast={@cast}/>
   </div>
 }
 

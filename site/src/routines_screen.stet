@@ -58,6 +58,7 @@ view RoutinesScreen() at "/routines" in Shell {
   <DataTable table={@table} label="Routines" empty="No routines have been entered yet.">
     view cell(row, field) {
       match field {
+        "title" => <a class="row-link" href="/routines/{row.id}">{row.title}</a>
         "division_order" => <DivisionBadge division={row.division}/>
         else => "{@table.cell_text(row, field)}"
       }

@@ -1,0 +1,121 @@
+// One routine: its cast, its division and who it's up against.
+import avatar { Avatar }
+import calls
+import editing { Draft }
+import router
+import widgets/dialog
+import ../../src/entries { Entry, Lineup, RoutinePage }
+import ../../src/routines { Details }
+import ./badges { DivisionBadge }
+import ./division_card { DivisionCard }
+import ./entry_screen { StyleOptions }
+import ./layout { Field }
+import ./shell { Shell }
+
+view RoutineScreen(id: Text) at "/routines/{id}" in Shell {
+  live shown = await Server.entries.one(id)
+  live entered = await Server.entries.list()
+  live entry = @shown.entry
+
+  <title>{@entry.title}</title>
+  <header>
+    <hgroup>
+      <h1>{@entry.title}</h1>
+      <p>"{@entry.style.label} · {@entry.teacher}"</p>
+    </hgroup>
+    if @shown.may_change { <RoutineButtons entry={@entry} lineup={@shown.lineup}/> }
+  </header>
+  <div class="workbench">
+    <CastCard shown={@shown}/>
+    <div class="stack">
+      if not @shown.dancers.is_empty() { <DivisionCard cast={@shown.dancers}/> }
+      <Rivals entry={@entry} entered={@entered}/>
+    </div>
+  </div>
+}
+
+view CastCard(shown: RoutinePage) {
+  <div class="card stack">
+    <h2>"Cast"</h2>
+    <ul class="list cast">
+      for performer in shown.entry.cast {
+        <li>
+          <Avatar name={performer.name}/>
+          <div>
+            {performer.name}
+            if shown.dancers.first_where(it => it.id == performer.id) is some(dancer) {
+              <small>"Age {dancer.age}"</small>
+            }
+          </div>
+        </li>
+      }
+    </ul>
+  </div>
+}
+
+view Rivals(entry: Entry, entered: List<Entry>) {
+  live rivals = entered.filter(other => other.division == entry.division and other.id != entry.id)
+
+  <div class="card stack">
+    <div class="row"><h2>"Up against"</h2><DivisionBadge division={entry.division}/></div>
+    if @rivals.is_empty() {
+      <p class="muted">"Nobody. A lone entry earns its band, but there's no winner."</p>
+    } else {
+      <ul class="list rivals">
+        for rival in @rivals {
+          <li>
+            <div>
+              <a href="/routines/{rival.id}">{rival.title}</a> <small>{rival.teacher}</small>
+            </div>
+          </li>
+        }
+      </ul>
+    }
+  </div>
+}
+
+view RoutineButtons(entry: Entry, lineup: Lineup) {
+  live decision = calls.deciding_on(lineup)
+  var is_editing = false
+
+  fn withdraw() {
+    is_sure = await dialog.confirm(
+      "Withdraw {entry.title}?",
+      detail: "It will be taken out of the contest.",
+      accept: "Withdraw it",
+      is_destructive: true,
+    )
+    if not is_sure { return }
+    await Server.routines.withdraw(@decision.seen)
+    router.replace("/routines")
+  }
+
+  <button class="ghost" on.click={@is_editing = true}>"Edit details"</button>
+  <button class="ghost" on.click={await withdraw()}>"Withdraw"</button>
+  if @is_editing {
+    <DetailsDialog entry={entry} on.close={@is_editing = false}/>
+  }
+}
+
+view DetailsDialog(entry: Entry, on.close) {
+  var draft = Draft.of(Details { title: entry.title, style: entry.style })
+
+  <dialog.Dialog aria-label="Details" on.close={on.close()}>
+    <form
+      edits={edit @draft}
+      key={entry.id}
+      on.submit={
+        await Server.routines.update(entry.id, form)
+        on.close()
+      }
+    >
+      <h2>"Details"</h2>
+      <Field label="Title" value={edit @draft.title} required autocomplete="off"/>
+      <label>"Style" <select value={edit @draft.style}><StyleOptions/></select></label>
+      <footer>
+        <button type="button" on.click={on.close()}>"Cancel"</button>
+        <button class="primary">"Save"</button>
+      </footer>
+    </form>
+  </dialog.Dialog>
+}
