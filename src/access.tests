@@ -9,7 +9,7 @@ import ./main { play }
 import ./pasted_roster
 import ./people { invited, judge, teacher }
 import ./routines
-import ./studio { enter, seen_by }
+import ./studio { enter, recast, seen_by }
 
 // This finds each export by itself, and fails if one teacher can change what's another's, or if a
 // role can use an export that isn't listed for it below.
@@ -47,7 +47,7 @@ fn set_up_users(name: Str) -> Customer {
     (judge("judge-{name}"), joined("new-{name}"), joined("old-{name}"))
   expect signed_out.post("/_calls/sign_out", "").status() == 204
   (leaver, leaver_id) = invited("left-{name}", :director)
-  _ = office.send(Server.pasted_roster.add("dancer-{name}, 2017-01-01"))
+  _ = office.send(Server.pasted_roster.add("dancer-{name}, 2017-01-01\npartner-{name}, 2016-01-01"))
   work_on_routines(user, name)
   Customer {
     people: [user],
@@ -65,6 +65,7 @@ fn set_up_users(name: Str) -> Customer {
 // The test copies these calls, which it couldn't make up by itself.
 fn work_on_routines(owner: TestClient, name: Str) {
   id = enter(owner, "draft-{name}", "dancer-{name}")
+  owner.send(recast(owner, id, "dancer-{name} partner-{name}"))
   was = routines.Details { title: "draft-{name}", style: :jazz }
   _ = owner.send(Server.routines.update(id, Edit.of(was, routines.Details {
     ..was,

@@ -26,12 +26,14 @@ pub data Entry {
 
 // What a decision about a routine depends on. A screen may be out of date, so the page passes this
 // back in place of an id, and the mutation refuses if it has changed since.
-pub data Lineup { key id: Text, cast: List<Text> }
+pub data Lineup { key id: Text, cast: List<Text>, division: Division }
 
 // `dancers` is the cast with their ages, and is empty for someone who may not see those.
 pub data RoutinePage { entry: Entry, lineup: Lineup, dancers: List<Dancer>, may_change: Bool }
 
-pub fn lineup(id: Str, routine: Routine) -> Lineup { Lineup { id, cast: routine.cast } }
+pub fn lineup(db: State, id: Str, routine: Routine) -> Lineup {
+  Lineup { id, cast: routine.cast, division: db.division_of(routine) }
+}
 
 pub fn entry(db: State, caller: Caller, id: Str, routine: Routine) -> Entry {
   Entry {
@@ -61,7 +63,7 @@ export query one(user: User, db: State, id: Text) -> RoutinePage {
   shown_ids: List<Text> = if caller.may(:see_ages) { routine.cast } else { [] }
   RoutinePage {
     entry: entry(db, caller, id, routine),
-    lineup: lineup(id, routine),
+    lineup: lineup(db, id, routine),
     dancers: shown_ids.filter_map(dancer_id => dancers.dancer(db, dancer_id)),
     may_change: access.may_change(caller, routine),
   }

@@ -44,10 +44,25 @@ export mutation update(edit db: State, edit tx: Tx, id: Text, change: Edit<Detai
   details
 }
 
+// As in `enter`, the cast is only saved if it lands in the division that was `shown`.
+export mutation change_cast(
+  edit db: State,
+  edit tx: Tx,
+  seen: Seen<Lineup>,
+  cast: Cast,
+  shown: Division,
+) {
+  id = seen.value.id
+  saved = access.routine_to_change(db, access.writer(tx), id)
+  seen.check_unchanged(entries.lineup(db, id, saved))
+  check_division(db, cast, shown)
+  db.routines.put(id, Routine { ..saved, cast })
+}
+
 export mutation withdraw(edit db: State, edit tx: Tx, seen: Seen<Lineup>) {
   id = seen.value.id
   saved = access.routine_to_change(db, access.writer(tx), id)
-  seen.check_unchanged(entries.lineup(id, saved))
+  seen.check_unchanged(entries.lineup(db, id, saved))
   db.routines.remove(id)
 }
 

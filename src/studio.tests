@@ -1,5 +1,5 @@
 // A small studio for scenes to start from. Its dancers go up in age through the alphabet.
-import calls { Seen }
+import calls { ExportCall, Seen }
 import server/scenarios { TestClient }
 import ../share/divisions { Division, place }
 import ./contest { set_up_contest }
@@ -50,4 +50,14 @@ pub fn entry_of(viewer: TestClient, id: Str) -> Entry {
 
 pub fn seen_by(viewer: TestClient, id: Str) -> Seen<Lineup> {
   Seen.of(viewer.send(Server.entries.one(id)).lineup)
+}
+
+// The call that `viewer`'s page would make now, to give a routine this cast.
+pub fn recast(viewer: TestClient, id: Str, names: Str) -> ExportCall<()> {
+  (cast, division) = cast_of(viewer, names)
+  Server.routines.change_cast(seen_by(viewer, id), cast, division)
+}
+
+pub fn names_in(viewer: TestClient, id: Str) -> Text {
+  entry_of(viewer, id).cast.map(performer => performer.name).join(" ")
 }

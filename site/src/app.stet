@@ -3,6 +3,7 @@ import calls { CallError }
 import site
 import ./layout { Layout, Lobby }
 import ./account_screen
+import ./cast_screen
 import ./contest_screen
 import ./dancers_screen
 import ./entry_screen

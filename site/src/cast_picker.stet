@@ -1,8 +1,10 @@
 // The field in which a teacher chooses a cast.
+import calls
 import text_search
 import widgets/combobox { MultiSelect, Option }
-import ../../share/divisions { Placement, place }
+import ../../share/divisions { Division, Placement, place }
 import ../../src/dancers { Dancer }
+import ../../src/routines { Cast }
 
 // Leaves out anyone who has been taken off the roster since they were chosen.
 pub fn dancers_with(ids: [Text], roster: [Dancer]) -> List<Dancer> {
@@ -11,11 +13,18 @@ pub fn dancers_with(ids: [Text], roster: [Dancer]) -> List<Dancer> {
 
 pub fn placement_of(cast: [Dancer]) -> Placement? { place(cast.map(dancer => dancer.age)) }
 
+// What the server is sent for a cast: its ids, and the division that the person is being shown.
+pub fn proposal(cast: [Dancer]) -> (Cast, Division) {
+  placement = placement_of(cast) else fail calls.invalid("Choose at least one dancer.")
+  ids = Cast.of(cast.map(dancer => dancer.id)) else panic("the page offers each dancer once")
+  (ids, placement.division)
+}
+
 fn option_for(dancer: Dancer) -> Option {
   Option { value: dancer.id, label: "{dancer.name}, {dancer.age}" }
 }
 
-pub view CastPicker(roster: List<Dancer>, edit ids: List<Text>) {
+pub view CastPicker(roster: List<Dancer>, ids: List<Text>, on.change: List<Text>) {
   var search = ""
   live matches = roster
     .filter(dancer => text_search.contains(dancer.name, @search))
@@ -26,11 +35,11 @@ pub view CastPicker(roster: List<Dancer>, edit ids: List<Text>) {
     <MultiSelect
       id="cast"
       placeholder="Add a dancer"
-      chosen={dancers_with(@ids, roster).map(dancer => option_for(dancer))}
+      chosen={dancers_with(ids, roster).map(dancer => option_for(dancer))}
       options={@matches.map(dancer => option_for(dancer))}
       no_options="Nobody else on the roster has that name."
       on.search={@search = value}
-      on.change={@ids = value.map(option => option.value)}
+      on.change={on.change(value.map(option => option.value))}
     />
     <small class="muted">"Each number is the dancer's age on the contest date."</small>
   </div>

@@ -1,11 +1,10 @@
 // Where a teacher enters a routine, and sees its division take shape as they choose the cast.
-import calls
 import router
 import widgets/toasts
 import ../../share/styles { Style }
 import ../../src/dancers
-import ../../src/routines { Cast, Details }
-import ./cast_picker { CastPicker, dancers_with, placement_of }
+import ../../src/routines { Details }
+import ./cast_picker { CastPicker, dancers_with, proposal }
 import ./division_card { DivisionCard }
 import ./layout { Field }
 import ./shell { Shell }
@@ -17,11 +16,9 @@ view EntryScreen() at "/routines/new" in Shell {
   live cast = dancers_with(@cast_ids, @roster)
 
   fn enter(details: Details) {
-    (some(ids), some(placement)) = (Cast.of(@cast.map(dancer => dancer.id)), placement_of(@cast))
-      else fail calls.invalid("Choose at least one dancer.")
-
-    id = await Server.routines.enter(ids, placement.division, details)
-    toasts.show("{details.title} is entered in {placement.division.label()}.", kind: :success)
+    (ids, division) = proposal(@cast)
+    id = await Server.routines.enter(ids, division, details)
+    toasts.show("{details.title} is entered in {division.label()}.", kind: :success)
     router.push("/routines/{id}")
   }
 
@@ -34,7 +31,7 @@ view EntryScreen() at "/routines/new" in Shell {
     <form class="card" on.submit={await enter(form)}>
       <Field label="Title" name="title" required autocomplete="off" autofocus/>
       <label>"Style" <select name="style"><StyleOptions/></select></label>
-      <CastPicker roster={@roster} ids={edit @cast_ids}/>
+      <CastPicker roster={@roster} ids={@cast_ids} on.change={@cast_ids = value}/>
       <footer>
         <button type="button" on.click={router.push("/routines")}>"Cancel"</button>
         <button class="primary">"Enter it"</button>

@@ -36,7 +36,12 @@ view RoutineScreen(id: Text) at "/routines/{id}" in Shell {
 
 view CastCard(shown: RoutinePage) {
   <div class="card stack">
-    <h2>"Cast"</h2>
+    <div class="row">
+      <h2>"Cast"</h2>
+      if shown.may_change {
+        <a class="button primary end" href="/routines/{shown.entry.id}/cast">"Change the cast"</a>
+      }
+    </div>
     <ul class="list cast">
       for performer in shown.entry.cast {
         <li>

@@ -1,0 +1,88 @@
+// Where a teacher changes a cast, and is warned before that moves the routine.
+import calls
+import icons { Icon }
+import locale
+import router
+import widgets/toasts
+import ../../share/divisions { Division }
+import ../../src/dancers
+import ../../src/dancers { Dancer }
+import ../../src/entries { RoutinePage }
+import ../../src/routines
+import ./cast_picker { CastPicker, dancers_with, placement_of, proposal }
+import ./division_card { DivisionCard }
+import ./shell { Shell }
+
+view CastScreen(id: Text) at "/routines/{id}/cast" in Shell {
+  live shown = await Server.entries.one(id)
+  live listed = await Server.dancers.list()
+
+  <title>"Cast of {@shown.entry.title}"</title>
+  <header><hgroup><h1>"Change the cast"</h1><p>{@shown.entry.title}</p></hgroup></header>
+  if @shown.may_change {
+    <CastEditor shown={@shown} roster={@listed.map(it => copy it.dancer)}/>
+  } else {
+    <p class="alert">"Only its teacher or the director can change this cast."</p>
+  }
+}
+
+// This keeps who is joining and leaving, and not the whole cast. So if someone else changes the
+// cast meanwhile, their change shows here and isn't undone.
+view CastEditor(shown: RoutinePage, roster: List<Dancer>) {
+  var joining: List<Text> = []
+  var leaving: List<Text> = []
+  live saved = shown.lineup.cast
+  live ids = @saved.filter(id => not @leaving.has(id)) + @joining.filter(id => not @saved.has(id))
+  live cast = dancers_with(@ids, roster)
+  live division = placement_of(@cast)?.division
+  live is_moving = @division is not none and @division != shown.lineup.division
+  live decision = calls.deciding_on(shown.lineup)
+
+  fn choose(chosen: [Text]) {
+    @joining = chosen.filter(id => not @saved.has(id))
+    @leaving = @saved.filter(id => not chosen.has(id))
+  }
+
+  fn save() {
+    (new_cast, new_division) = proposal(@cast)
+    await Server.routines.change_cast(@decision.seen, new_cast, new_division)
+    toasts.show("The cast is saved. It competes in {new_division.label()}.", kind: :success)
+    router.push("/routines/{shown.entry.id}")
+  }
+
+  <div class="workbench">
+    <form class="card" on.submit={await save()}>
+      <CastPicker roster={roster} ids={@ids} on.change={choose(value)}/>
+      <Names label="Joining" who={dancers_with(@joining, roster)}/>
+      <Names label="Leaving" who={dancers_with(@leaving, roster)}/>
+      if @division is some(division) { <Verdict from={shown.lineup.division} to={division}/> }
+      <footer>
+        <button type="button" on.click={router.push("/routines/{shown.entry.id}")}>"Cancel"</button>
+        <button class="primary">
+          {if @is_moving { "Save and move it" } else { "Save" }}
+        </button>
+      </footer>
+    </form>
+    <DivisionCard cast={@cast}/>
+  </div>
+}
+
+view Names(label: Str, who: List<Dancer>) {
+  if not who.is_empty() {
+    <p class="change"><b>"{label}: "</b> {locale.list(who.map(dancer => Text(dancer.name)))}</p>
+  }
+}
+
+view Verdict(from: Division, to: Division) {
+  if from == to {
+    <p class="alert success" role="status">
+      <Icon name={icons.check}/>
+      "With this cast, it stays in {from.label()}."
+    </p>
+  } else {
+    <p class="alert warning" role="alert">
+      <Icon name={icons.triangle_alert}/>
+      "This would move it from {from.label()} to {to.label()}."
+    </p>
+  }
+}

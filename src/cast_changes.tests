@@ -1,0 +1,106 @@
+// Scenes in which a cast changes, often while someone else is changing something too.
+import calls { Edit }
+import tasks
+import test_tabs { css }
+import server/scenarios { becomes_true, wait }
+import ./dancers { born, find_dancer }
+import ./main { play }
+import ./people { judge, teacher }
+import ./routines { add_to_cast }
+import ./studio { cast_of, enter, entry_of, names_in, open_studio, recast, seen_by }
+
+with scenarios
+
+test "a teacher is warned before a cast change moves a routine" with test_tabs {
+  play(() => {
+    (_, ann) = open_studio()
+    id = enter(ann, "Firefly", "Fay Gus")
+    tab = ann.open_tab("/routines/{id}")
+    tab.click("Change the cast")
+    add_to_cast(tab, "Eli")
+    expect tab.is_visible("With this cast, it stays in Junior Duo/Trio.")
+    add_to_cast(tab, "Ivy")
+    expect tab.is_visible("This would move it from Junior Duo/Trio to Junior Small Group.")
+    tab.click("Remove: Fay, 11")
+    expect tab.is_visible("This would move it from Junior Duo/Trio to Teen Duo/Trio.")
+    expect tab.texts(css(".change")) == ["Joining: Eli and Ivy", "Leaving: Fay"]
+    expect names_in(ann, id) == "Fay Gus"
+
+    tab.click("Save and move it")
+    expect tab.texts(css(".division h2")) == ["Teen Duo/Trio"]
+      and names_in(ann, id) == "Gus Eli Ivy"
+  })
+}
+
+test "a cast can't be emptied" with test_tabs {
+  play(() => {
+    (_, ann) = open_studio()
+    tab = ann.open_tab("/routines/{enter(ann, "Firefly", "Fay")}/cast")
+    tab.click("Remove: Fay, 11")
+    tab.click("Save")
+    expect tab.is_visible("Choose at least one dancer.")
+  })
+}
+
+test "an open editor takes in someone else's change, and stops once to say so" with test_tabs {
+  play(() => {
+    (office, ann) = open_studio()
+    id = enter(ann, "Firefly", "Dee Eli")
+    tab = ann.open_tab("/routines/{id}/cast")
+    add_to_cast(tab, "Fay")
+    office.send(recast(office, id, "Dee Eli Cal"))
+    expect becomes_true(15s, () => tab.is_visible("Save and move it"))
+    tab.click("Save and move it")
+    expect tab.has_text(css("body"), "has changed since") and names_in(ann, id) == "Dee Eli Cal"
+    tab.click("Save and move it")
+    expect names_in(ann, id) == "Dee Eli Cal Fay"
+  })
+}
+
+test "a change that looked harmless is refused if a corrected age makes it a move" {
+  play(() => {
+    (office, ann) = open_studio()
+    id = enter(ann, "Firefly", "Eli")
+    as_previewed = recast(ann, id, "Fay")
+    correction = Edit.of(born("Fay", "2015-06-01"), born("Fay", "2015-01-06"))
+    _ = office.send(Server.dancers.update(find_dancer(office, "Fay").dancer.id, correction))
+    expect ann.send(as_previewed) fails e and e.message.contains("would now be in Teen Solo")
+    expect entry_of(ann, id).division.label() == "Junior Solo"
+  })
+}
+
+test "of two changes that are sent at once, one is saved and the other is told" {
+  play(() => {
+    simulate(only: [], () => {
+      (office, ann) = open_studio()
+      id = enter(ann, "Firefly", "Eli")
+      sends = [ann.new_call(recast(ann, id, "Ava")), office.new_call(recast(office, id, "Jun"))]
+      replies = tasks.map_index(2, i => sends[i].send())
+      expect replies.count(reply => reply.status() == 200) == 1
+      expect replies.count(reply => reply.contains("changed since you saw it")) == 1
+      expect names_in(ann, id) == if replies[0].status() == 200 { "Ava" } else { "Jun" }
+    })
+  })
+}
+
+test "a cast is saved without complaint if the reply is lost" with test_tabs {
+  play(() => {
+    (_, ann) = open_studio()
+    id = enter(ann, "Firefly", "Dee Eli")
+    tab = ann.open_tab("/routines/{id}/cast")
+    add_to_cast(tab, "Fay")
+    tab.set_network(each(:lost_request(1), :lost_reply(1)))
+    tab.click("Save")
+    wait(45s)
+    expect tab.address() == "/routines/{id}" and names_in(ann, id) == "Dee Eli Fay"
+  })
+}
+
+test "only its teacher or the director changes a cast" with test_tabs {
+  play(() => {
+    ((_, ann), bo) = (open_studio(), teacher("Bo"))
+    id = enter(ann, "Firefly", "Dee")
+    expect not bo.open_tab("/routines/{id}").is_visible("Change the cast")
+    expect each(bo, judge("jo")).send(recast(ann, id, "Eli")) fails e and e.kind is :forbidden
+  })
+}
