@@ -32,6 +32,44 @@ test "a teacher is warned before a cast change moves a routine" with test_tabs {
   })
 }
 
+test "a routine shows which substitutions would move it, and asks before one does" with test_tabs {
+  play(() => {
+    (_, ann) = open_studio()
+    id = enter(ann, "Firefly", "Bea Cal Dee Eli")
+    tab = ann.open_tab("/routines/{id}")
+
+    // These add up to 34, and a total of 36 or a dancer of 12 makes it Junior.
+    expect tab.texts(css(".cast small")) == [
+      "Stays put with a stand-in aged 6",
+      "Stays put with a stand-in aged 6",
+      "Stays put with a stand-in aged 6",
+      "Stays put with a stand-in aged 6–11",
+    ]
+
+    tab.click("Swap Eli")
+    expect tab.texts(css(".outcome h3")) == [
+      "Stays in Petite Small Group",
+      "Moves to Petite Duo/Trio",
+      "Moves to Junior Small Group",
+      "Moves to Teen Small Group",
+    ]
+    expect tab.texts(css(".outcome button")).join(" / ")
+      == "Ava, 6 / Fay, 11 / Go on without them / Gus, 12 / Hal, 13 / Ivy, 14 / Jun, 15"
+    tab.click("Fay, 11")
+    expect names_in(ann, id) == "Bea Cal Dee Fay"
+
+    tab.click("Swap Bea")
+    tab.click("Jun, 15")
+    expect tab.is_visible("Move it to Teen Small Group?")
+    tab.click("Cancel")
+    expect names_in(ann, id) == "Bea Cal Dee Fay"
+    tab.click("Go on without them")
+    tab.click("Save and move it")
+    expect tab.texts(css(".division h2")) == ["Junior Duo/Trio"]
+      and names_in(ann, id) == "Cal Dee Fay"
+  })
+}
+
 test "a cast can't be emptied" with test_tabs {
   play(() => {
     (_, ann) = open_studio()

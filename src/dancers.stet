@@ -21,8 +21,12 @@ pub data ListedDancer { dancer: Dancer, details: Details? }
 // This is a children's contest, so a date that makes someone older than this has the wrong year.
 const oldest_believable = 21
 
-pub fn dancer(db: State, id: Str) -> Dancer? {
+fn dancer(db: State, id: Str) -> Dancer? {
   Dancer { id, name: try db.dancers.get(id), age: try db.age_of(id) }
+}
+
+pub fn everyone(db: State) -> List<Dancer> {
+  db.dancers.all().keys().filter_map(id => dancer(db, id))
 }
 
 fn details_of(db: State, caller: access.Caller, id: Str) -> Details? {
@@ -32,9 +36,7 @@ fn details_of(db: State, caller: access.Caller, id: Str) -> Details? {
 export query list(user: User, db: State) -> List<ListedDancer> {
   caller = access.reader(user)
   _ = access.contest(db, caller, :see_ages)
-  db.dancers.all().keys().filter_map(id => {
-    some(ListedDancer { dancer: try dancer(db, id), details: details_of(db, caller, id) })
-  })
+  everyone(db).map(it => ListedDancer { dancer: it, details: details_of(db, caller, it.id) })
 }
 
 export mutation add(edit db: State, edit tx: Tx, details: Details) -> Text {

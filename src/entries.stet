@@ -28,8 +28,15 @@ pub data Entry {
 // back in place of an id, and the mutation refuses if it has changed since.
 pub data Lineup { key id: Text, cast: List<Text>, division: Division }
 
-// `dancers` is the cast with their ages, and is empty for someone who may not see those.
-pub data RoutinePage { entry: Entry, lineup: Lineup, dancers: List<Dancer>, may_change: Bool }
+// `dancers` is the cast with their ages, and `available` is the rest of the roster. Both are empty
+// for someone who may not see ages.
+pub data RoutinePage {
+  entry: Entry,
+  lineup: Lineup,
+  dancers: List<Dancer>,
+  available: List<Dancer>,
+  may_change: Bool,
+}
 
 pub fn lineup(db: State, id: Str, routine: Routine) -> Lineup {
   Lineup { id, cast: routine.cast, division: db.division_of(routine) }
@@ -60,11 +67,14 @@ export query list(user: User, db: State) -> List<Entry> {
 export query one(user: User, db: State, id: Text) -> RoutinePage {
   caller = access.reader(user)
   routine = access.routine(db, caller, id)
-  shown_ids: List<Text> = if caller.may(:see_ages) { routine.cast } else { [] }
+  roster = if caller.may(:see_ages) { dancers.everyone(db) } else { List<Dancer>() }
   RoutinePage {
     entry: entry(db, caller, id, routine),
     lineup: lineup(db, id, routine),
-    dancers: shown_ids.filter_map(dancer_id => dancers.dancer(db, dancer_id)),
+    dancers: routine.cast.filter_map(
+      dancer_id => roster.first_where(it => it.id == dancer_id).map(it => copy it)
+    ),
+    available: roster.filter(dancer => not routine.cast.has(dancer.id)),
     may_change: access.may_change(caller, routine),
   }
 }

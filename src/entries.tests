@@ -13,7 +13,7 @@ test "a routine's screen explains its division, and draws its ages" with scenari
       "3 dancers make a Duo/Trio.",
       "Their average age is 11.66, which rounds down to 11. That's Junior.",
     ]
-    expect tab.texts(css(".cast small")) == ["Age 10", "Age 12", "Age 13"]
+    expect tab.texts(css(".cast .age")) == [", 10", ", 12", ", 13"]
     expect tab.texts(css(".junior [data-age='10'] .dot")) == ["E"]
     expect tab.texts(css(".teen .dot")) == ["G", "H"]
     expect tab.texts(css(".average small")) == ["11"] and tab.texts(css(".chosen b")) == ["Junior"]
@@ -47,7 +47,8 @@ test "a routine is up against the others of its own age and size" with scenarios
 test "a judge sees who is in a routine, but not their ages" with scenarios, test_tabs {
   play(() => {
     (id, jo) = (enter(open_studio().1, "Firefly", "Eli Gus"), judge("jo"))
-    expect jo.send(Server.entries.one(id)).dancers.is_empty()
+    sent = jo.send(Server.entries.one(id))
+    expect sent.dancers.is_empty() and sent.available.is_empty()
     tab = jo.open_tab("/routines/{id}")
     expect tab.texts(css(".cast li > div")) == ["Eli", "Gus"] and tab.is_visible("Junior Duo/Trio")
     expect not tab.is_visible("Withdraw")

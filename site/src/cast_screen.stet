@@ -5,7 +5,6 @@ import locale
 import router
 import widgets/toasts
 import ../../share/divisions { Division }
-import ../../src/dancers
 import ../../src/dancers { Dancer }
 import ../../src/entries { RoutinePage }
 import ../../src/routines
@@ -15,12 +14,11 @@ import ./shell { Shell }
 
 view CastScreen(id: Text) at "/routines/{id}/cast" in Shell {
   live shown = await Server.entries.one(id)
-  live listed = await Server.dancers.list()
 
   <title>"Cast of {@shown.entry.title}"</title>
   <header><hgroup><h1>"Change the cast"</h1><p>{@shown.entry.title}</p></hgroup></header>
   if @shown.may_change {
-    <CastEditor shown={@shown} roster={@listed.map(it => copy it.dancer)}/>
+    <CastEditor shown={@shown}/>
   } else {
     <p class="alert">"Only its teacher or the director can change this cast."</p>
   }
@@ -28,12 +26,13 @@ view CastScreen(id: Text) at "/routines/{id}/cast" in Shell {
 
 // This keeps who is joining and leaving, and not the whole cast. So if someone else changes the
 // cast meanwhile, their change shows here and isn't undone.
-view CastEditor(shown: RoutinePage, roster: List<Dancer>) {
+view CastEditor(shown: RoutinePage) {
   var joining: List<Text> = []
   var leaving: List<Text> = []
+  live roster = shown.dancers + shown.available
   live saved = shown.lineup.cast
   live ids = @saved.filter(id => not @leaving.has(id)) + @joining.filter(id => not @saved.has(id))
-  live cast = dancers_with(@ids, roster)
+  live cast = dancers_with(@ids, @roster)
   live division = placement_of(@cast)?.division
   live is_moving = @division is not none and @division != shown.lineup.division
   live decision = calls.deciding_on(shown.lineup)
@@ -52,9 +51,9 @@ view CastEditor(shown: RoutinePage, roster: List<Dancer>) {
 
   <div class="workbench">
     <form class="card" on.submit={await save()}>
-      <CastPicker roster={roster} ids={@ids} on.change={choose(value)}/>
-      <Names label="Joining" who={dancers_with(@joining, roster)}/>
-      <Names label="Leaving" who={dancers_with(@leaving, roster)}/>
+      <CastPicker roster={@roster} ids={@ids} on.change={choose(value)}/>
+      <Names label="Joining" who={dancers_with(@joining, @roster)}/>
+      <Names label="Leaving" who={dancers_with(@leaving, @roster)}/>
       if @division is some(division) { <Verdict from={shown.lineup.division} to={division}/> }
       <footer>
         <button type="button" on.click={router.push("/routines/{shown.entry.id}")}>"Cancel"</button>

@@ -1,12 +1,12 @@
 // One routine: its cast, its division and who it's up against.
-import avatar { Avatar }
 import calls
 import editing { Draft }
 import router
 import widgets/dialog
-import ../../src/entries { Entry, Lineup, RoutinePage }
+import ../../src/entries { Entry, Lineup }
 import ../../src/routines { Details }
 import ./badges { DivisionBadge }
+import ./cast_card { CastCard }
 import ./division_card { DivisionCard }
 import ./entry_screen { StyleOptions }
 import ./layout { Field }
@@ -31,30 +31,6 @@ view RoutineScreen(id: Text) at "/routines/{id}" in Shell {
       if not @shown.dancers.is_empty() { <DivisionCard cast={@shown.dancers}/> }
       <Rivals entry={@entry} entered={@entered}/>
     </div>
-  </div>
-}
-
-view CastCard(shown: RoutinePage) {
-  <div class="card stack">
-    <div class="row">
-      <h2>"Cast"</h2>
-      if shown.may_change {
-        <a class="button primary end" href="/routines/{shown.entry.id}/cast">"Change the cast"</a>
-      }
-    </div>
-    <ul class="list cast">
-      for performer in shown.entry.cast {
-        <li>
-          <Avatar name={performer.name}/>
-          <div>
-            {performer.name}
-            if shown.dancers.first_where(it => it.id == performer.id) is some(dancer) {
-              <small>"Age {dancer.age}"</small>
-            }
-          </div>
-        </li>
-      }
-    </ul>
   </div>
 }
 

@@ -1,0 +1,112 @@
+// A routine's cast. For each dancer, it shows which substitutions would move the routine.
+import avatar { Avatar }
+import calls
+import icons { Icon }
+import widgets/dialog
+import widgets/toasts
+import ../../share/divisions { Division }
+import ../../src/dancers { Dancer }
+import ../../src/entries { Performer, RoutinePage }
+import ../../src/routines
+import ./badges { DivisionBadge }
+import ./cast_picker { proposal }
+import ./stand_ins { Outcome, cast_with, leeway, outcomes }
+
+pub view CastCard(shown: RoutinePage) {
+  live decision = calls.deciding_on(shown.lineup)
+  var absent_id: Text? = none
+
+  fn substitute(absent: Dancer, stand_in: Dancer?) {
+    (cast, division) = proposal(cast_with(shown.dancers, absent.id, stand_in))
+    if division != shown.lineup.division {
+      is_sure = await dialog.confirm(
+        "Move it to {division.label()}?",
+        detail: "{shown.entry.title} would no longer compete in {shown.lineup.division.label()}.",
+        accept: "Save and move it",
+      )
+      if not is_sure { return }
+    }
+
+    await Server.routines.change_cast(@decision.seen, cast, division)
+    toasts.show("The cast is saved. It competes in {division.label()}.", kind: :success)
+    @absent_id = none
+  }
+
+  <div class="card stack">
+    <div class="row">
+      <h2>"Cast"</h2>
+      if shown.may_change {
+        <a class="button primary end" href="/routines/{shown.entry.id}/cast">"Change the cast"</a>
+      }
+    </div>
+    <ul class="list cast">
+      for performer in shown.entry.cast {
+        <CastRow shown={shown} performer={performer} on.swap={@absent_id = performer.id}/>
+      }
+    </ul>
+  </div>
+
+  if shown.may_change and shown.dancers.first_where(it => it.id == @absent_id) is some(absent) {
+    <dialog.Dialog class="stand-ins" aria-label="Stand-ins" on.close={@absent_id = none}>
+      <StandIns shown={shown} absent={absent} on.pick={await substitute(absent, value)}/>
+      <footer><button on.click={@absent_id = none}>"Keep the cast"</button></footer>
+    </dialog.Dialog>
+  }
+}
+
+view CastRow(shown: RoutinePage, performer: Performer, on.swap) {
+  live dancer = shown.dancers.first_where(it => it.id == performer.id)
+
+  <li>
+    <Avatar name={performer.name}/>
+    <div>
+      {performer.name}
+      if @dancer is some(dancer) { <span class="muted age">", {dancer.age}"</span> }
+      if shown.may_change {
+        <small>{leeway(shown.dancers, performer.id, shown.available)}</small>
+      }
+    </div>
+    if shown.may_change {
+      <button class="small" aria-label="Swap {performer.name}" on.click={on.swap()}>
+        <Icon name={icons.arrow_left_right}/>
+        "Swap"
+      </button>
+    }
+  </li>
+}
+
+view StandIns(shown: RoutinePage, absent: Dancer, on.pick: Dancer?) {
+  live found = outcomes(shown.dancers, absent.id, shown.available)
+
+  <hgroup>
+    <h2>"If {absent.name} is out"</h2>
+    <p>"Choose who takes their place in {shown.entry.title}."</p>
+  </hgroup>
+  if @found.is_empty() { <p class="empty">"There's nobody else on the roster."</p> }
+  for outcome in @found key outcome.division.label() {
+    <OutcomeGroup outcome={outcome} current={shown.lineup.division} on.pick={await on.pick(value)}/>
+  }
+}
+
+view OutcomeGroup(outcome: Outcome, current: Division, on.pick: Dancer?) {
+  live is_move = outcome.division != current
+
+  <div class="outcome" class.moves={@is_move}>
+    <h3 class={if @is_move { "warning" } else { "success" }}>
+      <Icon name={if @is_move { icons.triangle_alert } else { icons.check }}/>
+      {if @is_move { "Moves to " } else { "Stays in " }}
+      <DivisionBadge division={outcome.division}/>
+    </h3>
+    <div class="row">
+      for stand_in in outcome.stand_ins key (stand_in?.id else "") {
+        <button class="small" on.click={await on.pick(stand_in)}>
+          if stand_in is some(dancer) {
+            "{dancer.name}, {dancer.age}"
+          } else {
+            "Go on without them"
+          }
+        </button>
+      }
+    </div>
+  </div>
+}
