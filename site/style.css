@@ -28,9 +28,12 @@ h2 { font-family: var(--font-heading); font-size: 1.35rem }
     linear-gradient(120deg, #3d0f45, #7d1558);
 }
 
-.marquee { padding: 1.75rem 2rem; border-radius: calc(var(--radius) * 1.5) }
+.marquee { display: flex; flex-wrap: wrap; align-items: center; justify-content: space-between; gap: 1rem; padding: 1.75rem 2rem; border-radius: calc(var(--radius) * 1.5) }
 .marquee h1 { color: inherit; font-size: clamp(1.8rem, 4vw, 2.6rem) }
-.marquee p { color: var(--footlights); font-size: 1.05rem }
+.marquee hgroup p { color: var(--footlights); font-size: 1.05rem }
+.marquee .button { color: #3d0f45; background: var(--footlights); font-weight: 600 }
+.tally { display: flex; flex-wrap: wrap; gap: 0.4rem; margin: 0.9rem 0 0 }
+.tally span { padding: 0.15rem 0.7rem; border-radius: 1rem; background: #ffffff22 }
 
 /* Each age group's colors. */
 .mini { --tint: light-dark(#ffe8d6, #4a2c14); --ink: light-dark(#8a3d05, #ffc9a0) }

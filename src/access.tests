@@ -9,7 +9,7 @@ import ./main { play }
 import ./pasted_roster
 import ./people { invited, judge, teacher }
 import ./routines
-import ./studio { enter, recast, seen_by }
+import ./studio { cast_of, enter, open_studio, recast, seen_by }
 
 // This finds each export by itself, and fails if one teacher can change what's another's, or if a
 // role can use an export that isn't listed for it below.
@@ -35,6 +35,7 @@ fn play_with_contest(scene: fn()) {
 // Each role is refused everything but what's listed, so an export that's added later is too.
 const for_everyone = """
   /_calls/account/* /_calls/reset/* /_calls/session /_calls/sign_out /_calls/contest/overview
+  /_calls/entries/list
   """
 
 const for_teachers = "/_calls/entries/* /_calls/dancers/list /_calls/routines/*"
@@ -101,6 +102,21 @@ test "only the director can tell two birth dates apart that give the same age" w
       outsiders: [ann, jo, joined("new"), anonymous()],
       () => office.post_call(Server.dancers.add(born("Mia", "2016-03-03"))),
       () => office.post_call(Server.dancers.add(born("Mia", "2017-03-02"))),
+    )
+  })
+}
+
+test "someone who has no role can't tell what has been entered" with scenarios {
+  set_time_limit(5m)
+  two_worlds.run(play, worlds => {
+    (_, ann) = open_studio()
+    (cast, division) = cast_of(ann, "Dee Eli")
+    entering =
+      Server.routines.enter(cast, division, routines.Details { title: "Firefly", style: :tap })
+    _ = worlds.secretly(
+      owner: ann,
+      outsiders: [joined("new"), anonymous()],
+      () => ann.post_call(entering),
     )
   })
 }

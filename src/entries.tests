@@ -54,3 +54,18 @@ test "a judge sees who is in a routine, but not their ages" with scenarios, test
     expect not tab.is_visible("Withdraw")
   })
 }
+
+test "the board has each routine in its division, and counts a dancer once"
+    with scenarios, test_tabs {
+  play(() => {
+    ((_, ann), bo) = (open_studio(), teacher("Bo"))
+    _ = (enter(ann, "A", "Dee"), enter(bo, "B", "Fay"), enter(bo, "C", "Dee Fay"))
+    _ = (enter(ann, "D", "Ava Bea Dee Jun"), enter(bo, "E", "Dee"), enter(bo, "F", "Fay"))
+    tab = ann.open_tab("/")
+    expect tab.texts(css(".tally span")) == ["6 routines", "5 dancers", "3 divisions"]
+    expect tab.texts(css("[aria-label='Junior Solo'] b")) == ["A", "B", "E", "F"]
+    expect tab.texts(css("[aria-label='Junior Duo/Trio'] b")) == ["C"]
+    expect tab.texts(css(".teen [aria-label='Teen Small Group'] b")) == ["D"]
+    expect tab.texts(css(".mine b")) == ["A", "D"] and tab.count(css(".tile")) == 6
+  })
+}

@@ -1,17 +1,27 @@
 // The first screen, which is the contest at a glance.
 import locale
 import ../../src/account
+import ../../src/account { Me }
+import ../../src/contest
 import ../../src/contest { Overview }
+import ../../src/entries { Entry }
+import ./board { Board }
 import ./contest_screen { NewContestForm }
 import ./shell { Shell }
 
 view HomeScreen() at "/" in Shell {
   live me = await Server.account.me()
   live overview = await Server.contest.overview()
+  live entered = await Server.entries.list()
 
   if @overview is some(overview) {
     <title>{overview.details.name}</title>
-    <Marquee overview={overview}/>
+    <Marquee overview={overview} entered={@entered} me={@me}/>
+    if @entered.is_empty() and @me.allowed.has(:run_contest) { <FirstSteps/> }
+    <Board entered={@entered}/>
+    <p class="muted">
+      "A routine's age group comes from its cast's average age on the day, rounded down. It's never more than one group below its oldest dancer's."
+    </p>
   } else if @me.allowed.has(:run_contest) {
     <header>
       <hgroup>
@@ -27,13 +37,38 @@ view HomeScreen() at "/" in Shell {
   }
 }
 
-view Marquee(overview: Overview) {
-  <header class="stage marquee">
-    <hgroup>
-      <h1>{overview.details.name}</h1>
-      <p>"{locale.date(overview.details.date, :full)} · {countdown(overview.days_to_go)}"</p>
-    </hgroup>
-  </header>
+view Marquee(overview: Overview, entered: List<Entry>, me: Me) {
+  live dancer_ids = Set.of(entered.flat_map(entry => entry.cast.map(performer => performer.id)))
+  live divisions = Set.of(entered.map(entry => entry.division))
+
+  <div class="stage marquee">
+    <div>
+      <hgroup>
+        <h1>{overview.details.name}</h1>
+        <p>"{locale.date(overview.details.date, :full)} · {countdown(overview.days_to_go)}"</p>
+      </hgroup>
+      <p class="tally">
+        <span>{entered.size.with_noun("routine", "routines")}</span>
+        <span>{@dancer_ids.size.with_noun("dancer", "dancers")}</span>
+        <span>{@divisions.size.with_noun("division", "divisions")}</span>
+      </p>
+    </div>
+    if me.allowed.has(:enter_routines) {
+      <a class="button" href="/routines/new">"Enter a routine"</a>
+    }
+  </div>
+}
+
+view FirstSteps() {
+  <p class="alert">
+    <span>
+      "Next, "
+      <a href="/dancers">"add your dancers"</a>
+      " and "
+      <a href="/people">"invite your teachers and a judge"</a>
+      ". Routines will appear below as they're entered."
+    </span>
+  </p>
 }
 
 fn countdown(days_to_go: Int) -> Text {
