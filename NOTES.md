@@ -41,3 +41,4 @@ Scores and results:
 - A pasted list of dancers takes dates year first, and adds nobody if any line is wrong.
 - A dancer can't be taken off the roster while they're in a cast.
 - A routine's style has no bearing on its division.
+- If a change by the director moves a routine, its teacher gets a notice on their first screen until they dismiss it.

@@ -62,8 +62,10 @@ pub fn routine(db: State, caller: Caller, id: Str) -> Routine {
   db.routines.get(id) else fail calls.not_found("That routine has been withdrawn.")
 }
 
+pub fn Caller.owns(self, saved: Routine) -> Bool { saved.teacher_id == @id }
+
 pub fn may_change(caller: Caller, saved: Routine) -> Bool {
-  caller.may(:enter_routines) and (caller.role is :director or saved.teacher_id == caller.id)
+  caller.may(:enter_routines) and (caller.role is :director or caller.owns(saved))
 }
 
 pub fn routine_to_change(db: State, caller: Caller, id: Str) -> Routine {
@@ -72,5 +74,16 @@ pub fn routine_to_change(db: State, caller: Caller, id: Str) -> Routine {
     fail calls.forbidden("Only its teacher or the director can change that routine.")
   }
 
+  saved
+}
+
+pub fn own_routines(db: State, caller: Caller) -> List<(Text, Routine)> {
+  db.entered().filter(((_, saved)) => caller.may(:enter_routines) and caller.owns(saved))
+}
+
+pub fn own_routine(db: State, caller: Caller, id: Str) -> Routine {
+  caller.permit(:enter_routines)
+  saved = routine(db, caller, id)
+  if not caller.owns(saved) { fail calls.forbidden("That isn't your routine.") }
   saved
 }

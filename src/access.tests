@@ -1,4 +1,4 @@
-import calls { Edit }
+import calls { Edit, Seen }
 import server/access_test { Customer }
 import server/scenarios { TestClient, anonymous }
 import server/two_worlds
@@ -6,6 +6,7 @@ import ./account { director, joined }
 import ./contest { set_up_contest }
 import ./dancers { born }
 import ./main { play }
+import ./moves
 import ./pasted_roster
 import ./people { invited, judge, teacher }
 import ./routines
@@ -35,10 +36,12 @@ fn play_with_contest(scene: fn()) {
 // Each role is refused everything but what's listed, so an export that's added later is too.
 const for_everyone = """
   /_calls/account/* /_calls/reset/* /_calls/session /_calls/sign_out /_calls/contest/overview
-  /_calls/entries/list
+  /_calls/entries/list /_calls/moves/unseen
   """
 
-const for_teachers = "/_calls/entries/* /_calls/dancers/list /_calls/routines/*"
+const for_teachers =
+  "/_calls/entries/* /_calls/dancers/list /_calls/routines/* /_calls/moves/acknowledge"
+
 const for_judges = "/_calls/entries/*"
 
 // This is called for each of two teachers, on one server.
@@ -49,7 +52,7 @@ fn set_up_users(name: Str) -> Customer {
   expect signed_out.post("/_calls/sign_out", "").status() == 204
   (leaver, leaver_id) = invited("left-{name}", :director)
   _ = office.send(Server.pasted_roster.add("dancer-{name}, 2017-01-01\npartner-{name}, 2016-01-01"))
-  work_on_routines(user, name)
+  work_on_routines(user, office, name)
   Customer {
     people: [user],
     staff: [copy office, copy panel],
@@ -64,9 +67,12 @@ fn set_up_users(name: Str) -> Customer {
 }
 
 // The test copies these calls, which it couldn't make up by itself.
-fn work_on_routines(owner: TestClient, name: Str) {
+fn work_on_routines(owner: TestClient, office: TestClient, name: Str) {
   id = enter(owner, "draft-{name}", "dancer-{name}")
   owner.send(recast(owner, id, "dancer-{name} partner-{name}"))
+  office.send(recast(office, id, "dancer-{name}"))
+  owner.send(Server.moves.acknowledge(Seen.of(copy owner.send(Server.moves.unseen())[0])))
+  office.send(recast(office, id, "dancer-{name} partner-{name}"))
   was = routines.Details { title: "draft-{name}", style: :jazz }
   _ = owner.send(Server.routines.update(id, Edit.of(was, routines.Details {
     ..was,

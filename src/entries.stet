@@ -48,7 +48,7 @@ pub fn entry(db: State, caller: Caller, id: Str, routine: Routine) -> Entry {
     title: routine.title,
     style: routine.style,
     teacher: account.name_of(db, routine.teacher_id),
-    is_mine: routine.teacher_id == caller.id,
+    is_mine: caller.owns(routine),
     cast: routine.cast.map(dancer_id => performer(db, dancer_id)),
     division: db.division_of(routine),
   }

@@ -6,6 +6,7 @@ import ./account_mail
 import ./contest
 import ./dancers
 import ./entries
+import ./moves
 import ./pasted_roster
 import ./people
 import ./reset
@@ -25,6 +26,7 @@ pub fn add(edit router: backend.Router) {
   contest.add_routes(edit router)
   dancers.add_routes(edit router)
   entries.add_routes(edit router)
+  moves.add_routes(edit router)
   pasted_roster.add_routes(edit router)
   people.add_routes(edit router)
   reset.add_routes(edit router)

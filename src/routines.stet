@@ -32,6 +32,7 @@ export mutation enter(
     title,
     style,
     cast,
+    known_division: shown,
   })
 
   id
@@ -52,11 +53,12 @@ export mutation change_cast(
   cast: Cast,
   shown: Division,
 ) {
-  id = seen.value.id
-  saved = access.routine_to_change(db, access.writer(tx), id)
+  (caller, id) = (access.writer(tx), seen.value.id)
+  saved = access.routine_to_change(db, caller, id)
   seen.check_unchanged(entries.lineup(db, id, saved))
   check_division(db, cast, shown)
-  db.routines.put(id, Routine { ..saved, cast })
+  known_division = if caller.owns(saved) { shown } else { saved.known_division }
+  db.routines.put(id, Routine { ..saved, cast, known_division })
 }
 
 export mutation withdraw(edit db: State, edit tx: Tx, seen: Seen<Lineup>) {

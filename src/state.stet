@@ -28,7 +28,15 @@ pub type Cast = List<Text>
 pub data Contest { name: Name, date: Date, time_zone: Text, starts_at: Moment }
 
 // A routine's division isn't saved. It's worked out from the cast, so it can't be out of date.
-pub data Routine { contest: Int, teacher_id: Text, title: Title, style: Style, cast: Cast }
+// `known_division` is only where its teacher last saw it, so that they can be told if it moves.
+pub data Routine {
+  contest: Int,
+  teacher_id: Text,
+  title: Title,
+  style: Style,
+  cast: Cast,
+  known_division: Division,
+}
 
 pub data RoutineIndexes { contest: store.Index<Int> }
 

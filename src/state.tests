@@ -2,6 +2,7 @@
 // would notice if a rule were weakened or removed.
 
 const contest_day = Date { year: 2027, month: 3, day: 20 }
+const senior_solo = Division { age_group: :senior, size: :solo }
 
 fn sample_contest() -> Contest {
   Contest {
@@ -13,7 +14,14 @@ fn sample_contest() -> Contest {
 }
 
 fn solo_by(teacher_id: Str, dancer_id: Str) -> Routine {
-  Routine { contest: 1, teacher_id, title: "Firefly", style: :jazz, cast: [Text(dancer_id)] }
+  Routine {
+    contest: 1,
+    teacher_id,
+    title: "Firefly",
+    style: :jazz,
+    cast: [Text(dancer_id)],
+    known_division: senior_solo,
+  }
 }
 
 // Ann has entered a solo for Zoe.

@@ -5,12 +5,15 @@ import locale
 import widgets/combobox { Option }
 import widgets/toasts
 import ../../src/contest { Details }
+import ../../src/moves
 import ./layout { Field }
+import ./move_notices { MovesAhead }
 import ./shell { Shell }
 
 view ContestScreen() at "/contest" in Shell {
   live saved = await Server.contest.details()
   var draft = Draft.of(@saved)
+  live moving = Server.moves.if_held_on(@draft.date.value())
 
   <title>"Contest"</title>
   <header><h1>"Contest"</h1></header>
@@ -24,6 +27,7 @@ view ContestScreen() at "/contest" in Shell {
     }
   >
     <ContestFields details={edit @draft}/>
+    <MovesAhead moves={@moving}/>
     <footer><button class="primary">"Save"</button></footer>
   </form>
 }

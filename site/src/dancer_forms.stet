@@ -4,8 +4,10 @@ import editing { Draft }
 import widgets/dialog
 import widgets/toasts
 import ../../src/dancers { Details }
+import ../../src/moves
 import ../../src/pasted_roster
 import ./layout { Field }
+import ./move_notices { MovesAhead }
 
 // This stays open, since dancers are usually added a class at a time.
 pub view AddDancerDialog(on.close) {
@@ -58,6 +60,7 @@ pub view PasteDancersDialog(on.close) {
 
 pub view EditDancerDialog(id: Text, saved: Details, on.close) {
   var draft = Draft.of(saved)
+  live moving = Server.moves.if_born_on(id, @draft.birth_date.value())
 
   <dialog.Dialog aria-label="Edit a dancer" on.close={on.close()}>
     <form
@@ -72,6 +75,7 @@ pub view EditDancerDialog(id: Text, saved: Details, on.close) {
       <h2>{saved.name}</h2>
       <Field label="Full name" value={edit @draft.name} required autocomplete="off"/>
       <Field label="Date of birth" type="date" value={edit @draft.birth_date} required/>
+      <MovesAhead moves={@moving}/>
       <footer>
         <button type="button" on.click={on.close()}>"Cancel"</button>
         <button class="primary">"Save"</button>

@@ -5,19 +5,23 @@ import ../../src/account { Me }
 import ../../src/contest
 import ../../src/contest { Overview }
 import ../../src/entries { Entry }
+import ../../src/moves
 import ./board { Board }
 import ./contest_screen { NewContestForm }
+import ./move_notices { MovedNotice }
 import ./shell { Shell }
 
 view HomeScreen() at "/" in Shell {
   live me = await Server.account.me()
   live overview = await Server.contest.overview()
   live entered = await Server.entries.list()
+  live moved = await Server.moves.unseen()
 
   if @overview is some(overview) {
     <title>{overview.details.name}</title>
     <Marquee overview={overview} entered={@entered} me={@me}/>
     if @entered.is_empty() and @me.allowed.has(:run_contest) { <FirstSteps/> }
+    for move in @moved { <MovedNotice move={move}/> }
     <Board entered={@entered}/>
     <p class="muted">
       "A routine's age group comes from its cast's average age on the day, rounded down. It's never more than one group below its oldest dancer's."
