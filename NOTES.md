@@ -42,3 +42,4 @@ Scores and results:
 - A dancer can't be taken off the roster while they're in a cast.
 - A routine's style has no bearing on its division.
 - If a change by the director moves a routine, its teacher gets a notice on their first screen until they dismiss it.
+- A new entry goes last in the running order. A dancer who is in two routines in a row is flagged as a quick change.

@@ -14,6 +14,7 @@ h2 { font-family: var(--font-heading); font-size: 1.35rem }
 .slim { max-width: 32rem }
 .workbench { display: grid; grid-template-columns: repeat(auto-fit, minmax(min(24rem, 100%), 1fr)); gap: 1.5rem; align-items: start }
 .picker { display: grid; gap: 0.4rem }
+.cue { flex: none; min-width: 2rem; color: var(--primary-text); font: 700 1.4rem var(--font-heading); font-variant-numeric: lining-nums; text-align: center }
 .list > li { align-items: center }
 .refusal { max-width: 36rem; margin: 15vh auto }
 .refusal h1 { color: var(--foreground); font-size: 1.5rem }
@@ -69,4 +70,8 @@ fieldset[name=code] { display: contents }
   .lobby { grid-template: auto 1fr / 1fr }
   .lobby > main { align-self: start }
   .marquee { padding: 1.25rem }
+}
+
+@media print {
+  .screen-only { display: none }
 }

@@ -58,11 +58,12 @@ fn performer(db: State, id: Str) -> Performer {
   Performer { id, name: db.dancers.get(id) else panic("a cast's dancers are on the roster") }
 }
 
-// Someone who has no role yet is sent nothing, and their first screen says why.
+// Gives the running order. Someone who has no role yet is sent nothing, and their first screen says
+// why.
 export query list(user: User, db: State) -> List<Entry> {
   caller = access.reader(user)
   if not caller.may(:see_contest) { return [] }
-  db.entered().map(((id, routine)) => entry(db, caller, id, routine))
+  db.program().map(((id, routine)) => entry(db, caller, id, routine))
 }
 
 export query one(user: User, db: State, id: Text) -> RoutinePage {

@@ -9,7 +9,7 @@ pub State is saved_state.Stored {
 
   fn rules(before: State, after: State, edit tx: saved_state.Tx) {
     // A new table won't compile until it's listed here.
-    State { names, contests, dancers, birth_dates, routines } = after
+    State { names, contests, dancers, birth_dates, routines, running_orders } = after
     role = roles.with_rank(tx.role)
     is_director = role is :director
 
@@ -18,7 +18,8 @@ pub State is saved_state.Stored {
 
     kept_contests = tx.keeps_rule(
       "only the director sets up the contest",
-      contests.all_changes(before.contests, (_, _, _) => is_director),
+      contests.all_changes(before.contests, (_, _, _) => is_director)
+        and running_orders.all_changes(before.running_orders, (_, _, _) => is_director),
     )
     proved require kept_contests
 

@@ -56,6 +56,9 @@ pub type State {
   pub birth_dates: store.Table<Text, Private<Date>> = store.Table(),
 
   pub routines: store.Table<Text, Routine, store.InMemory, RoutineIndexes> = store.Table(),
+
+  // The routines' ids as the director last arranged them, by the contest's number.
+  pub running_orders: store.Table<Int, List<Text>> = store.Table(),
 }
 
 pub State is store.Tables
@@ -85,6 +88,12 @@ pub fn State.remove_dancer(edit self, id: Str) {
 // The routines in the contest that's being held, with their ids, in the order they were entered.
 pub fn State.entered(self) -> List<(Text, Routine)> {
   @routines.all_with_key(it => it.contest, @contest_number()).to_list()
+}
+
+// The same routines in running order. Any that the director hasn't placed yet come last.
+pub fn State.program(self) -> List<(Text, Routine)> {
+  order = @running_orders.get(@contest_number()) else List<Text>()
+  @entered().sorted_by(((id, _)) => order.find(id) else order.size)
 }
 
 pub fn State.routines_with(self, dancer_id: Str) -> List<(Text, Routine)> {

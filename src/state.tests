@@ -56,6 +56,8 @@ test "only the director sets up the contest" {
   expect broken_rule("di", :director, db => db.contests.put(1, renamed)) == ""
   expect broken_rule("ann", each(Role.waiting, :teacher, :judge), db => db.contests.put(1, renamed))
     == "only the director sets up the contest"
+  expect broken_rule("ann", :teacher, db => db.running_orders.put(1, ["firefly"]))
+    == "only the director sets up the contest"
 }
 
 test "only the director keeps the roster" {

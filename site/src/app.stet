@@ -8,6 +8,7 @@ import ./contest_screen
 import ./dancers_screen
 import ./entry_screen
 import ./home_screen
+import ./order_screen
 import ./people_screen
 import ./reset_screens
 import ./routine_screen

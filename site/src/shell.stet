@@ -18,6 +18,7 @@ pub view Shell(children: view()) in Layout {
         if @me.allowed.has(:see_contest) {
           <NavLink to="/" section=""><Icon name={icons.layout_grid}/>"Divisions"</NavLink>
           <NavLink to="/routines" section="routines"><Icon name={icons.music}/>"Routines"</NavLink>
+          <NavLink to="/order" section="order"><Icon name={icons.list_ordered}/>"Order"</NavLink>
         }
         if @me.allowed.has(:see_ages) {
           <NavLink to="/dancers" section="dancers"><Icon name={icons.users}/>"Dancers"</NavLink>
