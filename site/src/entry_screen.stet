@@ -28,6 +28,7 @@ view EntryScreen() at "/routines/new" in Shell {
     <p class="alert warning">"The director hasn't added any dancers to the roster yet."</p>
   }
   <div class="workbench">
+    // allow(unchecked-edit): This form only adds a routine.
     <form class="card" on.submit={await enter(form)}>
       <Field label="Title" name="title" required autocomplete="off" autofocus/>
       <label>"Style" <select name="style"><StyleOptions/></select></label>
