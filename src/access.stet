@@ -6,13 +6,15 @@ import server/backend { Tx, User }
 import server/private_rows
 import ./roles
 import ./roles { Role }
-import ./state { Contest, Routine, State }
+import ./state { Contest, Routine, Score, State }
 
-pub type Action = see_contest | see_ages | enter_routines | keep_roster | run_contest
+pub type Action = see_contest | see_ages | enter_routines | keep_roster | run_contest | score
 
 table may(role: Role, action: Action) -> Bool {
   :waiting  | _                            => false
   _         | :see_contest                 => true
+  :judge    | :score                       => true
+  _         | :score                       => false
   :director | _                            => true
   :teacher  | :see_ages or :enter_routines => true
   _         | _                            => false
@@ -26,6 +28,7 @@ table refusal(action: Action) -> Str {
   :see_ages       => "Only teachers and the director can see the roster."
   :enter_routines => "Only teachers and the director can enter or change a routine."
   :keep_roster    => "Only the director can change the roster."
+  :score          => "Only a judge can score."
   :run_contest    => "Only the director can do that."
 }
 
@@ -77,6 +80,18 @@ pub fn routine_to_change(db: State, caller: Caller, id: Str) -> Routine {
   saved
 }
 
+// For a new cast or a withdrawal.
+pub fn routine_to_recast(db: State, caller: Caller, id: Str) -> Routine {
+  saved = routine_to_change(db, caller, id)
+  if db.scores.has(id) {
+    fail calls.invalid(
+      "That routine has been scored, so its cast is locked and it can't be withdrawn."
+    )
+  }
+
+  saved
+}
+
 pub fn own_routines(db: State, caller: Caller) -> List<(Text, Routine)> {
   db.entered().filter(((_, saved)) => caller.may(:enter_routines) and caller.owns(saved))
 }
@@ -85,5 +100,29 @@ pub fn own_routine(db: State, caller: Caller, id: Str) -> Routine {
   caller.permit(:enter_routines)
   saved = routine(db, caller, id)
   if not caller.owns(saved) { fail calls.forbidden("That isn't your routine.") }
+  saved
+}
+
+pub fn score(db: State, caller: Caller, routine_id: Str) -> Score? {
+  if caller.may(:score) { db.scores.get(routine_id) } else { none }
+}
+
+// Says why a judge can't score this routine or correct its score, or gives none if they can.
+pub fn scoring_refusal(db: State, caller: Caller, id: Str, now: Moment) -> Str? {
+  saved = db.routines.get(id) else return "That routine has been withdrawn."
+  held = db.contests.get(saved.contest) else panic("a routine is entered in a contest")
+  if now < held.starts_at { return "Scoring opens on the contest date." }
+  if caller.owns(saved) { return "You can't score a routine that you entered." }
+  if db.scores.get(id) is some(given) and given.judge_id != caller.id {
+    return "Another judge has scored this routine."
+  }
+
+  none
+}
+
+pub fn routine_to_score(db: State, caller: Caller, id: Str, now: Moment) -> Routine {
+  caller.permit(:score)
+  saved = routine(db, caller, id)
+  if scoring_refusal(db, caller, id, now) is some(reason) { fail calls.forbidden(reason) }
   saved
 }

@@ -10,7 +10,8 @@ import ./moves
 import ./pasted_roster
 import ./people { invited, judge, teacher }
 import ./routines
-import ./studio { cast_of, enter, open_studio, recast, seen_by }
+import ./scoring
+import ./studio { card, cast_of, enter, give_score, open_studio, recast, seen_by, wait_for_the_day }
 
 // This finds each export by itself, and fails if one teacher can change what's another's, or if a
 // role can use an export that isn't listed for it below.
@@ -29,6 +30,7 @@ test "each route keeps users apart" with scenarios {
 fn play_with_contest(scene: fn()) {
   play(() => {
     _ = set_up_contest()
+    wait_for_the_day()
     scene()
   })
 }
@@ -42,7 +44,7 @@ const for_everyone = """
 const for_teachers =
   "/_calls/entries/* /_calls/dancers/list /_calls/routines/* /_calls/moves/acknowledge"
 
-const for_judges = "/_calls/entries/*"
+const for_judges = "/_calls/entries/* /_calls/scoring/*"
 
 // This is called for each of two teachers, on one server.
 fn set_up_users(name: Str) -> Customer {
@@ -53,6 +55,9 @@ fn set_up_users(name: Str) -> Customer {
   (leaver, leaver_id) = invited("left-{name}", :director)
   _ = office.send(Server.pasted_roster.add("dancer-{name}, 2017-01-01\npartner-{name}, 2016-01-01"))
   work_on_routines(user, office, name)
+  scored = enter(user, "scored-{name}", "partner-{name}")
+  give_score(panel, scored, 80)
+  _ = panel.send(Server.scoring.correct(scored, Edit.of(card(80), card(85, "comment-{name}"))))
   Customer {
     people: [user],
     staff: [copy office, copy panel],

@@ -58,7 +58,14 @@ export mutation create(edit db: State, edit tx: Tx, details: Details) {
 export mutation update(edit db: State, edit tx: Tx, change: Edit<Details>) -> Details {
   saved = access.contest(db, access.writer(tx), :run_contest)
   contest = contest_from(change.over(details_of(saved)))
-  if contest.date != saved.date { check_date(contest, tx.now) }
+  if contest.date != saved.date {
+    if db.has_scores_in(db.contest_number()) {
+      fail calls.invalid("Scoring has begun, so the date can't change.", field: "date")
+    }
+
+    check_date(contest, tx.now)
+  }
+
   db.contests.put(db.contest_number(), contest)
   details_of(contest)
 }

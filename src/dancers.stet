@@ -55,6 +55,14 @@ export mutation update(edit db: State, edit tx: Tx, id: Text, change: Edit<Detai
   if unicode.name_key(details.name) != unicode.name_key(saved.name) { check_name(db, details.name) }
   if details.birth_date != saved.birth_date { check_birth_date(held, details.birth_date, tx.now) }
   db.put_dancer(id, details.name, details.birth_date)
+  if db.displaced_by(id) is some((routine_id, routine)) {
+    division = db.division_of(routine_id, routine).label()
+    fail calls.invalid(
+      "{routine.title} has been scored in {division}, and that date would move it. You can correct it once the results are published.",
+      field: "birth_date",
+    )
+  }
+
   details
 }
 

@@ -22,6 +22,7 @@ pub data Entry {
   is_mine: Bool,
   cast: List<Performer>,
   division: Division,
+  is_scored: Bool,
 }
 
 // What a decision about a routine depends on. A screen may be out of date, so the page passes this
@@ -35,11 +36,12 @@ pub data RoutinePage {
   lineup: Lineup,
   dancers: List<Dancer>,
   available: List<Dancer>,
-  may_change: Bool,
+  may_edit: Bool,
+  may_recast: Bool,
 }
 
 pub fn lineup(db: State, id: Str, routine: Routine) -> Lineup {
-  Lineup { id, cast: routine.cast, division: db.division_of(routine) }
+  Lineup { id, cast: routine.cast, division: db.division_of(id, routine) }
 }
 
 pub fn entry(db: State, caller: Caller, id: Str, routine: Routine) -> Entry {
@@ -50,7 +52,8 @@ pub fn entry(db: State, caller: Caller, id: Str, routine: Routine) -> Entry {
     teacher: account.name_of(db, routine.teacher_id),
     is_mine: caller.owns(routine),
     cast: routine.cast.map(dancer_id => performer(db, dancer_id)),
-    division: db.division_of(routine),
+    division: db.division_of(id, routine),
+    is_scored: db.scores.has(id),
   }
 }
 
@@ -77,6 +80,7 @@ export query one(user: User, db: State, id: Text) -> RoutinePage {
       dancer_id => roster.first_where(it => it.id == dancer_id).map(it => copy it)
     ),
     available: roster.filter(dancer => not routine.cast.has(dancer.id)),
-    may_change: access.may_change(caller, routine),
+    may_edit: access.may_change(caller, routine),
+    may_recast: access.may_change(caller, routine) and not db.scores.has(id),
   }
 }

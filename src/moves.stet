@@ -33,7 +33,7 @@ export query if_held_on(user: User, db: State, date: Date?) -> List<Move> {
 
 fn between(db: State, trial: State) -> List<Move> {
   db.entered().filter_map(((id, routine)) => {
-    move_of(id, routine, db.division_of(routine), try trial.division_for(routine.cast))
+    move_of(id, routine, db.division_of(id, routine), try trial.division_for(routine.cast))
   })
 }
 
@@ -42,7 +42,7 @@ fn move_of(id: Str, routine: Routine, from: Division, to: Division) -> Move? {
 }
 
 fn unseen_move(db: State, id: Str, routine: Routine) -> Move? {
-  move_of(id, routine, routine.known_division, db.division_of(routine))
+  move_of(id, routine, routine.known_division, db.division_of(id, routine))
 }
 
 // The caller's routines that aren't in the division where they last saw them.

@@ -12,6 +12,7 @@ import ./people
 import ./reset
 import ./routines
 import ./running_order
+import ./scoring
 import ./state { database }
 
 // To keep one user from filling the server, add `calls_per_tenant` (`stet doc OVERLOAD`).
@@ -33,6 +34,7 @@ pub fn add(edit router: backend.Router) {
   reset.add_routes(edit router)
   routines.add_routes(edit router)
   running_order.add_routes(edit router)
+  scoring.add_routes(edit router)
   backend.add_sign_out(edit router, database)
   router.background(() => account_mail.send_codes(database))
   router.background(() => account_mail.send_links(database))

@@ -54,7 +54,7 @@ export mutation change_cast(
   shown: Division,
 ) {
   (caller, id) = (access.writer(tx), seen.value.id)
-  saved = access.routine_to_change(db, caller, id)
+  saved = access.routine_to_recast(db, caller, id)
   seen.check_unchanged(entries.lineup(db, id, saved))
   check_division(db, cast, shown)
   known_division = if caller.owns(saved) { shown } else { saved.known_division }
@@ -63,7 +63,7 @@ export mutation change_cast(
 
 export mutation withdraw(edit db: State, edit tx: Tx, seen: Seen<Lineup>) {
   id = seen.value.id
-  saved = access.routine_to_change(db, access.writer(tx), id)
+  saved = access.routine_to_recast(db, access.writer(tx), id)
   seen.check_unchanged(entries.lineup(db, id, saved))
   db.routines.remove(id)
 }

@@ -8,49 +8,62 @@ pub State is saved_state.Stored {
   staff_role = Role.director.rank()
 
   fn rules(before: State, after: State, edit tx: saved_state.Tx) {
-    // A new table won't compile until it's listed here.
-    State { names, contests, dancers, birth_dates, routines, running_orders } = after
+    // A new table won't compile until it's listed here. Give it a rule below.
+    State {
+      names,
+      contests: _,
+      dancers: _,
+      birth_dates: _,
+      routines: _,
+      running_orders: _,
+      scores: _,
+    } = after
+
     role = roles.with_rank(tx.role)
-    is_director = role is :director
 
     only_own_name = names.all_changes(before.names, (member_id, _, _) => member_id == tx.user_id)
-    tx.guard_rule("only the director can set someone else's name", only_own_name or is_director)
+    tx.guard_rule(
+      "only the director can set someone else's name",
+      only_own_name or role is :director,
+    )
 
     kept_contests = tx.keeps_rule(
       "only the director sets up the contest",
-      contests.all_changes(before.contests, (_, _, _) => is_director)
-        and running_orders.all_changes(before.running_orders, (_, _, _) => is_director),
+      role is :director or leaves_contests(before, after),
     )
     proved require kept_contests
 
     kept_roster = tx.keeps_rule(
       "only the director keeps the roster",
-      dancers.all_changes(before.dancers, (_, _, _) => is_director)
-        and birth_dates.all_changes(before.birth_dates, (_, _, _) => is_director),
+      role is :director or leaves_roster(before, after),
     )
     proved require kept_roster
 
-    only_own_routines = routines.all_changes(before.routines, (_, old_routine, new_routine) => {
-      is_director
-        or (role is :teacher
-          and is_own(old_routine, tx.user_id)
-          and is_own(new_routine, tx.user_id))
-    })
-
-    kept_routines =
-      tx.keeps_rule("only its teacher or the director changes a routine", only_own_routines)
+    kept_routines = tx.keeps_rule(
+      "only its teacher or the director changes a routine",
+      role is :director or changes_own_routines(before, after, role, tx.user_id),
+    )
     proved require kept_routines
 
-    casts_are_on_roster = routines.all_new_values(
-      before.routines,
-      routine => routine.cast,
-      cast => cast.all(id => dancers.has(id)),
+    kept_judges = tx.keeps_rule(
+      "a judge scores other people's routines, and only they can correct that",
+      scores_as_judge(before, after, role, tx.user_id),
     )
-      and dancers.all_changes(
-        before.dancers,
-        (id, _, name) => name is not none or after.routines_with(id).is_empty(),
-      )
-    tx.guard_rule("everyone in a cast is on the roster", casts_are_on_roster)
+    proved require kept_judges
+
+    kept_day =
+      tx.keeps_rule("nothing is scored before the day", scores_in_time(before, after, tx.now))
+    proved require kept_day
+
+    kept_casts = tx.keeps_rule(
+      "a scored routine keeps its cast, its division and a score",
+      keeps_what_was_scored(before, after),
+    )
+    proved require kept_casts
+
+    tx.guard_rule("everyone in a cast is on the roster", casts_from_roster(before, after))
+    tx.guard_rule("the date is fixed once scoring begins", keeps_scored_dates(before, after))
+    tx.guard_rule("a routine is scored in its cast's division", scores_fit_ages(before, after))
   }
 
   // These are true of all the rows, and a new release tests them on the rows that it starts with.
@@ -69,7 +82,84 @@ pub State is saved_state.Stored {
   }
 }
 
-// A routine is none before it's entered, and after it's withdrawn.
-fn is_own(routine: Routine?, user_id: Str) -> Bool {
-  routine is none or routine?.teacher_id == user_id
+// In `all_changes`, a row is none before it's added and after it's removed.
+
+fn leaves_contests(before: State, after: State) -> Bool {
+  after.contests.all_changes(before.contests, (_, _, _) => false)
+    and after.running_orders.all_changes(before.running_orders, (_, _, _) => false)
+}
+
+fn leaves_roster(before: State, after: State) -> Bool {
+  after.dancers.all_changes(before.dancers, (_, _, _) => false)
+    and after.birth_dates.all_changes(before.birth_dates, (_, _, _) => false)
+}
+
+fn changes_own_routines(before: State, after: State, role: Role, user_id: Str) -> Bool {
+  after.routines.all_changes(before.routines, (_, was, now) => {
+    role is :teacher
+      and (was is none or was?.teacher_id == user_id)
+      and (now is none or now?.teacher_id == user_id)
+  })
+}
+
+fn scores_as_judge(before: State, after: State, role: Role, user_id: Str) -> Bool {
+  after.scores.all_changes(before.scores, (id, was, now) => {
+    role is :judge
+      and (was is none or was?.judge_id == user_id)
+      and (now is none or now?.judge_id == user_id)
+      and after.routines.get(id)?.teacher_id != user_id
+  })
+}
+
+fn scores_in_time(before: State, after: State, now: Moment) -> Bool {
+  after.scores.all_changes(before.scores, (id, _, _) => {
+    after.routines.get(id) is some(routine)
+      and after.contests.get(routine.contest) is some(contest)
+      and contest.starts_at <= now
+  })
+}
+
+fn keeps_what_was_scored(before: State, after: State) -> Bool {
+  keeps_casts = after.routines.all_changes(before.routines, (id, was, now) => {
+    was is none or not (before.scores.has(id) or after.scores.has(id)) or now?.cast == was?.cast
+  })
+
+  keeps_scores = after.scores.all_changes(before.scores, (_, was, now) => {
+    was is none or now?.division == was?.division
+  })
+
+  keeps_casts and keeps_scores
+}
+
+fn casts_from_roster(before: State, after: State) -> Bool {
+  casts_known_dancers = after.routines.all_new_values(
+    before.routines,
+    routine => routine.cast,
+    cast => cast.all(id => after.dancers.has(id)),
+  )
+
+  removes_idle_dancers = after.dancers.all_changes(before.dancers, (id, _, name) => {
+    name is not none or after.routines_with(id).is_empty()
+  })
+
+  casts_known_dancers and removes_idle_dancers
+}
+
+fn keeps_scored_dates(before: State, after: State) -> Bool {
+  after.contests.all_changes(before.contests, (number, was, now) => {
+    now?.date == was?.date or not after.has_scores_in(number)
+  })
+}
+
+// A score and a cast's ages could be made to disagree by saving either of them.
+fn scores_fit_ages(before: State, after: State) -> Bool {
+  scores_fit = after.scores.all_changes(before.scores, (id, _, score) => {
+    after.routines.get(id) is some(routine) and score?.division == after.division_for(routine.cast)
+  })
+
+  ages_fit = after.birth_dates.all_changes(before.birth_dates, (dancer_id, _, _) => {
+    after.displaced_by(dancer_id) is none
+  })
+
+  scores_fit and ages_fit
 }

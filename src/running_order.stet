@@ -20,7 +20,7 @@ export mutation move(edit db: State, edit tx: Tx, id: Text, before: Text?) {
 export mutation arrange(edit db: State, edit tx: Tx) {
   _ = access.contest(db, access.writer(tx), :run_contest)
   acts = db.entered().map(((id, routine)) => {
-    Act { id, division: db.division_of(routine), cast: routine.cast }
+    Act { id, division: db.division_of(id, routine), cast: routine.cast }
   })
 
   db.running_orders.put(db.contest_number(), arranged(acts).map(act => act.id))

@@ -8,6 +8,7 @@ import server/private_rows { Private }
 import server/saved_state
 import server/store
 import ../share/ages { Age, age_on }
+import ../share/awards { Marks }
 import ../share/divisions { Division, place }
 import ../share/styles { Style }
 import ./roles
@@ -20,6 +21,8 @@ pub type Name = Text
 pub type Title = Text
   where not it.is_blank() and it.char_count() <= 80, "Enter a title of up to 80 characters."
 
+pub type Comment = Text where it.char_count() <= 1_000, "Keep the comment to 1,000 characters."
+
 // The ids of a routine's dancers.
 pub type Cast = List<Text>
   where not it.is_empty() and Set.of(it).size == it.size, "Choose some dancers, and each just once."
@@ -27,7 +30,7 @@ pub type Cast = List<Text>
 // `starts_at` is when `date` begins in the studio's time zone.
 pub data Contest { name: Name, date: Date, time_zone: Text, starts_at: Moment }
 
-// A routine's division isn't saved. It's worked out from the cast, so it can't be out of date.
+// Until a routine is scored, its division is worked out from the cast, so it can't be out of date.
 // `known_division` is only where its teacher last saw it, so that they can be told if it moves.
 pub data Routine {
   contest: Int,
@@ -44,6 +47,9 @@ pub RoutineIndexes is store.Indexes<Text, Routine> {
   fn add_keys(edit self, _id: Text, routine: Routine) { @contest.add(routine.contest) }
 }
 
+// `division` is the one that the routine was scored in, and stays in from then on.
+pub data Score { judge_id: Text, division: Division, marks: Marks, comment: Comment }
+
 pub type State {
   // By user id. Show these to others, and not email addresses.
   pub names: store.Table<Text, Name> = store.Table(),
@@ -56,6 +62,7 @@ pub type State {
   pub birth_dates: store.Table<Text, Private<Date>> = store.Table(),
 
   pub routines: store.Table<Text, Routine, store.InMemory, RoutineIndexes> = store.Table(),
+  pub scores: store.Table<Text, Score> = store.Table(),  // by the routine's id
 
   // The routines' ids as the director last arranged them, by the contest's number.
   pub running_orders: store.Table<Int, List<Text>> = store.Table(),
@@ -107,8 +114,20 @@ pub fn State.division_for(self, cast: [Text]) -> Division? {
   place(cast_ages)?.division
 }
 
-pub fn State.division_of(self, routine: Routine) -> Division {
+pub fn State.division_of(self, id: Str, routine: Routine) -> Division {
+  if @scores.get(id) is some(score) { return score.division }
   @division_for(routine.cast) else panic("a cast's dancers are on the roster")
+}
+
+pub fn State.has_scores_in(self, contest_number: Int) -> Bool {
+  @routines.all_with_key(it => it.contest, contest_number).keys().any(id => @scores.has(id))
+}
+
+// Finds a routine of this dancer's whose ages no longer fit the division that it was scored in.
+pub fn State.displaced_by(self, dancer_id: Str) -> (Text, Routine)? {
+  @routines_with(dancer_id).first_where(((id, routine)) => {
+    @scores.get(id) is some(score) and @division_for(routine.cast) != score.division
+  })
 }
 
 pub const database = saved_state.Database<State>.new()

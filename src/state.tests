@@ -24,7 +24,12 @@ fn solo_by(teacher_id: Str, dancer_id: Str) -> Routine {
   }
 }
 
-// Ann has entered a solo for Zoe.
+fn score_by(judge_id: Str) -> Score {
+  marks = Marks { technique: 30, performance: 20, choreography: 20 }
+  Score { judge_id, division: senior_solo, marks, comment: "" }
+}
+
+// Ann has entered solos for Zoe and Eve, who are 15, and Jo has scored Eve's.
 fn sample_state() -> State {
   var sample = State {}
   sample.contests.insert(1, sample_contest())
@@ -32,13 +37,20 @@ fn sample_state() -> State {
   sample.put_dancer("zoe", "Zoe", Date { year: 2012, month: 1, day: 1 })
   sample.put_dancer("eve", "Eve", Date { year: 2012, month: 1, day: 1 })
   sample.routines.insert("firefly", solo_by("ann", "zoe"))
+  sample.routines.insert("swan", solo_by("ann", "eve"))
+  sample.scores.insert("swan", score_by("jo"))
   sample
 }
 
 // Returns the name of the first rule that the edit breaks, or "" if it's allowed.
-fn broken_rule(user_id: Str, role: Role, make_edit: fn(edit State)) -> Text {
+fn broken_rule(
+  user_id: Str,
+  role: Role,
+  now: Moment = contest_day.start_of_day(),
+  make_edit: fn(edit State),
+) -> Text {
   before = sample_state()
-  var after = copy before, tx = saved_state.fake_tx(user_id, Moment.epoch(), role.rank())
+  var after = copy before, tx = saved_state.fake_tx(user_id, now, role.rank())
   make_edit(edit after)
   saved_state.run_rules(before, after, edit tx)
   if tx.broken_rule is some(rule) { "{rule.text()}" } else { "" }
@@ -88,4 +100,49 @@ test "everyone in a cast is on the roster" {
   rule = "everyone in a cast is on the roster"
   expect broken_rule("ann", :teacher, db => db.routines.put("new", solo_by("ann", "leo"))) == rule
   expect broken_rule("di", :director, db => db.remove_dancer("zoe")) == rule
+}
+
+test "a judge scores other people's routines, and only they can correct that" {
+  rule = "a judge scores other people's routines, and only they can correct that"
+  corrected = Score { ..score_by("jo"), comment: "Lovely" }
+  expect broken_rule("jo", :judge, db => db.scores.put(each("firefly", "swan"), corrected)) == ""
+  expect broken_rule("jo", each(Role.teacher, :director), db => db.scores.put("swan", corrected))
+    == rule
+  expect broken_rule("kim", :judge, db => db.scores.put("swan", score_by("kim"))) == rule
+  expect broken_rule("kim", :judge, db => db.scores.put("firefly", score_by("jo"))) == rule
+  expect broken_rule("ann", :judge, db => db.scores.put("firefly", score_by("ann"))) == rule
+}
+
+test "nothing is scored before the day" {
+  night_before = contest_day.start_of_day() - 1s
+  expect broken_rule(
+    "jo",
+    :judge,
+    now: night_before,
+    db => db.scores.put("firefly", score_by("jo")),
+  ) == "nothing is scored before the day"
+}
+
+test "a scored routine keeps its cast, its division and a score" {
+  rule = "a scored routine keeps its cast, its division and a score"
+  moved = Score { ..score_by("jo"), division: Division { age_group: :teen, size: :solo } }
+  expect broken_rule("di", :director, db => db.routines.put("swan", solo_by("ann", "zoe"))) == rule
+  expect broken_rule("di", :director, db => db.routines.remove("swan")) == rule
+  expect broken_rule("jo", :judge, db => db.scores.put("swan", moved)) == rule
+  expect broken_rule("jo", :judge, db => db.scores.remove("swan")) == rule
+}
+
+test "the date is fixed once scoring begins" {
+  postponed = Contest { ..sample_contest(), date: Date { year: 2027, month: 3, day: 21 } }
+  expect broken_rule("di", :director, db => db.contests.put(1, postponed))
+    == "the date is fixed once scoring begins"
+}
+
+test "a routine is scored in its cast's division" {
+  rule = "a routine is scored in its cast's division"
+  too_young = Score { ..score_by("jo"), division: Division { age_group: :teen, size: :solo } }
+  younger = Date { year: 2013, month: 1, day: 1 }
+  expect broken_rule("jo", :judge, db => db.scores.put("firefly", too_young)) == rule
+  expect broken_rule("di", :director, db => db.put_dancer("eve", "Eve", younger)) == rule
+  expect broken_rule("di", :director, db => db.put_dancer("zoe", "Zoe", younger)) == ""
 }

@@ -1,6 +1,7 @@
 // A small studio for scenes to start from. Its dancers go up in age through the alphabet.
 import calls { ExportCall, Seen }
-import server/scenarios { TestClient }
+import server/scenarios { TestClient, wait }
+import ../share/awards { Marks, Total }
 import ../share/divisions { Division, place }
 import ./contest { set_up_contest }
 import ./dancers { find_dancer }
@@ -8,6 +9,7 @@ import ./entries { Entry, Lineup }
 import ./pasted_roster
 import ./people { teacher }
 import ./routines { Cast, Details }
+import ./scoring { Card }
 
 // On the contest date, Ava is 6, Bea 7, Cal 8, Dee 9, Eli 10, Fay 11, Gus 12, Hal 13, Ivy 14 and
 // Jun 15.
@@ -60,4 +62,17 @@ pub fn recast(viewer: TestClient, id: Str, names: Str) -> ExportCall<()> {
 
 pub fn names_in(viewer: TestClient, id: Str) -> Text {
   entry_of(viewer, id).cast.map(performer => performer.name).join(" ")
+}
+
+pub fn wait_for_the_day() { wait(15h) }
+
+// A judge's card whose marks add up to `total`.
+pub fn card(total: Total, comment: Str = "") -> Card {
+  (technique, performance) = (min(total, 40), (total - 40).clamp(0, 30))
+  choreography = total - technique - performance
+  Card { marks: Marks { technique, performance, choreography }, comment }
+}
+
+pub fn give_score(panel: TestClient, id: Str, total: Total, comment: Str = "") {
+  panel.send(Server.scoring.score(seen_by(panel, id), card(total, comment)))
 }

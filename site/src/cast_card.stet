@@ -35,8 +35,10 @@ pub view CastCard(shown: RoutinePage) {
   <div class="card stack">
     <div class="row">
       <h2>"Cast"</h2>
-      if shown.may_change {
+      if shown.may_recast {
         <a class="button primary end" href="/routines/{shown.entry.id}/cast">"Change the cast"</a>
+      } else if shown.entry.is_scored {
+        <span class="badge end"><Icon name={icons.lock}/>"Scored and locked"</span>
       }
     </div>
     <ul class="list cast">
@@ -46,7 +48,7 @@ pub view CastCard(shown: RoutinePage) {
     </ul>
   </div>
 
-  if shown.may_change and shown.dancers.first_where(it => it.id == @absent_id) is some(absent) {
+  if shown.may_recast and shown.dancers.first_where(it => it.id == @absent_id) is some(absent) {
     <dialog.Dialog class="stand-ins" aria-label="Stand-ins" on.close={@absent_id = none}>
       <StandIns shown={shown} absent={absent} on.pick={await substitute(absent, value)}/>
       <footer><button on.click={@absent_id = none}>"Keep the cast"</button></footer>
@@ -62,11 +64,11 @@ view CastRow(shown: RoutinePage, performer: Performer, on.swap) {
     <div>
       {performer.name}
       if @dancer is some(dancer) { <span class="muted age">", {dancer.age}"</span> }
-      if shown.may_change {
+      if shown.may_recast {
         <small>{leeway(shown.dancers, performer.id, shown.available)}</small>
       }
     </div>
-    if shown.may_change {
+    if shown.may_recast {
       <button class="small" aria-label="Swap {performer.name}" on.click={on.swap()}>
         <Icon name={icons.arrow_left_right}/>
         "Swap"

@@ -17,8 +17,10 @@ view CastScreen(id: Text) at "/routines/{id}/cast" in Shell {
 
   <title>"Cast of {@shown.entry.title}"</title>
   <header><hgroup><h1>"Change the cast"</h1><p>{@shown.entry.title}</p></hgroup></header>
-  if @shown.may_change {
+  if @shown.may_recast {
     <CastEditor shown={@shown}/>
+  } else if @shown.entry.is_scored {
+    <p class="alert">"This routine has been scored, so its cast is locked."</p>
   } else {
     <p class="alert">"Only its teacher or the director can change this cast."</p>
   }

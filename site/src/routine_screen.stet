@@ -23,7 +23,7 @@ view RoutineScreen(id: Text) at "/routines/{id}" in Shell {
       <h1>{@entry.title}</h1>
       <p>"{@entry.style.label} · {@entry.teacher}"</p>
     </hgroup>
-    if @shown.may_change { <RoutineButtons entry={@entry} lineup={@shown.lineup}/> }
+    if @shown.may_edit { <RoutineButtons entry={@entry} lineup={@shown.lineup}/> }
   </header>
   <div class="workbench">
     <CastCard shown={@shown}/>
@@ -72,7 +72,9 @@ view RoutineButtons(entry: Entry, lineup: Lineup) {
   }
 
   <button class="ghost" on.click={@is_editing = true}>"Edit details"</button>
-  <button class="ghost" on.click={await withdraw()}>"Withdraw"</button>
+  if not entry.is_scored {
+    <button class="ghost" on.click={await withdraw()}>"Withdraw"</button>
+  }
   if @is_editing {
     <DetailsDialog entry={entry} on.close={@is_editing = false}/>
   }

@@ -1,0 +1,54 @@
+// What a judge does on the day.
+import calls { Edit, Seen }
+import server/backend { Now, Tx, User }
+import ../share/awards { Marks }
+import ./access
+import ./account
+import ./entries
+import ./entries { Entry, Lineup }
+import ./state { Score, State }
+
+pub type Comment = state.Comment
+
+pub data Card { marks: Marks, comment: Comment = "" }
+
+// `refusal` says why this judge can't write on the sheet, if they can't.
+pub data Sheet { entry: Entry, lineup: Lineup, card: Card?, refusal: Text? }
+
+pub data Panel { has_started: Bool, sheets: List<Sheet> }
+
+pub fn card_of(score: Score) -> Card { Card { marks: score.marks, comment: score.comment } }
+
+// Gives a sheet for each routine, in running order.
+export query panel(user: User, db: State, now: Now) -> Panel {
+  caller = access.reader(user)
+  held = access.contest(db, caller, :score)
+  sheets = db.program().map(((id, routine)) => Sheet {
+    entry: entries.entry(db, caller, id, routine),
+    lineup: entries.lineup(db, id, routine),
+    card: access.score(db, caller, id).map(score => card_of(score)),
+    refusal: access.scoring_refusal(db, caller, id, now).map(reason => Text(reason)),
+  })
+
+  Panel { has_started: now >= held.starts_at, sheets }
+}
+
+// This locks the cast, so it's refused if that isn't the cast that the judge was shown.
+export mutation score(edit db: State, edit tx: Tx, seen: Seen<Lineup>, card: Card) {
+  (caller, id) = (access.writer(tx), seen.value.id)
+  routine = access.routine_to_score(db, caller, id, tx.now)
+  if db.scores.has(id) { fail calls.invalid("You've already scored that routine.") }
+  lineup = entries.lineup(db, id, routine)
+  seen.check_unchanged(lineup)
+
+  Card { marks, comment } = card
+  db.scores.insert(id, Score { judge_id: caller.id, division: lineup.division, marks, comment })
+}
+
+export mutation correct(edit db: State, edit tx: Tx, id: Text, change: Edit<Card>) -> Card {
+  _ = access.routine_to_score(db, access.writer(tx), id, tx.now)
+  saved = db.scores.get(id) else fail calls.invalid("That routine hasn't been scored yet.")
+  card = change.over(card_of(saved))
+  db.scores.put(id, Score { ..saved, marks: card.marks, comment: card.comment })
+  card
+}

@@ -1,0 +1,119 @@
+import tasks
+import server/scenarios { kill, start, wait }
+import ./contest { showcase_on }
+import ./dancers { born, find_dancer }
+import ./main { play }
+import ./people { id_of, judge }
+import ./routines
+import ./studio {
+  card, enter, entry_of, give_score, names_in, open_studio, recast, seen_by, wait_for_the_day,
+}
+
+with scenarios
+
+test "scoring opens when the contest's day begins in its own time zone" {
+  play(() => {
+    ((office, ann), jo) = (open_studio(), judge("jo"))
+    id = enter(ann, "Firefly", "Dee")
+    in_chicago = Edit.of(showcase_on("2027-03-02"), showcase_on("2027-03-02", "America/Chicago"))
+    _ = office.send(Server.contest.update(in_chicago))
+
+    // Midnight in Chicago is 06:00 UTC.
+    wait(20h + 58m)
+    expect give_score(jo, id, 80) fails e and e.message == "Scoring opens on the contest date."
+    wait(2m)
+    give_score(jo, id, 80)
+  })
+}
+
+test "only a judge scores, and not a routine that they entered" {
+  play(() => {
+    (office, ann) = open_studio()
+    id = enter(ann, "Firefly", "Dee")
+    wait_for_the_day()
+    expect give_score(office, id, 100) fails e and e.kind is :forbidden
+    expect give_score(ann, id, 100) fails e and e.kind is :forbidden
+    office.send(Server.people.set_role(id_of(office, "Ann"), :judge))
+    expect give_score(ann, id, 100) fails e
+      and e.message == "You can't score a routine that you entered."
+  })
+}
+
+test "a scored routine can't be recast or withdrawn, even by the director or after a restart" {
+  play(() => {
+    ((office, ann), jo) = (open_studio(), judge("jo"))
+    id = enter(ann, "Firefly", "Dee Eli")
+    (changer, prepared) = (each(copy ann, copy office), recast(ann, id, "Dee Fay"))
+    wait_for_the_day()
+    give_score(jo, id, 80)
+    kill()
+    start([])
+    locked = "That routine has been scored, so its cast is locked and it can't be withdrawn."
+    expect changer.send(prepared) fails e and e.message == locked
+    expect changer.send(Server.routines.withdraw(seen_by(ann, id))) fails e and e.message == locked
+    expect names_in(ann, id) == "Dee Eli" and entry_of(ann, id).is_scored
+  })
+}
+
+test "of a score and a substitution that are sent at once, just one is saved" {
+  play(() => {
+    simulate(only: [], () => {
+      ((_, ann), jo) = (open_studio(), judge("jo"))
+      id = enter(ann, "Firefly", "Dee")
+      wait_for_the_day()
+      scoring = jo.new_call(Server.scoring.score(seen_by(jo, id), card(80)))
+      sends = [scoring, ann.new_call(recast(ann, id, "Jun"))]
+      replies = tasks.map_index(2, i => sends[i].send())
+      expect replies.count(reply => reply.status() == 200) == 1
+      expect names_in(ann, id) == if entry_of(ann, id).is_scored { "Dee" } else { "Jun" }
+    })
+  })
+}
+
+test "a routine has one score, which only its judge can correct" {
+  play(() => {
+    ((_, ann), jo, kim) = (open_studio(), judge("jo"), judge("kim"))
+    id = enter(ann, "Firefly", "Dee")
+    wait_for_the_day()
+    give_score(jo, id, 80)
+    expect give_score(jo, id, 90) fails e and e.message == "You've already scored that routine."
+    correction = Server.scoring.correct(id, Edit.of(card(80), card(90)))
+    expect give_score(kim, id, 90) fails e and e.message == "Another judge has scored this routine."
+    expect kim.send(correction) fails e and e.kind is :forbidden
+    _ = jo.send(correction)
+    expect kim.send(Server.scoring.panel()).sheets[0].card == card(90)
+  })
+}
+
+test "a mark that's out of range is refused" {
+  play(() => {
+    ((_, ann), jo) = (open_studio(), judge("jo"))
+    id = enter(ann, "Firefly", "Dee")
+    wait_for_the_day()
+    call = jo.new_call(Server.scoring.score(seen_by(jo, id), card(100)))
+    too_high = call.body.replace(`"technique":40`, each(`"technique":41`, `"technique":-1`))
+    expect jo.post("/_calls/scoring/score", too_high).contains("out of range")
+    expect not entry_of(ann, id).is_scored
+  })
+}
+
+test "no change of date can move a routine that has been scored" {
+  play(() => {
+    ((office, ann), jo) = (open_studio(), judge("jo"))
+    id = enter(ann, "Firefly", "Eli")
+    wait_for_the_day()
+    give_score(jo, id, 80)
+
+    postponing = Edit.of(showcase_on("2027-03-02"), showcase_on("2027-03-09"))
+    expect office.send(Server.contest.update(postponing)) fails e
+      and e.message == "Scoring has begun, so the date can't change."
+
+    (eli, on_file) = (find_dancer(office, "Eli").dancer.id, born("Eli", "2016-06-01"))
+    expect office.send(
+      Server.dancers.update(eli, Edit.of(on_file, born("Eli", "2014-06-01")))
+    ) fails e and e.message.contains("Firefly has been scored in Junior Solo")
+
+    // A correction that leaves it in Junior Solo is fine.
+    _ = office.send(Server.dancers.update(eli, Edit.of(on_file, born("Eli", "2015-06-01"))))
+  })
+}
