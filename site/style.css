@@ -44,6 +44,22 @@ h2 { font-family: var(--font-heading); font-size: 1.35rem }
 .senior { --tint: light-dark(#ece2ff, #35265a); --ink: light-dark(#5a2ca8, #d2bcff) }
 .tinted { color: var(--ink); background: var(--tint) }
 
+/* The three bands are metals, which look the same in the dark. */
+.gold { --metal: linear-gradient(135deg, #fff0b3, #f2c23e) }
+.silver { --metal: linear-gradient(135deg, #f6f7f9, #c3c9d3) }
+.bronze { --metal: linear-gradient(135deg, #f8d9bd, #d99a63) }
+.band {
+  flex: none;
+  padding: 0.15em 0.75em;
+  border-radius: 1em;
+  color: #33230a;
+  background: var(--metal);
+  box-shadow: inset 0 0 0 1px #0002;
+  font-size: 0.85rem;
+  white-space: nowrap;
+  print-color-adjust: exact;
+}
+
 /* The frame. */
 .brand { font-family: var(--font-heading); font-size: 1.15rem }
 .me { flex-wrap: nowrap; justify-content: space-between }

@@ -13,6 +13,7 @@ import ./people_screen
 import ./reset_screens
 import ./routine_screen
 import ./routines_screen
+import ./scoring_screen
 import ./sign_in { SignInForm }
 
 const config = site.Config {}

@@ -1,4 +1,5 @@
 // Small labels. Each age group has a color, which it keeps on every screen.
+import ../../share/awards { Total, band_for }
 import ../../share/divisions { AgeGroup, Division }
 
 pub view AgeGroupBadge(group: AgeGroup) {
@@ -7,4 +8,10 @@ pub view AgeGroupBadge(group: AgeGroup) {
 
 pub view DivisionBadge(division: Division) {
   <span class="badge tinted {division.age_group.name}">{division.label()}</span>
+}
+
+pub view BandBadge(total: Total) {
+  live band = band_for(total)
+
+  <span class="band {@band.name}">"{@band.label} " <b>"{total}"</b></span>
 }

@@ -59,6 +59,8 @@ view Marquee(overview: Overview, entered: List<Entry>, me: Me) {
     </div>
     if me.allowed.has(:enter_routines) {
       <a class="button" href="/routines/new">"Enter a routine"</a>
+    } else if me.allowed.has(:score) {
+      <a class="button" href="/scoring">"Go to scoring"</a>
     }
   </div>
 }

@@ -20,6 +20,11 @@ pub view Shell(children: view()) in Layout {
           <NavLink to="/routines" section="routines"><Icon name={icons.music}/>"Routines"</NavLink>
           <NavLink to="/order" section="order"><Icon name={icons.list_ordered}/>"Order"</NavLink>
         }
+        if @me.allowed.has(:score) {
+          <NavLink to="/scoring" section="scoring">
+            <Icon name={icons.clipboard_pen}/>"Scoring"
+          </NavLink>
+        }
         if @me.allowed.has(:see_ages) {
           <NavLink to="/dancers" section="dancers"><Icon name={icons.users}/>"Dancers"</NavLink>
         }
