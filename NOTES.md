@@ -39,7 +39,9 @@ Scores and results:
 - Two dancers can't have the same name, since teachers choose by name.
 - A birth date is refused if it's in the future, or makes the dancer over 21 today.
 - A pasted list of dancers takes dates year first, and adds nobody if any line is wrong.
-- A dancer can't be taken off the roster while they're in a cast.
+- A dancer can't be taken off the roster while they're in a cast, until the results are published. The results then list them as "A former dancer".
 - A routine's style has no bearing on its division.
 - If a change by the director moves a routine, its teacher gets a notice on their first screen until they dismiss it.
 - A new entry goes last in the running order. A dancer who is in two routines in a row is flagged as a quick change.
+- A routine that won't be danced has to be withdrawn before the results can be published. Publishing can't be undone.
+- A scored routine's title and style can still be corrected, until the results are published.

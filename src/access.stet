@@ -8,12 +8,19 @@ import ./roles
 import ./roles { Role }
 import ./state { Contest, Routine, Score, State }
 
-pub type Action = see_contest | see_ages | enter_routines | keep_roster | run_contest | score
+pub type Action =
+  | see_contest
+  | see_ages
+  | enter_routines
+  | keep_roster
+  | run_contest
+  | score
+  | follow_scores
 
 table may(role: Role, action: Action) -> Bool {
   :waiting  | _                            => false
   _         | :see_contest                 => true
-  :judge    | :score                       => true
+  :judge    | :score or :follow_scores     => true
   _         | :score                       => false
   :director | _                            => true
   :teacher  | :see_ages or :enter_routines => true
@@ -29,6 +36,7 @@ table refusal(action: Action) -> Str {
   :enter_routines => "Only teachers and the director can enter or change a routine."
   :keep_roster    => "Only the director can change the roster."
   :score          => "Only a judge can score."
+  :follow_scores  => "The results haven't been published yet."
   :run_contest    => "Only the director can do that."
 }
 
@@ -50,6 +58,15 @@ pub fn Caller.permit(self, action: Action) {
 pub fn contest(db: State, caller: Caller, action: Action) -> Contest {
   caller.permit(action)
   db.contest() else fail calls.not_found("The contest hasn't been set up yet.")
+}
+
+const final_refusal = "The results have been published, so nothing in that contest can change."
+
+// The same, for a change to the contest or what's in it.
+pub fn open_contest(db: State, caller: Caller, action: Action) -> Contest {
+  held = contest(db, caller, action)
+  if held.is_published { fail calls.invalid(final_refusal) }
+  held
 }
 
 pub fn birth_date(db: State, caller: Caller, dancer_id: Str) -> Date? {
@@ -77,6 +94,7 @@ pub fn routine_to_change(db: State, caller: Caller, id: Str) -> Routine {
     fail calls.forbidden("Only its teacher or the director can change that routine.")
   }
 
+  if db.is_published(saved.contest) { fail calls.invalid(final_refusal) }
   saved
 }
 
@@ -93,24 +111,41 @@ pub fn routine_to_recast(db: State, caller: Caller, id: Str) -> Routine {
 }
 
 pub fn own_routines(db: State, caller: Caller) -> List<(Text, Routine)> {
+  if db.is_published(db.contest_number()) { return [] }
   db.entered().filter(((_, saved)) => caller.may(:enter_routines) and caller.owns(saved))
 }
 
 pub fn own_routine(db: State, caller: Caller, id: Str) -> Routine {
-  caller.permit(:enter_routines)
-  saved = routine(db, caller, id)
+  saved = routine_to_change(db, caller, id)
   if not caller.owns(saved) { fail calls.forbidden("That isn't your routine.") }
   saved
 }
 
+pub fn may_see_totals(caller: Caller, held: Contest) -> Bool {
+  claim if result and caller.role is :teacher { held.is_published }
+
+  caller.may(:follow_scores) or (caller.may(:see_contest) and held.is_published)
+}
+
+// A whole score has the judge's marks and comment.
 pub fn score(db: State, caller: Caller, routine_id: Str) -> Score? {
-  if caller.may(:score) { db.scores.get(routine_id) } else { none }
+  claim if result is not none and caller.role is not :judge | :director {
+    db.routines.row(routine_id) is some(own)
+      and own.teacher_id == caller.id
+      and db.is_published(own.contest)
+  }
+
+  saved = try db.routines.get(routine_id)
+  is_returned =
+    caller.may(:enter_routines) and caller.owns(saved) and db.is_published(saved.contest)
+  if caller.may(:follow_scores) or is_returned { db.scores.get(routine_id) } else { none }
 }
 
 // Says why a judge can't score this routine or correct its score, or gives none if they can.
 pub fn scoring_refusal(db: State, caller: Caller, id: Str, now: Moment) -> Str? {
   saved = db.routines.get(id) else return "That routine has been withdrawn."
   held = db.contests.get(saved.contest) else panic("a routine is entered in a contest")
+  if held.is_published { return final_refusal }
   if now < held.starts_at { return "Scoring opens on the contest date." }
   if caller.owns(saved) { return "You can't score a routine that you entered." }
   if db.scores.get(id) is some(given) and given.judge_id != caller.id {

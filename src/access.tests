@@ -2,6 +2,7 @@ import calls { Edit, Seen }
 import server/access_test { Customer }
 import server/scenarios { TestClient, anonymous }
 import server/two_worlds
+import ../share/awards { Marks }
 import ./account { director, joined }
 import ./contest { set_up_contest }
 import ./dancers { born }
@@ -9,6 +10,7 @@ import ./main { play }
 import ./moves
 import ./pasted_roster
 import ./people { invited, judge, teacher }
+import ./results { publishing }
 import ./routines
 import ./scoring
 import ./studio { card, cast_of, enter, give_score, open_studio, recast, seen_by, wait_for_the_day }
@@ -23,6 +25,7 @@ test "each route keeps users apart" with scenarios {
     :shared("/_calls/contest/overview"),
     :shared("/_calls/dancers/list"),
     :shared("/_calls/entries/*"),
+    :shared("/_calls/results/of"),
     :shared_input("/_calls/routines/*", "cast"),
   ])
 }
@@ -41,10 +44,9 @@ const for_everyone = """
   /_calls/entries/list /_calls/moves/unseen
   """
 
-const for_teachers =
-  "/_calls/entries/* /_calls/dancers/list /_calls/routines/* /_calls/moves/acknowledge"
+const for_teachers = "/_calls/entries/* /_calls/results/of /_calls/dancers/list /_calls/routines/* /_calls/moves/acknowledge"
 
-const for_judges = "/_calls/entries/* /_calls/scoring/*"
+const for_judges = "/_calls/entries/* /_calls/results/of /_calls/scoring/*"
 
 // This is called for each of two teachers, on one server.
 fn set_up_users(name: Str) -> Customer {
@@ -129,5 +131,39 @@ test "someone who has no role can't tell what has been entered" with scenarios {
       outsiders: [joined("new"), anonymous()],
       () => ann.post_call(entering),
     )
+  })
+}
+
+test "a teacher can't tell what a routine scored before the results are published" with scenarios {
+  set_time_limit(5m)
+  two_worlds.run(play, worlds => {
+    ((_, ann), jo) = (open_studio(), judge("jo"))
+    (first, second) = (enter(ann, "Firefly", "Dee"), enter(ann, "Moth", "Eli"))
+    wait_for_the_day()
+    give_score(jo, first, 80)
+    seen = seen_by(jo, second)
+    _ = worlds.secretly_either(
+      owner: jo,
+      outsiders: [ann],
+      () => jo.post_call(Server.scoring.score(seen, card(60, "Keep at it."))),
+      () => jo.post_call(Server.scoring.score(seen, card(95, "Wonderful."))),
+    )
+  })
+}
+
+test "another teacher can't tell what the judge wrote, even afterward" with scenarios {
+  set_time_limit(5m)
+  two_worlds.run(play, worlds => {
+    ((office, ann), bo, jo) = (open_studio(), teacher("Bo"), judge("jo"))
+    seen = seen_by(jo, enter(ann, "Firefly", "Dee"))
+    wait_for_the_day()
+    other_marks = Marks { technique: 25, performance: 25, choreography: 30 }
+    _ = worlds.secretly_either(
+      owner: jo,
+      outsiders: [bo],
+      () => jo.post_call(Server.scoring.score(seen, card(80, "Keep at it."))),
+      () => jo.post_call(Server.scoring.score(seen, scoring.Card { marks: other_marks })),
+    )
+    office.send(publishing(office))
   })
 }

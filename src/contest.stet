@@ -12,7 +12,7 @@ pub type Name = state.Name
 pub data Details { name: Name, date: Date, time_zone: Text? }
 
 // `days_to_go` is 0 on the day itself, and negative after it.
-pub data Overview { details: Details, days_to_go: Int }
+pub data Overview { details: Details, days_to_go: Int, is_published: Bool }
 
 // A date that's further off than this is a slip of the finger.
 const max_days_ahead = 2 * 366
@@ -32,7 +32,7 @@ export query overview(user: User, db: State, now: Now) -> Overview? {
   if not access.reader(user).may(:see_contest) { return none }
   contest = try db.contest()
   days_to_go = time.days_between(today(contest, now), contest.date)
-  Overview { details: details_of(contest), days_to_go }
+  Overview { details: details_of(contest), days_to_go, is_published: contest.is_published }
 }
 
 export query details(user: User, db: State) -> Details {
@@ -56,7 +56,7 @@ export mutation create(edit db: State, edit tx: Tx, details: Details) {
 }
 
 export mutation update(edit db: State, edit tx: Tx, change: Edit<Details>) -> Details {
-  saved = access.contest(db, access.writer(tx), :run_contest)
+  saved = access.open_contest(db, access.writer(tx), :run_contest)
   contest = contest_from(change.over(details_of(saved)))
   if contest.date != saved.date {
     if db.has_scores_in(db.contest_number()) {

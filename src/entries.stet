@@ -7,6 +7,8 @@ import ./access { Caller }
 import ./account
 import ./dancers
 import ./dancers { Dancer }
+import ./scoring
+import ./scoring { Card }
 import ./state { Routine, State }
 
 pub type Title = state.Title
@@ -30,12 +32,14 @@ pub data Entry {
 pub data Lineup { key id: Text, cast: List<Text>, division: Division }
 
 // `dancers` is the cast with their ages, and `available` is the rest of the roster. Both are empty
-// for someone who may not see ages.
+// for someone who may not see ages, and after the contest, when the roster may have moved on.
 pub data RoutinePage {
   entry: Entry,
   lineup: Lineup,
   dancers: List<Dancer>,
   available: List<Dancer>,
+  rivals: List<Entry>,
+  card: Card?,
   may_edit: Bool,
   may_recast: Bool,
 }
@@ -57,8 +61,9 @@ pub fn entry(db: State, caller: Caller, id: Str, routine: Routine) -> Entry {
   }
 }
 
+// Once the results are published, a dancer can be taken off the roster, and their name goes too.
 fn performer(db: State, id: Str) -> Performer {
-  Performer { id, name: db.dancers.get(id) else panic("a cast's dancers are on the roster") }
+  Performer { id, name: db.dancers.get(id) else "A former dancer" }
 }
 
 // Gives the running order. Someone who has no role yet is sent nothing, and their first screen says
@@ -72,7 +77,9 @@ export query list(user: User, db: State) -> List<Entry> {
 export query one(user: User, db: State, id: Text) -> RoutinePage {
   caller = access.reader(user)
   routine = access.routine(db, caller, id)
-  roster = if caller.may(:see_ages) { dancers.everyone(db) } else { List<Dancer>() }
+  is_open = not db.is_published(routine.contest)
+  may_edit = is_open and access.may_change(caller, routine)
+  roster = if is_open and caller.may(:see_ages) { dancers.everyone(db) } else { List<Dancer>() }
   RoutinePage {
     entry: entry(db, caller, id, routine),
     lineup: lineup(db, id, routine),
@@ -80,7 +87,17 @@ export query one(user: User, db: State, id: Text) -> RoutinePage {
       dancer_id => roster.first_where(it => it.id == dancer_id).map(it => copy it)
     ),
     available: roster.filter(dancer => not routine.cast.has(dancer.id)),
-    may_edit: access.may_change(caller, routine),
-    may_recast: access.may_change(caller, routine) and not db.scores.has(id),
+    rivals: rivals(db, caller, id, routine),
+    card: access.score(db, caller, id).map(score => scoring.card_of(score)),
+    may_edit,
+    may_recast: may_edit and not db.scores.has(id),
   }
+}
+
+// The other routines in the same division.
+fn rivals(db: State, caller: Caller, id: Str, routine: Routine) -> List<Entry> {
+  division = db.division_of(id, routine)
+  db.entered_in(routine.contest)
+    .map(((other_id, other)) => entry(db, caller, other_id, other))
+    .filter(other => other.division == division and other.id != id)
 }

@@ -32,6 +32,7 @@ export query if_held_on(user: User, db: State, date: Date?) -> List<Move> {
 }
 
 fn between(db: State, trial: State) -> List<Move> {
+  if db.is_published(db.contest_number()) { return [] }
   db.entered().filter_map(((id, routine)) => {
     move_of(id, routine, db.division_of(id, routine), try trial.division_for(routine.cast))
   })

@@ -10,6 +10,7 @@ import ./moves
 import ./pasted_roster
 import ./people
 import ./reset
+import ./results
 import ./routines
 import ./running_order
 import ./scoring
@@ -32,6 +33,7 @@ pub fn add(edit router: backend.Router) {
   pasted_roster.add_routes(edit router)
   people.add_routes(edit router)
   reset.add_routes(edit router)
+  results.add_routes(edit router)
   routines.add_routes(edit router)
   running_order.add_routes(edit router)
   scoring.add_routes(edit router)

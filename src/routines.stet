@@ -22,7 +22,7 @@ export mutation enter(
   details: Details,
 ) -> Text {
   caller = access.writer(tx)
-  _ = access.contest(db, caller, :enter_routines)
+  _ = access.open_contest(db, caller, :enter_routines)
   check_division(db, cast, shown)
   id = tx.new_id()
   Details { title, style } = details

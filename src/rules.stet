@@ -61,6 +61,11 @@ pub State is saved_state.Stored {
     )
     proved require kept_casts
 
+    kept_results =
+      tx.keeps_rule("published results are final", keeps_what_was_published(before, after))
+    proved require kept_results
+
+    tx.guard_rule("results are published once all are in", publishes_in_full(before, after))
     tx.guard_rule("everyone in a cast is on the roster", casts_from_roster(before, after))
     tx.guard_rule("the date is fixed once scoring begins", keeps_scored_dates(before, after))
     tx.guard_rule("a routine is scored in its cast's division", scores_fit_ages(before, after))
@@ -129,6 +134,29 @@ fn keeps_what_was_scored(before: State, after: State) -> Bool {
   })
 
   keeps_casts and keeps_scores
+}
+
+fn keeps_what_was_published(before: State, after: State) -> Bool {
+  keeps_routines = after.routines.all_changes(before.routines, (_, was, now) => {
+    not is_final(before, was) and not is_final(before, now)
+  })
+
+  keeps_routines
+    and after.scores.all_changes(
+      before.scores,
+      (id, _, _) => not is_final(before, before.routines.get(id)),
+    )
+    and after.contests.all_old_rows(before.contests, contest => not contest.is_published)
+}
+
+fn is_final(db: State, routine: Routine?) -> Bool {
+  routine is some(saved) and db.is_published(saved.contest)
+}
+
+fn publishes_in_full(before: State, after: State) -> Bool {
+  after.contests.all_changes(before.contests, (number, _, now) => {
+    now?.is_published != true or after.entered_in(number).all(((id, _)) => after.scores.has(id))
+  })
 }
 
 fn casts_from_roster(before: State, after: State) -> Bool {

@@ -7,7 +7,7 @@ import ./state { State }
 // Puts a routine just before another, or last if there's none.
 export mutation move(edit db: State, edit tx: Tx, id: Text, before: Text?) {
   caller = access.writer(tx)
-  _ = access.contest(db, caller, :run_contest)
+  _ = access.open_contest(db, caller, :run_contest)
   _ = access.routine(db, caller, id)
   if before == id { return }
   if before is some(next_id) { _ = access.routine(db, caller, next_id) }
@@ -18,7 +18,7 @@ export mutation move(edit db: State, edit tx: Tx, id: Text, before: Text?) {
 }
 
 export mutation arrange(edit db: State, edit tx: Tx) {
-  _ = access.contest(db, access.writer(tx), :run_contest)
+  _ = access.open_contest(db, access.writer(tx), :run_contest)
   acts = db.entered().map(((id, routine)) => {
     Act { id, division: db.division_of(id, routine), cast: routine.cast }
   })

@@ -28,7 +28,13 @@ pub type Cast = List<Text>
   where not it.is_empty() and Set.of(it).size == it.size, "Choose some dancers, and each just once."
 
 // `starts_at` is when `date` begins in the studio's time zone.
-pub data Contest { name: Name, date: Date, time_zone: Text, starts_at: Moment }
+pub data Contest {
+  name: Name,
+  date: Date,
+  time_zone: Text,
+  starts_at: Moment,
+  is_published: Bool = false,
+}
 
 // Until a routine is scored, its division is worked out from the cast, so it can't be out of date.
 // `known_division` is only where its teacher last saw it, so that they can be told if it moves.
@@ -73,6 +79,10 @@ pub State is store.Tables
 pub fn State.contest_number(self) -> Int { @contests.size() }
 pub fn State.contest(self) -> Contest? { @contests.get(@contest_number()) }
 
+pub fn State.is_published(self, contest_number: Int) -> Bool {
+  @contests.get(contest_number)?.is_published == true
+}
+
 // Birth dates belong to the director's office, and not to whoever typed them.
 pub const office = "director"
 
@@ -92,10 +102,12 @@ pub fn State.remove_dancer(edit self, id: Str) {
   @birth_dates.remove(id)
 }
 
-// The routines in the contest that's being held, with their ids, in the order they were entered.
-pub fn State.entered(self) -> List<(Text, Routine)> {
-  @routines.all_with_key(it => it.contest, @contest_number()).to_list()
+// A contest's routines with their ids, in the order they were entered.
+pub fn State.entered_in(self, contest_number: Int) -> List<(Text, Routine)> {
+  @routines.all_with_key(it => it.contest, contest_number).to_list()
 }
+
+pub fn State.entered(self) -> List<(Text, Routine)> { @entered_in(@contest_number()) }
 
 // The same routines in running order. Any that the director hasn't placed yet come last.
 pub fn State.program(self) -> List<(Text, Routine)> {
@@ -103,7 +115,9 @@ pub fn State.program(self) -> List<(Text, Routine)> {
   @entered().sorted_by(((id, _)) => order.find(id) else order.size)
 }
 
+// The routines that still depend on this dancer, which none does once the results are published.
 pub fn State.routines_with(self, dancer_id: Str) -> List<(Text, Routine)> {
+  if @is_published(@contest_number()) { return [] }
   @entered().filter(((_, routine)) => routine.cast.any(id => id == dancer_id))
 }
 
@@ -120,7 +134,7 @@ pub fn State.division_of(self, id: Str, routine: Routine) -> Division {
 }
 
 pub fn State.has_scores_in(self, contest_number: Int) -> Bool {
-  @routines.all_with_key(it => it.contest, contest_number).keys().any(id => @scores.has(id))
+  @entered_in(contest_number).any(((id, _)) => @scores.has(id))
 }
 
 // Finds a routine of this dancer's whose ages no longer fit the division that it was scored in.

@@ -47,9 +47,9 @@ fn broken_rule(
   user_id: Str,
   role: Role,
   now: Moment = contest_day.start_of_day(),
+  before: State = sample_state(),
   make_edit: fn(edit State),
 ) -> Text {
-  before = sample_state()
   var after = copy before, tx = saved_state.fake_tx(user_id, now, role.rank())
   make_edit(edit after)
   saved_state.run_rules(before, after, edit tx)
@@ -145,4 +145,29 @@ test "a routine is scored in its cast's division" {
   expect broken_rule("jo", :judge, db => db.scores.put("firefly", too_young)) == rule
   expect broken_rule("di", :director, db => db.put_dancer("eve", "Eve", younger)) == rule
   expect broken_rule("di", :director, db => db.put_dancer("zoe", "Zoe", younger)) == ""
+}
+
+test "results are published once all are in" {
+  published = Contest { ..sample_contest(), is_published: true }
+  expect broken_rule("di", :director, db => db.contests.put(1, published))
+    == "results are published once all are in"
+}
+
+test "published results are final" {
+  var over = sample_state()
+  over.routines.remove("firefly")
+  over.contests.put(1, Contest { ..sample_contest(), is_published: true })
+
+  rule = "published results are final"
+  corrected = Score { ..score_by("jo"), comment: "Lovely" }
+  retitled = Routine { ..solo_by("ann", "eve"), title: "Moth" }
+  expect broken_rule("jo", :judge, before: over, db => db.scores.put("swan", corrected)) == rule
+  expect broken_rule(
+    "di",
+    :director,
+    before: over,
+    db => db.routines.put(each("swan", "new"), retitled),
+  ) == rule
+  expect broken_rule("di", :director, before: over, db => db.contests.put(1, sample_contest()))
+    == rule
 }

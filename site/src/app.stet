@@ -11,6 +11,7 @@ import ./home_screen
 import ./order_screen
 import ./people_screen
 import ./reset_screens
+import ./results_screen
 import ./routine_screen
 import ./routines_screen
 import ./scoring_screen

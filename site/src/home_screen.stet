@@ -57,7 +57,9 @@ view Marquee(overview: Overview, entered: List<Entry>, me: Me) {
         <span>{@divisions.size.with_noun("division", "divisions")}</span>
       </p>
     </div>
-    if me.allowed.has(:enter_routines) {
+    if overview.is_published {
+      <a class="button" href="/results">"See the results"</a>
+    } else if me.allowed.has(:enter_routines) {
       <a class="button" href="/routines/new">"Enter a routine"</a>
     } else if me.allowed.has(:score) {
       <a class="button" href="/scoring">"Go to scoring"</a>

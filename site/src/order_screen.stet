@@ -4,6 +4,7 @@ import locale
 import extra/sortable { Sortable }
 import widgets/dialog
 import ../../src/account
+import ../../src/contest
 import ../../src/entries { Entry }
 import ../../src/running_order
 import ./badges { DivisionBadge }
@@ -11,8 +12,9 @@ import ./shell { Shell }
 
 view OrderScreen() at "/order" in Shell {
   live me = await Server.account.me()
+  live overview = await Server.contest.overview()
   live saved = await Server.entries.list()
-  live may_arrange = @me.allowed.has(:run_contest)
+  live may_arrange = @me.allowed.has(:run_contest) and @overview?.is_published == false
 
   // A dropped routine stays where it was put while the move is being saved.
   live program = with_moves(

@@ -5,16 +5,17 @@ import router
 import widgets/dialog
 import ../../src/entries { Entry, Lineup }
 import ../../src/routines { Details }
-import ./badges { DivisionBadge }
+import ../../src/scoring { Card }
+import ./badges { BandBadge, DivisionBadge }
 import ./cast_card { CastCard }
 import ./division_card { DivisionCard }
 import ./entry_screen { StyleOptions }
 import ./layout { Field }
+import ./score_forms { MarksGiven }
 import ./shell { Shell }
 
 view RoutineScreen(id: Text) at "/routines/{id}" in Shell {
   live shown = await Server.entries.one(id)
-  live entered = await Server.entries.list()
   live entry = @shown.entry
 
   <title>{@entry.title}</title>
@@ -28,22 +29,28 @@ view RoutineScreen(id: Text) at "/routines/{id}" in Shell {
   <div class="workbench">
     <CastCard shown={@shown}/>
     <div class="stack">
+      if @shown.card is some(card) { <JudgesCard card={card}/> }
       if not @shown.dancers.is_empty() { <DivisionCard cast={@shown.dancers}/> }
-      <Rivals entry={@entry} entered={@entered}/>
+      <Rivals entry={@entry} rivals={@shown.rivals}/>
     </div>
   </div>
 }
 
-view Rivals(entry: Entry, entered: List<Entry>) {
-  live rivals = entered.filter(other => other.division == entry.division and other.id != entry.id)
+view JudgesCard(card: Card) {
+  <div class="card stack">
+    <div class="row"><h2>"From the judge"</h2><BandBadge total={card.marks.total()}/></div>
+    <MarksGiven card={card}/>
+  </div>
+}
 
+view Rivals(entry: Entry, rivals: List<Entry>) {
   <div class="card stack">
     <div class="row"><h2>"Up against"</h2><DivisionBadge division={entry.division}/></div>
-    if @rivals.is_empty() {
+    if rivals.is_empty() {
       <p class="muted">"Nobody. A lone entry earns its band, but there's no winner."</p>
     } else {
       <ul class="list rivals">
-        for rival in @rivals {
+        for rival in rivals {
           <li>
             <div>
               <a href="/routines/{rival.id}">{rival.title}</a> <small>{rival.teacher}</small>

@@ -3,6 +3,7 @@ import fields
 import extra/data_table { DataTable }
 import ../../share/divisions { Division }
 import ../../src/account
+import ../../src/contest
 import ../../src/entries { Entry }
 import ./badges { DivisionBadge }
 import ./shell { Shell }
@@ -37,6 +38,7 @@ fn row_of(entry: Entry) -> Row {
 
 view RoutinesScreen() at "/routines" in Shell {
   live me = await Server.account.me()
+  live overview = await Server.contest.overview()
   live entered = await Server.entries.list()
   live rows = @entered.map(entry => row_of(entry))
   live columns = [
@@ -51,7 +53,7 @@ view RoutinesScreen() at "/routines" in Shell {
   <title>"Routines"</title>
   <header>
     <h1>"Routines"</h1>
-    if @me.allowed.has(:enter_routines) {
+    if @me.allowed.has(:enter_routines) and @overview?.is_published == false {
       <a class="button primary" href="/routines/new">"Enter a routine"</a>
     }
   </header>

@@ -19,6 +19,7 @@ pub view Shell(children: view()) in Layout {
           <NavLink to="/" section=""><Icon name={icons.layout_grid}/>"Divisions"</NavLink>
           <NavLink to="/routines" section="routines"><Icon name={icons.music}/>"Routines"</NavLink>
           <NavLink to="/order" section="order"><Icon name={icons.list_ordered}/>"Order"</NavLink>
+          <NavLink to="/results" section="results"><Icon name={icons.trophy}/>"Results"</NavLink>
         }
         if @me.allowed.has(:score) {
           <NavLink to="/scoring" section="scoring">

@@ -1,0 +1,105 @@
+// Each division's bands and its winner.
+import calls { Seen }
+import icons { Icon }
+import locale
+import widgets/dialog
+import ../../share/divisions { Division }
+import ../../src/results { Placing, Results }
+import ./badges { BandBadge }
+import ./shell { Shell }
+
+view ResultsScreen() at "/results" in Shell {
+  live shown = await Server.results.of()
+
+  <title>"Results"</title>
+  <header>
+    <hgroup>
+      <h1>"Results"</h1>
+      <p>"{@shown.contest_name} · {locale.date(@shown.date, :long)}"</p>
+    </hgroup>
+    if @shown.may_publish and @shown.placings is some(placings) {
+      <PublishButton placings={placings}/>
+    }
+  </header>
+  match @shown.placings {
+    none => <p class="empty">"The results will be here once the director has published them."</p>
+    some([]) => <p class="empty">"No routines have been entered yet."</p>
+    some(placings) => <Standings placings={placings} is_published={@shown.is_published}/>
+  }
+}
+
+view PublishButton(placings: List<Placing>) {
+  live is_ready = not placings.is_empty() and placings.all(placing => placing.total is not none)
+
+  fn publish() {
+    // Scores are meant to come in as the director watches, so only a change from here on counts.
+    seen = Seen.of(placings)
+    is_sure = await dialog.confirm(
+      "Publish the results?",
+      detail: "Teachers will see them at once, and no score or routine can change afterward.",
+      accept: "Publish",
+    )
+    if is_sure { await Server.results.publish(seen) }
+  }
+
+  <button class="primary" disabled={not @is_ready} on.click={await publish()}>
+    "Publish the results"
+  </button>
+}
+
+view Standings(placings: List<Placing>, is_published: Bool) {
+  live waiting = placings.count(placing => placing.total is none)
+  live divisions = Set.of(placings.map(placing => placing.entry.division))
+
+  if @waiting > 0 {
+    <p class="alert">
+      "{@waiting.with_noun("routine is", "routines are")} still to be scored. Teachers see nothing until the results are published."
+    </p>
+  } else if not is_published {
+    <p class="alert success">
+      "Every routine is scored. Teachers see nothing until the results are published."
+    </p>
+  }
+  <div class="standings">
+    for division in @divisions key division.label() {
+      <DivisionResults
+        division={division}
+        placings={placings.filter(it => it.entry.division == division)}
+      />
+    }
+  </div>
+}
+
+view DivisionResults(division: Division, placings: List<Placing>) {
+  live winners = placings.count(placing => placing.is_winner)
+
+  <div class="podium {division.age_group.name}" role="group" aria-label={division.label()}>
+    <h2>
+      {division.label()}
+      if placings.size == 1 {
+        <small>"Only entry"</small>
+      } else if @winners == 0 {
+        <small>"Winner to come"</small>
+      }
+    </h2>
+    for placing in placings key placing.entry.id {
+      <div class="placing">
+        <div>
+          <a href="/routines/{placing.entry.id}">{placing.entry.title}</a>
+          <small>{placing.entry.teacher}</small>
+        </div>
+        if placing.is_winner {
+          <b class="winner">
+            <Icon name={icons.trophy}/>
+            {if @winners > 1 { "Joint winner" } else { "Winner" }}
+          </b>
+        }
+        if placing.total is some(total) {
+          <BandBadge total={total}/>
+        } else {
+          <span class="muted">"Not scored"</span>
+        }
+      </div>
+    }
+  </div>
+}

@@ -1,0 +1,123 @@
+import calls { Edit, ExportCall }
+import test_tabs { BrowserTab, css }
+import server/scenarios { TestClient, becomes_true }
+import ./contest { showcase_on }
+import ./dancers { born, find_dancer }
+import ./main { play }
+import ./people { judge, teacher }
+import ./routines { Details }
+import ./running_order
+import ./scoring
+import ./studio { card, enter, entry_of, give_score, names_in, open_studio, wait_for_the_day }
+
+with scenarios
+
+// The call that the director's page would make now.
+pub fn publishing(office: TestClient) -> ExportCall<()> {
+  Server.results.publish(Seen.of(office.send(Server.results.of()).placings else panic("hidden")))
+}
+
+// A division's titles, winners and bands, from top to bottom.
+fn standings(tab: BrowserTab, division: Str) -> Text {
+  tab.texts(css("[aria-label='{division}'] .placing :is(a, .winner, .band, .muted)")).join(", ")
+}
+
+test "every routine gets its band, and a division of several gets a winner" with test_tabs {
+  play(() => {
+    ((office, ann), jo) = (open_studio(), judge("jo"))
+    totals = [
+      ("A", "Jun", 99), ("B", "Dee", 60), ("C", "Eli", 69), ("D", "Ava Bea", 85),
+      ("E", "Ava Bea", 84),
+    ]
+    wait_for_the_day()
+    for (title, names, total) in totals { give_score(jo, enter(ann, title, names), total) }
+    last = enter(ann, "F", "Ava Bea")
+
+    desk = office.open_tab("/results")
+    expect desk.texts(css(".podium")).size == 3 and desk.is_disabled("Publish the results")
+    expect standings(desk, "Mini Duo/Trio") == "D, Gold 85, E, Silver 84, F, Not scored"
+    expect desk.has_text(css(".alert"), "1 routine is still to be scored.")
+
+    tab = ann.open_tab("/results", browser: "phone")
+    give_score(jo, last, 85)
+    expect becomes_true(15s, () => desk.is_enabled("Publish the results"))
+    expect tab.is_visible("The results will be here once the director has published them.")
+    desk.click("Publish the results")
+    desk.click("Publish")
+
+    expect becomes_true(15s, () => tab.count(css(".podium")) == 3)
+    expect tab.texts(css(".placing a")) == ["D", "F", "E", "C", "B", "A"]
+    expect standings(tab, "Mini Duo/Trio")
+      == "D, Joint winner, Gold 85, F, Joint winner, Gold 85, E, Silver 84"
+    expect standings(tab, "Junior Solo") == "C, Winner, Bronze 69, B, Bronze 60"
+    expect standings(tab, "Senior Solo") == "A, Gold 99"
+  })
+}
+
+test "only the director publishes, and only the complete results that they saw" {
+  play(() => {
+    ((office, ann), jo) = (open_studio(), judge("jo"))
+    expect office.send(publishing(office)) fails e
+      and e.message == "There are no results to publish yet."
+    id = enter(ann, "Firefly", "Dee")
+    expect office.send(publishing(office)) fails e
+      and e.message.starts_with("Firefly hasn't been scored.")
+
+    wait_for_the_day()
+    give_score(jo, id, 80)
+    as_seen = publishing(office)
+    expect ann.send(as_seen) fails e and e.kind is :forbidden
+    expect jo.send(as_seen) fails e and e.kind is :forbidden
+    _ = jo.send(Server.scoring.correct(id, Edit.of(card(80), card(90))))
+    expect office.send(as_seen) fails e and e.code == "changed_elsewhere"
+  })
+}
+
+// Returns the director, Ann and the judge, and the id of Ann's solo for Dee.
+pub fn after_the_show() -> (TestClient, TestClient, TestClient, Text) {
+  ((office, ann), jo) = (open_studio(), judge("jo"))
+  id = enter(ann, "Firefly", "Dee")
+  wait_for_the_day()
+  give_score(jo, id, 80, "Lovely arms.")
+  office.send(publishing(office))
+  (office, ann, jo, id)
+}
+
+test "nothing in a contest changes once its results are published" {
+  play(() => {
+    (office, ann, jo, id) = after_the_show()
+    (details, held) = (Details { title: "Firefly", style: :jazz }, showcase_on("2027-03-02"))
+    final = "The results have been published, so nothing in that contest can change."
+    expect enter(ann, "Late", "Eli") fails e and e.message == final
+    expect ann.send(Server.routines.update(id, Edit.of(details, details))) fails e
+      and e.message == final
+    expect jo.send(Server.scoring.correct(id, Edit.of(card(80), card(90)))) fails e
+      and e.message == final
+    expect office.send(Server.contest.update(Edit.of(held, held))) fails e and e.message == final
+    expect office.send(Server.running_order.arrange()) fails e and e.message == final
+    expect office.send(publishing(office)) fails e and e.message == final
+  })
+}
+
+test "afterward, the roster can change without touching the results" {
+  play(() => {
+    (office, ann, _, id) = after_the_show()
+    correction = Edit.of(born("Dee", "2017-06-01"), born("Dee", "2011-06-01"))
+    _ = office.send(Server.dancers.update(find_dancer(office, "Dee").dancer.id, correction))
+    expect entry_of(ann, id).division.label() == "Junior Solo"
+    office.send(Server.dancers.remove(Seen.of(find_dancer(office, "Dee").dancer)))
+    expect names_in(ann, id) == "A former dancer"
+      and entry_of(ann, id).division.label() == "Junior Solo"
+  })
+}
+
+test "the judge's marks and comment go to the routine's own teacher" with test_tabs {
+  play(() => {
+    ((_, ann, _, id), bo) = (after_the_show(), teacher("Bo"))
+    tab = ann.open_tab("/routines/{id}")
+    expect tab.texts(css(".marks dd")) == ["40/40", "30/30", "10/30"]
+    expect tab.is_visible("Lovely arms.") and tab.is_visible("Silver 80")
+    expect not tab.is_visible("Edit details")
+    expect bo.send(Server.entries.one(id)).card is none
+  })
+}
