@@ -45,3 +45,4 @@ Scores and results:
 - A new entry goes last in the running order. A dancer who is in two routines in a row is flagged as a quick change.
 - A routine that won't be danced has to be withdrawn before the results can be published. Publishing can't be undone.
 - A scored routine's title and style can still be corrected, until the results are published.
+- One contest is held at a time. Once its results are published, the director can set up the next, which keeps the roster and the earlier results.

@@ -60,6 +60,11 @@ pub fn contest(db: State, caller: Caller, action: Action) -> Contest {
   db.contest() else fail calls.not_found("The contest hasn't been set up yet.")
 }
 
+pub fn numbered_contest(db: State, caller: Caller, number: Int) -> Contest {
+  caller.permit(:see_contest)
+  db.contests.get(number) else fail calls.not_found("That contest hasn't been set up yet.")
+}
+
 const final_refusal = "The results have been published, so nothing in that contest can change."
 
 // The same, for a change to the contest or what's in it.

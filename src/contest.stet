@@ -35,8 +35,11 @@ export query overview(user: User, db: State, now: Now) -> Overview? {
   Overview { details: details_of(contest), days_to_go, is_published: contest.is_published }
 }
 
-export query details(user: User, db: State) -> Details {
-  details_of(access.contest(db, access.reader(user), :run_contest))
+// Gives none if it's time to set up a new contest.
+export query details(user: User, db: State) -> Details? {
+  access.reader(user).permit(:run_contest)
+  held = try db.contest()
+  if held.is_published { none } else { details_of(held) }
 }
 
 export query time_zones(user: User, search: Text) -> List<Text> {
@@ -47,9 +50,13 @@ export query time_zones(user: User, search: Text) -> List<Text> {
   found
 }
 
+// Sets up the first contest, or the next. It starts with the same roster and no routines.
 export mutation create(edit db: State, edit tx: Tx, details: Details) {
   access.writer(tx).permit(:run_contest)
-  if db.contest() is not none { fail calls.invalid("The contest has already been set up.") }
+  if db.contest() is some(held) and not held.is_published {
+    fail calls.invalid("{held.name} is already set up, and its results aren't published yet.")
+  }
+
   contest = contest_from(details)
   check_date(contest, tx.now)
   db.contests.put(db.contest_number() + 1, contest)

@@ -121,3 +121,26 @@ test "the judge's marks and comment go to the routine's own teacher" with test_t
     expect bo.send(Server.entries.one(id)).card is none
   })
 }
+
+test "the next contest keeps the roster and the old results, and starts afresh" with test_tabs {
+  play(() => {
+    (office, ann, jo, old_id) = after_the_show()
+    desk = office.open_tab("/contest")
+    desk.type("Contest name", "Winter Gala")
+    desk.type("Date", "2029-01-15")
+    desk.click("Set up the contest")
+    expect desk.texts(css(".tally span")) == ["0 routines", "0 dancers", "0 divisions"]
+
+    // Dee is 11 by then, and Eli is 12.
+    expect entry_of(ann, enter(ann, "Snowfall", "Eli")).division.label() == "Teen Solo"
+    expect jo.send(Server.scoring.correct(old_id, Edit.of(card(80), card(90)))) fails e
+      and e.kind is :forbidden
+
+    tab = ann.open_tab("/results", browser: "phone")
+    expect tab.is_visible("The results will be here once the director has published them.")
+    tab.click("Spring Showcase")
+    expect standings(tab, "Junior Solo") == "Firefly, Silver 80" and tab.count(css(".podium")) == 1
+    tab.click("Firefly")
+    expect tab.is_visible("Lovely arms.")
+  })
+}

@@ -66,6 +66,7 @@ pub State is saved_state.Stored {
     proved require kept_results
 
     tx.guard_rule("results are published once all are in", publishes_in_full(before, after))
+    tx.guard_rule("one contest is held at a time", holds_one_contest(before, after))
     tx.guard_rule("everyone in a cast is on the roster", casts_from_roster(before, after))
     tx.guard_rule("the date is fixed once scoring begins", keeps_scored_dates(before, after))
     tx.guard_rule("a routine is scored in its cast's division", scores_fit_ages(before, after))
@@ -156,6 +157,12 @@ fn is_final(db: State, routine: Routine?) -> Bool {
 fn publishes_in_full(before: State, after: State) -> Bool {
   after.contests.all_changes(before.contests, (number, _, now) => {
     now?.is_published != true or after.entered_in(number).all(((id, _)) => after.scores.has(id))
+  })
+}
+
+fn holds_one_contest(before: State, after: State) -> Bool {
+  after.contests.all_changes(before.contests, (number, _, _) => {
+    number == after.contest_number() and (number == 1 or after.is_published(number - 1))
   })
 }
 

@@ -171,3 +171,8 @@ test "published results are final" {
   expect broken_rule("di", :director, before: over, db => db.contests.put(1, sample_contest()))
     == rule
 }
+
+test "one contest is held at a time" {
+  expect broken_rule("di", :director, db => db.contests.put(2, sample_contest()))
+    == "one contest is held at a time"
+}

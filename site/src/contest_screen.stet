@@ -2,6 +2,7 @@
 import calls
 import editing { Draft }
 import locale
+import router
 import widgets/combobox { Option }
 import widgets/toasts
 import ../../src/contest { Details }
@@ -12,11 +13,26 @@ import ./shell { Shell }
 
 view ContestScreen() at "/contest" in Shell {
   live saved = await Server.contest.details()
-  var draft = Draft.of(@saved)
-  live moving = Server.moves.if_held_on(@draft.date.value())
 
   <title>"Contest"</title>
-  <header><h1>"Contest"</h1></header>
+  if @saved is some(details) {
+    <header><h1>"Contest"</h1></header>
+    <ContestEditor saved={details}/>
+  } else {
+    <header>
+      <hgroup>
+        <h1>"The next contest"</h1>
+        <p>"The roster and any earlier results are kept, and ages are taken on the new date."</p>
+      </hgroup>
+    </header>
+    <NewContestForm/>
+  }
+}
+
+view ContestEditor(saved: Details) {
+  var draft = Draft.of(saved)
+  live moving = Server.moves.if_held_on(@draft.date.value())
+
   <form
     class="card slim"
     edits={edit @draft}
@@ -35,7 +51,15 @@ view ContestScreen() at "/contest" in Shell {
 pub view NewContestForm() {
   var draft = Draft<Details>.blank().preset((edit new) => new.time_zone.set(locale.zone_name()))
 
-  <form class="card slim" edits={edit @draft} key={1} on.submit={await Server.contest.create(form)}>
+  <form
+    class="card slim"
+    edits={edit @draft}
+    key={1}
+    on.submit={
+      await Server.contest.create(form)
+      router.push("/")
+    }
+  >
     <ContestFields details={edit @draft}/>
     <footer><button class="primary">"Set up the contest"</button></footer>
   </form>

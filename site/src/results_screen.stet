@@ -4,18 +4,18 @@ import icons { Icon }
 import locale
 import widgets/dialog
 import ../../share/divisions { Division }
-import ../../src/results { Placing, Results }
+import ../../src/results { ListedContest, Placing }
 import ./badges { BandBadge }
 import ./shell { Shell }
 
-view ResultsScreen() at "/results" in Shell {
-  live shown = await Server.results.of()
+view ResultsScreen(contest: Int? = none) at "/results" in Shell {
+  live shown = await Server.results.of(contest)
 
   <title>"Results"</title>
   <header>
     <hgroup>
       <h1>"Results"</h1>
-      <p>"{@shown.contest_name} · {locale.date(@shown.date, :long)}"</p>
+      <p>"{@shown.contest.name} · {locale.date(@shown.contest.date, :long)}"</p>
     </hgroup>
     if @shown.may_publish and @shown.placings is some(placings) {
       <PublishButton placings={placings}/>
@@ -26,6 +26,23 @@ view ResultsScreen() at "/results" in Shell {
     some([]) => <p class="empty">"No routines have been entered yet."</p>
     some(placings) => <Standings placings={placings} is_published={@shown.is_published}/>
   }
+  if not @shown.other_contests.is_empty() { <OtherContests contests={@shown.other_contests}/> }
+}
+
+view OtherContests(contests: List<ListedContest>) {
+  <section class="screen-only">
+    <h2>"Other contests"</h2>
+    <ul class="list">
+      for other in contests {
+        <li>
+          <div>
+            <a href="/results?contest={other.number}">{other.name}</a>
+            <small>{locale.date(other.date, :long)}</small>
+          </div>
+        </li>
+      }
+    </ul>
+  </section>
 }
 
 view PublishButton(placings: List<Placing>) {
