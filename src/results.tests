@@ -144,3 +144,28 @@ test "the next contest keeps the roster and the old results, and starts afresh" 
     expect tab.is_visible("Lovely arms.")
   })
 }
+
+test "each dancer gets a certificate, from their teacher or the director" with test_tabs {
+  play(() => {
+    ((office, ann), bo, jo) = (open_studio(), teacher("Bo"), judge("jo"))
+    wait_for_the_day()
+    give_score(jo, enter(ann, "Firefly", "Dee Eli"), 84)
+    give_score(jo, enter(bo, "Moth", "Eli Fay"), 60)
+    desk = office.open_tab("/results/1/certificates")
+    expect desk.count(css(".certificate")) == 0
+    office.send(publishing(office))
+    desk.reload()
+    expect desk.texts(css(".certificate h2")) == ["Dee", "Eli", "Eli", "Fay"]
+    expect desk.texts(css(".certificate:first-child p")) == [
+      "Spring Showcase · March 2, 2027",
+      "earned Silver in “Firefly”",
+      "Winner, Junior Duo/Trio",
+    ]
+
+    tab = bo.open_tab("/results", browser: "phone")
+    tab.click("Certificates")
+    expect tab.is_visible("2 certificates, two to a sheet")
+    expect tab.texts(css(".certificate:last-child :is(h2, .award, .standing)"))
+      == ["Fay", "earned Bronze in “Moth”", "Junior Duo/Trio"]
+  })
+}

@@ -4,6 +4,7 @@ import site
 import ./layout { Layout, Lobby }
 import ./account_screen
 import ./cast_screen
+import ./certificates_screen
 import ./contest_screen
 import ./dancers_screen
 import ./entry_screen

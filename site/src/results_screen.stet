@@ -4,11 +4,13 @@ import icons { Icon }
 import locale
 import widgets/dialog
 import ../../share/divisions { Division }
+import ../../src/account
 import ../../src/results { ListedContest, Placing }
 import ./badges { BandBadge }
 import ./shell { Shell }
 
 view ResultsScreen(contest: Int? = none) at "/results" in Shell {
+  live me = await Server.account.me()
   live shown = await Server.results.of(contest)
 
   <title>"Results"</title>
@@ -19,6 +21,12 @@ view ResultsScreen(contest: Int? = none) at "/results" in Shell {
     </hgroup>
     if @shown.may_publish and @shown.placings is some(placings) {
       <PublishButton placings={placings}/>
+    }
+    if @shown.is_published and @me.allowed.has(:enter_routines) {
+      <a class="button primary screen-only" href="/results/{@shown.contest.number}/certificates">
+        <Icon name={icons.award}/>
+        "Certificates"
+      </a>
     }
   </header>
   match @shown.placings {
