@@ -16,6 +16,7 @@ h2 { font-family: var(--font-heading); font-size: 1.35rem }
 .picker { display: grid; gap: 0.4rem }
 .cue { flex: none; min-width: 2rem; color: var(--primary-text); font: 700 1.4rem var(--font-heading); font-variant-numeric: lining-nums; text-align: center }
 .list > li { align-items: center }
+.list small { white-space: normal; text-wrap: balance }
 .refusal { max-width: 36rem; margin: 15vh auto }
 .refusal h1 { color: var(--foreground); font-size: 1.5rem }
 
@@ -89,5 +90,5 @@ fieldset[name=code] { display: contents }
 }
 
 @media print {
-  .screen-only { display: none }
+  .screen-only, .shell > header { display: none }
 }

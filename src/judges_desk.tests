@@ -25,10 +25,10 @@ test "a judge works down the running order, and goes back for one they skipped" 
     expect tab.texts(css(".total")) == ["Silver 84"]
     tab.click("Save and go on")
 
-    expect tab.texts(css(".desk h2")) == ["C"] and tab.value("Technique") == ""
+    expect tab.texts(css(".desk h2")) == ["3. C"] and tab.value("Technique") == ""
     mark(tab, 40, 29, 0)
     tab.click("Save and go on")
-    expect tab.texts(css(".desk h2")) == ["A"] and tab.is_visible("2 of 3 scored")
+    expect tab.texts(css(".desk h2")) == ["1. A"] and tab.is_visible("2 of 3 scored")
     mark(tab, 40, 30, 30)
     tab.click("Save and go on")
     expect tab.is_visible("There's nothing left for you to score.")
@@ -90,7 +90,8 @@ test "a score whose reply is lost is saved once, and the judge goes on" {
     tab.set_network(:lost_reply(1))
     tab.click("Save and go on")
     wait(45s)
-    expect tab.texts(css(".desk h2")) == ["B"] and tab.texts(css(".queue .band")) == ["Silver 70"]
+    expect tab.texts(css(".desk h2")) == ["2. B"]
+      and tab.texts(css(".queue .band")) == ["Silver 70"]
   })
 }
 

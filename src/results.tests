@@ -50,6 +50,8 @@ test "every routine gets its band, and a division of several gets a winner" with
     expect standings(tab, "Mini Duo/Trio")
       == "D, Joint winner, Gold 85, F, Joint winner, Gold 85, E, Silver 84"
     expect standings(tab, "Junior Solo") == "C, Winner, Bronze 69, B, Bronze 60"
+    expect tab.texts(css(".placing small")).join(", ")
+      == "Ava and Bea, Ava and Bea, Ava and Bea, Eli, Dee, Jun"
     expect standings(tab, "Senior Solo") == "A, Gold 99"
   })
 }

@@ -4,7 +4,7 @@ import ./entries
 import ./main { play }
 import ./people { judge }
 import ./routines
-import ./studio { enter, open_studio, seen_by }
+import ./studio { enter, give_score, open_studio, seen_by, wait_for_the_day }
 
 fn titles_for(viewer: TestClient) -> Text {
   viewer.send(Server.entries.list()).map(entry => Text(entry.title)).join(" ")
@@ -63,6 +63,16 @@ test "the order outlasts a withdrawal, and a late entry goes last" with scenario
       and e.message == "That routine has been withdrawn."
     office.send(Server.running_order.move(c, none))
     expect titles_for(ann) == "A D C"
+  })
+}
+
+test "the order marks what has been danced" with scenarios, test_tabs {
+  play(() => {
+    ((_, ann), jo) = (open_studio(), judge("jo"))
+    (first, _) = (enter(ann, "A", "Ava"), enter(ann, "B", "Bea"))
+    wait_for_the_day()
+    give_score(jo, first, 80)
+    expect ann.open_tab("/order").texts(css(".act small")) == ["Jazz · Ann · Danced", "Jazz · Ann"]
   })
 }
 

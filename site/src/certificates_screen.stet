@@ -13,6 +13,7 @@ view CertificatesScreen(contest: Int) at "/results/{contest}/certificates" in Sh
   live placings = (@shown.placings else List<Placing>()).filter(placing => {
     @shown.is_published and (placing.entry.is_mine or @me.allowed.has(:run_contest))
   })
+
   live count = @placings.sum(placing => placing.entry.cast.size)
 
   <title>"Certificates"</title>
@@ -46,9 +47,13 @@ view Certificate(name: Text, band: Band, placing: Placing, contest: ListedContes
 
   <article class="certificate {band.name}">
     <p class="occasion">"{contest.name} · {locale.date(contest.date, :long)}"</p>
-    <span class="medal"><Icon name={if placing.is_winner { icons.trophy } else { icons.star }}/></span>
+    <span class="medal">
+      <Icon name={if placing.is_winner { icons.trophy } else { icons.star }}/>
+    </span>
     <h2>{name}</h2>
     <p class="award">"earned {band.label} in “{placing.entry.title}”"</p>
-    <p class="standing">{if placing.is_winner { "Winner, {@division}" } else { @division }}</p>
+    <p class="standing">
+      {if placing.is_winner { "Winner, {@division}" } else { @division }}
+    </p>
   </article>
 }

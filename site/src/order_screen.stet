@@ -39,7 +39,7 @@ view OrderScreen() at "/order" in Shell {
         <p class="screen-only">"Drag a routine to move it. New entries go last."</p>
       }
     </hgroup>
-    <button class="ghost screen-only" on.click={Window.print()}>
+    <button class="screen-only" on.click={Window.print()}>
       <Icon name={icons.printer}/>"Print"
     </button>
     if @may_arrange {
@@ -79,18 +79,20 @@ view Act(entry: Entry, program: List<Entry>) {
   live position = program.find_where(other => other.id == entry.id) else 0
   live hurried = entry.cast.filter(it => @position > 0 and program[@position - 1].cast.has(it))
 
-  <div class="act">
+  <div class="act" class.danced={entry.is_scored}>
     <span class="cue">"{@position + 1}"</span>
     <div>
       <b>{entry.title}</b>
-      <small class="muted">"{entry.style.label} · {entry.teacher}"</small>
-      if not @hurried.is_empty() {
+      <small class="muted">
+        "{entry.style.label} · {entry.teacher}{if entry.is_scored { " · Danced" } else { "" }}"
+      </small>
+      if not @hurried.is_empty() and not entry.is_scored {
         <small class="warning quick-change">
           <Icon name={icons.timer}/>
           "Quick change for {locale.list(@hurried.map(performer => performer.name))}"
         </small>
       }
     </div>
-    <DivisionBadge division={entry.division}/>
+    <span class="division"><DivisionBadge division={entry.division}/></span>
   </div>
 }

@@ -5,6 +5,7 @@ import locale
 import widgets/dialog
 import ../../share/divisions { Division }
 import ../../src/account
+import ../../src/entries { Entry }
 import ../../src/results { ListedContest, Placing }
 import ./badges { BandBadge }
 import ./shell { Shell }
@@ -57,7 +58,7 @@ view PublishButton(placings: List<Placing>) {
   live is_ready = not placings.is_empty() and placings.all(placing => placing.total is not none)
 
   fn publish() {
-    // Scores are meant to come in as the director watches, so only a change from here on counts.
+    // allow(unchecked-edit): Scores come in as the director watches, so only later changes count.
     seen = Seen.of(placings)
     is_sure = await dialog.confirm(
       "Publish the results?",
@@ -111,7 +112,7 @@ view DivisionResults(division: Division, placings: List<Placing>) {
       <div class="placing">
         <div>
           <a href="/routines/{placing.entry.id}">{placing.entry.title}</a>
-          <small>{placing.entry.teacher}</small>
+          <small>{billing(placing.entry)}</small>
         </div>
         if placing.is_winner {
           <b class="winner">
@@ -127,4 +128,10 @@ view DivisionResults(division: Division, placings: List<Placing>) {
       </div>
     }
   </div>
+}
+
+// Who to call on stage. A group goes by its teacher's name.
+fn billing(entry: Entry) -> Text {
+  if entry.cast.size > 3 { return "{entry.cast.size} dancers with {entry.teacher}" }
+  locale.list(entry.cast.map(performer => performer.name))
 }

@@ -22,7 +22,7 @@ view RoutineScreen(id: Text) at "/routines/{id}" in Shell {
   <header>
     <hgroup>
       <h1>{@entry.title}</h1>
-      <p>"{@entry.style.label} · {@entry.teacher}"</p>
+      <p>"{@entry.style.label} · {@entry.teacher} " <DivisionBadge division={@entry.division}/></p>
     </hgroup>
     if @shown.may_edit { <RoutineButtons entry={@entry} lineup={@shown.lineup}/> }
   </header>
@@ -31,7 +31,7 @@ view RoutineScreen(id: Text) at "/routines/{id}" in Shell {
     <div class="stack">
       if @shown.card is some(card) { <JudgesCard card={card}/> }
       if not @shown.dancers.is_empty() { <DivisionCard cast={@shown.dancers}/> }
-      <Rivals entry={@entry} rivals={@shown.rivals}/>
+      <Rivals rivals={@shown.rivals}/>
     </div>
   </div>
 }
@@ -43,9 +43,9 @@ view JudgesCard(card: Card) {
   </div>
 }
 
-view Rivals(entry: Entry, rivals: List<Entry>) {
+view Rivals(rivals: List<Entry>) {
   <div class="card stack">
-    <div class="row"><h2>"Up against"</h2><DivisionBadge division={entry.division}/></div>
+    <h2>"Up against"</h2>
     if rivals.is_empty() {
       <p class="muted">"Nobody. A lone entry earns its band, but there's no winner."</p>
     } else {
@@ -78,9 +78,9 @@ view RoutineButtons(entry: Entry, lineup: Lineup) {
     router.replace("/routines")
   }
 
-  <button class="ghost" on.click={@is_editing = true}>"Edit details"</button>
+  <button on.click={@is_editing = true}>"Edit details"</button>
   if not entry.is_scored {
-    <button class="ghost" on.click={await withdraw()}>"Withdraw"</button>
+    <button on.click={await withdraw()}>"Withdraw"</button>
   }
   if @is_editing {
     <DetailsDialog entry={entry} on.close={@is_editing = false}/>

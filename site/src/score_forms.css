@@ -6,7 +6,7 @@
 .total :global(.band) { font-size: 1.4rem }
 footer small { margin-inline-end: auto; align-self: center }
 .marks { grid-template-columns: repeat(3, minmax(0, 1fr)) }
-blockquote { margin: 0; font: italic 1.1rem / 1.45 var(--font-heading); white-space: pre-line; overflow-wrap: anywhere }
+blockquote { margin: 0; padding: 0; color: inherit; font: italic 1.1rem / 1.45 var(--font-heading); white-space: pre-line; overflow-wrap: anywhere }
 
 @media (width < 30rem) {
   .mark { grid-template-columns: minmax(0, 1fr) 4.5rem 2rem }

@@ -40,8 +40,9 @@ view SheetScreen(id: Text) at "/scoring/{id}" in Shell {
   }
 
   <Desk panel={@panel} open_id={id}>
-    if @panel.sheets.first_where(it => it.entry.id == id) is some(sheet) {
-      <ScoreSheet sheet={sheet} on.scored={go_on(sheet.entry.title)}/>
+    if @panel.sheets.find_where(it => it.entry.id == id) is some(position) {
+      sheet = @panel.sheets[position]
+      <ScoreSheet sheet={sheet} number={position + 1} on.scored={go_on(sheet.entry.title)}/>
     } else {
       <p class="empty">"That routine has been withdrawn."</p>
     }
@@ -91,12 +92,12 @@ view Desk(panel: Panel, open_id: Text?, children: view()) {
   </div>
 }
 
-view ScoreSheet(sheet: Sheet, on.scored) {
+view ScoreSheet(sheet: Sheet, number: Int, on.scored) {
   live entry = sheet.entry
 
   <div class="card stack">
     <hgroup>
-      <h2>{@entry.title}</h2>
+      <h2>"{number}. {@entry.title}"</h2>
       <p>"{@entry.style.label} · {locale.list(@entry.cast.map(performer => performer.name))}"</p>
     </hgroup>
     <div><DivisionBadge division={@entry.division}/></div>
