@@ -59,7 +59,7 @@ export mutation create(edit db: State, edit tx: Tx, details: Details) {
 
   contest = contest_from(details)
   check_date(contest, tx.now)
-  db.contests.put(db.contest_number() + 1, contest)
+  db.contests.insert(db.contest_number() + 1, contest)
 }
 
 export mutation update(edit db: State, edit tx: Tx, change: Edit<Details>) -> Details {
