@@ -67,7 +67,7 @@ pub fn numbered_contest(db: State, caller: Caller, number: Int) -> Contest {
 
 const final_refusal = "The results have been published, so nothing in that contest can change."
 
-// The same, for a change to the contest or what's in it.
+// Returns the contest that's being held, for a change to it or to what's in it.
 pub fn open_contest(db: State, caller: Caller, action: Action) -> Contest {
   held = contest(db, caller, action)
   if held.is_published { fail calls.invalid(final_refusal) }

@@ -116,6 +116,11 @@ test "only the director can tell two birth dates apart that give the same age" w
       () => office.post_call(Server.dancers.add(born("Mia", "2016-03-03"))),
       () => office.post_call(Server.dancers.add(born("Mia", "2017-03-02"))),
     )
+
+    // Nor does a teacher learn more by casting her.
+    id = enter(ann, "Firefly", "Mia")
+    _ = office.send(Server.dancers.add(born("Leo", "2013-01-01")))
+    ann.send(recast(ann, id, "Mia Leo"))
   })
 }
 

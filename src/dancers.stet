@@ -25,7 +25,9 @@ fn dancer(db: State, id: Str) -> Dancer? {
   Dancer { id, name: try db.dancers.get(id), age: try db.age_of(id) }
 }
 
-pub fn everyone(db: State) -> List<Dancer> {
+// This is empty for someone who may not see ages.
+pub fn everyone(db: State, caller: access.Caller) -> List<Dancer> {
+  if not caller.may(:see_ages) { return [] }
   db.dancers.all().keys().filter_map(id => dancer(db, id))
 }
 
@@ -36,7 +38,8 @@ fn details_of(db: State, caller: access.Caller, id: Str) -> Details? {
 export query list(user: User, db: State) -> List<ListedDancer> {
   caller = access.reader(user)
   _ = access.contest(db, caller, :see_ages)
-  everyone(db).map(it => ListedDancer { dancer: it, details: details_of(db, caller, it.id) })
+  everyone(db, caller)
+    .map(it => ListedDancer { dancer: it, details: details_of(db, caller, it.id) })
 }
 
 export mutation add(edit db: State, edit tx: Tx, details: Details) -> Text {

@@ -79,7 +79,7 @@ export query one(user: User, db: State, id: Text) -> RoutinePage {
   routine = access.routine(db, caller, id)
   is_open = not db.is_published(routine.contest)
   may_edit = is_open and access.may_change(caller, routine)
-  roster = if is_open and caller.may(:see_ages) { dancers.everyone(db) } else { List<Dancer>() }
+  roster = if is_open { dancers.everyone(db, caller) } else { List<Dancer>() }
   RoutinePage {
     entry: entry(db, caller, id, routine),
     lineup: lineup(db, id, routine),

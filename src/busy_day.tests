@@ -1,0 +1,104 @@
+// The contest's day, with everything happening in a generated order. Whatever is refused, the rules
+// have to hold after each step, and the server mustn't fail.
+import calls { Edit, Seen }
+import time { Date }
+import server/scenarios { TestClient }
+import ./dancers { Details, ListedDancer }
+import ./entries { Entry }
+import ./main { play }
+import ./people { judge }
+import ./results { publishing }
+import ./routines
+import ./studio { enter, give_score, open_studio, recast, seen_by, wait_for_the_day }
+
+// Few values are used, so that steps often meet at the same routine or dancer.
+type Pick = Int where 0 <= it <= 9
+type BirthYear = Int where 2009 <= it <= 2023
+
+type Step =
+  | enter(Pick, Pick)
+  | recast(Pick, Pick)
+  | withdraw(Pick)
+  | score(Pick)
+  | correct_birth_year(Pick, BirthYear)
+  | remove_dancer(Pick)
+  | publish
+
+data Studio { office: TestClient, ann: TestClient, jo: TestClient }
+
+test "whatever happens on the day, divisions fit their casts and scored routines stay put" (
+  steps: [Step; 12],
+) with scenarios {
+  set_time_limit(10m)
+  play(() => {
+    (office, ann) = open_studio()
+    people = Studio { office, ann, jo: judge("jo") }
+    _ = (enter(ann, "Solo", "Fay"), enter(ann, "Group", "Ava Bea Cal Ivy"))
+    wait_for_the_day()
+
+    var scored = List<Entry>()
+    for step in steps {
+      take_step(people, step) catch refusal { expect refusal.kind is :invalid }
+      entered = office.send(Server.entries.list())
+      for was in scored { expect entered.any(entry => is_unmoved(was, entry)) }
+      scored = entered.filter(entry => entry.is_scored)
+
+      if office.send(Server.results.of()).is_published { continue }
+      roster = office.send(Server.dancers.list())
+      for entry in entered {
+        expect entry.division.label() == expected_division(entry, roster)
+      }
+    }
+  })
+}
+
+fn take_step(people: Studio, step: Step) {
+  Studio { office, ann, jo } = people
+  (entered, roster) = (office.send(Server.entries.list()), office.send(Server.dancers.list()))
+  if entered.is_empty() or roster.is_empty() { return }
+
+  match step {
+    :enter(first, last) => _ = enter(ann, "Late entry", names(roster, first, last))
+    :recast(at, first) => ann.send(recast(ann, picked(entered, at).id, names(roster, first, at)))
+    :withdraw(at) => ann.send(Server.routines.withdraw(seen_by(ann, picked(entered, at).id)))
+    :score(at) => give_score(jo, picked(entered, at).id, 80) catch refusal {
+      if refusal.kind is not :forbidden { fail refusal }  // The results have been published.
+    }
+    :correct_birth_year(at, year) => {
+      listed = picked(roster, at)
+      saved = listed.details else panic("the director sees birth dates")
+      corrected = Details { ..saved, birth_date: Date { year, month: 6, day: 1 } }
+      _ = office.send(Server.dancers.update(listed.dancer.id, Edit.of(saved, corrected)))
+    }
+    :remove_dancer(at) => office.send(Server.dancers.remove(Seen.of(picked(roster, at).dancer)))
+    :publish => office.send(publishing(office))
+  }
+}
+
+fn picked<T: Copy + Owned>(rows: [T], at: Pick) -> T { rows[at % rows.size] }
+
+// Everyone from one place in the roster to another.
+fn names(roster: [ListedDancer], one: Pick, other: Pick) -> Text {
+  (a, b) = (one % roster.size, other % roster.size)
+  roster[min(a, b)..max(a, b) + 1].map(listed => Text(listed.dancer.name)).join(" ")
+}
+
+fn is_unmoved(was: Entry, now: Entry) -> Bool {
+  (now.id, now.division, now.is_scored) == (was.id, was.division, true)
+    and now.cast.map(it => it.id) == was.cast.map(it => it.id)
+}
+
+// The brief's rules, written again without share/. Every birthday here is June 1, after the
+// contest.
+fn expected_division(entry: Entry, roster: [ListedDancer]) -> Text {
+  ages = entry.cast.map(performer => {
+    listed = roster.first_where(it => it.dancer.id == performer.id)
+    2026 - (listed?.details?.birth_date.year else panic("a cast is from the roster"))
+  })
+
+  by_average = [7, 9, 12, 15].count(limit => ages.sum() >= limit * ages.size)
+  by_oldest = [7, 9, 12, 15].count(limit => ages.any(age => age >= limit))
+  group = ["Mini", "Petite", "Junior", "Teen", "Senior"][max(by_average, by_oldest - 1)]
+  size = ["Solo", "Duo/Trio", "Small Group", "Large Group"][[2, 4, 10].count(n => ages.size >= n)]
+  "{group} {size}"
+}
