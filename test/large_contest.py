@@ -1,0 +1,148 @@
+#!/usr/bin/env python3
+"""Runs a very large contest through the built server, from an empty folder to published results.
+
+It works out each division and winner by itself, and fails if the server disagrees or is slow.
+"""
+import http.client
+import json
+import os
+import random
+import re
+import subprocess
+import time
+from datetime import date, datetime, timedelta, timezone
+
+DANCERS, ROUTINES, SLOWEST_CALL_SECONDS = 1000, 500, 10
+AGE_GROUPS = [("mini", 0), ("petite", 7), ("junior", 9), ("teen", 12), ("senior", 15)]
+SIZES = [("solo", 1), ("duo_trio", 2), ("small_group", 4), ("large_group", 10)]
+PORT, PASSWORD = int(os.environ["PORT"]), "a-long-password"
+
+# It's around midday in this zone, so the date can't change while the script runs.
+HOURS_AHEAD = 12 - datetime.now(timezone.utc).hour
+TODAY = (datetime.now(timezone.utc) + timedelta(hours=HOURS_AHEAD)).date()
+TIME_ZONE = f"Etc/GMT{-HOURS_AHEAD:+d}"
+
+slowest = {}
+
+
+class Client:
+    cookie = ""
+
+    def call(self, export, **arguments):
+        started = time.monotonic()
+        connection = http.client.HTTPConnection("127.0.0.1", PORT, timeout=30)
+        headers = {"content-type": "application/json", "origin": os.environ["URL"]}
+        connection.request(
+            "POST", f"/_calls/{export}", json.dumps(arguments), {**headers, "cookie": self.cookie}
+        )
+        reply = connection.getresponse()
+        body = reply.read()
+        connection.close()
+        assert reply.status < 300, (export, reply.status, body)
+        self.cookie = (reply.getheader("set-cookie") or self.cookie).split(";")[0]
+        slowest[export] = max(slowest.get(export, 0), time.monotonic() - started)
+        return json.loads(body or "null")
+
+
+def signed_in(name):
+    client = Client()
+    client.call("account/sign_in", email=f"{name}@example.com", password=PASSWORD)
+    return client
+
+
+def eventually(attempt):
+    for _ in range(300):
+        try:
+            return attempt()
+        except (ConnectionError, IndexError):
+            time.sleep(0.1)
+    return attempt()
+
+
+def invite_judge(director):
+    """With SMTP=log, the server prints the invitation in its log."""
+    director.call("people/invite", name="Jo", email="jo@example.com", role="judge")
+    code = eventually(lambda: re.findall(r"/reset#([\w.-]+)", open("server.log").read())[0])
+    Client().call("reset/set_password", code=code, password=PASSWORD)
+    return signed_in("jo")
+
+
+def age_of(born: date):
+    return TODAY.year - born.year - ((TODAY.month, TODAY.day) < (born.month, born.day))
+
+
+def rank(groups, number):
+    return sum(number >= least for _, least in groups) - 1
+
+
+def division_of(ages):
+    group = max(rank(AGE_GROUPS, sum(ages) // len(ages)), rank(AGE_GROUPS, max(ages)) - 1)
+    return {"age_group": AGE_GROUPS[group][0], "size": SIZES[rank(SIZES, len(ages))][0]}
+
+
+def add_dancers(director, rng):
+    """Returns each dancer's age and id, youngest first."""
+    born = {
+        f"Dancer {n}": TODAY - timedelta(days=rng.randrange(4 * 365, 19 * 365))
+        for n in range(DANCERS)
+    }
+    director.call("pasted_roster/add", lines="\n".join(f"{n}\t{b}" for n, b in born.items()))
+    roster = [listed["dancer"] for listed in director.call("dancers/list")]
+    return sorted((age_of(born[dancer["name"]]), dancer["id"]) for dancer in roster)
+
+
+def enter_routines(director, roster, rng):
+    """The server refuses each one unless it agrees about the division."""
+    for number in range(ROUTINES):
+        start = rng.randrange(DANCERS - 300)
+        cast = rng.sample(roster[start : start + 300], rng.choice([1, 1, 2, 3, 4, 9, 10, 40]))
+        director.call(
+            "routines/enter",
+            cast=[id for _, id in cast],
+            shown=division_of([age for age, _ in cast]),
+            details={"title": f"Routine {number}", "style": "jazz"},
+        )
+
+
+def score_routines(judge, rng):
+    """Returns the ids of the routines that should win."""
+    by_division = {}
+    for sheet in judge.call("scoring/panel")["sheets"]:
+        marks = {"technique": rng.randint(20, 40), "performance": 25, "choreography": 22}
+        judge.call("scoring/score", seen=sheet["lineup"], card={"marks": marks, "comment": ""})
+        totals = by_division.setdefault(str(sheet["entry"]["division"]), {})
+        totals[sheet["entry"]["id"]] = sum(marks.values())
+
+    contested = [totals for totals in by_division.values() if len(totals) > 1]
+    return {id for totals in contested for id in totals if totals[id] == max(totals.values())}
+
+
+def run_contest():
+    rng, director = random.Random(1), eventually(lambda: signed_in("director"))
+    details = {"name": "Nationals", "date": str(TODAY), "time_zone": TIME_ZONE}
+    director.call("contest/create", details=details)
+    enter_routines(director, add_dancers(director, rng), rng)
+    director.call("running_order/arrange")
+    director.call("entries/one", id=director.call("entries/list")[0]["id"])
+
+    winners = score_routines(invite_judge(director), rng)
+    placings = director.call("results/of")["placings"]
+    director.call("results/publish", seen=placings)
+    assert len(placings) == ROUTINES and director.call("results/of")["is_published"]
+    assert {placing["entry"]["id"] for placing in placings if placing["is_winner"]} == winners
+
+
+settings = {"ADMIN_EMAIL": "director@example.com", "ADMIN_PASSWORD": PASSWORD, "SMTP": "log"}
+with open("server.log", "w") as log:
+    server = subprocess.Popen(
+        os.environ["PROGRAM"], env={**os.environ, **settings}, stdout=log, stderr=log
+    )
+try:
+    run_contest()
+finally:
+    server.terminate()
+    server.wait()
+
+for export, seconds in slowest.items():
+    print(f"{seconds * 1000:6.0f} ms  {export}")
+assert max(slowest.values()) < SLOWEST_CALL_SECONDS
