@@ -38,6 +38,7 @@ test "a routine is up against the others of its own age and size" with scenarios
     ((_, ann), bo) = (open_studio(), teacher("Bo"))
     tab = ann.open_tab("/routines/{enter(ann, "Firefly", "Dee")}")
     expect tab.is_visible("Nobody. A lone entry earns its band, but there's no winner.")
+    expect tab.texts(css(".reasons li")) == ["Dee is 9 on the day, which is Junior."]
     _ = (enter(bo, "Same", "Fay"), enter(bo, "Older", "Gus"), enter(bo, "Larger", "Dee Eli"))
     tab.reload()
     expect tab.texts(css(".rivals a")) == ["Same"]

@@ -3,7 +3,9 @@ import test_tabs { BrowserTab, css }
 import server/scenarios { TestClient, becomes_true }
 import ./contest { showcase_on }
 import ./dancers { born, find_dancer }
+import ./entries
 import ./main { play }
+import ./moves
 import ./people { judge, teacher }
 import ./routines { Details }
 import ./running_order
@@ -36,6 +38,8 @@ test "every routine gets its band, and a division of several gets a winner" with
     desk = office.open_tab("/results")
     expect desk.texts(css(".podium")).size == 3 and desk.is_disabled("Publish the results")
     expect standings(desk, "Mini Duo/Trio") == "D, Gold 85, E, Silver 84, F, Not scored"
+    expect desk.texts(css(".podium h2 small")) == ["Winner to come", "Only entry"]
+    expect desk.texts(css("[aria-label='Mini Duo/Trio'] h2 small")) == ["Winner to come"]
     expect desk.has_text(css(".alert"), "1 routine is still to be scored.")
 
     tab = ann.open_tab("/results", browser: "phone")
@@ -53,6 +57,15 @@ test "every routine gets its band, and a division of several gets a winner" with
     expect tab.texts(css(".placing small")).join(", ")
       == "Ava and Bea, Ava and Bea, Ava and Bea, Eli, Dee, Jun"
     expect standings(tab, "Senior Solo") == "A, Gold 99"
+  })
+}
+
+test "a trio is listed by its dancers, and a group by its teacher" with test_tabs {
+  play(() => {
+    (office, ann) = open_studio()
+    _ = (enter(ann, "A", "Dee Eli Fay"), enter(ann, "B", "Dee Eli Fay Gus"))
+    expect office.open_tab("/results").texts(css(".placing small"))
+      == ["Dee, Eli, and Fay", "4 dancers with Ann"]
   })
 }
 
@@ -104,8 +117,12 @@ test "nothing in a contest changes once its results are published" {
 test "afterward, the roster can change without touching the results" {
   play(() => {
     (office, ann, _, id) = after_the_show()
-    correction = Edit.of(born("Dee", "2017-06-01"), born("Dee", "2011-06-01"))
-    _ = office.send(Server.dancers.update(find_dancer(office, "Dee").dancer.id, correction))
+    (dee, older) = (find_dancer(office, "Dee").dancer.id, born("Dee", "2011-06-01"))
+    expect office.send(Server.moves.if_born_on(dee, older.birth_date)).is_empty()
+    _ = office.send(Server.dancers.update(dee, Edit.of(born("Dee", "2017-06-01"), older)))
+
+    // Her new age would contradict the division that she danced in, so it isn't shown beside it.
+    expect ann.send(Server.entries.one(id)).dancers.is_empty()
     expect entry_of(ann, id).division.label() == "Junior Solo"
     office.send(Server.dancers.remove(Seen.of(find_dancer(office, "Dee").dancer)))
     expect names_in(ann, id) == "A former dancer"
@@ -134,6 +151,8 @@ test "the next contest keeps the roster and the old results, and starts afresh" 
     expect desk.texts(css(".tally span")) == ["0 routines", "0 dancers", "0 divisions"]
 
     // Dee is 11 by then, and Eli is 12.
+    _ = enter(ann, "Icicle", "Dee")
+    expect ann.send(Server.entries.one(old_id)).rivals.is_empty()
     expect entry_of(ann, enter(ann, "Snowfall", "Eli")).division.label() == "Teen Solo"
     expect jo.send(Server.scoring.correct(old_id, Edit.of(card(80), card(90)))) fails e
       and e.kind is :forbidden
