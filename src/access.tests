@@ -153,6 +153,10 @@ test "a teacher can't tell what a routine scored before the results are publishe
       () => jo.post_call(Server.scoring.score(seen, card(60, "Keep at it."))),
       () => jo.post_call(Server.scoring.score(seen, card(95, "Wonderful."))),
     )
+
+    // Nor can she find out by guessing, or from how she's refused.
+    _ = ann.post_call(Server.scoring.correct(second, Edit.of(card(60, "Keep at it."), card(70))))
+    _ = ann.post_call(recast(ann, second, "Fay"))
   })
 }
 
@@ -170,5 +174,7 @@ test "another teacher can't tell what the judge wrote, even afterward" with scen
       () => jo.post_call(Server.scoring.score(seen, scoring.Card { marks: other_marks })),
     )
     office.send(publishing(office))
+    guess = Edit.of(card(80, "Keep at it."), card(70))
+    _ = bo.post_call(Server.scoring.correct(seen.value.id, guess))
   })
 }

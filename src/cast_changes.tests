@@ -109,10 +109,10 @@ test "a change that looked harmless is refused if a corrected age makes it a mov
 
 test "of two changes that are sent at once, one is saved and the other is told" {
   play(() => {
+    (office, ann) = open_studio()
+    id = enter(ann, "Firefly", "Eli")
+    sends = [ann.new_call(recast(ann, id, "Ava")), office.new_call(recast(office, id, "Jun"))]
     simulate(only: [], () => {
-      (office, ann) = open_studio()
-      id = enter(ann, "Firefly", "Eli")
-      sends = [ann.new_call(recast(ann, id, "Ava")), office.new_call(recast(office, id, "Jun"))]
       replies = tasks.map_index(2, i => sends[i].send())
       expect replies.count(reply => reply.status() == 200) == 1
       expect replies.count(reply => reply.contains("changed since you saw it")) == 1

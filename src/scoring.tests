@@ -57,12 +57,12 @@ test "a scored routine can't be recast or withdrawn, even by the director or aft
 
 test "of a score and a substitution that are sent at once, just one is saved" {
   play(() => {
+    ((_, ann), jo) = (open_studio(), judge("jo"))
+    id = enter(ann, "Firefly", "Dee")
+    wait_for_the_day()
+    scoring = jo.new_call(Server.scoring.score(seen_by(jo, id), card(80)))
+    sends = [scoring, ann.new_call(recast(ann, id, "Jun"))]
     simulate(only: [], () => {
-      ((_, ann), jo) = (open_studio(), judge("jo"))
-      id = enter(ann, "Firefly", "Dee")
-      wait_for_the_day()
-      scoring = jo.new_call(Server.scoring.score(seen_by(jo, id), card(80)))
-      sends = [scoring, ann.new_call(recast(ann, id, "Jun"))]
       replies = tasks.map_index(2, i => sends[i].send())
       expect replies.count(reply => reply.status() == 200) == 1
       expect names_in(ann, id) == if entry_of(ann, id).is_scored { "Dee" } else { "Jun" }
