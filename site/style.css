@@ -17,6 +17,7 @@ h2 { font-family: var(--font-heading); font-size: 1.35rem }
 .cue { flex: none; min-width: 2rem; color: var(--primary-text); font: 700 1.4rem var(--font-heading); font-variant-numeric: lining-nums; text-align: center }
 .list > li { align-items: center }
 .list small { white-space: normal; text-wrap: balance }
+p.alert { max-width: none }
 .refusal { max-width: 36rem; margin: 15vh auto }
 .refusal h1 { color: var(--foreground); font-size: 1.5rem }
 
