@@ -132,6 +132,10 @@ def run_contest():
     assert {placing["entry"]["id"] for placing in placings if placing["is_winner"]} == winners
 
 
+# play.sh starts at the same time, and now and then fails to delete Chromium's folder if this is
+# keeping the disk busy. So it gets a head start.
+time.sleep(5)
+
 settings = {"ADMIN_EMAIL": "director@example.com", "ADMIN_PASSWORD": PASSWORD, "SMTP": "log"}
 with open("server.log", "w") as log:
     server = subprocess.Popen(
