@@ -44,6 +44,13 @@ pub fn wins(contender: Contender, field: [Contender]) -> Bool {
     }
   }
 
+  // Any other wins, so a tie for first is shared.
+  claim if contender.total is some(own) and not result {
+    field.count(other => other.division == contender.division) < 2 or any other in field {
+      other.division == contender.division and not (other.total is some(theirs) and theirs <= own)
+    }
+  }
+
   total = contender.total else return false
   field.count(other => other.division == contender.division) >= 2 and field.all(other => {
     other.division != contender.division or (other.total is some(theirs) and theirs <= total)
