@@ -21,6 +21,7 @@ Divisions:
 - A routine's division comes from the size of its cast and their average age. Nobody chooses it.
 - Ages are taken on the contest date, and the average is rounded down.
 - A routine never competes more than one age group below its oldest dancer.
+- A routine stays in the contest that it was entered in, and with the person who entered it.
 - A cast has at least one dancer, all from the roster, and nobody is in it twice.
 - A cast change never moves a routine to a division that the person wasn't shown first.
 
@@ -31,7 +32,7 @@ Scores and results:
 - Once any routine is scored, the contest date can't change.
 - Every scored routine earns a band on its own score, whatever the others get.
 - A division with two or more entries has a winner once they're all scored, and nobody in it scored higher. A lone entry doesn't win.
-- Results are published only when every routine is scored, and no score or routine changes after that.
+- Results are published only when every routine is scored, and no score, routine or running order changes after that.
 
 ## Other rules
 - The contest date is chosen from today to two years ahead. "Today" is in the contest's time zone.

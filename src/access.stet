@@ -87,6 +87,16 @@ pub fn routine(db: State, caller: Caller, id: Str) -> Routine {
   db.routines.get(id) else fail calls.not_found("That routine has been withdrawn.")
 }
 
+// For a place in the running order, which is only for the contest that's being held.
+pub fn current_routine(db: State, caller: Caller, id: Str) -> Routine {
+  saved = routine(db, caller, id)
+  if saved.contest != db.contest_number() {
+    fail calls.invalid("That routine was in an earlier contest.")
+  }
+
+  saved
+}
+
 pub fn Caller.owns(self, saved: Routine) -> Bool { saved.teacher_id == @id }
 
 pub fn may_change(caller: Caller, saved: Routine) -> Bool {

@@ -45,6 +45,18 @@ pub State is saved_state.Stored {
     )
     proved require kept_routines
 
+    kept_entries = tx.keeps_rule(
+      "a routine stays with the contest and the teacher that it was entered with",
+      keeps_entries(before, after, tx.user_id),
+    )
+    proved require kept_entries
+
+    kept_orders = tx.keeps_rule(
+      "a running order lists its own contest's routines",
+      orders_own_routines(before, after),
+    )
+    proved require kept_orders
+
     kept_judges = tx.keeps_rule(
       "a judge scores other people's routines, and only they can correct that",
       scores_as_judge(before, after, role, tx.user_id),
@@ -108,6 +120,23 @@ fn changes_own_routines(before: State, after: State, role: Role, user_id: Str) -
   })
 }
 
+// This binds the director too. A routine's teacher is who may read its comments, and may not score
+// it.
+fn keeps_entries(before: State, after: State, user_id: Str) -> Bool {
+  after.routines.all_changes(before.routines, (_, was, now) => match (was, now) {
+    (none, some(new)) => new.teacher_id == user_id and new.contest == after.contest_number()
+    (some(saved), some(new)) => new.teacher_id == saved.teacher_id and new.contest == saved.contest
+    (_, none) => true
+  })
+}
+
+// A routine that's withdrawn later stays in the saved order, where `State.program` skips it.
+fn orders_own_routines(before: State, after: State) -> Bool {
+  after.running_orders.all_changes(before.running_orders, (number, _, now) => {
+    now is some(order) and order.all(id => after.routines.get(id)?.contest == number)
+  })
+}
+
 fn scores_as_judge(before: State, after: State, role: Role, user_id: Str) -> Bool {
   after.scores.all_changes(before.scores, (id, was, now) => {
     role is :judge
@@ -148,6 +177,10 @@ fn keeps_what_was_published(before: State, after: State) -> Bool {
       (id, _, _) => not is_final(before, before.routines.get(id)),
     )
     and after.contests.all_old_rows(before.contests, contest => not contest.is_published)
+    and after.running_orders.all_changes(
+      before.running_orders,
+      (number, _, _) => not before.is_published(number),
+    )
 }
 
 fn is_final(db: State, routine: Routine?) -> Bool {

@@ -1,8 +1,10 @@
 import test_tabs { css }
 import server/scenarios { TestClient }
+import ./contest { showcase_on }
 import ./entries
 import ./main { play }
 import ./people { judge }
+import ./results { after_the_show }
 import ./routines
 import ./studio { enter, give_score, open_studio, seen_by, wait_for_the_day }
 
@@ -63,6 +65,17 @@ test "the order outlasts a withdrawal, and a late entry goes last" with scenario
       and e.message == "That routine has been withdrawn."
     office.send(Server.running_order.move(c, none))
     expect titles_for(ann) == "A D C"
+  })
+}
+
+test "a routine from an earlier contest has no place in the order" with scenarios {
+  play(() => {
+    (office, ann, _, earlier) = after_the_show()
+    office.send(Server.contest.create(showcase_on("2027-04-01")))
+    (a, _) = (enter(ann, "A", "Ava"), enter(ann, "B", "Bea"))
+    moving = each(Server.running_order.move(earlier, a), Server.running_order.move(a, earlier))
+    expect office.send(moving) fails e and e.message == "That routine was in an earlier contest."
+    expect titles_for(ann) == "A B"
   })
 }
 

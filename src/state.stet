@@ -104,6 +104,20 @@ pub fn State.remove_dancer(edit self, id: Str) {
 
 // A contest's routines with their ids, in the order they were entered.
 pub fn State.entered_in(self, contest_number: Int) -> List<(Text, Routine)> {
+  claim every (id, routine) in result {
+    identical(@routines.row(id), some(routine)) and routine.contest == contest_number
+  }
+
+  claim every id: Text {
+    if @routines.row(id)?.contest == contest_number {
+      any row in result { row.0 == id }
+    }
+  }
+
+  claim every j in 0..result.size {
+    every i in 0..j { result[i].0 != result[j].0 }
+  }
+
   @routines.all_with_key(it => it.contest, contest_number).to_list()
 }
 
@@ -111,6 +125,8 @@ pub fn State.entered(self) -> List<(Text, Routine)> { @entered_in(@contest_numbe
 
 // The same routines in running order. Any that the director hasn't placed yet come last.
 pub fn State.program(self) -> List<(Text, Routine)> {
+  claim is_permutation(result, @entered())
+
   order = @running_orders.get(@contest_number()) else List<Text>()
   @entered().sorted_by(((id, _)) => order.find(id) else order.size)
 }

@@ -42,6 +42,22 @@ fn sample_state() -> State {
   sample
 }
 
+// The same, once Firefly has been withdrawn and the results have been published.
+fn published_state() -> State {
+  var over = sample_state()
+  over.routines.remove("firefly")
+  over.contests.put(1, Contest { ..sample_contest(), is_published: true })
+  over
+}
+
+// The same again, with a second contest in which Ann has entered Moth.
+fn second_contest_state() -> State {
+  var next = published_state()
+  next.contests.insert(2, sample_contest())
+  next.routines.insert("moth", Routine { ..solo_by("ann", "zoe"), contest: 2 })
+  next
+}
+
 // Returns the name of the first rule that the edit breaks, or "" if it's allowed.
 fn broken_rule(
   user_id: Str,
@@ -94,6 +110,24 @@ test "only its teacher or the director changes a routine" {
   expect broken_rule("bo", :teacher, db => db.routines.remove("firefly")) == rule
   expect broken_rule("bo", :teacher, db => db.routines.put("firefly", solo_by("bo", "zoe"))) == rule
   expect broken_rule("bo", :teacher, db => db.routines.put("new", solo_by("ann", "zoe"))) == rule
+}
+
+test "a routine stays with the contest and the teacher that it was entered with" {
+  rule = "a routine stays with the contest and the teacher that it was entered with"
+  (ahead, own) = (Routine { ..solo_by("ann", "zoe"), contest: 2 }, solo_by("di", "zoe"))
+  expect broken_rule("di", :director, db => db.routines.put("new", own)) == ""
+  expect broken_rule("di", :director, db => db.routines.put("firefly", own)) == rule
+  expect broken_rule("di", :director, db => db.routines.put("new", solo_by("ann", "zoe"))) == rule
+  expect broken_rule("di", :director, db => db.routines.put("firefly", ahead)) == rule
+  expect broken_rule("ann", :teacher, db => db.routines.put(each("firefly", "new"), ahead)) == rule
+}
+
+test "a running order lists its own contest's routines" {
+  (next, rule) = (second_contest_state(), "a running order lists its own contest's routines")
+  expect broken_rule("di", :director, before: next, db => db.running_orders.put(2, ["moth"])) == ""
+  stray: Text = each("swan", "nothing")
+  expect broken_rule("di", :director, before: next, db => db.running_orders.put(2, ["moth", stray]))
+    == rule
 }
 
 test "everyone in a cast is on the roster" {
@@ -154,20 +188,18 @@ test "results are published once all are in" {
 }
 
 test "published results are final" {
-  var over = sample_state()
-  over.routines.remove("firefly")
-  over.contests.put(1, Contest { ..sample_contest(), is_published: true })
-
-  rule = "published results are final"
+  (over, rule) = (published_state(), "published results are final")
   corrected = Score { ..score_by("jo"), comment: "Lovely" }
   retitled = Routine { ..solo_by("ann", "eve"), title: "Moth" }
   expect broken_rule("jo", :judge, before: over, db => db.scores.put("swan", corrected)) == rule
   expect broken_rule(
-    "di",
+    "ann",
     :director,
     before: over,
     db => db.routines.put(each("swan", "new"), retitled),
   ) == rule
+  expect broken_rule("di", :director, before: over, db => db.running_orders.put(1, ["swan"]))
+    == rule
   expect broken_rule("di", :director, before: over, db => db.contests.put(1, sample_contest()))
     == rule
 }
