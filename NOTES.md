@@ -29,7 +29,7 @@ Scores and results:
 - Only a judge scores, never before the contest date, and never a routine that they entered.
 - A routine has one score, which only the judge who gave it can correct.
 - Once a routine is scored, its cast and division can't change, it can't be withdrawn, and its score can't be taken away.
-- Once any routine is scored, the contest date can't change.
+- Once any routine is scored, the contest's date and time zone can't change.
 - Every scored routine earns a band on its own score, whatever the others get.
 - A division with two or more entries has a winner once they're all scored, and nobody in it scored higher. A lone entry doesn't win.
 - Results are published only when every routine is scored, and no score, routine or running order changes after that.

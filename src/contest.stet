@@ -64,17 +64,25 @@ export mutation create(edit db: State, edit tx: Tx, details: Details) {
 
 export mutation update(edit db: State, edit tx: Tx, change: Edit<Details>) -> Details {
   saved = access.open_contest(db, access.writer(tx), :run_contest)
-  contest = contest_from(change.over(details_of(saved)))
-  if contest.date != saved.date {
-    if db.has_scores_in(db.contest_number()) {
-      fail calls.invalid("Scoring has begun, so the date can't change.", field: "date")
-    }
-
-    check_date(contest, tx.now)
-  }
-
+  details = change.over(details_of(saved))
+  has_begun = db.has_scores_in(db.contest_number())
+  contest = if has_begun { renamed(saved, details) } else { contest_from(details) }
+  if contest.date != saved.date { check_date(contest, tx.now) }
   db.contests.put(db.contest_number(), contest)
   details_of(contest)
+}
+
+// Once scoring has begun, only the name can change.
+fn renamed(saved: Contest, details: Details) -> Contest {
+  if details.date != saved.date {
+    fail calls.invalid("Scoring has begun, so the date can't change.", field: "date")
+  }
+
+  if details.time_zone != saved.time_zone {
+    fail calls.invalid("Scoring has begun, so the time zone can't change.", field: "time_zone")
+  }
+
+  Contest { ..saved, name: details.name }
 }
 
 fn contest_from(details: Details) -> Contest {

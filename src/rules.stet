@@ -63,6 +63,18 @@ pub State is saved_state.Stored {
     )
     proved require kept_judges
 
+    kept_starts = tx.keeps_rule(
+      "a contest starts when its date begins in its time zone",
+      starts_with_its_day(before, after),
+    )
+    proved require kept_starts
+
+    kept_dates = tx.keeps_rule(
+      "the date and the time zone are fixed once scoring begins",
+      keeps_scored_dates(before, after),
+    )
+    proved require kept_dates
+
     kept_day =
       tx.keeps_rule("nothing is scored before the day", scores_in_time(before, after, tx.now))
     proved require kept_day
@@ -80,7 +92,6 @@ pub State is saved_state.Stored {
     tx.guard_rule("results are published once all are in", publishes_in_full(before, after))
     tx.guard_rule("one contest is held at a time", holds_one_contest(before, after))
     tx.guard_rule("everyone in a cast is on the roster", casts_from_roster(before, after))
-    tx.guard_rule("the date is fixed once scoring begins", keeps_scored_dates(before, after))
     tx.guard_rule("a routine is scored in its cast's division", scores_fit_ages(before, after))
   }
 
@@ -215,8 +226,19 @@ fn casts_from_roster(before: State, after: State) -> Bool {
 
 fn keeps_scored_dates(before: State, after: State) -> Bool {
   after.contests.all_changes(before.contests, (number, was, now) => {
-    now?.date == was?.date or not after.has_scores_in(number)
+    was is none
+      or (now?.date, now?.time_zone, now?.starts_at) == (was?.date, was?.time_zone, was?.starts_at)
+      or not after.has_scores_in(number)
   })
+}
+
+// This isn't an invariant, since a later release may have newer data about the time zone.
+fn starts_with_its_day(before: State, after: State) -> Bool {
+  after.contests.all_new_values(
+    before.contests,
+    contest => (contest.date, contest.time_zone, contest.starts_at),
+    ((date, time_zone, starts_at)) => tzdata.load(time_zone)?.start_of_day(date) == starts_at,
+  )
 }
 
 // A score and a cast's ages could be made to disagree by saving either of them.

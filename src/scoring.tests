@@ -26,6 +26,22 @@ test "scoring opens when the contest's day begins in its own time zone" {
   })
 }
 
+test "once scoring begins the contest can be renamed, but no time zone can close it again" {
+  play(() => {
+    ((office, ann), jo) = (open_studio(), judge("jo"))
+    (first, second) = (enter(ann, "Firefly", "Dee"), enter(ann, "Moth", "Eli"))
+    wait_for_the_day()
+    give_score(jo, first, 80)
+
+    (held, in_chicago) = (showcase_on("2027-03-02"), showcase_on("2027-03-02", "America/Chicago"))
+    expect office.send(Server.contest.update(Edit.of(held, in_chicago))) fails e
+      and e.message == "Scoring has begun, so the time zone can't change."
+    gala = contest.Details { ..held, name: "Spring Gala" }
+    expect office.send(Server.contest.update(Edit.of(held, gala))) == gala
+    give_score(jo, second, 80)
+  })
+}
+
 test "only a judge scores, and not a routine that they entered" {
   play(() => {
     (office, ann) = open_studio()

@@ -3,6 +3,7 @@
 part rules
 
 import time { Date }
+import tzdata
 import server/members
 import server/private_rows { Private }
 import server/saved_state

@@ -166,10 +166,34 @@ test "a scored routine keeps its cast, its division and a score" {
   expect broken_rule("jo", :judge, db => db.scores.remove("swan")) == rule
 }
 
-test "the date is fixed once scoring begins" {
-  postponed = Contest { ..sample_contest(), date: Date { year: 2027, month: 3, day: 21 } }
-  expect broken_rule("di", :director, db => db.contests.put(1, postponed))
-    == "the date is fixed once scoring begins"
+// The contest, correctly moved to the next day and to Tokyo.
+fn moved_contests() -> (Contest, Contest) {
+  (held, next_day) = (sample_contest(), Date { ..contest_day, day: 21 })
+  postponed = Contest { ..held, date: next_day, starts_at: next_day.start_of_day() }
+  (postponed, Contest { ..held, time_zone: "Asia/Tokyo", starts_at: held.starts_at - 9h })
+}
+
+test "a contest starts when its date begins in its time zone" {
+  var unscored = sample_state()
+  unscored.scores.remove("swan")
+  (postponed, in_tokyo) = moved_contests()
+  moved = each(postponed, in_tokyo)
+  expect broken_rule("di", :director, before: unscored, db => db.contests.put(1, moved)) == ""
+
+  wrong = each(
+    Contest { ..moved, starts_at: contest_day.start_of_day() },
+    Contest { ..sample_contest(), starts_at: moved.starts_at },
+    Contest { ..moved, time_zone: "Mars/Olympus" },
+  )
+  expect broken_rule("di", :director, before: unscored, db => db.contests.put(1, wrong))
+    == "a contest starts when its date begins in its time zone"
+}
+
+test "the date and the time zone are fixed once scoring begins" {
+  (postponed, in_tokyo) = moved_contests()
+  moved = each(postponed, in_tokyo, Contest { ..sample_contest(), time_zone: "Europe/London" })
+  expect broken_rule("di", :director, db => db.contests.put(1, moved))
+    == "the date and the time zone are fixed once scoring begins"
 }
 
 test "a routine is scored in its cast's division" {
