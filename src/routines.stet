@@ -13,7 +13,7 @@ pub type Title = state.Title
 
 pub data Details { title: Title, style: Style }
 
-// `shown` is the division that the page showed for this cast. It's only compared.
+// `shown` is the division that the page showed for this cast. It never decides the division.
 export mutation enter(
   edit db: State,
   edit tx: Tx,
@@ -21,6 +21,8 @@ export mutation enter(
   shown: Division,
   details: Details,
 ) -> Text {
+  claim if succeeds { db.routines.row(result)?.cast == cast and db.division_for(cast) == shown }
+
   caller = access.writer(tx)
   _ = access.open_contest(db, caller, :enter_routines)
   check_division(db, cast, shown)
@@ -33,6 +35,7 @@ export mutation enter(
     style,
     cast,
     known_division: shown,
+    shown_division: shown,
   })
 
   id
@@ -53,12 +56,16 @@ export mutation change_cast(
   cast: Cast,
   shown: Division,
 ) {
+  claim if succeeds {
+    db.routines.row(seen.value.id)?.cast == cast and db.division_for(cast) == shown
+  }
+
   (caller, id) = (access.writer(tx), seen.value.id)
   saved = access.routine_to_recast(db, caller, id)
   seen.check_unchanged(entries.lineup(db, id, saved))
   check_division(db, cast, shown)
   known_division = if caller.owns(saved) { shown } else { saved.known_division }
-  db.routines.put(id, Routine { ..saved, cast, known_division })
+  db.routines.put(id, Routine { ..saved, cast, known_division, shown_division: shown })
 }
 
 export mutation withdraw(edit db: State, edit tx: Tx, seen: Seen<Lineup>) {

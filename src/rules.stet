@@ -51,6 +51,14 @@ pub State is saved_state.Stored {
     )
     proved require kept_entries
 
+    tx.guard_rule("everyone in a cast is on the roster", casts_from_roster(before, after))
+
+    kept_warnings = tx.keeps_rule(
+      "a new cast lands in the division that was shown for it",
+      casts_as_shown(before, after),
+    )
+    proved require kept_warnings
+
     kept_orders = tx.keeps_rule(
       "a running order lists its own contest's routines",
       orders_own_routines(before, after),
@@ -91,7 +99,6 @@ pub State is saved_state.Stored {
 
     tx.guard_rule("results are published once all are in", publishes_in_full(before, after))
     tx.guard_rule("one contest is held at a time", holds_one_contest(before, after))
-    tx.guard_rule("everyone in a cast is on the roster", casts_from_roster(before, after))
     tx.guard_rule("a routine is scored in its cast's division", scores_fit_ages(before, after))
   }
 
@@ -139,6 +146,14 @@ fn keeps_entries(before: State, after: State, user_id: Str) -> Bool {
     (some(saved), some(new)) => new.teacher_id == saved.teacher_id and new.contest == saved.contest
     (_, none) => true
   })
+}
+
+fn casts_as_shown(before: State, after: State) -> Bool {
+  after.routines.all_new_values(
+    before.routines,
+    routine => (routine.cast, routine.shown_division),
+    ((cast, shown)) => shown is not none and after.division_for(cast) == shown,
+  )
 }
 
 // A routine that's withdrawn later stays in the saved order, where `State.program` skips it.

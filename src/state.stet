@@ -39,6 +39,8 @@ pub data Contest {
 
 // Until a routine is scored, its division is worked out from the cast, so it can't be out of date.
 // `known_division` is only where its teacher last saw it, so that they can be told if it moves.
+// `shown_division` is what the page showed to whoever chose this cast, who may be the director.
+// Only a rule reads it, and it's none if the cast was saved before that rule was added.
 pub data Routine {
   contest: Int,
   teacher_id: Text,
@@ -46,6 +48,7 @@ pub data Routine {
   style: Style,
   cast: Cast,
   known_division: Division,
+  shown_division: Division? = none,
 }
 
 pub data RoutineIndexes { contest: store.Index<Int> }

@@ -21,6 +21,7 @@ fn solo_by(teacher_id: Str, dancer_id: Str) -> Routine {
     style: :jazz,
     cast: [Text(dancer_id)],
     known_division: senior_solo,
+    shown_division: senior_solo,
   }
 }
 
@@ -104,7 +105,7 @@ test "every dancer has a birth date, which goes when they do" {
 
 test "only its teacher or the director changes a routine" {
   rule = "only its teacher or the director changes a routine"
-  expect broken_rule("ann", :teacher, db => db.routines.put("firefly", solo_by("ann", "mia"))) == ""
+  expect broken_rule("ann", :teacher, db => db.routines.put("firefly", solo_by("ann", "eve"))) == ""
   expect broken_rule("di", :director, db => db.routines.remove("firefly")) == ""
   expect broken_rule("ann", :judge, db => db.routines.remove("firefly")) == rule
   expect broken_rule("bo", :teacher, db => db.routines.remove("firefly")) == rule
@@ -120,6 +121,25 @@ test "a routine stays with the contest and the teacher that it was entered with"
   expect broken_rule("di", :director, db => db.routines.put("new", solo_by("ann", "zoe"))) == rule
   expect broken_rule("di", :director, db => db.routines.put("firefly", ahead)) == rule
   expect broken_rule("ann", :teacher, db => db.routines.put(each("firefly", "new"), ahead)) == rule
+}
+
+test "a new cast lands in the division that was shown for it" {
+  rule = "a new cast lands in the division that was shown for it"
+  (id, role) = (each("firefly", "new"), each(Role.teacher, :director))
+  junior_solo = Division { age_group: :junior, size: :solo }
+  warned = Routine { ..solo_by("ann", "mia"), shown_division: junior_solo }
+  expect broken_rule("ann", role, db => db.routines.put(id, warned)) == ""
+  unwarned = Routine { ..warned, shown_division: each(some(senior_solo), none) }
+  expect broken_rule("ann", role, db => db.routines.put(id, unwarned)) == rule
+}
+
+test "a routine that was saved with no record of what was shown can still be renamed" {
+  var earlier = sample_state()
+  routine = Routine { ..solo_by("ann", "zoe"), shown_division: none }
+  earlier.routines.put("firefly", routine)
+  renamed = Routine { ..routine, title: "Moth" }
+  expect broken_rule("ann", :teacher, before: earlier, db => db.routines.put("firefly", renamed))
+    == ""
 }
 
 test "a running order lists its own contest's routines" {
