@@ -21,7 +21,9 @@ export mutation enter(
   shown: Division,
   details: Details,
 ) -> Text {
-  claim if succeeds { db.routines.row(result)?.cast == cast and db.division_for(cast) == shown }
+  claim if succeeds {
+    db.routines.row(result)?.cast == cast and db.division_for(cast) == shown
+  }
 
   caller = access.writer(tx)
   _ = access.open_contest(db, caller, :enter_routines)

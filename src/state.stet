@@ -1,5 +1,6 @@
 // What the server saves. Rows are held in memory, and each change is synced to a log on disk before
 // the reply is sent. rules.stet has the rules that every change has to follow.
+part by_the_book
 part rules
 
 import time { Date }
@@ -92,6 +93,11 @@ pub const office = "director"
 
 // A dancer's age on the contest date, which is all that teachers learn of their birth date.
 pub fn State.age_of(self, dancer_id: Str) -> Age? {
+  claim result == match (@contests.row(@contests.size()), @born(dancer_id)) {
+    (some(held), some(born)) => some(age_on(held.date, born))
+    _ => none
+  }
+
   stored = try @birth_dates.get(dancer_id)
   age_on(try @contest()?.date, try stored.read(private_rows.read_as(office)))
 }
@@ -143,6 +149,8 @@ pub fn State.routines_with(self, dancer_id: Str) -> List<(Text, Routine)> {
 
 // Returns none if someone in the cast isn't on the roster.
 pub fn State.division_for(self, cast: [Text]) -> Division? {
+  claim result == @due_division(@contests.size(), cast)
+
   cast_ages = cast.filter_map(id => @age_of(id))
   if cast_ages.size < cast.size { return none }
   place(cast_ages)?.division
