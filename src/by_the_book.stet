@@ -13,3 +13,45 @@ pub spec fn State.due_division(self, contest_number: Int, cast: [Text]) -> Divis
   if any id in cast { @born(id) is none } { return none }
   place(cast.map(id => age_on(held.date, @born(id) else held.date)))?.division
 }
+
+// What's true of the saved rows between changes. `State.invariants` tests it, and `State.rules`
+// proves that every mutation keeps it.
+pub spec fn State.is_valid(self) -> Bool {
+  @holds_one_contest() and @has_whole_casts() and @has_fitting_scores()
+}
+
+pub proof fn new_state_is_valid() { claim State {}.is_valid() }
+
+// Contests are numbered from 1, and all but the last have been published.
+spec fn State.holds_one_contest(self) -> Bool {
+  every number: Int {
+    if @contests.row(number) is some(contest) {
+      1 <= number <= @contests.size() and (contest.is_published or number == @contests.size())
+    }
+  }
+}
+
+// A published routine has a score, and any other has a birth date for each of its dancers.
+spec fn State.has_whole_casts(self) -> Bool {
+  every id: Text {
+    if @routines.row(id) is some(routine) {
+      @contests.row(routine.contest) is some(contest)
+        and if contest.is_published {
+          @scores.row(id) is not none
+        } else {
+          every dancer_id in routine.cast { @born(dancer_id) is not none }
+        }
+    }
+  }
+}
+
+// Until it's published, a score is in the division that its routine's cast belongs in.
+spec fn State.has_fitting_scores(self) -> Bool {
+  every id: Text {
+    if @scores.row(id) is some(score) {
+      @routines.row(id) is some(routine)
+        and (@contests.row(routine.contest)?.is_published == true
+          or @due_division(routine.contest, routine.cast) == score.division)
+    }
+  }
+}

@@ -46,7 +46,7 @@ export mutation add(edit db: State, edit tx: Tx, details: Details) -> Text {
   held = access.contest(db, access.writer(tx), :keep_roster)
   check_new(db, held, details, tx.now)
   id = tx.new_id()
-  db.put_dancer(id, details.name, details.birth_date)
+  db.add_dancer(id, details.name, details.birth_date)
   id
 }
 

@@ -21,7 +21,7 @@ export mutation add(edit db: State, edit tx: Tx, lines: Text) -> Int {
       fail at_line(index, refusal.message)
     }
 
-    db.put_dancer(tx.new_id(), details.name, details.birth_date)
+    db.add_dancer(tx.new_id(), details.name, details.birth_date)
     added += 1
   }
 

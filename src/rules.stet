@@ -100,6 +100,13 @@ pub State is saved_state.Stored {
     tx.guard_rule("results are published once all are in", publishes_in_full(before, after))
     tx.guard_rule("one contest is held at a time", holds_one_contest(before, after))
     tx.guard_rule("a routine is scored in its cast's division", scores_fit_ages(before, after))
+
+    // No mutation leaves the rows invalid, even without the guards above.
+    if not tx.skips_proof {
+      proved require if before.is_valid() { after.holds_one_contest() }
+      proved require if before.is_valid() { after.has_whole_casts() }
+      proved require if before.is_valid() { after.has_fitting_scores() }
+    }
   }
 
   // These are true of all the rows, and a new release tests them on the rows that it starts with.
@@ -115,6 +122,13 @@ pub State is saved_state.Stored {
         ),
     )
     proved require kept_pairs
+
+    // `before` is empty when a release starts, so this walks the rows only then.
+    do_agree = before.contests.size() > 0 or rows_agree(after)
+    checks.guard_rule("the saved contests, casts and scores agree", do_agree)
+
+    // The prover can't tell `do_agree` from `have_passed` here, so state.tests checks that guard.
+    proved require if before.is_valid() and checks.have_passed() and do_agree { after.is_valid() }
   }
 }
 
@@ -267,4 +281,26 @@ fn scores_fit_ages(before: State, after: State) -> Bool {
   })
 
   scores_fit and ages_fit
+}
+
+// Once a contest is published, the roster may move on without it.
+fn rows_agree(db: State) -> Bool {
+  claim if result { db.is_valid() }
+
+  last = db.contest_number()
+  are_numbered = db.contests.all().to_list().all(((number, contest)) => {
+    1 <= number <= last and (contest.is_published or number == last)
+  })
+
+  casts_are_whole = db.routines.all().to_list().all(((id, routine)) => {
+    contest = db.contests.get(routine.contest) else return false
+    if contest.is_published { db.scores.has(id) } else { db.division_for(routine.cast) is not none }
+  })
+
+  scores_fit = db.scores.all().to_list().all(((id, score)) => {
+    routine = db.routines.get(id) else return false
+    db.is_published(routine.contest) or db.division_for(routine.cast) == score.division
+  })
+
+  are_numbered and casts_are_whole and scores_fit
 }

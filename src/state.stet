@@ -102,7 +102,21 @@ pub fn State.age_of(self, dancer_id: Str) -> Age? {
   age_on(try @contest()?.date, try stored.read(private_rows.read_as(office)))
 }
 
+// With `insert`, a proof knows that a new dancer can't replace one who is in a cast.
+pub fn State.add_dancer(edit self, id: Str, name: Name, birth_date: Date) {
+  @dancers.insert(id, name)
+  @birth_dates.insert(id, Private(office, birth_date))
+}
+
 pub fn State.put_dancer(edit self, id: Str, name: Name, birth_date: Date) {
+  // It moves no routine that they aren't in.
+  claim every routine_id: Text {
+    if @routines.row(routine_id) is some(routine) and not routine.cast.has(id) {
+      @due_division(routine.contest, routine.cast)
+        == (old self).due_division(routine.contest, routine.cast)
+    }
+  }
+
   @dancers.put(id, name)
   @birth_dates.put(id, Private(office, birth_date))
 }
@@ -167,6 +181,17 @@ pub fn State.has_scores_in(self, contest_number: Int) -> Bool {
 
 // Finds a routine of this dancer's whose ages no longer fit the division that it was scored in.
 pub fn State.displaced_by(self, dancer_id: Str) -> (Text, Routine)? {
+  claim every id: Text {
+    if result is none
+        and not @is_published(@contests.size())
+        and @routines.row(id) is some(routine)
+        and routine.contest == @contests.size()
+        and routine.cast.has(dancer_id)
+        and @scores.row(id) is some(score) {
+      @due_division(routine.contest, routine.cast) == score.division
+    }
+  }
+
   @routines_with(dancer_id).first_where(((id, routine)) => {
     @scores.get(id) is some(score) and @division_for(routine.cast) != score.division
   })

@@ -252,3 +252,30 @@ test "one contest is held at a time" {
   expect broken_rule("di", :director, db => db.contests.put(2, sample_contest()))
     == "one contest is held at a time"
 }
+
+fn agrees_after(take rows: State, make_edit: fn(edit State)) -> Bool {
+  make_edit(edit rows)
+  rows_agree(rows)
+}
+
+test "a release starts on rows that agree, even if the roster has moved on since a contest" {
+  expect rows_agree(each(State {}, sample_state(), published_state(), second_contest_state()))
+  expect agrees_after(second_contest_state(), db => db.remove_dancer("eve"))
+  expect agrees_after(second_contest_state(), db => db.put_dancer("eve", "Eve", contest_day))
+}
+
+test "a release doesn't start on rows that disagree" {
+  expect not agrees_after(sample_state(), db => db.contests.insert(each(0, 2, 3), sample_contest()))
+  expect not agrees_after(sample_state(), db => db.contests.remove(1))
+  expect not agrees_after(sample_state(), db => db.remove_dancer("zoe"))
+  expect not agrees_after(sample_state(), db => db.put_dancer("eve", "Eve", contest_day))
+  expect not agrees_after(sample_state(), db => db.routines.remove("swan"))
+  expect not agrees_after(published_state(), db => db.scores.remove("swan"))
+}
+
+test "the rows are all tested when there was no contest before, as at a start" {
+  var orphans = sample_state()
+  orphans.contests.remove(1)
+  expect broken_rule("di", :director, before: orphans, _ => {})
+    == "the saved contests, casts and scores agree"
+}
