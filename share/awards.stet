@@ -71,3 +71,10 @@ pub proof fn someone_wins(field: [Contender], division: Division) {
 
   prove best.division == division and wins(best, field)
 }
+
+// A division has several entries just when one of them has a rival.
+pub proof fn has_rival(field: [Contender], at: Int) {
+  require 0 <= at < field.size
+  claim (field.count(other => other.division == field[at].division) >= 2)
+    == any i in 0..field.size { i != at and field[i].division == field[at].division }
+}

@@ -14,6 +14,38 @@ pub spec fn State.due_division(self, contest_number: Int, cast: [Text]) -> Divis
   place(cast.map(id => age_on(held.date, @born(id) else held.date)))?.division
 }
 
+// A published routine is where it was scored, and any other is where its cast belongs.
+pub spec fn State.competes_in(self, id: Str) -> Division? {
+  routine = try @routines.row(id)
+  if @contests.row(routine.contest)?.is_published == true {
+    @scores.row(id)?.division
+  } else {
+    @due_division(routine.contest, routine.cast)
+  }
+}
+
+pub spec fn State.total_of(self, id: Str) -> Int? {
+  marks = try @scores.row(id)?.marks
+  marks.technique + marks.performance + marks.choreography
+}
+
+// Whether these are two entries in one division of one contest.
+pub spec fn State.are_rivals(self, id: Str, other_id: Str) -> Bool {
+  id != other_id
+    and @routines.row(id) is some(routine)
+    and @routines.row(other_id) is some(other)
+    and routine.contest == other.contest
+    and @competes_in(id) == @competes_in(other_id)
+}
+
+// It has a rival, and each of its rivals has been scored no higher.
+pub spec fn State.has_won(self, id: Str) -> Bool {
+  own = @total_of(id) else return false
+  (any other_id: Text { @are_rivals(id, other_id) }) and every other_id: Text {
+    if @are_rivals(id, other_id) { @total_of(other_id) is some(theirs) and theirs <= own }
+  }
+}
+
 // What's true of the saved rows between changes. `State.invariants` tests it, and `State.rules`
 // proves that every mutation keeps it.
 pub spec fn State.is_valid(self) -> Bool {

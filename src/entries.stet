@@ -7,6 +7,7 @@ import ./access { Caller }
 import ./account
 import ./dancers
 import ./dancers { Dancer }
+import ./roles
 import ./scoring
 import ./scoring { Card }
 import ./state { Routine, State }
@@ -44,11 +45,24 @@ pub data RoutinePage {
   may_recast: Bool,
 }
 
+// Whether an entry shows a saved routine's whole cast, in the division that it competes in.
+pub spec fn is_accurate(db: State, shown: Entry) -> Bool {
+  db.routines.row(shown.id) is some(routine)
+    and shown.cast.map(it => it.id) == routine.cast
+    and shown.division == db.competes_in(shown.id)
+    and shown.is_scored == (db.scores.row(shown.id) is not none)
+}
+
 pub fn lineup(db: State, id: Str, routine: Routine) -> Lineup {
   Lineup { id, cast: routine.cast, division: db.division_of(id, routine) }
 }
 
 pub fn entry(db: State, caller: Caller, id: Str, routine: Routine) -> Entry {
+  claim result.id == id
+  claim if db.is_valid() and identical(db.routines.row(id), some(routine)) {
+    is_accurate(db, result)
+  }
+
   Entry {
     id,
     title: routine.title,
@@ -69,12 +83,30 @@ fn performer(db: State, id: Str) -> Performer {
 // Gives the running order. Someone who has no role yet is sent nothing, and their first screen says
 // why.
 export query list(user: User, db: State) -> List<Entry> {
+  claim succeeds
+    and if db.is_valid() {
+      every shown in result { is_accurate(db, shown) }
+    }
+
+  // Anyone who has a role is sent every routine in the contest, and no others.
+  claim succeeds and every id: Text {
+    (any shown in result { shown.id == id })
+      == (roles.with_rank(user.role) is not :waiting
+        and db.routines.row(id)?.contest == db.contests.size())
+  }
+
   caller = access.reader(user)
   if not caller.may(:see_contest) { return [] }
   db.program().map(((id, routine)) => entry(db, caller, id, routine))
 }
 
 export query one(user: User, db: State, id: Text) -> RoutinePage {
+  claim if succeeds and db.is_valid() {
+    result.entry.id == id
+      and is_accurate(db, result.entry)
+      and result.lineup.division == result.entry.division
+  }
+
   caller = access.reader(user)
   routine = access.routine(db, caller, id)
   is_open = not db.is_published(routine.contest)

@@ -3,11 +3,13 @@
 import calls { Seen }
 import time { Date }
 import server/backend { Tx, User }
+import ../share/awards
 import ../share/awards { Contender, Total, wins }
 import ./access
 import ./access { Caller }
 import ./entries
 import ./entries { Entry }
+import ./roles
 import ./state { Contest, State }
 
 // `total` is none until the routine is scored.
@@ -24,8 +26,43 @@ pub data Results {
   may_publish: Bool,
 }
 
+// Whether these are all of a contest's routines, once each, with their own divisions, totals and
+// wins.
+spec fn are_accurate(db: State, contest_number: Int, shown: [Placing]) -> Bool {
+  are_right = every placing in shown {
+    id = placing.entry.id
+    db.routines.row(id)?.contest == contest_number
+      and entries.is_accurate(db, placing.entry)
+      and placing.total == db.total_of(id)
+      and placing.is_winner == db.has_won(id)
+  }
+
+  are_distinct = every j in 0..shown.size {
+    every i in 0..j { shown[i].entry.id != shown[j].entry.id }
+  }
+
+  are_right and are_distinct and every id: Text {
+    if db.routines.row(id)?.contest == contest_number {
+      any placing in shown { placing.entry.id == id }
+    }
+  }
+}
+
 // Gives the results of an earlier contest, or else of the one that's being held.
 export query of(user: User, db: State, contest_number: Int? = none) -> Results {
+  claim if succeeds and db.is_valid() and result.placings is some(shown) {
+    are_accurate(db, contest_number else db.contests.size(), shown)
+  }
+
+  // A judge and the director always get them, and a teacher does just when they're published.
+  claim if db.contests.row(contest_number else db.contests.size()) is some(held) {
+    match roles.with_rank(user.role) {
+      :waiting => fails
+      :teacher => succeeds and (result.placings is not none) == held.is_published
+      :judge | :director => succeeds and result.placings is not none
+    }
+  }
+
   caller = access.reader(user)
   number = contest_number else db.contest_number()
   held = access.numbered_contest(db, caller, number)
@@ -44,12 +81,20 @@ fn listed(number: Int, contest: Contest) -> ListedContest {
 }
 
 fn placings(db: State, caller: Caller, contest_number: Int) -> List<Placing> {
+  claim if db.is_valid() { are_accurate(db, contest_number, result) }
+
   entered =
     db.entered_in(contest_number).map(((id, routine)) => entries.entry(db, caller, id, routine))
   field = entered.map(entry => Contender {
     division: entry.division,
     total: db.scores.get(entry.id)?.marks.total(),
   })
+
+  prove if db.is_valid() {
+    every i in 0..field.size { wins(field[i], field) == db.has_won(entered[i].id) }
+  } by {
+    wins_by_the_book(db, contest_number, entered, field)
+  }
 
   var found = List.filled_by(entered.size, i => Placing {
     entry: entered[i],
@@ -59,6 +104,37 @@ fn placings(db: State, caller: Caller, contest_number: Int) -> List<Placing> {
 
   found.sort_by(placing => (placing.entry.division.order(), -(placing.total else -1)))
   found
+}
+
+// Given the whole field, `wins` finds just the routines that have won.
+proof fn wins_by_the_book(db: State, contest_number: Int, entered: [Entry], field: [Contender]) {
+  require field.size == entered.size
+  require every i in 0..field.size {
+    id = entered[i].id
+    db.routines.row(id)?.contest == contest_number
+      and field[i].division == db.competes_in(id)
+      and field[i].total == db.total_of(id)
+  }
+
+  require every j in 0..entered.size {
+    every i in 0..j { entered[i].id != entered[j].id }
+  }
+
+  require every id: Text {
+    if db.routines.row(id)?.contest == contest_number {
+      any i in 0..entered.size { entered[i].id == id }
+    }
+  }
+
+  claim every i in 0..field.size { wins(field[i], field) == db.has_won(entered[i].id) }
+
+  prove every i in 0..field.size { wins(field[i], field) == db.has_won(entered[i].id) } by {
+    awards.has_rival(field, i)
+    prove every j in 0..field.size {
+      db.are_rivals(entered[i].id, entered[j].id)
+        == (j != i and field[j].division == field[i].division)
+    }
+  }
 }
 
 // This can't be undone, so it's refused if the results aren't those that the director was shown.

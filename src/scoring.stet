@@ -21,6 +21,10 @@ pub fn card_of(score: Score) -> Card { Card { marks: score.marks, comment: score
 
 // Gives a sheet for each routine, in running order.
 export query panel(user: User, db: State, now: Now) -> Panel {
+  claim if succeeds and db.is_valid() {
+    every sheet in result.sheets { entries.is_accurate(db, sheet.entry) }
+  }
+
   caller = access.reader(user)
   held = access.contest(db, caller, :score)
   sheets = db.program().map(((id, routine)) => Sheet {

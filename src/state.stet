@@ -171,6 +171,10 @@ pub fn State.division_for(self, cast: [Text]) -> Division? {
 }
 
 pub fn State.division_of(self, id: Str, routine: Routine) -> Division {
+  claim if @is_valid() and identical(@routines.row(id), some(routine)) {
+    result == @competes_in(id)
+  }
+
   if @scores.get(id) is some(score) { return score.division }
   @division_for(routine.cast) else panic("a cast's dancers are on the roster")
 }
