@@ -1,9 +1,7 @@
 // Who may see and do what. Queries and mutations get their rows from these functions, and don't
 // test the user themselves.
 import calls
-import time { Date }
 import server/backend { Tx, User }
-import server/private_rows
 import ./roles
 import ./roles { Role }
 import ./state { Contest, Routine, Score, State }
@@ -72,14 +70,6 @@ pub fn open_contest(db: State, caller: Caller, action: Action) -> Contest {
   held = contest(db, caller, action)
   if held.is_published { fail calls.invalid(final_refusal) }
   held
-}
-
-pub fn birth_date(db: State, caller: Caller, dancer_id: Str) -> Date? {
-  claim if result is not none { caller.role is :director }
-
-  if not caller.may(:keep_roster) { return none }
-  stored = try db.birth_dates.get(dancer_id)
-  stored.read(private_rows.read_as(state.office))
 }
 
 pub fn routine(db: State, caller: Caller, id: Str) -> Routine {

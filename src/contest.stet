@@ -52,23 +52,25 @@ export query time_zones(user: User, search: Text) -> List<Text> {
 
 // Sets up the first contest, or the next. It starts with the same roster and no routines.
 export mutation create(edit db: State, edit tx: Tx, details: Details) {
-  access.writer(tx).permit(:run_contest)
+  caller = access.writer(tx)
+  caller.permit(:run_contest)
   if db.contest() is some(held) and not held.is_published {
     fail calls.invalid("{held.name} is already set up, and its results aren't published yet.")
   }
 
   contest = contest_from(details)
   check_date(contest, tx.now)
-  db.contests.insert(db.contest_number() + 1, contest)
+  db.add_contest(caller, contest)
 }
 
 export mutation update(edit db: State, edit tx: Tx, change: Edit<Details>) -> Details {
-  saved = access.open_contest(db, access.writer(tx), :run_contest)
+  caller = access.writer(tx)
+  saved = access.open_contest(db, caller, :run_contest)
   details = change.over(details_of(saved))
   has_begun = db.has_scores_in(db.contest_number())
   contest = if has_begun { renamed(saved, details) } else { contest_from(details) }
   if contest.date != saved.date { check_date(contest, tx.now) }
-  db.contests.put(db.contest_number(), contest)
+  db.put_contest(caller, contest)
   details_of(contest)
 }
 

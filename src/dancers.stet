@@ -32,7 +32,7 @@ pub fn everyone(db: State, caller: access.Caller) -> List<Dancer> {
 }
 
 fn details_of(db: State, caller: access.Caller, id: Str) -> Details? {
-  Details { name: try db.dancers.get(id), birth_date: try access.birth_date(db, caller, id) }
+  Details { name: try db.dancers.get(id), birth_date: try db.birth_date(caller, id) }
 }
 
 export query list(user: User, db: State) -> List<ListedDancer> {
@@ -43,10 +43,11 @@ export query list(user: User, db: State) -> List<ListedDancer> {
 }
 
 export mutation add(edit db: State, edit tx: Tx, details: Details) -> Text {
-  held = access.contest(db, access.writer(tx), :keep_roster)
+  caller = access.writer(tx)
+  held = access.contest(db, caller, :keep_roster)
   check_new(db, held, details, tx.now)
   id = tx.new_id()
-  db.add_dancer(id, details.name, details.birth_date)
+  db.add_dancer(caller, id, details.name, details.birth_date)
   id
 }
 
@@ -57,7 +58,7 @@ export mutation update(edit db: State, edit tx: Tx, id: Text, change: Edit<Detai
   details = change.over(saved)
   if unicode.name_key(details.name) != unicode.name_key(saved.name) { check_name(db, details.name) }
   if details.birth_date != saved.birth_date { check_birth_date(held, details.birth_date, tx.now) }
-  db.put_dancer(id, details.name, details.birth_date)
+  db.put_dancer(caller, id, details.name, details.birth_date)
   if db.displaced_by(id) is some((routine_id, routine)) {
     division = db.division_of(routine_id, routine).label()
     fail calls.invalid(

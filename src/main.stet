@@ -12,14 +12,13 @@ import server/earlier_pages
 import server/http
 import server/private_rows
 import server/saved_state
-import ./access
 import ./people
 import ./routes
 import ./state { database }
 
 // Only two functions can look at a saved birth date. One gives it to the director alone, and the
-// other gives just an age on the contest date.
-claim never uses private_rows.read_as except [access.birth_date, state.State.age_of]
+// other gives just an age on the contest date, which only the director can set (state.stet).
+claim never uses private_rows.read_as except [state.State.birth_date, state.State.age_of]
 
 fn main() {
   system.private_file_modes()  // so that this machine's other users can't read what it saves

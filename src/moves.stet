@@ -12,22 +12,24 @@ pub data Move { key id: Text, title: Text, from: Division, to: Division }
 
 // The routines that would move if this dancer had another birth date.
 export query if_born_on(user: User, db: State, dancer_id: Text, date: Date?) -> List<Move> {
-  _ = access.contest(db, access.reader(user), :keep_roster)
+  caller = access.reader(user)
+  _ = access.contest(db, caller, :keep_roster)
   (some(name), some(birth_date)) = (db.dancers.get(dancer_id), date) else return []
   var trial = copy db
 
   // allow(lost-edit): This is a dry run.
-  trial.put_dancer(dancer_id, name, birth_date)
+  trial.put_dancer(caller, dancer_id, name, birth_date)
   between(db, trial)
 }
 
 // The routines that would move if the contest were on another date.
 export query if_held_on(user: User, db: State, date: Date?) -> List<Move> {
-  held = access.contest(db, access.reader(user), :run_contest)
+  caller = access.reader(user)
+  held = access.contest(db, caller, :run_contest)
   var trial = copy db
 
   // allow(lost-edit): This is a dry run.
-  trial.contests.put(db.contest_number(), Contest { ..held, date: date else held.date })
+  trial.put_contest(caller, Contest { ..held, date: date else held.date })
   between(db, trial)
 }
 

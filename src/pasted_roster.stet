@@ -10,7 +10,8 @@ import ./state { Name, State }
 
 // Returns how many were added. If any line is wrong, nobody is.
 export mutation add(edit db: State, edit tx: Tx, lines: Text) -> Int {
-  held = access.contest(db, access.writer(tx), :keep_roster)
+  caller = access.writer(tx)
+  held = access.contest(db, caller, :keep_roster)
   var added = 0
   for index, line in lines.lines() {
     if line.is_blank() { continue }
@@ -21,7 +22,7 @@ export mutation add(edit db: State, edit tx: Tx, lines: Text) -> Int {
       fail at_line(index, refusal.message)
     }
 
-    db.add_dancer(tx.new_id(), details.name, details.birth_date)
+    db.add_dancer(caller, tx.new_id(), details.name, details.birth_date)
     added += 1
   }
 

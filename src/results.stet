@@ -150,5 +150,5 @@ export mutation publish(edit db: State, edit tx: Tx, seen: Seen<List<Placing>>) 
   }
 
   seen.check_unchanged(current)
-  db.contests.put(db.contest_number(), Contest { ..held, is_published: true })
+  db.put_contest(caller, Contest { ..held, is_published: true })
 }

@@ -13,6 +13,7 @@ import ../share/ages { Age, age_on }
 import ../share/awards { Marks }
 import ../share/divisions { Division, place }
 import ../share/styles { Style }
+import ./access { Caller }
 import ./roles
 import ./roles { Role }
 
@@ -65,12 +66,14 @@ pub type State {
   // By user id. Show these to others, and not email addresses.
   pub names: store.Table<Text, Name> = store.Table(),
 
-  // Contests are numbered from 1, and the last is the one that's being held.
-  pub contests: store.Table<Int, Contest> = store.Table(),
+  // Contests are numbered from 1, and the last is the one that's being held. Other modules can't
+  // write this, even in a copy, since ages on a trial date would give birthdays away.
+  pub readonly contests: store.Table<Int, Contest> = store.Table(),
 
-  // Both are by the dancer's id. The roster is kept from one contest to the next.
+  // Both are by the dancer's id. The roster is kept from one contest to the next. The birth dates
+  // aren't `pub`, since `==` can confirm a guess at a private row.
   pub dancers: store.Table<Text, Name> = store.Table(),
-  pub birth_dates: store.Table<Text, Private<Date>> = store.Table(),
+  birth_dates: store.Table<Text, Private<Date>> = store.Table(),
 
   pub routines: store.Table<Text, Routine, store.InMemory, RoutineIndexes> = store.Table(),
   pub scores: store.Table<Text, Score> = store.Table(),  // by the routine's id
@@ -88,8 +91,30 @@ pub fn State.is_published(self, contest_number: Int) -> Bool {
   @contests.get(contest_number)?.is_published == true
 }
 
+// Whoever can set the date or a birth date, even in a dry run, can find birthdays by trying. So
+// these methods, and the two that save a dancer, take the director.
+pub fn State.add_contest(edit self, director: Caller, take contest: Contest) {
+  proved require director.role is :director
+
+  @contests.insert(@contest_number() + 1, contest)
+}
+
+pub fn State.put_contest(edit self, director: Caller, take contest: Contest) {
+  proved require director.role is :director
+
+  @contests.put(@contest_number(), contest)
+}
+
 // Birth dates belong to the director's office, and not to whoever typed them.
-pub const office = "director"
+const office = "director"
+
+pub fn State.birth_date(self, caller: Caller, dancer_id: Str) -> Date? {
+  claim result == if caller.role is :director { @born(dancer_id) } else { none }
+
+  if not caller.may(:keep_roster) { return none }
+  stored = try @birth_dates.get(dancer_id)
+  stored.read(private_rows.read_as(office))
+}
 
 // A dancer's age on the contest date, which is all that teachers learn of their birth date.
 pub fn State.age_of(self, dancer_id: Str) -> Age? {
@@ -103,12 +128,17 @@ pub fn State.age_of(self, dancer_id: Str) -> Age? {
 }
 
 // With `insert`, a proof knows that a new dancer can't replace one who is in a cast.
-pub fn State.add_dancer(edit self, id: Str, name: Name, birth_date: Date) {
+pub fn State.add_dancer(edit self, director: Caller, id: Str, name: Name, birth_date: Date) {
+  proved require director.role is :director
+
   @dancers.insert(id, name)
   @birth_dates.insert(id, Private(office, birth_date))
 }
 
-pub fn State.put_dancer(edit self, id: Str, name: Name, birth_date: Date) {
+pub fn State.put_dancer(edit self, director: Caller, id: Str, name: Name, birth_date: Date) {
+  proved require director.role is :director
+  claim @born(id) == birth_date
+
   // It moves no routine that they aren't in.
   claim every routine_id: Text {
     if @routines.row(routine_id) is some(routine) and not routine.cast.has(id) {

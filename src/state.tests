@@ -30,13 +30,19 @@ fn score_by(judge_id: Str) -> Score {
   Score { judge_id, division: senior_solo, marks, comment: "" }
 }
 
+// `put_dancer` only takes the director, and these tests try other people too.
+fn set_dancer(edit db: State, id: Str, name: Name, birth_date: Date) {
+  db.dancers.put(id, name)
+  db.birth_dates.put(id, Private(office, birth_date))
+}
+
 // Ann has entered solos for Zoe and Eve, who are 15, and Jo has scored Eve's.
 fn sample_state() -> State {
   var sample = State {}
   sample.contests.insert(1, sample_contest())
-  sample.put_dancer("mia", "Mia", Date { year: 2017, month: 1, day: 1 })
-  sample.put_dancer("zoe", "Zoe", Date { year: 2012, month: 1, day: 1 })
-  sample.put_dancer("eve", "Eve", Date { year: 2012, month: 1, day: 1 })
+  set_dancer(edit sample, "mia", "Mia", Date { year: 2017, month: 1, day: 1 })
+  set_dancer(edit sample, "zoe", "Zoe", Date { year: 2012, month: 1, day: 1 })
+  set_dancer(edit sample, "eve", "Eve", Date { year: 2012, month: 1, day: 1 })
   sample.routines.insert("firefly", solo_by("ann", "zoe"))
   sample.routines.insert("swan", solo_by("ann", "eve"))
   sample.scores.insert("swan", score_by("jo"))
@@ -93,7 +99,7 @@ test "only the director keeps the roster" {
   expect broken_rule("di", :director, db => db.remove_dancer("mia")) == ""
   (role, rule) = (each(Role.teacher, :judge), "only the director keeps the roster")
   expect broken_rule("ann", role, db => db.dancers.put("mia", "Maya")) == rule
-  expect broken_rule("ann", role, db => db.put_dancer("mia", "Mia", contest_day)) == rule
+  expect broken_rule("ann", role, db => set_dancer(edit db, "mia", "Mia", contest_day)) == rule
 }
 
 test "every dancer has a birth date, which goes when they do" {
@@ -221,8 +227,8 @@ test "a routine is scored in its cast's division" {
   too_young = Score { ..score_by("jo"), division: Division { age_group: :teen, size: :solo } }
   younger = Date { year: 2013, month: 1, day: 1 }
   expect broken_rule("jo", :judge, db => db.scores.put("firefly", too_young)) == rule
-  expect broken_rule("di", :director, db => db.put_dancer("eve", "Eve", younger)) == rule
-  expect broken_rule("di", :director, db => db.put_dancer("zoe", "Zoe", younger)) == ""
+  expect broken_rule("di", :director, db => set_dancer(edit db, "eve", "Eve", younger)) == rule
+  expect broken_rule("di", :director, db => set_dancer(edit db, "zoe", "Zoe", younger)) == ""
 }
 
 test "results are published once all are in" {
@@ -261,14 +267,14 @@ fn agrees_after(take rows: State, make_edit: fn(edit State)) -> Bool {
 test "a release starts on rows that agree, even if the roster has moved on since a contest" {
   expect rows_agree(each(State {}, sample_state(), published_state(), second_contest_state()))
   expect agrees_after(second_contest_state(), db => db.remove_dancer("eve"))
-  expect agrees_after(second_contest_state(), db => db.put_dancer("eve", "Eve", contest_day))
+  expect agrees_after(second_contest_state(), db => set_dancer(edit db, "eve", "Eve", contest_day))
 }
 
 test "a release doesn't start on rows that disagree" {
   expect not agrees_after(sample_state(), db => db.contests.insert(each(0, 2, 3), sample_contest()))
   expect not agrees_after(sample_state(), db => db.contests.remove(1))
   expect not agrees_after(sample_state(), db => db.remove_dancer("zoe"))
-  expect not agrees_after(sample_state(), db => db.put_dancer("eve", "Eve", contest_day))
+  expect not agrees_after(sample_state(), db => set_dancer(edit db, "eve", "Eve", contest_day))
   expect not agrees_after(sample_state(), db => db.routines.remove("swan"))
   expect not agrees_after(published_state(), db => db.scores.remove("swan"))
 }
