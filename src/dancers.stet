@@ -28,7 +28,9 @@ fn dancer(db: State, id: Str) -> Dancer? {
 // This is empty for someone who may not see ages.
 pub fn everyone(db: State, caller: access.Caller) -> List<Dancer> {
   if not caller.may(:see_ages) { return [] }
-  db.dancers.all().keys().filter_map(id => dancer(db, id))
+
+  // The proofs in privacy.stet can follow a secret through `map`, but not through `filter_map`.
+  db.dancers.all().keys().map(id => dancer(db, id)).filter_map(found => copy found)
 }
 
 fn details_of(db: State, caller: access.Caller, id: Str) -> Details? {

@@ -127,7 +127,7 @@ export query one(user: User, db: State, id: Text) -> RoutinePage {
 }
 
 // The other routines in the same division.
-fn rivals(db: State, caller: Caller, id: Str, routine: Routine) -> List<Entry> {
+pub fn rivals(db: State, caller: Caller, id: Str, routine: Routine) -> List<Entry> {
   division = db.division_of(id, routine)
   db.entered_in(routine.contest)
     .map(((other_id, other)) => entry(db, caller, other_id, other))

@@ -51,7 +51,9 @@ fn unseen_move(db: State, id: Str, routine: Routine) -> Move? {
 // The caller's routines that aren't in the division where they last saw them.
 export query unseen(user: User, db: State) -> List<Move> {
   own = access.own_routines(db, access.reader(user))
-  own.filter_map(((id, routine)) => unseen_move(db, id, routine))
+
+  // The proofs in privacy.stet can follow a secret through `map`, but not through `filter_map`.
+  own.map(((id, routine)) => unseen_move(db, id, routine)).filter_map(move => copy move)
 }
 
 export mutation acknowledge(edit db: State, edit tx: Tx, seen: Seen<Move>) {

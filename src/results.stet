@@ -80,7 +80,7 @@ fn listed(number: Int, contest: Contest) -> ListedContest {
   ListedContest { number, name: contest.name, date: contest.date }
 }
 
-fn placings(db: State, caller: Caller, contest_number: Int) -> List<Placing> {
+pub fn placings(db: State, caller: Caller, contest_number: Int) -> List<Placing> {
   claim if db.is_valid() { are_accurate(db, contest_number, result) }
 
   entered =
@@ -96,6 +96,11 @@ fn placings(db: State, caller: Caller, contest_number: Int) -> List<Placing> {
     wins_by_the_book(db, contest_number, entered, field)
   }
 
+  ranked(entered, field)
+}
+
+// This isn't given the State, so privacy.stet's proof doesn't have to follow the sort.
+fn ranked(entered: [Entry], field: [Contender]) -> List<Placing> {
   var found = List.filled_by(entered.size, i => Placing {
     entry: entered[i],
     total: field[i].total,

@@ -201,6 +201,13 @@ pub fn State.division_for(self, cast: [Text]) -> Division? {
 }
 
 pub fn State.division_of(self, id: Str, routine: Routine) -> Division {
+  claim result
+    == if @scores.row(id) is some(score) {
+      some(score.division)
+    } else {
+      @due_division(@contests.size(), routine.cast)
+    }
+
   claim if @is_valid() and identical(@routines.row(id), some(routine)) {
     result == @competes_in(id)
   }
