@@ -1,14 +1,15 @@
 import calls { Edit, Seen }
 import server/access_test { Customer }
-import server/scenarios { TestClient, anonymous }
+import server/scenarios { TestClient, anonymous, wait }
 import server/two_worlds
 import ../share/awards { Marks }
 import ./account { director, joined }
-import ./contest { set_up_contest }
+import ./contest { day, set_up_contest, showcase_on }
 import ./dancers { born }
 import ./main { play }
 import ./moves
 import ./pasted_roster
+import ./entries { Lineup }
 import ./people { invited, judge, teacher }
 import ./results { publishing }
 import ./routines
@@ -91,6 +92,19 @@ fn work_on_routines(owner: TestClient, office: TestClient, name: Str) {
   )
 }
 
+// Sends the writes that two_worlds can't make up by itself, whether or not they're refused.
+fn try_writes(outsider: TestClient, seen: Seen<Lineup>) {
+  Lineup { id, cast, division } = seen.value
+  _ = outsider.post_call(Server.contest.create(showcase_on("2027-06-01")))
+  _ = outsider.post_call(Server.pasted_roster.add("Mia, 2015-04-10"))
+  _ = outsider.post_call(
+    Server.routines.change_cast(seen, routines.Cast.of(cast) else panic("not a cast"), division)
+  )
+  _ = outsider.post_call(Server.scoring.score(seen, card(80)))
+  _ = outsider.post_call(Server.scoring.correct(id, Edit.of(card(80), card(70))))
+  _ = outsider.post_call(Server.results.publish(Seen.of([])))
+}
+
 // Each test below plays a scene twice, changing only a secret, and fails if any export then sends
 // an outsider something different.
 test "only the director can tell what someone's email address is" with scenarios {
@@ -110,9 +124,10 @@ test "only the director can tell two birth dates apart that give the same age" w
   set_time_limit(5m)
   two_worlds.run(play, worlds => {
     (office, ann, jo) = (set_up_contest(), teacher("ann"), judge("jo"))
+    outsiders = [ann, jo, joined("new"), anonymous()]
     _ = worlds.secretly_either(
       owner: office,
-      outsiders: [ann, jo, joined("new"), anonymous()],
+      outsiders,
       () => office.post_call(Server.dancers.add(born("Mia", "2016-03-03"))),
       () => office.post_call(Server.dancers.add(born("Mia", "2017-03-02"))),
     )
@@ -121,6 +136,64 @@ test "only the director can tell two birth dates apart that give the same age" w
     id = enter(ann, "Firefly", "Mia")
     _ = office.send(Server.dancers.add(born("Leo", "2013-01-01")))
     ann.send(recast(ann, id, "Mia Leo"))
+    for outsider in outsiders { try_writes(outsider, seen_by(ann, id)) }
+  })
+}
+
+type Stage = postponed | scored | published | followed
+
+// Both dates give the same age on each contest date here, and different ones on June 1.
+test "a birthday stays hidden as the contest moves, is scored, is published and is followed"
+    with scenarios {
+  set_time_limit(10m)
+  stage = each(Stage.postponed, :scored, :published, :followed)
+  two_worlds.run(play, worlds => {
+    (office, ann, jo) = (set_up_contest(), teacher("ann"), judge("jo"))
+    _ = worlds.secretly_either(
+      owner: office,
+      outsiders: [ann, jo],
+      () => office.post_call(Server.dancers.add(born("Mia", "2015-04-10"))),
+      () => office.post_call(Server.dancers.add(born("Mia", "2015-11-20"))),
+    )
+
+    id = enter(ann, "Firefly", "Mia")
+    _ = office.send(
+      Server.contest.update(Edit.of(showcase_on("2027-03-02"), showcase_on("2027-03-03")))
+    )
+
+    // The outsiders' queries are tried with each value in the scene, so this offers them a date
+    // that would tell.
+    _ = office.post_call(Server.moves.if_held_on(day("2027-06-01")))
+    if stage is not :postponed {
+      wait(48h)
+      give_score(jo, id, 80)
+    }
+
+    if stage is :published | :followed { office.send(publishing(office)) }
+    if stage is :followed {
+      office.send(Server.contest.create(showcase_on("2028-01-15")))
+      _ = enter(ann, "Icicle", "Mia")
+    }
+
+    for outsider in [ann, jo] { try_writes(outsider, seen_by(ann, id)) }
+  })
+}
+
+test "a judge can't tell two ages apart that give the same division" with scenarios {
+  set_time_limit(5m)
+  two_worlds.run(play, worlds => {
+    (office, ann, jo) = (set_up_contest(), teacher("ann"), judge("jo"))
+    _ = worlds.secretly_either(
+      owner: office,
+      outsiders: [jo],
+      () => office.post_call(Server.dancers.add(born("Mia", "2015-06-01"))),
+      () => office.post_call(Server.dancers.add(born("Mia", "2017-06-01"))),
+    )
+
+    id = enter(ann, "Firefly", "Mia")
+    wait_for_the_day()
+    give_score(jo, id, 80)
+    try_writes(jo, seen_by(jo, id))
   })
 }
 
@@ -157,6 +230,7 @@ test "a teacher can't tell what a routine scored before the results are publishe
     // Nor can she find out by guessing, or from how she's refused.
     _ = ann.post_call(Server.scoring.correct(second, Edit.of(card(60, "Keep at it."), card(70))))
     _ = ann.post_call(recast(ann, second, "Fay"))
+    try_writes(ann, seen)
   })
 }
 
@@ -176,5 +250,6 @@ test "another teacher can't tell what the judge wrote, even afterward" with scen
     office.send(publishing(office))
     guess = Edit.of(card(80, "Keep at it."), card(70))
     _ = bo.post_call(Server.scoring.correct(seen.value.id, guess))
+    try_writes(bo, seen)
   })
 }
