@@ -22,29 +22,50 @@ Open http://127.0.0.1:8081, sign in as the director, and set up the contest. Cho
 share/ has the rules for ages, divisions and awards, which the server and the page both use. src/ is the server: start with state.stet, rules.stet and access.stet. site/ is the page.
 
 ## What's proved
-For every input to the functions in share/:
+The proofs take on trust Stet's libraries, which store the rows, know the time zones and say who is signed in. They're about calls that return, so they don't rule out a panic.
+
+**The sums,** for every input (share/):
 - An age is the number of birthdays that a dancer has had by the given day.
 - A cast's division follows from its size and its average age, rounded down. It's never more than one age group below any of its dancers, or above all of them.
 - A score earns the best band that it reaches.
-- A lone entry doesn't win, and nor does one that's beaten or has an unscored rival. A division of several that's fully scored has a winner.
 
-That these are given the right dancers, date and scores, and that a tie is shared, is only tested.
+**What the server sends** (src/by_the_book.stet has the definitions):
+- Each routine in the program, on its own screen, on the judge's desk and in the results has its whole cast, and the division that all their ages on the contest date give. Once it's published, it has the division that it was scored in.
+- Anyone who has a role is sent every routine in the contest's program, and someone without one is sent none.
+- The results have each of the contest's routines once, with the sum of its marks. A routine is a winner just when it has a rival in its division, and every rival has been scored no higher. So a tie is shared.
+- A judge and the director are always sent the results, and a teacher just when they're published.
 
-For every change that the server can make:
-- Once a routine is scored, its cast and the division saved with its score stay as they are, and neither it nor its score can be removed.
+These stop at the server's reply. Drawing it, which includes each band, is only tested. So are names, titles, the order of a list, the ages in the roster, a routine's list of rivals, and the director's previews.
+
+**Every change that the server can make,** including any that's added later (src/rules.stet):
+- A new cast lands in the division that's saved with it as having been shown. Entering a routine and changing a cast save the one that the page sent. That the page really shows it first is only tested, and no proof can stop new code from making one up.
+- Until the results are published, everyone in a cast has a birth date on the roster, and a score's division fits its cast's ages.
+- Once a routine is scored, its cast and the division saved with its score stay as they are, and neither it nor its score can be removed. Nor can the contest's date or time zone change.
 - Only a judge scores, never a routine that they entered, and only the same judge corrects it.
-- Nothing is scored before the contest's saved starting time. That this is midnight in its time zone is only tested.
+- A contest's starting time is saved as the start of its date in its time zone, and nothing is scored before that.
 - Only the director changes the contest, the running order or the roster, and only its teacher or the director changes a routine.
-- A published contest, its routines and its scores never change.
+- A routine stays with its contest and the person who entered it, and a running order is saved with only its own contest's routines.
+- Results are published only when every routine is scored, and one contest is held at a time.
+- A published contest, its routines, its scores and its running order never change.
 
-The compiler checks that just two functions can read a saved birth date. One is proved to answer only the director, and the other returns an age. That no reply gives away more is only tested.
+A server that refused every change would keep these too. That fair changes are accepted is only tested.
 
-## What's checked on every save
-A change is refused unless a cast's dancers are on the roster, a score's division fits its cast's ages, the date stays fixed once scoring begins, every routine is scored before publishing, and one contest is held at a time. A new cast is also refused unless it lands in the division that the page showed.
+**Secrets** (src/privacy.stet and src/state.stet):
+- No reply or refusal from the queries about the contest tells anyone but the director more of a birth date than the age on the contest date, and the divisions that follow. A judge gets only the divisions.
+- Nor does one tell a teacher anything of a score's marks, comment or judge before the results are published. Afterward, they learn only the total of someone else's routine.
+- Code outside src/state.stet can't reach a saved birth date. It can only read one, or try out another birth date or contest date, when it acts for the director. This covers queries that are added later.
+
+The first two cover the queries that src/privacy.stet lists, which are all of today's that read the contest. They say nothing of how long a reply takes. Each is about one moment, so a teacher who sees ages on several contest dates can still narrow down a birthday (NOTES.md). Mutations' replies, and what a new method in src/state.stet might give away, are only tested.
+
+## What's checked at run time
+- Each rule about changes is also checked on every save. That only the director sets someone else's name is checked there, and not proved.
+- A release doesn't start unless the contests, casts and scores that it finds agree with one another. The proofs about divisions and winners rest on that.
+- A cast has at least one dancer and nobody twice, and marks are in range. Their types refuse anything else.
 
 ## What's only tested
-- Who can see what. Tests play a scene twice with a different birth date, score or comment, and compare what outsiders are sent. Another tries every call as each role.
+- The rest of who can see what. Tests play a scene twice with a different birth date, age, score or comment, and compare what outsiders are sent by every export. One follows a birthday through a postponement, scoring, publishing and the next contest. Another tries every call as each role.
 - Everything on the page, including the warnings, the stand-ins and the certificates.
+- The limits on dates and names, and the notices to teachers.
 - Out-of-date screens, simultaneous changes, lost replies and restarts.
 - A contest of 1,000 dancers and 500 routines on the built server, against separately worked answers.
 

@@ -63,6 +63,7 @@ pub proof fn someone_wins(field: [Contender], division: Division) {
   require every other in field { other.division != division or other.total is not none }
   claim any best in field { best.division == division and wins(best, field) }
 
+  // The winner is whichever has the best total.
   best = field.max_by(other => if other.division == division {
     Int(other.total else 0)
   } else {

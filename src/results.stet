@@ -133,6 +133,7 @@ proof fn wins_by_the_book(db: State, contest_number: Int, entered: [Entry], fiel
 
   claim every i in 0..field.size { wins(field[i], field) == db.has_won(entered[i].id) }
 
+  // A routine's rivals are the others in the field that have its division.
   prove every i in 0..field.size { wins(field[i], field) == db.has_won(entered[i].id) } by {
     awards.has_rival(field, i)
     prove every j in 0..field.size {
