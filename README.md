@@ -53,7 +53,7 @@ A server that refused every change would keep these too. That fair changes are a
 **Secrets** (src/privacy.stet and src/state.stet):
 - No reply or refusal from the queries about the contest tells anyone but the director more of a birth date than the age on the contest date, and the divisions that follow. A judge gets only the divisions.
 - Nor does one tell a teacher anything of a score's marks, comment or judge before the results are published. Afterward, they learn only the total of someone else's routine.
-- Code outside src/state.stet can't reach a saved birth date. It can only read one, or try out another birth date or contest date, when it acts for the director. This covers queries that are added later.
+- Code outside src/state.stet can only read a birth date, or try out another birth date or contest date, for a caller whom src/access.stet says is the director. This covers queries that are added later.
 
 The first two cover the queries that src/privacy.stet lists, which are all of today's that read the contest. They say nothing of how long a reply takes. Each is about one moment, so a teacher who sees ages on several contest dates can still narrow down a birthday (NOTES.md). Mutations' replies, and what a new method in src/state.stet might give away, are only tested.
 
