@@ -3,6 +3,7 @@ import server/scenarios
 import ./contest { set_up_contest }
 import ./dancers { born, cells }
 import ./main { play }
+import ./people { teacher }
 
 test "a line is a name and a date, with a comma or a tab between them" {
   expect parse_line(each("Mia Park, 2015-03-24", " Mia Park\t2015-03-24\t"))
@@ -26,5 +27,14 @@ test "a pasted list is added whole, or not at all" with scenarios, test_tabs {
     tab.click("Add them")
     expect tab.is_visible("2 dancers added.")
     expect cells(tab) == ["Leo", "6", "Mini", "Nov 30, 2020", "Mia", "11", "Junior", "Jul 19, 2015"]
+  })
+}
+
+test "a column too many doesn't put a birth date in a dancer's name" with scenarios {
+  play(() => {
+    lines = each("Mia Park\t2015-03-24\t2021-09-01", "Mia, 2015-03-24, Leo, 2020-11-30")
+    reply = set_up_contest().post_call(Server.pasted_roster.add(lines))
+    expect teacher("ann").send(Server.dancers.list()) == []
+    expect reply.contains("Line 1: Write a name and then a date")
   })
 }
