@@ -12,6 +12,31 @@ test "a line is a name and a date, with a comma or a tab between them" {
   expect parse_line(each("Mia", ",2015-03-24", "Mia, 3/4/2015", "Mia, 2015-02-30")) is none
 }
 
+// What a studio's spreadsheet might have in a column.
+table Column   | cell: Str {
+  given_name   | "Mia"
+  family_name  | "de la Peña"
+  birth_date   | "2015-03-24"
+  date_joined  | "2021-09-01"
+  local_date   | "3/24/15"
+  spelled_date | "March 24, 2015"
+  age          | "11"
+}
+
+test "a row of several columns is read just when all before its date are the name" (
+  first: Column,
+  second: Column,
+  more: List<Column>,
+) {
+  separator = each("\t", ",", ", ")
+  before = [first, second] + more
+  name = before.map(column => column.cell).join(separator)
+  is_a_name =
+    before.all(column => column is :given_name | :family_name) and Name.of(name) is not none
+  expect parse_line("{name}{separator}2015-03-24")
+    == if is_a_name { some(born(name, "2015-03-24")) } else { none }
+}
+
 test "a pasted list is added whole, or not at all" with scenarios, test_tabs {
   play(() => {
     tab = set_up_contest().open_tab("/dancers")
