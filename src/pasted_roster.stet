@@ -41,6 +41,10 @@ fn at_line(index: Int, problem: Str) -> calls.CallError {
 fn parse_line(line: Str) -> Details? {
   trimmed = unicode.trim(line)
   (name, date) = trimmed.cut_last(if trimmed.has('\t') { '\t' } else { ',' })
+
+  // A name may take several columns, as in "Park, Mia". But a number there is a second date or an
+  // age, which would be shown to everyone as part of the name.
+  if (name.has('\t') or name.has(',')) and name.bytes.any(byte => byte.is_digit()) { return none }
   Details {
     name: try Name.of(unicode.trim(name)),
     birth_date: try Date.parse(unicode.trim(try date)),
