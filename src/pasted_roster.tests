@@ -63,3 +63,13 @@ test "a column too many doesn't put a birth date in a dancer's name" with scenar
     expect reply.contains("Line 1: Write a name and then a date")
   })
 }
+
+test "a list that was sorted by birth date doesn't tell a teacher who is older" with scenarios {
+  play(() => {
+    eldest_first = "Zoe, 2015-03-10\nAmy, 2015-08-01\nMia, 2016-02-20"
+    _ = set_up_contest().send(Server.pasted_roster.add(eldest_first))
+    roster = teacher("ann").send(Server.dancers.list()).map(listed => copy listed.dancer)
+    expect roster.all(dancer => dancer.age == 11)
+    expect roster.map(dancer => Text(dancer.name)) == ["Amy", "Mia", "Zoe"]
+  })
+}
