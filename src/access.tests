@@ -140,6 +140,23 @@ test "only the director can tell two birth dates apart that give the same age" w
   })
 }
 
+test "only the director can tell which of a pasted class is older, if it was sorted by birth date"
+    with scenarios {
+  set_time_limit(5m)
+  two_worlds.run(play, worlds => {
+    (office, ann, jo) = (set_up_contest(), teacher("ann"), judge("jo"))
+    _ = worlds.secretly_either(
+      owner: office,
+      outsiders: [ann, jo],
+      () => office.post_call(Server.pasted_roster.add("Mia, 2015-04-10\nLeo, 2015-11-20")),
+      () => office.post_call(Server.pasted_roster.add("Leo, 2015-04-10\nMia, 2015-11-20")),
+    )
+
+    id = enter(ann, "Firefly", "Mia")
+    for outsider in [ann, jo] { try_writes(outsider, seen_by(ann, id)) }
+  })
+}
+
 type Stage = postponed | scored | published | followed
 
 // Both dates give the same age on each contest date here, and different ones on June 1.
