@@ -47,7 +47,7 @@ export query list(user: User, db: State) -> List<ListedDancer> {
 export mutation add(edit db: State, edit tx: Tx, details: Details) -> Text {
   caller = access.writer(tx)
   held = access.contest(db, caller, :keep_roster)
-  check_new(db, held, details, tx.now)
+  check_new(taken_names(db), held, details, tx.now)
   id = tx.new_id()
   db.add_dancer(caller, id, details.name, details.birth_date)
   id
@@ -58,7 +58,10 @@ export mutation update(edit db: State, edit tx: Tx, id: Text, change: Edit<Detai
   held = access.contest(db, caller, :keep_roster)
   saved = details_of(db, caller, id) else fail calls.not_found("That dancer has been removed.")
   details = change.over(saved)
-  if unicode.name_key(details.name) != unicode.name_key(saved.name) { check_name(db, details.name) }
+  if unicode.name_key(details.name) != unicode.name_key(saved.name) {
+    check_name(taken_names(db), details.name)
+  }
+
   if details.birth_date != saved.birth_date { check_birth_date(held, details.birth_date, tx.now) }
   db.put_dancer(caller, id, details.name, details.birth_date)
   if db.displaced_by(id) is some((routine_id, routine)) {
@@ -85,15 +88,19 @@ export mutation remove(edit db: State, edit tx: Tx, seen: Seen<Dancer>) {
   db.remove_dancer(saved.id)
 }
 
-pub fn check_new(db: State, held: Contest, details: Details, now: Moment) {
-  check_name(db, details.name)
+pub fn check_new(taken: Set<Text>, held: Contest, details: Details, now: Moment) {
+  check_name(taken, details.name)
   check_birth_date(held, details.birth_date, now)
 }
 
+// The key of each name on the roster.
+pub fn taken_names(db: State) -> Set<Text> {
+  Set.of(db.dancers.all().values().map(name => unicode.name_key(name)))
+}
+
 // Teachers choose by name, so two dancers can't share one.
-fn check_name(db: State, name: Str) {
-  key = unicode.name_key(name)
-  if db.dancers.all().values().any(other => unicode.name_key(other) == key) {
+fn check_name(taken: Set<Text>, name: Str) {
+  if taken.has(unicode.name_key(name)) {
     fail calls.invalid(
       "{name} is already on the roster. If this is someone else, add an initial.",
       field: "name",

@@ -12,25 +12,30 @@ import ./state { Name, State }
 export mutation add(edit db: State, edit tx: Tx, lines: Text) -> Int {
   caller = access.writer(tx)
   held = access.contest(db, caller, :keep_roster)
-  var added = 0
+  var taken = dancers.taken_names(db), pasted = List<Details>()
   for index, line in lines.lines() {
     if line.is_blank() { continue }
     details = parse_line(line)
       else fail at_line(index, "Write a name and then a date, as in “Mia Park, 2015-03-24”.")
 
-    dancers.check_new(db, held, details, tx.now) catch refusal {
+    dancers.check_new(taken, held, details, tx.now) catch refusal {
       fail at_line(index, refusal.message)
     }
 
-    db.add_dancer(caller, tx.new_id(), details.name, details.birth_date)
-    added += 1
+    taken.add(unicode.name_key(details.name))
+    pasted.push(details)
   }
 
-  if added == 0 {
+  if pasted.is_empty() {
     fail calls.invalid("Paste at least one dancer.", field: "lines")
   }
 
-  added
+  // Teachers can see the order of the ids, and the list may have been sorted by birth date.
+  for details in pasted.sorted_by(it => it.name[..]) {
+    db.add_dancer(caller, tx.new_id(), details.name, details.birth_date)
+  }
+
+  pasted.size
 }
 
 fn at_line(index: Int, problem: Str) -> calls.CallError {
