@@ -81,6 +81,15 @@ test "a repeated name or an unlikely birth date is refused" with scenarios {
   })
 }
 
+test "a second space doesn't make a name another dancer's" with scenarios {
+  play(() => {
+    office = set_up_contest()
+    _ = office.send(Server.dancers.add(born("Mia Park", "2015-07-19")))
+    expect office.send(Server.dancers.add(born("Mia  Park", "2011-01-01"))) fails e
+      and e.message.contains("is already on the roster")
+  })
+}
+
 test "ages follow the contest date when it moves" with scenarios {
   play(() => {
     office = set_up_contest()
