@@ -2,6 +2,7 @@ import test_tabs { BrowserTab, css }
 import server/scenarios { TestClient }
 import ./contest { day, set_up_contest, showcase_on }
 import ./main { play }
+import ./pasted_roster
 import ./people { judge, teacher }
 
 pub fn born(name: Str, birth_date: Str) -> Details { Details { name, birth_date: day(birth_date) } }
@@ -87,6 +88,53 @@ test "a second space doesn't make a name another dancer's" with scenarios {
     _ = office.send(Server.dancers.add(born("Mia Park", "2015-07-19")))
     expect office.send(Server.dancers.add(born("Mia  Park", "2011-01-01"))) fails e
       and e.message.contains("is already on the roster")
+  })
+}
+
+// Each of these looks like one space on a page.
+table Gap      | text: Str {
+  space        | " "
+  two_spaces   | "  "
+  tab          | "\t"
+  no_break     | "\u{a0}"
+  zero_width   | "\u{200b} "
+}
+
+data Spelling { gap: Gap, is_capitals: Bool, is_curly: Bool, is_decomposed: Bool, is_padded: Bool }
+
+fn Spelling.of(self, given_name: Str) -> Text {
+  var name = "{given_name}{@gap.text}O{if @is_curly { "’" } else { "'" }}Néill"
+  if @is_capitals { name = unicode.upper(name) }
+  if @is_decomposed { name = unicode.nfd(name) }
+  if @is_padded { "{@gap.text}{name}{@gap.text}" } else { name }
+}
+
+type Route = added | renamed | pasted
+
+test "a name is taken just when it reads like another, however it's typed or sent" (
+  first: Spelling,
+  second: Spelling,
+  route: Route,
+) with scenarios {
+  set_time_limit(2m)
+  play(() => {
+    (office, leo) = (set_up_contest(), born("Leo", "2016-01-01"))
+    _ = office.send(Server.dancers.add(born(first.of("Mia"), "2015-07-19")))
+    leo_id = office.send(Server.dancers.add(leo))
+    for given_name in ["Mia", "Mía"] {
+      details = born(second.of(given_name), "2016-01-01")
+      reply = match route {
+        :added => office.post_call(Server.dancers.add(details))
+        :renamed => office.post_call(Server.dancers.update(leo_id, Edit.of(leo, details)))
+        :pasted => office.post_call(Server.pasted_roster.add("{details.name}\t2016-01-01"))
+      }
+
+      expect if given_name == "Mia" {
+        reply.contains("is already on the roster")
+      } else {
+        reply.status() == 200
+      }
+    }
   })
 }
 
