@@ -37,7 +37,7 @@ Scores and results:
 ## Other rules
 - The contest date is chosen from today to two years ahead. "Today" is in the contest's time zone.
 - A dancer who was born on February 29 turns a year older on March 1 in other years.
-- Two dancers can't have the same name, since teachers choose by name.
+- Two dancers can't have the same name, since teachers choose by name. Capitals, extra spaces and the shape of an apostrophe don't tell two names apart, but accents do.
 - A birth date is refused if it's in the future, or makes the dancer over 21 today.
 - A pasted list of dancers takes dates year first, and adds nobody if any line is wrong. A name may take several columns, but then can't have a digit, so a line with an age or a second date is refused.
 - A dancer can't be taken off the roster while they're in a cast, until the results are published. The results then list them as "A former dancer".

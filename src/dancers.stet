@@ -58,9 +58,7 @@ export mutation update(edit db: State, edit tx: Tx, id: Text, change: Edit<Detai
   held = access.contest(db, caller, :keep_roster)
   saved = details_of(db, caller, id) else fail calls.not_found("That dancer has been removed.")
   details = change.over(saved)
-  if unicode.name_key(details.name) != unicode.name_key(saved.name) {
-    check_name(taken_names(db), details.name)
-  }
+  if name_key(details.name) != name_key(saved.name) { check_name(taken_names(db), details.name) }
 
   if details.birth_date != saved.birth_date { check_birth_date(held, details.birth_date, tx.now) }
   db.put_dancer(caller, id, details.name, details.birth_date)
@@ -93,14 +91,21 @@ pub fn check_new(taken: Set<Text>, held: Contest, details: Details, now: Moment)
   check_birth_date(held, details.birth_date, now)
 }
 
+// Names that read alike have the same key. A page draws any run of spaces as one, and a phone curls
+// an apostrophe as it's typed.
+pub fn name_key(name: Str) -> Text {
+  visible = unicode.split_where(name, unicode.is_default_ignorable).join("")
+  unicode.name_key(unicode.words(visible).join(" ").replace("’", "'"))
+}
+
 // The key of each name on the roster.
 pub fn taken_names(db: State) -> Set<Text> {
-  Set.of(db.dancers.all().values().map(name => unicode.name_key(name)))
+  Set.of(db.dancers.all().values().map(name => name_key(name)))
 }
 
 // Teachers choose by name, so two dancers can't share one.
 fn check_name(taken: Set<Text>, name: Str) {
-  if taken.has(unicode.name_key(name)) {
+  if taken.has(name_key(name)) {
     fail calls.invalid(
       "{name} is already on the roster. If this is someone else, add an initial.",
       field: "name",

@@ -92,12 +92,12 @@ test "a second space doesn't make a name another dancer's" with scenarios {
 }
 
 // Each of these looks like one space on a page.
-table Gap      | text: Str {
-  space        | " "
-  two_spaces   | "  "
-  tab          | "\t"
-  no_break     | "\u{a0}"
-  zero_width   | "\u{200b} "
+table Gap    | text: Str {
+  space      | " "
+  two_spaces | "  "
+  tab        | "\t"
+  no_break   | "\u{a0}"
+  zero_width | "\u{200b} "
 }
 
 data Spelling { gap: Gap, is_capitals: Bool, is_curly: Bool, is_decomposed: Bool, is_padded: Bool }

@@ -22,7 +22,7 @@ export mutation add(edit db: State, edit tx: Tx, lines: Text) -> Int {
       fail at_line(index, refusal.message)
     }
 
-    taken.add(unicode.name_key(details.name))
+    taken.add(dancers.name_key(details.name))
     pasted.push(details)
   }
 
