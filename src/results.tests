@@ -1,12 +1,15 @@
 import calls { Edit, ExportCall }
 import test_tabs { BrowserTab, css }
 import server/scenarios { TestClient, becomes_true }
+import ../share/divisions { place }
 import ./contest { showcase_on }
 import ./dancers { born, find_dancer }
 import ./entries
 import ./main { play }
 import ./moves
+import ./pasted_roster
 import ./people { judge, teacher }
+import ./routines
 import ./routines { Details }
 import ./running_order
 import ./scoring
@@ -85,6 +88,33 @@ test "only the director publishes, and only the complete results that they saw" 
     expect jo.send(as_seen) fails e and e.kind is :forbidden
     _ = jo.send(Server.scoring.correct(id, Edit.of(card(80), card(90))))
     expect office.send(as_seen) fails e and e.code == "changed_elsewhere"
+  })
+}
+
+// Scores some routines that each have the same new cast, and returns the director.
+fn score_big_numbers(routine_count: Int, cast_size: Int, name_length: Int) -> TestClient {
+  ((office, ann), jo) = (open_studio(), judge("jo"))
+  names = List.filled_by(cast_size, i => "{"𠮷".repeat(name_length)}{i}")
+  _ = office.send(Server.pasted_roster.add(names.map(name => "{name}, 2015-06-01").join("\n")))
+  roster = ann.send(Server.dancers.list()).filter(it => names.has(it.dancer.name))
+  cast = routines.Cast.of(roster.map(it => it.dancer.id)) else panic("each is listed once")
+  division = place(roster.map(it => it.dancer.age))?.division else panic("the cast isn't empty")
+  wait_for_the_day()
+  for _ in 0..routine_count {
+    details = Details { title: "Finale", style: :jazz }
+    give_score(jo, ann.send(Server.routines.enter(cast, division, details)), 80)
+  }
+
+  office
+}
+
+// The results are about 2.3 MB, which is more than a request may be.
+test "a contest whose casts are very large can still be published" {
+  set_time_limit(2m)
+  play(() => {
+    office = score_big_numbers(26, 200, 97)
+    office.send(publishing(office))
+    expect office.send(Server.results.of()).is_published
   })
 }
 
