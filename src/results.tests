@@ -118,6 +118,22 @@ test "a contest whose casts are very large can still be published" {
   })
 }
 
+type RoutineCount = Int where 1 <= it <= 5
+type CastCount = Int where 1 <= it <= 40
+type NameLength = Int where 1 <= it <= 98
+
+test "publishing takes a few bytes for each routine, whoever is in it" (
+  routine_count: RoutineCount,
+  cast_size: CastCount,
+  name_length: NameLength,
+) {
+  set_time_limit(2m)
+  play(() => {
+    office = score_big_numbers(routine_count, cast_size, name_length)
+    expect office.new_call(publishing(office)).body.size <= 120 * routine_count
+  })
+}
+
 // Returns the director, Ann and the judge, and the id of Ann's solo for Dee.
 pub fn after_the_show() -> (TestClient, TestClient, TestClient, Text) {
   ((office, ann), jo) = (open_studio(), judge("jo"))
