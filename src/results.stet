@@ -5,6 +5,7 @@ import time { Date }
 import server/backend { Tx, User }
 import ../share/awards
 import ../share/awards { Contender, Total, wins }
+import ../share/styles { Style }
 import ./access
 import ./access { Caller }
 import ./entries
@@ -15,15 +16,20 @@ import ./state { Contest, State }
 // `total` is none until the routine is scored.
 pub data Placing { entry: Entry, total: Total?, is_winner: Bool }
 
+// What publishing makes final about a routine, whose score has already locked its cast. The page
+// sends these back, and with the casts a large contest wouldn't fit in a request.
+pub data Verdict { key id: Text, title: Text, style: Style, total: Total? }
+
 pub data ListedContest { key number: Int, name: Text, date: Date }
 
 // `placings` goes by division, with the best first, and is none while they're kept from the caller.
+// `to_publish` is none unless the caller may publish them.
 pub data Results {
   contest: ListedContest,
   other_contests: List<ListedContest>,
   is_published: Bool,
   placings: List<Placing>?,
-  may_publish: Bool,
+  to_publish: List<Verdict>?,
 }
 
 // Whether these are all of a contest's routines, once each, with their own divisions, totals and
@@ -72,7 +78,11 @@ export query of(user: User, db: State, contest_number: Int? = none) -> Results {
     other_contests: every_contest.filter(other => other.number != number),
     is_published: held.is_published,
     placings: if access.may_see_totals(caller, held) { placings(db, caller, number) } else { none },
-    may_publish: caller.may(:run_contest) and not held.is_published,
+    to_publish: if caller.may(:run_contest) and not held.is_published {
+      verdicts(db)
+    } else {
+      none
+    },
   }
 }
 
@@ -143,15 +153,26 @@ proof fn wins_by_the_book(db: State, contest_number: Int, entered: [Entry], fiel
   }
 }
 
+fn verdicts(db: State) -> List<Verdict> {
+  db.entered().map(((id, routine)) => {
+    Verdict {
+      id,
+      title: routine.title,
+      style: routine.style,
+      total: db.scores.get(id)?.marks.total(),
+    }
+  })
+}
+
 // This can't be undone, so it's refused if the results aren't those that the director was shown.
-export mutation publish(edit db: State, edit tx: Tx, seen: Seen<List<Placing>>) {
+export mutation publish(edit db: State, edit tx: Tx, seen: Seen<List<Verdict>>) {
   caller = access.writer(tx)
   held = access.open_contest(db, caller, :run_contest)
-  current = placings(db, caller, db.contest_number())
+  current = verdicts(db)
   if current.is_empty() { fail calls.invalid("There are no results to publish yet.") }
-  if current.first_where(placing => placing.total is none) is some(waiting) {
+  if current.first_where(verdict => verdict.total is none) is some(waiting) {
     fail calls.invalid(
-      "{waiting.entry.title} hasn't been scored. If it won't be danced, withdraw it first."
+      "{waiting.title} hasn't been scored. If it won't be danced, withdraw it first."
     )
   }
 

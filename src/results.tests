@@ -19,7 +19,7 @@ with scenarios
 
 // The call that the director's page would make now.
 pub fn publishing(office: TestClient) -> ExportCall<()> {
-  Server.results.publish(Seen.of(office.send(Server.results.of()).placings else panic("hidden")))
+  Server.results.publish(Seen.of(office.send(Server.results.of()).to_publish else List<Verdict>()))
 }
 
 // A division's titles, winners and bands, from top to bottom.
@@ -91,6 +91,24 @@ test "only the director publishes, and only the complete results that they saw" 
   })
 }
 
+test "publishing is refused if a title, a style or the entries have changed since they were seen" {
+  play(() => {
+    ((office, ann), jo) = (open_studio(), judge("jo"))
+    id = enter(ann, "Firefly", "Dee")
+    wait_for_the_day()
+    give_score(jo, id, 80)
+    (as_seen, was) = (publishing(office), Details { title: "Firefly", style: :jazz })
+    if each(true, false) {
+      changed = each(Details { ..was, title: "Moth" }, Details { ..was, style: :tap })
+      _ = ann.send(Server.routines.update(id, Edit.of(was, changed)))
+    } else {
+      give_score(jo, enter(ann, "Late", "Eli"), 90)
+    }
+
+    expect office.send(as_seen) fails e and e.code == "changed_elsewhere"
+  })
+}
+
 // Scores some routines that each have the same new cast, and returns the director.
 fn score_big_numbers(routine_count: Int, cast_size: Int, name_length: Int) -> TestClient {
   ((office, ann), jo) = (open_studio(), judge("jo"))
@@ -156,7 +174,8 @@ test "nothing in a contest changes once its results are published" {
       and e.message == final
     expect office.send(Server.contest.update(Edit.of(held, held))) fails e and e.message == final
     expect office.send(Server.running_order.arrange()) fails e and e.message == final
-    expect office.send(publishing(office)) fails e and e.message == final
+    again: List<Verdict> = [Verdict { id, title: "Firefly", style: :jazz, total: 80 }]
+    expect office.send(Server.results.publish(Seen.of(again))) fails e and e.message == final
   })
 }
 

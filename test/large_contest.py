@@ -126,8 +126,9 @@ def run_contest():
     director.call("entries/one", id=director.call("entries/list")[0]["id"])
 
     winners = score_routines(invite_judge(director), rng)
-    placings = director.call("results/of")["placings"]
-    director.call("results/publish", seen=placings)
+    results = director.call("results/of")
+    director.call("results/publish", seen=results["to_publish"])
+    placings = results["placings"]
     assert len(placings) == ROUTINES and director.call("results/of")["is_published"]
     assert {placing["entry"]["id"] for placing in placings if placing["is_winner"]} == winners
 

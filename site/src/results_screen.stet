@@ -6,7 +6,7 @@ import widgets/dialog
 import ../../share/divisions { Division }
 import ../../src/account
 import ../../src/entries { Entry }
-import ../../src/results { ListedContest, Placing }
+import ../../src/results { ListedContest, Placing, Verdict }
 import ./badges { BandBadge }
 import ./shell { Shell }
 
@@ -20,9 +20,7 @@ view ResultsScreen(contest: Int? = none) at "/results" in Shell {
       <h1>"Results"</h1>
       <p>"{@shown.contest.name} · {locale.date(@shown.contest.date, :long)}"</p>
     </hgroup>
-    if @shown.may_publish and @shown.placings is some(placings) {
-      <PublishButton placings={placings}/>
-    }
+    if @shown.to_publish is some(verdicts) { <PublishButton verdicts={verdicts}/> }
     if @shown.is_published and @me.allowed.has(:enter_routines) {
       <a class="button primary screen-only" href="/results/{@shown.contest.number}/certificates">
         <Icon name={icons.award}/>
@@ -54,12 +52,12 @@ view OtherContests(contests: List<ListedContest>) {
   </section>
 }
 
-view PublishButton(placings: List<Placing>) {
-  live is_ready = not placings.is_empty() and placings.all(placing => placing.total is not none)
+view PublishButton(verdicts: List<Verdict>) {
+  live is_ready = not verdicts.is_empty() and verdicts.all(verdict => verdict.total is not none)
 
   fn publish() {
     // allow(unchecked-edit): Scores come in as the director watches, so only later changes count.
-    seen = Seen.of(placings)
+    seen = Seen.of(verdicts)
     is_sure = await dialog.confirm(
       "Publish the results?",
       detail: "Teachers will see them at once, and no score or routine can change afterward.",
