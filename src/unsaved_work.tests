@@ -1,10 +1,11 @@
 // Scenes in which someone leaves a form before they've saved it.
-import test_tabs { css }
-import server/scenarios
+import test_tabs { BrowserTab, css }
+import server/scenarios { wait }
+import ./entries
 import ./main { play }
 import ./people { judge }
 import ./routines { add_to_cast }
-import ./studio { enter, open_studio, wait_for_the_day }
+import ./studio { card, enter, give_score, names_in, open_studio, wait_for_the_day }
 
 with scenarios, test_tabs
 
@@ -29,5 +30,75 @@ test "a new routine's cast outlasts a look at the roster" {
     tab.click("Dancers")
     tab.back()
     expect tab.texts(css(".division h2")) == ["Junior Duo/Trio"]
+  })
+}
+
+type Detour = reload | back | link
+
+fn take_detour(tab: BrowserTab, detour: Detour) {
+  address = tab.address()
+  wait(2s)
+  match detour {
+    :reload => tab.reload()
+    :back => {
+      tab.click("Order")
+      tab.back()
+    }
+    :link => {
+      tab.click("Order")
+      tab.visit(address)
+    }
+  }
+}
+
+// In each test below, what's saved after any detour is all that was made before it.
+test "a judge's card is kept, whether it's new or a correction" (detour: Detour) {
+  play(() => {
+    ((_, ann), jo) = (open_studio(), judge("jo"))
+    (id, is_correction) = (enter(ann, "A", "Dee"), each(false, true))
+    wait_for_the_day()
+    if is_correction { give_score(jo, id, 50) }
+    tab = jo.open_tab("/scoring/{id}")
+    tab.type("Technique", "40")
+    tab.type("Performance slider", "30")
+    tab.type("Choreography slider", "12")
+    tab.type("A few words for the dancers", "Lovely arms.")
+    take_detour(tab, detour)
+    tab.click(if is_correction { "Correct the score" } else { "Save and go on" })
+    expect jo.send(Server.entries.one(id)).card == card(82, "Lovely arms.")
+  })
+}
+
+test "a new routine is kept until it's entered" (detour: Detour) {
+  play(() => {
+    (_, ann) = open_studio()
+    tab = ann.open_tab("/routines/new")
+    tab.type("Title", "Firefly")
+    tab.type("Style", "tap")
+    add_to_cast(tab, "Eli Dee")
+    take_detour(tab, detour)
+    tab.click("Enter it")
+    [entry] = ann.send(Server.entries.list()) else panic("one is entered")
+    expect (entry.title, entry.style) == ("Firefly", :tap) and names_in(ann, entry.id) == "Eli Dee"
+
+    tab.visit("/routines/new")
+    expect tab.value("Title") == "" and tab.is_visible("Choose a dancer to find out")
+  })
+}
+
+test "a change of cast is kept with its warning" (detour: Detour) {
+  play(() => {
+    (_, ann) = open_studio()
+    id = enter(ann, "Firefly", "Dee Eli")
+    tab = ann.open_tab("/routines/{id}/cast")
+    add_to_cast(tab, "Jun")
+    tab.click("Remove: Dee, 9")
+    take_detour(tab, detour)
+    expect tab.is_visible("This would move it from Junior Duo/Trio to Teen Duo/Trio.")
+    tab.click("Save and move it")
+    expect names_in(ann, id) == "Eli Jun"
+
+    tab.click("Change the cast")
+    expect tab.count(css(".change")) == 0
   })
 }
