@@ -41,6 +41,7 @@ Scores and results:
 - A birth date is refused if it's in the future, or makes the dancer over 21 today.
 - A pasted list of dancers takes dates year first, and adds nobody if any line is wrong. A name may take several columns, but then can't have a digit, so a line with an age or a second date is refused.
 - A dancer can't be taken off the roster while they're in a cast, until the results are published. The results then list them as "A former dancer".
+- A judge's unsaved card, a new routine and a change of cast stay on the device until they're saved or discarded, or the person signs out. A birth date that's being typed never does.
 - A routine's style has no bearing on its division.
 - If a change by the director moves a routine, its teacher gets a notice on their first screen until they dismiss it.
 - A new entry goes last in the running order. A dancer who is in two routines in a row is flagged as a quick change.

@@ -1,6 +1,7 @@
 // Scenes in which someone leaves a form before they've saved it.
 import test_tabs { BrowserTab, css }
 import server/scenarios { wait }
+import ./account { sign_in_by_form }
 import ./entries
 import ./main { play }
 import ./people { judge }
@@ -66,6 +67,9 @@ test "a judge's card is kept, whether it's new or a correction" (detour: Detour)
     take_detour(tab, detour)
     tab.click(if is_correction { "Correct the score" } else { "Save and go on" })
     expect jo.send(Server.entries.one(id)).card == card(82, "Lovely arms.")
+
+    tab.visit("/scoring/{id}")
+    expect not tab.is_visible("Discard")
   })
 }
 
@@ -100,5 +104,50 @@ test "a change of cast is kept with its warning" (detour: Detour) {
 
     tab.click("Change the cast")
     expect tab.count(css(".change")) == 0
+  })
+}
+
+test "Cancel throws a chosen cast away" {
+  play(() => {
+    (_, ann) = open_studio()
+    tab = ann.open_tab("/routines/{enter(ann, "Firefly", "Dee")}/cast")
+    if each(true, false) { tab.visit("/routines/new") }
+    address = tab.address()
+    add_to_cast(tab, "Jun")
+    wait(2s)
+    tab.click("Cancel")
+    tab.visit(address)
+    expect not tab.is_visible("Remove: Jun, 15")
+  })
+}
+
+test "signing out erases a judge's unsaved marks" {
+  play(() => {
+    ((_, ann), jo) = (open_studio(), judge("jo"))
+    id = enter(ann, "A", "Dee")
+    wait_for_the_day()
+    tab = jo.open_tab("/scoring/{id}")
+    tab.type("Technique slider", "31")
+    wait(2s)
+    tab.set_allowed(:dialogs, true)
+    tab.click("Sign out")
+    sign_in_by_form(tab, "jo", "a-password")
+    tab.visit("/scoring/{id}")
+    expect tab.value("Technique") == ""
+  })
+}
+
+test "a routine whose reply was lost doesn't come back ready to enter again" {
+  play(() => {
+    (_, ann) = open_studio()
+    tab = ann.open_tab("/routines/new")
+    tab.type("Title", "Firefly")
+    add_to_cast(tab, "Dee")
+    tab.set_network(:lost_reply(50))
+    tab.click("Enter it")
+    tab.set_network(:ok)
+    tab.reload()
+    expect ann.send(Server.entries.list()).size == 1
+    expect tab.value("Title") == "" and tab.is_visible("It was saved")
   })
 }

@@ -18,7 +18,8 @@ import ./routines_screen
 import ./scoring_screen
 import ./sign_in { SignInForm }
 
-const config = site.Config {}
+// A studio's devices are shared, and a judge's unsaved marks are as secret as the saved ones.
+const config = site.Config { erase_unsent_at_sign_out: true }
 
 // This takes a screen's place if there's no such address, or if a query that the screen awaits is
 // refused.

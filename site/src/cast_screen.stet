@@ -1,5 +1,7 @@
 // Where a teacher changes a cast, and is warned before that moves the routine.
 import calls
+import drafts
+import editing { Draft }
 import icons { Icon }
 import locale
 import router
@@ -26,11 +28,14 @@ view CastScreen(id: Text) at "/routines/{id}/cast" in Shell {
   }
 }
 
+data Changes { joining: List<Text>, leaving: List<Text> }
+
 // This keeps who is joining and leaving, and not the whole cast. So if someone else changes the
 // cast meanwhile, their change shows here and isn't undone.
 view CastEditor(shown: RoutinePage) {
-  var joining: List<Text> = []
-  var leaving: List<Text> = []
+  var draft = Draft<Changes>.blank()
+  live joining = @draft.joining.value() else List<Text>()
+  live leaving = @draft.leaving.value() else List<Text>()
   live roster = shown.dancers + shown.available
   live saved = shown.lineup.cast
   live ids = @saved.filter(id => not @leaving.has(id)) + @joining.filter(id => not @saved.has(id))
@@ -40,25 +45,42 @@ view CastEditor(shown: RoutinePage) {
   live decision = calls.deciding_on(shown.lineup)
 
   fn choose(chosen: [Text]) {
-    @joining = chosen.filter(id => not @saved.has(id))
-    @leaving = @saved.filter(id => not chosen.has(id))
+    @draft.joining.set(chosen.filter(id => not @saved.has(id)))
+    @draft.leaving.set(@saved.filter(id => not chosen.has(id)))
   }
 
   fn save() {
     (new_cast, new_division) = proposal(@cast)
     await Server.routines.change_cast(@decision.seen, new_cast, new_division)
     toasts.show("The cast is saved. It competes in {new_division.label()}.", kind: :success)
-    router.push("/routines/{shown.entry.id}")
   }
 
   <div class="workbench">
-    <form class="card" on.submit={await save()}>
+    <form
+      class="card"
+      edits={edit @draft}
+      key={shown.entry.id}
+      on.submit={
+        await save()
+        form.reset()
+        router.push("/routines/{shown.entry.id}")
+      }
+    >
       <CastPicker roster={@roster} ids={@ids} on.change={choose(value)}/>
       <Names label="Joining" who={dancers_with(@joining, @roster)}/>
       <Names label="Leaving" who={dancers_with(@leaving, @roster)}/>
       if @division is some(division) { <Verdict from={shown.lineup.division} to={division}/> }
+      <drafts.Autosave name="cast"/>
       <footer>
-        <button type="button" on.click={router.push("/routines/{shown.entry.id}")}>"Cancel"</button>
+        <button
+          type="button"
+          on.click={
+            form.reset()
+            router.push("/routines/{shown.entry.id}")
+          }
+        >
+          "Cancel"
+        </button>
         <button class="primary">
           {if @is_moving { "Save and move it" } else { "Save" }}
         </button>

@@ -1,4 +1,6 @@
 // Where a teacher enters a routine, and sees its division take shape as they choose the cast.
+import drafts
+import editing { Draft }
 import router
 import widgets/toasts
 import ../../share/styles { Style }
@@ -9,17 +11,20 @@ import ./division_card { DivisionCard }
 import ./layout { Field }
 import ./shell { Shell }
 
+data NewRoutine { details: Details, cast_ids: List<Text> }
+
 view EntryScreen() at "/routines/new" in Shell {
   live listed = await Server.dancers.list()
-  var cast_ids: List<Text> = []
+  var draft = Draft<NewRoutine>.blank().preset((edit new) => new.details.style.set(Style.all[0]))
+  live cast_ids = @draft.cast_ids.value() else List<Text>()
   live roster = @listed.map(it => copy it.dancer)
   live cast = dancers_with(@cast_ids, @roster)
 
-  fn enter(details: Details) {
+  fn enter(new: NewRoutine) -> Text {
     (ids, division) = proposal(@cast)
-    id = await Server.routines.enter(ids, division, details)
-    toasts.show("{details.title} is entered in {division.label()}.", kind: :success)
-    router.push("/routines/{id}")
+    id = await Server.routines.enter(ids, division, new.details)
+    toasts.show("{new.details.title} is entered in {division.label()}.", kind: :success)
+    id
   }
 
   <title>"Enter a routine"</title>
@@ -29,12 +34,30 @@ view EntryScreen() at "/routines/new" in Shell {
   }
   <div class="workbench">
     // allow(unchecked-edit): This form only adds a routine.
-    <form class="card" on.submit={await enter(form)}>
-      <Field label="Title" name="title" required autocomplete="off" autofocus/>
-      <label>"Style" <select name="style"><StyleOptions/></select></label>
-      <CastPicker roster={@roster} ids={@cast_ids} on.change={@cast_ids = value}/>
+    <form
+      class="card"
+      edits={edit @draft}
+      key={1}
+      on.submit={
+        id = await enter(form)
+        form.reset()
+        router.push("/routines/{id}")
+      }
+    >
+      <Field label="Title" value={edit @draft.details.title} required autocomplete="off" autofocus/>
+      <label>"Style" <select value={edit @draft.details.style}><StyleOptions/></select></label>
+      <CastPicker roster={@roster} ids={@cast_ids} on.change={@draft.cast_ids.set(value)}/>
+      <drafts.Autosave name="routine"/>
       <footer>
-        <button type="button" on.click={router.push("/routines")}>"Cancel"</button>
+        <button
+          type="button"
+          on.click={
+            form.reset()
+            router.push("/routines")
+          }
+        >
+          "Cancel"
+        </button>
         <button class="primary">"Enter it"</button>
       </footer>
     </form>

@@ -1,5 +1,6 @@
 // A judge's card, to fill in, to correct or to read.
 import calls
+import drafts
 import editing { Draft }
 import widgets/toasts
 import ../../share/awards { Band, max_choreography, max_performance, max_technique }
@@ -20,6 +21,7 @@ pub view FirstScoreForm(lineup: Lineup, on.scored) {
     }
   >
     <CardFields card={edit @draft}/>
+    <drafts.Autosave name="score"/>
     <footer>
       <small class="muted">"Saving a score locks the cast."</small>
       <button class="primary">"Save and go on"</button>
@@ -39,6 +41,7 @@ pub view CorrectionForm(id: Text, saved: Card) {
     }
   >
     <CardFields card={edit @draft}/>
+    <drafts.Autosave name="correction"/>
     <footer><button class="primary">"Correct the score"</button></footer>
   </form>
 }
