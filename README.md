@@ -50,6 +50,8 @@ These stop at the server's reply. Drawing it, which includes each band, is only 
 
 A server that refused every change would keep these too. That fair changes are accepted is only tested.
 
+**What's saved:** a new contest's date, a new dancer's birth date and a first score's marks are saved as they were sent, and a corrected birth date or score as the reply says. Reading a pasted list, merging a correction and changing the contest's date are only tested.
+
 **Secrets** (src/privacy.stet and src/state.stet):
 - No reply or refusal from the queries about the contest tells anyone but the director more of a birth date than the age on the contest date, and the divisions that follow. A judge gets only the divisions.
 - Nor does one tell a teacher anything of a score's marks, comment or judge before the results are published. Afterward, they learn only the total of someone else's routine.

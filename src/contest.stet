@@ -52,6 +52,8 @@ export query time_zones(user: User, search: Text) -> List<Text> {
 
 // Sets up the first contest, or the next. It starts with the same roster and no routines.
 export mutation create(edit db: State, edit tx: Tx, details: Details) {
+  claim if succeeds { db.contests.row(db.contests.size())?.date == details.date }
+
   caller = access.writer(tx)
   caller.permit(:run_contest)
   if db.contest() is some(held) and not held.is_published {

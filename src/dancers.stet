@@ -45,6 +45,8 @@ export query list(user: User, db: State) -> List<ListedDancer> {
 }
 
 export mutation add(edit db: State, edit tx: Tx, details: Details) -> Text {
+  claim if succeeds { db.born(result) == details.birth_date }
+
   caller = access.writer(tx)
   held = access.contest(db, caller, :keep_roster)
   check_new(taken_names(db), held, details, tx.now)
@@ -54,6 +56,8 @@ export mutation add(edit db: State, edit tx: Tx, details: Details) -> Text {
 }
 
 export mutation update(edit db: State, edit tx: Tx, id: Text, change: Edit<Details>) -> Details {
+  claim if succeeds { db.born(id) == result.birth_date }
+
   caller = access.writer(tx)
   held = access.contest(db, caller, :keep_roster)
   saved = details_of(db, caller, id) else fail calls.not_found("That dancer has been removed.")

@@ -39,6 +39,8 @@ export query panel(user: User, db: State, now: Now) -> Panel {
 
 // This locks the cast, so it's refused if that isn't the cast that the judge was shown.
 export mutation score(edit db: State, edit tx: Tx, seen: Seen<Lineup>, card: Card) {
+  claim if succeeds { db.scores.row(seen.value.id)?.marks == card.marks }
+
   (caller, id) = (access.writer(tx), seen.value.id)
   routine = access.routine_to_score(db, caller, id, tx.now)
   if db.scores.has(id) { fail calls.invalid("You've already scored that routine.") }
@@ -50,6 +52,8 @@ export mutation score(edit db: State, edit tx: Tx, seen: Seen<Lineup>, card: Car
 }
 
 export mutation correct(edit db: State, edit tx: Tx, id: Text, change: Edit<Card>) -> Card {
+  claim if succeeds { db.scores.row(id)?.marks == result.marks }
+
   _ = access.routine_to_score(db, access.writer(tx), id, tx.now)
   saved = db.scores.get(id) else fail calls.invalid("That routine hasn't been scored yet.")
   card = change.over(card_of(saved))
