@@ -3,10 +3,16 @@
 ## Open questions
 The brief leaves these open. Each has an answer for now, which the owner may want to change.
 - **What are the age groups and sizes?** Mini is 6 and under, Petite 7–8, Junior 9–11, Teen 12–14 and Senior 15 and over. A Solo is 1 dancer, a Duo/Trio 2–3, a Small Group 4–9 and a Large Group 10 or more.
+- **Is the average taken of whole years?** Yes, each age is rounded down first. So dancers of 11 years 11 months and 12 years 11 months are Junior, where their exact ages would make them Teen.
 - **What earns each band?** A score is out of 100: 40 for technique, 30 for performance and 30 for choreography. Gold starts at 85 and silver at 70. Anything lower is bronze.
 - **Who wins a tie?** Routines that tie for the top score share the win.
-- **What if a birth date turns out to be wrong after a routine is scored?** A correction that would move a scored routine is refused until the results are published. The other choice would be to move the routine, which could take a win from a child who did nothing wrong.
-- **May teachers know ages?** They see each dancer's age in whole years on the contest date, since they can't plan a cast without it. Someone who notes the ages for several contest dates can narrow down a birthday.
+- **What if a birth date turns out to be wrong after a routine is scored?** A correction that would move a scored routine is refused until the results are published. Till then the wrong date also places that dancer's other routines, and the results keep the divisions that it gave. The other choice would be to move the routine, which could take a win from a child who did nothing wrong.
+- **May teachers know ages?** They see each dancer's age in whole years on the contest date, since they can't plan a cast without it. Someone who notes the ages for several contest dates can narrow down a birthday, and putting a contest off by one day shows exactly whose birthday that is. They can also tell the order in which dancers were added one at a time. The other choice would be to show teachers only divisions, though trying out casts would still tell them much of it.
+- **Should the names in a scored routine be fixed too?** They aren't. The director can give a dancer another name, even after publishing, and the results and certificates then credit that name. Once a dancer is off the roster, their certificate reads "A former dancer". The other choice would be to save the names with the score, and then a misspelling couldn't be mended.
+- **Should entries close when scoring begins?** They stay open until the results are published. So a teacher can enter a scored routine again with another cast, or give a lone entry a rival so that one of them wins. The other choice would leave late entries to the director.
+- **May a judge score the rivals of a routine that they entered?** They may, if the director has made a teacher or a fellow director a judge, and so can mark the rivals down. Refusing would leave those divisions waiting for a second judge.
+- **Should the director have to confirm a date that moves routines?** The form lists the moves as the date is typed, but Save doesn't wait for that list. The teachers are told afterward.
+- **What if a judge scores the wrong routine, or leaves?** Only they can correct the marks, and nobody can take the score back. So a routine that wasn't danced would still get a band. The other choice would be to let the director clear a score, which would unlock its cast.
 
 ## Rules that always hold
 Who may see and do what:

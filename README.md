@@ -48,7 +48,7 @@ These stop at the server's reply. Drawing it, which includes each band, is only 
 - Results are published only when every routine is scored, and one contest is held at a time.
 - A published contest, its routines, its scores and its running order never change.
 
-A server that refused every change would keep these too. That fair changes are accepted is only tested.
+To these rules a cast is a list of entries on the roster, and not of names. So they let the director rename a dancer in a scored or published routine, which changes the results and the certificates (NOTES.md). A server that refused every change would keep them too. That fair changes are accepted is only tested.
 
 **What's saved:** a new contest's date, a new dancer's birth date and a first score's marks are saved as they were sent, and a corrected birth date or score as the reply says. Reading a pasted list, merging a correction and changing the contest's date are only tested.
 
@@ -57,7 +57,7 @@ A server that refused every change would keep these too. That fair changes are a
 - Nor does one tell a teacher anything of a score's marks, comment or judge before the results are published. Afterward, they learn only the total of someone else's routine.
 - Code outside src/state.stet can only read a birth date, or try out another birth date or contest date, for a caller whom src/access.stet says is the director. This covers queries that are added later.
 
-The first two cover the queries that src/privacy.stet lists, which are all of today's that read the contest. They say nothing of how long a reply takes. Each is about one moment, so a teacher who sees ages on several contest dates can still narrow down a birthday (NOTES.md). Mutations' replies, and what a new method in src/state.stet might give away, are only tested.
+The first two cover the queries that src/privacy.stet lists, which are all of today's that read the contest. They take the dancers' names and the roster's order to be public, so it's only tested that a pasted list gives no birth date away through those. They say nothing of how long a reply takes. Each is about one moment, so a teacher who sees ages on several contest dates can still narrow down a birthday (NOTES.md). Mutations' replies, and what a new method in src/state.stet might give away, are only tested.
 
 ## What's checked at run time
 - Each rule about changes is also checked on every save. That only the director sets someone else's name is checked there, and not proved.
@@ -68,8 +68,9 @@ The first two cover the queries that src/privacy.stet lists, which are all of to
 - The rest of who can see what. Tests play a scene twice with a different birth date, age, score or comment, and compare what outsiders are sent by every export. One follows a birthday through a postponement, scoring, publishing and the next contest. Another tries every call as each role.
 - Everything on the page, including the warnings, the stand-ins and the certificates.
 - The limits on dates and names, and the notices to teachers.
+- That an unsaved card or cast outlasts a reload or a link.
 - Out-of-date screens, simultaneous changes, lost replies and restarts.
-- A contest of 1,000 dancers and 500 routines on the built server, against separately worked answers.
+- A contest of 1,000 dancers and 500 routines on the built server, against separately worked answers. Publishing sends about 100 bytes for each routine, so a contest of over some 15,000 couldn't be published.
 
 Printing has only been looked at in a browser's print styles, and not on paper.
 
