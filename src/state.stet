@@ -131,6 +131,14 @@ pub fn State.age_of(self, dancer_id: Str) -> Age? {
 pub fn State.add_dancer(edit self, director: Caller, id: Str, name: Name, birth_date: Date) {
   proved require director.role is :director
 
+  // It moves no routine.
+  claim every routine_id: Text {
+    if @routines.row(routine_id) is some(routine)
+        and (old self).due_division(routine.contest, routine.cast) is some(division) {
+      @due_division(routine.contest, routine.cast) == division
+    }
+  }
+
   @dancers.insert(id, name)
   @birth_dates.insert(id, Private(office, birth_date))
 }
