@@ -1,22 +1,13 @@
 # Notes
 
 ## Open questions
-The brief leaves these open. Each has an answer for now, which the owner may want to change.
-- **What are the age groups and sizes?** Mini is 6 and under, Petite 7–8, Junior 9–11, Teen 12–14 and Senior 15 and over. A Solo is 1 dancer, a Duo/Trio 2–3, a Small Group 4–9 and a Large Group 10 or more.
-- **Is the average taken of whole years?** Yes, each age is rounded down first. So dancers of 11 years 11 months and 12 years 11 months are Junior, where their exact ages would make them Teen.
-- **What earns each band?** A score is out of 100: 40 for technique, 30 for performance and 30 for choreography. Gold starts at 85 and silver at 70. Anything lower is bronze.
-- **Who wins a tie?** Routines that tie for the top score share the win.
-- **What if a birth date turns out to be wrong after a routine is scored?** A correction that would move a scored routine is refused until the results are published. Till then the wrong date also places that dancer's other routines, and the results keep the divisions that it gave. The other choice would be to move the routine, which could take a win from a child who did nothing wrong.
-- **May teachers know ages?** They see each dancer's age in whole years on the contest date, since they can't plan a cast without it. Someone who notes the ages for several contest dates can narrow down a birthday, and putting a contest off by one day shows exactly whose birthday that is. They can also tell the order in which dancers were added one at a time. The other choice would be to show teachers only divisions, though trying out casts would still tell them much of it.
-- **Should the names in a scored routine be fixed too?** They aren't. The director can give a dancer another name, even after publishing, and the results and certificates then credit that name. Once a dancer is off the roster, their certificate reads "A former dancer". The other choice would be to save the names with the score, and then a misspelling couldn't be mended.
-- **Should entries close when scoring begins?** They stay open until the results are published. So a teacher can enter a scored routine again with another cast, or give a lone entry a rival so that one of them wins. The other choice would leave late entries to the director.
-- **May a judge score the rivals of a routine that they entered?** They may, if the director has made a teacher or a fellow director a judge, and so can mark the rivals down. Refusing would leave those divisions waiting for a second judge.
-- **Should the director have to confirm a date that moves routines?** The form lists the moves as the date is typed, but Save doesn't wait for that list. The teachers are told afterward.
-- **What if a judge scores the wrong routine, or leaves?** Only they can correct the marks, and nobody can take the score back. So a routine that wasn't danced would still get a band. The other choice would be to let the director clear a score, which would unlock its cast.
+Each has an answer for now, which the owner may want to change.
+- **Whose is a late entry that a teacher asked the director for?** The director's, like any routine that they enter. So that teacher can't recast it, read its comments or print its certificates, and could score it if made a judge. The other choice would be to let the director name its teacher.
+- **May a director who has a routine in the contest clear a rival's score?** They may, and can then withdraw the rival, since the ticket makes no exception. Refusing would leave a lone director unable to mend a wrong sheet after taking a late entry.
 
 ## Rules that always hold
 Who may see and do what:
-- **The director** sets up the contest, keeps the roster, gives out roles, sets the running order and publishes the results. They may enter routines and change anyone's, but can't score.
+- **The director** sets up the contest, keeps the roster, gives out roles, sets the running order, clears scores and publishes the results. They may enter routines and change anyone's, but can't score.
 - **A teacher** sees the dancers' names and ages and every routine, and enters, changes and withdraws their own.
 - **A judge** sees the routines and who is in them, but no dancer's age, and scores them.
 - **Someone who has joined but has no role yet** sees nothing of the contest.
@@ -32,21 +23,39 @@ Divisions:
 - A cast change never moves a routine to a division that the person wasn't shown first.
 
 Scores and results:
-- Only a judge scores, never before the contest date, and never a routine that they entered.
-- A routine has one score, which only the judge who gave it can correct.
-- Once a routine is scored, its cast and division can't change, it can't be withdrawn, and its score can't be taken away.
-- Once any routine is scored, the contest's date and time zone can't change.
-- Every scored routine earns a band on its own score, whatever the others get.
-- A division with two or more entries has a winner once they're all scored, and nobody in it scored higher. A lone entry doesn't win.
-- Results are published only when every routine is scored, and no score, routine or running order changes after that.
+- Only a judge scores, and never before the contest date.
+- Nobody gives or corrects a score in a contest in which they have a routine, and nobody enters a routine in one where their score stands, even as a director. Earlier contests don't count, and scores that were saved before this rule stand.
+- A routine has at most one score, which only the judge who gave it can correct.
+- Only the director clears a score, never after the results are published, and not if it has changed since they were shown it. Its marks and comment are then gone, and any judge who may score can score the routine afresh.
+- Once a routine has been scored, its cast and division never change, even if the score is cleared. It can only be withdrawn while its score is cleared, and only by the director.
+- Scoring has begun as long as the contest has a routine that was scored, even if that score was cleared. Then only the director can enter a routine, and the contest's date and time zone can't change.
+- Every routine that has a score earns a band on it, whatever the others get.
+- A division with two or more entries has a winner once they all have scores, and nobody in it scored higher. A lone entry doesn't win.
+- Results are published only when every routine has a score, and no score, routine or running order changes after that.
 
 ## Other rules
+The owner has decided these:
+- Mini is 6 and under, Petite 7–8, Junior 9–11, Teen 12–14 and Senior 15 and over. A Solo is 1 dancer, a Duo/Trio 2–3, a Small Group 4–9 and a Large Group 10 or more.
+- The average is of whole years. So dancers of 11 years 11 months and 12 years 11 months are Junior.
+- A score is out of 100: 40 for technique, 30 for performance and 30 for choreography. Gold starts at 85 and silver at 70. Anything lower is bronze.
+- Routines that tie for the top score share the win.
+- A correction of a birth date that would move a routine that was scored is refused until the results are published. The results keep the divisions that the wrong date gave.
+- Teachers see each dancer's age in whole years on the contest date, though the ages for several contest dates can narrow down a birthday.
+- A date that moves routines needs no further confirming. The form lists the moves as it's typed, and the teachers are told afterward.
+- The director can rename a dancer, even after publishing, so that a misspelling can be mended. The results and certificates then have the new name.
+- A dancer who has been taken off the roster is "A former dancer" in the results, and gets no certificate.
+- Once scoring has begun, a teacher's screens say that entries have closed and to ask the director, and a form that was already open is refused in those words. They can still recast or withdraw their routines that were never scored.
+- A judge who has a routine in the contest is told at the desk that this is why they can't score.
+- The director confirms before a score is cleared. The routine's screen then says that the score was cleared and the cast is still locked.
+
+The brief and the tickets leave these to the app:
+- A score counts as changed if it was corrected, or cleared and given again, even if it ends up with the same marks.
 - The contest date is chosen from today to two years ahead. "Today" is in the contest's time zone.
 - A dancer who was born on February 29 turns a year older on March 1 in other years.
 - Two dancers can't have the same name, since teachers choose by name. Capitals, extra spaces and the shape of an apostrophe don't tell two names apart, but accents do.
 - A birth date is refused if it's in the future, or makes the dancer over 21 today.
 - A pasted list of dancers takes dates year first, and adds nobody if any line is wrong. A name may take several columns, but then can't have a digit, so a line with an age or a second date is refused.
-- A dancer can't be taken off the roster while they're in a cast, until the results are published. The results then list them as "A former dancer".
+- A dancer can't be taken off the roster while they're in a cast, until the results are published.
 - A judge's unsaved card, a new routine and a change of cast stay on the device until they're saved or discarded, or the person signs out. A birth date that's being typed never does.
 - A routine's style has no bearing on its division.
 - If a change by the director moves a routine, its teacher gets a notice on their first screen until they dismiss it.
