@@ -14,7 +14,7 @@ import ./state { Routine, State }
 
 pub type Title = state.Title
 
-pub data Performer { key id: Text, name: Text }
+pub data Performer { key id: Text, name: Text, is_on_roster: Bool }
 
 // Every role may see all of this.
 pub data Entry {
@@ -77,7 +77,8 @@ pub fn entry(db: State, caller: Caller, id: Str, routine: Routine) -> Entry {
 
 // Once the results are published, a dancer can be taken off the roster, and their name goes too.
 fn performer(db: State, id: Str) -> Performer {
-  Performer { id, name: db.dancers.get(id) else "A former dancer" }
+  name = db.dancers.get(id)
+  Performer { id, is_on_roster: name is not none, name: name else "A former dancer" }
 }
 
 // Gives the running order. Someone who has no role yet is sent nothing, and their first screen says

@@ -255,3 +255,28 @@ test "each dancer gets a certificate, from their teacher or the director" with t
       == ["Fay", "earned Bronze in “Moth”", "Junior Duo/Trio"]
   })
 }
+
+test "a removed dancer stays in the results, but gets no certificate" with test_tabs {
+  play(() => {
+    ((office, ann), bo, jo) = (open_studio(), teacher("Bo"), judge("jo"))
+    ids = [enter(ann, "Firefly", "Dee"), enter(bo, "Comet", "Eli"), enter(ann, "Pair", "Dee Fay")]
+    wait_for_the_day()
+    for id in ids { give_score(jo, id, 80) }
+    office.send(publishing(office))
+    office.send(Server.dancers.remove(Seen.of(find_dancer(office, "Dee").dancer)))
+
+    tab = ann.open_tab("/results")
+    expect tab.texts(css(".placing :is(a, small)"))
+      == ["Firefly", "A former dancer", "Comet", "Eli", "Pair", "A former dancer and Fay"]
+    tab.click("Certificates")
+    expect tab.is_visible("1 certificate, two to a sheet")
+    expect tab.texts(css(".certificate :is(h2, .award)")) == ["Fay", "earned Silver in “Pair”"]
+    desk = office.open_tab("/results/1/certificates", browser: "office")
+    expect desk.texts(css(".certificate h2")) == ["Eli", "Fay"]
+
+    office.send(Server.dancers.remove(Seen.of(find_dancer(office, "Fay").dancer)))
+    tab.reload()
+    expect tab.is_visible("The dancers in these routines are no longer on the roster.")
+    expect tab.count(css(".certificate")) == 0 and tab.is_disabled("Print")
+  })
+}

@@ -1,4 +1,5 @@
-// A certificate for each dancer in each routine, to print and take home.
+// A certificate for each dancer in each routine, to print and take home. Someone who has been taken
+// off the roster has no name to put on one.
 import icons { Icon }
 import locale
 import ../../share/awards { Band, band_for }
@@ -14,7 +15,7 @@ view CertificatesScreen(contest: Int) at "/results/{contest}/certificates" in Sh
     @shown.is_published and (placing.entry.is_mine or @me.allowed.has(:run_contest))
   })
 
-  live count = @placings.sum(placing => placing.entry.cast.size)
+  live count = @placings.sum(placing => placing.entry.cast.count(it => it.is_on_roster))
 
   <title>"Certificates"</title>
   <header class="screen-only">
@@ -29,13 +30,15 @@ view CertificatesScreen(contest: Int) at "/results/{contest}/certificates" in Sh
   </header>
   if not @shown.is_published {
     <p class="empty">"Certificates are ready once the results are published."</p>
-  } else if @count == 0 {
+  } else if @placings.is_empty() {
     <p class="empty">"You had no routines in this contest."</p>
+  } else if @count == 0 {
+    <p class="empty">"The dancers in these routines are no longer on the roster."</p>
   }
   <div class="certificates">
     for placing in @placings key placing.entry.id {
       band = band_for(placing.total else continue)
-      for performer in placing.entry.cast {
+      for performer in placing.entry.cast if performer.is_on_roster {
         <Certificate name={performer.name} band={band} placing={placing} contest={@shown.contest}/>
       }
     }
