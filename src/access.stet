@@ -72,6 +72,20 @@ pub fn open_contest(db: State, caller: Caller, action: Action) -> Contest {
   held
 }
 
+// Says why someone whose role may enter routines can't enter one now, or gives none if they can.
+pub fn entry_refusal(db: State, caller: Caller) -> Str? {
+  if caller.role is not :director and db.has_scoring_begun(db.contest_number()) {
+    return "Entries have closed, because scoring has begun. Ask the director."
+  }
+
+  none
+}
+
+pub fn permit_entry(db: State, caller: Caller) {
+  _ = open_contest(db, caller, :enter_routines)
+  if entry_refusal(db, caller) is some(reason) { fail calls.forbidden(reason) }
+}
+
 pub fn routine(db: State, caller: Caller, id: Str) -> Routine {
   caller.permit(:see_contest)
   db.routines.get(id) else fail calls.not_found("That routine has been withdrawn.")

@@ -20,7 +20,8 @@ import ./studio { card, cast_of, enter, give_score, open_studio, recast, seen_by
 // role can use an export that isn't listed for it below.
 test "each route keeps users apart" with scenarios {
   set_time_limit(5m)
-  access_test.run(play_with_contest, set_up_users, [
+  has_scores = each(false, true)
+  access_test.run(play_with_contest, name => set_up_users(name, has_scores), [
     :shared("/_calls/account/join"),
     :shared("/_calls/reset/*"),
     :shared("/_calls/contest/overview"),
@@ -49,9 +50,11 @@ const for_teachers = "/_calls/entries/* /_calls/results/of /_calls/dancers/list 
 
 const for_judges = "/_calls/entries/* /_calls/results/of /_calls/scoring/*"
 
-// This is called for each of two teachers, on one server.
-fn set_up_users(name: Str) -> Customer {
-  (user, office) = (teacher(name), director())
+// This is called for each of two teachers, on one server. The first one's score would close the
+// entries for the second, so if there are scores, each makes their entries as a director.
+fn set_up_users(name: Str, has_scores: Bool) -> Customer {
+  ((user, user_id), office) =
+    (invited(name, if has_scores { :director } else { :teacher }), director())
   (panel, newcomer, signed_out) =
     (judge("judge-{name}"), joined("new-{name}"), joined("old-{name}"))
   expect signed_out.post("/_calls/sign_out", "").status() == 204
@@ -59,8 +62,12 @@ fn set_up_users(name: Str) -> Customer {
   _ = office.send(Server.pasted_roster.add("dancer-{name}, 2017-01-01\npartner-{name}, 2016-01-01"))
   work_on_routines(user, office, name)
   scored = enter(user, "scored-{name}", "partner-{name}")
-  give_score(panel, scored, 80)
-  _ = panel.send(Server.scoring.correct(scored, Edit.of(card(80), card(85, "comment-{name}"))))
+  if has_scores {
+    office.send(Server.people.set_role(user_id, :teacher))
+    give_score(panel, scored, 80)
+    _ = panel.send(Server.scoring.correct(scored, Edit.of(card(80), card(85, "comment-{name}"))))
+  }
+
   Customer {
     people: [user],
     staff: [copy office, copy panel],

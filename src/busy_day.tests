@@ -9,7 +9,9 @@ import ./main { play }
 import ./people { judge }
 import ./results { publishing }
 import ./routines
-import ./studio { enter, give_score, open_studio, recast, seen_by, wait_for_the_day }
+import ./studio {
+  enter, entries_closed, give_score, open_studio, recast, seen_by, wait_for_the_day,
+}
 
 // Few values are used, so that steps often meet at the same routine or dancer.
 type Pick = Int where 0 <= it <= 9
@@ -58,7 +60,10 @@ fn take_step(people: Studio, step: Step) {
   if entered.is_empty() or roster.is_empty() { return }
 
   match step {
-    :enter(first, last) => _ = enter(ann, "Late entry", names(roster, first, last))
+    :enter(first, last) => _ = enter(ann, "Late entry", names(roster, first, last)) catch refusal {
+      if refusal.message != entries_closed { fail refusal }
+      expect entered.any(entry => entry.is_scored)
+    }
     :recast(at, first) => ann.send(recast(ann, picked(entered, at).id, names(roster, first, at)))
     :withdraw(at) => ann.send(Server.routines.withdraw(seen_by(ann, picked(entered, at).id)))
     :score(at) => give_score(jo, picked(entered, at).id, 80) catch refusal {

@@ -11,8 +11,9 @@ pub type Name = state.Name
 
 pub data Details { name: Name, date: Date, time_zone: Text? }
 
-// `days_to_go` is 0 on the day itself, and negative after it.
-pub data Overview { details: Details, days_to_go: Int, is_published: Bool }
+// `days_to_go` is 0 on the day itself, and negative after it. `entry_refusal` says why the caller
+// can't enter a routine now, if their role would otherwise let them.
+pub data Overview { details: Details, days_to_go: Int, is_published: Bool, entry_refusal: Text? }
 
 // A date that's further off than this is a slip of the finger.
 const max_days_ahead = 2 * 366
@@ -29,10 +30,20 @@ pub fn today(contest: Contest, now: Moment) -> Date {
 
 // Gives none until the director has set up a contest, and to someone who has no role yet.
 export query overview(user: User, db: State, now: Now) -> Overview? {
-  if not access.reader(user).may(:see_contest) { return none }
+  caller = access.reader(user)
+  if not caller.may(:see_contest) { return none }
   contest = try db.contest()
   days_to_go = time.days_between(today(contest, now), contest.date)
-  Overview { details: details_of(contest), days_to_go, is_published: contest.is_published }
+  Overview {
+    details: details_of(contest),
+    days_to_go,
+    is_published: contest.is_published,
+    entry_refusal: if caller.may(:enter_routines) and not contest.is_published {
+      access.entry_refusal(db, caller).map(reason => Text(reason))
+    } else {
+      none
+    },
+  }
 }
 
 // Gives none if it's time to set up a new contest.
@@ -69,7 +80,7 @@ export mutation update(edit db: State, edit tx: Tx, change: Edit<Details>) -> De
   caller = access.writer(tx)
   saved = access.open_contest(db, caller, :run_contest)
   details = change.over(details_of(saved))
-  has_begun = db.has_scores_in(db.contest_number())
+  has_begun = db.has_scoring_begun(db.contest_number())
   contest = if has_begun { renamed(saved, details) } else { contest_from(details) }
   if contest.date != saved.date { check_date(contest, tx.now) }
   db.put_contest(caller, contest)

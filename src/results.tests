@@ -35,8 +35,9 @@ test "every routine gets its band, and a division of several gets a winner" with
       ("E", "Ava Bea", 84),
     ]
     wait_for_the_day()
-    for (title, names, total) in totals { give_score(jo, enter(ann, title, names), total) }
+    entered = totals.map(((title, names, total)) => (enter(ann, title, names), total))
     last = enter(ann, "F", "Ava Bea")
+    for (id, total) in entered { give_score(jo, id, total) }
 
     desk = office.open_tab("/results")
     expect desk.texts(css(".podium")).size == 3 and desk.is_disabled("Publish the results")
@@ -102,7 +103,7 @@ test "publishing is refused if a title, a style or the entries have changed sinc
       changed = each(Details { ..was, title: "Moth" }, Details { ..was, style: :tap })
       _ = ann.send(Server.routines.update(id, Edit.of(was, changed)))
     } else {
-      give_score(jo, enter(ann, "Late", "Eli"), 90)
+      give_score(jo, enter(office, "Late", "Eli"), 90)
     }
 
     expect office.send(as_seen) fails e and e.code == "changed_elsewhere"
@@ -118,10 +119,9 @@ fn score_big_numbers(routine_count: Int, cast_size: Int, name_length: Int) -> Te
   cast = routines.Cast.of(roster.map(it => it.dancer.id)) else panic("each is listed once")
   division = place(roster.map(it => it.dancer.age))?.division else panic("the cast isn't empty")
   wait_for_the_day()
-  for _ in 0..routine_count {
-    details = Details { title: "Finale", style: :jazz }
-    give_score(jo, ann.send(Server.routines.enter(cast, division, details)), 80)
-  }
+  details = Details { title: "Finale", style: :jazz }
+  ids = List.filled_by(routine_count, _ => ann.send(Server.routines.enter(cast, division, details)))
+  for id in ids { give_score(jo, id, 80) }
 
   office
 }
@@ -235,8 +235,9 @@ test "each dancer gets a certificate, from their teacher or the director" with t
   play(() => {
     ((office, ann), bo, jo) = (open_studio(), teacher("Bo"), judge("jo"))
     wait_for_the_day()
-    give_score(jo, enter(ann, "Firefly", "Dee Eli"), 84)
-    give_score(jo, enter(bo, "Moth", "Eli Fay"), 60)
+    (firefly, moth) = (enter(ann, "Firefly", "Dee Eli"), enter(bo, "Moth", "Eli Fay"))
+    give_score(jo, firefly, 84)
+    give_score(jo, moth, 60)
     desk = office.open_tab("/results/1/certificates")
     expect desk.count(css(".certificate")) == 0
     office.send(publishing(office))

@@ -26,7 +26,7 @@ export mutation enter(
   }
 
   caller = access.writer(tx)
-  _ = access.open_contest(db, caller, :enter_routines)
+  access.permit_entry(db, caller)
   check_division(db, cast, shown)
   id = tx.new_id()
   Details { title, style } = details

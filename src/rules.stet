@@ -51,6 +51,12 @@ pub State is saved_state.Stored {
     )
     proved require kept_entries
 
+    kept_closing = tx.keeps_rule(
+      "only the director enters a routine once scoring has begun",
+      role is :director or enters_before_scoring(before, after),
+    )
+    proved require kept_closing
+
     tx.guard_rule("everyone in a cast is on the roster", casts_from_roster(before, after))
 
     kept_warnings = tx.keeps_rule(
@@ -162,6 +168,13 @@ fn keeps_entries(before: State, after: State, user_id: Str) -> Bool {
   })
 }
 
+fn enters_before_scoring(before: State, after: State) -> Bool {
+  after.routines.all_changes(before.routines, (_, was, now) => match (was, now) {
+    (none, some(new)) => not before.has_scoring_begun(new.contest)
+    _ => true
+  })
+}
+
 fn casts_as_shown(before: State, after: State) -> Bool {
   after.routines.all_new_values(
     before.routines,
@@ -257,7 +270,7 @@ fn keeps_scored_dates(before: State, after: State) -> Bool {
   after.contests.all_changes(before.contests, (number, was, now) => {
     was is none
       or (now?.date, now?.time_zone, now?.starts_at) == (was?.date, was?.time_zone, was?.starts_at)
-      or not after.has_scores_in(number)
+      or not after.has_scoring_begun(number)
   })
 }
 

@@ -224,7 +224,11 @@ pub fn State.division_of(self, id: Str, routine: Routine) -> Division {
   @division_for(routine.cast) else panic("a cast's dancers are on the roster")
 }
 
-pub fn State.has_scores_in(self, contest_number: Int) -> Bool {
+pub fn State.has_scoring_begun(self, contest_number: Int) -> Bool {
+  claim result == any id: Text {
+    @routines.row(id)?.contest == contest_number and @scores.row(id) is not none
+  }
+
   @entered_in(contest_number).any(((id, _)) => @scores.has(id))
 }
 

@@ -49,7 +49,14 @@ fn sample_state() -> State {
   sample
 }
 
-// The same, once Firefly has been withdrawn and the results have been published.
+// The same, before Jo's score.
+fn unscored_state() -> State {
+  var early = sample_state()
+  early.scores.remove("swan")
+  early
+}
+
+// The sample, once Firefly has been withdrawn and the results have been published.
 fn published_state() -> State {
   var over = sample_state()
   over.routines.remove("firefly")
@@ -129,14 +136,30 @@ test "a routine stays with the contest and the teacher that it was entered with"
   expect broken_rule("ann", :teacher, db => db.routines.put(each("firefly", "new"), ahead)) == rule
 }
 
+test "only the director enters a routine once scoring has begun" {
+  (late, next) = (solo_by("bo", "zoe"), Routine { ..solo_by("bo", "zoe"), contest: 2 })
+  expect broken_rule("bo", :teacher, before: unscored_state(), db => db.routines.put("new", late))
+    == ""
+  expect broken_rule(
+    "bo",
+    :teacher,
+    before: second_contest_state(),
+    db => db.routines.put("new", next),
+  ) == ""
+  expect broken_rule("bo", :director, db => db.routines.put("new", late)) == ""
+  expect broken_rule("bo", :teacher, db => db.routines.put("new", late))
+    == "only the director enters a routine once scoring has begun"
+}
+
 test "a new cast lands in the division that was shown for it" {
   rule = "a new cast lands in the division that was shown for it"
   (id, role) = (each("firefly", "new"), each(Role.teacher, :director))
   junior_solo = Division { age_group: :junior, size: :solo }
   warned = Routine { ..solo_by("ann", "mia"), shown_division: junior_solo }
-  expect broken_rule("ann", role, db => db.routines.put(id, warned)) == ""
+  expect broken_rule("ann", role, before: unscored_state(), db => db.routines.put(id, warned)) == ""
   unwarned = Routine { ..warned, shown_division: each(some(senior_solo), none) }
-  expect broken_rule("ann", role, db => db.routines.put(id, unwarned)) == rule
+  expect broken_rule("ann", role, before: unscored_state(), db => db.routines.put(id, unwarned))
+    == rule
 }
 
 test "a routine that was saved with no record of what was shown can still be renamed" {
@@ -158,7 +181,12 @@ test "a running order lists its own contest's routines" {
 
 test "everyone in a cast is on the roster" {
   rule = "everyone in a cast is on the roster"
-  expect broken_rule("ann", :teacher, db => db.routines.put("new", solo_by("ann", "leo"))) == rule
+  expect broken_rule(
+    "ann",
+    :teacher,
+    before: unscored_state(),
+    db => db.routines.put("new", solo_by("ann", "leo")),
+  ) == rule
   expect broken_rule("di", :director, db => db.remove_dancer("zoe")) == rule
 }
 
@@ -200,8 +228,7 @@ fn moved_contests() -> (Contest, Contest) {
 }
 
 test "a contest starts when its date begins in its time zone" {
-  var unscored = sample_state()
-  unscored.scores.remove("swan")
+  unscored = unscored_state()
   (postponed, in_tokyo) = moved_contests()
   moved = each(postponed, in_tokyo)
   expect broken_rule("di", :director, before: unscored, db => db.contests.put(1, moved)) == ""

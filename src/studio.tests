@@ -7,7 +7,7 @@ import ./contest { set_up_contest }
 import ./dancers { find_dancer }
 import ./entries { Entry, Lineup }
 import ./pasted_roster
-import ./people { teacher }
+import ./people { judge, teacher }
 import ./routines { Cast, Details }
 import ./scoring { Card }
 
@@ -76,3 +76,24 @@ pub fn card(total: Total, comment: Str = "") -> Card {
 pub fn give_score(panel: TestClient, id: Str, total: Total, comment: Str = "") {
   panel.send(Server.scoring.score(seen_by(panel, id), card(total, comment)))
 }
+
+pub data ContestDay {
+  office: TestClient,
+  ann: TestClient,
+  bo: TestClient,
+  jo: TestClient,
+  kit: TestClient,
+  firefly: Text,
+  comet: Text,
+}
+
+// It's the contest date. Ann has entered Firefly for Dee and Bo has entered Comet for Eli, both in
+// Junior Solo. Jo and Kit are judges, and haven't scored yet.
+pub fn contest_day() -> ContestDay {
+  ((office, ann), bo, jo, kit) = (open_studio(), teacher("Bo"), judge("Jo"), judge("Kit"))
+  (firefly, comet) = (enter(ann, "Firefly", "Dee"), enter(bo, "Comet", "Eli"))
+  wait_for_the_day()
+  ContestDay { office, ann, bo, jo, kit, firefly, comet }
+}
+
+pub const entries_closed = "Entries have closed, because scoring has begun. Ask the director."

@@ -4,6 +4,7 @@ import editing { Draft }
 import router
 import widgets/toasts
 import ../../share/styles { Style }
+import ../../src/contest { Overview }
 import ../../src/dancers
 import ../../src/routines { Details }
 import ./cast_picker { CastPicker, dancers_with, proposal }
@@ -15,6 +16,7 @@ data NewRoutine { details: Details, cast_ids: List<Text> }
 
 view EntryScreen() at "/routines/new" in Shell {
   live listed = await Server.dancers.list()
+  live overview = await Server.contest.overview()
   var draft = Draft<NewRoutine>.blank().preset((edit new) => new.details.style.set(Style.all[0]))
   live cast_ids = @draft.cast_ids.value() else List<Text>()
   live roster = @listed.map(it => copy it.dancer)
@@ -29,6 +31,7 @@ view EntryScreen() at "/routines/new" in Shell {
 
   <title>"Enter a routine"</title>
   <header><h1>"Enter a routine"</h1></header>
+  <EntryRefusal overview={@overview}/>
   if @roster.is_empty() {
     <p class="alert warning">"The director hasn't added any dancers to the roster yet."</p>
   }
@@ -63,6 +66,10 @@ view EntryScreen() at "/routines/new" in Shell {
     </form>
     <DivisionCard cast={@cast}/>
   </div>
+}
+
+pub view EntryRefusal(overview: Overview?) {
+  if overview?.entry_refusal is some(reason) { <p class="alert" role="status">{reason}</p> }
 }
 
 pub view StyleOptions() {

@@ -8,6 +8,7 @@ import ../../src/entries { Entry }
 import ../../src/moves
 import ./board { Board }
 import ./contest_screen { NewContestForm }
+import ./entry_screen { EntryRefusal }
 import ./move_notices { MovedNotice }
 import ./shell { Shell }
 
@@ -20,6 +21,7 @@ view HomeScreen() at "/" in Shell {
   if @overview is some(overview) {
     <title>{overview.details.name}</title>
     <Marquee overview={overview} entered={@entered} me={@me}/>
+    <EntryRefusal overview={overview}/>
     if @entered.is_empty() and @me.allowed.has(:run_contest) { <FirstSteps/> }
     for move in @moved { <MovedNotice move={move}/> }
     <Board entered={@entered}/>
@@ -59,7 +61,7 @@ view Marquee(overview: Overview, entered: List<Entry>, me: Me) {
     </div>
     if overview.is_published {
       <a class="button" href="/results">"See the results"</a>
-    } else if me.allowed.has(:enter_routines) {
+    } else if me.allowed.has(:enter_routines) and overview.entry_refusal is none {
       <a class="button" href="/routines/new">"Enter a routine"</a>
     } else if me.allowed.has(:score) {
       <a class="button" href="/scoring">"Go to scoring"</a>

@@ -6,6 +6,7 @@ import ../../src/account
 import ../../src/contest
 import ../../src/entries { Entry }
 import ./badges { DivisionBadge }
+import ./entry_screen { EntryRefusal }
 import ./shell { Shell }
 
 // `division_order` sorts the divisions by age and size, and not by their names.
@@ -53,10 +54,14 @@ view RoutinesScreen() at "/routines" in Shell {
   <title>"Routines"</title>
   <header>
     <h1>"Routines"</h1>
-    if @me.allowed.has(:enter_routines) and @overview?.is_published == false {
+    if @me.allowed.has(:enter_routines)
+        and @overview is some(overview)
+        and not overview.is_published
+        and overview.entry_refusal is none {
       <a class="button primary" href="/routines/new">"Enter a routine"</a>
     }
   </header>
+  <EntryRefusal overview={@overview}/>
   <DataTable table={@table} label="Routines" empty="No routines have been entered yet.">
     view cell(row, field) {
       match field {
