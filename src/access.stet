@@ -74,8 +74,14 @@ pub fn open_contest(db: State, caller: Caller, action: Action) -> Contest {
 
 // Says why someone whose role may enter routines can't enter one now, or gives none if they can.
 pub fn entry_refusal(db: State, caller: Caller) -> Str? {
-  if caller.role is not :director and db.has_scoring_begun(db.contest_number()) {
+  number = db.contest_number()
+  if not db.has_scoring_begun(number) { return none }
+  if caller.role is not :director {
     return "Entries have closed, because scoring has begun. Ask the director."
+  }
+
+  if db.has_score_in(number, caller.id) {
+    return "You can't enter a routine, because you've given a score in this contest."
   }
 
   none
@@ -160,13 +166,22 @@ pub fn score(db: State, caller: Caller, routine_id: Str) -> Score? {
   if caller.may(:follow_scores) or is_returned { db.scores.get(routine_id) } else { none }
 }
 
+// Says why a judge can't score anything in a contest that's open, or gives none if they can.
+pub fn judging_refusal(db: State, caller: Caller, contest_number: Int) -> Str? {
+  if db.has_routine_in(contest_number, caller.id) {
+    return "You can't score, because you have a routine in this contest."
+  }
+
+  none
+}
+
 // Says why a judge can't score this routine or correct its score, or gives none if they can.
 pub fn scoring_refusal(db: State, caller: Caller, id: Str, now: Moment) -> Str? {
   saved = db.routines.get(id) else return "That routine has been withdrawn."
   held = db.contests.get(saved.contest) else panic("a routine is entered in a contest")
   if held.is_published { return final_refusal }
+  if judging_refusal(db, caller, saved.contest) is some(reason) { return reason }
   if now < held.starts_at { return "Scoring opens on the contest date." }
-  if caller.owns(saved) { return "You can't score a routine that you entered." }
   if db.scores.get(id) is some(given) and given.judge_id != caller.id {
     return "Another judge has scored this routine."
   }

@@ -77,6 +77,10 @@ pub State is saved_state.Stored {
     )
     proved require kept_judges
 
+    kept_sides =
+      tx.keeps_rule("nobody both competes and judges", keeps_to_one_side(before, after, tx.user_id))
+    proved require kept_sides
+
     kept_starts = tx.keeps_rule(
       "a contest starts when its date begins in its time zone",
       starts_with_its_day(before, after),
@@ -197,6 +201,25 @@ fn scores_as_judge(before: State, after: State, role: Role, user_id: Str) -> Boo
       and (now is none or now?.judge_id == user_id)
       and after.routines.get(id)?.teacher_id != user_id
   })
+}
+
+// This isn't an invariant, since the scores that were saved before this rule stand.
+fn keeps_to_one_side(before: State, after: State, user_id: Str) -> Bool {
+  judges_have_no_routine = after.scores.all_changes(before.scores, (id, _, now) => {
+    now is none
+      or (after.routines.get(id) is some(routine)
+        and not after.has_routine_in(routine.contest, user_id))
+  })
+
+  entrants_have_no_score = after.routines.all_changes(
+    before.routines,
+    (_, was, now) => match (was, now) {
+      (none, some(new)) => not after.has_score_in(new.contest, user_id)
+      _ => true
+    },
+  )
+
+  judges_have_no_routine and entrants_have_no_score
 }
 
 fn scores_in_time(before: State, after: State, now: Moment) -> Bool {

@@ -15,7 +15,8 @@ pub data Card { marks: Marks, comment: Comment = "" }
 // `refusal` says why this judge can't write on the sheet, if they can't.
 pub data Sheet { entry: Entry, lineup: Lineup, card: Card?, refusal: Text? }
 
-pub data Panel { has_started: Bool, sheets: List<Sheet> }
+// `refusal` says why this judge can't write on any sheet, though the contest is open.
+pub data Panel { has_started: Bool, sheets: List<Sheet>, refusal: Text? }
 
 pub fn card_of(score: Score) -> Card { Card { marks: score.marks, comment: score.comment } }
 
@@ -34,7 +35,12 @@ export query panel(user: User, db: State, now: Now) -> Panel {
     refusal: access.scoring_refusal(db, caller, id, now).map(reason => Text(reason)),
   })
 
-  Panel { has_started: now >= held.starts_at, sheets }
+  refusal = access.judging_refusal(db, caller, db.contest_number()).map(reason => Text(reason))
+  Panel {
+    has_started: now >= held.starts_at,
+    sheets,
+    refusal: if held.is_published { none } else { refusal },
+  }
 }
 
 // This locks the cast, so it's refused if that isn't the cast that the judge was shown.

@@ -51,7 +51,7 @@ test "only a judge scores, and not a routine that they entered" {
     expect give_score(ann, id, 100) fails e and e.kind is :forbidden
     office.send(Server.people.set_role(id_of(office, "Ann"), :judge))
     expect give_score(ann, id, 100) fails e
-      and e.message == "You can't score a routine that you entered."
+      and e.message == "You can't score, because you have a routine in this contest."
   })
 }
 

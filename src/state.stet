@@ -53,10 +53,14 @@ pub data Routine {
   shown_division: Division? = none,
 }
 
-pub data RoutineIndexes { contest: store.Index<Int> }
+// `entrant` is the contest and the teacher.
+pub data RoutineIndexes { contest: store.Index<Int>, entrant: store.Index<(Int, Text)> }
 
 pub RoutineIndexes is store.Indexes<Text, Routine> {
-  fn add_keys(edit self, _id: Text, routine: Routine) { @contest.add(routine.contest) }
+  fn add_keys(edit self, _id: Text, routine: Routine) {
+    @contest.add(routine.contest)
+    @entrant.add((routine.contest, routine.teacher_id))
+  }
 }
 
 // `division` is the one that the routine was scored in, and stays in from then on.
@@ -230,6 +234,24 @@ pub fn State.has_scoring_begun(self, contest_number: Int) -> Bool {
   }
 
   @entered_in(contest_number).any(((id, _)) => @scores.has(id))
+}
+
+pub fn State.has_routine_in(self, contest_number: Int, user_id: Str) -> Bool {
+  claim result == any id: Text {
+    @routines.row(id) is some(routine)
+      and routine.contest == contest_number
+      and routine.teacher_id == user_id
+  }
+
+  @routines.count_by(it => it.entrant, (contest_number, user_id)) > 0
+}
+
+pub fn State.has_score_in(self, contest_number: Int, user_id: Str) -> Bool {
+  claim result == any id: Text {
+    @routines.row(id)?.contest == contest_number and @scores.row(id)?.judge_id == user_id
+  }
+
+  @entered_in(contest_number).any(((id, _)) => @scores.get(id)?.judge_id == user_id)
 }
 
 // Finds a routine of this dancer's whose ages no longer fit the division that it was scored in.

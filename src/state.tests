@@ -201,6 +201,30 @@ test "a judge scores other people's routines, and only they can correct that" {
   expect broken_rule("ann", :judge, db => db.scores.put("firefly", score_by("ann"))) == rule
 }
 
+test "nobody both competes and judges" {
+  (rule, own) = ("nobody both competes and judges", solo_by("jo", "zoe"))
+  expect broken_rule("jo", :director, db => db.routines.put("new", own)) == rule
+
+  // An earlier release could have saved this, and it doesn't stop other changes.
+  var mixed = sample_state()
+  mixed.routines.insert("own", own)
+  given = Score { ..score_by("jo"), comment: "Lovely" }
+  expect broken_rule(
+    "jo",
+    :judge,
+    before: mixed,
+    db => db.scores.put(each("firefly", "swan"), given),
+  ) == rule
+  expect broken_rule("kim", :judge, before: mixed, db => db.scores.put("own", score_by("kim")))
+    == ""
+  expect broken_rule("jo", :teacher, before: mixed, db => db.routines.put("own", Routine {
+    ..own,
+    title: "Moth",
+  })) == ""
+
+  expect rows_agree(mixed)
+}
+
 test "nothing is scored before the day" {
   night_before = contest_day.start_of_day() - 1s
   expect broken_rule(

@@ -18,6 +18,8 @@ view ScoringStart() at "/scoring" in Shell {
       if @next is some(sheet) {
         <p>"Next up is {sheet.entry.title}."</p>
         <a class="button primary" href="/scoring/{sheet.entry.id}">"Start scoring"</a>
+      } else if @panel.refusal is some(reason) {
+        <p>{reason}</p>
       } else if not @panel.has_started {
         <p>"Scoring opens on the contest date."</p>
       } else {
