@@ -123,13 +123,29 @@ pub fn routine_to_change(db: State, caller: Caller, id: Str) -> Routine {
   saved
 }
 
-// For a new cast or a withdrawal.
+const scored_refusal =
+  "That routine has been scored, so its cast is locked and it can't be withdrawn."
+
 pub fn routine_to_recast(db: State, caller: Caller, id: Str) -> Routine {
   saved = routine_to_change(db, caller, id)
-  if db.scores.has(id) {
-    fail calls.invalid(
-      "That routine has been scored, so its cast is locked and it can't be withdrawn."
-    )
+  if db.scores.has(id) { fail calls.invalid(scored_refusal) }
+  if saved.cleared_in is not none {
+    fail calls.invalid("That routine's score was cleared, but its cast is still locked.")
+  }
+
+  saved
+}
+
+// This is about a routine that has no score now.
+pub fn may_withdraw(caller: Caller, saved: Routine) -> Bool {
+  may_change(caller, saved) and (saved.cleared_in is none or caller.role is :director)
+}
+
+pub fn routine_to_withdraw(db: State, caller: Caller, id: Str) -> Routine {
+  saved = routine_to_change(db, caller, id)
+  if db.scores.has(id) { fail calls.invalid(scored_refusal) }
+  if not may_withdraw(caller, saved) {
+    fail calls.forbidden("That routine's score was cleared, so only the director can withdraw it.")
   }
 
   saved
@@ -194,4 +210,9 @@ pub fn routine_to_score(db: State, caller: Caller, id: Str, now: Moment) -> Rout
   saved = routine(db, caller, id)
   if scoring_refusal(db, caller, id, now) is some(reason) { fail calls.forbidden(reason) }
   saved
+}
+
+pub fn routine_to_clear(db: State, caller: Caller, id: Str) -> Routine {
+  caller.permit(:run_contest)
+  routine_to_change(db, caller, id)
 }

@@ -14,7 +14,9 @@ import ./people { invited, judge, teacher }
 import ./results { publishing }
 import ./routines
 import ./scoring
-import ./studio { card, cast_of, enter, give_score, open_studio, recast, seen_by, wait_for_the_day }
+import ./studio {
+  card, cast_of, clearing, enter, give_score, open_studio, recast, seen_by, wait_for_the_day,
+}
 
 // This finds each export by itself, and fails if one teacher can change what's another's, or if a
 // role can use an export that isn't listed for it below.
@@ -48,10 +50,10 @@ const for_everyone = """
 
 const for_teachers = "/_calls/entries/* /_calls/results/of /_calls/dancers/list /_calls/routines/* /_calls/moves/acknowledge"
 
-const for_judges = "/_calls/entries/* /_calls/results/of /_calls/scoring/*"
+const for_judges = "/_calls/entries/* /_calls/results/of /_calls/scoring/panel /_calls/scoring/score /_calls/scoring/correct"
 
 // This is called for each of two teachers, on one server. The first one's score would close the
-// entries for the second, so if there are scores, each makes their entries as a director.
+// entries for the second, so if the scores are kept, each makes their entries as a director.
 fn set_up_users(name: Str, has_scores: Bool) -> Customer {
   ((user, user_id), office) =
     (invited(name, if has_scores { :director } else { :teacher }), director())
@@ -64,8 +66,15 @@ fn set_up_users(name: Str, has_scores: Bool) -> Customer {
   scored = enter(user, "scored-{name}", "partner-{name}")
   if has_scores {
     office.send(Server.people.set_role(user_id, :teacher))
-    give_score(panel, scored, 80)
-    _ = panel.send(Server.scoring.correct(scored, Edit.of(card(80), card(85, "comment-{name}"))))
+    give_score(panel, scored, 60)
+    office.send(clearing(office, scored))
+  }
+
+  give_score(panel, scored, 80)
+  _ = panel.send(Server.scoring.correct(scored, Edit.of(card(80), card(85, "comment-{name}"))))
+  if not has_scores {
+    office.send(clearing(office, scored))
+    office.send(Server.routines.withdraw(seen_by(office, scored)))
   }
 
   Customer {
@@ -109,6 +118,12 @@ fn try_writes(outsider: TestClient, seen: Seen<Lineup>) {
   )
   _ = outsider.post_call(Server.scoring.score(seen, card(80)))
   _ = outsider.post_call(Server.scoring.correct(id, Edit.of(card(80), card(70))))
+  _ = outsider.post_call(Server.scoring.clear(Seen.of(scoring.GivenScore {
+    id,
+    card: card(80),
+    revision: "",
+  })))
+
   _ = outsider.post_call(Server.results.publish(Seen.of([])))
 }
 
@@ -254,6 +269,29 @@ test "a teacher can't tell what a routine scored before the results are publishe
     // Nor can she find out by guessing, or from how she's refused.
     _ = ann.post_call(Server.scoring.correct(second, Edit.of(card(60, "Keep at it."), card(70))))
     _ = ann.post_call(recast(ann, second, "Fay"))
+    try_writes(ann, seen)
+  })
+}
+
+test "a teacher can't tell what a cleared score was, even once the results are published"
+    with scenarios {
+  set_time_limit(5m)
+  two_worlds.run(play, worlds => {
+    ((office, ann), jo, kit) = (open_studio(), judge("jo"), judge("kit"))
+    id = enter(ann, "Firefly", "Dee")
+    wait_for_the_day()
+    seen = seen_by(jo, id)
+    _ = worlds.secretly_either(
+      owner: jo,
+      outsiders: [ann],
+      () => jo.post_call(Server.scoring.score(seen, card(60, "Keep at it."))),
+      () => jo.post_call(Server.scoring.score(seen, card(95, "Wonderful."))),
+    )
+
+    _ = jo.send(Server.scoring.panel())
+    office.send(clearing(office, id))
+    give_score(kit, id, 72)
+    office.send(publishing(office))
     try_writes(ann, seen)
   })
 }

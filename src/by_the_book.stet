@@ -49,7 +49,7 @@ pub spec fn State.has_won(self, id: Str) -> Bool {
 // What's true of the saved rows between changes. `State.invariants` tests it, and `State.rules`
 // proves that every mutation keeps it.
 pub spec fn State.is_valid(self) -> Bool {
-  @holds_one_contest() and @has_whole_casts() and @has_fitting_scores()
+  @holds_one_contest() and @has_whole_casts() and @has_fitting_scores() and @has_fitting_locks()
 }
 
 pub proof fn new_state_is_valid() { claim State {}.is_valid() }
@@ -84,6 +84,17 @@ spec fn State.has_fitting_scores(self) -> Bool {
       @routines.row(id) is some(routine)
         and (@contests.row(routine.contest)?.is_published == true
           or @due_division(routine.contest, routine.cast) == score.division)
+    }
+  }
+}
+
+// So was a score that has been cleared, unless the routine has been scored afresh.
+spec fn State.has_fitting_locks(self) -> Bool {
+  every id: Text {
+    if @routines.row(id) is some(routine)
+        and routine.cleared_in is some(division)
+        and @scores.row(id) is none {
+      @due_division(routine.contest, routine.cast) == division
     }
   }
 }

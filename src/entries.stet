@@ -9,7 +9,7 @@ import ./dancers
 import ./dancers { Dancer }
 import ./roles
 import ./scoring
-import ./scoring { Card }
+import ./scoring { Card, GivenScore }
 import ./state { Routine, State }
 
 pub type Title = state.Title
@@ -34,6 +34,7 @@ pub data Lineup { key id: Text, cast: List<Text>, division: Division }
 
 // `dancers` is the cast with their ages, and `available` is the rest of the roster. Both are empty
 // for someone who may not see ages, and after the contest, when the roster may have moved on.
+// `to_clear` is none unless there's a score that the caller may clear.
 pub data RoutinePage {
   entry: Entry,
   lineup: Lineup,
@@ -41,6 +42,7 @@ pub data RoutinePage {
   available: List<Dancer>,
   rivals: List<Entry>,
   card: Card?,
+  to_clear: GivenScore?,
   may_edit: Bool,
   may_recast: Bool,
 }
@@ -113,6 +115,7 @@ export query one(user: User, db: State, id: Text) -> RoutinePage {
   is_open = not db.is_published(routine.contest)
   may_edit = is_open and access.may_change(caller, routine)
   roster = if is_open { dancers.everyone(db, caller) } else { List<Dancer>() }
+  score = access.score(db, caller, id)
   RoutinePage {
     entry: entry(db, caller, id, routine),
     lineup: lineup(db, id, routine),
@@ -121,9 +124,14 @@ export query one(user: User, db: State, id: Text) -> RoutinePage {
     ),
     available: roster.filter(dancer => not routine.cast.has(dancer.id)),
     rivals: rivals(db, caller, id, routine),
-    card: access.score(db, caller, id).map(score => scoring.card_of(score)),
+    card: score.map(it => scoring.card_of(it)),
+    to_clear: if is_open and caller.may(:run_contest) {
+      score.map(it => scoring.given(id, it))
+    } else {
+      none
+    },
     may_edit,
-    may_recast: may_edit and not db.scores.has(id),
+    may_recast: may_edit and db.scored_in(id, routine) is none,
   }
 }
 

@@ -47,7 +47,9 @@ spec fn age_in(db: State, dancer_id: Str) -> Age? {
 
 spec fn division_in(db: State, id: Str) -> Division? {
   if db.scores.row(id) is some(score) { return score.division }
-  db.due_division(db.contests.size(), try db.routines.row(id)?.cast)
+  routine = try db.routines.row(id)
+  if routine.cleared_in is some(division) { return division }
+  db.due_division(db.contests.size(), routine.cast)
 }
 
 spec fn may_know_total(db: State, role: Role, id: Str) -> Bool {

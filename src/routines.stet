@@ -72,7 +72,7 @@ export mutation change_cast(
 
 export mutation withdraw(edit db: State, edit tx: Tx, seen: Seen<Lineup>) {
   id = seen.value.id
-  saved = access.routine_to_recast(db, access.writer(tx), id)
+  saved = access.routine_to_withdraw(db, access.writer(tx), id)
   seen.check_unchanged(entries.lineup(db, id, saved))
   db.routines.remove(id)
 }

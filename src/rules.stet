@@ -81,6 +81,10 @@ pub State is saved_state.Stored {
       tx.keeps_rule("nobody both competes and judges", keeps_to_one_side(before, after, tx.user_id))
     proved require kept_sides
 
+    kept_clearing =
+      tx.keeps_rule("only the director clears a score", clears_as_director(before, after, role))
+    proved require kept_clearing
+
     kept_starts = tx.keeps_rule(
       "a contest starts when its date begins in its time zone",
       starts_with_its_day(before, after),
@@ -98,8 +102,8 @@ pub State is saved_state.Stored {
     proved require kept_day
 
     kept_casts = tx.keeps_rule(
-      "a scored routine keeps its cast, its division and a score",
-      keeps_what_was_scored(before, after),
+      "a routine that was scored keeps its cast and its division",
+      keeps_what_was_scored(before, after, role),
     )
     proved require kept_casts
 
@@ -116,6 +120,7 @@ pub State is saved_state.Stored {
       proved require if before.is_valid() { after.holds_one_contest() }
       proved require if before.is_valid() { after.has_whole_casts() }
       proved require if before.is_valid() { after.has_fitting_scores() }
+      proved require if before.is_valid() { after.has_fitting_locks() }
     }
   }
 
@@ -196,10 +201,11 @@ fn orders_own_routines(before: State, after: State) -> Bool {
 
 fn scores_as_judge(before: State, after: State, role: Role, user_id: Str) -> Bool {
   after.scores.all_changes(before.scores, (id, was, now) => {
-    role is :judge
-      and (was is none or was?.judge_id == user_id)
-      and (now is none or now?.judge_id == user_id)
-      and after.routines.get(id)?.teacher_id != user_id
+    now is none
+      or (role is :judge
+        and (was is none or was?.judge_id == user_id)
+        and now?.judge_id == user_id
+        and after.routines.get(id)?.teacher_id != user_id)
   })
 }
 
@@ -222,24 +228,46 @@ fn keeps_to_one_side(before: State, after: State, user_id: Str) -> Bool {
   judges_have_no_routine and entrants_have_no_score
 }
 
+// Nor can anyone say that a score was cleared if it wasn't, which would close the entries.
+fn clears_as_director(before: State, after: State, role: Role) -> Bool {
+  removes_scores =
+    after.scores.all_changes(before.scores, (_, _, now) => now is not none or role is :director)
+  marks_routines = after.routines.all_changes(before.routines, (id, was, now) => {
+    now?.cleared_in is none
+      or now?.cleared_in == was?.cleared_in
+      or (now?.cleared_in == before.scores.get(id)?.division and not after.scores.has(id))
+  })
+
+  removes_scores and marks_routines
+}
+
 fn scores_in_time(before: State, after: State, now: Moment) -> Bool {
-  after.scores.all_changes(before.scores, (id, _, _) => {
-    after.routines.get(id) is some(routine)
-      and after.contests.get(routine.contest) is some(contest)
-      and contest.starts_at <= now
+  after.scores.all_changes(before.scores, (id, _, score) => {
+    score is none
+      or (after.routines.get(id) is some(routine)
+        and after.contests.get(routine.contest) is some(contest)
+        and contest.starts_at <= now)
   })
 }
 
-fn keeps_what_was_scored(before: State, after: State) -> Bool {
+// This doesn't ask `State.scored_in`, or a mistake there would change the rule along with the code.
+fn keeps_what_was_scored(before: State, after: State, role: Role) -> Bool {
   keeps_casts = after.routines.all_changes(before.routines, (id, was, now) => {
-    was is none or not (before.scores.has(id) or after.scores.has(id)) or now?.cast == was?.cast
+    saved = was else return true
+    if before.scores.has(id) or after.scores.has(id) { return now?.cast == saved.cast }
+    if saved.cleared_in is none { return true }
+    if now is none { return role is :director }
+    now?.cast == saved.cast and now?.cleared_in == saved.cleared_in
   })
 
-  keeps_scores = after.scores.all_changes(before.scores, (_, was, now) => {
-    was is none or now?.division == was?.division
+  keeps_divisions = after.scores.all_changes(before.scores, (id, was, now) => match (was, now) {
+    (some(saved), some(new)) => new.division == saved.division
+    (some(saved), none) => after.routines.get(id)?.cleared_in == saved.division
+    (none, _) => before.routines.get(id)?.cleared_in is none
+      or before.routines.get(id)?.cleared_in == now?.division
   })
 
-  keeps_casts and keeps_scores
+  keeps_casts and keeps_divisions
 }
 
 fn keeps_what_was_published(before: State, after: State) -> Bool {
@@ -309,7 +337,9 @@ fn starts_with_its_day(before: State, after: State) -> Bool {
 // A score and a cast's ages could be made to disagree by saving either of them.
 fn scores_fit_ages(before: State, after: State) -> Bool {
   scores_fit = after.scores.all_changes(before.scores, (id, _, score) => {
-    after.routines.get(id) is some(routine) and score?.division == after.division_for(routine.cast)
+    score is none
+      or (after.routines.get(id) is some(routine)
+        and score?.division == after.division_for(routine.cast))
   })
 
   ages_fit = after.birth_dates.all_changes(before.birth_dates, (dancer_id, _, _) => {
@@ -338,5 +368,11 @@ fn rows_agree(db: State) -> Bool {
     db.is_published(routine.contest) or db.division_for(routine.cast) == score.division
   })
 
-  are_numbered and casts_are_whole and scores_fit
+  locks_fit = db.routines.all().to_list().all(((id, routine)) => {
+    routine.cleared_in is none
+      or db.scores.has(id)
+      or db.division_for(routine.cast) == routine.cleared_in
+  })
+
+  are_numbered and casts_are_whole and scores_fit and locks_fit
 }

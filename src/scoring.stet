@@ -1,4 +1,4 @@
-// What a judge does on the day.
+// What a judge does on the day, and how the director takes a score back.
 import calls { Edit, Seen }
 import server/backend { Now, Tx, User }
 import ../share/awards { Marks }
@@ -6,7 +6,7 @@ import ./access
 import ./account
 import ./entries
 import ./entries { Entry, Lineup }
-import ./state { Score, State }
+import ./state { Routine, Score, State }
 
 pub type Comment = state.Comment
 
@@ -17,6 +17,13 @@ pub data Sheet { entry: Entry, lineup: Lineup, card: Card?, refusal: Text? }
 
 // `refusal` says why this judge can't write on any sheet, though the contest is open.
 pub data Panel { has_started: Bool, sheets: List<Sheet>, refusal: Text? }
+
+// What the director is shown of a score that they may clear. `id` is the routine's.
+pub data GivenScore { key id: Text, card: Card, revision: Text }
+
+pub fn given(id: Str, score: Score) -> GivenScore {
+  GivenScore { id, card: card_of(score), revision: score.revision }
+}
 
 pub fn card_of(score: Score) -> Card { Card { marks: score.marks, comment: score.comment } }
 
@@ -54,7 +61,13 @@ export mutation score(edit db: State, edit tx: Tx, seen: Seen<Lineup>, card: Car
   seen.check_unchanged(lineup)
 
   Card { marks, comment } = card
-  db.scores.insert(id, Score { judge_id: caller.id, division: lineup.division, marks, comment })
+  db.scores.insert(id, Score {
+    judge_id: caller.id,
+    division: lineup.division,
+    marks,
+    comment,
+    revision: tx.new_id(),
+  })
 }
 
 export mutation correct(edit db: State, edit tx: Tx, id: Text, change: Edit<Card>) -> Card {
@@ -63,6 +76,26 @@ export mutation correct(edit db: State, edit tx: Tx, id: Text, change: Edit<Card
   _ = access.routine_to_score(db, access.writer(tx), id, tx.now)
   saved = db.scores.get(id) else fail calls.invalid("That routine hasn't been scored yet.")
   card = change.over(card_of(saved))
-  db.scores.put(id, Score { ..saved, marks: card.marks, comment: card.comment })
+  revision = if card == card_of(saved) { copy saved.revision } else { tx.new_id() }
+  db.scores.put(id, Score { ..saved, marks: card.marks, comment: card.comment, revision })
   card
+}
+
+// For marks that were put on the wrong sheet. The cast and the division stay locked.
+export mutation clear(edit db: State, edit tx: Tx, seen: Seen<GivenScore>) {
+  // The score that goes is the one that the director was shown, and no other goes with it.
+  claim if succeeds {
+    (old db).scores.row(seen.value.id) is some(was)
+      and (was.marks, was.comment, was.revision)
+        == (seen.value.card.marks, seen.value.card.comment, seen.value.revision)
+      and db.scores.row(seen.value.id) is none
+      and db.scores.differs_only_at((old db).scores, seen.value.id)
+  }
+
+  id = seen.value.id
+  routine = access.routine_to_clear(db, access.writer(tx), id)
+  saved = db.scores.get(id) else fail calls.invalid("That routine has no score to clear.")
+  seen.check_unchanged(given(id, saved))
+  db.scores.remove(id)
+  db.routines.put(id, Routine { ..routine, cleared_in: saved.division })
 }

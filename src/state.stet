@@ -43,6 +43,8 @@ pub data Contest {
 // `known_division` is only where its teacher last saw it, so that they can be told if it moves.
 // `shown_division` is what the page showed to whoever chose this cast, who may be the director.
 // Only a rule reads it, and it's none if the cast was saved before that rule was added.
+// `cleared_in` is the division of a score that the director has cleared, which stays locked. It's
+// kept if the routine is scored afresh.
 pub data Routine {
   contest: Int,
   teacher_id: Text,
@@ -51,6 +53,7 @@ pub data Routine {
   cast: Cast,
   known_division: Division,
   shown_division: Division? = none,
+  cleared_in: Division? = none,
 }
 
 // `entrant` is the contest and the teacher.
@@ -63,8 +66,15 @@ pub RoutineIndexes is store.Indexes<Text, Routine> {
   }
 }
 
-// `division` is the one that the routine was scored in, and stays in from then on.
-pub data Score { judge_id: Text, division: Division, marks: Marks, comment: Comment }
+// `division` is the one that the routine was scored in, and stays in from then on. `revision` is
+// new with each change, so that one is noticed even if the marks end up as they were.
+pub data Score {
+  judge_id: Text,
+  division: Division,
+  marks: Marks,
+  comment: Comment,
+  revision: Text = "",
+}
 
 pub type State {
   // By user id. Show these to others, and not email addresses.
@@ -212,10 +222,17 @@ pub fn State.division_for(self, cast: [Text]) -> Division? {
   place(cast_ages)?.division
 }
 
+// The division that a routine was scored in, even if that score was cleared.
+pub fn State.scored_in(self, id: Str, routine: Routine) -> Division? {
+  if @scores.get(id) is some(score) { score.division } else { routine.cleared_in }
+}
+
 pub fn State.division_of(self, id: Str, routine: Routine) -> Division {
   claim result
     == if @scores.row(id) is some(score) {
       some(score.division)
+    } else if routine.cleared_in is not none {
+      routine.cleared_in
     } else {
       @due_division(@contests.size(), routine.cast)
     }
@@ -224,16 +241,18 @@ pub fn State.division_of(self, id: Str, routine: Routine) -> Division {
     result == @competes_in(id)
   }
 
-  if @scores.get(id) is some(score) { return score.division }
+  if @scored_in(id, routine) is some(division) { return division }
   @division_for(routine.cast) else panic("a cast's dancers are on the roster")
 }
 
 pub fn State.has_scoring_begun(self, contest_number: Int) -> Bool {
   claim result == any id: Text {
-    @routines.row(id)?.contest == contest_number and @scores.row(id) is not none
+    @routines.row(id) is some(routine)
+      and routine.contest == contest_number
+      and (@scores.row(id) is not none or routine.cleared_in is not none)
   }
 
-  @entered_in(contest_number).any(((id, _)) => @scores.has(id))
+  @entered_in(contest_number).any(((id, routine)) => @scored_in(id, routine) is not none)
 }
 
 pub fn State.has_routine_in(self, contest_number: Int, user_id: Str) -> Bool {
@@ -262,13 +281,13 @@ pub fn State.displaced_by(self, dancer_id: Str) -> (Text, Routine)? {
         and @routines.row(id) is some(routine)
         and routine.contest == @contests.size()
         and routine.cast.has(dancer_id)
-        and @scores.row(id) is some(score) {
-      @due_division(routine.contest, routine.cast) == score.division
+        and @scored_in(id, routine) is some(division) {
+      @due_division(routine.contest, routine.cast) == division
     }
   }
 
   @routines_with(dancer_id).first_where(((id, routine)) => {
-    @scores.get(id) is some(score) and @division_for(routine.cast) != score.division
+    @scored_in(id, routine) is some(division) and @division_for(routine.cast) != division
   })
 }
 

@@ -56,6 +56,18 @@ fn unscored_state() -> State {
   early
 }
 
+fn clear_swan(edit db: State) {
+  db.scores.remove("swan")
+  db.routines.put("swan", Routine { ..solo_by("ann", "eve"), cleared_in: senior_solo })
+}
+
+// The sample, once the director has cleared Jo's score.
+fn cleared_state() -> State {
+  var cleared = sample_state()
+  clear_swan(edit cleared)
+  cleared
+}
+
 // The sample, once Firefly has been withdrawn and the results have been published.
 fn published_state() -> State {
   var over = sample_state()
@@ -147,8 +159,12 @@ test "only the director enters a routine once scoring has begun" {
     db => db.routines.put("new", next),
   ) == ""
   expect broken_rule("bo", :director, db => db.routines.put("new", late)) == ""
-  expect broken_rule("bo", :teacher, db => db.routines.put("new", late))
-    == "only the director enters a routine once scoring has begun"
+  expect broken_rule(
+    "bo",
+    :teacher,
+    before: each(sample_state(), cleared_state()),
+    db => db.routines.put("new", late),
+  ) == "only the director enters a routine once scoring has begun"
 }
 
 test "a new cast lands in the division that was shown for it" {
@@ -235,13 +251,44 @@ test "nothing is scored before the day" {
   ) == "nothing is scored before the day"
 }
 
-test "a scored routine keeps its cast, its division and a score" {
-  rule = "a scored routine keeps its cast, its division and a score"
+test "only the director clears a score" {
+  rule = "only the director clears a score"
+  expect broken_rule("di", :director, db => clear_swan(edit db)) == ""
+  expect broken_rule("ann", :teacher, db => clear_swan(edit db)) == rule
+  expect broken_rule(each("jo", "kim"), :judge, db => db.scores.remove("swan")) == rule
+  pretend = Routine { ..solo_by("ann", "zoe"), cleared_in: senior_solo }
+  expect broken_rule(
+    "ann",
+    each(Role.teacher, :director),
+    db => db.routines.put("firefly", pretend),
+  ) == rule
+}
+
+const lock_rule = "a routine that was scored keeps its cast and its division"
+
+test "a routine whose score was cleared stays locked, and only the director withdraws it" {
+  (cleared, teen_solo) = (cleared_state(), Division { age_group: :teen, size: :solo })
+  expect broken_rule("kim", :judge, before: cleared, db => db.scores.put("swan", score_by("kim")))
+    == ""
+  expect broken_rule("di", :director, before: cleared, db => db.routines.remove("swan")) == ""
+  expect broken_rule("ann", :teacher, before: cleared, db => db.routines.remove("swan"))
+    == lock_rule
+  moved = Score { ..score_by("kim"), division: teen_solo }
+  expect broken_rule("kim", :judge, before: cleared, db => db.scores.put("swan", moved))
+    == lock_rule
+  changed =
+    each(solo_by("ann", "eve"), Routine { ..solo_by("ann", "zoe"), cleared_in: senior_solo })
+  expect broken_rule("di", :director, before: cleared, db => db.routines.put("swan", changed))
+    == lock_rule
+}
+
+test "a routine that was scored keeps its cast and its division" {
+  rule = lock_rule
   moved = Score { ..score_by("jo"), division: Division { age_group: :teen, size: :solo } }
   expect broken_rule("di", :director, db => db.routines.put("swan", solo_by("ann", "zoe"))) == rule
   expect broken_rule("di", :director, db => db.routines.remove("swan")) == rule
   expect broken_rule("jo", :judge, db => db.scores.put("swan", moved)) == rule
-  expect broken_rule("jo", :judge, db => db.scores.remove("swan")) == rule
+  expect broken_rule("di", :director, db => db.scores.remove("swan")) == rule
 }
 
 // The contest, correctly moved to the next day and to Tokyo.
@@ -269,8 +316,12 @@ test "a contest starts when its date begins in its time zone" {
 test "the date and the time zone are fixed once scoring begins" {
   (postponed, in_tokyo) = moved_contests()
   moved = each(postponed, in_tokyo, Contest { ..sample_contest(), time_zone: "Europe/London" })
-  expect broken_rule("di", :director, db => db.contests.put(1, moved))
-    == "the date and the time zone are fixed once scoring begins"
+  expect broken_rule(
+    "di",
+    :director,
+    before: each(sample_state(), cleared_state()),
+    db => db.contests.put(1, moved),
+  ) == "the date and the time zone are fixed once scoring begins"
 }
 
 test "a routine is scored in its cast's division" {
@@ -278,7 +329,12 @@ test "a routine is scored in its cast's division" {
   too_young = Score { ..score_by("jo"), division: Division { age_group: :teen, size: :solo } }
   younger = Date { year: 2013, month: 1, day: 1 }
   expect broken_rule("jo", :judge, db => db.scores.put("firefly", too_young)) == rule
-  expect broken_rule("di", :director, db => set_dancer(edit db, "eve", "Eve", younger)) == rule
+  expect broken_rule(
+    "di",
+    :director,
+    before: each(sample_state(), cleared_state()),
+    db => set_dancer(edit db, "eve", "Eve", younger),
+  ) == rule
   expect broken_rule("di", :director, db => set_dancer(edit db, "zoe", "Zoe", younger)) == ""
 }
 
@@ -293,6 +349,7 @@ test "published results are final" {
   corrected = Score { ..score_by("jo"), comment: "Lovely" }
   retitled = Routine { ..solo_by("ann", "eve"), title: "Moth" }
   expect broken_rule("jo", :judge, before: over, db => db.scores.put("swan", corrected)) == rule
+  expect broken_rule("di", :director, before: over, db => clear_swan(edit db)) == rule
   expect broken_rule(
     "ann",
     :director,
@@ -316,7 +373,9 @@ fn agrees_after(take rows: State, make_edit: fn(edit State)) -> Bool {
 }
 
 test "a release starts on rows that agree, even if the roster has moved on since a contest" {
-  expect rows_agree(each(State {}, sample_state(), published_state(), second_contest_state()))
+  expect rows_agree(
+    each(State {}, sample_state(), cleared_state(), published_state(), second_contest_state())
+  )
   expect agrees_after(second_contest_state(), db => db.remove_dancer("eve"))
   expect agrees_after(second_contest_state(), db => set_dancer(edit db, "eve", "Eve", contest_day))
 }
@@ -326,6 +385,7 @@ test "a release doesn't start on rows that disagree" {
   expect not agrees_after(sample_state(), db => db.contests.remove(1))
   expect not agrees_after(sample_state(), db => db.remove_dancer("zoe"))
   expect not agrees_after(sample_state(), db => set_dancer(edit db, "eve", "Eve", contest_day))
+  expect not agrees_after(cleared_state(), db => set_dancer(edit db, "eve", "Eve", contest_day))
   expect not agrees_after(sample_state(), db => db.routines.remove("swan"))
   expect not agrees_after(published_state(), db => db.scores.remove("swan"))
 }

@@ -77,6 +77,12 @@ pub fn give_score(panel: TestClient, id: Str, total: Total, comment: Str = "") {
   panel.send(Server.scoring.score(seen_by(panel, id), card(total, comment)))
 }
 
+// The call that the director's page would make now, to clear a routine's score.
+pub fn clearing(office: TestClient, id: Str) -> ExportCall<()> {
+  given = office.send(Server.entries.one(id)).to_clear else panic("there's no score to clear")
+  Server.scoring.clear(Seen.of(given))
+}
+
 pub data ContestDay {
   office: TestClient,
   ann: TestClient,
