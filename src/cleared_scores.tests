@@ -1,14 +1,16 @@
 // Scenes in which the director clears a score.
 import calls { Edit }
 import tasks
-import server/scenarios { TestClient, kill, start }
+import test_tabs { css }
+import server/scenarios { TestClient, becomes_true, kill, start, wait }
 import ../share/awards { Marks }
 import ./contest { showcase_on }
 import ./dancers { born, find_dancer }
 import ./entries
+import ./judges_desk { mark }
 import ./main { play }
 import ./people { id_of }
-import ./results { publishing }
+import ./results { publishing, standings }
 import ./routines
 import ./scoring { Card }
 import ./studio {
@@ -140,5 +142,119 @@ test "of a clearing and a correction or a publishing that are sent at once, just
       expect replies.all(reply => reply.status() < 500)
       expect entry_of(day.ann, day.firefly).is_scored == (replies[1].status() == 200)
     })
+  })
+}
+
+const cleared_notice = "This routine's score was cleared, and its cast is still locked."
+
+test "a cleared score takes its band and its win with it, and another judge scores afresh"
+    with test_tabs {
+  play(() => {
+    day = contest_day()
+    give_score(day.jo, day.firefly, 90, "Fine leaps.")
+    give_score(day.jo, day.comet, 75)
+    desk = day.office.open_tab("/results")
+    expect standings(desk, "Junior Solo") == "Firefly, Winner, Gold 90, Comet, Silver 75"
+    desk.click("Firefly")
+    desk.click("Clear the score")
+    desk.click("Cancel")
+    expect desk.is_visible("Fine leaps.")
+    desk.click("Clear the score")
+    expect desk.is_visible("Clear the score of 90 for Firefly?")
+    desk.click("Clear it")
+    expect desk.is_visible(cleared_notice) and not desk.is_visible("Fine leaps.")
+
+    desk.click("Results")
+    expect standings(desk, "Junior Solo") == "Comet, Silver 75, Firefly, Not scored"
+    expect desk.is_visible("Winner to come") and desk.is_disabled("Publish the results")
+    expect day.office.send(publishing(day.office)) fails e
+      and e.message.starts_with("Firefly hasn't been scored.")
+
+    sheet = day.kit.open_tab("/scoring", browser: "tablet")
+    sheet.click("Start scoring")
+    expect sheet.texts(css(".desk h2")) == ["1. Firefly"]
+    mark(sheet, 30, 22, 20)
+    sheet.click("Save and go on")
+    desk.reload()
+    expect standings(desk, "Junior Solo") == "Comet, Winner, Silver 75, Firefly, Silver 72"
+
+    given = Card { marks: Marks { technique: 30, performance: 22, choreography: 20 } }
+    correction =
+      Server.scoring.correct(day.firefly, Edit.of(given, Card { ..given, comment: "Lovely arms." }))
+    expect day.jo.send(correction) fails e and e.message == "Another judge has scored this routine."
+    _ = day.kit.send(correction)
+    day.office.send(publishing(day.office))
+    tab = day.ann.open_tab("/routines/{day.firefly}", browser: "phone")
+    expect tab.texts(css(".marks dd, blockquote")) == ["30/40", "22/30", "20/30", "Lovely arms."]
+    expect not tab.is_visible(cleared_notice) and tab.is_visible("Scored and locked")
+  })
+}
+
+test "a cleared routine's screens say that it's locked, and offer only the director a withdrawal"
+    with test_tabs {
+  play(() => {
+    day = contest_day()
+    give_score(day.jo, day.firefly, 90)
+    expect not day.jo.open_tab("/routines/{day.firefly}", browser: "tablet")
+      .is_visible("Clear the score")
+    day.office.send(clearing(day.office, day.firefly))
+    tab = day.ann.open_tab("/routines/{day.firefly}", browser: "phone")
+    expect tab.is_visible(cleared_notice) and tab.is_visible("Edit details")
+    for button in ["Swap Dee", "Change the cast", "Withdraw"] { expect not tab.is_visible(button) }
+    tab.visit("/routines/{day.firefly}/cast")
+    expect tab.is_visible(cleared_notice) and not tab.is_visible("Save")
+
+    desk = day.office.open_tab("/routines/{day.firefly}")
+    expect not desk.is_visible("Change the cast")
+    desk.click("Withdraw")
+    desk.click("Withdraw it")
+    expect day.ann.send(Server.entries.list()).map(it => Text(it.title)) == ["Comet"]
+  })
+}
+
+test "a score that's corrected while the director is being asked stands" with test_tabs {
+  play(() => {
+    day = contest_day()
+    give_score(day.jo, day.firefly, 80)
+    desk = day.office.open_tab("/routines/{day.firefly}")
+    desk.click("Clear the score")
+    _ = day.jo.send(Server.scoring.correct(day.firefly, Edit.of(card(80), card(86))))
+
+    // The page may or may not have heard of it by then, and the question may be left for a while.
+    wait(each(0s, 15s, 20m))
+    desk.click("Clear it")
+    expect desk.has_text(css("body"), "changed since")
+      and card_for(day.office, day.firefly) == card(86)
+    expect becomes_true(15s, () => desk.is_visible("Gold 86"))
+  })
+}
+
+test "a question that was left open doesn't clear a score that was given afresh" with test_tabs {
+  play(() => {
+    day = contest_day()
+    give_score(day.jo, day.firefly, 80)
+    desk = day.office.open_tab("/routines/{day.firefly}")
+    desk.click("Clear the score")
+    day.office.send(clearing(day.office, day.firefly))
+    wait(each(0s, 15s))
+    give_score(day.kit, day.firefly, 72)
+    wait(15s)
+    if desk.is_visible("Clear it") { desk.click("Clear it") }
+    expect card_for(day.office, day.firefly) == card(72)
+  })
+}
+
+test "a judge's open sheet is blank once their score is cleared" with test_tabs {
+  play(() => {
+    day = contest_day()
+    sheet = day.jo.open_tab("/scoring/{day.firefly}")
+    mark(sheet, 30, 20, 20)
+    sheet.type("A few words for the dancers", "Fine leaps.")
+    sheet.click("Save and go on")
+    sheet.back()
+    day.office.send(clearing(day.office, day.firefly))
+    expect becomes_true(15s, () => sheet.is_visible("Save and go on"))
+    expect sheet.value("Technique") == "" and sheet.value("A few words for the dancers") == ""
+    expect sheet.is_visible("0 of 2 scored") and sheet.count(css(".band")) == 0
   })
 }

@@ -34,7 +34,8 @@ pub data Lineup { key id: Text, cast: List<Text>, division: Division }
 
 // `dancers` is the cast with their ages, and `available` is the rest of the roster. Both are empty
 // for someone who may not see ages, and after the contest, when the roster may have moved on.
-// `to_clear` is none unless there's a score that the caller may clear.
+// `to_clear` is none unless there's a score that the caller may clear, and `is_cleared` is true
+// from then until it's scored afresh.
 pub data RoutinePage {
   entry: Entry,
   lineup: Lineup,
@@ -43,8 +44,10 @@ pub data RoutinePage {
   rivals: List<Entry>,
   card: Card?,
   to_clear: GivenScore?,
+  is_cleared: Bool,
   may_edit: Bool,
   may_recast: Bool,
+  may_withdraw: Bool,
 }
 
 // Whether an entry shows a saved routine's whole cast, in the division that it competes in.
@@ -130,8 +133,10 @@ export query one(user: User, db: State, id: Text) -> RoutinePage {
     } else {
       none
     },
+    is_cleared: routine.cleared_in is not none and not db.scores.has(id),
     may_edit,
     may_recast: may_edit and db.scored_in(id, routine) is none,
+    may_withdraw: may_edit and not db.scores.has(id) and access.may_withdraw(caller, routine),
   }
 }
 

@@ -7,7 +7,7 @@ import ./studio { enter, entry_of, give_score, open_studio, recast, wait_for_the
 
 with scenarios, test_tabs
 
-fn mark(tab: BrowserTab, technique: Int, performance: Int, choreography: Int) {
+pub fn mark(tab: BrowserTab, technique: Int, performance: Int, choreography: Int) {
   tab.type("Technique", "{technique}")
   tab.type("Performance", "{performance}")
   tab.type("Choreography", "{choreography}")

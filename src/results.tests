@@ -23,7 +23,7 @@ pub fn publishing(office: TestClient) -> ExportCall<()> {
 }
 
 // A division's titles, winners and bands, from top to bottom.
-fn standings(tab: BrowserTab, division: Str) -> Text {
+pub fn standings(tab: BrowserTab, division: Str) -> Text {
   tab.texts(css("[aria-label='{division}'] .placing :is(a, .winner, .band, .muted)")).join(", ")
 }
 

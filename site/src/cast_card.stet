@@ -39,6 +39,8 @@ pub view CastCard(shown: RoutinePage) {
         <a class="button primary end" href="/routines/{shown.entry.id}/cast">"Change the cast"</a>
       } else if shown.entry.is_scored {
         <span class="badge end"><Icon name={icons.lock}/>"Scored and locked"</span>
+      } else if shown.is_cleared {
+        <span class="badge end"><Icon name={icons.lock}/>"Locked"</span>
       }
     </div>
     <ul class="list cast">
@@ -54,6 +56,12 @@ pub view CastCard(shown: RoutinePage) {
       <footer><button on.click={@absent_id = none}>"Keep the cast"</button></footer>
     </dialog.Dialog>
   }
+}
+
+pub view ClearedNotice() {
+  <p class="alert" role="status">
+    "This routine's score was cleared, and its cast is still locked."
+  </p>
 }
 
 view CastRow(shown: RoutinePage, performer: Performer, on.swap) {

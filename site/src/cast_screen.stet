@@ -10,6 +10,7 @@ import ../../share/divisions { Division }
 import ../../src/dancers { Dancer }
 import ../../src/entries { RoutinePage }
 import ../../src/routines
+import ./cast_card { ClearedNotice }
 import ./cast_picker { CastPicker, dancers_with, placement_of, proposal }
 import ./division_card { DivisionCard }
 import ./shell { Shell }
@@ -23,6 +24,8 @@ view CastScreen(id: Text) at "/routines/{id}/cast" in Shell {
     <CastEditor shown={@shown}/>
   } else if @shown.entry.is_scored {
     <p class="alert">"This routine has been scored, so its cast is locked."</p>
+  } else if @shown.is_cleared {
+    <ClearedNotice/>
   } else {
     <p class="alert">"Only its teacher or the director can change this cast."</p>
   }

@@ -5,9 +5,9 @@ import router
 import widgets/dialog
 import ../../src/entries { Entry, Lineup }
 import ../../src/routines { Details }
-import ../../src/scoring { Card }
+import ../../src/scoring { Card, GivenScore }
 import ./badges { BandBadge, DivisionBadge }
-import ./cast_card { CastCard }
+import ./cast_card { CastCard, ClearedNotice }
 import ./division_card { DivisionCard }
 import ./entry_screen { StyleOptions }
 import ./layout { Field }
@@ -24,23 +24,47 @@ view RoutineScreen(id: Text) at "/routines/{id}" in Shell {
       <h1>{@entry.title}</h1>
       <p>"{@entry.style.label} · {@entry.teacher} " <DivisionBadge division={@entry.division}/></p>
     </hgroup>
-    if @shown.may_edit { <RoutineButtons entry={@entry} lineup={@shown.lineup}/> }
+    if @shown.may_edit {
+      <RoutineButtons entry={@entry} lineup={@shown.lineup} may_withdraw={@shown.may_withdraw}/>
+    }
   </header>
+  if @shown.is_cleared { <ClearedNotice/> }
   <div class="workbench">
     <CastCard shown={@shown}/>
     <div class="stack">
-      if @shown.card is some(card) { <JudgesCard card={card}/> }
+      if @shown.card is some(card) {
+        <JudgesCard card={card}>
+          if @shown.to_clear is some(given) { <ClearButton title={@entry.title} given={given}/> }
+        </JudgesCard>
+      }
       if not @shown.dancers.is_empty() { <DivisionCard cast={@shown.dancers}/> }
       <Rivals rivals={@shown.rivals}/>
     </div>
   </div>
 }
 
-view JudgesCard(card: Card) {
+view JudgesCard(card: Card, children: view()) {
   <div class="card stack">
     <div class="row"><h2>"From the judge"</h2><BandBadge total={card.marks.total()}/></div>
     <MarksGiven card={card}/>
+    children()
   </div>
+}
+
+view ClearButton(title: Str, given: GivenScore) {
+  live decision = calls.deciding_on(given)
+
+  fn clear() {
+    is_sure = await dialog.confirm(
+      "Clear the score of {given.card.marks.total()} for {title}?",
+      detail: "The marks and comment will be gone, and a judge can score it afresh. Its cast stays locked.",
+      accept: "Clear it",
+      is_destructive: true,
+    )
+    if is_sure { await Server.scoring.clear(@decision.seen) }
+  }
+
+  <div><button on.click={await clear()}>"Clear the score"</button></div>
 }
 
 view Rivals(rivals: List<Entry>) {
@@ -62,7 +86,7 @@ view Rivals(rivals: List<Entry>) {
   </div>
 }
 
-view RoutineButtons(entry: Entry, lineup: Lineup) {
+view RoutineButtons(entry: Entry, lineup: Lineup, may_withdraw: Bool) {
   live decision = calls.deciding_on(lineup)
   var is_editing = false
 
@@ -79,7 +103,7 @@ view RoutineButtons(entry: Entry, lineup: Lineup) {
   }
 
   <button on.click={@is_editing = true}>"Edit details"</button>
-  if not entry.is_scored {
+  if may_withdraw {
     <button on.click={await withdraw()}>"Withdraw"</button>
   }
   if @is_editing {
