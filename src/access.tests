@@ -15,7 +15,8 @@ import ./results { publishing }
 import ./routines
 import ./scoring
 import ./studio {
-  card, cast_of, clearing, enter, give_score, open_studio, recast, seen_by, wait_for_the_day,
+  card, cast_of, clearing, enter, give_score, open_studio, proposed, recast, seen_by,
+  wait_for_the_day,
 }
 
 // This finds each export by itself, and fails if one teacher can change what's another's, or if a
@@ -114,7 +115,10 @@ fn try_writes(outsider: TestClient, seen: Seen<Lineup>) {
   _ = outsider.post_call(Server.contest.create(showcase_on("2027-06-01")))
   _ = outsider.post_call(Server.pasted_roster.add("Mia, 2015-04-10"))
   _ = outsider.post_call(
-    Server.routines.change_cast(seen, routines.Cast.of(cast) else panic("not a cast"), division)
+    Server.routines.change_cast(
+      seen,
+      proposed(routines.Cast.of(cast) else panic("not a cast"), division, routine_id: id),
+    )
   )
   _ = outsider.post_call(Server.scoring.score(seen, card(80)))
   _ = outsider.post_call(Server.scoring.correct(id, Edit.of(card(80), card(70))))
@@ -241,8 +245,11 @@ test "someone who has no role can't tell what has been entered" with scenarios {
   two_worlds.run(play, worlds => {
     (_, ann) = open_studio()
     (cast, division) = cast_of(ann, "Dee Eli")
-    entering =
-      Server.routines.enter(cast, division, routines.Details { title: "Firefly", style: :tap })
+    entering = Server.routines.enter(proposed(cast, division), routines.Details {
+      title: "Firefly",
+      style: :tap,
+    })
+
     _ = worlds.secretly(
       owner: ann,
       outsiders: [joined("new"), anonymous()],

@@ -6,8 +6,8 @@ import server/scenarios { becomes_true, wait }
 import ./dancers { born, find_dancer }
 import ./main { play }
 import ./people { judge, teacher }
-import ./routines { add_to_cast }
-import ./studio { cast_of, enter, entry_of, names_in, open_studio, recast, seen_by }
+import ./routines { Details, add_to_cast }
+import ./studio { cast_of, enter, entry_of, names_in, open_studio, proposed, recast, seen_by }
 
 with scenarios
 
@@ -104,6 +104,25 @@ test "a change that looked harmless is refused if a corrected age makes it a mov
     _ = office.send(Server.dancers.update(find_dancer(office, "Fay").dancer.id, correction))
     expect ann.send(as_previewed) fails e and e.message.contains("would now be in Teen Solo")
     expect entry_of(ann, id).division.label() == "Junior Solo"
+  })
+}
+
+test "a cast that was chosen for one routine can't be saved in another" {
+  play(() => {
+    (_, ann) = open_studio()
+    (first, second) = (enter(ann, "Firefly", "Dee"), enter(ann, "Moth", "Eli"))
+    (cast, division) = cast_of(ann, "Jun")
+    for_first = proposed(cast, division, routine_id: first)
+    refusal = "That cast was chosen for another routine."
+    for stray in [for_first, proposed(cast, division)] {
+      expect ann.send(Server.routines.change_cast(seen_by(ann, second), stray)) fails e
+        and e.message == refusal
+    }
+
+    expect ann.send(Server.routines.enter(for_first, Details {
+      title: "Nova",
+      style: :tap,
+    })) fails e and e.message == refusal
   })
 }
 

@@ -8,7 +8,8 @@ import ./results { publishing }
 import ./routines { Details, add_to_cast }
 import ./scoring
 import ./studio {
-  cast_of, card, contest_day, enter, entries_closed, give_score, names_in, recast, seen_by,
+  card, cast_of, contest_day, enter, entries_closed, give_score, names_in, proposed, recast,
+  seen_by,
 }
 
 with scenarios
@@ -59,7 +60,7 @@ test "of the first score and an entry that are sent at once, the entry is saved 
     (cast, division) = cast_of(day.ann, "Fay")
     sends = [
       day.jo.new_call(Server.scoring.score(seen_by(day.jo, day.firefly), card(80))),
-      day.ann.new_call(Server.routines.enter(cast, division, Details {
+      day.ann.new_call(Server.routines.enter(proposed(cast, division), Details {
         title: "Moth",
         style: :tap,
       })),

@@ -1,6 +1,7 @@
 // Starts the server, which embeds the built page. Its settings are HOST, PORT, HOSTS, DATA,
 // STET_BEHIND_PROXY, ADMIN_EMAIL, ADMIN_PASSWORD and those in mail_settings.stet.
 
+import calls
 import cores
 import settings
 import system
@@ -20,6 +21,10 @@ import ./state { database }
 // Only two functions can look at a saved birth date. One gives it to the director alone, and the
 // other gives just an age on the contest date, which only the director can set (state.stet).
 claim never uses private_rows.read_as except [state.State.birth_date, state.State.age_of]
+
+// A Seen is what a person was shown, so the server only gets one from a request. The rule that no
+// cast change moves a routine unwarned rests on this (rules.stet).
+claim never uses calls.Seen.of
 
 fn main() {
   system.private_file_modes()  // so that this machine's other users can't read what it saves

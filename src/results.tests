@@ -13,7 +13,9 @@ import ./routines
 import ./routines { Details }
 import ./running_order
 import ./scoring
-import ./studio { card, enter, entry_of, give_score, names_in, open_studio, wait_for_the_day }
+import ./studio {
+  card, enter, entry_of, give_score, names_in, open_studio, proposed, wait_for_the_day,
+}
 
 with scenarios
 
@@ -120,7 +122,10 @@ fn score_big_numbers(routine_count: Int, cast_size: Int, name_length: Int) -> Te
   division = place(roster.map(it => it.dancer.age))?.division else panic("the cast isn't empty")
   wait_for_the_day()
   details = Details { title: "Finale", style: :jazz }
-  ids = List.filled_by(routine_count, _ => ann.send(Server.routines.enter(cast, division, details)))
+  ids = List.filled_by(
+    routine_count,
+    _ => ann.send(Server.routines.enter(proposed(cast, division), details)),
+  )
   for id in ids { give_score(jo, id, 80) }
 
   office

@@ -1,7 +1,6 @@
 // What a teacher does with a routine.
 import calls { Edit, Seen }
 import server/backend { Tx }
-import ../share/divisions { Division }
 import ../share/styles { Style }
 import ./access
 import ./entries
@@ -9,26 +8,27 @@ import ./entries { Lineup }
 import ./state { Routine, State }
 
 pub type Cast = state.Cast
+pub type Proposal = state.Proposal
 pub type Title = state.Title
 
 pub data Details { title: Title, style: Style }
 
-// `shown` is the division that the page showed for this cast. It never decides the division.
+// `shown` has the division that the page showed for this cast. It never decides the division.
 export mutation enter(
   edit db: State,
   edit tx: Tx,
-  cast: Cast,
-  shown: Division,
+  shown: Seen<Proposal>,
   details: Details,
 ) -> Text {
   claim if succeeds {
-    db.routines.row(result)?.cast == cast and db.division_for(cast) == shown
+    db.routines.row(result)?.cast == shown.value.cast
+      and db.division_for(shown.value.cast) == shown.value.division
   }
 
   caller = access.writer(tx)
   access.permit_entry(db, caller)
-  check_division(db, cast, shown)
-  id = tx.new_id()
+  check_proposal(db, none, shown.value)
+  (id, cast, division) = (tx.new_id(), shown.value.cast, shown.value.division)
   Details { title, style } = details
   db.routines.insert(id, Routine {
     contest: db.contest_number(),
@@ -36,10 +36,11 @@ export mutation enter(
     title,
     style,
     cast,
-    known_division: shown,
-    shown_division: shown,
+    known_division: division,
+    shown_division: division,
   })
 
+  db.proposals.put(id, shown)
   id
 }
 
@@ -55,19 +56,21 @@ export mutation change_cast(
   edit db: State,
   edit tx: Tx,
   seen: Seen<Lineup>,
-  cast: Cast,
-  shown: Division,
+  shown: Seen<Proposal>,
 ) {
   claim if succeeds {
-    db.routines.row(seen.value.id)?.cast == cast and db.division_for(cast) == shown
+    db.routines.row(seen.value.id)?.cast == shown.value.cast
+      and db.division_for(shown.value.cast) == shown.value.division
   }
 
   (caller, id) = (access.writer(tx), seen.value.id)
   saved = access.routine_to_recast(db, caller, id)
   seen.check_unchanged(entries.lineup(db, id, saved))
-  check_division(db, cast, shown)
-  known_division = if caller.owns(saved) { shown } else { saved.known_division }
-  db.routines.put(id, Routine { ..saved, cast, known_division, shown_division: shown })
+  check_proposal(db, id, shown.value)
+  (cast, division) = (shown.value.cast, shown.value.division)
+  known_division = if caller.owns(saved) { division } else { saved.known_division }
+  db.routines.put(id, Routine { ..saved, cast, known_division, shown_division: division })
+  db.proposals.put(id, shown)
 }
 
 export mutation withdraw(edit db: State, edit tx: Tx, seen: Seen<Lineup>) {
@@ -75,16 +78,22 @@ export mutation withdraw(edit db: State, edit tx: Tx, seen: Seen<Lineup>) {
   saved = access.routine_to_withdraw(db, access.writer(tx), id)
   seen.check_unchanged(entries.lineup(db, id, saved))
   db.routines.remove(id)
+  db.proposals.remove(id)
 }
 
 // A page's ages are out of date if the director has just changed a birth date or the contest's.
-fn check_division(db: State, cast: Cast, shown: Division) {
-  claim succeeds == (db.division_for(cast) == shown)
+fn check_proposal(db: State, routine_id: Text?, shown: Proposal) {
+  claim succeeds
+    == (shown.routine_id == routine_id and db.division_for(shown.cast) == shown.division)
 
-  division = db.division_for(cast)
+  if shown.routine_id != routine_id {
+    fail calls.invalid("That cast was chosen for another routine.")
+  }
+
+  division = db.division_for(shown.cast)
     else fail calls.invalid("Someone in that cast is no longer on the roster.")
 
-  if division != shown {
+  if division != shown.division {
     fail calls.invalid(
       "An age has changed, so that cast would now be in {division.label()}. Check it and save again."
     )

@@ -4,7 +4,7 @@ import ./dancers { cells, find_dancer }
 import ./entries
 import ./main { play }
 import ./people { judge, teacher }
-import ./studio { cast_of, enter, entry_of, open_studio, seen_by }
+import ./studio { cast_of, enter, entry_of, open_studio, proposed, seen_by }
 
 pub fn add_to_cast(tab: BrowserTab, names: Str) {
   for name in names.words() {
@@ -51,11 +51,11 @@ test "a teacher can't choose the division, or a dancer who isn't on the roster" 
     (_, ann) = open_studio()
     ((cast, teen_solo), (_, mini_solo)) = (cast_of(ann, "Gus"), cast_of(ann, "Ava"))
     details = Details { title: "Firefly", style: :tap }
-    expect ann.send(Server.routines.enter(cast, mini_solo, details)) fails e
+    expect ann.send(Server.routines.enter(proposed(cast, mini_solo), details)) fails e
       and e.message.contains("would now be in Teen Solo")
-    expect ann.send(Server.routines.enter(["nobody"], teen_solo, details)) fails e
+    expect ann.send(Server.routines.enter(proposed(["nobody"], teen_solo), details)) fails e
       and e.message == "Someone in that cast is no longer on the roster."
-    expect judge("jo").send(Server.routines.enter(cast, teen_solo, details)) fails e
+    expect judge("jo").send(Server.routines.enter(proposed(cast, teen_solo), details)) fails e
       and e.kind is :forbidden
   })
 }
@@ -78,7 +78,8 @@ test "a routine is entered once, even if it's sent again after a crash" with sce
   play(() => {
     (_, ann) = open_studio()
     (cast, division) = cast_of(ann, "Dee")
-    entering = Server.routines.enter(cast, division, Details { title: "Firefly", style: :tap })
+    entering =
+      Server.routines.enter(proposed(cast, division), Details { title: "Firefly", style: :tap })
     same_call = ann.with_header("idempotency-key", "k1")
     id = same_call.send(entering)
     kill()

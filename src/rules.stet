@@ -15,6 +15,7 @@ pub State is saved_state.Stored {
       dancers: _,
       birth_dates: _,
       routines: _,
+      proposals: _,
       running_orders: _,
       scores: _,
     } = after
@@ -64,6 +65,12 @@ pub State is saved_state.Stored {
       casts_as_shown(before, after),
     )
     proved require kept_warnings
+
+    kept_proposals = tx.keeps_rule(
+      "a new cast and its division are the ones that a page sent for that routine",
+      casts_as_sent(before, after),
+    )
+    proved require kept_proposals
 
     kept_orders = tx.keeps_rule(
       "a running order lists its own contest's routines",
@@ -190,6 +197,18 @@ fn casts_as_shown(before: State, after: State) -> Bool {
     routine => (routine.cast, routine.shown_division),
     ((cast, shown)) => shown is not none and after.division_for(cast) == shown,
   )
+}
+
+// Without this, a mutation could work out the division for itself and save that as what was shown.
+fn casts_as_sent(before: State, after: State) -> Bool {
+  after.routines.all_changes(before.routines, (id, was, now) => {
+    new = now else return true
+    if was?.cast == new.cast and was?.shown_division == new.shown_division { return true }
+    sent = after.proposals.get(id) else return false
+    sent.value.cast == new.cast
+      and sent.value.division == new.shown_division
+      and if was is none { sent.value.routine_id is none } else { sent.value.routine_id == id }
+  })
 }
 
 // A routine that's withdrawn later stays in the saved order, where `State.program` skips it.

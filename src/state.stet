@@ -3,6 +3,7 @@
 part by_the_book
 part rules
 
+import calls { Seen }
 import time { Date }
 import tzdata
 import server/members
@@ -56,6 +57,10 @@ pub data Routine {
   cleared_in: Division? = none,
 }
 
+// A cast that someone has chosen, with the division that their page showed for it. `routine_id` is
+// none for a new routine.
+pub data Proposal { routine_id: Text?, cast: Cast, division: Division }
+
 // `entrant` is the contest and the teacher.
 pub data RoutineIndexes { contest: store.Index<Int>, entrant: store.Index<(Int, Text)> }
 
@@ -91,6 +96,11 @@ pub type State {
 
   pub routines: store.Table<Text, Routine, store.InMemory, RoutineIndexes> = store.Table(),
   pub scores: store.Table<Text, Score> = store.Table(),  // by the routine's id
+
+  // What a page last sent for each routine's cast, by the routine's id. The server can't make a
+  // Seen (main.stet), so this is how a rule knows that a person was shown the division. It's only
+  // read in the change that brings it, so it isn't saved.
+  pub proposals: store.Table<Text, Seen<Proposal>, store.Unsaved> = store.Table(),
 
   // The routines' ids as the director last arranged them, by the contest's number.
   pub running_orders: store.Table<Int, List<Text>> = store.Table(),

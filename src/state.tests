@@ -36,6 +36,16 @@ fn set_dancer(edit db: State, id: Str, name: Name, birth_date: Date) {
   db.birth_dates.put(id, Private(office, birth_date))
 }
 
+// Saves a routine as if a page had sent its cast and the division that was shown.
+fn send_cast(edit db: State, id: Str, routine: Routine) {
+  if routine.shown_division is some(division) {
+    routine_id = if db.routines.has(id) { some(Text(id)) } else { none }
+    db.proposals.put(id, Seen.of(Proposal { routine_id, cast: routine.cast, division }))
+  }
+
+  db.routines.put(id, routine)
+}
+
 // Ann has entered solos for Zoe and Eve, who are 15, and Jo has scored Eve's.
 fn sample_state() -> State {
   var sample = State {}
@@ -130,7 +140,8 @@ test "every dancer has a birth date, which goes when they do" {
 
 test "only its teacher or the director changes a routine" {
   rule = "only its teacher or the director changes a routine"
-  expect broken_rule("ann", :teacher, db => db.routines.put("firefly", solo_by("ann", "eve"))) == ""
+  expect broken_rule("ann", :teacher, db => send_cast(edit db, "firefly", solo_by("ann", "eve")))
+    == ""
   expect broken_rule("di", :director, db => db.routines.remove("firefly")) == ""
   expect broken_rule("ann", :judge, db => db.routines.remove("firefly")) == rule
   expect broken_rule("bo", :teacher, db => db.routines.remove("firefly")) == rule
@@ -141,7 +152,7 @@ test "only its teacher or the director changes a routine" {
 test "a routine stays with the contest and the teacher that it was entered with" {
   rule = "a routine stays with the contest and the teacher that it was entered with"
   (ahead, own) = (Routine { ..solo_by("ann", "zoe"), contest: 2 }, solo_by("di", "zoe"))
-  expect broken_rule("di", :director, db => db.routines.put("new", own)) == ""
+  expect broken_rule("di", :director, db => send_cast(edit db, "new", own)) == ""
   expect broken_rule("di", :director, db => db.routines.put("firefly", own)) == rule
   expect broken_rule("di", :director, db => db.routines.put("new", solo_by("ann", "zoe"))) == rule
   expect broken_rule("di", :director, db => db.routines.put("firefly", ahead)) == rule
@@ -150,20 +161,24 @@ test "a routine stays with the contest and the teacher that it was entered with"
 
 test "only the director enters a routine once scoring has begun" {
   (late, next) = (solo_by("bo", "zoe"), Routine { ..solo_by("bo", "zoe"), contest: 2 })
-  expect broken_rule("bo", :teacher, before: unscored_state(), db => db.routines.put("new", late))
-    == ""
+  expect broken_rule(
+    "bo",
+    :teacher,
+    before: unscored_state(),
+    db => send_cast(edit db, "new", late),
+  ) == ""
   expect broken_rule(
     "bo",
     :teacher,
     before: second_contest_state(),
-    db => db.routines.put("new", next),
+    db => send_cast(edit db, "new", next),
   ) == ""
-  expect broken_rule("bo", :director, db => db.routines.put("new", late)) == ""
+  expect broken_rule("bo", :director, db => send_cast(edit db, "new", late)) == ""
   expect broken_rule(
     "bo",
     :teacher,
     before: each(sample_state(), cleared_state()),
-    db => db.routines.put("new", late),
+    db => send_cast(edit db, "new", late),
   ) == "only the director enters a routine once scoring has begun"
 }
 
@@ -172,10 +187,44 @@ test "a new cast lands in the division that was shown for it" {
   (id, role) = (each("firefly", "new"), each(Role.teacher, :director))
   junior_solo = Division { age_group: :junior, size: :solo }
   warned = Routine { ..solo_by("ann", "mia"), shown_division: junior_solo }
-  expect broken_rule("ann", role, before: unscored_state(), db => db.routines.put(id, warned)) == ""
+  expect broken_rule("ann", role, before: unscored_state(), db => send_cast(edit db, id, warned))
+    == ""
   unwarned = Routine { ..warned, shown_division: each(some(senior_solo), none) }
-  expect broken_rule("ann", role, before: unscored_state(), db => db.routines.put(id, unwarned))
+  expect broken_rule("ann", role, before: unscored_state(), db => send_cast(edit db, id, unwarned))
     == rule
+}
+
+test "a new cast and its division are the ones that a page sent for that routine" {
+  rule = "a new cast and its division are the ones that a page sent for that routine"
+  (teen_duo, junior_solo) =
+    (Division { age_group: :teen, size: :duo_trio }, Division { age_group: :junior, size: :solo })
+  duet = Routine { ..solo_by("ann", "mia"), cast: ["mia", "zoe"], shown_division: teen_duo }
+  var entered = unscored_state()
+  send_cast(edit entered, "duet", duet)
+
+  // The last dancer is dropped, and the division that follows is saved as if it had been shown.
+  dropped = Routine { ..duet, cast: ["mia"], shown_division: junior_solo }
+  expect broken_rule(
+    "ann",
+    :teacher,
+    before: entered,
+    db => db.routines.put(each("duet", "new"), dropped),
+  ) == rule
+  expect broken_rule("ann", :teacher, before: entered, db => send_cast(edit db, "duet", dropped))
+    == ""
+
+  // Nor will it do that a page sent something else, or sent this for another routine.
+  fair = Proposal { routine_id: "duet", cast: ["mia"], division: junior_solo }
+  sent = each(
+    Proposal { ..fair, routine_id: "firefly" },
+    Proposal { ..fair, routine_id: none },
+    Proposal { ..fair, cast: ["eve"] },
+    Proposal { ..fair, division: teen_duo },
+  )
+  expect broken_rule("ann", :teacher, before: entered, db => {
+    db.proposals.put("duet", Seen.of(sent))
+    db.routines.put("duet", dropped)
+  }) == rule
 }
 
 test "a routine that was saved with no record of what was shown can still be renamed" {
@@ -219,7 +268,7 @@ test "a judge scores other people's routines, and only they can correct that" {
 
 test "nobody both competes and judges" {
   (rule, own) = ("nobody both competes and judges", solo_by("jo", "zoe"))
-  expect broken_rule("jo", :director, db => db.routines.put("new", own)) == rule
+  expect broken_rule("jo", :director, db => send_cast(edit db, "new", own)) == rule
 
   // An earlier release could have saved this, and it doesn't stop other changes.
   var mixed = sample_state()
@@ -278,14 +327,15 @@ test "a routine whose score was cleared stays locked, and only the director with
     == lock_rule
   changed =
     each(solo_by("ann", "eve"), Routine { ..solo_by("ann", "zoe"), cleared_in: senior_solo })
-  expect broken_rule("di", :director, before: cleared, db => db.routines.put("swan", changed))
+  expect broken_rule("di", :director, before: cleared, db => send_cast(edit db, "swan", changed))
     == lock_rule
 }
 
 test "a routine that was scored keeps its cast and its division" {
   rule = lock_rule
   moved = Score { ..score_by("jo"), division: Division { age_group: :teen, size: :solo } }
-  expect broken_rule("di", :director, db => db.routines.put("swan", solo_by("ann", "zoe"))) == rule
+  expect broken_rule("di", :director, db => send_cast(edit db, "swan", solo_by("ann", "zoe")))
+    == rule
   expect broken_rule("di", :director, db => db.routines.remove("swan")) == rule
   expect broken_rule("jo", :judge, db => db.scores.put("swan", moved)) == rule
   expect broken_rule("di", :director, db => db.scores.remove("swan")) == rule
@@ -354,7 +404,7 @@ test "published results are final" {
     "ann",
     :director,
     before: over,
-    db => db.routines.put(each("swan", "new"), retitled),
+    db => send_cast(edit db, each("swan", "new"), retitled),
   ) == rule
   expect broken_rule("di", :director, before: over, db => db.running_orders.put(1, ["swan"]))
     == rule

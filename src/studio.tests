@@ -8,7 +8,7 @@ import ./dancers { find_dancer }
 import ./entries { Entry, Lineup }
 import ./pasted_roster
 import ./people { judge, teacher }
-import ./routines { Cast, Details }
+import ./routines { Cast, Details, Proposal }
 import ./scoring { Card }
 
 // On the contest date, Ava is 6, Bea 7, Cal 8, Dee 9, Eli 10, Fay 11, Gus 12, Hal 13, Ivy 14 and
@@ -40,10 +40,15 @@ pub fn cast_of(viewer: TestClient, names: Str) -> (Cast, Division) {
   (Cast.of(chosen.map(dancer => dancer.id)) else panic("name each once"), placement.division)
 }
 
+// What a page sends for a cast. With no id, it's for a new routine.
+pub fn proposed(cast: Cast, division: Division, routine_id: Text? = none) -> Seen<Proposal> {
+  Seen.of(Proposal { routine_id, cast, division })
+}
+
 // Returns the new routine's id.
 pub fn enter(owner: TestClient, title: Str, names: Str) -> Text {
   (cast, division) = cast_of(owner, names)
-  owner.send(Server.routines.enter(cast, division, Details { title, style: :jazz }))
+  owner.send(Server.routines.enter(proposed(cast, division), Details { title, style: :jazz }))
 }
 
 pub fn entry_of(viewer: TestClient, id: Str) -> Entry {
@@ -57,7 +62,7 @@ pub fn seen_by(viewer: TestClient, id: Str) -> Seen<Lineup> {
 // The call that `viewer`'s page would make now, to give a routine this cast.
 pub fn recast(viewer: TestClient, id: Str, names: Str) -> ExportCall<()> {
   (cast, division) = cast_of(viewer, names)
-  Server.routines.change_cast(seen_by(viewer, id), cast, division)
+  Server.routines.change_cast(seen_by(viewer, id), proposed(cast, division, routine_id: id))
 }
 
 pub fn names_in(viewer: TestClient, id: Str) -> Text {

@@ -98,8 +98,7 @@ def enter_routines(director, roster, rng):
         cast = rng.sample(roster[start : start + 300], rng.choice([1, 1, 2, 3, 4, 9, 10, 40]))
         director.call(
             "routines/enter",
-            cast=[id for _, id in cast],
-            shown=division_of([age for age, _ in cast]),
+            shown={"cast": [id for _, id in cast], "division": division_of([age for age, _ in cast])},
             details={"title": f"Routine {number}", "style": "jazz"},
         )
 

@@ -17,7 +17,8 @@ pub view CastCard(shown: RoutinePage) {
   var absent_id: Text? = none
 
   fn substitute(absent: Dancer, stand_in: Dancer?) {
-    (cast, division) = proposal(cast_with(shown.dancers, absent.id, stand_in))
+    proposed = proposal(shown.entry.id, cast_with(shown.dancers, absent.id, stand_in))
+    division = proposed.value.division
     if division != shown.lineup.division {
       is_sure = await dialog.confirm(
         "Move it to {division.label()}?",
@@ -27,7 +28,7 @@ pub view CastCard(shown: RoutinePage) {
       if not is_sure { return }
     }
 
-    await Server.routines.change_cast(@decision.seen, cast, division)
+    await Server.routines.change_cast(@decision.seen, proposed)
     toasts.show("The cast is saved. It competes in {division.label()}.", kind: :success)
     @absent_id = none
   }

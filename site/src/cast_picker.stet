@@ -1,10 +1,10 @@
 // The field in which a teacher chooses a cast.
-import calls
+import calls { Seen }
 import text_search
 import widgets/combobox { MultiSelect, Option }
-import ../../share/divisions { Division, Placement, place }
+import ../../share/divisions { Placement, place }
 import ../../src/dancers { Dancer }
-import ../../src/routines { Cast }
+import ../../src/routines { Cast, Proposal }
 
 // Leaves out anyone who has been taken off the roster since they were chosen.
 pub fn dancers_with(ids: [Text], roster: [Dancer]) -> List<Dancer> {
@@ -14,10 +14,12 @@ pub fn dancers_with(ids: [Text], roster: [Dancer]) -> List<Dancer> {
 pub fn placement_of(cast: [Dancer]) -> Placement? { place(cast.map(dancer => dancer.age)) }
 
 // What the server is sent for a cast: its ids, and the division that the person is being shown.
-pub fn proposal(cast: [Dancer]) -> (Cast, Division) {
+pub fn proposal(routine_id: Text?, cast: [Dancer]) -> Seen<Proposal> {
   placement = placement_of(cast) else fail calls.invalid("Choose at least one dancer.")
   ids = Cast.of(cast.map(dancer => dancer.id)) else panic("the page offers each dancer once")
-  (ids, placement.division)
+
+  // allow(unchecked-edit): The division is meant to change as they choose, and the server checks it.
+  Seen.of(Proposal { routine_id, cast: ids, division: placement.division })
 }
 
 fn option_for(dancer: Dancer) -> Option {

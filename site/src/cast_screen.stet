@@ -53,8 +53,9 @@ view CastEditor(shown: RoutinePage) {
   }
 
   fn save() {
-    (new_cast, new_division) = proposal(@cast)
-    await Server.routines.change_cast(@decision.seen, new_cast, new_division)
+    proposed = proposal(shown.entry.id, @cast)
+    new_division = proposed.value.division
+    await Server.routines.change_cast(@decision.seen, proposed)
     toasts.show("The cast is saved. It competes in {new_division.label()}.", kind: :success)
   }
 

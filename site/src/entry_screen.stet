@@ -23,9 +23,12 @@ view EntryScreen() at "/routines/new" in Shell {
   live cast = dancers_with(@cast_ids, @roster)
 
   fn enter(new: NewRoutine) -> Text {
-    (ids, division) = proposal(@cast)
-    id = await Server.routines.enter(ids, division, new.details)
-    toasts.show("{new.details.title} is entered in {division.label()}.", kind: :success)
+    proposed = proposal(none, @cast)
+    id = await Server.routines.enter(proposed, new.details)
+    toasts.show(
+      "{new.details.title} is entered in {proposed.value.division.label()}.",
+      kind: :success,
+    )
     id
   }
 
