@@ -239,7 +239,7 @@ fn keeps_to_one_side(before: State, after: State, user_id: Str) -> Bool {
   entrants_have_no_score = after.routines.all_changes(
     before.routines,
     (_, was, now) => match (was, now) {
-      (none, some(new)) => not after.has_score_in(new.contest, user_id)
+      (none, some(new)) => not before.has_score_in(new.contest, user_id)
       _ => true
     },
   )
@@ -387,11 +387,16 @@ fn rows_agree(db: State) -> Bool {
     db.is_published(routine.contest) or db.division_for(routine.cast) == score.division
   })
 
-  locks_fit = db.routines.all().to_list().all(((id, routine)) => {
+  are_numbered and casts_are_whole and scores_fit and locks_fit(db)
+}
+
+fn locks_fit(db: State) -> Bool {
+  claim if result { db.has_fitting_locks() }
+
+  db.routines.all().to_list().all(((id, routine)) => {
     routine.cleared_in is none
       or db.scores.has(id)
-      or db.division_for(routine.cast) == routine.cleared_in
+      or (routine.contest == db.contest_number()
+        and db.division_for(routine.cast) == routine.cleared_in)
   })
-
-  are_numbered and casts_are_whole and scores_fit and locks_fit
 }
