@@ -98,3 +98,35 @@ spec fn State.has_fitting_locks(self) -> Bool {
     }
   }
 }
+
+// A routine that has been scored is withdrawn, or else has the same cast and division, and still
+// counts as scored.
+spec fn moves_nothing_scored(before: State, after: State) -> Bool {
+  every id: Text {
+    if before.was_scored(id) and after.routines.row(id) is some(routine) {
+      routine.cast == before.routines.row(id)?.cast
+        and after.competes_in(id) == before.competes_in(id)
+        and after.was_scored(id)
+    }
+  }
+}
+
+spec fn State.was_scored(self, id: Str) -> Bool {
+  @routines.row(id) is some(routine)
+    and (@scores.row(id) is not none or routine.cleared_in is not none)
+}
+
+// If a score's judge has a routine in its contest, that was so already, as it can be in old data.
+spec fn makes_no_judge_a_rival(before: State, after: State) -> Bool {
+  every scored_id: Text {
+    every own_id: Text {
+      if after.has_two_hats(scored_id, own_id) { before.has_two_hats(scored_id, own_id) }
+    }
+  }
+}
+
+spec fn State.has_two_hats(self, scored_id: Str, own_id: Str) -> Bool {
+  @routines.row(own_id) is some(own)
+    and @routines.row(scored_id)?.contest == own.contest
+    and @scores.row(scored_id)?.judge_id == own.teacher_id
+}

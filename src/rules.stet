@@ -128,6 +128,13 @@ pub State is saved_state.Stored {
       proved require if before.is_valid() { after.has_whole_casts() }
       proved require if before.is_valid() { after.has_fitting_scores() }
       proved require if before.is_valid() { after.has_fitting_locks() }
+
+      // Together, the rules keep the day fair, whether a routine, a birth date or the date changes.
+      proved require if before.is_valid() and after.is_valid() {
+        moves_nothing_scored(before, after)
+      }
+
+      proved require if before.is_valid() { makes_no_judge_a_rival(before, after) }
     }
   }
 
