@@ -10,7 +10,8 @@ import ./people { judge }
 import ./results { publishing }
 import ./routines
 import ./studio {
-  enter, entries_closed, give_score, open_studio, recast, seen_by, wait_for_the_day,
+  clearing, enter, entries_closed, entry_of, give_score, open_studio, recast, seen_by,
+  wait_for_the_day,
 }
 
 // Few values are used, so that steps often meet at the same routine or dancer.
@@ -22,6 +23,9 @@ type Step =
   | recast(Pick, Pick)
   | withdraw(Pick)
   | score(Pick)
+  | clear(Pick)
+  | enter_as_director(Pick)
+  | withdraw_as_director(Pick)
   | correct_birth_year(Pick, BirthYear)
   | remove_dancer(Pick)
   | publish
@@ -30,20 +34,36 @@ data Studio { office: TestClient, ann: TestClient, jo: TestClient }
 
 test "whatever happens on the day, divisions fit their casts and scored routines stay put" (
   steps: [Step; 12],
+  begins_cleared: Bool,
 ) with scenarios {
   set_time_limit(10m)
   play(() => {
     (office, ann) = open_studio()
     people = Studio { office, ann, jo: judge("jo") }
-    _ = (enter(ann, "Solo", "Fay"), enter(ann, "Group", "Ava Bea Cal Ivy"))
+    (solo, _) = (enter(ann, "Solo", "Fay"), enter(ann, "Group", "Ava Bea Cal Ivy"))
     wait_for_the_day()
 
+    // Generated steps seldom get as far as a cleared score, so some days begin with one.
     var scored = List<Entry>()
+    if begins_cleared {
+      give_score(people.jo, solo, 80)
+      office.send(clearing(office, solo))
+      scored.push(entry_of(office, solo))
+    }
+
     for step in steps {
-      take_step(people, step) catch refusal { expect refusal.kind is :invalid }
+      take_step(people, step, scored) catch refusal { expect refusal.kind is :invalid }
       entered = office.send(Server.entries.list())
-      for was in scored { expect entered.any(entry => is_unmoved(was, entry)) }
-      scored = entered.filter(entry => entry.is_scored)
+      if step is :withdraw_as_director(_) {
+        scored.retain(was => was.is_scored or entered.any(entry => entry.id == was.id))
+      }
+
+      for was in scored {
+        now = entered.first_where(entry => entry.id == was.id) else panic("it was withdrawn")
+        expect is_unmoved(was, now) and (now.is_scored or not was.is_scored or step is :clear(_))
+      }
+
+      scored = entered.filter(entry => entry.is_scored or scored.any(was => was.id == entry.id))
 
       if office.send(Server.results.of()).is_published { continue }
       roster = office.send(Server.dancers.list())
@@ -54,18 +74,43 @@ test "whatever happens on the day, divisions fit their casts and scored routines
   })
 }
 
-fn take_step(people: Studio, step: Step) {
+// `scored` has the routines that were ever scored, and haven't been withdrawn.
+fn take_step(people: Studio, step: Step, scored: [Entry]) {
   Studio { office, ann, jo } = people
   (entered, roster) = (office.send(Server.entries.list()), office.send(Server.dancers.list()))
   if entered.is_empty() or roster.is_empty() { return }
 
   match step {
-    :enter(first, last) => _ = enter(ann, "Late entry", names(roster, first, last)) catch refusal {
-      if refusal.message != entries_closed { fail refusal }
-      expect entered.any(entry => entry.is_scored)
+    :enter(first, last) => {
+      _ = enter(ann, "Late entry", names(roster, first, last)) catch refusal {
+        if refusal.message != entries_closed { fail refusal }
+        expect not scored.is_empty()
+        return
+      }
+
+      expect scored.is_empty()
     }
-    :recast(at, first) => ann.send(recast(ann, picked(entered, at).id, names(roster, first, at)))
-    :withdraw(at) => ann.send(Server.routines.withdraw(seen_by(ann, picked(entered, at).id)))
+    :enter_as_director(at) => _ = enter(office, "Director's entry", names(roster, at, at))
+    :recast(at, first) => {
+      entry = picked(entered, at)
+      owner = if entry.is_mine { office } else { ann }
+      owner.send(recast(owner, entry.id, names(roster, first, at)))
+    }
+    :withdraw(at) => {
+      entry = picked(entered, at)
+      ann.send(Server.routines.withdraw(seen_by(ann, entry.id))) catch refusal {
+        if refusal.kind is not :forbidden { fail refusal }
+        expect entry.is_mine or scored.any(was => was.id == entry.id)
+      }
+    }
+    :withdraw_as_director(at) =>
+      office.send(Server.routines.withdraw(seen_by(office, picked(entered, at).id)))
+    :clear(at) => {
+      entry = picked(entered, at)
+      if entry.is_scored and not office.send(Server.results.of()).is_published {
+        office.send(clearing(office, entry.id))
+      }
+    }
     :score(at) => give_score(jo, picked(entered, at).id, 80) catch refusal {
       if refusal.kind is not :forbidden { fail refusal }  // The results have been published.
     }
@@ -89,8 +134,7 @@ fn names(roster: [ListedDancer], one: Pick, other: Pick) -> Text {
 }
 
 fn is_unmoved(was: Entry, now: Entry) -> Bool {
-  (now.id, now.division, now.is_scored) == (was.id, was.division, true)
-    and now.cast.map(it => it.id) == was.cast.map(it => it.id)
+  now.division == was.division and now.cast.map(it => it.id) == was.cast.map(it => it.id)
 }
 
 // The brief's rules, written again without share/. Every birthday here is June 1, after the

@@ -91,6 +91,11 @@ def add_dancers(director, rng):
     return sorted((age_of(born[dancer["name"]]), dancer["id"]) for dancer in roster)
 
 
+def proposal(cast, routine_id=None):
+    division = division_of([age for age, _ in cast])
+    return {"routine_id": routine_id, "cast": [id for _, id in cast], "division": division}
+
+
 def enter_routines(director, roster, rng):
     """The server refuses each one unless it agrees about the division."""
     for number in range(ROUTINES):
@@ -98,7 +103,7 @@ def enter_routines(director, roster, rng):
         cast = rng.sample(roster[start : start + 300], rng.choice([1, 1, 2, 3, 4, 9, 10, 40]))
         director.call(
             "routines/enter",
-            shown={"cast": [id for _, id in cast], "division": division_of([age for age, _ in cast])},
+            shown=proposal(cast),
             details={"title": f"Routine {number}", "style": "jazz"},
         )
 
@@ -116,15 +121,29 @@ def score_routines(judge, rng):
     return {id for totals in contested for id in totals if totals[id] == max(totals.values())}
 
 
+def rescore_some(director, judge):
+    """Clears every tenth score, and has the judge give it again."""
+    for sheet in judge.call("scoring/panel")["sheets"][::10]:
+        id = sheet["entry"]["id"]
+        director.call("scoring/clear", seen=director.call("entries/one", id=id)["to_clear"])
+        assert director.call("entries/one", id=id)["is_cleared"]
+        judge.call("scoring/score", seen=sheet["lineup"], card=sheet["card"])
+
+
 def run_contest():
     rng, director = random.Random(1), eventually(lambda: signed_in("director"))
     details = {"name": "Nationals", "date": str(TODAY), "time_zone": TIME_ZONE}
     director.call("contest/create", details=details)
-    enter_routines(director, add_dancers(director, rng), rng)
+    roster = add_dancers(director, rng)
+    enter_routines(director, roster, rng)
     director.call("running_order/arrange")
-    director.call("entries/one", id=director.call("entries/list")[0]["id"])
+    lineup = director.call("entries/one", id=director.call("entries/list")[0]["id"])["lineup"]
+    director.call("routines/change_cast", seen=lineup, shown=proposal(roster, lineup["id"]))
 
-    winners = score_routines(invite_judge(director), rng)
+    judge = invite_judge(director)
+    winners = score_routines(judge, rng)
+    rescore_some(director, judge)
+    director.call("contest/overview")
     results = director.call("results/of")
     director.call("results/publish", seen=results["to_publish"])
     placings = results["placings"]
