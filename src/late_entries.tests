@@ -1,7 +1,7 @@
 // Scenes in which someone tries to enter a routine once scoring has begun.
 import tasks
 import test_tabs { css }
-import server/scenarios { becomes_true }
+import server/scenarios { becomes_true, wait }
 import ./entries
 import ./main { play }
 import ./results { publishing }
@@ -22,6 +22,7 @@ test "a form that was open when scoring began is refused, but the director can s
     tab.type("Title", "Moth")
     add_to_cast(tab, "Fay")
     give_score(day.jo, day.firefly, 80)
+    wait(each(0s, 15s))  // The page may or may not have heard of it by then.
     tab.click("Enter it")
     expect tab.has_text(css("form"), entries_closed)
     expect day.ann.send(Server.entries.list()).size == 2
