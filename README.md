@@ -2,9 +2,9 @@
 
 A web app for a studio's children's dance contest. It puts each routine in a division by the size and average age of its cast, and shows when a substitution would move it.
 
-- **The director** sets the date, keeps the roster and its birth dates, arranges the running order and publishes the results.
-- **Teachers** enter routines and watch the division take shape as they choose a cast. For each dancer they see which stand-ins would keep the routine where it is. Afterward they read the judge's comments and print certificates.
-- **A judge** scores on the day. Each routine earns bronze, silver or gold, and a division with several entries gets a winner.
+- **The director** sets the date, keeps the roster and its birth dates, arranges the running order, clears a score that went on the wrong sheet, and publishes the results.
+- **Teachers** enter routines until scoring begins, and watch the division take shape as they choose a cast. For each dancer they see which stand-ins would keep the routine where it is. Afterward they read the judge's comments and print certificates.
+- **A judge** scores on the day, unless they have a routine in the contest. Each routine earns bronze, silver or gold, and a division with several entries gets a winner.
 
 [NOTES.md](NOTES.md) has the rules, and the choices that the brief left open.
 
@@ -17,6 +17,7 @@ Open http://127.0.0.1:8081, sign in as the director, and set up the contest. Cho
 
     stet prove             # proves the claims
     stet test --scripts    # runs the tests, and the built server (this also needs Python 3)
+    slow/planted_edits.py  # checks that the proofs refuse code that moves a routine unwarned
     stet accept            # records the saved types, after they change
 
 share/ has the rules for ages, divisions and awards, which the server and the page both use. src/ is the server: start with state.stet, rules.stet and access.stet. site/ is the page.
@@ -38,23 +39,25 @@ The proofs take on trust Stet's libraries, which store the rows, know the time z
 These stop at the server's reply. Drawing it, which includes each band, is only tested. So are names, titles, the order of a list, the ages in the roster, a routine's list of rivals, and the director's previews.
 
 **Every change that the server can make,** including any that's added later (src/rules.stet):
-- A new cast lands in the division that's saved with it as having been shown. Entering a routine and changing a cast save the one that the page sent. That the page really shows it first is only tested, and no proof can stop new code from making one up.
-- Until the results are published, everyone in a cast has a birth date on the roster, and a score's division fits its cast's ages.
-- Once a routine is scored, its cast and the division saved with its score stay as they are, and neither it nor its score can be removed. Nor can the contest's date or time zone change.
-- Only a judge scores, never a routine that they entered, and only the same judge corrects it.
+- A new cast is one that a page sent for that routine, and lands in the division that the page sent with it. The two come as a `calls.Seen`, which src/main.stet forbids the server to make, so a mutation that works them out for itself is refused in any file. That wouldn't stop code that forged one by decoding it, or sent an earlier one again for the same routine or a new one. That the page really shows the division first is only tested.
+- Until the results are published, everyone in a cast has a birth date on the roster, and the division that a routine was scored in fits its cast's ages.
+- Once a routine has been scored, its cast and division stay as they are, even if the score is cleared. It can't be withdrawn while it has a score, and after a clearing only the director can withdraw it.
+- While the contest has a routine that was scored, even one that was cleared, only the director enters a routine, and the contest's date and time zone don't change.
+- Only a judge scores, and only the same judge corrects it. Only the director clears a score.
+- Nobody gives or corrects a score in a contest where they have a routine, or enters a routine in one where their score stands. Data from an earlier release may already have someone who did both.
 - A contest's starting time is saved as the start of its date in its time zone, and nothing is scored before that.
 - Only the director changes the contest, the running order or the roster, and only its teacher or the director changes a routine.
 - A routine stays with its contest and the person who entered it, and a running order is saved with only its own contest's routines.
-- Results are published only when every routine is scored, and one contest is held at a time.
+- Results are published only when every routine has a score, and one contest is held at a time.
 - A published contest, its routines, its scores and its running order never change.
 
-To these rules a cast is a list of entries on the roster, and not of names. So they let the director rename a dancer in a scored or published routine, which changes the results and the certificates (NOTES.md). A server that refused every change would keep them too. That fair changes are accepted is only tested.
+To these rules a cast is a list of entries on the roster, and not of names. So they let the director rename a dancer in a scored or published routine, which changes the results and the certificates (NOTES.md). A person is an account to them, so they can't tell if someone has two. A server that refused every change would keep them too. That fair changes are accepted is only tested.
 
-**What's saved:** a new contest's date, a new dancer's birth date and a first score's marks are saved as they were sent, and a corrected birth date or score as the reply says. Reading a pasted list, merging a correction and changing the contest's date are only tested.
+**What's saved:** a new contest's date, a new dancer's birth date and a first score's marks are saved as they were sent, and a corrected birth date or score as the reply says. Clearing removes just that routine's score, and only if its marks, comment and revision are those that the director's page sent back. That each change gives a score a new revision is only tested. So are reading a pasted list, merging a correction and changing the contest's date.
 
 **Secrets** (src/privacy.stet and src/state.stet):
 - No reply or refusal from the queries about the contest tells anyone but the director more of a birth date than the age on the contest date, and the divisions that follow. A judge gets only the divisions.
-- Nor does one tell a teacher anything of a score's marks, comment or judge before the results are published. Afterward, they learn only the total of someone else's routine.
+- Nor does one tell a teacher anything of a score's marks, comment or judge before the results are published. They do see that it was scored or cleared. Afterward, they learn only the total of someone else's routine.
 - Code outside src/state.stet can only read a birth date, or try out another birth date or contest date, for a caller whom src/access.stet says is the director. This covers queries that are added later.
 
 The first two cover the queries that src/privacy.stet lists, which are all of today's that read the contest. They take the dancers' names and the roster's order to be public, so it's only tested that a pasted list gives no birth date away through those. They say nothing of how long a reply takes. Each is about one moment, so a teacher who sees ages on several contest dates can still narrow down a birthday (NOTES.md). Mutations' replies, and what a new method in src/state.stet might give away, are only tested.
@@ -66,7 +69,7 @@ The first two cover the queries that src/privacy.stet lists, which are all of to
 
 ## What's only tested
 - The rest of who can see what. Tests play a scene twice with a different birth date, age, score or comment, and compare what outsiders are sent by every export. One follows a birthday through a postponement, scoring, publishing and the next contest. Another tries every call as each role.
-- Everything on the page, including the warnings, the stand-ins and the certificates.
+- Everything on the page, including the warnings, the stand-ins, the certificates, the question before a score is cleared, and the reasons why someone can't enter or score.
 - The limits on dates and names, and the notices to teachers.
 - That an unsaved card or cast outlasts a reload or a link.
 - Out-of-date screens, simultaneous changes, lost replies and restarts.
@@ -86,6 +89,6 @@ Stet's pages are experimental.
 For a hosting service, run `stet release --verify --target x86_64-linux-gnu` and then `stet deploy docker`, which adds a Dockerfile and out/backup. Ship everything in out/, and give it these settings. `stet doc DEPLOY BACKUPS` has the rest.
 - HOST=0.0.0.0 serves other machines, and PORT is 8080 by default. HOSTS lists the names that people call it by, separated by commas, such as showcase.example.com or a router's nas.lan or nas.fritz.box. The server refuses any other, apart from an address or a local name such as localhost.
 - STET_BEHIND_PROXY=https says that a proxy in front of it handles TLS. With no proxy, as on a local network, set it to `none`. Passwords and cookies then travel unencrypted.
-- DATA is the folder that it saves in, which has to be on a disk that lasts. It holds children's birth dates unencrypted, so guard it and its backups. After the first start, set DATA_THERE=1, so that it won't start empty if that disk is missing. Back it up with `out/backup --from FOLDER --to NEW_FOLDER`, and never with cp.
+- DATA is the folder that it saves in, which has to be on a disk that lasts. It holds children's birth dates unencrypted, so guard it and its backups. A cleared score is gone from the app, but can stay in its log and in backups. After the first start, set DATA_THERE=1, so that it won't start empty if that disk is missing. Back it up with `out/backup --from FOLDER --to NEW_FOLDER`, and never with cp.
 - ADMIN_EMAIL and ADMIN_PASSWORD add the director. Use an address that's yours, since its mail can reset the password. If no director can sign in, a new address adds another.
 - SMTP is the mail relay's HOST:PORT, and SMTP_LOGIN is user:password@HOST if it needs a login. MAIL_FROM is the sender's address, and SITE_URL is where a mail's links lead.
