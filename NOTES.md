@@ -2,15 +2,15 @@
 
 ## Open questions
 Each has an answer for now, which the owner may want to change.
-- **Whose is a late entry that a teacher asked the director for?** The director's, like any routine that they enter. So that teacher can't recast it, read its comments or print its certificates, and could score it if made a judge. The other choice would be to let the director name its teacher.
-- **May a director who has a routine in the contest clear a rival's score?** They may, and can then withdraw the rival, since the ticket makes no exception. Refusing would leave a lone director unable to mend a wrong sheet after taking a late entry.
+- **Should a contest that was published before there were lengths show times?** It does, from the defaults, since the ticket gives those to all existing data. So its routines' screens show times that nobody planned, and that can't be changed.
 
 ## Rules that always hold
 Who may see and do what:
-- **The director** sets up the contest, keeps the roster, gives out roles, sets the running order, clears scores and publishes the results. They may enter routines and change anyone's, but can't score.
+- **The director** sets up the contest, keeps the roster, gives out roles, sets the running order with its timing and breaks, clears scores and publishes the results. They may enter routines and change anyone's, but can't score.
 - **A teacher** sees the dancers' names and ages and every routine, and enters, changes and withdraws their own.
 - **A judge** sees the routines and who is in them, but no dancer's age, and scores them.
 - **Someone who has joined but has no role yet** sees nothing of the contest.
+- Anyone who has a role can read and print the timetable and the call sheets. A sheet has no age, birth date or score.
 - Only the director sees birth dates.
 - Teachers see no score until the results are published. A judge's marks and comments then go only to the routine's own teacher.
 
@@ -27,11 +27,16 @@ Scores and results:
 - Nobody gives or corrects a score in a contest in which they have a routine, and nobody enters a routine in one where their score stands, even as a director. Earlier contests don't count, and scores that were saved before this rule stand.
 - A routine has at most one score, which only the judge who gave it can correct.
 - Only the director clears a score, never after the results are published, and not if it has changed since they were shown it. Its marks and comment are then gone, and any judge who may score can score the routine afresh.
-- Once a routine has been scored, its cast and division never change, even if the score is cleared. It can only be withdrawn while its score is cleared, and only by the director.
+- Once a routine has been scored, its cast, division and length never change, even if the score is cleared. It can only be withdrawn while its score is cleared, and only by the director.
 - Scoring has begun as long as the contest has a routine that was scored, even if that score was cleared. Then only the director can enter a routine, and the contest's date and time zone can't change.
 - Every routine that has a score earns a band on it, whatever the others get.
 - A division with two or more entries has a winner once they all have scores, and nobody in it scored higher. A lone entry doesn't win.
-- Results are published only when every routine has a score, and no score, routine or running order changes after that.
+- Results are published only when every routine has a score, and no score, routine, running order, setting, break or time changes after that.
+
+The timetable:
+- Nothing overlaps, every dancer has at least the changing time between routines, and no routine waits longer than that needs.
+- Every routine is in it exactly once, and has the same time on every screen and sheet.
+- Arranging never moves a routine that was scored, even if the score was cleared.
 
 ## Other rules
 The owner has decided these:
@@ -47,6 +52,14 @@ The owner has decided these:
 - Once scoring has begun, a teacher's screens say that entries have closed and to ask the director, and a form that was already open is refused in those words. They can still recast or withdraw their routines that were never scored.
 - A judge who has a routine in the contest is told at the desk that this is why they can't score.
 - The director confirms before a score is cleared. The routine's screen then says that the score was cleared and the cast is still locked.
+- A late entry is the director's, even if a teacher asked for it. A director who has a routine may clear any score.
+- A routine is 0:30 to 10:00 long, and 3:00 by default. The show starts at 10:00 by default, the changeover is 0 to 300 seconds (60), and the changing time is 0 to 30 minutes (5). Each contest begins with these defaults and no breaks.
+- A break has a title and lasts 1 to 120 minutes. A new one goes last. It has no number, and isn't scored.
+- The first item begins at the start. Each other is due when the one before ends, plus the changeover if both are routines. A routine then waits until all its dancers have had the changing time, and names those who weren't ready when it was due.
+- Clock times are rounded down to the minute, are marked if they're on a later day, and ignore daylight saving. They're only a plan, and have no bearing on when scoring opens.
+- Before a cast change or a swap is saved, the person is told of any wait that the routine would have, and how the show's end would move. That refuses nothing.
+- Arranging by age leaves the breaks where they are, and everything up to the last routine that was ever scored. Each other position gets the routine that could begin soonest, from the youngest age group that has any left. Ties go to the most dancers, and then to the earliest entered.
+- Each dancer on the roster who is in a routine has a call sheet. They're printed by name, one to a page.
 
 The brief and the tickets leave these to the app:
 - A score counts as changed if it was corrected, or cleared and given again, even if it ends up with the same marks.
@@ -59,7 +72,10 @@ The brief and the tickets leave these to the app:
 - A judge's unsaved card, a new routine and a change of cast stay on the device until they're saved or discarded, or the person signs out. A birth date that's being typed never does.
 - A routine's style has no bearing on its division.
 - If a change by the director moves a routine, its teacher gets a notice on their first screen until they dismiss it.
-- A new entry goes last in the running order. A dancer who is in two routines in a row is flagged as a quick change.
+- A new entry goes last in the running order, even after a break. A break that's last counts toward the show's end.
+- Clock times are on the 24-hour clock. A length is typed as minutes and seconds, such as 2:30, and a bare number is refused.
+- A swap is saved at one press if it keeps the division, leaves the routine with no wait and doesn't move the show's end. Any other asks first.
+- The running order and the call sheets are those of the latest contest. A routine from an earlier one keeps its time on its own screen.
 - A routine that won't be danced has to be withdrawn before the results can be published. Publishing can't be undone.
 - A scored routine's title and style can still be corrected, until the results are published.
 - One contest is held at a time. Once its results are published, the director can set up the next, which keeps the roster and the earlier results.
