@@ -70,6 +70,7 @@ The brief and the tickets leave these to the app:
 - A pasted list of dancers takes dates year first, and adds nobody if any line is wrong. A name may take several columns, but then can't have a digit, so a line with an age or a second date is refused.
 - A dancer can't be taken off the roster while they're in a cast, until the results are published.
 - A judge's unsaved card, a new routine and a change of cast stay on the device until they're saved or discarded, or the person signs out. A birth date that's being typed never does.
+- The desk says "Continue scoring" while any routine has a score, from any judge. If they've all been cleared, it says "Start scoring" again.
 - A routine's style has no bearing on its division.
 - If a change by the director moves a routine, its teacher gets a notice on their first screen until they dismiss it.
 - A new entry goes last in the running order, even after a break. A break that's last counts toward the show's end.

@@ -171,7 +171,7 @@ test "a cleared score takes its band and its win with it, and another judge scor
       and e.message.starts_with("Firefly hasn't been scored.")
 
     sheet = day.kit.open_tab("/scoring", browser: "tablet")
-    sheet.click("Start scoring")
+    sheet.click("Continue scoring")
     expect sheet.texts(css(".desk h2")) == ["1. Firefly"]
     mark(sheet, 30, 22, 20)
     sheet.click("Save and go on")

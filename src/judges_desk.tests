@@ -109,3 +109,16 @@ test "a teacher's screen locks the cast as soon as it's scored" {
     expect tab.is_visible("This routine has been scored, so its cast is locked.")
   })
 }
+
+test "the desk offers to continue once something is scored" {
+  play(() => {
+    day = studio.contest_day()
+    tab = day.jo.open_tab("/scoring")
+    expect tab.is_visible("Start scoring") and not tab.is_visible("Continue scoring")
+    studio.give_score(each(day.jo, day.kit), day.firefly, 80)
+    tab.reload()
+    expect not tab.is_visible("Start scoring")
+    tab.click("Continue scoring")
+    expect tab.address() == "/scoring/{day.comet}"
+  })
+}

@@ -71,7 +71,7 @@ test "a trio is listed by its dancers, and a group by its teacher" with test_tab
     (office, ann) = open_studio()
     _ = (enter(ann, "A", "Dee Eli Fay"), enter(ann, "B", "Dee Eli Fay Gus"))
     expect office.open_tab("/results").texts(css(".placing small"))
-      == ["Dee, Eli, and Fay", "4 dancers with Ann"]
+      == ["Dee, Eli, and Fay", "4 dancers · Ann"]
   })
 }
 

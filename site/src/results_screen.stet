@@ -130,6 +130,6 @@ view DivisionResults(division: Division, placings: List<Placing>) {
 
 // Who to call on stage. A group goes by its teacher's name.
 fn billing(entry: Entry) -> Text {
-  if entry.cast.size > 3 { return "{entry.cast.size} dancers with {entry.teacher}" }
+  if entry.cast.size > 3 { return "{entry.cast.size} dancers · {entry.teacher}" }
   locale.list(entry.cast.map(performer => performer.name))
 }

@@ -17,7 +17,9 @@ view ScoringStart() at "/scoring" in Shell {
     <div class="empty">
       if @next is some(sheet) {
         <p>"Next up is {sheet.entry.title}."</p>
-        <a class="button primary" href="/scoring/{sheet.entry.id}">"Start scoring"</a>
+        <a class="button primary" href="/scoring/{sheet.entry.id}">
+          {if @panel.sheets.any(it => it.entry.is_scored) { "Continue scoring" } else { "Start scoring" }}
+        </a>
       } else if @panel.refusal is some(reason) {
         <p>{reason}</p>
       } else if not @panel.has_started {
