@@ -1,6 +1,7 @@
 // The routines that have been entered, as the screens show them.
 import server/backend { User }
 import ../share/divisions { Division }
+import ../share/lengths { Length }
 import ../share/styles { Style }
 import ./access
 import ./access { Caller }
@@ -21,6 +22,7 @@ pub data Entry {
   key id: Text,
   title: Title,
   style: Style,
+  length: Length,
   teacher: Text,
   is_mine: Bool,
   cast: List<Performer>,
@@ -72,6 +74,7 @@ pub fn entry(db: State, caller: Caller, id: Str, routine: Routine) -> Entry {
     id,
     title: routine.title,
     style: routine.style,
+    length: routine.length,
     teacher: account.name_of(db, routine.teacher_id),
     is_mine: caller.owns(routine),
     cast: routine.cast.map(dancer_id => performer(db, dancer_id)),

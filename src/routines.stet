@@ -1,6 +1,7 @@
 // What a teacher does with a routine.
 import calls { Edit, Seen }
 import server/backend { Tx }
+import ../share/lengths { Length, usual_length }
 import ../share/styles { Style }
 import ./access
 import ./entries
@@ -11,7 +12,7 @@ pub type Cast = state.Cast
 pub type Proposal = state.Proposal
 pub type Title = state.Title
 
-pub data Details { title: Title, style: Style }
+pub data Details { title: Title, style: Style, length: Length = usual_length }
 
 // `shown` has the division that the page showed for this cast. It never decides the division.
 export mutation enter(
@@ -29,7 +30,7 @@ export mutation enter(
   access.permit_entry(db, caller)
   check_proposal(db, none, shown.value)
   (id, cast, division) = (tx.new_id(), shown.value.cast, shown.value.division)
-  Details { title, style } = details
+  Details { title, style, length } = details
   db.routines.insert(id, Routine {
     contest: db.contest_number(),
     teacher_id: caller.id,
@@ -38,6 +39,7 @@ export mutation enter(
     cast,
     known_division: division,
     shown_division: division,
+    length,
   })
 
   db.proposals.put(id, shown)
@@ -46,8 +48,16 @@ export mutation enter(
 
 export mutation update(edit db: State, edit tx: Tx, id: Text, change: Edit<Details>) -> Details {
   saved = access.routine_to_change(db, access.writer(tx), id)
-  details = change.over(Details { title: saved.title, style: saved.style })
-  db.routines.put(id, Routine { ..saved, title: details.title, style: details.style })
+  details = change.over(Details { title: saved.title, style: saved.style, length: saved.length })
+  Details { title, style, length } = details
+  if length != saved.length and db.scored_in(id, saved) is not none {
+    fail calls.invalid(
+      "That routine has been scored, so its length is locked at {saved.length}.",
+      field: "length",
+    )
+  }
+
+  db.routines.put(id, Routine { ..saved, title, style, length })
   details
 }
 

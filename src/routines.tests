@@ -96,7 +96,8 @@ test "a teacher renames a routine, and then withdraws it" with scenarios, test_t
     tab.type("Title", "Glowworm")
     tab.type("Style", "ballet")
     tab.click("Save")
-    expect tab.texts(css("header hgroup > *")) == ["Glowworm", "Ballet · Ann Junior Solo"]
+    expect tab.texts(css("header hgroup > *"))
+      == ["Glowworm", "Ballet · 3:00 long · Ann Junior Solo"]
 
     tab.click("Withdraw")
     tab.click("Withdraw it")

@@ -114,6 +114,12 @@ pub State is saved_state.Stored {
     )
     proved require kept_casts
 
+    kept_lengths = tx.keeps_rule(
+      "a routine that was scored keeps its length",
+      keeps_scored_lengths(before, after),
+    )
+    proved require kept_lengths
+
     kept_results =
       tx.keeps_rule("published results are final", keeps_what_was_published(before, after))
     proved require kept_results
@@ -294,6 +300,13 @@ fn keeps_what_was_scored(before: State, after: State, role: Role) -> Bool {
   })
 
   keeps_casts and keeps_divisions
+}
+
+fn keeps_scored_lengths(before: State, after: State) -> Bool {
+  after.routines.all_changes(before.routines, (id, was, now) => {
+    (some(saved), some(new)) = (was, now) else return true
+    new.length == saved.length or (not before.scores.has(id) and saved.cleared_in is none)
+  })
 }
 
 fn keeps_what_was_published(before: State, after: State) -> Bool {

@@ -13,6 +13,7 @@ import server/store
 import ../share/ages { Age, age_on }
 import ../share/awards { Marks }
 import ../share/divisions { Division, place }
+import ../share/lengths { Length, usual_length }
 import ../share/styles { Style }
 import ./access { Caller }
 import ./roles
@@ -55,6 +56,7 @@ pub data Routine {
   known_division: Division,
   shown_division: Division? = none,
   cleared_in: Division? = none,
+  length: Length = usual_length,
 }
 
 // A cast that someone has chosen, with the division that their page showed for it. `routine_id` is

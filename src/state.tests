@@ -341,6 +341,18 @@ test "a routine that was scored keeps its cast and its division" {
   expect broken_rule("di", :director, db => db.scores.remove("swan")) == rule
 }
 
+test "a routine that was scored keeps its length" {
+  (before, length) = (each(sample_state(), cleared_state()), Length { seconds: 90 })
+  firefly = Routine { ..solo_by("ann", "zoe"), length }
+  swan = before.routines.get("swan") else panic("it's entered")
+  role = each(Role.teacher, :director)
+  expect broken_rule("ann", role, before: before, db => db.routines.put("firefly", firefly)) == ""
+  expect broken_rule("ann", role, before: before, db => db.routines.put("swan", Routine {
+    ..swan,
+    length,
+  })) == "a routine that was scored keeps its length"
+}
+
 // The contest, correctly moved to the next day and to Tokyo.
 fn moved_contests() -> (Contest, Contest) {
   (held, next_day) = (sample_contest(), Date { ..contest_day, day: 21 })

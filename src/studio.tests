@@ -1,8 +1,9 @@
 // A small studio for scenes to start from. Its dancers go up in age through the alphabet.
-import calls { ExportCall, Seen }
+import calls { Edit, ExportCall, Seen }
 import server/scenarios { TestClient, wait }
 import ../share/awards { Marks, Total }
 import ../share/divisions { Division, place }
+import ../share/lengths { Length }
 import ./contest { set_up_contest }
 import ./dancers { find_dancer }
 import ./entries { Entry, Lineup }
@@ -45,10 +46,13 @@ pub fn proposed(cast: Cast, division: Division, routine_id: Text? = none) -> See
   Seen.of(Proposal { routine_id, cast, division })
 }
 
+fn length_of(text: Str) -> Length { Length.read(text) else panic("not a length") }
+
 // Returns the new routine's id.
-pub fn enter(owner: TestClient, title: Str, names: Str) -> Text {
+pub fn enter(owner: TestClient, title: Str, names: Str, length: Str = "3:00") -> Text {
   (cast, division) = cast_of(owner, names)
-  owner.send(Server.routines.enter(proposed(cast, division), Details { title, style: :jazz }))
+  details = Details { title, style: :jazz, length: length_of(length) }
+  owner.send(Server.routines.enter(proposed(cast, division), details))
 }
 
 pub fn entry_of(viewer: TestClient, id: Str) -> Entry {
@@ -63,6 +67,13 @@ pub fn seen_by(viewer: TestClient, id: Str) -> Seen<Lineup> {
 pub fn recast(viewer: TestClient, id: Str, names: Str) -> ExportCall<()> {
   (cast, division) = cast_of(viewer, names)
   Server.routines.change_cast(seen_by(viewer, id), proposed(cast, division, routine_id: id))
+}
+
+// The call that `viewer`'s page would make now, to give a routine this length.
+pub fn resizing(viewer: TestClient, id: Str, length: Str) -> ExportCall<Details> {
+  entry = entry_of(viewer, id)
+  was = Details { title: entry.title, style: entry.style, length: entry.length }
+  Server.routines.update(id, Edit.of(was, Details { ..was, length: length_of(length) }))
 }
 
 pub fn names_in(viewer: TestClient, id: Str) -> Text {
@@ -105,6 +116,27 @@ pub fn contest_day() -> ContestDay {
   (firefly, comet) = (enter(ann, "Firefly", "Dee"), enter(bo, "Comet", "Eli"))
   wait_for_the_day()
   ContestDay { office, ann, bo, jo, kit, firefly, comet }
+}
+
+pub data Show {
+  office: TestClient,
+  ann: TestClient,
+  bo: TestClient,
+  jo: TestClient,
+  firefly: Text,
+  comet: Text,
+  pair: Text,
+  storm: Text,
+}
+
+// It's the contest date, and Ann has entered four routines. Bo is a teacher, and Jo a judge.
+pub fn four_routines() -> Show {
+  ((office, ann), bo, jo) = (open_studio(), teacher("Bo"), judge("Jo"))
+  firefly = enter(ann, "Firefly", "Dee", length: "2:00")
+  comet = enter(ann, "Comet", "Eli", length: "2:30")
+  (pair, storm) = (enter(ann, "Pair", "Dee Eli"), enter(ann, "Storm", "Jun"))
+  wait_for_the_day()
+  Show { office, ann, bo, jo, firefly, comet, pair, storm }
 }
 
 pub const entries_closed = "Entries have closed, because scoring has begun. Ask the director."

@@ -3,6 +3,7 @@ import drafts
 import editing { Draft }
 import router
 import widgets/toasts
+import ../../share/lengths { Length }
 import ../../share/styles { Style }
 import ../../src/contest { Overview }
 import ../../src/dancers
@@ -52,6 +53,7 @@ view EntryScreen() at "/routines/new" in Shell {
     >
       <Field label="Title" value={edit @draft.details.title} required autocomplete="off" autofocus/>
       <label>"Style" <select value={edit @draft.details.style}><StyleOptions/></select></label>
+      <LengthField length={edit @draft.details.length}/>
       <CastPicker roster={@roster} ids={@cast_ids} on.change={@draft.cast_ids.set(value)}/>
       <drafts.Autosave name="routine"/>
       <footer>
@@ -73,6 +75,28 @@ view EntryScreen() at "/routines/new" in Shell {
 
 pub view EntryRefusal(overview: Overview?) {
   if overview?.entry_refusal is some(reason) { <p class="alert" role="status">{reason}</p> }
+}
+
+pub view LengthField(edit length: Draft<Length>, is_locked: Bool = false) {
+  <div>
+    <label>
+      "Length"
+      <input
+        aria-label="Length"
+        value={edit @length}
+        readonly={is_locked}
+        required
+        autocomplete="off"
+      />
+      <small>
+        if is_locked {
+          "It's locked, since the routine has been scored."
+        } else {
+          "Minutes and seconds, from 0:30 to 10:00."
+        }
+      </small>
+    </label>
+  </div>
 }
 
 pub view StyleOptions() {

@@ -3,13 +3,13 @@ import calls
 import editing { Draft }
 import router
 import widgets/dialog
-import ../../src/entries { Entry, Lineup }
+import ../../src/entries { Entry, RoutinePage }
 import ../../src/routines { Details }
 import ../../src/scoring { Card, GivenScore }
 import ./badges { BandBadge, DivisionBadge }
 import ./cast_card { CastCard, ClearedNotice }
 import ./division_card { DivisionCard }
-import ./entry_screen { StyleOptions }
+import ./entry_screen { LengthField, StyleOptions }
 import ./layout { Field }
 import ./score_forms { MarksGiven }
 import ./shell { Shell }
@@ -22,10 +22,13 @@ view RoutineScreen(id: Text) at "/routines/{id}" in Shell {
   <header>
     <hgroup>
       <h1>{@entry.title}</h1>
-      <p>"{@entry.style.label} · {@entry.teacher} " <DivisionBadge division={@entry.division}/></p>
+      <p>
+        "{@entry.style.label} · {@entry.length} long · {@entry.teacher} "
+        <DivisionBadge division={@entry.division}/>
+      </p>
     </hgroup>
     if @shown.may_edit {
-      <RoutineButtons entry={@entry} lineup={@shown.lineup} may_withdraw={@shown.may_withdraw}/>
+      <RoutineButtons shown={@shown}/>
     }
   </header>
   if @shown.is_cleared { <ClearedNotice/> }
@@ -86,13 +89,13 @@ view Rivals(rivals: List<Entry>) {
   </div>
 }
 
-view RoutineButtons(entry: Entry, lineup: Lineup, may_withdraw: Bool) {
-  live decision = calls.deciding_on(lineup)
+view RoutineButtons(shown: RoutinePage) {
+  live decision = calls.deciding_on(shown.lineup)
   var is_editing = false
 
   fn withdraw() {
     is_sure = await dialog.confirm(
-      "Withdraw {entry.title}?",
+      "Withdraw {shown.entry.title}?",
       detail: "It will be taken out of the contest.",
       accept: "Withdraw it",
       is_destructive: true,
@@ -103,16 +106,23 @@ view RoutineButtons(entry: Entry, lineup: Lineup, may_withdraw: Bool) {
   }
 
   <button on.click={@is_editing = true}>"Edit details"</button>
-  if may_withdraw {
+  if shown.may_withdraw {
     <button on.click={await withdraw()}>"Withdraw"</button>
   }
   if @is_editing {
-    <DetailsDialog entry={entry} on.close={@is_editing = false}/>
+    <DetailsDialog
+      entry={shown.entry}
+      was_scored={shown.entry.is_scored or shown.is_cleared}
+      on.close={@is_editing = false}
+    />
   }
 }
 
-view DetailsDialog(entry: Entry, on.close) {
-  var draft = Draft.of(Details { title: entry.title, style: entry.style })
+view DetailsDialog(entry: Entry, was_scored: Bool, on.close) {
+  var draft = Draft.of(Details { title: entry.title, style: entry.style, length: entry.length })
+
+  // If the score comes in after another length was typed, the field stays open to put it back.
+  live is_locked = was_scored and @draft.length.value() == entry.length
 
   <dialog.Dialog aria-label="Details" on.close={on.close()}>
     <form
@@ -126,6 +136,7 @@ view DetailsDialog(entry: Entry, on.close) {
       <h2>"Details"</h2>
       <Field label="Title" value={edit @draft.title} required autocomplete="off"/>
       <label>"Style" <select value={edit @draft.style}><StyleOptions/></select></label>
+      <LengthField length={edit @draft.length} is_locked={@is_locked}/>
       <footer>
         <button type="button" on.click={on.close()}>"Cancel"</button>
         <button class="primary">"Save"</button>

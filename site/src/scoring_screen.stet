@@ -18,7 +18,13 @@ view ScoringStart() at "/scoring" in Shell {
       if @next is some(sheet) {
         <p>"Next up is {sheet.entry.title}."</p>
         <a class="button primary" href="/scoring/{sheet.entry.id}">
-          {if @panel.sheets.any(it => it.entry.is_scored) { "Continue scoring" } else { "Start scoring" }}
+          {
+            if @panel.sheets.any(it => it.entry.is_scored) {
+              "Continue scoring"
+            } else {
+              "Start scoring"
+            }
+          }
         </a>
       } else if @panel.refusal is some(reason) {
         <p>{reason}</p>
