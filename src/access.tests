@@ -31,6 +31,7 @@ test "each route keeps users apart" with scenarios {
     :shared("/_calls/dancers/list"),
     :shared("/_calls/entries/*"),
     :shared("/_calls/results/of"),
+    :shared("/_calls/running_order/current"),
     :shared_input("/_calls/routines/*", "cast"),
   ])
 }
@@ -49,9 +50,9 @@ const for_everyone = """
   /_calls/entries/list /_calls/moves/unseen
   """
 
-const for_teachers = "/_calls/entries/* /_calls/results/of /_calls/dancers/list /_calls/routines/* /_calls/moves/acknowledge"
+const for_teachers = "/_calls/entries/* /_calls/running_order/current /_calls/results/of /_calls/dancers/list /_calls/routines/* /_calls/moves/acknowledge"
 
-const for_judges = "/_calls/entries/* /_calls/results/of /_calls/scoring/panel /_calls/scoring/score /_calls/scoring/correct"
+const for_judges = "/_calls/entries/* /_calls/running_order/current /_calls/results/of /_calls/scoring/panel /_calls/scoring/score /_calls/scoring/correct"
 
 // This is called for each of two teachers, on one server. The first one's score would close the
 // entries for the second, so if the scores are kept, each makes their entries as a director.

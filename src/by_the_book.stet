@@ -1,5 +1,5 @@
-// The rules for divisions, said of the saved rows. Claims compare the server's answers with these,
-// so they don't call the code in state.stet. None of this is built into the program.
+// The rules for divisions and times, said of the saved rows. Claims compare the server's answers
+// with these, so they don't call the code in state.stet. None of this is built into the program.
 part of state
 
 pub spec fn State.born(self, dancer_id: Str) -> Date? {
@@ -44,6 +44,40 @@ pub spec fn State.has_won(self, id: Str) -> Bool {
   (any other_id: Text { @are_rivals(id, other_id) }) and every other_id: Text {
     if @are_rivals(id, other_id) { @total_of(other_id) is some(theirs) and theirs <= own }
   }
+}
+
+// Whether this is one of a contest's routines or breaks, with the cast and length that are saved.
+pub spec fn State.is_in_show(self, contest_number: Int, item: Item) -> Bool {
+  if item.is_break {
+    item.cast.is_empty()
+      and @plans.row(contest_number) is some(plan)
+      and any pause in plan.breaks { pause.id == item.id and pause.minutes * 60 == item.seconds }
+  } else {
+    @routines.row(item.id) is some(routine)
+      and routine.contest == contest_number
+      and routine.cast == item.cast
+      and routine.length.seconds == item.seconds
+  }
+}
+
+// Whether these have each of a contest's routines just once, at times that follow the rules.
+pub spec fn State.is_timetable(self, contest_number: Int, slots: [Slot]) -> Bool {
+  has_every_routine = every id: Text {
+    if @routines.row(id)?.contest == contest_number {
+      any slot in slots { slot.item.id == id and not slot.item.is_break }
+    }
+  }
+
+  has_none_twice = every j in 0..slots.size {
+    every i in 0..j {
+      slots[i].item.is_break or slots[j].item.is_break or slots[i].item.id != slots[j].item.id
+    }
+  }
+
+  has_every_routine
+    and has_none_twice
+    and (every slot in slots { @is_in_show(contest_number, slot.item) })
+    and keeps_time(@plans.row(contest_number)?.settings else usual_settings, slots)
 }
 
 // What's true of the saved rows between changes. `State.invariants` tests it, and `State.rules`

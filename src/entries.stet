@@ -3,6 +3,7 @@ import server/backend { User }
 import ../share/divisions { Division }
 import ../share/lengths { Length }
 import ../share/styles { Style }
+import ../share/timetable { Slot, slot_of }
 import ./access
 import ./access { Caller }
 import ./account
@@ -41,6 +42,7 @@ pub data Lineup { key id: Text, cast: List<Text>, division: Division }
 pub data RoutinePage {
   entry: Entry,
   lineup: Lineup,
+  slot: Slot,
   dancers: List<Dancer>,
   available: List<Dancer>,
   rivals: List<Entry>,
@@ -125,6 +127,7 @@ export query one(user: User, db: State, id: Text) -> RoutinePage {
   RoutinePage {
     entry: entry(db, caller, id, routine),
     lineup: lineup(db, id, routine),
+    slot: slot_of(db.timetable(routine.contest), id),
     dancers: routine.cast.filter_map(
       dancer_id => roster.first_where(it => it.id == dancer_id).map(it => copy it)
     ),

@@ -16,6 +16,7 @@ import ./moves
 import ./results
 import ./roles
 import ./roles { Role }
+import ./running_order
 import ./scoring
 import ./state { Comment, Routine, Score, State }
 
@@ -30,6 +31,7 @@ spec fn look_alike(a: State, b: State, user_id: Str, role: Role) -> Bool {
     and identical(a.dancers, b.dancers)
     and identical(a.routines, b.routines)
     and identical(a.running_orders, b.running_orders)
+    and identical(a.plans, b.plans)
     and (role is not :teacher or every id: Text { age_in(a, id) == age_in(b, id) })
     and (every id: Text { division_in(a, id) == division_in(b, id) })
     and (every id: Text { a.scores.row(id)?.division == b.scores.row(id)?.division })
@@ -144,6 +146,15 @@ pub fn program_agrees(a: State, b: State, user: User) -> ProofOnly<Bool> fails n
   agree(a, b, db => entries.list(user, db))
 }
 
+pub fn timetable_agrees(a: State, b: State, user: User) -> ProofOnly<Bool> fails nothing {
+  proved require look_alike(a, b, user.id, roles.with_rank(user.role))
+  claim result
+
+  proof same_entries(a, b, access.reader(user))
+  proof same_timetable(a, b, a.contests.size())
+  agree(a, b, db => running_order.current(user, db))
+}
+
 pub fn routine_agrees(a: State, b: State, user: User, id: Text) -> ProofOnly<Bool> fails nothing {
   proved require look_alike(a, b, user.id, roles.with_rank(user.role))
   claim result
@@ -154,6 +165,7 @@ pub fn routine_agrees(a: State, b: State, user: User, id: Text) -> ProofOnly<Boo
   proof same_divisions(a, b, caller)
   if a.routines.get(id) is some(routine) {
     proof same_rivals(a, b, caller, id, routine)
+    proof same_timetable(a, b, routine.contest)
   }
 
   proof same_score(a, b, caller, id)
@@ -188,6 +200,7 @@ pub fn panel_agrees(a: State, b: State, user: User, now: Now) -> ProofOnly<Bool>
 
   proof same_entries(a, b, access.reader(user))
   proof same_program(a, b)
+  proof same_timetable(a, b, a.contests.size())
   agree(a, b, db => scoring.panel(user, db, now))
 }
 
@@ -261,6 +274,16 @@ proof fn same_program(a: State, b: State) {
   )
   claim if a.program() returns first {
     if b.program() returns second { identical(first, second) }
+  }
+}
+
+proof fn same_timetable(a: State, b: State, number: Int) {
+  require identical(
+    (a.routines, a.running_orders, a.plans),
+    (b.routines, b.running_orders, b.plans),
+  )
+  claim if a.timetable(number) returns first {
+    if b.timetable(number) returns second { identical(first, second) }
   }
 }
 

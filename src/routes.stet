@@ -3,6 +3,7 @@ import server/backend
 import server/http
 import ./account
 import ./account_mail
+import ./breaks
 import ./contest
 import ./dancers
 import ./entries
@@ -26,6 +27,7 @@ pub fn config() -> http.Config {
 // A file's add_routes serves its queries and mutations.
 pub fn add(edit router: backend.Router) {
   account.add_routes(edit router)
+  breaks.add_routes(edit router)
   contest.add_routes(edit router)
   dancers.add_routes(edit router)
   entries.add_routes(edit router)

@@ -17,6 +17,7 @@ pub State is saved_state.Stored {
       routines: _,
       proposals: _,
       running_orders: _,
+      plans: _,
       scores: _,
     } = after
 
@@ -73,8 +74,8 @@ pub State is saved_state.Stored {
     proved require kept_proposals
 
     kept_orders = tx.keeps_rule(
-      "a running order lists its own contest's routines",
-      orders_own_routines(before, after),
+      "a running order lists its own contest's routines and breaks",
+      orders_own_items(before, after),
     )
     proved require kept_orders
 
@@ -172,6 +173,7 @@ pub State is saved_state.Stored {
 fn leaves_contests(before: State, after: State) -> Bool {
   after.contests.all_changes(before.contests, (_, _, _) => false)
     and after.running_orders.all_changes(before.running_orders, (_, _, _) => false)
+    and after.plans.all_changes(before.plans, (_, _, _) => false)
 }
 
 fn leaves_roster(before: State, after: State) -> Bool {
@@ -224,10 +226,11 @@ fn casts_as_sent(before: State, after: State) -> Bool {
   })
 }
 
-// A routine that's withdrawn later stays in the saved order, where `State.program` skips it.
-fn orders_own_routines(before: State, after: State) -> Bool {
+// One that's withdrawn or removed later stays in the saved order, where it's skipped.
+fn orders_own_items(before: State, after: State) -> Bool {
   after.running_orders.all_changes(before.running_orders, (number, _, now) => {
-    now is some(order) and order.all(id => after.routines.get(id)?.contest == number)
+    now is some(order)
+      and order.all(id => after.routines.get(id)?.contest == number or after.has_break(number, id))
   })
 }
 
@@ -324,6 +327,7 @@ fn keeps_what_was_published(before: State, after: State) -> Bool {
       before.running_orders,
       (number, _, _) => not before.is_published(number),
     )
+    and after.plans.all_changes(before.plans, (number, _, _) => not before.is_published(number))
 }
 
 fn is_final(db: State, routine: Routine?) -> Bool {

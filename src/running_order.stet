@@ -1,56 +1,160 @@
-// The order in which the routines go on stage, which the director sets.
-import server/backend { Tx }
-import ../share/divisions { Division }
+// The order in which the routines and breaks go on stage, and their times. The director sets both.
+import calls { Edit }
+import server/backend { Tx, User }
+import ../share/divisions { AgeGroup }
+import ../share/timetable { Item, Settings, Slot, Stage }
 import ./access
-import ./state { State }
+import ./access { Caller }
+import ./breaks
+import ./breaks { ListedBreak }
+import ./entries
+import ./entries { Entry }
+import ./roles
+import ./state { Routine, State }
 
-// Puts a routine just before another, or last if there's none.
+pub type Billing = routine(Entry) | pause(ListedBreak)
+
+pub data Row { key id: Text, slot: Slot, billing: Billing }
+pub data Timetable { settings: Settings, rows: List<Row> }
+
+// The page draws the running order, the call sheets and its advice on a cast from this.
+export query current(user: User, db: State) -> Timetable {
+  claim succeeds == (roles.with_rank(user.role) is not :waiting)
+  claim if succeeds {
+    db.is_timetable(db.contests.size(), result.rows.map(row => row.slot))
+  }
+
+  caller = access.reader(user)
+  caller.permit(:see_contest)
+  slots = db.timetable(db.contest_number())
+  rows = slots.map(slot => Row { id: slot.item.id, slot, billing: billing(db, caller, slot.item) })
+  prove identical(rows.map(row => row.slot), slots)
+  Timetable { settings: db.plan(db.contest_number()).settings, rows }
+}
+
+fn billing(db: State, caller: Caller, item: Item) -> Billing {
+  if item.is_break {
+    plan = db.plan(db.contest_number())
+    saved = plan.breaks.first_where(pause => pause.id == item.id) else panic("it's in the plan")
+    return :pause(breaks.listed(saved))
+  }
+
+  routine = db.routines.get(item.id) else panic("it's entered")
+  :routine(entries.entry(db, caller, item.id, routine))
+}
+
+export mutation set_timing(edit db: State, edit tx: Tx, change: Edit<Settings>) -> Settings {
+  _ = access.open_contest(db, access.writer(tx), :run_contest)
+  var plan = db.plan(db.contest_number())
+  settings = change.over(plan.settings)
+  plan.settings = settings
+  db.plans.put(db.contest_number(), plan)
+  settings
+}
+
+// Puts a routine or a break just before another, or last if there's none.
 export mutation move(edit db: State, edit tx: Tx, id: Text, before: Text?) {
   caller = access.writer(tx)
   _ = access.open_contest(db, caller, :run_contest)
-  _ = access.current_routine(db, caller, id)
+  check_in_show(db, caller, id)
   if before == id { return }
-  if before is some(next_id) { _ = access.current_routine(db, caller, next_id) }
+  if before is some(next_id) { check_in_show(db, caller, next_id) }
 
-  var order = db.program().map(((other, _)) => copy other).filter(other => other != id)
+  number = db.contest_number()
+  var order = db.items(number).map(item => item.id).filter(other => other != id)
 
   // The rule on running orders needs this.
-  prove every other in order { db.routines.row(other)?.contest == db.contest_number() }
+  prove every other in order {
+    db.routines.row(other)?.contest == number or db.has_break(number, other)
+  }
+
   order.insert(order.find_where(other => other == before) else order.size, id)
-  db.running_orders.put(db.contest_number(), order)
+  db.running_orders.put(number, order)
+}
+
+fn check_in_show(db: State, caller: Caller, id: Str) {
+  if db.has_break(db.contest_number(), id) { return }
+  if id.starts_with(breaks.id_prefix) { fail calls.not_found(breaks.removed_refusal) }
+  _ = access.current_routine(db, caller, id)
 }
 
 export mutation arrange(edit db: State, edit tx: Tx) {
   _ = access.open_contest(db, access.writer(tx), :run_contest)
-  acts = db.entered().map(((id, routine)) => {
-    Act { id, division: db.division_of(id, routine), cast: routine.cast }
-  })
+  (number, entered) = (db.contest_number(), db.entered())
+  acts = db.items(number).map(item => Act { item, entrant: entrant(db, entered, item.id) })
+  order = arranged(db.plan(number).settings, acts)
 
-  db.running_orders.put(db.contest_number(), arranged(acts).map(act => act.id))
+  // The rule on running orders needs this.
+  prove every act in order { db.is_in_show(number, act.item) }
+  db.running_orders.put(number, order.map(act => act.item.id))
 }
 
-data Act { id: Text, division: Division, cast: List<Text> }
+// A break has no entrant.
+data Act { item: Item, entrant: Entrant? }
+data Entrant { age_group: AgeGroup, entry_number: Int, was_scored: Bool }
 
-// The youngest go first, a division at a time. An act waits its turn if one of its dancers has just
-// been on, and another of its age group could go instead.
-fn arranged(acts: [Act]) -> List<Act> {
+fn entrant(db: State, entered: [(Text, Routine)], id: Str) -> Entrant? {
+  entry_number = try entered.find_where(row => row.0 == id)
+  routine = entered[entry_number].1
+  Entrant {
+    age_group: db.division_of(id, routine).age_group,
+    entry_number,
+    was_scored: db.scored_in(id, routine) is not none,
+  }
+}
+
+fn arranged(settings: Settings, acts: [Act]) -> List<Act> {
   claim is_permutation(result, acts)
 
-  var waiting = acts.sorted_by(act => act.division.order()), order = List<Act>()
-  while not waiting.is_empty() {
-    invariant is_permutation(order + waiting, acts)
+  // Breaks stay where they are, and so does everything up to a routine that was scored.
+  claim every i in 0..acts.size {
+    if acts[i].entrant is none { identical(result[i], acts[i]) }
+  }
 
-    age_group = waiting[0].division.age_group
-    rested = waiting.find_where(act => {
-      act.division.age_group == age_group and not shares_a_dancer(act, order.last())
-    })
+  claim every j in 0..acts.size {
+    if acts[j].entrant?.was_scored == true {
+      every i in 0..j + 1 { identical(result[i], acts[i]) }
+    }
+  }
 
-    order.push(waiting.remove(rested else 0))
+  last_scored: Int = acts.find_last_where(act => act.entrant?.was_scored == true) else -1
+  var order: List<Act> = acts
+  var stage = Stage(settings)
+  for at in 0..acts.size {
+    invariant order.size == acts.size and is_permutation(order, acts)
+    invariant every i in 0..acts.size {
+      if i <= last_scored or acts[i].entrant is none { identical(order[i], acts[i]) }
+    }
+
+    if at > last_scored and order[at].entrant is not none {
+      next = next_up(stage, order, at)
+      order.swap(at, next)
+    }
+
+    stage.put_on(order[at].item)
   }
 
   order
 }
 
-fn shares_a_dancer(act: Act, previous: Act?) -> Bool {
-  previous is some(other) and act.cast.any(id => other.cast.has(id))
+// Finds the routine that should go next, among those from `first` on: the youngest, then the one
+// that could begin soonest, then the largest, and then the earliest entered.
+fn next_up(stage: Stage, acts: [Act], first: Size) -> Int {
+  claim result == first or (first <= result < acts.size and acts[result].entrant is not none)
+
+  var best: Int = first
+  var best_rank: (Int, Int, Int, Int)? = none
+  for at in first..acts.size {
+    invariant best == first or (first <= best < acts.size and acts[best].entrant is not none)
+
+    item = acts[at].item
+    candidate = acts[at].entrant else continue
+    rank =
+      (Int(candidate.age_group), stage.soonest(item), -Int(item.cast.size), candidate.entry_number)
+    if best_rank is some(to_beat) and to_beat < rank { continue }
+    best = at
+    best_rank = rank
+  }
+
+  best
 }

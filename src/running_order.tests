@@ -1,44 +1,85 @@
 import test_tabs { css }
 import server/scenarios { TestClient }
 import ./contest { showcase_on }
-import ./entries
 import ./main { play }
 import ./people { judge }
 import ./results { after_the_show }
 import ./routines
-import ./studio { enter, give_score, open_studio, seen_by, wait_for_the_day }
+import ./studio {
+  clearing, enter, four_routines, give_score, open_studio, seen_by, snack, times_for,
+  wait_for_the_day,
+}
 
 fn titles_for(viewer: TestClient) -> Text {
   viewer.send(Server.entries.list()).map(entry => Text(entry.title)).join(" ")
 }
 
 test "arranging puts each act on once, and never an older group before a younger" (
+  settings: Settings,
   acts: List<Act>,
 ) {
-  order = arranged(acts)
+  order = arranged(settings, acts)
   expect order.size == acts.size
   for act in acts {
     expect order.count(it => it == act) == acts.count(it => it == act)
   }
 
-  groups = order.map(act => Int(act.division.age_group))
-  expect groups == groups.sorted()
+  // Only what follows the last score is arranged, so this tries the same acts with no scores too.
+  unscored = acts.map(act => Act {
+    item: act.item,
+    entrant: act.entrant.map(it => Entrant { ..it, was_scored: false }),
+  })
+
+  for shown in [order, arranged(settings, unscored)] {
+    last_scored: Int = shown.find_last_where(act => act.entrant?.was_scored == true) else -1
+    groups = shown[last_scored + 1..].filter_map(act => act.entrant.map(it => Int(it.age_group)))
+    expect groups == groups.sorted()
+  }
 }
 
-test "the director arranges the show, which gives a dancer a rest" with scenarios, test_tabs {
+test "the director arranges the show around a break, and nothing waits" with scenarios, test_tabs {
+  play(() => {
+    show = four_routines()
+    _ = show.office.send(Server.breaks.add(snack()))
+    _ = (enter(show.bo, "Bud", "Ava", length: "2:00"), enter(show.bo, "Glow", "Fay"))
+    expect times_for(show.jo).ends_with("Snack 10:17:30, Bud 10:27:30, Glow 10:30:30, end 10:33:30")
+    tab = show.office.open_tab("/order")
+    expect tab.texts(css(".wait")) == ["Waits 4:00 for Dee and Eli"]
+
+    for _ in 0..2 {
+      tab.click("Arrange by age")
+      tab.click("Arrange it")
+      expect times_for(show.jo)
+        == "Bud 10:00:00, Pair 10:03:00, Glow 10:07:00, Firefly 10:11:00, Snack 10:13:00, Comet 10:23:00, Storm 10:26:30, end 10:29:30"
+      expect tab.texts(css(".act b")).join(" ") == "Bud Pair Glow Firefly Snack Comet Storm"
+      expect tab.texts(css(".cue")) == ["1", "2", "3", "4", "5", "6"]
+      expect tab.count(css(".wait")) == 0
+    }
+  })
+}
+
+test "arranging leaves everything up to the last routine that was ever scored" with scenarios {
+  play(() => {
+    show = four_routines()
+    _ = (enter(show.bo, "Bud", "Ava", length: "2:00"), enter(show.bo, "Glow", "Fay"))
+    give_score(show.jo, show.comet, 80)
+    if each(true, false) { show.office.send(clearing(show.office, show.comet)) }
+    show.office.send(Server.running_order.arrange())
+    expect times_for(show.jo)
+      == "Firefly 10:00:00, Comet 10:03:00, Bud 10:06:30, Glow 10:09:30, Pair 10:13:30, Storm 10:17:30, end 10:20:30"
+
+    show.office.send(Server.running_order.move(show.comet, none))
+    expect titles_for(show.jo) == "Firefly Bud Glow Pair Storm Comet"
+  })
+}
+
+test "a tie goes to the earliest entered, wherever it was in the order" with scenarios {
   play(() => {
     (office, ann) = open_studio()
-    _ = (enter(ann, "A", "Jun"), enter(ann, "B", "Dee"), enter(ann, "C", "Dee Eli"))
-    _ = (enter(ann, "D", "Cal Fay"), enter(ann, "E", "Ava"))
-    tab = office.open_tab("/order")
-    expect tab.texts(css(".act b")) == ["A", "B", "C", "D", "E"]
-    expect tab.texts(css(".quick-change")) == ["Quick change for Dee"]
-
-    tab.click("Arrange by age")
-    tab.click("Arrange it")
-    expect tab.texts(css(".act b")) == ["E", "B", "D", "C", "A"]
-    expect tab.texts(css(".cue")) == ["1", "2", "3", "4", "5"]
-    expect tab.count(css(".quick-change")) == 0
+    (a, _) = (enter(ann, "A", "Fay"), enter(ann, "B", "Dee"))
+    office.send(Server.running_order.move(a, none))
+    office.send(Server.running_order.arrange())
+    expect titles_for(ann) == "A B"
   })
 }
 

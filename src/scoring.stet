@@ -2,6 +2,7 @@
 import calls { Edit, Seen }
 import server/backend { Now, Tx, User }
 import ../share/awards { Marks }
+import ../share/timetable { slot_of }
 import ./access
 import ./account
 import ./entries
@@ -12,8 +13,9 @@ pub type Comment = state.Comment
 
 pub data Card { marks: Marks, comment: Comment = "" }
 
-// `refusal` says why this judge can't write on the sheet, if they can't.
-pub data Sheet { entry: Entry, lineup: Lineup, card: Card?, refusal: Text? }
+// `begins` is its time in the timetable. `refusal` says why this judge can't write on the sheet, if
+// they can't.
+pub data Sheet { entry: Entry, lineup: Lineup, begins: Int, card: Card?, refusal: Text? }
 
 // `refusal` says why this judge can't write on any sheet, though the contest is open.
 pub data Panel { has_started: Bool, sheets: List<Sheet>, refusal: Text? }
@@ -35,9 +37,11 @@ export query panel(user: User, db: State, now: Now) -> Panel {
 
   caller = access.reader(user)
   held = access.contest(db, caller, :score)
+  slots = db.timetable(db.contest_number())
   sheets = db.program().map(((id, routine)) => Sheet {
     entry: entries.entry(db, caller, id, routine),
     lineup: entries.lineup(db, id, routine),
+    begins: slot_of(slots, id).begins,
     card: access.score(db, caller, id).map(score => card_of(score)),
     refusal: access.scoring_refusal(db, caller, id, now).map(reason => Text(reason)),
   })

@@ -15,6 +15,7 @@ import ../share/awards { Marks }
 import ../share/divisions { Division, place }
 import ../share/lengths { Length, usual_length }
 import ../share/styles { Style }
+import ../share/timetable { Item, Settings, Slot, keeps_time, schedule, usual_settings }
 import ./access { Caller }
 import ./roles
 import ./roles { Role }
@@ -83,6 +84,13 @@ pub data Score {
   revision: Text = "",
 }
 
+pub type BreakMinutes = Int where 1 <= it <= 120, "Enter a length from 1 to 120 minutes."
+
+pub data Break { id: Text, title: Title, minutes: BreakMinutes }
+
+// What the director has set for a contest's timetable. The running order places the breaks.
+pub data Plan { settings: Settings, breaks: List<Break> }
+
 pub type State {
   // By user id. Show these to others, and not email addresses.
   pub names: store.Table<Text, Name> = store.Table(),
@@ -104,8 +112,11 @@ pub type State {
   // read in the change that brings it, so it isn't saved.
   pub proposals: store.Table<Text, Seen<Proposal>, store.Unsaved> = store.Table(),
 
-  // The routines' ids as the director last arranged them, by the contest's number.
+  // The routines' and breaks' ids as the director last arranged them, by the contest's number.
   pub running_orders: store.Table<Int, List<Text>> = store.Table(),
+
+  // By the contest's number. A contest has none until a setting is changed or a break is added.
+  pub plans: store.Table<Int, Plan> = store.Table(),
 }
 
 pub State is store.Tables
@@ -217,6 +228,56 @@ pub fn State.program(self) -> List<(Text, Routine)> {
 
   order = @running_orders.get(@contest_number()) else List<Text>()
   @entered().sorted_by(((id, _)) => order.find(id) else order.size)
+}
+
+pub fn State.plan(self, contest_number: Int) -> Plan {
+  @plans.get(contest_number) else Plan { settings: usual_settings, breaks: [] }
+}
+
+pub fn State.has_break(self, contest_number: Int, id: Str) -> Bool {
+  @plans.get(contest_number) is some(plan) and plan.breaks.any(pause => pause.id == id)
+}
+
+// A contest's routines and breaks in running order. Any that haven't been placed yet come last.
+pub fn State.items(self, contest_number: Int) -> List<Item> {
+  claim every item in result { @is_in_show(contest_number, item) }
+  claim every id: Text {
+    if @routines.row(id)?.contest == contest_number {
+      any item in result { item.id == id and not item.is_break }
+    }
+  }
+
+  claim every j in 0..result.size {
+    every i in 0..j {
+      result[i].is_break or result[j].is_break or result[i].id != result[j].id
+    }
+  }
+
+  order = @running_orders.get(contest_number) else List<Text>()
+  in_order(@entered_in(contest_number), @plan(contest_number).breaks, order)
+}
+
+// This isn't given the State, so privacy.stet's proofs don't have to follow the sort.
+fn in_order(entered: [(Text, Routine)], breaks: [Break], order: [Text]) -> List<Item> {
+  dances = entered.map(((id, routine)) => {
+    Item { id, is_break: false, seconds: routine.length.seconds, cast: routine.cast }
+  })
+
+  pauses = breaks.map(pause => Item {
+    id: pause.id,
+    is_break: true,
+    seconds: pause.minutes * 60,
+    cast: [],
+  })
+
+  (dances + pauses).sorted_by(item => order.find(item.id) else order.size)
+}
+
+// Every time that's shown comes from here. None is saved, so none can be out of date.
+pub fn State.timetable(self, contest_number: Int) -> List<Slot> {
+  claim @is_timetable(contest_number, result)
+
+  schedule(@plan(contest_number).settings, @items(contest_number))
 }
 
 // The routines that still depend on this dancer, which none does once the results are published.

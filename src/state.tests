@@ -30,6 +30,10 @@ fn score_by(judge_id: Str) -> Score {
   Score { judge_id, division: senior_solo, marks, comment: "" }
 }
 
+fn plan_with_lunch() -> Plan {
+  Plan { settings: usual_settings, breaks: [Break { id: "lunch", title: "Lunch", minutes: 30 }] }
+}
+
 // `put_dancer` only takes the director, and these tests try other people too.
 fn set_dancer(edit db: State, id: Str, name: Name, birth_date: Date) {
   db.dancers.put(id, name)
@@ -121,6 +125,9 @@ test "only the director sets up the contest" {
   expect broken_rule("ann", each(Role.waiting, :teacher, :judge), db => db.contests.put(1, renamed))
     == "only the director sets up the contest"
   expect broken_rule("ann", :teacher, db => db.running_orders.put(1, ["firefly"]))
+    == "only the director sets up the contest"
+  expect broken_rule("di", :director, db => db.plans.put(1, plan_with_lunch())) == ""
+  expect broken_rule("ann", each(Role.teacher, :judge), db => db.plans.put(1, plan_with_lunch()))
     == "only the director sets up the contest"
 }
 
@@ -236,10 +243,16 @@ test "a routine that was saved with no record of what was shown can still be ren
     == ""
 }
 
-test "a running order lists its own contest's routines" {
-  (next, rule) = (second_contest_state(), "a running order lists its own contest's routines")
+test "a running order lists its own contest's routines and breaks" {
+  (next, rule) =
+    (second_contest_state(), "a running order lists its own contest's routines and breaks")
   expect broken_rule("di", :director, before: next, db => db.running_orders.put(2, ["moth"])) == ""
-  stray: Text = each("swan", "nothing")
+  expect broken_rule("di", :director, before: next, db => {
+    db.plans.put(2, plan_with_lunch())
+    db.running_orders.put(2, ["lunch", "moth"])
+  }) == ""
+
+  stray: Text = each("swan", "lunch", "nothing")
   expect broken_rule("di", :director, before: next, db => db.running_orders.put(2, ["moth", stray]))
     == rule
 }
@@ -412,6 +425,8 @@ test "published results are final" {
   retitled = Routine { ..solo_by("ann", "eve"), title: "Moth" }
   expect broken_rule("jo", :judge, before: over, db => db.scores.put("swan", corrected)) == rule
   expect broken_rule("di", :director, before: over, db => clear_swan(edit db)) == rule
+  expect broken_rule("di", :director, before: over, db => db.plans.put(1, plan_with_lunch()))
+    == rule
   expect broken_rule(
     "ann",
     :director,

@@ -3,13 +3,16 @@ import calls { Edit, ExportCall, Seen }
 import server/scenarios { TestClient, wait }
 import ../share/awards { Marks, Total }
 import ../share/divisions { Division, place }
-import ../share/lengths { Length }
+import ../share/lengths { Length, span }
+import ../share/timetable { Settings }
+import ./breaks
 import ./contest { set_up_contest }
 import ./dancers { find_dancer }
 import ./entries { Entry, Lineup }
 import ./pasted_roster
 import ./people { judge, teacher }
 import ./routines { Cast, Details, Proposal }
+import ./running_order
 import ./scoring { Card }
 
 // On the contest date, Ava is 6, Bea 7, Cal 8, Dee 9, Eli 10, Fay 11, Gus 12, Hal 13, Ivy 14 and
@@ -117,6 +120,26 @@ pub fn contest_day() -> ContestDay {
   wait_for_the_day()
   ContestDay { office, ann, bo, jo, kit, firefly, comet }
 }
+
+// Each item's title and exact time, and then the show's end.
+pub fn times_for(viewer: TestClient) -> Text {
+  rows = viewer.send(Server.running_order.current()).rows
+  var lines = rows.map(row => match row.billing {
+    :routine(entry) => "{entry.title} {span(row.slot.begins)}"
+    :pause(pause) => "{pause.details.title} {span(row.slot.begins)}"
+  })
+
+  if rows.last() is some(last) { lines.push("end {span(last.slot.ends())}") }
+  lines.join(", ")
+}
+
+// The call that `viewer`'s page would make now, to save these settings.
+pub fn timing(viewer: TestClient, settings: Settings) -> ExportCall<Settings> {
+  saved = viewer.send(Server.running_order.current()).settings
+  Server.running_order.set_timing(Edit.of(saved, settings))
+}
+
+pub fn snack() -> breaks.Details { breaks.Details { title: "Snack", minutes: 10 } }
 
 pub data Show {
   office: TestClient,

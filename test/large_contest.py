@@ -1,7 +1,7 @@
 #!/usr/bin/env python3
 """Runs a very large contest through the built server, from an empty folder to published results.
 
-It works out each division and winner by itself, and fails if the server disagrees or is slow.
+It works out each division, time and winner by itself, and fails if the server disagrees or is slow.
 """
 import http.client
 import json
@@ -101,11 +101,54 @@ def enter_routines(director, roster, rng):
     for number in range(ROUTINES):
         start = rng.randrange(DANCERS - 300)
         cast = rng.sample(roster[start : start + 300], rng.choice([1, 1, 2, 3, 4, 9, 10, 40]))
+        length = "%d:%02d" % divmod(rng.randint(30, 600), 60)
         director.call(
             "routines/enter",
             shown=proposal(cast),
-            details={"title": f"Routine {number}", "style": "jazz"},
+            details={"title": f"Routine {number}", "style": "jazz", "length": length},
         )
+
+
+class Stage:
+    """The ticket's timetable, for a start at 09:00, a 0:30 changeover and 30:00 to change."""
+
+    def __init__(self):
+        self.ended, self.was_routine, self.came_off = 9 * 3600, False, {}
+
+    def begins(self, item):
+        due = self.ended + (30 if self.was_routine and not item["is_break"] else 0)
+        return max([due] + [self.came_off[id] + 1800 for id in item["cast"] if id in self.came_off])
+
+    def put_on(self, item):
+        begins = self.begins(item)
+        self.ended, self.was_routine = begins + item["seconds"], not item["is_break"]
+        self.came_off.update(dict.fromkeys(item["cast"], self.ended))
+        return item["id"], begins
+
+
+def arrange_show(director):
+    entered = director.call("entries/list")
+    groups = [name for name, _ in AGE_GROUPS]
+    age = {entry["id"]: groups.index(entry["division"]["age_group"]) for entry in entered}
+    for entry in entered[::25]:
+        id = director.call("breaks/add", details={"title": "Break", "minutes": 10})
+        director.call("running_order/move", id=id, before=entry["id"])
+
+    shown = director.call("running_order/current")
+    settings = {"start": "09:00", "changeover_seconds": 30, "changing_minutes": 30}
+    director.call("running_order/set_timing", change={"base": shown["settings"], "value": settings})
+
+    items = [row["slot"]["item"] for row in shown["rows"]]
+    stage, left, expected = Stage(), [item for item in items if not item["is_break"]], []
+    for item in items:
+        if not item["is_break"]:
+            item = min(left, key=lambda it: (age[it["id"]], stage.begins(it), -len(it["cast"])))
+            left.remove(item)
+        expected.append(stage.put_on(item))
+
+    director.call("running_order/arrange")
+    rows = director.call("running_order/current")["rows"]
+    assert [(row["id"], row["slot"]["begins"]) for row in rows] == expected
 
 
 def score_routines(judge, rng):
@@ -136,7 +179,7 @@ def run_contest():
     director.call("contest/create", details=details)
     roster = add_dancers(director, rng)
     enter_routines(director, roster, rng)
-    director.call("running_order/arrange")
+    arrange_show(director)
     lineup = director.call("entries/one", id=director.call("entries/list")[0]["id"])["lineup"]
     director.call("routines/change_cast", seen=lineup, shown=proposal(roster, lineup["id"]))
 

@@ -3,6 +3,7 @@ import calls { CallError }
 import site
 import ./layout { Layout, Lobby }
 import ./account_screen
+import ./call_sheets_screen
 import ./cast_screen
 import ./certificates_screen
 import ./contest_screen

@@ -8,22 +8,35 @@ import ../../share/divisions { Division }
 import ../../src/dancers { Dancer }
 import ../../src/entries { Performer, RoutinePage }
 import ../../src/routines
+import ../../src/running_order
 import ./badges { DivisionBadge }
 import ./cast_picker { proposal }
 import ./stand_ins { Outcome, cast_with, leeway, outcomes }
+import ./waits { advice }
 
 pub view CastCard(shown: RoutinePage) {
   live decision = calls.deciding_on(shown.lineup)
   var absent_id: Text? = none
 
   fn substitute(absent: Dancer, stand_in: Dancer?) {
-    proposed = proposal(shown.entry.id, cast_with(shown.dancers, absent.id, stand_in))
+    cast = cast_with(shown.dancers, absent.id, stand_in)
+    proposed = proposal(shown.entry.id, cast)
     division = proposed.value.division
+    times = await Server.running_order.current()
+    timing = advice(times, shown.entry.id, cast)
     if division != shown.lineup.division {
+      warning = "{shown.entry.title} would no longer compete in {shown.lineup.division.label()}."
       is_sure = await dialog.confirm(
         "Move it to {division.label()}?",
-        detail: "{shown.entry.title} would no longer compete in {shown.lineup.division.label()}.",
+        detail: if timing is some(words) { "{warning} {words}" } else { warning },
         accept: "Save and move it",
+      )
+      if not is_sure { return }
+    } else if timing is some(words) {
+      is_sure = await dialog.confirm(
+        "Save this cast?",
+        detail: "It stays in {division.label()}. {words}",
+        accept: "Save",
       )
       if not is_sure { return }
     }

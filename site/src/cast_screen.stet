@@ -10,18 +10,21 @@ import ../../share/divisions { Division }
 import ../../src/dancers { Dancer }
 import ../../src/entries { RoutinePage }
 import ../../src/routines
+import ../../src/running_order { Timetable }
 import ./cast_card { ClearedNotice }
 import ./cast_picker { CastPicker, dancers_with, placement_of, proposal }
 import ./division_card { DivisionCard }
 import ./shell { Shell }
+import ./waits { advice }
 
 view CastScreen(id: Text) at "/routines/{id}/cast" in Shell {
   live shown = await Server.entries.one(id)
+  live times = await Server.running_order.current()
 
   <title>"Cast of {@shown.entry.title}"</title>
   <header><hgroup><h1>"Change the cast"</h1><p>{@shown.entry.title}</p></hgroup></header>
   if @shown.may_recast {
-    <CastEditor shown={@shown}/>
+    <CastEditor shown={@shown} times={@times}/>
   } else if @shown.entry.is_scored {
     <p class="alert">"This routine has been scored, so its cast is locked."</p>
   } else if @shown.is_cleared {
@@ -35,7 +38,7 @@ data Changes { joining: List<Text>, leaving: List<Text> }
 
 // This keeps who is joining and leaving, and not the whole cast. So if someone else changes the
 // cast meanwhile, their change shows here and isn't undone.
-view CastEditor(shown: RoutinePage) {
+view CastEditor(shown: RoutinePage, times: Timetable) {
   var draft = Draft<Changes>.blank()
   live joining = @draft.joining.value() else List<Text>()
   live leaving = @draft.leaving.value() else List<Text>()
@@ -73,7 +76,16 @@ view CastEditor(shown: RoutinePage) {
       <CastPicker roster={@roster} ids={@ids} on.change={choose(value)}/>
       <Names label="Joining" who={dancers_with(@joining, @roster)}/>
       <Names label="Leaving" who={dancers_with(@leaving, @roster)}/>
-      if @division is some(division) { <Verdict from={shown.lineup.division} to={division}/> }
+      if @division is some(division) {
+        <Verdict from={shown.lineup.division} to={division}/>
+        <p class="alert advice" role="status">
+          <Icon name={icons.timer}/>
+          {
+            advice(times, shown.entry.id, @cast)
+              else "It wouldn't wait, and the show would end at the same time."
+          }
+        </p>
+      }
       <drafts.Autosave name="cast"/>
       <footer>
         <button

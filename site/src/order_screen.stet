@@ -1,31 +1,42 @@
-// The running order. The director drags it into shape, and everyone can read or print it.
+// The running order with its times. The director drags it into shape, and everyone can read or
+// print it.
 import icons { Icon }
 import locale
 import extra/sortable { Sortable }
 import widgets/dialog
+import ../../share/lengths { span }
+import ../../share/timetable { Slot, clock }
 import ../../src/account
+import ../../src/breaks { ListedBreak }
 import ../../src/contest
 import ../../src/entries { Entry }
-import ../../src/running_order
+import ../../src/running_order { Row }
 import ./badges { DivisionBadge }
 import ./shell { Shell }
+import ./timing_forms { AddBreakDialog, BreakButtons, EditBreakDialog, TimingDialog }
+import ./waits { wait_in_words }
 
 view OrderScreen() at "/order" in Shell {
   live me = await Server.account.me()
   live overview = await Server.contest.overview()
-  live saved = await Server.entries.list()
+  live saved = await Server.running_order.current()
   live may_arrange = @me.allowed.has(:run_contest) and @overview?.is_published == false
+  var is_timing = false
+  var is_adding = false
+  var editing_id: Text? = none
 
-  // A dropped routine stays where it was put while the move is being saved.
+  // A dropped row stays where it was put while the move is being saved.
   live program = with_moves(
-    @saved,
+    @saved.rows,
     Server.running_order.move.pending.map(call => (copy call.args.id, copy call.args.before)),
   )
 
+  live routine_ids = @program.filter(it => not it.slot.item.is_break).map(it => it.id)
+
   fn arrange() {
     is_sure = await dialog.confirm(
-      "Arrange the whole show?",
-      detail: "The youngest will go first, with a rest between a dancer's routines where there's room for one. This replaces the order that you have now.",
+      "Arrange the show?",
+      detail: "The youngest will go first, and among them whichever routine can begin soonest. Breaks stay where they are, and so does everything up to the last routine that was scored. This replaces the rest of your order.",
       accept: "Arrange it",
     )
     if is_sure { await Server.running_order.arrange() }
@@ -35,64 +46,136 @@ view OrderScreen() at "/order" in Shell {
   <header>
     <hgroup>
       <h1>"Running order"</h1>
-      if @may_arrange {
-        <p class="screen-only">"Drag a routine to move it. New entries go last."</p>
+      if @overview is some(overview) {
+        <p>"{overview.details.name} · {locale.date(overview.details.date, :long)}"</p>
       }
     </hgroup>
+    <a class="button screen-only" href="/order/sheets">"Call sheets"</a>
     <button class="screen-only" on.click={Window.print()}>
       <Icon name={icons.printer}/>"Print"
     </button>
-    if @may_arrange {
-      <button class="screen-only" on.click={await arrange()}>"Arrange by age"</button>
-    }
   </header>
+  if @saved.rows.last() is some(last) {
+    <dl class="totals">
+      <div><dt>"Starts"</dt><dd>{clock(@saved.settings.starts())}</dd></div>
+      <div><dt>"Ends"</dt><dd>{clock(last.slot.ends())}</dd></div>
+      <div><dt>"Total waiting"</dt><dd>{span(@saved.rows.sum(it => it.slot.wait()))}</dd></div>
+    </dl>
+  }
+  if @may_arrange {
+    <div class="row screen-only">
+      <button on.click={@is_timing = true}>"Timing"</button>
+      <button on.click={@is_adding = true}>"Add a break"</button>
+      <button on.click={await arrange()}>"Arrange by age"</button>
+      <small class="muted">"Drag a routine or a break to move it. New ones go last."</small>
+    </div>
+  }
   if @program.is_empty() {
     <p class="empty">"No routines have been entered yet."</p>
   } else if @may_arrange {
     <Sortable
       items={@program}
-      id={entry => copy entry.id}
-      name={entry => Text(entry.title)}
-      label="Routines"
+      id={it => copy it.id}
+      name={it => title_of(it)}
+      label="Routines and breaks"
       on.move={Server.running_order.move(value.id, value.before)}
     >
-      view row(entry) { <Act entry={entry} program={@program}/> }
+      view row(shown) {
+        <Line
+          shown={shown}
+          position={@routine_ids.find(shown.id)}
+          may_edit={true}
+          on.edit={@editing_id = shown.id}
+        />
+      }
     </Sortable>
   } else {
     <ol class="list">
-      for entry in @program { <li><Act entry={entry} program={@program}/></li> }
+      for shown in @program {
+        <li>
+          <Line
+            shown={shown}
+            position={@routine_ids.find(shown.id)}
+            may_edit={false}
+            on.edit={@editing_id = shown.id}
+          />
+        </li>
+      }
     </ol>
+  }
+
+  if @is_timing {
+    <TimingDialog saved={@saved.settings} on.close={@is_timing = false}/>
+  }
+  if @is_adding { <AddBreakDialog on.close={@is_adding = false}/> }
+  if @saved.rows.first_where(it => it.id == @editing_id) is some(edited)
+      and edited.billing is :pause(pause) {
+    <EditBreakDialog pause={pause} on.close={@editing_id = none}/>
   }
 }
 
-fn with_moves(saved: [Entry], moves: [(Text, Text?)]) -> List<Entry> {
-  var program: List<Entry> = saved
+fn with_moves(saved: [Row], moves: [(Text, Text?)]) -> List<Row> {
+  var program: List<Row> = saved
   for (id, before) in moves {
-    moved = program.remove(program.find_where(entry => entry.id == id) else continue)
-    program.insert(program.find_where(entry => entry.id == before) else program.size, moved)
+    moved = program.remove(program.find_where(row => row.id == id) else continue)
+    program.insert(program.find_where(row => row.id == before) else program.size, moved)
   }
 
   program
 }
 
-view Act(entry: Entry, program: List<Entry>) {
-  live position = program.find_where(other => other.id == entry.id) else 0
-  live hurried = entry.cast.filter(it => @position > 0 and program[@position - 1].cast.has(it))
+fn title_of(row: Row) -> Text {
+  match row.billing {
+    :routine(entry) => Text(entry.title)
+    :pause(pause) => Text(pause.details.title)
+  }
+}
 
+// `position` is among the routines, so a break has none.
+view Line(shown: Row, position: Size?, may_edit: Bool, on.edit) {
+  match shown.billing {
+    :routine(entry) => if position is some(at) {
+      <Act entry={entry} number={at + 1} timed={shown.slot}/>
+    }
+    :pause(pause) => <Pause
+      pause={pause}
+      timed={shown.slot}
+      may_edit={may_edit}
+      on.edit={on.edit()}
+    />
+  }
+}
+
+view Act(entry: Entry, number: Int, timed: Slot) {
   <div class="act" class.danced={entry.is_scored}>
-    <span class="cue">"{@position + 1}"</span>
+    <span class="cue">"{number}"</span>
+    <div class="when">
+      <span class="clock">{clock(timed.begins)}</span>
+      <span class="length">"{entry.length} long"</span>
+    </div>
     <div>
       <b>{entry.title}</b>
       <small class="muted">
         "{entry.style.label} · {entry.teacher}{if entry.is_scored { " · Danced" } else { "" }}"
       </small>
-      if not @hurried.is_empty() and not entry.is_scored {
-        <small class="warning quick-change">
-          <Icon name={icons.timer}/>
-          "Quick change for {locale.list(@hurried.map(performer => performer.name))}"
-        </small>
+      if timed.wait() > 0 {
+        <small class="warning wait"><Icon name={icons.timer}/>{wait_in_words(timed, entry)}</small>
       }
     </div>
     <span class="division"><DivisionBadge division={entry.division}/></span>
+  </div>
+}
+
+view Pause(pause: ListedBreak, timed: Slot, may_edit: Bool, on.edit) {
+  <div class="act pause">
+    <span class="sign"><Icon name={icons.coffee}/></span>
+    <div class="when">
+      <span class="clock">{clock(timed.begins)}</span>
+      <span class="length">"{pause.details.minutes} min"</span>
+    </div>
+    <div><b>{pause.details.title}</b><small class="muted">"Break"</small></div>
+    if may_edit {
+      <span class="buttons screen-only"><BreakButtons pause={pause} on.edit={on.edit()}/></span>
+    }
   </div>
 }

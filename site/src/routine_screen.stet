@@ -3,6 +3,7 @@ import calls
 import editing { Draft }
 import router
 import widgets/dialog
+import ../../share/timetable { clock }
 import ../../src/entries { Entry, RoutinePage }
 import ../../src/routines { Details }
 import ../../src/scoring { Card, GivenScore }
@@ -13,6 +14,7 @@ import ./entry_screen { LengthField, StyleOptions }
 import ./layout { Field }
 import ./score_forms { MarksGiven }
 import ./shell { Shell }
+import ./waits { wait_in_words }
 
 view RoutineScreen(id: Text) at "/routines/{id}" in Shell {
   live shown = await Server.entries.one(id)
@@ -31,6 +33,10 @@ view RoutineScreen(id: Text) at "/routines/{id}" in Shell {
       <RoutineButtons shown={@shown}/>
     }
   </header>
+  <p class="on-at">
+    <b>"On at {clock(@shown.slot.begins)}"</b>
+    if @shown.slot.wait() > 0 { " · {wait_in_words(@shown.slot, @entry)}" }
+  </p>
   if @shown.is_cleared { <ClearedNotice/> }
   <div class="workbench">
     <CastCard shown={@shown}/>

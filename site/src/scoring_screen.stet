@@ -2,6 +2,7 @@
 import locale
 import router
 import widgets/toasts
+import ../../share/timetable { clock }
 import ../../src/scoring { Panel, Sheet }
 import ./badges { BandBadge, DivisionBadge }
 import ./score_forms { CorrectionForm, FirstScoreForm, MarksGiven }
@@ -93,7 +94,10 @@ view Desk(panel: Panel, open_id: Text?, children: view()) {
             aria-current={if sheet.entry.id == open_id { "page" }}
           >
             <span class="cue">"{i + 1}"</span>
-            <div><b>{sheet.entry.title}</b><small>{sheet.entry.division.label()}</small></div>
+            <div>
+              <b>{sheet.entry.title}</b>
+              <small>"{clock(sheet.begins)} · {sheet.entry.division.label()}"</small>
+            </div>
             if sheet.card is some(card) { <BandBadge total={card.marks.total()}/> }
           </a>
         </li>
@@ -110,7 +114,10 @@ view ScoreSheet(sheet: Sheet, number: Int, on.scored) {
       <h2>"{number}. {@entry.title}"</h2>
       <p>"{@entry.style.label} · {locale.list(@entry.cast.map(performer => performer.name))}"</p>
     </hgroup>
-    <div><DivisionBadge division={@entry.division}/></div>
+    <div class="row">
+      <DivisionBadge division={@entry.division}/>
+      <span class="on-at">"On at {clock(sheet.begins)}"</span>
+    </div>
     if sheet.refusal is some(reason) {
       <p class="alert">{reason}</p>
       if sheet.card is some(card) { <MarksGiven card={card}/> }
