@@ -136,7 +136,7 @@ def arrange_show(director):
 
     shown = director.call("running_order/current")
     settings = {"start": "09:00", "changeover_seconds": 30, "changing_minutes": 30}
-    director.call("running_order/set_timing", change={"base": shown["settings"], "value": settings})
+    director.call("running_order/set_timing", change={"was": shown["settings"], "now": settings})
 
     items = [row["slot"]["item"] for row in shown["rows"]]
     stage, left, expected = Stage(), [item for item in items if not item["is_break"]], []
