@@ -15,3 +15,8 @@
   .act { grid-template-columns: auto 4.2rem minmax(0, 1fr); column-gap: 0.5rem }
   .cue, .sign, .when { grid-row: span 2 }
 }
+
+/* The only buttons in the list are for changing it. */
+@media print {
+  :global(li:has(.act) button) { display: none }
+}
