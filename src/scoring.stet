@@ -2,7 +2,7 @@
 import calls { Edit, Seen }
 import server/backend { Now, Tx, User }
 import ../share/awards { Marks }
-import ../share/timetable { slot_of }
+import ../share/timetable { Slot }
 import ./access
 import ./account
 import ./entries
@@ -13,12 +13,11 @@ pub type Comment = state.Comment
 
 pub data Card { marks: Marks, comment: Comment = "" }
 
-// `begins` is its time in the timetable. `refusal` says why this judge can't write on the sheet, if
-// they can't.
-pub data Sheet { entry: Entry, lineup: Lineup, begins: Int, card: Card?, refusal: Text? }
+// `refusal` says why this judge can't write on the sheet, if they can't.
+pub data Sheet { entry: Entry, lineup: Lineup, card: Card?, refusal: Text? }
 
 // `refusal` says why this judge can't write on any sheet, though the contest is open.
-pub data Panel { has_started: Bool, sheets: List<Sheet>, refusal: Text? }
+pub data Panel { has_started: Bool, sheets: List<Sheet>, slots: List<Slot>, refusal: Text? }
 
 // What the director is shown of a score that they may clear. `id` is the routine's.
 pub data GivenScore { key id: Text, card: Card, revision: Text }
@@ -35,13 +34,13 @@ export query panel(user: User, db: State, now: Now) -> Panel {
     every sheet in result.sheets { entries.is_accurate(db, sheet.entry) }
   }
 
+  claim if succeeds { db.is_timetable(db.contests.size(), result.slots) }
+
   caller = access.reader(user)
   held = access.contest(db, caller, :score)
-  slots = db.timetable(db.contest_number())
   sheets = db.program().map(((id, routine)) => Sheet {
     entry: entries.entry(db, caller, id, routine),
     lineup: entries.lineup(db, id, routine),
-    begins: slot_of(slots, id).begins,
     card: access.score(db, caller, id).map(score => card_of(score)),
     refusal: access.scoring_refusal(db, caller, id, now).map(reason => Text(reason)),
   })
@@ -50,6 +49,7 @@ export query panel(user: User, db: State, now: Now) -> Panel {
   Panel {
     has_started: now >= held.starts_at,
     sheets,
+    slots: db.timetable(db.contest_number()),
     refusal: if held.is_published { none } else { refusal },
   }
 }

@@ -2,7 +2,7 @@
 import locale
 import router
 import widgets/toasts
-import ../../share/timetable { clock }
+import ../../share/timetable { clock, slot_of }
 import ../../src/scoring { Panel, Sheet }
 import ./badges { BandBadge, DivisionBadge }
 import ./score_forms { CorrectionForm, FirstScoreForm, MarksGiven }
@@ -53,7 +53,12 @@ view SheetScreen(id: Text) at "/scoring/{id}" in Shell {
   <Desk panel={@panel} open_id={id}>
     if @panel.sheets.find_where(it => it.entry.id == id) is some(position) {
       sheet = @panel.sheets[position]
-      <ScoreSheet sheet={sheet} number={position + 1} on.scored={go_on(sheet.entry.title)}/>
+      <ScoreSheet
+        sheet={sheet}
+        number={position + 1}
+        begins={slot_of(@panel.slots, id).begins}
+        on.scored={go_on(sheet.entry.title)}
+      />
     } else {
       <p class="empty">"That routine has been withdrawn."</p>
     }
@@ -88,6 +93,7 @@ view Desk(panel: Panel, open_id: Text?, children: view()) {
     <div>children()</div>
     <ol class="queue">
       for i, sheet in panel.sheets key sheet.entry.id {
+        begins = slot_of(panel.slots, sheet.entry.id).begins
         <li>
           <a
             href="/scoring/{sheet.entry.id}"
@@ -96,7 +102,7 @@ view Desk(panel: Panel, open_id: Text?, children: view()) {
             <span class="cue">"{i + 1}"</span>
             <div>
               <b>{sheet.entry.title}</b>
-              <small>"{clock(sheet.begins)} · {sheet.entry.division.label()}"</small>
+              <small>"{clock(begins)} · {sheet.entry.division.label()}"</small>
             </div>
             if sheet.card is some(card) { <BandBadge total={card.marks.total()}/> }
           </a>
@@ -106,7 +112,7 @@ view Desk(panel: Panel, open_id: Text?, children: view()) {
   </div>
 }
 
-view ScoreSheet(sheet: Sheet, number: Int, on.scored) {
+view ScoreSheet(sheet: Sheet, number: Int, begins: Int, on.scored) {
   live entry = sheet.entry
 
   <div class="card stack">
@@ -116,7 +122,7 @@ view ScoreSheet(sheet: Sheet, number: Int, on.scored) {
     </hgroup>
     <div class="row">
       <DivisionBadge division={@entry.division}/>
-      <span class="on-at">"On at {clock(sheet.begins)}"</span>
+      <span class="on-at">"On at {clock(begins)}"</span>
     </div>
     if sheet.refusal is some(reason) {
       <p class="alert">{reason}</p>
