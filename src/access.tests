@@ -121,6 +121,12 @@ fn try_writes(outsider: TestClient, seen: Seen<Lineup>) {
       proposed(routines.Cast.of(cast) else panic("not a cast"), division, routine_id: id),
     )
   )
+  was = routines.Details { title: "Firefly", style: :jazz }
+  _ = outsider.post_call(Server.routines.update(id, Edit.of(was, routines.Details {
+    ..was,
+    style: :tap,
+  })))
+
   _ = outsider.post_call(Server.scoring.score(seen, card(80)))
   _ = outsider.post_call(Server.scoring.correct(id, Edit.of(card(80), card(70))))
   _ = outsider.post_call(Server.scoring.clear(Seen.of(scoring.GivenScore {

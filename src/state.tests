@@ -473,3 +473,14 @@ test "the rows are all tested when there was no contest before, as at a start" {
   expect broken_rule("di", :director, before: orphans, _ => {})
     == "the saved contests, casts and scores agree"
 }
+
+test "routines with no length, in a contest with no plan, are timed by the defaults" {
+  var earlier = State {}
+  earlier.contests.insert(1, sample_contest())
+  earlier.routines.insert("1", solo_by("ann", "dee"))
+  earlier.routines.insert("2", solo_by("ann", "eli"))
+  earlier.routines.insert("3", Routine { ..solo_by("ann", "dee"), cast: ["dee", "eli"] })
+  earlier.routines.insert("4", solo_by("ann", "jun"))
+  expect earlier.timetable(1).map(slot => lengths.span(slot.begins)).join(" ")
+    == "10:00:00 10:04:00 10:12:00 10:16:00"
+}
