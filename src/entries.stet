@@ -118,6 +118,13 @@ export query one(user: User, db: State, id: Text) -> RoutinePage {
       and result.lineup.division == result.entry.division
   }
 
+  // Its time is the one in its own contest's timetable.
+  claim if succeeds and db.routines.row(id) is some(saved) {
+    result.slot.item.id == id
+      and not result.slot.item.is_break
+      and any slot in db.timetable(saved.contest) { identical(slot, result.slot) }
+  }
+
   caller = access.reader(user)
   routine = access.routine(db, caller, id)
   is_open = not db.is_published(routine.contest)

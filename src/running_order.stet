@@ -24,6 +24,10 @@ export query current(user: User, db: State) -> Timetable {
     db.is_timetable(db.contests.size(), result.rows.map(row => row.slot))
   }
 
+  claim if succeeds {
+    identical(result.rows.map(row => row.slot), db.timetable(db.contests.size()))
+  }
+
   caller = access.reader(user)
   caller.permit(:see_contest)
   slots = db.timetable(db.contest_number())

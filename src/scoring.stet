@@ -34,7 +34,7 @@ export query panel(user: User, db: State, now: Now) -> Panel {
     every sheet in result.sheets { entries.is_accurate(db, sheet.entry) }
   }
 
-  claim if succeeds { db.is_timetable(db.contests.size(), result.slots) }
+  claim if succeeds { identical(result.slots, db.timetable(db.contests.size())) }
 
   caller = access.reader(user)
   held = access.contest(db, caller, :score)
