@@ -54,7 +54,7 @@ The owner has decided these:
 - The director confirms before a score is cleared. The routine's screen then says that the score was cleared and the cast is still locked.
 - A late entry is the director's, even if a teacher asked for it. A director who has a routine may clear any score.
 - A routine is 0:30 to 10:00 long, and 3:00 by default. The show starts at 10:00 by default, the changeover is 0 to 300 seconds (60), and the changing time is 0 to 30 minutes (5). Each contest begins with these defaults and no breaks.
-- A break has a title and lasts 1 to 120 minutes. A new one goes last. It has no number, and isn't scored.
+- A break has a title, of up to 80 characters like a routine's, and lasts 1 to 120 minutes. A new one goes last. It has no number, and isn't scored.
 - The first item begins at the start. Each other is due when the one before ends, plus the changeover if both are routines. A routine then waits until all its dancers have had the changing time, and names those who weren't ready when it was due.
 - Clock times are rounded down to the minute, are marked if they're on a later day, and ignore daylight saving. They're only a plan, and have no bearing on when scoring opens.
 - Before a cast change or a swap is saved, the person is told of any wait that the routine would have, and how the show's end would move. That refuses nothing.
