@@ -2,7 +2,7 @@
 
 ## Open questions
 Each has an answer for now, which the owner may want to change.
-- **Should a contest that was published before there were lengths show times?** It does, from the defaults, since the ticket gives those to all existing data. So its routines' screens show times that nobody planned, and that can't be changed.
+- **Should a replacement go ahead when some of the dancer's routines have been scored?** It does. The ticket says all their routines, but a scored cast never changes, even if the score was cleared. So those are listed as left alone, with the reason, and the rest are saved.
 
 ## Rules that always hold
 Who may see and do what:
@@ -12,6 +12,7 @@ Who may see and do what:
 - **Someone who has joined but has no role yet** sees nothing of the contest.
 - Anyone who has a role can read and print the timetable and the call sheets. A sheet has no age, birth date or score.
 - Only the director sees birth dates.
+- Only the director can replace a dancer in all their routines at once.
 - Teachers see no score until the results are published. A judge's marks and comments then go only to the routine's own teacher.
 
 Divisions:
@@ -21,6 +22,7 @@ Divisions:
 - A routine stays in the contest that it was entered in, and with the person who entered it.
 - A cast has at least one dancer, all from the roster, and nobody is in it twice.
 - A cast change never moves a routine to a division that the person wasn't shown first.
+- A replacement saves exactly the changes that its list showed, or none of them.
 
 Scores and results:
 - Only a judge scores, and never before the contest date.
@@ -60,6 +62,11 @@ The owner has decided these:
 - Before a cast change or a swap is saved, the person is told of any wait that the routine would have, and how the show's end would move. That refuses nothing.
 - Arranging by age leaves the breaks where they are, and everything up to the last routine that was ever scored. Each other position gets the routine that could begin soonest, from the youngest age group that has any left. Ties go to the most dancers, and then to the earliest entered.
 - Each dancer on the roster who is in a routine has a call sheet. They're printed by name, one to a page.
+- A contest that was published before there were lengths shows the default times.
+- A gap on a call sheet, a wait, the total waiting and a change in the show's end are written as "1 h 3 min 30 s", without any part that's zero. No time at all is "0 min".
+- On the Dancers screen, the director has a Replace button for each dancer who is in a routine of this contest. One stand-in from the rest of the roster takes their place in those routines, whoever entered them, and the dancer stays on the roster.
+- Before a replacement is saved, it lists the dancer's routines in running order, each with the division that it stays in or moves to, and says how the show's end would move. One that already has the stand-in is left alone, and the list says why. One press saves the rest, if there are any.
+- If the routines in that list, their casts or their divisions have changed meanwhile, nothing is saved until the director has seen the new list.
 
 The brief and the tickets leave these to the app:
 - A score counts as changed if it was corrected, or cleared and given again, even if it ends up with the same marks.
@@ -76,6 +83,8 @@ The brief and the tickets leave these to the app:
 - A new entry goes last in the running order, even after a break. A break that's last counts toward the show's end.
 - Clock times are on the 24-hour clock. A length is typed as minutes and seconds, such as 2:30, and a bare number is refused.
 - A swap is saved at one press if it keeps the division, leaves the routine with no wait and doesn't move the show's end. Any other asks first.
+- A replacement's list also counts as changed if a routine that it would recast has been scored meanwhile, or would now land in another division. A new title, length, running order or timing doesn't stop it.
+- Nobody has a Replace button once the results are published, since no cast can change then.
 - The running order and the call sheets are those of the latest contest. A routine from an earlier one keeps its time on its own screen.
 - A routine that won't be danced has to be withdrawn before the results can be published. Publishing can't be undone.
 - A scored routine's title and style can still be corrected, until the results are published.
