@@ -23,10 +23,11 @@ pub Length is FromText {
 
 pub const usual_length = Length { seconds: 180 }
 
-// Gives "8:30", or "1:08:30" from an hour up.
+// Gives "1 h 3 min 30 s", "10 min" or "0 min", which can't be taken for a clock time.
 pub fn span(seconds: Int) -> Text {
   require seconds >= 0
 
-  (hours, minutes, rest) = (seconds / 3600, seconds / 60 % 60, (seconds % 60).zero_pad(2))
-  if hours == 0 { "{minutes}:{rest}" } else { "{hours}:{minutes.zero_pad(2)}:{rest}" }
+  if seconds == 0 { return "0 min" }
+  parts = [(seconds / 3600, "h"), (seconds / 60 % 60, "min"), (seconds % 60, "s")]
+  parts.filter(((count, _)) => count > 0).map(((count, unit)) => "{count} {unit}").join(" ")
 }

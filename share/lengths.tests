@@ -15,5 +15,9 @@ test "every length reads back as it's written" {
   }
 }
 
-expect [0, 30, 510, 3599, 3600, 4110].map(it => span(it)).join(" ")
-  == "0:00 0:30 8:30 59:59 1:00:00 1:08:30"
+test "a span leaves out each part that's zero" {
+  expect [0, 30, 600, 510, 3599].map(it => span(it))
+    == ["0 min", "30 s", "10 min", "8 min 30 s", "59 min 59 s"]
+  expect [3600, 3601, 3660, 3810, 90_000].map(it => span(it))
+    == ["1 h", "1 h 1 s", "1 h 1 min", "1 h 3 min 30 s", "25 h"]
+}

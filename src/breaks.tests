@@ -39,7 +39,7 @@ test "the director adds, moves, edits and removes a break" with test_tabs {
     tab.click("Edit Snack")
     tab.type("Minutes", "2")
     tab.click("Save")
-    expect tab.texts(css(".wait")) == ["Waits 3:00 for Eli"]
+    expect tab.texts(css(".wait")) == ["Waits 3 min for Eli"]
     expect times_for(show.jo).contains("Pair 10:10:30")
 
     show.ann.send(Server.routines.withdraw(seen_by(show.ann, show.comet)))
@@ -52,7 +52,7 @@ test "the director adds, moves, edits and removes a break" with test_tabs {
       == "Firefly 10:00:00, Snack 10:02:00, Pair 10:07:00, Storm 10:11:00, end 10:14:00"
     tab.reload()
     expect tab.texts(css(".cue")) == ["1", "2", "3"]
-    expect tab.texts(css(".wait")) == ["Waits 3:00 for Dee"]
+    expect tab.texts(css(".wait")) == ["Waits 3 min for Dee"]
 
     tab.click("Remove Snack")
     tab.click("Remove")

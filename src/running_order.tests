@@ -44,7 +44,7 @@ test "the director arranges the show around a break, and nothing waits" with sce
     _ = (enter(show.bo, "Bud", "Ava", length: "2:00"), enter(show.bo, "Glow", "Fay"))
     expect times_for(show.jo).ends_with("Snack 10:17:30, Bud 10:27:30, Glow 10:30:30, end 10:33:30")
     tab = show.office.open_tab("/order")
-    expect tab.texts(css(".wait")) == ["Waits 4:00 for Dee and Eli"]
+    expect tab.texts(css(".wait")) == ["Waits 4 min for Dee and Eli"]
 
     for _ in 0..2 {
       tab.click("Arrange by age")

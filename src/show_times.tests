@@ -2,11 +2,12 @@
 import test_tabs { BrowserTab, css }
 import server/scenarios { becomes_true }
 import ./account { joined }
+import ./breaks
 import ./dancers { born, find_dancer }
 import ./main { play }
 import ./routines { add_to_cast }
 import ./running_order
-import ./studio { enter, four_routines, give_score, names_in, recast, times_for }
+import ./studio { enter, five_routines, four_routines, give_score, names_in, recast, times_for }
 
 with scenarios, test_tabs
 
@@ -26,15 +27,15 @@ test "a routine waits for its dancers to change, by the director's settings" {
     tab = show.office.open_tab("/order")
     expect tab.texts(css(".clock")) == ["10:00", "10:03", "10:10", "10:14"]
     expect tab.texts(css(".length")) == ["2:00 long", "2:30 long", "3:00 long", "3:00 long"]
-    expect tab.texts(css(".wait")) == ["Waits 4:00 for Dee and Eli"]
-    expect tab.texts(css(".totals dd")) == ["10:00", "10:17", "4:00"]
+    expect tab.texts(css(".wait")) == ["Waits 4 min for Dee and Eli"]
+    expect tab.texts(css(".totals dd")) == ["10:00", "10:17", "4 min"]
 
     set_timing(tab, changing, "4")
-    expect tab.texts(css(".wait")) == ["Waits 3:00 for Eli"]
+    expect tab.texts(css(".wait")) == ["Waits 3 min for Eli"]
     set_timing(tab, changing, "1")
     expect tab.count(css(".wait")) == 0 and times_for(show.ann).ends_with("end 10:13:30")
     set_timing(tab, "Changeover, in seconds", "300")
-    expect tab.texts(css(".totals dd")) == ["10:00", "10:25", "0:00"]
+    expect tab.texts(css(".totals dd")) == ["10:00", "10:25", "0 min"]
   })
 }
 
@@ -47,7 +48,7 @@ test "a time on the next day is marked, and doesn't hold up scoring" {
     expect times_for(show.jo).contains("Pair 24:00:30")
     give_score(show.jo, show.pair, 80)
     tab.visit("/routines/{show.pair}")
-    expect tab.texts(css(".on-at")) == ["On at 00:00 next day · Waits 4:00 for Dee and Eli"]
+    expect tab.texts(css(".on-at")) == ["On at 00:00 next day · Waits 4 min for Dee and Eli"]
   })
 }
 
@@ -76,14 +77,14 @@ test "a change of cast says what it would do to the show, and then every screen 
     add_to_cast(tab, "Eli")
     tab.click("Remove: Jun, 15")
     expect tab.is_visible("This would move it from Senior Solo to Junior Solo.")
-    expect tab.is_visible("It would wait 4:00 for Eli, and the show would end 4:00 later.")
+    expect tab.is_visible("It would wait 4 min for Eli, and the show would end 4 min later.")
     tab.click("Cancel")
 
     tab.visit("/routines/{show.pair}/cast")
     add_to_cast(tab, "Fay")
     tab.click("Remove: Eli, 10")
     expect tab.is_visible("With this cast, it stays in Junior Duo/Trio.")
-    expect tab.is_visible("It would wait 0:30 for Dee, and the show would end 3:30 earlier.")
+    expect tab.is_visible("It would wait 30 s for Dee, and the show would end 3 min 30 s earlier.")
     tab.click("Save")
 
     expect times_for(show.ann).ends_with("Storm 10:11:00, end 10:14:00")
@@ -106,7 +107,7 @@ test "a swap says what it would do to the show before it's saved" {
     tab.click("Eli, 10")
     expect tab.is_visible("Move it to Junior Solo?")
     expect tab.is_visible(
-      "Storm would no longer compete in Senior Solo. It would wait 4:00 for Eli, and the show would end 4:00 later."
+      "Storm would no longer compete in Senior Solo. It would wait 4 min for Eli, and the show would end 4 min later."
     )
     tab.click("Cancel")
     expect names_in(show.ann, show.storm) == "Jun"
@@ -115,7 +116,7 @@ test "a swap says what it would do to the show before it's saved" {
     tab.click("Swap Eli")
     tab.click("Fay, 11")
     expect tab.is_visible(
-      "It stays in Junior Duo/Trio. It would wait 0:30 for Dee, and the show would end 3:30 earlier."
+      "It stays in Junior Duo/Trio. It would wait 30 s for Dee, and the show would end 3 min 30 s earlier."
     )
     expect names_in(show.ann, show.pair) == "Dee Eli"
     tab.click("Save")
@@ -143,13 +144,42 @@ test "anyone with a role gets a sheet for each dancer who is on" {
     tab.click("Call sheets")
     expect tab.texts(css(".call-sheet h2")) == ["Dee", "Eli", "Jun"]
     expect tab.texts(css(".call-sheet small"))
-      == ["8:30 since your previous routine ended", "5:00 since your previous routine ended"]
+      == ["8 min 30 s since your previous routine ended", "5 min since your previous routine ended"]
 
     tab.click("Just this one: Dee")
     expect tab.texts(css(".call-sheet hgroup > *")) == ["Dee", "Spring Showcase · March 2, 2027"]
     expect tab.texts(css(".cue")) == ["1", "3"]
     expect tab.texts(css(".call-sheet b")) == ["Firefly", "Pair"]
     expect tab.texts(css(".clock")) == ["10:00", "10:10"]
+  })
+}
+
+test "waits and gaps are written in hours, minutes and seconds, and a length isn't" {
+  play(() => {
+    show = five_routines()
+    expect times_for(show.ann).ends_with("end 10:21:30")
+    (order, sheets) = (show.ann.open_tab("/order"), show.ann.open_tab("/order/sheets"))
+    expect order.texts(css(".wait")) == ["Waits 4 min for Dee and Eli"]
+    expect order.texts(css(".totals dd")) == ["10:00", "10:21", "4 min"]
+    sheets.click("Just this one: Dee")
+    expect gaps(sheets) == ["8 min 30 s", "5 min"]
+
+    lunch = show.office.send(Server.breaks.add(breaks.Details { title: "Lunch", minutes: 60 }))
+    show.office.send(Server.running_order.move(lunch, show.pair))
+    order.reload()
+    expect order.texts(css(".totals dd")) == ["10:00", "11:16", "0 min"]
+    expect order.texts(css(".length"))[1] == "2:30 long"
+    sheets.reload()
+    expect gaps(sheets) == ["1 h 3 min 30 s", "5 min"]
+    sheets.click("All the sheets")
+    sheets.click("Just this one: Eli")
+    expect gaps(sheets) == ["1 h", "5 min"]
+  })
+}
+
+fn gaps(sheets: BrowserTab) -> List<Text> {
+  sheets.texts(css(".call-sheet small")).map(text => {
+    Text(text.strip_suffix(" since your previous routine ended") else panic("not a gap: {text}"))
   })
 }
 

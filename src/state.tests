@@ -1,5 +1,6 @@
 // These tests break each rule in rules.stet on purpose. The mutations never do, so nothing else
 // would notice if a rule were weakened or removed.
+import ./studio
 
 const contest_day = Date { year: 2027, month: 3, day: 20 }
 const senior_solo = Division { age_group: :senior, size: :solo }
@@ -481,6 +482,6 @@ test "routines with no length, in a contest with no plan, are timed by the defau
   earlier.routines.insert("2", solo_by("ann", "eli"))
   earlier.routines.insert("3", Routine { ..solo_by("ann", "dee"), cast: ["dee", "eli"] })
   earlier.routines.insert("4", solo_by("ann", "jun"))
-  expect earlier.timetable(1).map(slot => lengths.span(slot.begins)).join(" ")
+  expect earlier.timetable(1).map(slot => studio.exact_time(slot.begins)).join(" ")
     == "10:00:00 10:04:00 10:12:00 10:16:00"
 }

@@ -3,7 +3,7 @@ import calls { Edit, ExportCall, Seen }
 import server/scenarios { TestClient, wait }
 import ../share/awards { Marks, Total }
 import ../share/divisions { Division, place }
-import ../share/lengths { Length, span }
+import ../share/lengths { Length }
 import ../share/timetable { Settings }
 import ./breaks
 import ./contest { set_up_contest }
@@ -121,15 +121,20 @@ pub fn contest_day() -> ContestDay {
   ContestDay { office, ann, bo, jo, kit, firefly, comet }
 }
 
+// Gives "10:03:30", or "24:00:30" on the next day.
+pub fn exact_time(seconds: Int) -> Text {
+  "{seconds / 3600}:{(seconds / 60 % 60).zero_pad(2)}:{(seconds % 60).zero_pad(2)}"
+}
+
 // Each item's title and exact time, and then the show's end.
 pub fn times_for(viewer: TestClient) -> Text {
   rows = viewer.send(Server.running_order.current()).rows
   var lines = rows.map(row => match row.billing {
-    :routine(entry) => "{entry.title} {span(row.slot.begins)}"
-    :pause(pause) => "{pause.details.title} {span(row.slot.begins)}"
+    :routine(entry) => "{entry.title} {exact_time(row.slot.begins)}"
+    :pause(pause) => "{pause.details.title} {exact_time(row.slot.begins)}"
   })
 
-  if rows.last() is some(last) { lines.push("end {span(last.slot.ends())}") }
+  if rows.last() is some(last) { lines.push("end {exact_time(last.slot.ends())}") }
   lines.join(", ")
 }
 
@@ -160,6 +165,27 @@ pub fn four_routines() -> Show {
   (pair, storm) = (enter(ann, "Pair", "Dee Eli"), enter(ann, "Storm", "Jun"))
   wait_for_the_day()
   Show { office, ann, bo, jo, firefly, comet, pair, storm }
+}
+
+pub data Eve {
+  office: TestClient,
+  ann: TestClient,
+  bo: TestClient,
+  firefly: Text,
+  comet: Text,
+  pair: Text,
+  storm: Text,
+  trio: Text,
+}
+
+// It's the day before the contest. Ann has entered three routines, and then Bo two.
+pub fn five_routines() -> Eve {
+  ((office, ann), bo) = (open_studio(), teacher("Bo"))
+  firefly = enter(ann, "Firefly", "Dee", length: "2:00")
+  comet = enter(ann, "Comet", "Eli", length: "2:30")
+  pair = enter(ann, "Pair", "Dee Eli")
+  (storm, trio) = (enter(bo, "Storm", "Jun"), enter(bo, "Trio", "Cal Dee Eli"))
+  Eve { office, ann, bo, firefly, comet, pair, storm, trio }
 }
 
 pub const entries_closed = "Entries have closed, because scoring has begun. Ask the director."

@@ -6,7 +6,7 @@ import ../../src/dancers { Dancer }
 import ../../src/entries { Entry }
 import ../../src/running_order { Timetable }
 
-// Gives "Waits 4:00 for Dee and Eli".
+// Gives "Waits 4 min for Dee and Eli".
 pub fn wait_in_words(slot: Slot, entry: Entry) -> Text {
   late = entry.cast.filter(performer => slot.waits_for.has(performer.id))
   "Waits {span(slot.wait())} for {locale.list(late.map(performer => performer.name))}"
