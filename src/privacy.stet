@@ -13,6 +13,7 @@ import ./contest
 import ./dancers
 import ./entries
 import ./moves
+import ./replacements
 import ./results
 import ./roles
 import ./roles { Role }
@@ -231,6 +232,19 @@ pub fn date_preview_agrees(a: State, b: State, user: User, date: Date?) -> Proof
   claim result
 
   agree(a, b, db => moves.if_held_on(user, db, date))
+}
+
+pub fn replacement_preview_agrees(
+  a: State,
+  b: State,
+  user: User,
+  absent_id: Text,
+  stand_in_id: Text,
+) -> ProofOnly<Bool> fails nothing {
+  proved require look_alike(a, b, user.id, roles.with_rank(user.role))
+  claim result
+
+  agree(a, b, db => replacements.preview(user, db, absent_id, stand_in_id))
 }
 
 pub fn overview_agrees(a: State, b: State, user: User, now: Now) -> ProofOnly<Bool> fails nothing {

@@ -10,6 +10,7 @@ import ./entries
 import ./moves
 import ./pasted_roster
 import ./people
+import ./replacements
 import ./reset
 import ./results
 import ./routines
@@ -34,6 +35,7 @@ pub fn add(edit router: backend.Router) {
   moves.add_routes(edit router)
   pasted_roster.add_routes(edit router)
   people.add_routes(edit router)
+  replacements.add_routes(edit router)
   reset.add_routes(edit router)
   results.add_routes(edit router)
   routines.add_routes(edit router)
