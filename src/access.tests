@@ -11,6 +11,8 @@ import ./moves
 import ./pasted_roster
 import ./entries { Lineup }
 import ./people { invited, judge, teacher }
+import ./replacements
+import ./replacements { replacing }
 import ./results { publishing }
 import ./routines
 import ./scoring
@@ -72,6 +74,11 @@ fn set_up_users(name: Str, has_scores: Bool) -> Customer {
     office.send(clearing(office, scored))
   }
 
+  // The user is a teacher by now, so the test expects them to be refused this.
+  _ = office.send(Server.dancers.add(born("understudy-{name}", "2017-02-01")))
+  office.send(replacing(office, "dancer-{name}", "understudy-{name}"))
+  office.send(replacing(office, "understudy-{name}", "dancer-{name}"))
+
   give_score(panel, scored, 80)
   _ = panel.send(Server.scoring.correct(scored, Edit.of(card(80), card(85, "comment-{name}"))))
   if not has_scores {
@@ -125,6 +132,12 @@ fn try_writes(outsider: TestClient, seen: Seen<Lineup>) {
   _ = outsider.post_call(Server.routines.update(id, Edit.of(was, routines.Details {
     ..was,
     style: :tap,
+  })))
+
+  _ = outsider.post_call(Server.replacements.save(Seen.of(replacements.Replacement {
+    absent_id: cast[0],
+    stand_in_id: cast[cast.size - 1],
+    changes: [replacements.Change { lineup: seen.value, proposal: none }],
   })))
 
   _ = outsider.post_call(Server.scoring.score(seen, card(80)))

@@ -14,6 +14,7 @@ import ./scoring
 import ./scoring { Card, GivenScore }
 import ./state { Routine, State }
 
+pub type Lineup = state.Lineup
 pub type Title = state.Title
 
 pub data Performer { key id: Text, name: Text, is_on_roster: Bool }
@@ -30,10 +31,6 @@ pub data Entry {
   division: Division,
   is_scored: Bool,
 }
-
-// What a decision about a routine depends on. A screen may be out of date, so the page passes this
-// back in place of an id, and the mutation refuses if it has changed since.
-pub data Lineup { key id: Text, cast: List<Text>, division: Division }
 
 // `dancers` is the cast with their ages, and `available` is the rest of the roster. Both are empty
 // for someone who may not see ages, and after the contest, when the roster may have moved on.

@@ -8,7 +8,7 @@ import ./studio { enter, open_studio, recast }
 
 with scenarios
 
-fn unseen_by(owner: TestClient) -> List<Text> {
+pub fn unseen_by(owner: TestClient) -> List<Text> {
   owner.send(Server.moves.unseen()).map(it => "{it.title}: {it.from.label()} to {it.to.label()}")
 }
 

@@ -1,20 +1,14 @@
 // The director puts one stand-in in a dancer's place, in all of that dancer's routines at once.
-import calls
-import server/backend { User }
-import ../share/divisions { Division }
+import calls { Seen }
+import server/backend { Tx, User }
 import ./access
 import ./entries
-import ./entries { Lineup }
-import ./state { Cast, Routine, State }
+import ./routines
+import ./state { Cast, Proposal, Routine, State }
 
+pub type Change = state.Change
+pub type Replacement = state.Replacement
 pub type Title = state.Title
-
-// `lineup` is the routine as it is now, and `lands_in` is none if it's left alone.
-pub data Change { lineup: Lineup, lands_in: Division? }
-
-// What the director's decision depends on. `changes` has each routine that the absent dancer is in,
-// in the order they were entered, so that a new title or running order doesn't stop a save.
-pub data Replacement { absent_id: Text, stand_in_id: Text, changes: List<Change> }
 
 // One that's left alone and wasn't scored has the stand-in already.
 pub data Line { title: Title, change: Change, was_scored: Bool }
@@ -34,6 +28,19 @@ export query preview(user: User, db: State, absent_id: Text, stand_in_id: Text) 
   }
 }
 
+export mutation save(edit db: State, edit tx: Tx, seen: Seen<Replacement>) {
+  caller = access.writer(tx)
+  _ = access.open_contest(db, caller, :run_contest)
+  seen.check_unchanged(replacement(db, seen.value.absent_id, seen.value.stand_in_id))
+  for change in seen.value.changes {
+    proposal = change.proposal else continue
+    saved = access.routine_to_recast(db, caller, change.lineup.id)
+    db.routines.put(change.lineup.id, routines.with_cast(saved, caller, proposal))
+  }
+
+  db.replacements.put(db.contest_number(), seen)
+}
+
 fn replacement(db: State, absent_id: Str, stand_in_id: Str) -> Replacement {
   if stand_in_id == absent_id {
     fail calls.invalid("A dancer can't stand in for themselves.")
@@ -46,41 +53,33 @@ fn replacement(db: State, absent_id: Str, stand_in_id: Str) -> Replacement {
   changes = db.routines_with(absent_id).map(((id, routine)) => {
     lineup = entries.lineup(db, id, routine)
     if db.scored_in(id, routine) is not none or lineup.cast.has(stand_in_id) {
-      return Change { lineup, lands_in: none }
+      return Change { lineup, proposal: none }
     }
 
-    division = db.division_for(swapped(lineup.cast, absent_id, stand_in_id))
-      else panic("a cast's dancers are on the roster")
+    cast = Cast.of(lineup.cast.map(it => if it == absent_id { Text(stand_in_id) } else { copy it }))
+      else panic("the stand-in isn't in the cast yet")
 
-    Change { lineup, lands_in: division }
+    division = db.division_for(cast) else panic("a cast's dancers are on the roster")
+    Change { lineup, proposal: Proposal { routine_id: id, cast, division } }
   })
 
   Replacement { absent_id, stand_in_id, changes }
 }
 
-fn swapped(cast: [Text], absent_id: Str, stand_in_id: Str) -> Cast {
-  Cast.of(cast.map(id => if id == absent_id { Text(stand_in_id) } else { copy id }))
-    else panic("the stand-in isn't in the cast yet")
-}
-
 fn line(db: State, change: Change) -> Line {
-  routine = db.routines.get(change.lineup.id) else panic("it's entered")
-  Line {
-    title: routine.title,
-    change,
-    was_scored: db.scored_in(change.lineup.id, routine) is not none,
-  }
+  id = change.lineup.id
+  routine = db.routines.get(id) else panic("it's entered")
+  Line { title: routine.title, change, was_scored: db.scored_in(id, routine) is not none }
 }
 
 fn shift(db: State, planned: Replacement) -> Int {
   var trial = copy db
   for change in planned.changes {
-    if change.lands_in is none { continue }
+    proposal = change.proposal else continue
     routine = db.routines.get(change.lineup.id) else panic("it's entered")
-    cast = swapped(routine.cast, planned.absent_id, planned.stand_in_id)
 
     // allow(lost-edit): This is a dry run.
-    trial.routines.put(change.lineup.id, Routine { ..routine, cast })
+    trial.routines.put(change.lineup.id, Routine { ..routine, cast: proposal.cast })
   }
 
   number = db.contest_number()

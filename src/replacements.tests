@@ -1,21 +1,35 @@
 // What the server does with a replacement.
+import calls { Edit, ExportCall }
+import tasks
 import server/scenarios { TestClient }
-import ./dancers { find_dancer }
+import ./account { joined }
+import ./dancers { born, find_dancer }
 import ./main { play }
+import ./moves { unseen_by }
 import ./people { judge }
+import ./results { publishing }
 import ./running_order
-import ./studio { clearing, five_routines, give_score, wait_for_the_day }
+import ./studio {
+  cast_of, casts_for, clearing, enter, five_routines, give_score, recast, resizing, seen_by, snack,
+  wait_for_the_day,
+}
+import ./breaks
 
 with scenarios
 
 fn id_of(viewer: TestClient, name: Str) -> Text { find_dancer(viewer, name).dancer.id }
 
-pub fn previewed(office: TestClient, absent: Str, stand_in: Str) -> Preview {
+fn previewed(office: TestClient, absent: Str, stand_in: Str) -> Preview {
   office.send(Server.replacements.preview(id_of(office, absent), id_of(office, stand_in)))
 }
 
+// The call that the director's page would make now.
+pub fn replacing(office: TestClient, absent: Str, stand_in: Str) -> ExportCall<()> {
+  Server.replacements.save(Seen.of(previewed(office, absent, stand_in).replacement))
+}
+
 fn listed(shown: Preview) -> List<Text> {
-  shown.lines.map(it => match it.change.lands_in {
+  shown.lines.map(it => match it.change.proposal?.division {
     some(division) => "{it.title}: {it.change.lineup.division.label()} to {division.label()}"
     none => "{it.title}: {if it.was_scored { "scored" } else { "has them" }}"
   })
@@ -60,5 +74,170 @@ test "a stand-in has to be someone else on the roster" {
     dee = id_of(office, "Dee")
     expect office.send(Server.replacements.preview(dee, each(dee, "nobody"))) fails e
       and e.kind is :invalid
+  })
+}
+
+pub const as_entered = "Dee, Eli, Dee Eli, Jun, Cal Dee Eli"
+
+test "only the director replaces a dancer, even one who is in just a teacher's own routine" {
+  play(() => {
+    show = five_routines()
+    (absent, stand_in) = each(("Dee", "Fay"), ("Jun", "Ivy"))
+    (absent_id, stand_in_id) = (id_of(show.office, absent), id_of(show.office, stand_in))
+    call = replacing(show.office, absent, stand_in)
+    for outsider in [show.ann, show.bo, judge("Jo"), joined("new")] {
+      expect outsider.send(call) fails e and e.kind is :forbidden
+      expect outsider.send(Server.replacements.preview(absent_id, stand_in_id)) fails e
+        and e.kind is :forbidden
+    }
+
+    expect casts_for(show.office) == as_entered
+  })
+}
+
+test "a scored routine keeps its cast, even if the score was cleared, and the rest are saved" {
+  play(() => {
+    (show, jo) = (five_routines(), judge("Jo"))
+    wait_for_the_day()
+    give_score(jo, show.pair, 80)
+    if each(false, true) { show.office.send(clearing(show.office, show.pair)) }
+    show.office.send(replacing(show.office, "Dee", "Jun"))
+    expect casts_for(show.office) == "Jun, Eli, Dee Eli, Jun, Cal Jun Eli"
+  })
+}
+
+test "nothing is replaced once the results are published" {
+  play(() => {
+    (show, jo) = (five_routines(), judge("Jo"))
+    call = replacing(show.office, "Dee", "Fay")
+    wait_for_the_day()
+    for entry in jo.send(Server.entries.list()) { give_score(jo, entry.id, 80) }
+    show.office.send(publishing(show.office))
+    expect show.office.send(call) fails e and e.message.contains("have been published")
+    expect casts_for(show.office) == as_entered
+  })
+}
+
+test "the director gets no notice for a routine of their own" {
+  play(() => {
+    show = five_routines()
+    _ = enter(show.office, "Finale", "Jun")
+    show.office.send(replacing(show.office, "Jun", "Ava"))
+    expect unseen_by(show.office).is_empty()
+    expect unseen_by(show.bo) == ["Storm: Senior Solo to Mini Solo"]
+  })
+}
+
+type Upset =
+  | dancer_added
+  | dancer_taken_out
+  | left_alone_recast
+  | entered
+  | withdrawn
+  | scored
+  | absent_reborn
+  | stand_in_reborn
+
+// Cal is in Trio already, so the list leaves that alone.
+test "nothing is saved if the list's routines, casts or divisions have changed" (upset: Upset) {
+  play(() => {
+    (show, jo) = (five_routines(), judge("Jo"))
+    (office, ann, bo) = (show.office, show.ann, show.bo)
+    wait_for_the_day()
+    call = replacing(office, "Dee", "Cal")
+    match upset {
+      :dancer_added => ann.send(recast(ann, show.pair, "Dee Eli Fay"))
+      :dancer_taken_out => ann.send(recast(ann, show.pair, "Fay Eli"))
+      :left_alone_recast => bo.send(recast(bo, show.trio, "Cal Dee Fay"))
+      :entered => _ = enter(bo, "Spark", "Dee")
+      :withdrawn => ann.send(Server.routines.withdraw(seen_by(ann, show.pair)))
+      :scored => give_score(jo, show.pair, 80)
+      :absent_reborn => correct_birth_date(office, "Dee", "2014-06-01")
+      :stand_in_reborn => correct_birth_date(office, "Cal", "2017-06-01")
+    }
+
+    before = casts_for(office)
+    expect office.send(call) fails e and e.code == "changed_elsewhere"
+    expect casts_for(office) == before
+    office.send(replacing(office, "Dee", "Cal"))
+    expect casts_for(office).starts_with("Cal, Eli, ")
+  })
+}
+
+fn correct_birth_date(office: TestClient, name: Str, date: Str) {
+  found = find_dancer(office, name)
+  saved = found.details else panic("the director sees birth dates")
+  _ = office.send(Server.dancers.update(found.dancer.id, Edit.of(saved, born(name, date))))
+}
+
+test "nothing is saved if the stand-in has left the roster" {
+  play(() => {
+    office = five_routines().office
+    call = replacing(office, "Dee", "Fay")
+    office.send(Server.dancers.remove(Seen.of(find_dancer(office, "Fay").dancer)))
+    expect office.send(call) fails e and e.message == "That stand-in is no longer on the roster."
+    expect casts_for(office) == as_entered
+  })
+}
+
+test "a change to the order, the times or another routine doesn't stop it, and is kept" {
+  play(() => {
+    show = five_routines()
+    call = replacing(show.office, "Dee", "Fay")
+    show.office.send(Server.running_order.move(show.trio, show.firefly))
+    _ = show.office.send(Server.breaks.add(snack()))
+    _ = show.ann.send(resizing(show.ann, show.pair, "4:00"))
+    show.ann.send(recast(show.ann, show.comet, "Gus"))
+    show.office.send(call)
+    expect casts_for(show.office) == "Cal Fay Eli, Fay, Gus, Fay Eli, Jun"
+    expect "{show.ann.send(Server.entries.one(show.pair)).entry.length}" == "4:00"
+  })
+}
+
+test "a list that has been tampered with is refused" {
+  play(() => {
+    show = five_routines()
+    fair = previewed(show.office, "Dee", "Fay").replacement
+    (first_two, trio) = (fair.changes[..2], fair.changes[2])
+    (cast, division) = cast_of(show.office, "Gus")
+    stranger = Proposal { routine_id: show.trio, cast, division }
+    unfair: List<List<Change>> = [
+      [],
+      first_two,
+      first_two + [Change { ..trio, proposal: none }],
+      first_two + [Change { ..trio, proposal: stranger }],
+      fair.changes + previewed(show.office, "Jun", "Fay").replacement.changes,
+    ]
+
+    for changes in unfair {
+      call = Server.replacements.save(Seen.of(Replacement { ..fair, changes }))
+      expect show.office.send(call) fails e and e.code == "changed_elsewhere"
+    }
+
+    expect casts_for(show.office) == as_entered
+  })
+}
+
+test "of two replacements and a cast change that are sent at once, one is saved in full" {
+  play(() => {
+    show = five_routines()
+    sends = [
+      show.office.new_call(replacing(show.office, "Dee", "Fay")),
+      show.office.new_call(replacing(show.office, "Eli", "Gus")),
+      show.bo.new_call(recast(show.bo, show.trio, "Cal Dee")),
+    ]
+
+    outcomes = [
+      "Fay, Eli, Fay Eli, Jun, Cal Fay Eli",
+      "Dee, Gus, Dee Gus, Jun, Cal Dee Gus",
+      "Dee, Eli, Dee Eli, Jun, Cal Dee",
+    ]
+
+    simulate(only: [], () => {
+      replies = tasks.map_index(3, i => sends[i].send())
+      expect replies.count(reply => reply.contains("changed_elsewhere")) == 2
+      winner = replies.find_where(reply => reply.status() == 200) else panic("one is saved")
+      expect casts_for(show.office) == outcomes[winner]
+    })
   })
 }

@@ -4,6 +4,7 @@ import server/backend { Tx }
 import ../share/lengths { Length, usual_length }
 import ../share/styles { Style }
 import ./access
+import ./access { Caller }
 import ./entries
 import ./entries { Lineup }
 import ./state { Routine, State }
@@ -77,10 +78,15 @@ export mutation change_cast(
   saved = access.routine_to_recast(db, caller, id)
   seen.check_unchanged(entries.lineup(db, id, saved))
   check_proposal(db, id, shown.value)
-  (cast, division) = (shown.value.cast, shown.value.division)
-  known_division = if caller.owns(saved) { division } else { saved.known_division }
-  db.routines.put(id, Routine { ..saved, cast, known_division, shown_division: division })
+  db.routines.put(id, with_cast(saved, caller, shown.value))
   db.proposals.put(id, shown)
+}
+
+// If this moves a routine that isn't the caller's, its teacher gets a notice (moves.stet).
+pub fn with_cast(saved: Routine, caller: Caller, shown: Proposal) -> Routine {
+  (cast, division) = (shown.cast, shown.division)
+  known_division = if caller.owns(saved) { division } else { saved.known_division }
+  Routine { ..saved, cast, known_division, shown_division: division }
 }
 
 export mutation withdraw(edit db: State, edit tx: Tx, seen: Seen<Lineup>) {

@@ -16,6 +16,7 @@ pub State is saved_state.Stored {
       birth_dates: _,
       routines: _,
       proposals: _,
+      replacements: _,
       running_orders: _,
       plans: _,
       scores: _,
@@ -69,7 +70,7 @@ pub State is saved_state.Stored {
 
     kept_proposals = tx.keeps_rule(
       "a new cast and its division are the ones that a page sent for that routine",
-      casts_as_sent(before, after),
+      casts_as_sent(before, after, role),
     )
     proved require kept_proposals
 
@@ -215,14 +216,19 @@ fn casts_as_shown(before: State, after: State) -> Bool {
 }
 
 // Without this, a mutation could work out the division for itself and save that as what was shown.
-fn casts_as_sent(before: State, after: State) -> Bool {
+// Only the director's page can send casts in a replacement's list.
+fn casts_as_sent(before: State, after: State, role: Role) -> Bool {
   after.routines.all_changes(before.routines, (id, was, now) => {
     new = now else return true
     if was?.cast == new.cast and was?.shown_division == new.shown_division { return true }
-    sent = after.proposals.get(id) else return false
-    sent.value.cast == new.cast
-      and sent.value.division == new.shown_division
-      and if was is none { sent.value.routine_id is none } else { sent.value.routine_id == id }
+    routine_id = if was is none { none } else { some(Text(id)) }
+    made = Proposal { routine_id, cast: new.cast, division: new.shown_division else return false }
+    if after.proposals.get(id)?.value == made { return true }
+    is_listed = after.replacements.read(new.contest, sent => {
+      sent.value.changes.any(change => change.proposal == made)
+    })
+
+    role is :director and was is not none and is_listed == true
   })
 }
 

@@ -64,6 +64,17 @@ pub data Routine {
 // none for a new routine.
 pub data Proposal { routine_id: Text?, cast: Cast, division: Division }
 
+// What a decision about a routine depends on. A screen may be out of date, so the page passes this
+// back in place of an id, and the mutation refuses if it has changed since.
+pub data Lineup { key id: Text, cast: List<Text>, division: Division }
+
+// What a replacement does to one routine. `proposal` is none if that's left alone.
+pub data Change { lineup: Lineup, proposal: Proposal? }
+
+// `changes` has each routine that the absent dancer is in, in the order they were entered. So a new
+// title or running order doesn't make it another replacement.
+pub data Replacement { absent_id: Text, stand_in_id: Text, changes: List<Change> }
+
 // `entrant` is the contest and the teacher.
 pub data RoutineIndexes { contest: store.Index<Int>, entrant: store.Index<(Int, Text)> }
 
@@ -111,6 +122,9 @@ pub type State {
   // Seen (main.stet), so this is how a rule knows that a person was shown the division. It's only
   // read in the change that brings it, so it isn't saved.
   pub proposals: store.Table<Text, Seen<Proposal>, store.Unsaved> = store.Table(),
+
+  // The same for the casts that came in a replacement's list, by the contest's number.
+  pub replacements: store.Table<Int, Seen<Replacement>, store.Unsaved> = store.Table(),
 
   // The routines' and breaks' ids as the director last arranged them, by the contest's number.
   pub running_orders: store.Table<Int, List<Text>> = store.Table(),

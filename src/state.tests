@@ -235,6 +235,31 @@ test "a new cast and its division are the ones that a page sent for that routine
   }) == rule
 }
 
+test "a cast may also come in a replacement's list, but only from the director" {
+  rule = "a new cast and its division are the ones that a page sent for that routine"
+  junior_solo = Division { age_group: :junior, size: :solo }
+  fair = Proposal { routine_id: "firefly", cast: ["mia"], division: junior_solo }
+  recast = Routine { ..solo_by("ann", "mia"), shown_division: junior_solo }
+  expect broken_rule("di", :director, db => send_list(edit db, fair, recast)) == ""
+  expect broken_rule("ann", :teacher, db => send_list(edit db, fair, recast)) == rule
+
+  sent: Proposal? = each(
+    none,
+    some(Proposal { ..fair, routine_id: "swan" }),
+    some(Proposal { ..fair, cast: ["eve"] }),
+    some(Proposal { ..fair, division: senior_solo }),
+  )
+  expect broken_rule("di", :director, db => send_list(edit db, sent, recast)) == rule
+}
+
+// Saves Firefly as if a page had sent a replacement's list, with this proposal for it.
+fn send_list(edit db: State, proposal: Proposal?, routine: Routine) {
+  lineup = Lineup { id: "firefly", cast: ["zoe"], division: senior_solo }
+  changes: List<Change> = [Change { lineup, proposal }]
+  db.replacements.put(1, Seen.of(Replacement { absent_id: "zoe", stand_in_id: "mia", changes }))
+  db.routines.put("firefly", routine)
+}
+
 test "a routine that was saved with no record of what was shown can still be renamed" {
   var earlier = sample_state()
   routine = Routine { ..solo_by("ann", "zoe"), shown_division: none }

@@ -83,6 +83,12 @@ pub fn names_in(viewer: TestClient, id: Str) -> Text {
   entry_of(viewer, id).cast.map(performer => performer.name).join(" ")
 }
 
+// Each routine's cast in running order, as in "Dee, Dee Eli".
+pub fn casts_for(viewer: TestClient) -> Text {
+  program = viewer.send(Server.entries.list())
+  program.map(entry => entry.cast.map(performer => performer.name).join(" ")).join(", ")
+}
+
 pub fn wait_for_the_day() { wait(15h) }
 
 // A judge's card whose marks add up to `total`.
