@@ -136,6 +136,12 @@ pub fn routine_to_recast(db: State, caller: Caller, id: Str) -> Routine {
   saved
 }
 
+// The dancers whom the caller may replace in all their routines at once.
+pub fn replaceable_dancers(db: State, caller: Caller) -> Set<Text> {
+  if not caller.may(:run_contest) or db.is_published(db.contest_number()) { return Set<Text>() }
+  Set.of(db.entered().flat_map(((_, saved)) => copy saved.cast))
+}
+
 // This is about a routine that has no score now.
 pub fn may_withdraw(caller: Caller, saved: Routine) -> Bool {
   may_change(caller, saved) and (saved.cleared_in is none or caller.role is :director)

@@ -15,8 +15,8 @@ pub data Dancer { key id: Text, name: Name, age: Age }
 
 pub data Details { name: Name, birth_date: Date }
 
-// Only the director is sent `details`.
-pub data ListedDancer { dancer: Dancer, details: Details? }
+// Only the director is sent `details`, or may replace a dancer.
+pub data ListedDancer { dancer: Dancer, details: Details?, may_replace: Bool }
 
 // This is a children's contest, so a date that makes someone older than this has the wrong year.
 const oldest_believable = 21
@@ -40,8 +40,12 @@ fn details_of(db: State, caller: access.Caller, id: Str) -> Details? {
 export query list(user: User, db: State) -> List<ListedDancer> {
   caller = access.reader(user)
   _ = access.contest(db, caller, :see_ages)
-  everyone(db, caller)
-    .map(it => ListedDancer { dancer: it, details: details_of(db, caller, it.id) })
+  replaceable = access.replaceable_dancers(db, caller)
+  everyone(db, caller).map(it => ListedDancer {
+    dancer: it,
+    details: details_of(db, caller, it.id),
+    may_replace: replaceable.has(it.id),
+  })
 }
 
 export mutation add(edit db: State, edit tx: Tx, details: Details) -> Text {

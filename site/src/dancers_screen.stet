@@ -11,6 +11,7 @@ import ../../src/account
 import ../../src/dancers { ListedDancer }
 import ./badges { AgeGroupBadge }
 import ./dancer_forms { AddDancerDialog, EditDancerDialog, PasteDancersDialog }
+import ./replace_dialog { ReplaceDialog }
 import ./shell { Shell }
 
 data Row { id: Text, name: Text, age: Int, age_group: AgeGroup, birth_date: Date? }
@@ -32,7 +33,7 @@ fn columns_for(is_keeper: Bool) -> List<data_table.Column> {
 
   if is_keeper {
     columns.push(data_table.column("birth_date", "Birth date"))
-    columns.push(data_table.actions_column("Actions", width: 104))
+    columns.push(data_table.actions_column("Actions", width: 200))
   }
 
   columns
@@ -48,6 +49,7 @@ view DancersScreen() at "/dancers" in Shell {
   var is_adding = false
   var is_pasting = false
   var editing_id: Text? = none
+  var replacing_id: Text? = none
 
   <title>"Dancers"</title>
   <header>
@@ -66,6 +68,11 @@ view DancersScreen() at "/dancers" in Shell {
         "age_group" => <AgeGroupBadge group={row.age_group}/>
         "birth_date" => if row.birth_date is some(born) { "{locale.date(born)}" }
         "actions" => if @roster.first_where(it => it.dancer.id == row.id) is some(listed) {
+          if listed.may_replace {
+            <button class="small" aria-label="Replace {row.name}" on.click={@replacing_id = row.id}>
+              "Replace"
+            </button>
+          }
           <DancerButtons dancer={listed.dancer} on.edit={@editing_id = row.id}/>
         }
         else => "{@table.cell_text(row, field)}"
@@ -78,6 +85,13 @@ view DancersScreen() at "/dancers" in Shell {
   if @roster.first_where(it => it.dancer.id == @editing_id) is some(listed)
       and listed.details is some(details) {
     <EditDancerDialog id={listed.dancer.id} saved={details} on.close={@editing_id = none}/>
+  }
+  if @roster.first_where(it => it.dancer.id == @replacing_id) is some(listed) {
+    <ReplaceDialog
+      absent={listed.dancer}
+      roster={@roster.map(it => copy it.dancer)}
+      on.close={@replacing_id = none}
+    />
   }
 }
 

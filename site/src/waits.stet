@@ -30,7 +30,7 @@ pub fn advice(saved: Timetable, routine_id: Str, cast: [Dancer]) -> Text? {
   "It would wait {span(slots[at].wait())} for {names}, and the show would end {shift_in_words(shift)}."
 }
 
-fn shift_in_words(seconds: Int) -> Text {
+pub fn shift_in_words(seconds: Int) -> Text {
   if seconds == 0 { return "at the same time" }
   if seconds > 0 { "{span(seconds)} later" } else { "{span(-seconds)} earlier" }
 }
