@@ -1,4 +1,5 @@
-// Where the director chooses one stand-in for all of a dancer's routines, and sees what it would do.
+// Where the director chooses one stand-in for all of a dancer's routines, and sees what it would
+// do.
 import calls
 import icons { Icon }
 import text_search
@@ -108,7 +109,13 @@ view Outcome(line: Line, stand_in: Dancer) {
     }
     none => <small>
       "Left alone in {@from.label()}, because "
-      {if line.was_scored { "scoring has locked its cast" } else { "{stand_in.name} is already in it" }}
+      {
+        if line.was_scored {
+          "scoring has locked its cast"
+        } else {
+          "{stand_in.name} is already in it"
+        }
+      }
     </small>
   }
 }
