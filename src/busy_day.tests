@@ -7,6 +7,7 @@ import ./dancers { Details, ListedDancer }
 import ./entries { Entry }
 import ./main { play }
 import ./people { judge }
+import ./replacements { replacing }
 import ./results { publishing }
 import ./routines
 import ./studio {
@@ -21,6 +22,7 @@ type BirthYear = Int where 2009 <= it <= 2023
 type Step =
   | enter(Pick, Pick)
   | recast(Pick, Pick)
+  | replace(Pick, Pick)
   | withdraw(Pick)
   | score(Pick)
   | clear(Pick)
@@ -95,6 +97,20 @@ fn take_step(people: Studio, step: Step, scored: [Entry]) {
       entry = picked(entered, at)
       owner = if entry.is_mine { office } else { ann }
       owner.send(recast(owner, entry.id, names(roster, first, at)))
+    }
+    :replace(out, other) => {
+      (absent, stand_in) = (picked(roster, out).dancer, picked(roster, other).dancer)
+      office.send(replacing(office, absent.name, stand_in.name))
+      for was in entered {
+        cast = was.cast.map(it => it.id)
+        is_left_alone = cast.has(stand_in.id) or scored.any(it => it.id == was.id)
+        expect entry_of(office, was.id).cast.map(it => it.id)
+          == cast.map(id => if id == absent.id and not is_left_alone {
+            copy stand_in.id
+          } else {
+            copy id
+          })
+      }
     }
     :withdraw(at) => {
       entry = picked(entered, at)

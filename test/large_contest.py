@@ -151,6 +151,47 @@ def arrange_show(director):
     assert [(row["id"], row["slot"]["begins"]) for row in rows] == expected
 
 
+def recast(director, id, cast):
+    lineup = director.call("entries/one", id=id)["lineup"]
+    director.call("routines/change_cast", seen=lineup, shown=proposal(cast, id))
+
+
+def show_items(director):
+    return [row["slot"]["item"] for row in director.call("running_order/current")["rows"]]
+
+
+def end_of(items):
+    stage = Stage()
+    for item in items:
+        stage.put_on(item)
+    return stage.ended
+
+
+def replace_star(director, roster):
+    """Puts the youngest dancer in every routine, replaces them with the oldest, and undoes it all."""
+    by_id, star, stand_in = {dancer[1]: dancer for dancer in roster}, roster[0][1], roster[-1][1]
+    entered = {item["id"]: item["cast"] for item in show_items(director) if not item["is_break"]}
+    for id, cast in entered.items():
+        recast(director, id, [by_id[it] for it in dict.fromkeys(cast + [star])])
+
+    before, after, expected = show_items(director), show_items(director), []
+    for item in after:
+        if stand_in in item["cast"]:
+            expected.append(None)
+        elif not item["is_break"]:
+            item["cast"] = [stand_in if id == star else id for id in item["cast"]]
+            expected.append(proposal([by_id[id] for id in item["cast"]], item["id"]))
+
+    shown = director.call("replacements/preview", absent_id=star, stand_in_id=stand_in)
+    assert [line["change"].get("proposal") for line in shown["lines"]] == expected
+    assert shown["shift"] == end_of(after) - end_of(before)
+    director.call("replacements/save", seen=shown["replacement"])
+    assert show_items(director) == after
+    director.call("dancers/list")
+    for id, cast in entered.items():
+        recast(director, id, [by_id[it] for it in cast])
+
+
 def score_routines(judge, rng):
     """Returns the ids of the routines that should win."""
     by_division = {}
@@ -180,8 +221,8 @@ def run_contest():
     roster = add_dancers(director, rng)
     enter_routines(director, roster, rng)
     arrange_show(director)
-    lineup = director.call("entries/one", id=director.call("entries/list")[0]["id"])["lineup"]
-    director.call("routines/change_cast", seen=lineup, shown=proposal(roster, lineup["id"]))
+    recast(director, director.call("entries/list")[0]["id"], roster)
+    replace_star(director, roster)
 
     judge = invite_judge(director)
     winners = score_routines(judge, rng)
