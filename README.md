@@ -2,7 +2,7 @@
 
 A web app for a studio's children's dance contest. It puts each routine in a division by the size and average age of its cast, and shows when a substitution would move it.
 
-- **The director** sets the date, keeps the roster and its birth dates, arranges the running order with its timing and breaks, clears a score that went on the wrong sheet, and publishes the results.
+- **The director** sets the date, keeps the roster and its birth dates, replaces an absent dancer in all their routines at once, arranges the running order with its timing and breaks, clears a score that went on the wrong sheet, and publishes the results.
 - **Teachers** enter routines until scoring begins, and watch the division take shape as they choose a cast. For each dancer they see which stand-ins would keep the routine where it is, and before a change is saved, what it would do to the timetable. Afterward they read the judge's comments and print certificates.
 - **A judge** scores on the day, unless they have a routine in the contest. Each routine earns bronze, silver or gold, and a division with several entries gets a winner.
 - **All of them** can read and print the timetable, and a call sheet for each dancer to take home.
@@ -39,10 +39,10 @@ The proofs take on trust Stet's libraries, which store the rows, know the time z
 - A judge and the director are always sent the results, and a teacher just when they're published.
 - Anyone who has a role is sent the timetable, and nobody else. It has each of the contest's routines exactly once, and is timed as above from the saved casts, lengths, breaks and settings. The desk is sent the same timetable, and a routine's screen its own place in its contest's. That no break is left out or repeated is only tested.
 
-These stop at the server's reply. Drawing it, which includes each band, each clock time and the call sheets, is only tested. So are names, titles, the order of a list (the running order too), whom a wait names, the ages in the roster, a routine's list of rivals, and the director's previews.
+These stop at the server's reply. Drawing it, which includes each band, each clock time and the call sheets, is only tested. So are names, titles, the order of a list (the running order too), whom a wait names, the ages in the roster, a routine's list of rivals, and the director's previews of a new date.
 
 **Every change that the server can make,** including any that's added later (src/rules.stet):
-- A new cast is one that a page sent for that routine, and lands in the division that the page sent with it. The two come as a `calls.Seen`, which src/main.stet forbids the server to make, so a mutation that works them out for itself is refused in any file. That wouldn't stop code that forged one by decoding it, or sent an earlier one again for the same routine or a new one. That the page really shows the division first is only tested.
+- A new cast is one that a page sent for that routine, and lands in the division that the page sent with it. Only the director's can be sent in a replacement's list. The two come in a `calls.Seen`, which src/main.stet forbids the server to make, so a mutation that works them out for itself is refused in any file. That wouldn't stop code that forged one by decoding it, or sent an earlier one again for the same routine or a new one. That the page really shows the division first is only tested.
 - Until the results are published, everyone in a cast has a birth date on the roster, and the division that a routine was scored in fits its cast's ages.
 - Once a routine has been scored, its cast, division and length stay as they are, even if the score is cleared. It can't be withdrawn while it has a score, and after a clearing only the director can withdraw it.
 - While the contest has a routine that was scored, even one that was cleared, only the director enters a routine, and the contest's date and time zone don't change.
@@ -57,6 +57,13 @@ These stop at the server's reply. Drawing it, which includes each band, each clo
 To these rules a cast is a list of entries on the roster, and not of names. So they let the director rename a dancer in a scored or published routine, which changes the results and the certificates (NOTES.md). A person is an account to them, so they can't tell if someone has two. A server that refused every change would keep them too. That fair changes are accepted is only tested.
 
 **What's saved:** a new contest's date, a new dancer's birth date and a first score's marks are saved as they were sent, and a corrected birth date or score as the reply says. Clearing removes just that routine's score, and only if its marks, comment and revision are those that the director's page sent back. That each change gives a score a new revision is only tested. So are reading a pasted list, merging a correction and changing the contest's date.
+
+**Replacing a dancer** (src/replacements.stet):
+- Only the director is sent the list, or can save it.
+- The list has each of the dancer's routines in this contest once, and no other, with its cast and division. One is left alone just when it has the stand-in already or was ever scored. Each other has the stand-in in the dancer's place, and the division that this cast's ages give.
+- A list is only saved if all of that is still true of it. Then each cast that it proposed is saved, and no other routine changes. Nor does a title, style or length, who is on the roster, the running order or the timing.
+
+A refused call saves nothing, since Stet's store discards its edits. That a list which is still right is accepted is only tested. So are the order of its lines, the reason that it gives for leaving one alone, how the show's end would move, and who has a Replace button.
 
 **Arranging** (src/running_order.stet) only reorders the items that it's given, and leaves in place each break and everything up to the last routine that was scored. Finding which routines were scored, choosing among the rest and saving the order are only tested.
 
@@ -74,11 +81,11 @@ The first two cover the queries that src/privacy.stet lists, which are all of to
 
 ## What's only tested
 - The rest of who can see what. Tests play a scene twice with a different birth date, age, score or comment, and compare what outsiders are sent by every export. One follows a birthday through a postponement, scoring, publishing and the next contest. Another tries every call as each role.
-- Everything on the page, including the warnings, the stand-ins, the advice on waiting, the certificates, the question before a score is cleared, and the reasons why someone can't enter or score.
+- Everything on the page, including the warnings, the stand-ins, the advice on waiting, how spans of time are written, the certificates, the question before a score is cleared, and the reasons why someone can't enter or score.
 - The limits on dates and names, and the notices to teachers.
 - That an unsaved card or cast outlasts a reload or a link.
 - Out-of-date screens, simultaneous changes, lost replies and restarts.
-- A contest of 1,000 dancers and 500 routines on the built server, against separately worked answers. Publishing sends about 100 bytes for each routine, so a contest of over some 15,000 couldn't be published.
+- A contest of 1,000 dancers and 500 routines on the built server, against separately worked answers. Publishing sends about 100 bytes for each routine, so a contest of over some 15,000 couldn't be published. It also replaces a dancer who is in all 500. That sends about 70 bytes for each place in those casts, so it would be refused at some 25,000 places.
 
 Printing has only been looked at in a browser's print styles, and not on paper. That each call sheet starts a page was checked by hand, by counting a PDF's pages.
 
