@@ -24,55 +24,69 @@ Open http://127.0.0.1:8081, sign in as the director, and set up the contest. Cho
 share/ has the rules for ages, divisions, awards and times, which the server and the page both use. src/ is the server: start with state.stet, rules.stet and access.stet. site/ is the page.
 
 ## What's proved
-The proofs take on trust Stet's libraries, which store the rows, know the time zones and say who is signed in. They're about calls that return, so they don't rule out a panic.
+The proofs trust Stet's libraries to store the rows, know the time zones and say who is signed in. They don't rule out a panic. They go by an account and the role that it has now, so they can't tell if someone has two accounts. That only a director gives out roles is only tested.
+
+They cover what the server saves and sends. Everything that the page draws is only tested, including each band, clock time, warning and call sheet. So is the order of any list, even the running order, and that a fair change is accepted.
 
 **The sums,** for every input (share/):
 - An age is the number of birthdays that a dancer has had by the given day.
-- A cast's division follows from its size and its average age, rounded down. It's never more than one age group below any of its dancers, or above all of them.
+- A cast's division follows from its size and its average age, rounded down, but is lifted to one age group below its oldest dancer if it would be lower. It's never above that dancer's group.
 - A score earns the best band that it reaches.
 - In a timetable, each item is due when the one before ends, plus the changeover between two routines. Nothing overlaps, every dancer has the changing time between routines, and no routine waits longer than that needs.
 
 **What the server sends** (src/by_the_book.stet has the definitions):
-- Each routine in the program, on its own screen, on the judge's desk and in the results has its whole cast, and the division that all their ages on the contest date give. Once it's published, it has the division that it was scored in.
-- Anyone who has a role is sent every routine in the contest's program, and someone without one is sent none.
-- The results have each of the contest's routines once, with the sum of its marks. A routine is a winner just when it has a rival in its division, and every rival has been scored no higher. So a tie is shared.
+- A routine has its whole cast, and the division that their ages on the contest date give. Once it's published, it has the division that it was scored in. This is proved for the Divisions and Routines screens, a routine's own screen, the judge's desk and the results.
+- The list of routines and the timetable each have every routine in the contest. Anyone who has a role is sent them, and nobody else.
+- The timetable has each routine just once, and is timed as above from the saved casts, lengths, breaks and settings. The desk and a routine's own screen are sent the same times.
+- The results have each routine once, with the sum of its marks. A routine wins just when it has a rival in its division, and every rival has been scored no higher. So a tie is shared.
 - A judge and the director are always sent the results, and a teacher just when they're published.
-- Anyone who has a role is sent the timetable, and nobody else. It has each of the contest's routines exactly once, and is timed as above from the saved casts, lengths, breaks and settings. The desk is sent the same timetable, and a routine's screen its own place in its contest's. That no break is left out or repeated is only tested.
 
-These stop at the server's reply. Drawing it, which includes each band, each clock time and the call sheets, is only tested. So are names, titles, the order of a list (the running order too), whom a wait names, the ages in the roster, a routine's list of rivals, and the director's previews of a new date.
+These parts of the replies are only tested:
+- Names, titles, the ages in the roster, a routine's list of rivals, and the director's previews of a new date.
+- In the running order and the call sheets: which routine's details go beside each time, whom a wait names, and that no break is left out or repeated.
+- That someone with no role can't open a single routine or the desk.
 
 **Every change that the server can make,** including any that's added later (src/rules.stet):
-- A new cast is one that a page sent for that routine, and lands in the division that the page sent with it. Only the director's can be sent in a replacement's list. The two come in a `calls.Seen`, which src/main.stet forbids the server to make, so a mutation that works them out for itself is refused in any file. That wouldn't stop code that forged one by decoding it, or sent an earlier one again for the same routine or a new one. That the page really shows the division first is only tested.
-- Until the results are published, everyone in a cast has a birth date on the roster, and the division that a routine was scored in fits its cast's ages.
+- A new cast is one that a page sent for that routine, and lands in the division that the page sent with it. Only the director can send casts in a replacement's list. The server can't make up such a request (src/main.stet), unless its code forges one by decoding it or reuses an earlier one.
+- Until the results are published, everyone in a cast has a birth date on the roster, and a scored routine's division fits its cast's ages.
 - Once a routine has been scored, its cast, division and length stay as they are, even if the score is cleared. It can't be withdrawn while it has a score, and after a clearing only the director can withdraw it.
-- While the contest has a routine that was scored, even one that was cleared, only the director enters a routine, and the contest's date and time zone don't change.
+- While the contest has a routine that was scored, even if that was cleared, only the director enters a routine, and the contest's date and time zone don't change. A teacher can still recast and rename a routine that was never scored.
 - Only a judge scores, and only the same judge corrects it. Only the director clears a score.
 - Nobody gives or corrects a score in a contest where they have a routine, or enters a routine in one where their score stands. Data from an earlier release may already have someone who did both.
-- A contest's starting time is saved as the start of its date in its time zone, and nothing is scored before that.
-- Only the director changes the contest, the running order, its settings and breaks or the roster, and only its teacher or the director changes a routine.
-- A routine stays with its contest and the person who entered it, and a running order is saved with only its own contest's routines and breaks.
+- Nothing is scored before the contest date begins in the contest's time zone.
+- Only the director changes the contest, the roster, the running order, the timing or the breaks. Only its teacher or the director changes a routine.
+- A routine stays with its contest and the person who entered it. A running order is saved with only its own contest's routines and breaks.
 - Results are published only when every routine has a score, and one contest is held at a time.
-- A published contest, its routines, its scores, its running order, its settings and its breaks never change. Its times are worked out from those, and that nothing else moves them is only tested.
+- A published contest never changes, and nor do its routines, scores, running order, timing or breaks. That its times then stay the same is only tested.
 
-To these rules a cast is a list of entries on the roster, and not of names. So they let the director rename a dancer in a scored or published routine, which changes the results and the certificates (NOTES.md). A person is an account to them, so they can't tell if someone has two. A server that refused every change would keep them too. That fair changes are accepted is only tested.
+These rules don't lock a dancer's name. The director can rename a dancer in a scored or published routine, or remove one after publishing, and either changes the results and the certificates (NOTES.md).
 
-**What's saved:** a new contest's date, a new dancer's birth date and a first score's marks are saved as they were sent, and a corrected birth date or score as the reply says. Clearing removes just that routine's score, and only if its marks, comment and revision are those that the director's page sent back. That each change gives a score a new revision is only tested. So are reading a pasted list, merging a correction and changing the contest's date.
+**What's saved:**
+- A cast, a new contest's date, a new dancer's birth date and a first score's marks are saved as they were sent.
+- Clearing removes just that routine's score, and only if it's the one that the director's page sent back. That it notices a score which was changed and then changed back is only tested.
+
+A corrected birth date or mark is saved as the reply says, but that it's what was typed is only tested. So are reading a pasted list, changing the contest's date, and saving a comment, a title, a length, the timing or a break.
 
 **Replacing a dancer** (src/replacements.stet):
 - Only the director is sent the list, or can save it.
-- The list has each of the dancer's routines in this contest once, and no other, with its cast and division. One is left alone just when it has the stand-in already or was ever scored. Each other has the stand-in in the dancer's place, and the division that this cast's ages give.
+- The list has each of the dancer's routines in this contest once, and no other, with its cast and division.
+- A routine is left alone just when it has the stand-in already or was ever scored. In each other, the stand-in takes the dancer's place, and the list has the division that the new cast's ages give.
 - A list is only saved if all of that is still true of it. Then each cast that it proposed is saved, and no other routine changes. Nor does a title, style or length, who is on the roster, the running order or the timing.
 
-A refused call saves nothing, since Stet's store discards its edits. That a list which is still right is accepted is only tested. So are the order of its lines, the reason that it gives for leaving one alone, how the show's end would move, and who has a Replace button.
+A refused call saves nothing, since Stet's store discards its edits. The reason that the list gives for leaving a routine alone is only tested. So is how the show's end would move, and a save doesn't check that this is still right.
 
-**Arranging** (src/running_order.stet) only reorders the items that it's given, and leaves in place each break and everything up to the last routine that was scored. Finding which routines were scored, choosing among the rest and saving the order are only tested.
+**Arranging** (src/running_order.stet) loses and repeats nothing. It leaves in place each break, and everything up to the last routine that was scored. Finding which routines were scored, choosing among the rest and saving the order are only tested.
 
 **Secrets** (src/privacy.stet and src/state.stet):
-- No reply or refusal from the queries about the contest tells anyone but the director more of a birth date than the age on the contest date, and the divisions that follow. A judge gets only the divisions.
-- Nor does one tell a teacher anything of a score's marks, comment or judge before the results are published. They do see that it was scored or cleared. Afterward, they learn only the total of someone else's routine.
-- Code outside src/state.stet can only read a birth date, or try out another birth date or contest date, for a caller whom src/access.stet says is the director. This covers queries that are added later.
+- A teacher is sent no more of a birth date than the age on the contest date, and the divisions that follow. A judge is sent only the divisions.
+- Before the results are published, a teacher is sent nothing of a score's marks, comment or judge. They do see that it was scored or cleared. Afterward, they get only the total of someone else's routine.
+- Only the director's calls can read a birth date, or try out another birth date or contest date. This covers queries that are added later, but not a new method in src/state.stet.
 
-The first two cover the queries that src/privacy.stet lists, which are all of today's that read the contest. They take the dancers' names and the roster's order to be public, so it's only tested that a pasted list gives no birth date away through those. They say nothing of how long a reply takes. Each is about one moment, so a teacher who sees ages on several contest dates can still narrow down a birthday (NOTES.md). Mutations' replies, and what a new method in src/state.stet might give away, are only tested.
+The first two cover the replies and refusals of every query that reads the contest today. The replies to changes are only tested, and nothing covers how long a reply takes. The secrets have these limits:
+- Names aren't secret, so a date or an age that gets into one is shown to everyone. A pasted list can do that (REVIEWS.md).
+- Nor is the roster's order. That it doesn't follow a pasted list's birth dates is only tested.
+- A teacher who sees ages on several contest dates can narrow down a birthday (NOTES.md).
+- A judge or a director sees every score at once, even if they have a routine in the contest.
 
 ## What's checked at run time
 - Each rule about changes is also checked on every save. That only the director sets someone else's name is checked there, and not proved.
