@@ -30,3 +30,39 @@ All of it was on the built server, by its calls or in Chromium.
 - Two directors demoting each other at once, and an invited person joining without their link.
 - The years 0 and 9999, old names for time zones, a browser in another zone, blank-looking names, and pasted lists with a byte order mark, quotes, repeats and extra columns.
 - 1,000 dancers and 500 routines, where each screen that I timed opened in about a second or less. A routine with a cast of 500 took 5 seconds. I also counted the printed pages of call sheets and certificates, on A4 and Letter, and replaced a dancer in 40 routines at a phone's size.
+
+## 2027-01-09, a second review, at a201e42
+Three small bugs, all on the page. I found no lost data, no leak of a birth date or a score, and no wrong division. The code hasn't changed since the review above, so its two bugs are still open. The names are those of TICKET.md's cases.
+
+### Bugs
+**1. The cast picker and Replace say that nobody has a name which is on the roster.**
+- Input: the director pastes a spreadsheet's columns of first name, last name and birth date: `Mia`, a tab, `Park`, a tab and `2015-03-24`. Ann then types `Mia Park` in a new routine's Cast, or the director types it in Replace's Stand-in.
+- Right answer: "Mia Park, 11" is offered. That's how the page writes her name, and the search on Dancers finds her by it. NOTES.md allows a name in several columns, and says that extra spaces don't tell two names apart.
+- What it did: she's offered for `Mia`, and is gone from the space onward. The cast picker says "Nobody else on the roster has that name." Yet adding `Mia Park` is refused, as "already on the roster". So nobody in a class that was pasted this way can be found by their full name.
+- The same goes for a name that was saved with two spaces in it, and for a whole name that's typed with a space after it, as a phone's keyboard adds. `Dee ` doesn't find Dee.
+
+**2. On a slow connection, a swap is saved after "Keep the cast" is pressed.**
+- Input: with replies delayed by a second, Ann opens Firefly, presses Swap beside Dee and then "Fay, 11". Half a second later she presses "Keep the cast".
+- Right answer: Firefly keeps Dee, since that's what the button says, and no change had been sent yet. Or else the button isn't offered once it's too late.
+- What it did: the dialog closed with Dee still in the cast, and the page then sent the change. Firefly had Fay, and a toast said "The cast is saved."
+
+**3. Searching Routines for a number lists routines that don't have it.**
+- Input: Ann enters "20 Below" for Jun, and searches Routines for `20`.
+- Right answer: just 20 Below, since no other row has a digit in it.
+- What it did: it listed Firefly and Comet too, above 20 Below. Searching for `2` listed every Junior routine.
+
+### For the owner to decide
+I saw each of these. They follow the rules as written, but could hurt someone.
+- **Should the desk point out a correction that wasn't saved?** Jo changed Firefly's marks from 70 to 90, saw "Gold 90" on the card, and opened the next sheet without pressing "Correct the score". The list still had "Silver 70", but nothing warned of the unsaved card, and the desk said "There's nothing left for you to score." It was published as 70, which can't be undone.
+- **Should a pasted column of notes become part of a name?** `Noa Levi`, `peanut allergy` and `2015-03-24`, with tabs between them, were added with no warning or preview. The judge's sheet and her call sheet then had "Noa Levi peanut allergy".
+- **Should disabling a director end the invitations that they sent?** Gil invited Hy as a director, and was then disabled. Hy's link still worked, and Hy could read every birth date. The remaining director has to notice the invitation on People, and withdraw it.
+
+### What I tried
+All of it was on the built server, by its calls or in Chromium.
+- Upgrading from four earlier releases, back to the first that recorded its saved types. Each had a published contest, a removed dancer, a half-scored contest and a judge's open card. I then replaced, cleared, arranged, published and restarted, and nothing was lost. The three oldest refuse to start on the newer data.
+- A data file that was cut short, emptied or had a byte changed, and a second server on the same folder. Each was refused, or reported in the log. A removed dancer's name was gone from the files after a clean restart.
+- Invitations that were repeated with another role, disabled, withdrawn or sent to a member's address in capitals. A reset link after a change of password, and ADMIN_EMAIL set to a teacher's address, which didn't promote them.
+- Demoting and disabling a director whose page showed birth dates, going Back after signing out, and a teacher signing in where a judge had left unsaved marks.
+- Scoring, swapping and dragging the running order while offline or on a slow connection, two swaps that overlapped, one judge on two devices, and an unsaved cast that outlasted a replacement.
+- Going Back while a question was open, double clicks on Swap, dates typed with two or six digits in the year, and dragging while a routine was being entered.
+- Searching with accents, curled apostrophes and odd spaces. Printing from dark mode, a certificate with a name and a title near their limits, browsers in three other languages, and a screen 340 pixels wide.
