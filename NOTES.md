@@ -1,8 +1,7 @@
 # Notes
 
 ## Open questions
-Each has an answer for now, which the owner may want to change.
-- **Should a replacement go ahead when some of the dancer's routines have been scored?** It does. The ticket says all their routines, but a scored cast never changes, even if the score was cleared. So those are listed as left alone, with the reason, and the rest are saved.
+There are none.
 
 ## Rules that always hold
 Who may see and do what:
@@ -65,8 +64,10 @@ The owner has decided these:
 - A contest that was published before there were lengths shows the default times.
 - A gap on a call sheet, a wait, the total waiting and a change in the show's end are written as "1 h 3 min 30 s", without any part that's zero. No time at all is "0 min".
 - On the Dancers screen, the director has a Replace button for each dancer who is in a routine of this contest. One stand-in from the rest of the roster takes their place in those routines, whoever entered them, and the dancer stays on the roster.
-- Before a replacement is saved, it lists the dancer's routines in running order, each with the division that it stays in or moves to, and says how the show's end would move. One that already has the stand-in is left alone, and the list says why. One press saves the rest, if there are any.
+- Before a replacement is saved, it lists the dancer's routines in running order, each with the division that it stays in or moves to, and says how the show's end would move. One that already has the stand-in, or was ever scored, is left alone, and the list says why. One press saves the rest, if there are any.
 - If the routines in that list, their casts or their divisions have changed meanwhile, nothing is saved until the director has seen the new list.
+- A judge or a director sees every score before it's published, even if they have a routine in the contest.
+- An invitation still works after the director who sent it has been disabled. Another director can withdraw it.
 
 The brief and the tickets leave these to the app:
 - A score counts as changed if it was corrected, or cleared and given again, even if it ends up with the same marks.
