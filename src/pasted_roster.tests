@@ -1,7 +1,8 @@
+import calls { Edit }
 import test_tabs
 import server/scenarios
 import ./contest { set_up_contest }
-import ./dancers { born, cells }
+import ./dancers { born, cells, find_dancer }
 import ./main { play }
 import ./people { teacher }
 
@@ -61,6 +62,36 @@ test "a column too many doesn't put a birth date in a dancer's name" with scenar
     reply = set_up_contest().post_call(Server.pasted_roster.add(lines))
     expect teacher("ann").send(Server.dancers.list()) == []
     expect reply.contains("Line 1: Write a name and then a date")
+  })
+}
+
+test "a list is refused for a digit in a name, whatever sets that off" with scenarios {
+  play(() => {
+    office = set_up_contest()
+    line = each(
+      "Zoe Park 2015-03-24, 2023-09-01",
+      "Zoe Park 2015-03-24\t2023-09-01",
+      "Zoe Park;2015-03-24, 2023-09-01",
+      "Zed Park (9)\t2017-03-24",
+      "Mia Park 2, 2015-03-24",
+    )
+    expect office.send(Server.pasted_roster.add("Ada Roy, 2016-01-05\n{line}")) fails e
+      and e.message.starts_with("Line 2: A pasted name can't have a digit.")
+    expect office.send(Server.dancers.list()) == []
+  })
+}
+
+test "a pasted name may take several columns, and a typed one may have a digit" with scenarios {
+  play(() => {
+    office = set_up_contest()
+    _ = office.send(Server.pasted_roster.add("Mia\tPark\t2015-03-24\nLee, Al, 2017-03-24"))
+    expect ["Mia\tPark", "Lee, Al"].map(name => find_dancer(office, name).dancer.age) == [11, 9]
+
+    (second, third) = (born("Mia Park 2", "2015-03-24"), born("Mia Park 3", "2015-03-24"))
+    id = office.send(Server.dancers.add(second))
+    expect office.send(Server.dancers.update(id, Edit.of(second, third))) == third
+    expect office.send(Server.dancers.add(born("Mia Park", "2015-03-24"))) fails e
+      and e.message.contains("is already on the roster")
   })
 }
 
