@@ -10,6 +10,13 @@ import ./state { Name, State }
 
 // Returns how many were added. If any line is wrong, nobody is.
 export mutation add(edit db: State, edit tx: Tx, lines: Text) -> Int {
+  // Everyone can read a name, and a number in one may be a birth date or an age.
+  claim every id: Text {
+    if db.dancers.row(id) is some(name) and (old db).dancers.row(id) != name {
+      not name.chars.any(unicode.is_digit)
+    }
+  }
+
   caller = access.writer(tx)
   held = access.contest(db, caller, :keep_roster)
   var taken = dancers.taken_names(db), pasted = List<Details>()
