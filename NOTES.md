@@ -11,6 +11,7 @@ Who may see and do what:
 - **Someone who has joined but has no role yet** sees nothing of the contest.
 - Anyone who has a role can read and print the timetable and the call sheets. A sheet has no age, birth date or score.
 - Only the director sees birth dates.
+- A pasted list never puts a digit in a name.
 - Only the director can replace a dancer in all their routines at once.
 - Teachers see no score until the results are published. A judge's marks and comments then go only to the routine's own teacher.
 
@@ -66,6 +67,7 @@ The owner has decided these:
 - On the Dancers screen, the director has a Replace button for each dancer who is in a routine of this contest. One stand-in from the rest of the roster takes their place in those routines, whoever entered them, and the dancer stays on the roster.
 - Before a replacement is saved, it lists the dancer's routines in running order, each with the division that it stays in or moves to, and says how the show's end would move. One that already has the stand-in, or was ever scored, is left alone, and the list says why. One press saves the rest, if there are any.
 - If the routines in that list, their casts or their divisions have changed meanwhile, nothing is saved until the director has seen the new list.
+- Every column before a pasted line's date becomes the name, even a column of notes, and the dialog says so. If that has a digit, the list is refused, saying which line and why. A name that's typed in "Add a dancer" or Edit may have one.
 - A judge or a director sees every score before it's published, even if they have a routine in the contest.
 - An invitation still works after the director who sent it has been disabled. Another director can withdraw it.
 
@@ -75,7 +77,7 @@ The brief and the tickets leave these to the app:
 - A dancer who was born on February 29 turns a year older on March 1 in other years.
 - Two dancers can't have the same name, since teachers choose by name. Capitals, extra spaces and the shape of an apostrophe don't tell two names apart, but accents do.
 - A birth date is refused if it's in the future, or makes the dancer over 21 today.
-- A pasted list of dancers takes dates year first, and adds nobody if any line is wrong. A name may take several columns, but then can't have a digit, so a line with an age or a second date is refused.
+- A pasted list of dancers takes dates year first, and adds nobody if any line is wrong. A digit is 0 to 9 in any script, such as ９ or ٩.
 - A dancer can't be taken off the roster while they're in a cast, until the results are published.
 - A judge's unsaved card, a new routine and a change of cast stay on the device until they're saved or discarded, or the person signs out. A birth date that's being typed never does.
 - The desk says "Continue scoring" while any routine has a score, from any judge. If they've all been cleared, it says "Start scoring" again.

@@ -63,9 +63,10 @@ These rules don't lock a dancer's name. The director can rename a dancer in a sc
 
 **What's saved:**
 - A cast, a new contest's date, a new dancer's birth date and a first score's marks are saved as they were sent.
+- A pasted list never puts a digit in a name.
 - Clearing removes just that routine's score, and only if it's the one that the director's page sent back. That it notices a score which was changed and then changed back is only tested.
 
-A corrected birth date or mark is saved as the reply says, but that it's what was typed is only tested. So are reading a pasted list, changing the contest's date, and saving a comment, a title, a length, the timing or a break.
+A corrected birth date or mark is saved as the reply says, but that it's what was typed is only tested. So are the rest of reading a pasted list, changing the contest's date, and saving a comment, a title, a length, the timing or a break.
 
 **Replacing a dancer** (src/replacements.stet):
 - Only the director is sent the list, or can save it.
@@ -83,8 +84,9 @@ A refused call saves nothing, since Stet's store discards its edits. The reason 
 - Only the director's calls can read a birth date, or try out another birth date or contest date. This covers queries that are added later, but not a new method in src/state.stet.
 
 The first two cover the replies and refusals of every query that reads the contest today. The replies to changes are only tested, and nothing covers how long a reply takes. The secrets have these limits:
-- Names aren't secret, so a date or an age that gets into one is shown to everyone. A pasted list can do that (REVIEWS.md).
-- Nor is the roster's order. That it doesn't follow a pasted list's birth dates is only tested.
+- Names aren't secret, so a date or an age that gets into one is shown to everyone. A pasted name can't have a digit, but a typed one can, and so may one that an earlier release saved.
+- Every column before a pasted line's date becomes the name. So a column of notes, such as "peanut allergy", is shown to everyone.
+- The roster's order isn't secret. That it doesn't follow a pasted list's birth dates is only tested.
 - A teacher who sees ages on several contest dates can narrow down a birthday (NOTES.md).
 - A judge or a director sees every score at once, even if they have a routine in the contest.
 

@@ -1,5 +1,5 @@
 import calls { Edit }
-import test_tabs
+import test_tabs { css }
 import server/scenarios
 import ./contest { set_up_contest }
 import ./dancers { born, cells, find_dancer }
@@ -22,26 +22,43 @@ table Column   | cell: Str {
   local_date   | "3/24/15"
   spelled_date | "March 24, 2015"
   age          | "11"
+  wide_age     | "１１"
+  arabic_age   | "٩"
+  note         | "peanut allergy"
 }
 
-test "a row of several columns is read just when all before its date are the name" (
+test "all the columns before a row's date are the name" (
   first: Column,
   second: Column,
   more: List<Column>,
 ) {
   separator = each("\t", ",", ", ")
-  before = [first, second] + more
-  name = before.map(column => column.cell).join(separator)
-  is_a_name =
-    before.all(column => column is :given_name | :family_name) and Name.of(name) is not none
+  name = ([first, second] + more).map(column => column.cell).join(separator)
   expect parse_line("{name}{separator}2015-03-24")
-    == if is_a_name { some(born(name, "2015-03-24")) } else { none }
+    == if Name.of(name) is not none { some(born(name, "2015-03-24")) } else { none }
+}
+
+test "a row is added just when its name has no digit" with scenarios {
+  play(() => {
+    office = set_up_contest()
+    (between, before_date) = each(("\t", "\t"), (",", ","), (" ", "\t"), (";", ", "))
+    for column in Column.all {
+      name = "Zoe{between}{column.cell}"
+      reply = office.post_call(Server.pasted_roster.add("{name}{before_date}2015-03-24"))
+      expect if column is :given_name | :family_name | :note {
+        find_dancer(office, name).details == born(name, "2015-03-24")
+      } else {
+        reply.contains("Line 1: A pasted name can't have a digit.")
+      }
+    }
+  })
 }
 
 test "a pasted list is added whole, or not at all" with scenarios, test_tabs {
   play(() => {
     tab = set_up_contest().open_tab("/dancers")
     tab.click("Paste a list")
+    expect tab.has_text(css("dialog"), "Every column before the date becomes the name")
     tab.paste("One dancer on each line", "Mia, 2015-07-19\n\nLeo, 2020-11-30\nmia, 2016-01-01")
     tab.click("Add them")
     expect tab.is_visible(
@@ -61,7 +78,7 @@ test "a column too many doesn't put a birth date in a dancer's name" with scenar
     lines = each("Mia Park\t2015-03-24\t2021-09-01", "Mia, 2015-03-24, Leo, 2020-11-30")
     reply = set_up_contest().post_call(Server.pasted_roster.add(lines))
     expect teacher("ann").send(Server.dancers.list()) == []
-    expect reply.contains("Line 1: Write a name and then a date")
+    expect reply.contains("Line 1: A pasted name can't have a digit.")
   })
 }
 

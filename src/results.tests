@@ -115,7 +115,13 @@ test "publishing is refused if a title, a style or the entries have changed sinc
 // Scores some routines that each have the same new cast, and returns the director.
 fn score_big_numbers(routine_count: Int, cast_size: Int, name_length: Int) -> TestClient {
   ((office, ann), jo) = (open_studio(), judge("jo"))
-  names = List.filled_by(cast_size, i => "{"𠮷".repeat(name_length)}{i}")
+
+  // A pasted name can't have a digit, so these are numbered with letters.
+  letters = "abcdefghij"
+  names = List.filled_by(cast_size, i => {
+    "𠮷".repeat(name_length) + "{i}".bytes.map(digit => "{Char(letters[digit - '0'])}").join("")
+  })
+
   _ = office.send(Server.pasted_roster.add(names.map(name => "{name}, 2015-06-01").join("\n")))
   roster = ann.send(Server.dancers.list()).filter(it => names.has(it.dancer.name))
   cast = routines.Cast.of(roster.map(it => it.dancer.id)) else panic("each is listed once")

@@ -82,8 +82,9 @@ def division_of(ages):
 
 def add_dancers(director, rng):
     """Returns each dancer's age and id, youngest first."""
+    letters = str.maketrans("0123456789", "abcdefghij")  # A pasted name can't have a digit.
     born = {
-        f"Dancer {n}": TODAY - timedelta(days=rng.randrange(4 * 365, 19 * 365))
+        f"Dancer {n}".translate(letters): TODAY - timedelta(days=rng.randrange(4 * 365, 19 * 365))
         for n in range(DANCERS)
     }
     director.call("pasted_roster/add", lines="\n".join(f"{n}\t{b}" for n, b in born.items()))

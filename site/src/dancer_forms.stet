@@ -43,7 +43,9 @@ pub view PasteDancersDialog(on.close) {
       }
     >
       <h2>"Paste a list"</h2>
-      <p class="muted">"Copy a column of names and one of birth dates, written year first."</p>
+      <p class="muted">
+        "Copy a column of names and one of birth dates, written year first. Every column before the date becomes the name, even a column of notes. A pasted name can't have a digit."
+      </p>
       <div>
         <label>
           "One dancer on each line"
