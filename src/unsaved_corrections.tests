@@ -1,8 +1,9 @@
 // Scenes in which a judge changes the marks on a scored sheet, and doesn't save them.
 import test_tabs { BrowserTab, css }
-import server/scenarios
+import server/scenarios { wait }
+import ./judges_desk { mark }
 import ./main { play }
-import ./studio { ContestDay, contest_day, give_score }
+import ./studio { ContestDay, clearing, contest_day, give_score }
 
 with scenarios, test_tabs
 
@@ -52,5 +53,78 @@ test "a correction says that it isn't saved, all over the desk, until it is" {
     expect rows(tab) == ["Gold 90", "Silver 80"] and not says_not_saved(tab)
     tab.click("Scoring")
     expect tab.is_visible(nothing_left)
+  })
+}
+
+table Piece | title: Str {
+  firefly   | "Firefly"
+  comet     | "Comet"
+}
+
+// What's done to a routine. A step that doesn't apply just opens its sheet.
+type Step = change | change_and_undo | change_and_save | save | discard | clear | reload
+type Steps = List<(Piece, Step)> where it.size <= 12
+
+// The choreography marks that the server has, and that Jo has typed since.
+data Marking { id: Text, title: Text, saved: Int?, typed: Int? = none }
+
+fn Marking.is_correcting(self) -> Bool { @saved is not none and @typed is not none }
+
+fn Marking.carry_out(edit self, step: Step, day: ContestDay, tab: BrowserTab) {
+  other_mark = ((@typed else @saved else 0) + 1) % 31
+  match step {
+    :change => {
+      tab.type("Choreography", "{other_mark}")
+      @typed = other_mark
+    }
+    :change_and_undo => if @saved is some(saved) {
+      tab.type("Choreography", "{other_mark}")
+      tab.type("Choreography", "{saved}")
+      @typed = none
+    }
+    :change_and_save => {
+      mark(tab, 40, 30, other_mark)
+      tab.click(if @saved is none { "Save and go on" } else { "Correct the score" })
+      (@saved, @typed) = (other_mark, none)
+    }
+    :save => if @is_correcting() {
+      tab.click("Correct the score")
+      (@saved, @typed) = (@typed, none)
+    }
+    :discard => if @is_correcting() {
+      tab.click("Discard")
+      @typed = none
+    }
+    :clear => if @saved is not none {
+      day.office.send(clearing(day.office, @id))
+      wait(15s)
+      (@saved, @typed) = (none, none)
+    }
+    :reload => tab.reload()
+  }
+}
+
+test "the desk points out just the corrections that could still be saved" (steps: Steps) {
+  set_time_limit(2m)
+  play(() => {
+    (day, tab) = all_scored()
+    var sheets = [
+      Marking { id: day.firefly, title: "Firefly", saved: 0 },
+      Marking { id: day.comet, title: "Comet", saved: 10 },
+    ]
+
+    for (piece, step) in steps {
+      open_sheet(tab, piece.title)
+      expect tab.has_text(css(".card"), "Not saved") == sheets[Int(piece)].is_correcting()
+      sheets[Int(piece)].carry_out(step, day, tab)
+      expect rows(tab).map(row => row.contains("Not saved")) == sheets.map(it => it.is_correcting())
+
+      tab.click("Scoring")
+      if sheets.all(it => it.saved is not none) {
+        unsaved = sheets.filter(it => it.is_correcting()).map(it => copy it.title)
+        expect tab.texts(css(".empty a")) == unsaved
+        expect tab.is_visible(nothing_left) == unsaved.is_empty()
+      }
+    }
   })
 }
