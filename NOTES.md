@@ -31,6 +31,7 @@ Scores and results:
 - Only the director clears a score, never after the results are published, and not if it has changed since they were shown it. Its marks and comment are then gone, and any judge who may score can score the routine afresh.
 - Once a routine has been scored, its cast, division and length never change, even if the score is cleared. It can only be withdrawn while its score is cleared, and only by the director.
 - Scoring has begun as long as the contest has a routine that was scored, even if that score was cleared. Then only the director can enter a routine, and the contest's date and time zone can't change.
+- The desk never says that nothing's left while it holds a correction that could still be saved.
 - Every routine that has a score earns a band on it, whatever the others get.
 - A division with two or more entries has a winner once they all have scores, and nobody in it scored higher. A lone entry doesn't win.
 - Results are published only when every routine has a score, and no score, routine, running order, setting, break or time changes after that.
@@ -68,6 +69,7 @@ The owner has decided these:
 - Before a replacement is saved, it lists the dancer's routines in running order, each with the division that it stays in or moves to, and says how the show's end would move. One that already has the stand-in, or was ever scored, is left alone, and the list says why. One press saves the rest, if there are any.
 - If the routines in that list, their casts or their divisions have changed meanwhile, nothing is saved until the director has seen the new list.
 - Every column before a pasted line's date becomes the name, even a column of notes, and the dialog says so. If that has a digit, the list is refused, saying which line and why. A name that's typed in "Add a dancer" or Edit may have one.
+- While a judge has an unsaved correction, its card and its row at the desk say "Not saved", whichever sheet is open and after a reload. The desk names those routines in place of saying that nothing's left. That ends when the correction is saved or discarded, or can no longer be saved.
 - A judge or a director sees every score before it's published, even if they have a routine in the contest.
 - An invitation still works after the director who sent it has been disabled. Another director can withdraw it.
 
@@ -80,6 +82,7 @@ The brief and the tickets leave these to the app:
 - A pasted list of dancers takes dates year first, and adds nobody if any line is wrong. A digit is 0 to 9 in any script, such as ９ or ٩.
 - A dancer can't be taken off the roster while they're in a cast, until the results are published.
 - A judge's unsaved card, a new routine and a change of cast stay on the device until they're saved or discarded, or the person signs out. A birth date that's being typed never does.
+- A correction that can no longer be saved is quoted under its sheet, to copy or discard. If its score was cleared, it's discarded when a fresh one is saved from that device.
 - The desk says "Continue scoring" while any routine has a score, from any judge. If they've all been cleared, it says "Start scoring" again.
 - A routine's style has no bearing on its division.
 - If a change by the director moves a routine, its teacher gets a notice on their first screen until they dismiss it.

@@ -1,8 +1,9 @@
 // Scenes in which a judge changes the marks on a scored sheet, and doesn't save them.
 import test_tabs { BrowserTab, css }
-import server/scenarios { wait }
+import server/scenarios { becomes_true, wait }
 import ./judges_desk { mark }
 import ./main { play }
+import ./results { publishing, standings }
 import ./studio { ContestDay, clearing, contest_day, give_score }
 
 with scenarios, test_tabs
@@ -53,6 +54,94 @@ test "a correction says that it isn't saved, all over the desk, until it is" {
     expect rows(tab) == ["Gold 90", "Silver 80"] and not says_not_saved(tab)
     tab.click("Scoring")
     expect tab.is_visible(nothing_left)
+  })
+}
+
+// The same, but Jo has changed Firefly to 90 and gone to the desk's first screen.
+fn left_unsaved() -> (ContestDay, BrowserTab) {
+  (day, tab) = all_scored()
+  tab.type("Choreography", "20")
+  tab.click("Scoring")
+  (day, tab)
+}
+
+test "a discarded correction leaves the score as it was" {
+  play(() => {
+    (_, tab) = left_unsaved()
+    open_sheet(tab, "Firefly")
+    tab.click("Discard")
+    expect rows(tab) == ["Silver 70", "Silver 80"] and not says_not_saved(tab)
+  })
+}
+
+test "a correction ends with its score, and doesn't come back over a fresh one" {
+  play(() => {
+    (day, tab) = left_unsaved()
+    day.office.send(clearing(day.office, day.firefly))
+    expect becomes_true(15s, () => tab.is_visible("Next up is Firefly."))
+    expect not tab.has_text(css("main"), each("saved", "correction"))
+
+    // What she typed can still be copied from under the blank sheet.
+    tab.click("Continue scoring")
+    expect tab.texts(css("main"))[0].contains("Choreography 20") and tab.value("Choreography") == ""
+    mark(tab, 30, 20, 10)
+    expect not says_not_saved(tab)
+    tab.click("Save and go on")
+    expect tab.is_visible(nothing_left)
+    open_sheet(tab, "Firefly")
+    expect tab.texts(css(".total > *")) == ["Bronze 60"]
+  })
+}
+
+test "an unsaved correction doesn't stop publishing, which ends it" {
+  play(() => {
+    (day, tab) = left_unsaved()
+    day.office.send(publishing(day.office))
+    expect standings(day.ann.open_tab("/results"), "Junior Solo")
+      == "Comet, Winner, Silver 80, Firefly, Silver 70"
+    expect becomes_true(15s, () => tab.is_visible(nothing_left))
+    expect not says_not_saved(tab)
+  })
+}
+
+test "any change to a card counts, however its address was written" {
+  play(() => {
+    (day, tab) = all_scored()
+    tab.visit("/scoring/{day.firefly}{each("", "/", "?from=mail")}")
+    (field, text) = each(
+      ("A few words for the dancers", "Lovely arms."),
+      ("Technique slider", "12"),
+      ("Technique", ""),
+    )
+    tab.type(field, text)
+    expect tab.has_text(css(".total"), "Not saved")
+    tab.click("Scoring")
+    expect tab.texts(css(".empty a")) == ["Firefly"]
+  })
+}
+
+test "the desk knows of a correction in another tab, even one that has been closed" {
+  play(() => {
+    (day, first) = all_scored()
+    second = day.jo.open_tab("/scoring")
+    first.type("Choreography", "20")
+    wait(2s)
+    if each(false, true) { first.close() }
+    expect becomes_true(5s, () => second.texts(css(".empty a")) == ["Firefly"])
+  })
+}
+
+test "a correction that didn't reach the server still isn't saved" {
+  play(() => {
+    (_, tab) = all_scored()
+    tab.set_storage_full(each(false, true))
+    tab.type("Choreography", "20")
+    tab.set_network(:offline)
+    tab.click("Correct the score")
+    wait(1m)
+    tab.set_network(:ok)
+    wait(1m)
+    expect rows(tab) == ["Not saved Silver 70", "Silver 80"]
   })
 }
 

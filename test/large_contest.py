@@ -43,6 +43,13 @@ class Client:
         slowest[export] = max(slowest.get(export, 0), time.monotonic() - started)
         return json.loads(body or "null")
 
+    def html(self, path):
+        connection = http.client.HTTPConnection("127.0.0.1", PORT, timeout=30)
+        connection.request("GET", path, headers={"accept": "text/html", "cookie": self.cookie})
+        reply = connection.getresponse()
+        assert reply.status == 200, (path, reply.status)
+        return reply.read().decode()
+
 
 def signed_in(name):
     client = Client()
@@ -215,6 +222,18 @@ def rescore_some(director, judge):
         judge.call("scoring/score", seen=sheet["lineup"], card=sheet["card"])
 
 
+def check_drawn_desk(director, judge):
+    """Only the built server draws screens, and it can't know of a correction on a judge's device."""
+    details = {"title": "Encore", "style": "jazz", "length": "3:00"}
+    dancer = director.call("dancers/list")[0]["dancer"]
+    director.call("routines/enter", shown=proposal([(dancer["age"], dancer["id"])]), details=details)
+    score_routines(judge, random.Random(1))
+
+    # A busy machine may send the page undrawn.
+    pages = (judge.html("/scoring") for _ in range(50))
+    assert "nothing left" not in next(page for page in pages if "1 of 1 scored" in page)
+
+
 def run_contest():
     rng, director = random.Random(1), eventually(lambda: signed_in("director"))
     details = {"name": "Nationals", "date": str(TODAY), "time_zone": TIME_ZONE}
@@ -234,6 +253,10 @@ def run_contest():
     placings = results["placings"]
     assert len(placings) == ROUTINES and director.call("results/of")["is_published"]
     assert {placing["entry"]["id"] for placing in placings if placing["is_winner"]} == winners
+
+    # That contest's desk is too large for the server to draw.
+    director.call("contest/create", details=details)
+    check_drawn_desk(director, judge)
 
 
 # play.sh starts at the same time, and now and then fails to delete Chromium's folder if this is

@@ -2,7 +2,7 @@
 .mark input { width: 100% }
 .mark input[type=number] { font-size: 1.15rem; font-weight: 600 }
 .mark :global(.field-error) { grid-column: 1 / -1; order: 1; text-align: end }
-.total { display: flex; align-items: center; justify-content: end; max-width: none; min-height: 2.5rem; margin: 0 }
+.total { display: flex; gap: 0.6rem; align-items: center; justify-content: end; max-width: none; min-height: 2.5rem; margin: 0 }
 .total :global(.band) { font-size: 1.4rem }
 footer small { margin-inline-end: auto; align-self: center }
 .marks { grid-template-columns: repeat(3, minmax(0, 1fr)) }

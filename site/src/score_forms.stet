@@ -6,7 +6,8 @@ import widgets/toasts
 import ../../share/awards { Band, max_choreography, max_performance, max_technique }
 import ../../src/entries { Lineup }
 import ../../src/scoring { Card }
-import ./badges { BandBadge }
+import ./badges { BandBadge, NotSavedBadge }
+import ./corrections
 
 pub view FirstScoreForm(lineup: Lineup, on.scored) {
   var draft = Draft<Card>.blank()
@@ -17,6 +18,9 @@ pub view FirstScoreForm(lineup: Lineup, on.scored) {
     key={lineup.id}
     on.submit={
       await Server.scoring.score(@decision.seen, form)
+
+      // Any correction was to a score that has been cleared, and would come back over this one.
+      corrections.discard(lineup.id)
       await on.scored()
     }
   >
@@ -29,7 +33,7 @@ pub view FirstScoreForm(lineup: Lineup, on.scored) {
   </form>
 }
 
-pub view CorrectionForm(id: Text, saved: Card) {
+pub view CorrectionForm(id: Text, saved: Card, is_unsaved: Bool) {
   var draft = Draft.of(saved)
 
   <form
@@ -40,13 +44,13 @@ pub view CorrectionForm(id: Text, saved: Card) {
       toasts.show("The score has been corrected.", kind: :success)
     }
   >
-    <CardFields card={edit @draft}/>
-    <drafts.Autosave name="correction"/>
+    <CardFields card={edit @draft} is_unsaved={is_unsaved}/>
+    <drafts.Autosave name={corrections.draft_name(id)}/>
     <footer><button class="primary">"Correct the score"</button></footer>
   </form>
 }
 
-view CardFields(edit card: Draft<Card>) {
+view CardFields(edit card: Draft<Card>, is_unsaved: Bool = false) {
   <MarkField label="Technique" most={max_technique} mark={edit @card.marks.technique}/>
   <MarkField label="Performance" most={max_performance} mark={edit @card.marks.performance}/>
   <MarkField label="Choreography" most={max_choreography} mark={edit @card.marks.choreography}/>
@@ -58,6 +62,7 @@ view CardFields(edit card: Draft<Card>) {
         "Silver starts at {Band.silver.lowest_total}, and gold at {Band.gold.lowest_total}."
       </span>
     }
+    if is_unsaved { <NotSavedBadge/> }
   </p>
   <div>
     <label>

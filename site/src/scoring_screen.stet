@@ -4,7 +4,8 @@ import router
 import widgets/toasts
 import ../../share/timetable { clock, slot_of }
 import ../../src/scoring { Panel, Sheet }
-import ./badges { BandBadge, DivisionBadge }
+import ./badges { BandBadge, DivisionBadge, NotSavedBadge }
+import ./corrections { is_unsaved }
 import ./score_forms { CorrectionForm, FirstScoreForm, MarksGiven }
 import ./shell { Shell }
 
@@ -13,6 +14,11 @@ import ./shell { Shell }
 view ScoringStart() at "/scoring" in Shell {
   live panel = await Server.scoring.panel()
   live next = next_to_score(@panel.sheets, none)
+  live unsaved = @panel.sheets.filter(sheet => is_unsaved(sheet))
+
+  // After a reload the server draws this screen first, and it can't see the device's corrections.
+  var is_on_device = false
+  task arrive { @is_on_device = true }
 
   <Desk panel={@panel} open_id={none}>
     <div class="empty">
@@ -31,7 +37,12 @@ view ScoringStart() at "/scoring" in Shell {
         <p>{reason}</p>
       } else if not @panel.has_started {
         <p>"Scoring opens on the contest date."</p>
-      } else {
+      } else if not @unsaved.is_empty() {
+        <p>"You haven't saved your {if @unsaved.size == 1 { "correction" } else { "corrections" }} to:"</p>
+        for sheet in @unsaved key sheet.entry.id {
+          <a href="/scoring/{sheet.entry.id}">{sheet.entry.title}</a>
+        }
+      } else if @is_on_device {
         <p>"There's nothing left for you to score."</p>
       }
     </div>
@@ -104,6 +115,7 @@ view Desk(panel: Panel, open_id: Text?, children: view()) {
               <b>{sheet.entry.title}</b>
               <small>"{clock(begins)} · {sheet.entry.division.label()}"</small>
             </div>
+            if is_unsaved(sheet) { <NotSavedBadge/> }
             if sheet.card is some(card) { <BandBadge total={card.marks.total()}/> }
           </a>
         </li>
@@ -128,7 +140,7 @@ view ScoreSheet(sheet: Sheet, number: Int, begins: Int, on.scored) {
       <p class="alert">{reason}</p>
       if sheet.card is some(card) { <MarksGiven card={card}/> }
     } else if sheet.card is some(card) {
-      <CorrectionForm id={@entry.id} saved={card}/>
+      <CorrectionForm id={@entry.id} saved={card} is_unsaved={is_unsaved(sheet)}/>
     } else {
       <FirstScoreForm lineup={sheet.lineup} on.scored={await on.scored()}/>
     }
