@@ -17,7 +17,7 @@ fn choose(tab: BrowserTab, stand_in: Str) {
   tab.click(css("[role=option]", showing: stand_in))
 }
 
-fn choosing(office: TestClient, absent: Str, stand_in: Str) -> BrowserTab {
+pub fn choosing(office: TestClient, absent: Str, stand_in: Str) -> BrowserTab {
   tab = office.open_tab("/dancers")
   tab.click("Replace {absent}")
   choose(tab, stand_in)
