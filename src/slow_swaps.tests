@@ -1,4 +1,5 @@
 // Scenes in which someone changes their mind about a stand-in, on a slow connection.
+import test_server { NetworkMode }
 import test_tabs { BrowserTab, css }
 import server/scenarios { wait }
 import ./main { play }
@@ -50,6 +51,17 @@ table StandIn | button: Str | cast: Str {
   jun         | "Jun, 15"   | "Jun"
 }
 
+type Fault = late_request | late_reply | lost_request | lost_reply
+
+fn Fault.mode(self) -> NetworkMode {
+  match self {
+    :late_request => :late_request(3s)
+    :late_reply => :late_reply(3s)
+    :lost_request => :lost_request(2)
+    :lost_reply => :lost_reply(2)
+  }
+}
+
 type WayOut = button | escape
 
 // Returns whether the dialog closed.
@@ -65,6 +77,7 @@ fn try_to_leave(tab: BrowserTab, way: WayOut, button: Str) -> Bool {
 test "whenever the stand-ins are closed the cast is kept, and otherwise the swap is saved" (
   stand_in: StandIn,
   lookup: Tenths,
+  fault: Fault,
   pause: Tenths,
   way: WayOut,
 ) {
@@ -75,11 +88,7 @@ test "whenever the stand-ins are closed the cast is kept, and otherwise the swap
     tab = ann.open_tab("/routines/{id}")
     tab.click("Swap Dee")
     pick_slowly(tab, stand_in.button, 100ms * lookup)
-    tab.set_network(
-      each(:late_request(3s), :late_reply(3s), :lost_request(2), :lost_reply(2)),
-      only: "change_cast",
-      optional: true,
-    )
+    tab.set_network(fault.mode(), only: "change_cast", optional: true)
     wait(100ms * pause)
     if tab.is_visible("Save and move it") { tab.click("Save and move it") }
     is_kept = tab.is_visible("Keep the cast") and try_to_leave(tab, way, "Keep the cast")

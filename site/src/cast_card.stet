@@ -14,15 +14,28 @@ import ./cast_picker { proposal }
 import ./stand_ins { Outcome, cast_with, leeway, outcomes }
 import ./waits { advice }
 
+// Keeping the cast calls off each swap that hasn't been sent, even one from a screen that has gone.
+var times_kept = 0
+
 pub view CastCard(shown: RoutinePage) {
   live decision = calls.deciding_on(shown.lineup)
+  live is_too_late = not Server.routines.change_cast.pending.is_empty()
   var absent_id: Text? = none
+
+  fn keep_cast() {
+    if @is_too_late { return }
+    @times_kept += 1
+    @absent_id = none
+  }
 
   fn substitute(absent: Dancer, stand_in: Dancer?) {
     cast = cast_with(shown.dancers, absent.id, stand_in)
     proposed = proposal(shown.entry.id, cast)
     division = proposed.value.division
+    kept_before = @times_kept
     times = await Server.running_order.current()
+    if @times_kept != kept_before { return }
+
     timing = advice(times, shown.entry.id, cast)
     if division != shown.lineup.division {
       warning = "{shown.entry.title} would no longer compete in {shown.lineup.division.label()}."
@@ -65,9 +78,11 @@ pub view CastCard(shown: RoutinePage) {
   </div>
 
   if shown.may_recast and shown.dancers.first_where(it => it.id == @absent_id) is some(absent) {
-    <dialog.Dialog class="stand-ins" aria-label="Stand-ins" on.close={@absent_id = none}>
+    <dialog.Dialog class="stand-ins" aria-label="Stand-ins" on.close={keep_cast()}>
       <StandIns shown={shown} absent={absent} on.pick={await substitute(absent, value)}/>
-      <footer><button on.click={@absent_id = none}>"Keep the cast"</button></footer>
+      <footer>
+        <button disabled={@is_too_late} on.click={keep_cast()}>"Keep the cast"</button>
+      </footer>
     </dialog.Dialog>
   }
 }

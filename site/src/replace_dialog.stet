@@ -10,6 +10,9 @@ import ../../src/dancers { Dancer }
 import ../../src/replacements { Line, Preview }
 import ./waits { shift_in_words }
 
+// A save that has been sent can't be called off, so the dialog doesn't offer to.
+live is_too_late = not Server.replacements.save.pending.is_empty()
+
 pub view ReplaceDialog(absent: Dancer, roster: List<Dancer>, on.close) {
   var search = ""
   var stand_in_id: Text? = none
@@ -18,7 +21,7 @@ pub view ReplaceDialog(absent: Dancer, roster: List<Dancer>, on.close) {
     .filter(dancer => dancer.id != absent.id and text_search.contains(dancer.name, @search))
     .sorted_by(dancer => (dancer.age, dancer.name[..]))
 
-  <dialog.Dialog class="replace" aria-label="Replace a dancer" on.close={on.close()}>
+  <dialog.Dialog class="replace" aria-label="Replace a dancer" on.close={if not @is_too_late { on.close() }}>
     <div class="stack">
       <hgroup>
         <h2>"Replace {absent.name}"</h2>
@@ -48,7 +51,7 @@ pub view ReplaceDialog(absent: Dancer, roster: List<Dancer>, on.close) {
       if @stand_in is some(chosen) {
         <Proposed key={chosen.id} absent={absent} stand_in={chosen} on.close={on.close()}/>
       } else {
-        <footer><button on.click={on.close()}>"Cancel"</button></footer>
+        <footer><button disabled={@is_too_late} on.click={on.close()}>"Cancel"</button></footer>
       }
     </div>
   </dialog.Dialog>
@@ -61,7 +64,7 @@ view Proposed(absent: Dancer, stand_in: Dancer, on.close) {
     <Changes shown={shown} absent={absent} stand_in={stand_in} on.close={on.close()}/>
   } else {
     if @preview.failure is some(error) { <p class="alert danger" role="alert">{error.message}</p> }
-    <footer><button on.click={on.close()}>"Cancel"</button></footer>
+    <footer><button disabled={@is_too_late} on.click={on.close()}>"Cancel"</button></footer>
   }
 }
 
@@ -90,7 +93,7 @@ view Changes(shown: Preview, absent: Dancer, stand_in: Dancer, on.close) {
     </p>
   }
   <footer>
-    <button on.click={on.close()}>"Cancel"</button>
+    <button disabled={@is_too_late} on.click={on.close()}>"Cancel"</button>
     <button class="primary" disabled={@count == 0} on.click={await save()}>"Save"</button>
   </footer>
 }
