@@ -1,0 +1,45 @@
+// Scenes in which someone looks for a dancer by name, for a cast or as a stand-in.
+import test_tabs { BrowserTab, css }
+import server/scenarios { TestClient }
+import ./dancers { born }
+import ./main { play }
+import ./pasted_roster
+import ./studio { enter, open_studio }
+
+with scenarios, test_tabs
+
+table Search | field: Str {
+  cast       | "Cast"
+  stand_in   | "Stand-in"
+}
+
+fn Search.open(self, office: TestClient, ann: TestClient) -> BrowserTab {
+  if self is :cast { return ann.open_tab("/routines/new") }
+  _ = enter(ann, "Firefly", "Dee")
+  tab = office.open_tab("/dancers")
+  tab.click("Replace Dee")
+  tab
+}
+
+fn Search.offers(self, tab: BrowserTab, typed: Str) -> List<Text> {
+  tab.type(@field, "")
+  tab.paste(@field, typed)
+  tab.texts(css("[role=option]"))
+}
+
+test "a dancer is found by her name as the page writes it" {
+  play(() => {
+    ((office, ann), search) = (open_studio(), each(Search.all))
+    _ = office.send(Server.pasted_roster.add("Mia\tPark\t2015-03-24"))
+    _ = office.send(Server.dancers.add(born("Zoë  Lin", "2015-03-24")))
+    tab = search.open(office, ann)
+    for typed in ["Mia ", "Mia Park", " mia  park "] {
+      expect search.offers(tab, typed) == ["Mia Park, 11"]
+    }
+
+    expect search.offers(tab, "zoe lin") == ["Zoë Lin, 11"]
+    expect search.offers(tab, "Fay ") == ["Fay, 11"]
+    expect search.offers(tab, "Mia Lin") == []
+    expect tab.is_visible("Nobody else on the roster has that name.")
+  })
+}
