@@ -1,7 +1,7 @@
 // Scenes in which someone looks for a dancer by name, for a cast or as a stand-in.
 import test_tabs { BrowserTab, css }
 import server/scenarios { TestClient }
-import ./dancers { born }
+import ./dancers { Gap, born }
 import ./main { play }
 import ./pasted_roster
 import ./studio { enter, open_studio }
@@ -41,5 +41,24 @@ test "a dancer is found by her name as the page writes it" {
     expect search.offers(tab, "Fay ") == ["Fay, 11"]
     expect search.offers(tab, "Mia Lin") == []
     expect tab.is_visible("Nobody else on the roster has that name.")
+  })
+}
+
+test "a name is found just when it reads like what's typed, however either is spaced" {
+  set_time_limit(2m)
+  play(() => {
+    ((office, ann), search) = (open_studio(), each(Search.all))
+    for gap in Gap.all {
+      _ = office.send(Server.dancers.add(born("Mia{gap.text}Park {Int(gap)}", "2015-03-24")))
+    }
+
+    tab = search.open(office, ann)
+    for gap in Gap.all {
+      for edge in ["", gap.text] {
+        expect search.offers(tab, "{edge}Mia{gap.text}Park{edge}").size == Gap.all.size
+      }
+    }
+
+    expect search.offers(tab, "MiaPark") == []
   })
 }

@@ -92,7 +92,7 @@ test "a second space doesn't make a name another dancer's" with scenarios {
 }
 
 // Each of these looks like one space on a page.
-table Gap    | text: Str {
+pub table Gap    | text: Str {
   space      | " "
   two_spaces | "  "
   tab        | "\t"
