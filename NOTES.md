@@ -71,6 +71,7 @@ The owner has decided these:
 - If the routines in that list, their casts or their divisions have changed meanwhile, nothing is saved until the director has seen the new list.
 - Every column before a pasted line's date becomes the name, even a column of notes, and the dialog says so. If that has a digit, the list is refused, saying which line and why. A name that's typed in "Add a dancer" or Edit may have one.
 - While a judge has an unsaved correction, its card and its row at the desk say "Not saved", whichever sheet is open and after a reload. The desk names those routines in place of saying that nothing's left. That ends when the correction is saved or discarded, or can no longer be saved.
+- In the searches for a cast and for a stand-in, any run of spaces or tabs counts as one space, and those at either end are ignored. That goes for what's typed and for the names.
 - A judge or a director sees every score before it's published, even if they have a routine in the contest.
 - An invitation still works after the director who sent it has been disabled. Another director can withdraw it.
 

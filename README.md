@@ -21,7 +21,7 @@ Open http://127.0.0.1:8081, sign in as the director, and set up the contest. Cho
     slow/planted_edits.py  # checks that the proofs refuse code that moves a routine unwarned
     stet accept            # records the saved types, after they change
 
-share/ has the rules for ages, divisions, awards and times, which the server and the page both use. src/ is the server: start with state.stet, rules.stet and access.stet. site/ is the page.
+share/ has the rules for names, ages, divisions, awards and times, which the server and the page both use. src/ is the server: start with state.stet, rules.stet and access.stet. site/ is the page.
 
 ## What's proved
 The proofs trust Stet's libraries to store the rows, know the time zones and say who is signed in. They don't rule out a panic. They go by an account and the role that it has now, so they can't tell if someone has two accounts. That only a director gives out roles is only tested.
@@ -98,7 +98,7 @@ The first two cover the replies and refusals of every query that reads the conte
 ## What's only tested
 - The rest of who can see what. Tests play a scene twice with a different birth date, age, score or comment, and compare what outsiders are sent by every export. One follows a birthday through a postponement, scoring, publishing and the next contest. Another tries every call as each role.
 - Everything on the page, including the warnings, the stand-ins, the advice on waiting, how spans of time are written, the certificates, the question before a score is cleared, and the reasons why someone can't enter or score.
-- The limits on dates and names, and the notices to teachers.
+- The limits on dates and names, which names count as the same, finding a dancer by name, and the notices to teachers.
 - That an unsaved card or cast outlasts a reload or a link.
 - That the desk points out each unsaved correction. Only the judge's own device knows of one, so it doesn't stop the director from publishing the score that was saved. Nor does it end if the same marks are saved from another device.
 - That "Keep the cast" keeps it on a slow connection, and can't be pressed once the swap has been sent. A page that's reloaded meanwhile no longer knows of that swap, and only says that a change may not have been saved.

@@ -1,9 +1,9 @@
 // The studio's roster. The director keeps it, and teachers choose their casts from it.
 import calls { Edit, Seen }
 import time { Date }
-import unicode
 import server/backend { Tx, User }
 import ../share/ages { Age, age_on }
+import ../share/dancer_names { name_key }
 import ./access
 import ./contest
 import ./state { Contest, State }
@@ -97,13 +97,6 @@ export mutation remove(edit db: State, edit tx: Tx, seen: Seen<Dancer>) {
 pub fn check_new(taken: Set<Text>, held: Contest, details: Details, now: Moment) {
   check_name(taken, details.name)
   check_birth_date(held, details.birth_date, now)
-}
-
-// Names that read alike have the same key. A page draws any run of spaces as one, and a phone curls
-// an apostrophe as it's typed.
-pub fn name_key(name: Str) -> Text {
-  visible = unicode.split_where(name, unicode.is_default_ignorable).join("")
-  unicode.name_key(unicode.words(visible).join(" ").replace("’", "'"))
 }
 
 // The key of each name on the roster.

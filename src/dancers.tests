@@ -1,4 +1,5 @@
 import test_tabs { BrowserTab, css }
+import unicode
 import server/scenarios { TestClient }
 import ./contest { day, set_up_contest, showcase_on }
 import ./main { play }
@@ -92,12 +93,12 @@ test "a second space doesn't make a name another dancer's" with scenarios {
 }
 
 // Each of these looks like one space on a page.
-pub table Gap    | text: Str {
-  space      | " "
-  two_spaces | "  "
-  tab        | "\t"
-  no_break   | "\u{a0}"
-  zero_width | "\u{200b} "
+pub table Gap | text: Str {
+  space       | " "
+  two_spaces  | "  "
+  tab         | "\t"
+  no_break    | "\u{a0}"
+  zero_width  | "\u{200b} "
 }
 
 data Spelling { gap: Gap, is_capitals: Bool, is_curly: Bool, is_decomposed: Bool, is_padded: Bool }

@@ -3,6 +3,7 @@ import calls
 import time { Date }
 import unicode
 import server/backend { Tx }
+import ../share/dancer_names { name_key }
 import ./access
 import ./dancers
 import ./dancers { Details }
@@ -38,7 +39,7 @@ export mutation add(edit db: State, edit tx: Tx, lines: Text) -> Int {
       fail at_line(index, refusal.message)
     }
 
-    taken.add(dancers.name_key(details.name))
+    taken.add(name_key(details.name))
     pasted.push(details)
   }
 

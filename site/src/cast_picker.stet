@@ -1,7 +1,7 @@
 // The field in which a teacher chooses a cast.
 import calls { Seen }
-import text_search
 import widgets/combobox { MultiSelect, Option }
+import ../../share/dancer_names { is_found }
 import ../../share/divisions { Placement, place }
 import ../../src/dancers { Dancer }
 import ../../src/routines { Cast, Proposal }
@@ -29,7 +29,7 @@ fn option_for(dancer: Dancer) -> Option {
 pub view CastPicker(roster: List<Dancer>, ids: List<Text>, on.change: List<Text>) {
   var search = ""
   live matches = roster
-    .filter(dancer => text_search.contains(dancer.name, @search))
+    .filter(dancer => is_found(dancer.name, @search))
     .sorted_by(dancer => (dancer.age, dancer.name[..]))
 
   <div class="picker">

@@ -2,10 +2,10 @@
 // do.
 import calls
 import icons { Icon }
-import text_search
 import widgets/combobox { Combobox }
 import widgets/dialog
 import widgets/toasts
+import ../../share/dancer_names { is_found }
 import ../../src/dancers { Dancer }
 import ../../src/replacements { Line, Preview }
 import ./waits { shift_in_words }
@@ -18,7 +18,7 @@ pub view ReplaceDialog(absent: Dancer, roster: List<Dancer>, on.close) {
   var stand_in_id: Text? = none
   live stand_in = roster.first_where(dancer => dancer.id == @stand_in_id)
   live matches = roster
-    .filter(dancer => dancer.id != absent.id and text_search.contains(dancer.name, @search))
+    .filter(dancer => dancer.id != absent.id and is_found(dancer.name, @search))
     .sorted_by(dancer => (dancer.age, dancer.name[..]))
 
   <dialog.Dialog class="replace" aria-label="Replace a dancer" on.close={if not @is_too_late { on.close() }}>
