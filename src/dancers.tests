@@ -92,6 +92,15 @@ test "a second space doesn't make a name another dancer's" with scenarios {
   })
 }
 
+test "a curl the other way doesn't make a name another dancer's" with scenarios {
+  play(() => {
+    office = set_up_contest()
+    _ = office.send(Server.dancers.add(born("Sam van ’t Hof", "2015-07-19")))
+    expect office.send(Server.dancers.add(born("Sam van ‘t Hof", "2015-07-19"))) fails e
+      and e.message.contains("is already on the roster")
+  })
+}
+
 // Each of these looks like one space on a page.
 pub table Gap | text: Str {
   space       | " "
