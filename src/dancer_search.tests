@@ -1,7 +1,7 @@
 // Scenes in which someone looks for a dancer by name, for a cast or as a stand-in.
 import test_tabs { BrowserTab, css }
 import server/scenarios { TestClient }
-import ./dancers { Gap, born }
+import ./dancers { Apostrophe, Gap, born }
 import ./main { play }
 import ./pasted_roster
 import ./studio { enter, open_studio }
@@ -60,5 +60,22 @@ test "a name is found just when it reads like what's typed, however either is sp
     }
 
     expect search.offers(tab, "MiaPark") == []
+  })
+}
+
+test "a name is found by any apostrophe, whichever it was saved with" {
+  set_time_limit(2m)
+  play(() => {
+    ((office, ann), search) = (open_studio(), each(Search.all))
+    names = Apostrophe.all.map(saved => "Mia O{saved.text}Brien {Int(saved)}")
+    for name in names + ["Mia OBrien"] {
+      _ = office.send(Server.dancers.add(born(name, "2015-03-24")))
+    }
+
+    tab = search.open(office, ann)
+    for typed in Apostrophe.all {
+      expect search.offers(tab, "Mia O{typed.text}Brien").sorted()
+        == names.map(name => "{name}, 11").sorted()
+    }
   })
 }

@@ -110,10 +110,26 @@ pub table Gap | text: Str {
   zero_width  | "\u{200b} "
 }
 
-data Spelling { gap: Gap, is_capitals: Bool, is_curly: Bool, is_decomposed: Bool, is_padded: Bool }
+pub table Apostrophe | text: Str {
+  straight           | "\u{27}"
+  left_quote         | "\u{2018}"
+  right_quote        | "\u{2019}"
+  okina              | "\u{2bb}"
+  modifier           | "\u{2bc}"
+  grave              | "\u{60}"
+  acute              | "\u{b4}"
+}
+
+data Spelling {
+  gap: Gap,
+  apostrophe: Apostrophe,
+  is_capitals: Bool,
+  is_decomposed: Bool,
+  is_padded: Bool,
+}
 
 fn Spelling.of(self, given_name: Str) -> Text {
-  var name = "{given_name}{@gap.text}O{if @is_curly { "’" } else { "'" }}Néill"
+  var name = "{given_name}{@gap.text}O{@apostrophe.text}Néill"
   if @is_capitals { name = unicode.upper(name) }
   if @is_decomposed { name = unicode.nfd(name) }
   if @is_padded { "{@gap.text}{name}{@gap.text}" } else { name }
@@ -145,6 +161,28 @@ test "a name is taken just when it reads like another, however it's typed or sen
         reply.status() == 200
       }
     }
+  })
+}
+
+test "every apostrophe is the same one, but a name keeps the one that was typed" with scenarios {
+  play(() => {
+    (office, fay) = (set_up_contest(), born("Fay", "2015-06-01"))
+    mia = born("Mia O{each(Apostrophe.all).text}Brien", "2015-03-24")
+    (mia_id, fay_id) = (office.send(Server.dancers.add(mia)), office.send(Server.dancers.add(fay)))
+    for apostrophe in Apostrophe.all {
+      twin = born("Mia O{apostrophe.text}Brien", "2015-03-24")
+      replies = [
+        office.post_call(Server.dancers.add(twin)),
+        office.post_call(Server.pasted_roster.add("{twin.name}, 2015-03-24")),
+        office.post_call(Server.dancers.update(fay_id, Edit.of(fay, twin))),
+      ]
+      expect replies.all(reply => reply.contains("is already on the roster"))
+    }
+
+    _ = office.send(Server.dancers.add(born("Mia OBrien", "2015-03-24")))
+    respelled = born("Mia O\u{2bc}Brien", "2015-03-24")
+    _ = office.send(Server.dancers.update(mia_id, Edit.of(mia, respelled)))
+    expect find_dancer(office, respelled.name).dancer.id == mia_id
   })
 }
 
