@@ -72,6 +72,7 @@ The owner has decided these:
 - Every column before a pasted line's date becomes the name, even a column of notes, and the dialog says so. If that has a digit, the list is refused, saying which line and why. A name that's typed in "Add a dancer" or Edit may have one.
 - While a judge has an unsaved correction, its card and its row at the desk say "Not saved", whichever sheet is open and after a reload. The desk names those routines in place of saying that nothing's left. That ends when the correction is saved or discarded, or can no longer be saved.
 - In the searches for a cast and for a stand-in, any run of spaces or tabs counts as one space, and those at either end are ignored. That goes for what's typed and for the names.
+- U+0027, U+2018, U+2019, U+02BB, U+02BC, U+0060 and U+00B4 are the same apostrophe in adding, pasting, renaming and those searches. A name keeps the one that was typed. Two saved names that differ only in that both stay, and either can be edited or removed.
 - A judge or a director sees every score before it's published, even if they have a routine in the contest.
 - An invitation still works after the director who sent it has been disabled. Another director can withdraw it.
 

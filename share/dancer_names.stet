@@ -3,10 +3,15 @@
 import text_search
 import unicode
 
-// A page draws any run of spaces as one, and a phone curls an apostrophe as it's typed.
+// Keyboards, phones and spreadsheets each have their own.
+fn is_apostrophe(c: Char) -> Bool {
+  c is '\u{27}' | '\u{2018}' | '\u{2019}' | '\u{2bb}' | '\u{2bc}' | '\u{60}' | '\u{b4}'
+}
+
+// A page draws any run of spaces as one.
 fn as_read(name: Str) -> Text {
   visible = unicode.split_where(name, unicode.is_default_ignorable).join("")
-  unicode.words(visible).join(" ").replace("’", "'")
+  unicode.split_where(unicode.words(visible).join(" "), is_apostrophe).join("'")
 }
 
 // Names that read alike have the same key.

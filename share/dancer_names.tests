@@ -26,3 +26,7 @@ test "whatever a plain search finds is found" (name: List<Piece>, typed: List<Pi
     expect is_found(spelled(name), spelled(typed))
   }
 }
+
+test "each apostrophe counts, even at either end of a name or beside another" {
+  expect name_key("‘Alohi D´’Arcy`") == "'alohi d''arcy'"
+}

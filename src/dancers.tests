@@ -1,10 +1,13 @@
 import test_tabs { BrowserTab, css }
 import unicode
+import server/saved_state
 import server/scenarios { TestClient }
 import ./contest { day, set_up_contest, showcase_on }
 import ./main { play }
 import ./pasted_roster
 import ./people { judge, teacher }
+import ./roles { Role }
+import ./state { sample_state }
 
 pub fn born(name: Str, birth_date: Str) -> Details { Details { name, birth_date: day(birth_date) } }
 
@@ -184,6 +187,26 @@ test "every apostrophe is the same one, but a name keeps the one that was typed"
     _ = office.send(Server.dancers.update(mia_id, Edit.of(mia, respelled)))
     expect find_dancer(office, respelled.name).dancer.id == mia_id
   })
+}
+
+test "names that an earlier release let in can still be corrected and removed" {
+  var db = sample_state()
+  var tx = saved_state.fake_tx("di", day("2027-03-02").start_of_day(), Role.director.rank())
+  director = access.writer(tx)
+
+  // Each is saved with its name for an id.
+  saved = ["Sam van ’t Hof", "Sam van ‘t Hof", "Zoe Park 2015-03-24"]
+  for name in saved { db.add_dancer(director, name, name, day("2023-09-01")) }
+  for name in saved {
+    corrected = born(name, "2015-03-24")
+    expect update(edit db, edit tx, name, Edit.of(born(name, "2023-09-01"), corrected)) == corrected
+  }
+
+  (leaving, staying) = each((saved[0], saved[1]), (saved[1], saved[0]))
+  remove(edit db, edit tx, Seen.of(dancer(db, leaving) else panic("both are listed")))
+  renaming = Edit.of(born(saved[2], "2015-03-24"), born("Zoe Park", "2015-03-24"))
+  _ = update(edit db, edit tx, saved[2], renaming)
+  expect saved.filter_map(id => dancer(db, id)).map(it => Text(it.name)) == [Text(staying), "Zoe Park"]
 }
 
 test "ages follow the contest date when it moves" with scenarios {

@@ -52,7 +52,7 @@ fn send_cast(edit db: State, id: Str, routine: Routine) {
 }
 
 // Ann has entered solos for Zoe and Eve, who are 15, and Jo has scored Eve's.
-fn sample_state() -> State {
+pub fn sample_state() -> State {
   var sample = State {}
   sample.contests.insert(1, sample_contest())
   set_dancer(edit sample, "mia", "Mia", Date { year: 2017, month: 1, day: 1 })
