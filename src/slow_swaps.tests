@@ -1,10 +1,10 @@
 // Scenes in which someone changes their mind about a stand-in, on a slow connection.
 import test_server { NetworkMode }
 import test_tabs { BrowserTab, css }
-import server/scenarios { wait }
+import server/scenarios { consistently, wait }
 import ./main { play }
 import ./replace_dialog { choosing }
-import ./studio { enter, names_in, open_studio }
+import ./studio { enter, names_in, open_studio, recast }
 
 with scenarios, test_tabs
 
@@ -95,6 +95,37 @@ test "whenever the stand-ins are closed the cast is kept, and otherwise the swap
     wait(1m)
     expect names_in(ann, id) == if is_kept { "Dee" } else { stand_in.cast }
     expect tab.count(css("dialog[open]")) == 0
+  })
+}
+
+test "a swap that may have been saved doesn't offer to keep the cast, however long it takes" {
+  play(() => {
+    (_, ann) = open_studio()
+    id = enter(ann, "Firefly", "Dee")
+    tab = ann.open_tab("/routines/{id}")
+    tab.click("Swap Dee")
+    pick_slowly(tab, "Fay, 11", 1s)
+    tab.set_network(each(:lost_request(500), :lost_reply(500)))
+    wait(2s)
+    expect consistently(
+      1m,
+      () => not (tab.is_visible("Keep the cast") and tab.is_enabled("Keep the cast")),
+    )
+    expect tab.has_text(css("body"), "may or may not have been saved")
+  })
+}
+
+test "the cast can be kept again once a swap has been refused" {
+  play(() => {
+    (office, ann) = open_studio()
+    id = enter(ann, "Firefly", "Dee")
+    tab = ann.open_tab("/routines/{id}")
+    tab.click("Swap Dee")
+    pick_slowly(tab, "Fay, 11", 1s)
+    office.send(recast(office, id, "Dee Eli"))
+    wait(1m)
+    tab.click("Keep the cast")
+    expect names_in(ann, id) == "Dee Eli" and not tab.is_visible("Keep the cast")
   })
 }
 
