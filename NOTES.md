@@ -92,7 +92,7 @@ The brief and the tickets leave these to the app:
 - A new entry goes last in the running order, even after a break. A break that's last counts toward the show's end.
 - Clock times are on the 24-hour clock. A length is typed as minutes and seconds, such as 2:30, and a bare number is refused.
 - A swap is saved at one press if it keeps the division, leaves the routine with no wait and doesn't move the show's end. Any other asks first.
-- "Keep the cast", Escape or a click outside stops a swap that hasn't been sent. None of them works while one is being saved, and nor can Replace's dialog be closed while a replacement is.
+- "Keep the cast", Escape or a click outside stops a swap that hasn't been sent. None of them works while one is being saved, and nor can Replace's dialog be closed while a replacement is. If the page can't find out whether a swap was saved, it closes the stand-ins and says so.
 - A replacement's list also counts as changed if a routine that it would recast has been scored meanwhile, or would now land in another division. A new title, length, running order or timing doesn't stop it.
 - Nobody has a Replace button once the results are published, since no cast can change then.
 - The running order and the call sheets are those of the latest contest. A routine from an earlier one keeps its time on its own screen.

@@ -101,7 +101,7 @@ The first two cover the replies and refusals of every query that reads the conte
 - The limits on dates and names, which names count as the same, finding a dancer by name, and the notices to teachers.
 - That an unsaved card or cast outlasts a reload or a link.
 - That the desk points out each unsaved correction. Only the judge's own device knows of one, so it doesn't stop the director from publishing the score that was saved. Nor does it end if the same marks are saved from another device.
-- That "Keep the cast" keeps it on a slow connection, and can't be pressed once the swap has been sent. A page that's reloaded meanwhile no longer knows of that swap, and only says that a change may not have been saved.
+- That "Keep the cast" keeps it on a slow connection, and can't be pressed once the swap has been sent. If the page is reloaded meanwhile, or gives up on an answer, it says that a change may not have been saved. Opening Swap again and keeping the cast doesn't take that one back.
 - Out-of-date screens, simultaneous changes, lost replies and restarts.
 - A contest of 1,000 dancers and 500 routines on the built server, against separately worked answers. Publishing sends about 100 bytes for each routine, so a contest of over some 15,000 couldn't be published. It also replaces a dancer who is in all 500. That sends about 70 bytes for each place in those casts, so it would be refused at some 25,000 places.
 

@@ -54,7 +54,12 @@ pub view CastCard(shown: RoutinePage) {
       if not is_sure { return }
     }
 
-    await Server.routines.change_cast(@decision.seen, proposed)
+    await Server.routines.change_cast(@decision.seen, proposed) catch error {
+      // It may have been saved, so the dialog can't go back to offering to keep the cast.
+      if error.kind is :uncertain { @absent_id = none }
+      fail error
+    }
+
     toasts.show("The cast is saved. It competes in {division.label()}.", kind: :success)
     @absent_id = none
   }
