@@ -63,7 +63,7 @@ These rules don't lock a dancer's name. The director can rename a dancer in a sc
 
 **What's saved:**
 - A cast, a new contest's date, a new dancer's birth date and a first score's marks are saved as they were sent.
-- A pasted list never puts a digit in a name.
+- A pasted list never puts a digit in a name. That means 0 to 9 in any script, and not a sign such as ² or a number that's spelled out.
 - Clearing removes just that routine's score, and only if it's the one that the director's page sent back. That it notices a score which was changed and then changed back is only tested.
 
 A corrected birth date or mark is saved as the reply says, but that it's what was typed is only tested. So are the rest of reading a pasted list, changing the contest's date, and saving a comment, a title, a length, the timing or a break.

@@ -206,7 +206,8 @@ test "names that an earlier release let in can still be corrected and removed" {
   remove(edit db, edit tx, Seen.of(dancer(db, leaving) else panic("both are listed")))
   renaming = Edit.of(born(saved[2], "2015-03-24"), born("Zoe Park", "2015-03-24"))
   _ = update(edit db, edit tx, saved[2], renaming)
-  expect saved.filter_map(id => dancer(db, id)).map(it => Text(it.name)) == [Text(staying), "Zoe Park"]
+  expect saved.filter_map(id => dancer(db, id)).map(it => Text(it.name))
+    == [Text(staying), "Zoe Park"]
 }
 
 test "ages follow the contest date when it moves" with scenarios {

@@ -16,4 +16,4 @@ pub view BandBadge(total: Total) {
   <span class="band {@band.name}">"{@band.label} " <b>"{total}"</b></span>
 }
 
-pub view NotSavedBadge() {<span class="badge warning">"Not saved"</span>}
+pub view NotSavedBadge() { <span class="badge warning">"Not saved"</span> }

@@ -21,7 +21,11 @@ pub view ReplaceDialog(absent: Dancer, roster: List<Dancer>, on.close) {
     .filter(dancer => dancer.id != absent.id and is_found(dancer.name, @search))
     .sorted_by(dancer => (dancer.age, dancer.name[..]))
 
-  <dialog.Dialog class="replace" aria-label="Replace a dancer" on.close={if not @is_too_late { on.close() }}>
+  <dialog.Dialog
+    class="replace"
+    aria-label="Replace a dancer"
+    on.close={if not @is_too_late { on.close() }}
+  >
     <div class="stack">
       <hgroup>
         <h2>"Replace {absent.name}"</h2>

@@ -38,7 +38,9 @@ view ScoringStart() at "/scoring" in Shell {
       } else if not @panel.has_started {
         <p>"Scoring opens on the contest date."</p>
       } else if not @unsaved.is_empty() {
-        <p>"You haven't saved your {if @unsaved.size == 1 { "correction" } else { "corrections" }} to:"</p>
+        <p>
+          "You haven't saved your {if @unsaved.size == 1 { "correction" } else { "corrections" }} to:"
+        </p>
         for sheet in @unsaved key sheet.entry.id {
           <a href="/scoring/{sheet.entry.id}">{sheet.entry.title}</a>
         }
