@@ -10,6 +10,7 @@ import ./entries
 import ./judges_desk { mark }
 import ./main { play }
 import ./people { id_of }
+import ./replace_dialog { choosing }
 import ./results { publishing, standings }
 import ./routines
 import ./scoring { Card }
@@ -209,6 +210,44 @@ test "a cleared routine's screens say that it's locked, and offer only the direc
     desk.click("Withdraw")
     desk.click("Withdraw it")
     expect day.ann.send(Server.entries.list()).map(it => Text(it.title)) == ["Comet"]
+  })
+}
+
+test "a routine that's scored afresh and cleared again is locked as it was the first time"
+    with test_tabs {
+  play(() => {
+    day = contest_day()
+    give_score(day.jo, day.firefly, 70)
+    day.office.send(clearing(day.office, day.firefly))
+    give_score(day.kit, day.firefly, 90)
+    tab = day.ann.open_tab("/routines/{day.firefly}", browser: "phone")
+    expect tab.is_visible("Scored and locked") and not tab.is_visible(cleared_notice)
+
+    day.office.send(clearing(day.office, day.firefly))
+    tab.reload()
+    expect tab.is_visible("Locked") and tab.is_visible(cleared_notice)
+    expect not tab.is_visible("Withdraw")
+    expect day.office.open_tab("/routines/{day.firefly}").is_visible("Withdraw")
+
+    desk = choosing(day.office, "Dee", "Fay")
+    expect desk.texts(css(".replaced :is(b, small)"))
+      == ["Firefly", "Left alone in Junior Solo, because scoring has locked its cast"]
+    expect desk.is_visible("There's nothing to save.")
+  })
+}
+
+test "someone who can't change a cast is told why, and a lock is the first reason" with test_tabs {
+  play(() => {
+    day = contest_day()
+    tab = each(day.bo, day.jo).open_tab("/routines/{day.firefly}/cast")
+    expect tab.is_visible("Only its teacher or the director can change this cast.")
+    give_score(day.jo, day.firefly, 70)
+    expect becomes_true(
+      15s,
+      () => tab.is_visible("This routine has been scored, so its cast is locked."),
+    )
+    day.office.send(clearing(day.office, day.firefly))
+    expect becomes_true(15s, () => tab.is_visible(cleared_notice))
   })
 }
 

@@ -79,3 +79,20 @@ test "a name is found by any apostrophe, whichever it was saved with" {
     }
   })
 }
+
+test "dancers are offered by age and then by name, in both searches and in a swap" {
+  play(() => {
+    (office, ann) = open_studio()
+    roys = "Zia Roy, 2015-06-01\nAda Roy, 2015-06-01\nMo Roy, 2018-06-01\nKai Roy, 2011-06-01"
+    _ = office.send(Server.pasted_roster.add(roys))
+    for search in Search.all {
+      expect search.offers(search.open(office, ann), "roy")
+        == ["Mo Roy, 8", "Ada Roy, 11", "Zia Roy, 11", "Kai Roy, 15"]
+    }
+
+    tab = ann.open_tab("/routines/{enter(ann, "Moth", "Dee")}")
+    tab.click("Swap Dee")
+    expect tab.texts(css(".outcome:not(.moves) :is(h3, button)"))
+      == ["Stays in Junior Solo", "Eli, 10", "Ada Roy, 11", "Fay, 11", "Zia Roy, 11"]
+  })
+}

@@ -3,10 +3,11 @@ import server/scenarios { TestClient }
 import ./contest { showcase_on }
 import ./main { play }
 import ./people { judge }
+import ./replace_dialog { choosing }
 import ./results { after_the_show }
 import ./routines
 import ./studio {
-  clearing, enter, four_routines, give_score, open_studio, seen_by, snack, times_for,
+  clearing, contest_day, enter, four_routines, give_score, open_studio, seen_by, snack, times_for,
   wait_for_the_day,
 }
 
@@ -106,6 +107,31 @@ test "the order outlasts a withdrawal, and a late entry goes last" with scenario
       and e.message == "That routine has been withdrawn."
     office.send(Server.running_order.move(c, none))
     expect titles_for(ann) == "A D C"
+  })
+}
+
+test "every screen has the same order and numbers, after a move, a break and a new entry"
+    with scenarios, test_tabs {
+  play(() => {
+    day = contest_day()
+    day.office.send(Server.running_order.move(day.comet, day.firefly))
+    _ = day.office.send(Server.breaks.add(snack()))
+    moth = enter(day.ann, "Moth", "Dee Fay")
+
+    tab = each(day.office, day.ann).open_tab("/order")
+    expect tab.texts(css(".act :is(.cue, .clock, b)")).join(" ")
+      == "1 10:00 Comet 2 10:04 Firefly 10:07 Snack 3 10:17 Moth"
+    desk = day.jo.open_tab("/scoring/{moth}", browser: "tablet")
+    expect desk.texts(css(".queue :is(.cue, b)")).join(" ") == "1 Comet 2 Firefly 3 Moth"
+    expect desk.is_visible("3. Moth")
+    tab.click("Call sheets")
+    expect tab.texts(css(".call-sheet :is(h2, .cue)")).join(" ") == "Dee 2 3 Eli 1 Fay 3"
+    expect tab.texts(css(".call-sheet small")) == ["10 min since your previous routine ended"]
+
+    list = choosing(day.office, "Dee", "Eli")
+    expect list.texts(css(".replaced :is(b, small)"))
+      == ["Firefly", "Stays in Junior Solo", "Moth", "Stays in Junior Duo/Trio"]
+    expect list.is_visible("The show would end 4 min later.")
   })
 }
 

@@ -7,7 +7,9 @@ import ./dancers { born, find_dancer }
 import ./main { play }
 import ./routines { add_to_cast }
 import ./running_order
-import ./studio { enter, five_routines, four_routines, give_score, names_in, recast, times_for }
+import ./studio {
+  contest_day, enter, five_routines, four_routines, give_score, names_in, recast, times_for,
+}
 
 with scenarios, test_tabs
 
@@ -121,6 +123,24 @@ test "a swap says what it would do to the show before it's saved" {
     expect names_in(show.ann, show.pair) == "Dee Eli"
     tab.click("Save")
     expect names_in(show.ann, show.pair) == "Dee Fay"
+  })
+}
+
+test "a swap that's declined leaves the stand-ins open, and the next one asks afresh" {
+  play(() => {
+    ann = contest_day().ann
+    tab = ann.open_tab("/routines/{enter(ann, "Pair", "Dee Eli")}")
+    expect tab.is_visible("On at 10:12")
+    warning = "Pair would no longer compete in Junior Duo/Trio. It wouldn't wait, and the show would end 4 min earlier."
+    tab.click("Swap Eli")
+    tab.click("Jun, 15")
+    expect tab.is_visible("Move it to Teen Duo/Trio?") and tab.is_visible(warning)
+    tab.click("Cancel")
+    tab.click("Go on without them")
+    expect tab.is_visible("Move it to Junior Solo?") and tab.is_visible(warning)
+    tab.click("Save and move it")
+    expect tab.is_visible("The cast is saved. It competes in Junior Solo.")
+    expect tab.is_visible("On at 10:08") and tab.texts(css(".rivals a")) == ["Firefly", "Comet"]
   })
 }
 

@@ -4,7 +4,7 @@ import server/scenarios { becomes_true, wait }
 import ./judges_desk { mark }
 import ./main { play }
 import ./results { publishing, standings }
-import ./studio { ContestDay, clearing, contest_day, give_score }
+import ./studio { ContestDay, clearing, contest_day, enter, give_score }
 
 with scenarios, test_tabs
 
@@ -63,6 +63,26 @@ fn left_unsaved() -> (ContestDay, BrowserTab) {
   tab.type("Choreography", "20")
   tab.click("Scoring")
   (day, tab)
+}
+
+test "the desk names each unsaved correction, in running order" {
+  play(() => {
+    (_, tab) = left_unsaved()
+    open_sheet(tab, "Comet")
+    tab.type("Choreography", "20")
+    tab.click("Scoring")
+    expect tab.texts(css(".empty > *"))
+      == ["You haven't saved your corrections to:", "Firefly", "Comet"]
+  })
+}
+
+test "a routine that's still to be scored comes first, and the correction's row stays marked" {
+  play(() => {
+    (day, tab) = left_unsaved()
+    _ = enter(day.office, "Late", "Fay")
+    expect becomes_true(15s, () => tab.is_visible("Next up is Late."))
+    expect rows(tab) == ["Not saved Silver 70", "Silver 80", ""]
+  })
 }
 
 test "a discarded correction leaves the score as it was" {
