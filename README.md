@@ -14,7 +14,7 @@ It's written in Stet, and its tests and `--watch` need Node 22.15 or later.
 
     ADMIN_EMAIL=you@example.com ADMIN_PASSWORD=a-long-password stet run --watch
 
-Open http://127.0.0.1:8081, sign in as the director, and set up the contest. Choose today's date if you want to try scoring. Invite teachers and a judge from People. With no mail settings, their links are printed in the terminal. Anyone else who joins sees nothing until a director gives them a role. Directors can demote or disable each other.
+Open http://127.0.0.1:8081, sign in as the director, and set up the contest. Choose today's date if you want to try scoring. Invite teachers and a judge from People. With no mail settings, their links are printed in the terminal. Anyone else who joins sees nothing until a director gives them a role. Directors can demote or disable each other. An invitation still works after the director who sent it has been disabled, until another director withdraws it. Publishing can't be undone.
 
     stet prove             # proves the claims
     stet test --scripts    # runs the tests, and the built server (this also needs Python 3)
@@ -59,7 +59,7 @@ These parts of the replies are only tested:
 - Results are published only when every routine has a score, and one contest is held at a time.
 - A published contest never changes, and nor do its routines, scores, running order, timing or breaks. That its times then stay the same is only tested.
 
-These rules don't lock a dancer's name. The director can rename a dancer in a scored or published routine, or remove one after publishing, and either changes the results and the certificates (NOTES.md).
+These rules don't lock a dancer's name. The director can rename a dancer in a scored or published routine, or remove one after publishing, and either changes the results and the certificates.
 
 **What's saved:**
 - A cast, a new contest's date, a new dancer's birth date and a first score's marks are saved as they were sent.
@@ -87,7 +87,7 @@ The first two cover the replies and refusals of every query that reads the conte
 - Names aren't secret, so a date or an age that gets into one is shown to everyone. A pasted name can't have a digit, but a typed one can, and so may one that an earlier release saved.
 - Every column before a pasted line's date becomes the name. So a column of notes, such as "peanut allergy", is shown to everyone.
 - The roster's order isn't secret. That it doesn't follow a pasted list's birth dates is only tested.
-- A teacher who sees ages on several contest dates can narrow down a birthday (NOTES.md).
+- A teacher who sees ages on several contest dates can narrow down a birthday.
 - A judge or a director sees every score at once, even if they have a routine in the contest.
 
 ## What's checked at run time
@@ -99,6 +99,7 @@ The first two cover the replies and refusals of every query that reads the conte
 - The rest of who can see what. Tests play a scene twice with a different birth date, age, score or comment, and compare what outsiders are sent by every export. One follows a birthday through a postponement, scoring, publishing and the next contest. Another tries every call as each role.
 - Everything on the page, including the warnings, the stand-ins, the advice on waiting, how spans of time are written, the certificates, the question before a score is cleared, and the reasons why someone can't enter or score.
 - The limits on dates and names, which names count as the same, finding a dancer by name, and the notices to teachers.
+- Searching Routines. A number can also list routines that don't have it: `2` lists every Junior routine.
 - That an unsaved card or cast outlasts a reload or a link.
 - That the desk points out each unsaved correction. Only the judge's own device knows of one, so it doesn't stop the director from publishing the score that was saved. Nor does it end if the same marks are saved from another device.
 - That "Keep the cast" keeps it on a slow connection, and can't be pressed once the swap has been sent. If the page is reloaded meanwhile, or gives up on an answer, it says that a change may not have been saved. Opening Swap again and keeping the cast doesn't take that one back.
