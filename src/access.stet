@@ -1,6 +1,6 @@
 // Who may see and do what. Queries and mutations get their rows from these functions, and don't
 // test the user themselves.
-import calls
+import calls { CallError }
 import server/backend { Tx, User }
 import ./roles
 import ./roles { Role }
@@ -109,30 +109,50 @@ pub fn current_routine(db: State, caller: Caller, id: Str) -> Routine {
 
 pub fn Caller.owns(self, saved: Routine) -> Bool { saved.teacher_id == @id }
 
-pub fn may_change(caller: Caller, saved: Routine) -> Bool {
-  caller.may(:enter_routines) and (caller.role is :director or caller.owns(saved))
-}
-
-pub fn routine_to_change(db: State, caller: Caller, id: Str) -> Routine {
-  saved = routine(db, caller, id)
-  if not may_change(caller, saved) {
-    fail calls.forbidden("Only its teacher or the director can change that routine.")
+// The next three say why the caller can't do something to a routine, or give none if they can. Its
+// screen and the mutations both go by them, so a button is offered just when it would work.
+pub fn change_refusal(db: State, caller: Caller, saved: Routine) -> CallError? {
+  if not (caller.may(:enter_routines) and (caller.role is :director or caller.owns(saved))) {
+    return calls.forbidden("Only its teacher or the director can change that routine.")
   }
 
-  if db.is_published(saved.contest) { fail calls.invalid(final_refusal) }
-  saved
+  if db.is_published(saved.contest) { return calls.invalid(final_refusal) }
+  none
+}
+
+pub fn recast_refusal(db: State, caller: Caller, id: Str, saved: Routine) -> CallError? {
+  if change_refusal(db, caller, saved) is some(reason) { return reason }
+  lock = db.lock_on(id, saved) else return none
+  if not lock.is_cleared { return calls.invalid(scored_refusal) }
+  calls.invalid("That routine's score was cleared, but its cast is still locked.")
+}
+
+pub fn withdrawal_refusal(db: State, caller: Caller, id: Str, saved: Routine) -> CallError? {
+  if change_refusal(db, caller, saved) is some(reason) { return reason }
+  lock = db.lock_on(id, saved) else return none
+  if not lock.is_cleared { return calls.invalid(scored_refusal) }
+  if caller.role is :director { return none }
+  calls.forbidden("That routine's score was cleared, so only the director can withdraw it.")
 }
 
 const scored_refusal =
   "That routine has been scored, so its cast is locked and it can't be withdrawn."
 
-pub fn routine_to_recast(db: State, caller: Caller, id: Str) -> Routine {
-  saved = routine_to_change(db, caller, id)
-  if db.scores.has(id) { fail calls.invalid(scored_refusal) }
-  if saved.cleared_in is not none {
-    fail calls.invalid("That routine's score was cleared, but its cast is still locked.")
-  }
+pub fn routine_to_change(db: State, caller: Caller, id: Str) -> Routine {
+  saved = routine(db, caller, id)
+  if change_refusal(db, caller, saved) is some(reason) { fail reason }
+  saved
+}
 
+pub fn routine_to_recast(db: State, caller: Caller, id: Str) -> Routine {
+  saved = routine(db, caller, id)
+  if recast_refusal(db, caller, id, saved) is some(reason) { fail reason }
+  saved
+}
+
+pub fn routine_to_withdraw(db: State, caller: Caller, id: Str) -> Routine {
+  saved = routine(db, caller, id)
+  if withdrawal_refusal(db, caller, id, saved) is some(reason) { fail reason }
   saved
 }
 
@@ -140,21 +160,6 @@ pub fn routine_to_recast(db: State, caller: Caller, id: Str) -> Routine {
 pub fn replaceable_dancers(db: State, caller: Caller) -> Set<Text> {
   if not caller.may(:run_contest) or db.is_published(db.contest_number()) { return Set<Text>() }
   Set.of(db.entered().flat_map(((_, saved)) => copy saved.cast))
-}
-
-// This is about a routine that has no score now.
-pub fn may_withdraw(caller: Caller, saved: Routine) -> Bool {
-  may_change(caller, saved) and (saved.cleared_in is none or caller.role is :director)
-}
-
-pub fn routine_to_withdraw(db: State, caller: Caller, id: Str) -> Routine {
-  saved = routine_to_change(db, caller, id)
-  if db.scores.has(id) { fail calls.invalid(scored_refusal) }
-  if not may_withdraw(caller, saved) {
-    fail calls.forbidden("That routine's score was cleared, so only the director can withdraw it.")
-  }
-
-  saved
 }
 
 pub fn own_routines(db: State, caller: Caller) -> List<(Text, Routine)> {

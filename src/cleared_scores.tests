@@ -16,7 +16,7 @@ import ./routines
 import ./scoring { Card }
 import ./studio {
   card, clearing, contest_day, enter, entries_closed, entry_of, give_score, names_in, recast,
-  seen_by,
+  resizing, seen_by,
 }
 
 with scenarios
@@ -55,6 +55,39 @@ test "a cleared routine stays locked, and keeps the entries closed until it's wi
     office.send(Server.routines.withdraw(seen_by(office, id)))
     _ = enter(day.bo, "Late", "Fay")
     _ = office.send(postponing)
+  })
+}
+
+type Progress = entered | scored | cleared | scored_afresh | cleared_again | published
+
+test "a routine's screen offers each person just the changes that the server accepts" {
+  play(() => {
+    (day, reached) = (contest_day(), each(Progress.all))
+    (office, id) = (day.office, day.firefly)
+    for step in Progress.all[..Int(reached) + 1] {
+      match step {
+        :entered => {}
+        :scored | :scored_afresh => give_score(day.jo, id, 80)
+        :cleared | :cleared_again => office.send(clearing(office, id))
+        :published => {
+          for it in [id, day.comet] { give_score(day.kit, it, 80) }
+          office.send(publishing(office))
+        }
+      }
+    }
+
+    viewer = each(day.office, day.ann, day.bo, day.jo)
+    shown = viewer.send(Server.entries.one(id))
+    expect shown.is_locked == (reached is not :entered)
+    expect shown.is_cleared == (reached is :cleared | :cleared_again)
+    replies = [
+      viewer.post_call(resizing(viewer, id, "3:00")),
+      viewer.post_call(recast(office, id, "Fay")),
+      viewer.post_call(Server.routines.withdraw(seen_by(viewer, id))),
+    ]
+    expect replies.all(reply => reply.status() < 500)
+    expect replies.map(reply => reply.status() == 200)
+      == [shown.may_edit, shown.may_recast, shown.may_withdraw]
   })
 }
 

@@ -34,8 +34,8 @@ pub data Entry {
 
 // `dancers` is the cast with their ages, and `available` is the rest of the roster. Both are empty
 // for someone who may not see ages, and after the contest, when the roster may have moved on.
-// `to_clear` is none unless there's a score that the caller may clear, and `is_cleared` is true
-// from then until it's scored afresh.
+// `to_clear` is none unless there's a score that the caller may clear. `is_locked` is true from the
+// first score on, and `is_cleared` from a clearing until it's scored afresh.
 pub data RoutinePage {
   entry: Entry,
   lineup: Lineup,
@@ -45,6 +45,7 @@ pub data RoutinePage {
   rivals: List<Entry>,
   card: Card?,
   to_clear: GivenScore?,
+  is_locked: Bool,
   is_cleared: Bool,
   may_edit: Bool,
   may_recast: Bool,
@@ -125,7 +126,7 @@ export query one(user: User, db: State, id: Text) -> RoutinePage {
   caller = access.reader(user)
   routine = access.routine(db, caller, id)
   is_open = not db.is_published(routine.contest)
-  may_edit = is_open and access.may_change(caller, routine)
+  lock = db.lock_on(id, routine)
   roster = if is_open { dancers.everyone(db, caller) } else { List<Dancer>() }
   score = access.score(db, caller, id)
   RoutinePage {
@@ -143,10 +144,11 @@ export query one(user: User, db: State, id: Text) -> RoutinePage {
     } else {
       none
     },
-    is_cleared: routine.cleared_in is not none and not db.scores.has(id),
-    may_edit,
-    may_recast: may_edit and db.scored_in(id, routine) is none,
-    may_withdraw: may_edit and not db.scores.has(id) and access.may_withdraw(caller, routine),
+    is_locked: lock is not none,
+    is_cleared: lock?.is_cleared == true,
+    may_edit: access.change_refusal(db, caller, routine) is none,
+    may_recast: access.recast_refusal(db, caller, id, routine) is none,
+    may_withdraw: access.withdrawal_refusal(db, caller, id, routine) is none,
   }
 }
 

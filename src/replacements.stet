@@ -11,7 +11,7 @@ pub type Change = state.Change
 pub type Replacement = state.Replacement
 pub type Title = state.Title
 
-// One that's left alone and wasn't scored has the stand-in already.
+// `was_scored` says that it's locked. Any other that's left alone has the stand-in already.
 pub data Line { title: Title, change: Change, was_scored: Bool }
 
 // `lines` has the same changes in running order. The show would end `shift` seconds later.
@@ -174,7 +174,7 @@ fn replacement(db: State, absent_id: Str, stand_in_id: Str) -> Replacement {
 
   changes = db.routines_with(absent_id).map(((id, routine)) => {
     lineup = entries.lineup(db, id, routine)
-    if db.scored_in(id, routine) is not none or lineup.cast.has(stand_in_id) {
+    if db.is_locked(id, routine) or lineup.cast.has(stand_in_id) {
       return Change { lineup, proposal: none }
     }
 
@@ -191,7 +191,7 @@ fn replacement(db: State, absent_id: Str, stand_in_id: Str) -> Replacement {
 fn line(db: State, change: Change) -> Line {
   id = change.lineup.id
   routine = db.routines.get(id) else panic("it's entered")
-  Line { title: routine.title, change, was_scored: db.scored_in(id, routine) is not none }
+  Line { title: routine.title, change, was_scored: db.is_locked(id, routine) }
 }
 
 fn shift(db: State, planned: Replacement) -> Int {

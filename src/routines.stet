@@ -51,7 +51,7 @@ export mutation update(edit db: State, edit tx: Tx, id: Text, change: Edit<Detai
   saved = access.routine_to_change(db, access.writer(tx), id)
   details = change.over(Details { title: saved.title, style: saved.style, length: saved.length })
   Details { title, style, length } = details
-  if length != saved.length and db.scored_in(id, saved) is not none {
+  if length != saved.length and db.is_locked(id, saved) {
     fail calls.invalid(
       "That routine has been scored, so its length is locked at {saved.length}.",
       field: "length",

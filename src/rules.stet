@@ -291,7 +291,7 @@ fn scores_in_time(before: State, after: State, now: Moment) -> Bool {
   })
 }
 
-// This doesn't ask `State.scored_in`, or a mistake there would change the rule along with the code.
+// This doesn't ask `State.lock_on`, or a mistake there would change the rule along with the code.
 fn keeps_what_was_scored(before: State, after: State, role: Role) -> Bool {
   keeps_casts = after.routines.all_changes(before.routines, (id, was, now) => {
     saved = was else return true

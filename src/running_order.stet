@@ -95,7 +95,7 @@ export mutation arrange(edit db: State, edit tx: Tx) {
 
 // A break has no entrant.
 data Act { item: Item, entrant: Entrant? }
-data Entrant { age_group: AgeGroup, entry_number: Int, was_scored: Bool }
+data Entrant { age_group: AgeGroup, entry_number: Int, is_locked: Bool }
 
 fn entrant(db: State, entered: [(Text, Routine)], id: Str) -> Entrant? {
   entry_number = try entered.find_where(row => row.0 == id)
@@ -103,7 +103,7 @@ fn entrant(db: State, entered: [(Text, Routine)], id: Str) -> Entrant? {
   Entrant {
     age_group: db.division_of(id, routine).age_group,
     entry_number,
-    was_scored: db.scored_in(id, routine) is not none,
+    is_locked: db.is_locked(id, routine),
   }
 }
 
@@ -116,21 +116,21 @@ fn arranged(settings: Settings, acts: [Act]) -> List<Act> {
   }
 
   claim every j in 0..acts.size {
-    if acts[j].entrant?.was_scored == true {
+    if acts[j].entrant?.is_locked == true {
       every i in 0..j + 1 { identical(result[i], acts[i]) }
     }
   }
 
-  last_scored: Int = acts.find_last_where(act => act.entrant?.was_scored == true) else -1
+  last_locked: Int = acts.find_last_where(act => act.entrant?.is_locked == true) else -1
   var order: List<Act> = acts
   var stage = Stage(settings)
   for at in 0..acts.size {
     invariant order.size == acts.size and is_permutation(order, acts)
     invariant every i in 0..acts.size {
-      if i <= last_scored or acts[i].entrant is none { identical(order[i], acts[i]) }
+      if i <= last_locked or acts[i].entrant is none { identical(order[i], acts[i]) }
     }
 
-    if at > last_scored and order[at].entrant is not none {
+    if at > last_locked and order[at].entrant is not none {
       next = next_up(stage, order, at)
       order.swap(at, next)
     }

@@ -28,12 +28,12 @@ test "arranging puts each act on once, and never an older group before a younger
   // Only what follows the last score is arranged, so this tries the same acts with no scores too.
   unscored = acts.map(act => Act {
     item: act.item,
-    entrant: act.entrant.map(it => Entrant { ..it, was_scored: false }),
+    entrant: act.entrant.map(it => Entrant { ..it, is_locked: false }),
   })
 
   for shown in [order, arranged(settings, unscored)] {
-    last_scored: Int = shown.find_last_where(act => act.entrant?.was_scored == true) else -1
-    groups = shown[last_scored + 1..].filter_map(act => act.entrant.map(it => Int(it.age_group)))
+    last_locked: Int = shown.find_last_where(act => act.entrant?.is_locked == true) else -1
+    groups = shown[last_locked + 1..].filter_map(act => act.entrant.map(it => Int(it.age_group)))
     expect groups == groups.sorted()
   }
 }

@@ -309,9 +309,18 @@ pub fn State.division_for(self, cast: [Text]) -> Division? {
   place(cast_ages)?.division
 }
 
-// The division that a routine was scored in, even if that score was cleared.
-pub fn State.scored_in(self, id: Str, routine: Routine) -> Division? {
-  if @scores.get(id) is some(score) { score.division } else { routine.cleared_in }
+// A score locks a routine's cast, length and division, and they stay locked if it's cleared.
+pub data Lock { division: Division, is_cleared: Bool }
+
+// The code only asks this whether a routine is locked. The rules and the claims work it out for
+// themselves, or a mistake here would change them too.
+pub fn State.lock_on(self, id: Str, routine: Routine) -> Lock? {
+  if @scores.get(id) is some(score) { return Lock { division: score.division, is_cleared: false } }
+  Lock { division: try routine.cleared_in, is_cleared: true }
+}
+
+pub fn State.is_locked(self, id: Str, routine: Routine) -> Bool {
+  @lock_on(id, routine) is not none
 }
 
 pub fn State.division_of(self, id: Str, routine: Routine) -> Division {
@@ -328,7 +337,7 @@ pub fn State.division_of(self, id: Str, routine: Routine) -> Division {
     result == @competes_in(id)
   }
 
-  if @scored_in(id, routine) is some(division) { return division }
+  if @lock_on(id, routine) is some(lock) { return lock.division }
   @division_for(routine.cast) else panic("a cast's dancers are on the roster")
 }
 
@@ -339,7 +348,7 @@ pub fn State.has_scoring_begun(self, contest_number: Int) -> Bool {
       and (@scores.row(id) is not none or routine.cleared_in is not none)
   }
 
-  @entered_in(contest_number).any(((id, routine)) => @scored_in(id, routine) is not none)
+  @entered_in(contest_number).any(((id, routine)) => @is_locked(id, routine))
 }
 
 pub fn State.has_routine_in(self, contest_number: Int, user_id: Str) -> Bool {
@@ -368,13 +377,13 @@ pub fn State.displaced_by(self, dancer_id: Str) -> (Text, Routine)? {
         and @routines.row(id) is some(routine)
         and routine.contest == @contests.size()
         and routine.cast.has(dancer_id)
-        and @scored_in(id, routine) is some(division) {
+        and (@scores.row(id)?.division else routine.cleared_in) is some(division) {
       @due_division(routine.contest, routine.cast) == division
     }
   }
 
   @routines_with(dancer_id).first_where(((id, routine)) => {
-    @scored_in(id, routine) is some(division) and @division_for(routine.cast) != division
+    @lock_on(id, routine) is some(lock) and @division_for(routine.cast) != lock.division
   })
 }
 

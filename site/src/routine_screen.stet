@@ -116,19 +116,15 @@ view RoutineButtons(shown: RoutinePage) {
     <button on.click={await withdraw()}>"Withdraw"</button>
   }
   if @is_editing {
-    <DetailsDialog
-      entry={shown.entry}
-      was_scored={shown.entry.is_scored or shown.is_cleared}
-      on.close={@is_editing = false}
-    />
+    <DetailsDialog entry={shown.entry} is_locked={shown.is_locked} on.close={@is_editing = false}/>
   }
 }
 
-view DetailsDialog(entry: Entry, was_scored: Bool, on.close) {
+view DetailsDialog(entry: Entry, is_locked: Bool, on.close) {
   var draft = Draft.of(Details { title: entry.title, style: entry.style, length: entry.length })
 
   // If the score comes in after another length was typed, the field stays open to put it back.
-  live is_locked = was_scored and @draft.length.value() == entry.length
+  live is_length_fixed = is_locked and @draft.length.value() == entry.length
 
   <dialog.Dialog aria-label="Details" on.close={on.close()}>
     <form
@@ -142,7 +138,7 @@ view DetailsDialog(entry: Entry, was_scored: Bool, on.close) {
       <h2>"Details"</h2>
       <Field label="Title" value={edit @draft.title} required autocomplete="off"/>
       <label>"Style" <select value={edit @draft.style}><StyleOptions/></select></label>
-      <LengthField length={edit @draft.length} is_locked={@is_locked}/>
+      <LengthField length={edit @draft.length} is_locked={@is_length_fixed}/>
       <footer>
         <button type="button" on.click={on.close()}>"Cancel"</button>
         <button class="primary">"Save"</button>
