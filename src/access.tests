@@ -4,21 +4,20 @@ import server/scenarios { TestClient, anonymous, wait }
 import server/two_worlds
 import ../share/awards { Marks }
 import ./account { director, joined }
-import ./contest { day, set_up_contest, showcase_on }
-import ./dancers { born }
+import ./contest
+import ./dancers
 import ./main { play }
 import ./moves
 import ./pasted_roster
 import ./entries { Lineup }
-import ./people { invited, judge, teacher }
+import ./people { invited }
 import ./replacements
-import ./replacements { replacing }
-import ./results { publishing }
+import ./results
 import ./routines
 import ./scoring
 import ./studio {
-  card, cast_of, clearing, enter, give_score, open_studio, proposed, recast, seen_by,
-  wait_for_the_day,
+  born, card, cast_of, clearing, day, enter, give_score, judge, open_studio, proposed, publishing,
+  recast, replacing, seen_by, set_up_contest, showcase_on, teacher, wait_for_the_day,
 }
 
 // This finds each export by itself, and fails if one teacher can change what's another's, or if a

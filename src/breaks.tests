@@ -3,13 +3,15 @@ import test_tabs { css }
 import time { TimeOfDay }
 import server/scenarios { TestClient, kill, start }
 import ../share/timetable { Settings, usual_settings }
-import ./contest { showcase_on }
-import ./dancers { find_dancer }
+import ./contest
+import ./dancers
 import ./main { play }
-import ./results { publishing }
 import ./routines
 import ./running_order
-import ./studio { enter, four_routines, give_score, resizing, seen_by, snack, times_for, timing }
+import ./studio {
+  enter, find_dancer, four_routines, give_score, publishing, resizing, seen_by, showcase_on, snack,
+  times_for, timing,
+}
 
 with scenarios
 

@@ -6,13 +6,11 @@ import server/scenarios { TestClient }
 import ./dancers { Details, ListedDancer }
 import ./entries { Entry }
 import ./main { play }
-import ./people { judge }
-import ./replacements { replacing }
-import ./results { publishing }
+import ./results
 import ./routines
 import ./studio {
-  clearing, enter, entries_closed, entry_of, give_score, open_studio, recast, seen_by,
-  wait_for_the_day,
+  clearing, enter, entries_closed, entry_of, give_score, judge, open_studio, publishing, recast,
+  replacing, seen_by, wait_for_the_day,
 }
 
 // Few values are used, so that steps often meet at the same routine or dancer.

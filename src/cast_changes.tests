@@ -3,11 +3,13 @@ import calls { Edit }
 import tasks
 import test_tabs { css }
 import server/scenarios { becomes_true, wait }
-import ./dancers { born, find_dancer }
+import ./dancers
 import ./main { play }
-import ./people { judge, teacher }
-import ./routines { Details, add_to_cast }
-import ./studio { cast_of, enter, entry_of, names_in, open_studio, proposed, recast, seen_by }
+import ./routines { Details }
+import ./studio {
+  add_to_cast, born, cast_of, enter, entry_of, find_dancer, judge, names_in, open_studio, proposed,
+  recast, seen_by, teacher,
+}
 
 with scenarios
 

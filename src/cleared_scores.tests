@@ -4,19 +4,16 @@ import tasks
 import test_tabs { css }
 import server/scenarios { TestClient, becomes_true, kill, start, wait }
 import ../share/awards { Marks }
-import ./contest { showcase_on }
-import ./dancers { born, find_dancer }
+import ./contest
+import ./dancers
 import ./entries
-import ./judges_desk { mark }
 import ./main { play }
-import ./people { id_of }
-import ./replace_dialog { choosing }
-import ./results { publishing, standings }
+import ./people { account_id }
 import ./routines
 import ./scoring { Card }
 import ./studio {
-  card, clearing, contest_day, enter, entries_closed, entry_of, give_score, names_in, recast,
-  resizing, seen_by,
+  born, card, choosing, clearing, contest_day, enter, entries_closed, entry_of, find_dancer,
+  give_score, mark, names_in, publishing, recast, resizing, seen_by, showcase_on, standings,
 }
 
 with scenarios
@@ -155,7 +152,7 @@ test "a cleared score doesn't stop its judge from entering as a director" {
   play(() => {
     day = contest_day()
     give_score(day.jo, day.firefly, 80)
-    day.office.send(Server.people.set_role(id_of(day.office, "Jo"), :director))
+    day.office.send(Server.people.set_role(account_id(day.office, "Jo"), :director))
     day.office.send(clearing(day.office, day.firefly))
     _ = enter(day.jo, "Late", "Fay")
   })

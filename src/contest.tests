@@ -3,20 +3,7 @@ import test_tabs { css }
 import server/scenarios { TestClient, wait }
 import ./account { director }
 import ./main { play }
-import ./people { teacher }
-
-pub fn day(text: Str) -> Date { Date.parse(text) else panic("{text} isn't a date") }
-
-pub fn showcase_on(date: Str, time_zone: Str = "UTC") -> Details {
-  Details { name: "Spring Showcase", date: day(date), time_zone: Text(time_zone) }
-}
-
-// Sets up a contest for tomorrow, and returns the director.
-pub fn set_up_contest() -> TestClient {
-  office = director()
-  office.send(Server.contest.create(showcase_on("2027-03-02")))
-  office
-}
+import ./studio { set_up_contest, showcase_on, teacher }
 
 test "the director sets up the contest, and a teacher sees when it is" with scenarios, test_tabs {
   play(() => {

@@ -1,10 +1,10 @@
 // Scenes in which someone looks for a dancer by name, for a cast or as a stand-in.
 import test_tabs { BrowserTab, css }
 import server/scenarios { TestClient }
-import ./dancers { Apostrophe, Gap, born }
+import ./dancers
 import ./main { play }
 import ./pasted_roster
-import ./studio { enter, open_studio }
+import ./studio { Apostrophe, Gap, born, enter, open_studio }
 
 with scenarios, test_tabs
 

@@ -2,23 +2,13 @@ import test_tabs { BrowserTab, css }
 import unicode
 import server/saved_state
 import server/scenarios { TestClient }
-import ./contest { day, set_up_contest, showcase_on }
+import ./contest
 import ./main { play }
 import ./pasted_roster
-import ./people { judge, teacher }
 import ./roles { Role }
 import ./state { sample_state }
-
-pub fn born(name: Str, birth_date: Str) -> Details { Details { name, birth_date: day(birth_date) } }
-
-pub fn find_dancer(viewer: TestClient, name: Str) -> ListedDancer {
-  roster = viewer.send(Server.dancers.list())
-  roster.first_where(listed => listed.dancer.name == name) else panic("{name} isn't listed")
-}
-
-// The cells of a table's body, in reading order.
-pub fn cells(tab: BrowserTab) -> List<Text> {
-  tab.texts(css("tbody tr > *")).filter(text => not text.is_blank())
+import ./studio {
+  Apostrophe, Gap, born, cells, day, find_dancer, judge, set_up_contest, showcase_on, teacher,
 }
 
 test "the director adds, corrects and removes a dancer" with scenarios, test_tabs {
@@ -102,25 +92,6 @@ test "a curl the other way doesn't make a name another dancer's" with scenarios 
     expect office.send(Server.dancers.add(born("Sam van ‘t Hof", "2015-07-19"))) fails e
       and e.message.contains("is already on the roster")
   })
-}
-
-// Each of these looks like one space on a page.
-pub table Gap | text: Str {
-  space       | " "
-  two_spaces  | "  "
-  tab         | "\t"
-  no_break    | "\u{a0}"
-  zero_width  | "\u{200b} "
-}
-
-pub table Apostrophe | text: Str {
-  straight           | "\u{27}"
-  left_quote         | "\u{2018}"
-  right_quote        | "\u{2019}"
-  okina              | "\u{2bb}"
-  modifier           | "\u{2bc}"
-  grave              | "\u{60}"
-  acute              | "\u{b4}"
 }
 
 data Spelling {

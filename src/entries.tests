@@ -1,8 +1,7 @@
 import test_tabs { css }
 import server/scenarios
 import ./main { play }
-import ./people { judge, teacher }
-import ./studio { enter, open_studio }
+import ./studio { enter, judge, open_studio, teacher }
 
 test "a routine's screen explains its division, and draws its ages" with scenarios, test_tabs {
   play(() => {

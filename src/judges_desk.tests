@@ -2,16 +2,11 @@
 import test_tabs { BrowserTab, css }
 import server/scenarios { becomes_true, wait }
 import ./main { play }
-import ./people { judge }
-import ./studio { enter, entry_of, give_score, open_studio, recast, wait_for_the_day }
+import ./studio {
+  contest_day, enter, entry_of, give_score, judge, mark, open_studio, recast, wait_for_the_day,
+}
 
 with scenarios, test_tabs
-
-pub fn mark(tab: BrowserTab, technique: Int, performance: Int, choreography: Int) {
-  tab.type("Technique", "{technique}")
-  tab.type("Performance", "{performance}")
-  tab.type("Choreography", "{choreography}")
-}
 
 test "a judge works down the running order, and goes back for one they skipped" {
   play(() => {
@@ -112,10 +107,10 @@ test "a teacher's screen locks the cast as soon as it's scored" {
 
 test "the desk offers to continue once something is scored" {
   play(() => {
-    day = studio.contest_day()
+    day = contest_day()
     tab = day.jo.open_tab("/scoring")
     expect tab.is_visible("Start scoring") and not tab.is_visible("Continue scoring")
-    studio.give_score(each(day.jo, day.kit), day.firefly, 80)
+    give_score(each(day.jo, day.kit), day.firefly, 80)
     tab.reload()
     expect not tab.is_visible("Start scoring")
     tab.click("Continue scoring")

@@ -4,12 +4,11 @@ import test_tabs { css }
 import server/scenarios { becomes_true, wait }
 import ./entries
 import ./main { play }
-import ./results { publishing }
-import ./routines { Details, add_to_cast }
+import ./routines { Details }
 import ./scoring
 import ./studio {
-  card, cast_of, contest_day, enter, entries_closed, give_score, names_in, proposed, recast,
-  seen_by,
+  add_to_cast, card, cast_of, contest_day, enter, entries_closed, give_score, names_in, proposed,
+  publishing, recast, seen_by,
 }
 
 with scenarios

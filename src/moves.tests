@@ -1,16 +1,10 @@
 import calls { Edit }
 import test_tabs { css }
 import server/scenarios { TestClient, wait }
-import ./dancers { born, find_dancer }
 import ./main { play }
-import ./people { teacher }
-import ./studio { enter, open_studio, recast }
+import ./studio { enter, find_dancer, open_studio, recast, teacher, unseen_by }
 
 with scenarios
-
-pub fn unseen_by(owner: TestClient) -> List<Text> {
-  owner.send(Server.moves.unseen()).map(it => "{it.title}: {it.from.label()} to {it.to.label()}")
-}
 
 test "correcting a birth date warns the director, and then tells the teacher" with test_tabs {
   play(() => {

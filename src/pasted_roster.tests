@@ -1,10 +1,9 @@
 import calls { Edit }
 import test_tabs { css }
 import server/scenarios
-import ./contest { set_up_contest }
-import ./dancers { born, cells, find_dancer }
+import ./dancers
 import ./main { play }
-import ./people { teacher }
+import ./studio { born, cells, find_dancer, set_up_contest, teacher }
 
 test "a line is a name and a date, with a comma or a tab between them" {
   expect parse_line(each("Mia Park, 2015-03-24", " Mia Park\t2015-03-24\t"))

@@ -11,13 +11,10 @@ pub fn invited(name: Str, role: Role = :waiting) -> (TestClient, Text) {
   (office, since) = (director(), checkpoint())
   office.send(Server.people.invite(name, "{name}@example.com".lower_ascii(), role))
   anonymous().send(Server.reset.set_password(mailed_code(name, since), "a-password"))
-  (signed_in(name), id_of(office, name))
+  (signed_in(name), account_id(office, name))
 }
 
-pub fn teacher(name: Str) -> TestClient { invited(name, :teacher).0 }
-pub fn judge(name: Str) -> TestClient { invited(name, :judge).0 }
-
-pub fn id_of(office: TestClient, name: Str) -> Text {
+pub fn account_id(office: TestClient, name: Str) -> Text {
   email = "{name}@example.com".lower_ascii()
   everyone = office.send(Server.people.list())
   copy (everyone.first_where(person => person.email == email) else panic("not listed")).id
@@ -51,7 +48,7 @@ test "someone who joins waits until the director gives them a role" with scenari
     expect tab.is_visible("You've joined. The director will give you a role soon.")
 
     office = director()
-    office.send(Server.people.set_role(id_of(office, "ann"), :teacher))
+    office.send(Server.people.set_role(account_id(office, "ann"), :teacher))
     expect becomes_true(15s, () => tab.is_visible("The contest hasn't been set up yet."))
   })
 }
@@ -69,7 +66,7 @@ test "only a director can invite, list or change people" with scenarios {
 test "a director can disable another, even the first, but not themselves" with scenarios {
   play(() => {
     ((ann, ann_id), first) = (invited("ann", :director), director())
-    ann.send(Server.people.set_disabled(id_of(ann, "director"), true))
+    ann.send(Server.people.set_disabled(account_id(ann, "director"), true))
     expect first.send(Server.people.list()) fails e and e.kind is :signed_out
     expect ann.send(Server.people.set_disabled(ann_id, true)) fails e and e.kind is :forbidden
   })

@@ -2,27 +2,14 @@
 import calls { Seen }
 import test_tabs { BrowserTab, css }
 import server/scenarios { TestClient, becomes_true, kill, start, wait }
-import ./dancers { find_dancer }
+import ./dancers
 import ./main { play }
-import ./moves { unseen_by }
-import ./people { judge }
-import ./replacements { as_entered }
-import ./results { publishing }
-import ./studio { casts_for, enter, five_routines, give_score, recast, times_for, wait_for_the_day }
+import ./studio {
+  as_entered, casts_for, choose_stand_in, choosing, enter, find_dancer, five_routines, give_score,
+  judge, publishing, recast, times_for, unseen_by, wait_for_the_day,
+}
 
 with scenarios, test_tabs
-
-fn choose(tab: BrowserTab, stand_in: Str) {
-  tab.type("Stand-in", stand_in)
-  tab.click(css("[role=option]", showing: stand_in))
-}
-
-pub fn choosing(office: TestClient, absent: Str, stand_in: Str) -> BrowserTab {
-  tab = office.open_tab("/dancers")
-  tab.click("Replace {absent}")
-  choose(tab, stand_in)
-  tab
-}
 
 fn listed(tab: BrowserTab) -> List<Text> {
   outcomes = tab.texts(css(".replaced small"))
@@ -77,7 +64,7 @@ test "the director is told of the moves and the later end first, and the teacher
     expect casts_for(show.ann) == as_entered and unseen_by(show.ann).is_empty()
 
     tab.click("Replace Dee")
-    choose(tab, "Jun")
+    choose_stand_in(tab, "Jun")
     tab.click("Save")
     expect times_for(show.ann).ends_with("Storm 10:18:30, Trio 10:26:30, end 10:29:30")
     tab.visit("/order")
@@ -120,7 +107,7 @@ test "the rest of the roster is offered, and there may be nothing to save" {
     tab.click("Replace Cal")
     expect tab.texts(css("[role=option]")).join("; ")
       == "Ava, 6; Bea, 7; Dee, 9; Eli, 10; Fay, 11; Gus, 12; Hal, 13; Ivy, 14; Jun, 15"
-    choose(tab, "Dee")
+    choose_stand_in(tab, "Dee")
     expect listed(tab) == ["Trio: Left alone in Junior Duo/Trio, because Dee is already in it"]
     expect tab.is_visible("There's nothing to save.") and tab.is_disabled("Save")
   })
@@ -132,7 +119,7 @@ test "a second choice of stand-in has its own list, which saves at one press" {
     tab = choosing(show.office, "Dee", "Jun")
     tab.type("Stand-in", "F")
     expect listed(tab).is_empty() and not tab.is_visible("Save")
-    choose(tab, "Fay")
+    choose_stand_in(tab, "Fay")
     tab.click("Save")
     expect casts_for(show.ann) == "Fay, Eli, Fay Eli, Jun, Cal Fay Eli"
   })
@@ -173,7 +160,7 @@ test "the list goes if the stand-in leaves the roster, and another can be chosen
     office.send(Server.dancers.remove(Seen.of(find_dancer(office, "Fay").dancer)))
     expect becomes_true(15s, () => tab.is_visible("Nobody else on the roster has that name."))
     expect not tab.is_visible("Save")
-    choose(tab, "Gus")
+    choose_stand_in(tab, "Gus")
     tab.click("Save")
     expect casts_for(office) == "Gus, Eli, Gus Eli, Jun, Cal Gus Eli"
   })

@@ -3,30 +3,17 @@ import calls { Edit, ExportCall }
 import tasks
 import server/scenarios { TestClient }
 import ./account { joined }
-import ./dancers { born, find_dancer }
+import ./dancers
 import ./main { play }
-import ./moves { unseen_by }
-import ./people { judge }
-import ./results { publishing }
 import ./running_order
+import ./breaks
 import ./studio {
-  cast_of, casts_for, clearing, enter, five_routines, give_score, recast, resizing, seen_by, snack,
+  as_entered, born, cast_of, casts_for, clearing, dancer_id, enter, find_dancer, five_routines,
+  give_score, judge, previewed, publishing, recast, replacing, resizing, seen_by, snack, unseen_by,
   wait_for_the_day,
 }
-import ./breaks
 
 with scenarios
-
-fn id_of(viewer: TestClient, name: Str) -> Text { find_dancer(viewer, name).dancer.id }
-
-fn previewed(office: TestClient, absent: Str, stand_in: Str) -> Preview {
-  office.send(Server.replacements.preview(id_of(office, absent), id_of(office, stand_in)))
-}
-
-// The call that the director's page would make now.
-pub fn replacing(office: TestClient, absent: Str, stand_in: Str) -> ExportCall<()> {
-  Server.replacements.save(Seen.of(previewed(office, absent, stand_in).replacement))
-}
 
 fn listed(shown: Preview) -> List<Text> {
   shown.lines.map(it => match it.change.proposal?.division {
@@ -71,19 +58,17 @@ test "a preview leaves alone a routine that has the stand-in, or was ever scored
 test "a stand-in has to be someone else on the roster" {
   play(() => {
     office = five_routines().office
-    dee = id_of(office, "Dee")
+    dee = dancer_id(office, "Dee")
     expect office.send(Server.replacements.preview(dee, each(dee, "nobody"))) fails e
       and e.kind is :invalid
   })
 }
 
-pub const as_entered = "Dee, Eli, Dee Eli, Jun, Cal Dee Eli"
-
 test "only the director replaces a dancer, even one who is in just a teacher's own routine" {
   play(() => {
     show = five_routines()
     (absent, stand_in) = each(("Dee", "Fay"), ("Jun", "Ivy"))
-    (absent_id, stand_in_id) = (id_of(show.office, absent), id_of(show.office, stand_in))
+    (absent_id, stand_in_id) = (dancer_id(show.office, absent), dancer_id(show.office, stand_in))
     call = replacing(show.office, absent, stand_in)
     for outsider in [show.ann, show.bo, judge("Jo"), joined("new")] {
       expect outsider.send(call) fails e and e.kind is :forbidden

@@ -2,32 +2,22 @@ import calls { Edit, ExportCall }
 import test_tabs { BrowserTab, css }
 import server/scenarios { TestClient, becomes_true }
 import ../share/divisions { place }
-import ./contest { showcase_on }
-import ./dancers { born, find_dancer }
+import ./contest
+import ./dancers
 import ./entries
 import ./main { play }
 import ./moves
 import ./pasted_roster
-import ./people { judge, teacher }
 import ./routines
 import ./routines { Details }
 import ./running_order
 import ./scoring
 import ./studio {
-  card, enter, entry_of, give_score, names_in, open_studio, proposed, wait_for_the_day,
+  after_the_show, born, card, enter, entry_of, find_dancer, give_score, judge, names_in,
+  open_studio, proposed, publishing, showcase_on, standings, teacher, wait_for_the_day,
 }
 
 with scenarios
-
-// The call that the director's page would make now.
-pub fn publishing(office: TestClient) -> ExportCall<()> {
-  Server.results.publish(Seen.of(office.send(Server.results.of()).to_publish else List<Verdict>()))
-}
-
-// A division's titles, winners and bands, from top to bottom.
-pub fn standings(tab: BrowserTab, division: Str) -> Text {
-  tab.texts(css("[aria-label='{division}'] .placing :is(a, .winner, .band, .muted)")).join(", ")
-}
 
 test "every routine gets its band, and a division of several gets a winner" with test_tabs {
   play(() => {
@@ -161,16 +151,6 @@ test "publishing takes a few bytes for each routine, whoever is in it" (
     office = score_big_numbers(routine_count, cast_size, name_length)
     expect office.new_call(publishing(office)).body.size <= 120 * routine_count
   })
-}
-
-// Returns the director, Ann and the judge, and the id of Ann's solo for Dee.
-pub fn after_the_show() -> (TestClient, TestClient, TestClient, Text) {
-  ((office, ann), jo) = (open_studio(), judge("jo"))
-  id = enter(ann, "Firefly", "Dee")
-  wait_for_the_day()
-  give_score(jo, id, 80, "Lovely arms.")
-  office.send(publishing(office))
-  (office, ann, jo, id)
 }
 
 test "nothing in a contest changes once its results are published" {

@@ -2,8 +2,9 @@
 import test_tabs { css }
 import server/scenarios
 import ./main { play }
-import ./routines { add_to_cast }
-import ./studio { clearing, entry_of, four_routines, give_score, open_studio, resizing }
+import ./studio {
+  add_to_cast, clearing, entry_of, four_routines, give_score, open_studio, resizing,
+}
 
 with scenarios
 

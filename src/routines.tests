@@ -1,16 +1,11 @@
 import test_tabs { BrowserTab, css }
 import server/scenarios { kill, start, wait }
-import ./dancers { cells, find_dancer }
+import ./dancers
 import ./entries
 import ./main { play }
-import ./people { judge, teacher }
-import ./studio { cast_of, enter, entry_of, open_studio, proposed, seen_by }
-
-pub fn add_to_cast(tab: BrowserTab, names: Str) {
-  for name in names.words() {
-    tab.type("Cast", name)
-    tab.click(css("[role=option]", showing: name))
-  }
+import ./studio {
+  add_to_cast, cast_of, cells, enter, entry_of, find_dancer, judge, open_studio, proposed, seen_by,
+  teacher,
 }
 
 test "a teacher enters a routine, and sees its division as they choose" with scenarios, test_tabs {

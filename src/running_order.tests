@@ -1,14 +1,11 @@
 import test_tabs { css }
 import server/scenarios { TestClient }
-import ./contest { showcase_on }
+import ./contest
 import ./main { play }
-import ./people { judge }
-import ./replace_dialog { choosing }
-import ./results { after_the_show }
 import ./routines
 import ./studio {
-  clearing, contest_day, enter, four_routines, give_score, open_studio, seen_by, snack, times_for,
-  wait_for_the_day,
+  after_the_show, choosing, clearing, contest_day, enter, four_routines, give_score, judge,
+  open_studio, seen_by, showcase_on, snack, times_for, wait_for_the_day,
 }
 
 fn titles_for(viewer: TestClient) -> Text {

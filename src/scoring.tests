@@ -1,12 +1,13 @@
 import tasks
 import server/scenarios { kill, start, wait }
-import ./contest { showcase_on }
-import ./dancers { born, find_dancer }
+import ./contest
+import ./dancers
 import ./main { play }
-import ./people { id_of, judge }
+import ./people { account_id }
 import ./routines
 import ./studio {
-  card, enter, entry_of, give_score, names_in, open_studio, recast, seen_by, wait_for_the_day,
+  born, card, enter, entry_of, find_dancer, give_score, judge, names_in, open_studio, recast,
+  seen_by, showcase_on, wait_for_the_day,
 }
 
 with scenarios
@@ -49,7 +50,7 @@ test "only a judge scores, and not a routine that they entered" {
     wait_for_the_day()
     expect give_score(office, id, 100) fails e and e.kind is :forbidden
     expect give_score(ann, id, 100) fails e and e.kind is :forbidden
-    office.send(Server.people.set_role(id_of(office, "Ann"), :judge))
+    office.send(Server.people.set_role(account_id(office, "Ann"), :judge))
     expect give_score(ann, id, 100) fails e
       and e.message == "You can't score, because you have a routine in this contest."
   })

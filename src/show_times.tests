@@ -3,17 +3,17 @@ import test_tabs { BrowserTab, css }
 import server/scenarios { becomes_true }
 import ./account { joined }
 import ./breaks
-import ./dancers { born, find_dancer }
+import ./dancers
 import ./main { play }
-import ./routines { add_to_cast }
 import ./running_order
 import ./studio {
-  contest_day, enter, five_routines, four_routines, give_score, names_in, recast, times_for,
+  add_to_cast, born, contest_day, enter, find_dancer, five_routines, four_routines, give_score,
+  names_in, recast, times_for,
 }
 
 with scenarios, test_tabs
 
-pub fn set_timing(tab: BrowserTab, label: Str, value: Str) {
+fn set_timing(tab: BrowserTab, label: Str, value: Str) {
   tab.click("Timing")
   tab.type(label, value)
   tab.click("Save")

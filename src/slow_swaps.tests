@@ -3,8 +3,7 @@ import test_server { NetworkMode }
 import test_tabs { BrowserTab, css }
 import server/scenarios { consistently, wait }
 import ./main { play }
-import ./replace_dialog { choosing }
-import ./studio { enter, names_in, open_studio, recast }
+import ./studio { choosing, enter, names_in, open_studio, recast }
 
 with scenarios, test_tabs
 

@@ -2,14 +2,13 @@
 import calls { Edit }
 import test_tabs { css }
 import server/scenarios { TestClient, becomes_true }
-import ./contest { showcase_on }
+import ./contest
 import ./main { play }
-import ./people { id_of }
-import ./results { publishing }
+import ./people { account_id }
 import ./roles { Role }
 import ./routines
 import ./scoring
-import ./studio { card, contest_day, enter, entry_of, give_score, seen_by }
+import ./studio { card, contest_day, enter, entry_of, give_score, publishing, seen_by, showcase_on }
 
 with scenarios
 
@@ -17,7 +16,7 @@ const has_routine = "You can't score, because you have a routine in this contest
 const has_score = "You can't enter a routine, because you've given a score in this contest."
 
 fn give_role(office: TestClient, name: Str, role: Role) {
-  office.send(Server.people.set_role(id_of(office, name), role))
+  office.send(Server.people.set_role(account_id(office, name), role))
 }
 
 test "a teacher who is made a judge scores nothing until her routine is withdrawn" with test_tabs {

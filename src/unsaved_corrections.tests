@@ -1,10 +1,10 @@
 // Scenes in which a judge changes the marks on a scored sheet, and doesn't save them.
 import test_tabs { BrowserTab, css }
 import server/scenarios { becomes_true, wait }
-import ./judges_desk { mark }
 import ./main { play }
-import ./results { publishing, standings }
-import ./studio { ContestDay, clearing, contest_day, enter, give_score }
+import ./studio {
+  ContestDay, clearing, contest_day, enter, give_score, mark, publishing, standings,
+}
 
 with scenarios, test_tabs
 

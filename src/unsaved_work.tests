@@ -4,9 +4,9 @@ import server/scenarios { wait }
 import ./account { sign_in_by_form }
 import ./entries
 import ./main { play }
-import ./people { judge }
-import ./routines { add_to_cast }
-import ./studio { card, enter, give_score, names_in, open_studio, wait_for_the_day }
+import ./studio {
+  add_to_cast, card, enter, give_score, judge, names_in, open_studio, wait_for_the_day,
+}
 
 with scenarios, test_tabs
 
