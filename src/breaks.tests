@@ -9,15 +9,15 @@ import ./main { play }
 import ./routines
 import ./running_order
 import ./studio {
-  enter, find_dancer, four_routines, give_score, publishing, resizing, seen_by, showcase_on, snack,
-  times_for, timing,
+  enter, find_dancer, four_routines_on_the_day, give_score, publishing, resizing, seen_by,
+  showcase_on, snack, times_for, timing,
 }
 
 with scenarios
 
 test "the director adds, moves, edits and removes a break" with test_tabs {
   play(() => {
-    show = four_routines()
+    show = four_routines_on_the_day()
     tab = show.office.open_tab("/order")
     tab.click("Add a break")
     tab.type("Title", "Snack")
@@ -30,12 +30,12 @@ test "the director adds, moves, edits and removes a break" with test_tabs {
     tab.type("Minutes", "10")
     tab.click("Add")
     id = show.office.send(Server.running_order.current()).rows[4].id
-    show.office.send(Server.running_order.move(id, show.pair))
+    show.office.send(Server.running_order.move(id, show.id("Pair")))
     expect times_for(show.jo)
       == "Firefly 10:00:00, Comet 10:03:00, Snack 10:05:30, Pair 10:15:30, Storm 10:19:30, end 10:22:30"
     tab.reload()
     expect tab.texts(css(".cue")) == ["1", "2", "3", "4"] and tab.count(css(".wait")) == 0
-    expect show.jo.open_tab("/scoring/{show.pair}").is_visible("3. Pair")
+    expect show.jo.open_tab("/scoring/{show.id("Pair")}").is_visible("3. Pair")
     expect show.bo.open_tab("/order/sheets").texts(css(".cue")) == ["1", "3", "2", "3", "4"]
 
     tab.click("Edit Snack")
@@ -44,7 +44,7 @@ test "the director adds, moves, edits and removes a break" with test_tabs {
     expect tab.texts(css(".wait")) == ["Waits 3 min for Eli"]
     expect times_for(show.jo).contains("Pair 10:10:30")
 
-    show.ann.send(Server.routines.withdraw(seen_by(show.ann, show.comet)))
+    show.ann.send(Server.routines.withdraw(seen_by(show.ann, show.id("Comet"))))
     if each(false, true) {
       kill()
       start([])
@@ -59,7 +59,7 @@ test "the director adds, moves, edits and removes a break" with test_tabs {
     tab.click("Remove Snack")
     tab.click("Remove")
     expect tab.texts(css(".act b")) == ["Firefly", "Pair", "Storm"]
-    expect show.office.send(Server.running_order.move(show.pair, id)) fails e
+    expect show.office.send(Server.running_order.move(show.id("Pair"), id)) fails e
       and e.message == "That break has been removed."
   })
 }
@@ -82,7 +82,7 @@ fn expect_refused(caller: TestClient, id: Str, reason: Str) {
 
 test "only the director changes a setting or a break" with test_tabs {
   play(() => {
-    show = four_routines()
+    show = four_routines_on_the_day()
     id = show.office.send(Server.breaks.add(snack()))
     other = each(show.ann, show.jo)
     expect_refused(other, id, "Only the director can do that.")
@@ -96,18 +96,18 @@ test "only the director changes a setting or a break" with test_tabs {
 
 test "publishing fixes every time, and the next contest starts afresh" with test_tabs {
   play(() => {
-    show = four_routines()
+    show = four_routines_on_the_day()
     office = show.office
     id = office.send(Server.breaks.add(snack()))
     two_pm = TimeOfDay { hour: 14, minute: 0, second: 0, ms: 0 }
     _ = office.send(timing(office, Settings { ..usual_settings, start: two_pm }))
-    for routine in [show.firefly, show.comet, show.pair, show.storm] {
+    for routine in [show.id("Firefly"), show.id("Comet"), show.id("Pair"), show.id("Storm")] {
       give_score(show.jo, routine, 80)
     }
 
     office.send(publishing(office))
     expect_refused(office, id, "The results have been published")
-    expect office.send(resizing(office, show.pair, "4:00")) fails e
+    expect office.send(resizing(office, show.id("Pair"), "4:00")) fails e
       and e.message.contains("The results have been published")
 
     office.send(Server.dancers.remove(Seen.of(find_dancer(office, "Eli").dancer)))
@@ -123,14 +123,14 @@ test "publishing fixes every time, and the next contest starts afresh" with test
     expect times_for(show.jo) == "Moth 10:00:00, end 10:03:00"
     expect office.send(Server.breaks.remove(Seen.of(ListedBreak { id, details: snack() }))) fails e
       and e.kind is :not_found
-    tab.visit("/routines/{show.pair}")
+    tab.visit("/routines/{show.id("Pair")}")
     expect tab.is_visible("On at 14:10")
   })
 }
 
 test "a break that has been edited since it was shown isn't removed" {
   play(() => {
-    office = four_routines().office
+    office = four_routines_on_the_day().office
     id = office.send(Server.breaks.add(snack()))
     _ = office.send(Server.breaks.update(id, Edit.of(snack(), Details {
       title: "Lunch",
@@ -145,11 +145,11 @@ test "a break that has been edited since it was shown isn't removed" {
 
 test "a break, a setting and a length that are sent at once are all kept" {
   play(() => {
-    show = four_routines()
+    show = four_routines_on_the_day()
     sends = [
       show.office.new_call(Server.breaks.add(snack())),
       show.office.new_call(timing(show.office, Settings { ..usual_settings, changing_minutes: 0 })),
-      show.ann.new_call(resizing(show.ann, show.firefly, "1:00")),
+      show.ann.new_call(resizing(show.ann, show.id("Firefly"), "1:00")),
     ]
     simulate(only: [], () => {
       expect tasks.map_index(3, i => sends[i].send()).all(reply => reply.status() == 200)

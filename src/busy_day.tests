@@ -2,15 +2,15 @@
 // have to hold after each step, and the server mustn't fail.
 import calls { Edit, Seen }
 import time { Date }
-import server/scenarios { TestClient }
+import server/scenarios
 import ./dancers { Details, ListedDancer }
 import ./entries { Entry }
 import ./main { play }
 import ./results
 import ./routines
 import ./studio {
-  clearing, enter, entries_closed, entry_of, give_score, judge, open_studio, publishing, recast,
-  replacing, seen_by, wait_for_the_day,
+  Scene, clearing, enter, entries_closed, entry_of, give_score, no_routines_the_day_before,
+  publishing, recast, replacing, seen_by, wait_for_the_day,
 }
 
 // Few values are used, so that steps often meet at the same routine or dancer.
@@ -30,16 +30,14 @@ type Step =
   | remove_dancer(Pick)
   | publish
 
-data Studio { office: TestClient, ann: TestClient, jo: TestClient }
-
 test "whatever happens on the day, divisions fit their casts and scored routines stay put" (
   steps: [Step; 12],
   begins_cleared: Bool,
 ) with scenarios {
   set_time_limit(10m)
   play(() => {
-    (office, ann) = open_studio()
-    people = Studio { office, ann, jo: judge("jo") }
+    people = no_routines_the_day_before()
+    (office, ann) = (people.office, people.ann)
     (solo, _) = (enter(ann, "Solo", "Fay"), enter(ann, "Group", "Ava Bea Cal Ivy"))
     wait_for_the_day()
 
@@ -75,8 +73,8 @@ test "whatever happens on the day, divisions fit their casts and scored routines
 }
 
 // `scored` has the routines that were ever scored, and haven't been withdrawn.
-fn take_step(people: Studio, step: Step, scored: [Entry]) {
-  Studio { office, ann, jo } = people
+fn take_step(people: Scene, step: Step, scored: [Entry]) {
+  Scene { office, ann, jo, .. } = people
   (entered, roster) = (office.send(Server.entries.list()), office.send(Server.dancers.list()))
   if entered.is_empty() or roster.is_empty() { return }
 

@@ -3,7 +3,8 @@ import test_tabs { BrowserTab, css }
 import server/scenarios { becomes_true, wait }
 import ./main { play }
 import ./studio {
-  contest_day, enter, entry_of, give_score, judge, mark, open_studio, recast, wait_for_the_day,
+  enter, entry_of, give_score, judge, mark, open_studio, recast, two_solos_on_the_day,
+  wait_for_the_day,
 }
 
 with scenarios, test_tabs
@@ -107,13 +108,13 @@ test "a teacher's screen locks the cast as soon as it's scored" {
 
 test "the desk offers to continue once something is scored" {
   play(() => {
-    day = contest_day()
+    day = two_solos_on_the_day()
     tab = day.jo.open_tab("/scoring")
     expect tab.is_visible("Start scoring") and not tab.is_visible("Continue scoring")
-    give_score(each(day.jo, day.kit), day.firefly, 80)
+    give_score(each(day.jo, day.kit), day.id("Firefly"), 80)
     tab.reload()
     expect not tab.is_visible("Start scoring")
     tab.click("Continue scoring")
-    expect tab.address() == "/scoring/{day.comet}"
+    expect tab.address() == "/scoring/{day.id("Comet")}"
   })
 }

@@ -5,8 +5,9 @@ import server/scenarios { TestClient, becomes_true, kill, start, wait }
 import ./dancers
 import ./main { play }
 import ./studio {
-  as_entered, casts_for, choose_stand_in, choosing, enter, find_dancer, five_routines, give_score,
-  judge, publishing, recast, times_for, unseen_by, wait_for_the_day,
+  as_entered, casts_for, choose_stand_in, choosing, enter, find_dancer,
+  five_routines_the_day_before, give_score, publishing, recast, times_for, unseen_by,
+  wait_for_the_day,
 }
 
 with scenarios, test_tabs
@@ -24,7 +25,7 @@ fn replaceable(tab: BrowserTab) -> Text {
 
 test "a stand-in takes a dancer's place in all their routines, at one press" {
   play(() => {
-    show = five_routines()
+    show = five_routines_the_day_before()
     tab = choosing(show.office, "Dee", "Fay")
     expect listed(tab) == [
       "Firefly: Stays in Junior Solo",
@@ -52,7 +53,7 @@ test "a stand-in takes a dancer's place in all their routines, at one press" {
 
 test "the director is told of the moves and the later end first, and the teachers afterward" {
   play(() => {
-    show = five_routines()
+    show = five_routines_the_day_before()
     tab = choosing(show.office, "Dee", "Jun")
     expect listed(tab) == [
       "Firefly: Would move from Junior Solo to Senior Solo",
@@ -77,9 +78,9 @@ test "the director is told of the moves and the later end first, and the teacher
 
 test "the list says when the show would end earlier" {
   play(() => {
-    (show, jo) = (five_routines(), judge("Jo"))
+    show = five_routines_the_day_before()
     wait_for_the_day()
-    give_score(jo, show.comet, 80)
+    give_score(show.jo, show.id("Comet"), 80)
 
     // Eli stays in Comet, so Pair would only wait 30 seconds, for Dee.
     expect choosing(show.office, "Eli", "Fay").is_visible("The show would end 3 min 30 s earlier.")
@@ -88,7 +89,7 @@ test "the list says when the show would end earlier" {
 
 test "a routine that has the stand-in already is left alone" {
   play(() => {
-    show = five_routines()
+    show = five_routines_the_day_before()
     tab = choosing(show.office, "Dee", "Cal")
     expect listed(tab) == [
       "Firefly: Would move from Junior Solo to Petite Solo",
@@ -102,7 +103,7 @@ test "a routine that has the stand-in already is left alone" {
 
 test "the rest of the roster is offered, and there may be nothing to save" {
   play(() => {
-    tab = five_routines().office.open_tab("/dancers")
+    tab = five_routines_the_day_before().office.open_tab("/dancers")
     expect replaceable(tab) == "Cal Dee Eli Jun"
     tab.click("Replace Cal")
     expect tab.texts(css("[role=option]")).join("; ")
@@ -115,7 +116,7 @@ test "the rest of the roster is offered, and there may be nothing to save" {
 
 test "a second choice of stand-in has its own list, which saves at one press" {
   play(() => {
-    show = five_routines()
+    show = five_routines_the_day_before()
     tab = choosing(show.office, "Dee", "Jun")
     tab.type("Stand-in", "F")
     expect listed(tab).is_empty() and not tab.is_visible("Save")
@@ -128,9 +129,9 @@ test "a second choice of stand-in has its own list, which saves at one press" {
 // In each of these two, the page may or may not have heard of the change before the press.
 test "a cast that changes while the list is being read stops the save, until it's been seen" {
   play(() => {
-    show = five_routines()
+    show = five_routines_the_day_before()
     tab = choosing(show.office, "Dee", "Fay")
-    show.ann.send(recast(show.ann, show.pair, "Dee Eli Ava"))
+    show.ann.send(recast(show.ann, show.id("Pair"), "Dee Eli Ava"))
     if each(false, true) { wait(15s) }
     tab.click("Save")
     expect casts_for(show.ann) == "Dee, Eli, Dee Eli Ava, Jun, Cal Dee Eli"
@@ -143,7 +144,7 @@ test "a cast that changes while the list is being read stops the save, until it'
 
 test "so does a routine that's entered meanwhile" {
   play(() => {
-    show = five_routines()
+    show = five_routines_the_day_before()
     tab = choosing(show.office, "Dee", "Fay")
     _ = enter(show.bo, "Spark", "Dee")
     if each(false, true) { wait(15s) }
@@ -155,7 +156,7 @@ test "so does a routine that's entered meanwhile" {
 
 test "the list goes if the stand-in leaves the roster, and another can be chosen" {
   play(() => {
-    office = five_routines().office
+    office = five_routines_the_day_before().office
     tab = choosing(office, "Dee", "Fay")
     office.send(Server.dancers.remove(Seen.of(find_dancer(office, "Fay").dancer)))
     expect becomes_true(15s, () => tab.is_visible("Nobody else on the roster has that name."))
@@ -168,17 +169,20 @@ test "the list goes if the stand-in leaves the roster, and another can be chosen
 
 test "a scored routine is listed as left alone, and publishing takes the buttons away" {
   play(() => {
-    (show, jo) = (five_routines(), judge("Jo"))
+    show = five_routines_the_day_before()
     wait_for_the_day()
-    give_score(jo, show.firefly, 80)
+    give_score(show.jo, show.id("Firefly"), 80)
     tab = choosing(show.office, "Dee", "Fay")
     expect listed(tab)[0]
       == "Firefly: Left alone in Junior Solo, because scoring has locked its cast"
     tab.click("Save")
     expect tab.is_visible("Fay has replaced Dee in 2 routines.")
-    expect casts_for(jo) == "Dee, Eli, Fay Eli, Jun, Cal Fay Eli"
+    expect casts_for(show.jo) == "Dee, Eli, Fay Eli, Jun, Cal Fay Eli"
 
-    for id in [show.comet, show.pair, show.storm, show.trio] { give_score(jo, id, 80) }
+    for id in [show.id("Comet"), show.id("Pair"), show.id("Storm"), show.id("Trio")] {
+      give_score(show.jo, id, 80)
+    }
+
     show.office.send(publishing(show.office))
     tab.reload()
     expect replaceable(tab) == "" and tab.is_visible("Edit Dee")
@@ -187,7 +191,7 @@ test "a scored routine is listed as left alone, and publishing takes the buttons
 
 test "a teacher has no Replace button" {
   play(() => {
-    show = five_routines()
+    show = five_routines_the_day_before()
     tab = each(show.ann, show.bo).open_tab("/dancers")
     expect tab.is_visible("Dee") and not tab.screen().contains("Replace")
   })

@@ -8,9 +8,9 @@ import ./main { play }
 import ./running_order
 import ./breaks
 import ./studio {
-  as_entered, born, cast_of, casts_for, clearing, dancer_id, enter, find_dancer, five_routines,
-  give_score, judge, previewed, publishing, recast, replacing, resizing, seen_by, snack, unseen_by,
-  wait_for_the_day,
+  as_entered, born, cast_of, casts_for, clearing, dancer_id, enter, find_dancer,
+  five_routines_the_day_before, give_score, previewed, publishing, recast, replacing, resizing,
+  seen_by, snack, unseen_by, wait_for_the_day,
 }
 
 with scenarios
@@ -24,7 +24,7 @@ fn listed(shown: Preview) -> List<Text> {
 
 test "a preview has the dancer's routines in running order, and how the show's end would move" {
   play(() => {
-    show = five_routines()
+    show = five_routines_the_day_before()
     expect previewed(show.office, "Dee", "Fay").shift == 0
     expect previewed(show.office, "Dee", "Jun").shift == 480
 
@@ -34,7 +34,7 @@ test "a preview has the dancer's routines in running order, and how the show's e
     // Trio would wait 4 minutes for Cal after Storm.
     expect previewed(show.office, "Jun", "Cal").shift == 240
 
-    show.office.send(Server.running_order.move(show.trio, show.pair))
+    show.office.send(Server.running_order.move(show.id("Trio"), show.id("Pair")))
     expect listed(previewed(show.office, "Dee", "Jun")) == [
       "Firefly: Junior Solo to Senior Solo",
       "Trio: Junior Duo/Trio to Teen Duo/Trio",
@@ -45,10 +45,10 @@ test "a preview has the dancer's routines in running order, and how the show's e
 
 test "a preview leaves alone a routine that has the stand-in, or was ever scored" {
   play(() => {
-    (show, jo) = (five_routines(), judge("Jo"))
+    show = five_routines_the_day_before()
     wait_for_the_day()
-    give_score(jo, show.firefly, 80)
-    if each(false, true) { show.office.send(clearing(show.office, show.firefly)) }
+    give_score(show.jo, show.id("Firefly"), 80)
+    if each(false, true) { show.office.send(clearing(show.office, show.id("Firefly"))) }
     expect listed(previewed(show.office, "Dee", "Cal"))
       == ["Firefly: scored", "Pair: Junior Duo/Trio to Junior Duo/Trio", "Trio: has them"]
     expect previewed(show.office, "Ava", "Cal").lines.is_empty()
@@ -57,7 +57,7 @@ test "a preview leaves alone a routine that has the stand-in, or was ever scored
 
 test "a stand-in has to be someone else on the roster" {
   play(() => {
-    office = five_routines().office
+    office = five_routines_the_day_before().office
     dee = dancer_id(office, "Dee")
     expect office.send(Server.replacements.preview(dee, each(dee, "nobody"))) fails e
       and e.kind is :invalid
@@ -66,11 +66,11 @@ test "a stand-in has to be someone else on the roster" {
 
 test "only the director replaces a dancer, even one who is in just a teacher's own routine" {
   play(() => {
-    show = five_routines()
+    show = five_routines_the_day_before()
     (absent, stand_in) = each(("Dee", "Fay"), ("Jun", "Ivy"))
     (absent_id, stand_in_id) = (dancer_id(show.office, absent), dancer_id(show.office, stand_in))
     call = replacing(show.office, absent, stand_in)
-    for outsider in [show.ann, show.bo, judge("Jo"), joined("new")] {
+    for outsider in [show.ann, show.bo, show.jo, joined("new")] {
       expect outsider.send(call) fails e and e.kind is :forbidden
       expect outsider.send(Server.replacements.preview(absent_id, stand_in_id)) fails e
         and e.kind is :forbidden
@@ -82,10 +82,10 @@ test "only the director replaces a dancer, even one who is in just a teacher's o
 
 test "a scored routine keeps its cast, even if the score was cleared, and the rest are saved" {
   play(() => {
-    (show, jo) = (five_routines(), judge("Jo"))
+    show = five_routines_the_day_before()
     wait_for_the_day()
-    give_score(jo, show.pair, 80)
-    if each(false, true) { show.office.send(clearing(show.office, show.pair)) }
+    give_score(show.jo, show.id("Pair"), 80)
+    if each(false, true) { show.office.send(clearing(show.office, show.id("Pair"))) }
     show.office.send(replacing(show.office, "Dee", "Jun"))
     expect casts_for(show.office) == "Jun, Eli, Dee Eli, Jun, Cal Jun Eli"
   })
@@ -93,10 +93,10 @@ test "a scored routine keeps its cast, even if the score was cleared, and the re
 
 test "nothing is replaced once the results are published" {
   play(() => {
-    (show, jo) = (five_routines(), judge("Jo"))
+    show = five_routines_the_day_before()
     call = replacing(show.office, "Dee", "Fay")
     wait_for_the_day()
-    for entry in jo.send(Server.entries.list()) { give_score(jo, entry.id, 80) }
+    for entry in show.jo.send(Server.entries.list()) { give_score(show.jo, entry.id, 80) }
     show.office.send(publishing(show.office))
     expect show.office.send(call) fails e and e.message.contains("have been published")
     expect casts_for(show.office) == as_entered
@@ -105,7 +105,7 @@ test "nothing is replaced once the results are published" {
 
 test "the director gets no notice for a routine of their own" {
   play(() => {
-    show = five_routines()
+    show = five_routines_the_day_before()
     _ = enter(show.office, "Finale", "Jun")
     show.office.send(replacing(show.office, "Jun", "Ava"))
     expect unseen_by(show.office).is_empty()
@@ -126,17 +126,17 @@ type Upset =
 // Cal is in Trio already, so the list leaves that alone.
 test "nothing is saved if the list's routines, casts or divisions have changed" (upset: Upset) {
   play(() => {
-    (show, jo) = (five_routines(), judge("Jo"))
+    show = five_routines_the_day_before()
     (office, ann, bo) = (show.office, show.ann, show.bo)
     wait_for_the_day()
     call = replacing(office, "Dee", "Cal")
     match upset {
-      :dancer_added => ann.send(recast(ann, show.pair, "Dee Eli Fay"))
-      :dancer_taken_out => ann.send(recast(ann, show.pair, "Fay Eli"))
-      :left_alone_recast => bo.send(recast(bo, show.trio, "Cal Dee Fay"))
+      :dancer_added => ann.send(recast(ann, show.id("Pair"), "Dee Eli Fay"))
+      :dancer_taken_out => ann.send(recast(ann, show.id("Pair"), "Fay Eli"))
+      :left_alone_recast => bo.send(recast(bo, show.id("Trio"), "Cal Dee Fay"))
       :entered => _ = enter(bo, "Spark", "Dee")
-      :withdrawn => ann.send(Server.routines.withdraw(seen_by(ann, show.pair)))
-      :scored => give_score(jo, show.pair, 80)
+      :withdrawn => ann.send(Server.routines.withdraw(seen_by(ann, show.id("Pair"))))
+      :scored => give_score(show.jo, show.id("Pair"), 80)
       :absent_reborn => correct_birth_date(office, "Dee", "2014-06-01")
       :stand_in_reborn => correct_birth_date(office, "Cal", "2017-06-01")
     }
@@ -157,7 +157,7 @@ fn correct_birth_date(office: TestClient, name: Str, date: Str) {
 
 test "nothing is saved if the stand-in has left the roster" {
   play(() => {
-    office = five_routines().office
+    office = five_routines_the_day_before().office
     call = replacing(office, "Dee", "Fay")
     office.send(Server.dancers.remove(Seen.of(find_dancer(office, "Fay").dancer)))
     expect office.send(call) fails e and e.message == "That stand-in is no longer on the roster."
@@ -167,25 +167,25 @@ test "nothing is saved if the stand-in has left the roster" {
 
 test "a change to the order, the times or another routine doesn't stop it, and is kept" {
   play(() => {
-    show = five_routines()
+    show = five_routines_the_day_before()
     call = replacing(show.office, "Dee", "Fay")
-    show.office.send(Server.running_order.move(show.trio, show.firefly))
+    show.office.send(Server.running_order.move(show.id("Trio"), show.id("Firefly")))
     _ = show.office.send(Server.breaks.add(snack()))
-    _ = show.ann.send(resizing(show.ann, show.pair, "4:00"))
-    show.ann.send(recast(show.ann, show.comet, "Gus"))
+    _ = show.ann.send(resizing(show.ann, show.id("Pair"), "4:00"))
+    show.ann.send(recast(show.ann, show.id("Comet"), "Gus"))
     show.office.send(call)
     expect casts_for(show.office) == "Cal Fay Eli, Fay, Gus, Fay Eli, Jun"
-    expect "{show.ann.send(Server.entries.one(show.pair)).entry.length}" == "4:00"
+    expect "{show.ann.send(Server.entries.one(show.id("Pair"))).entry.length}" == "4:00"
   })
 }
 
 test "a list that has been tampered with is refused" {
   play(() => {
-    show = five_routines()
+    show = five_routines_the_day_before()
     fair = previewed(show.office, "Dee", "Fay").replacement
     (first_two, trio) = (fair.changes[..2], fair.changes[2])
     (cast, division) = cast_of(show.office, "Gus")
-    stranger = Proposal { routine_id: show.trio, cast, division }
+    stranger = Proposal { routine_id: show.id("Trio"), cast, division }
     unfair: List<List<Change>> = [
       [],
       first_two,
@@ -205,11 +205,11 @@ test "a list that has been tampered with is refused" {
 
 test "of two replacements and a cast change that are sent at once, one is saved in full" {
   play(() => {
-    show = five_routines()
+    show = five_routines_the_day_before()
     sends = [
       show.office.new_call(replacing(show.office, "Dee", "Fay")),
       show.office.new_call(replacing(show.office, "Eli", "Gus")),
-      show.bo.new_call(recast(show.bo, show.trio, "Cal Dee")),
+      show.bo.new_call(recast(show.bo, show.id("Trio"), "Cal Dee")),
     ]
 
     outcomes = [

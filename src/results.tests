@@ -13,7 +13,7 @@ import ./routines { Details }
 import ./running_order
 import ./scoring
 import ./studio {
-  after_the_show, born, card, enter, entry_of, find_dancer, give_score, judge, names_in,
+  born, card, enter, entry_of, find_dancer, give_score, judge, names_in, one_solo_after_publishing,
   open_studio, proposed, publishing, showcase_on, standings, teacher, wait_for_the_day,
 }
 
@@ -155,7 +155,8 @@ test "publishing takes a few bytes for each routine, whoever is in it" (
 
 test "nothing in a contest changes once its results are published" {
   play(() => {
-    (office, ann, jo, id) = after_the_show()
+    show = one_solo_after_publishing()
+    (office, ann, jo, id) = (show.office, show.ann, show.jo, show.id("Firefly"))
     (details, held) = (Details { title: "Firefly", style: :jazz }, showcase_on("2027-03-02"))
     final = "The results have been published, so nothing in that contest can change."
     expect enter(ann, "Late", "Eli") fails e and e.message == final
@@ -172,7 +173,8 @@ test "nothing in a contest changes once its results are published" {
 
 test "afterward, the roster can change without touching the results" {
   play(() => {
-    (office, ann, _, id) = after_the_show()
+    show = one_solo_after_publishing()
+    (office, ann, id) = (show.office, show.ann, show.id("Firefly"))
     (dee, older) = (find_dancer(office, "Dee").dancer.id, born("Dee", "2011-06-01"))
     expect office.send(Server.moves.if_born_on(dee, older.birth_date)).is_empty()
     _ = office.send(Server.dancers.update(dee, Edit.of(born("Dee", "2017-06-01"), older)))
@@ -188,7 +190,8 @@ test "afterward, the roster can change without touching the results" {
 
 test "the judge's marks and comment go to the routine's own teacher" with test_tabs {
   play(() => {
-    ((_, ann, _, id), bo) = (after_the_show(), teacher("Bo"))
+    show = one_solo_after_publishing()
+    (ann, bo, id) = (show.ann, show.bo, show.id("Firefly"))
     tab = ann.open_tab("/routines/{id}")
     expect tab.texts(css(".marks dd")) == ["40/40", "30/30", "10/30"]
     expect tab.is_visible("Lovely arms.") and tab.is_visible("Silver 80")
@@ -199,7 +202,8 @@ test "the judge's marks and comment go to the routine's own teacher" with test_t
 
 test "the next contest keeps the roster and the old results, and starts afresh" with test_tabs {
   play(() => {
-    (office, ann, jo, old_id) = after_the_show()
+    show = one_solo_after_publishing()
+    (office, ann, jo, old_id) = (show.office, show.ann, show.jo, show.id("Firefly"))
     desk = office.open_tab("/contest")
     desk.type("Contest name", "Winter Gala")
     desk.type("Date", "2029-01-15")

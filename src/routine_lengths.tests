@@ -3,7 +3,7 @@ import test_tabs { css }
 import server/scenarios
 import ./main { play }
 import ./studio {
-  add_to_cast, clearing, entry_of, four_routines, give_score, open_studio, resizing,
+  add_to_cast, clearing, entry_of, four_routines_on_the_day, give_score, open_studio, resizing,
 }
 
 with scenarios
@@ -33,7 +33,7 @@ test "a length is entered and edited with the title, and has to be in range" wit
 
 test "the server refuses a length that's out of range, whatever a page sends" {
   play(() => {
-    show = four_routines()
+    show = four_routines_on_the_day()
     sent = show.ann.post(
       "/_calls/routines/enter",
       `{"details":{"title":"Moth","style":"tap","length":"` + each("0:29", "10:01") + `"}}`,
@@ -44,29 +44,29 @@ test "the server refuses a length that's out of range, whatever a page sends" {
 
 test "only its teacher or the director changes a length" {
   play(() => {
-    show = four_routines()
-    expect each(show.bo, show.jo).send(resizing(show.bo, show.firefly, "4:00")) fails e
+    show = four_routines_on_the_day()
+    expect each(show.bo, show.jo).send(resizing(show.bo, show.id("Firefly"), "4:00")) fails e
       and e.kind is :forbidden
-    _ = each(show.ann, show.office).send(resizing(show.ann, show.firefly, "4:00"))
-    expect entry_of(show.bo, show.firefly).length.seconds == 240
+    _ = each(show.ann, show.office).send(resizing(show.ann, show.id("Firefly"), "4:00"))
+    expect entry_of(show.bo, show.id("Firefly")).length.seconds == 240
   })
 }
 
 test "a score locks the length but not the title, even if it's cleared" with test_tabs {
   play(() => {
-    show = four_routines()
-    give_score(show.jo, show.comet, 80)
-    if each(false, true) { show.office.send(clearing(show.office, show.comet)) }
+    show = four_routines_on_the_day()
+    give_score(show.jo, show.id("Comet"), 80)
+    if each(false, true) { show.office.send(clearing(show.office, show.id("Comet"))) }
     editor = each(show.ann, show.office)
-    expect editor.send(resizing(editor, show.comet, "2:31")) fails e
+    expect editor.send(resizing(editor, show.id("Comet"), "2:31")) fails e
       and e.message == "That routine has been scored, so its length is locked at 2:30."
 
-    tab = editor.open_tab("/routines/{show.comet}")
+    tab = editor.open_tab("/routines/{show.id("Comet")}")
     tab.click("Edit details")
     expect tab.attribute(css("input[aria-label=Length]"), "readonly") is not none
     tab.type("Title", "Meteor")
     tab.click("Save")
-    saved = entry_of(editor, show.comet)
+    saved = entry_of(editor, show.id("Comet"))
     expect saved.title == "Meteor" and saved.length.seconds == 150
   })
 }

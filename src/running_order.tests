@@ -4,8 +4,8 @@ import ./contest
 import ./main { play }
 import ./routines
 import ./studio {
-  after_the_show, choosing, clearing, contest_day, enter, four_routines, give_score, judge,
-  open_studio, seen_by, showcase_on, snack, times_for, wait_for_the_day,
+  choosing, clearing, enter, four_routines_on_the_day, give_score, judge, one_solo_after_publishing,
+  open_studio, seen_by, showcase_on, snack, times_for, two_solos_on_the_day, wait_for_the_day,
 }
 
 fn titles_for(viewer: TestClient) -> Text {
@@ -37,7 +37,7 @@ test "arranging puts each act on once, and never an older group before a younger
 
 test "the director arranges the show around a break, and nothing waits" with scenarios, test_tabs {
   play(() => {
-    show = four_routines()
+    show = four_routines_on_the_day()
     _ = show.office.send(Server.breaks.add(snack()))
     _ = (enter(show.bo, "Bud", "Ava", length: "2:00"), enter(show.bo, "Glow", "Fay"))
     expect times_for(show.jo).ends_with("Snack 10:17:30, Bud 10:27:30, Glow 10:30:30, end 10:33:30")
@@ -58,15 +58,15 @@ test "the director arranges the show around a break, and nothing waits" with sce
 
 test "arranging leaves everything up to the last routine that was ever scored" with scenarios {
   play(() => {
-    show = four_routines()
+    show = four_routines_on_the_day()
     _ = (enter(show.bo, "Bud", "Ava", length: "2:00"), enter(show.bo, "Glow", "Fay"))
-    give_score(show.jo, show.comet, 80)
-    if each(true, false) { show.office.send(clearing(show.office, show.comet)) }
+    give_score(show.jo, show.id("Comet"), 80)
+    if each(true, false) { show.office.send(clearing(show.office, show.id("Comet"))) }
     show.office.send(Server.running_order.arrange())
     expect times_for(show.jo)
       == "Firefly 10:00:00, Comet 10:03:00, Bud 10:06:30, Glow 10:09:30, Pair 10:13:30, Storm 10:17:30, end 10:20:30"
 
-    show.office.send(Server.running_order.move(show.comet, none))
+    show.office.send(Server.running_order.move(show.id("Comet"), none))
     expect titles_for(show.jo) == "Firefly Bud Glow Pair Storm Comet"
   })
 }
@@ -110,8 +110,8 @@ test "the order outlasts a withdrawal, and a late entry goes last" with scenario
 test "every screen has the same order and numbers, after a move, a break and a new entry"
     with scenarios, test_tabs {
   play(() => {
-    day = contest_day()
-    day.office.send(Server.running_order.move(day.comet, day.firefly))
+    day = two_solos_on_the_day()
+    day.office.send(Server.running_order.move(day.id("Comet"), day.id("Firefly")))
     _ = day.office.send(Server.breaks.add(snack()))
     moth = enter(day.ann, "Moth", "Dee Fay")
 
@@ -134,7 +134,8 @@ test "every screen has the same order and numbers, after a move, a break and a n
 
 test "a routine from an earlier contest has no place in the order" with scenarios {
   play(() => {
-    (office, ann, _, earlier) = after_the_show()
+    show = one_solo_after_publishing()
+    (office, ann, earlier) = (show.office, show.ann, show.id("Firefly"))
     office.send(Server.contest.create(showcase_on("2027-04-01")))
     (a, _) = (enter(ann, "A", "Ava"), enter(ann, "B", "Bea"))
     moving = each(Server.running_order.move(earlier, a), Server.running_order.move(a, earlier))

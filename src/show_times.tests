@@ -7,8 +7,8 @@ import ./dancers
 import ./main { play }
 import ./running_order
 import ./studio {
-  add_to_cast, born, contest_day, enter, find_dancer, five_routines, four_routines, give_score,
-  names_in, recast, times_for,
+  add_to_cast, born, enter, find_dancer, five_routines_the_day_before, four_routines_on_the_day,
+  give_score, names_in, recast, times_for, two_solos_on_the_day,
 }
 
 with scenarios, test_tabs
@@ -23,7 +23,7 @@ const changing = "Changing time, in minutes"
 
 test "a routine waits for its dancers to change, by the director's settings" {
   play(() => {
-    show = four_routines()
+    show = four_routines_on_the_day()
     expect times_for(show.ann)
       == "Firefly 10:00:00, Comet 10:03:00, Pair 10:10:30, Storm 10:14:30, end 10:17:30"
     tab = show.office.open_tab("/order")
@@ -43,20 +43,20 @@ test "a routine waits for its dancers to change, by the director's settings" {
 
 test "a time on the next day is marked, and doesn't hold up scoring" {
   play(() => {
-    show = four_routines()
+    show = four_routines_on_the_day()
     tab = show.office.open_tab("/order")
     set_timing(tab, "Start", "23:50")
     expect tab.texts(css(".clock")) == ["23:50", "23:53", "00:00 next day", "00:04 next day"]
     expect times_for(show.jo).contains("Pair 24:00:30")
-    give_score(show.jo, show.pair, 80)
-    tab.visit("/routines/{show.pair}")
+    give_score(show.jo, show.id("Pair"), 80)
+    tab.visit("/routines/{show.id("Pair")}")
     expect tab.texts(css(".on-at")) == ["On at 00:00 next day · Waits 4 min for Dee and Eli"]
   })
 }
 
 test "a setting that's out of range is refused with its range" {
   play(() => {
-    show = four_routines()
+    show = four_routines_on_the_day()
     tab = show.office.open_tab("/order")
     if each(true, false) {
       set_timing(tab, "Changeover, in seconds", each("301", "-1"))
@@ -72,9 +72,9 @@ test "a setting that's out of range is refused with its range" {
 
 test "a change of cast says what it would do to the show, and then every screen follows" {
   play(() => {
-    show = four_routines()
-    desk = show.jo.open_tab("/scoring/{show.storm}")
-    tab = show.ann.open_tab("/routines/{show.storm}/cast")
+    show = four_routines_on_the_day()
+    desk = show.jo.open_tab("/scoring/{show.id("Storm")}")
+    tab = show.ann.open_tab("/routines/{show.id("Storm")}/cast")
     expect tab.is_visible("It wouldn't wait, and the show would end at the same time.")
     add_to_cast(tab, "Eli")
     tab.click("Remove: Jun, 15")
@@ -82,7 +82,7 @@ test "a change of cast says what it would do to the show, and then every screen 
     expect tab.is_visible("It would wait 4 min for Eli, and the show would end 4 min later.")
     tab.click("Cancel")
 
-    tab.visit("/routines/{show.pair}/cast")
+    tab.visit("/routines/{show.id("Pair")}/cast")
     add_to_cast(tab, "Fay")
     tab.click("Remove: Eli, 10")
     expect tab.is_visible("With this cast, it stays in Junior Duo/Trio.")
@@ -92,7 +92,7 @@ test "a change of cast says what it would do to the show, and then every screen 
     expect times_for(show.ann).ends_with("Storm 10:11:00, end 10:14:00")
     tab.visit("/order")
     expect tab.texts(css(".clock")) == ["10:00", "10:03", "10:07", "10:11"]
-    tab.visit("/routines/{show.storm}")
+    tab.visit("/routines/{show.id("Storm")}")
     expect tab.texts(css(".on-at")) == ["On at 10:11"]
     tab.visit("/order/sheets?dancer={find_dancer(show.ann, "Jun").dancer.id}")
     expect tab.texts(css(".clock")) == ["10:11"]
@@ -103,8 +103,8 @@ test "a change of cast says what it would do to the show, and then every screen 
 
 test "a swap says what it would do to the show before it's saved" {
   play(() => {
-    show = four_routines()
-    tab = show.ann.open_tab("/routines/{show.storm}")
+    show = four_routines_on_the_day()
+    tab = show.ann.open_tab("/routines/{show.id("Storm")}")
     tab.click("Swap Jun")
     tab.click("Eli, 10")
     expect tab.is_visible("Move it to Junior Solo?")
@@ -112,23 +112,23 @@ test "a swap says what it would do to the show before it's saved" {
       "Storm would no longer compete in Senior Solo. It would wait 4 min for Eli, and the show would end 4 min later."
     )
     tab.click("Cancel")
-    expect names_in(show.ann, show.storm) == "Jun"
+    expect names_in(show.ann, show.id("Storm")) == "Jun"
 
-    tab.visit("/routines/{show.pair}")
+    tab.visit("/routines/{show.id("Pair")}")
     tab.click("Swap Eli")
     tab.click("Fay, 11")
     expect tab.is_visible(
       "It stays in Junior Duo/Trio. It would wait 30 s for Dee, and the show would end 3 min 30 s earlier."
     )
-    expect names_in(show.ann, show.pair) == "Dee Eli"
+    expect names_in(show.ann, show.id("Pair")) == "Dee Eli"
     tab.click("Save")
-    expect names_in(show.ann, show.pair) == "Dee Fay"
+    expect names_in(show.ann, show.id("Pair")) == "Dee Fay"
   })
 }
 
 test "a swap that's declined leaves the stand-ins open, and the next one asks afresh" {
   play(() => {
-    ann = contest_day().ann
+    ann = two_solos_on_the_day().ann
     tab = ann.open_tab("/routines/{enter(ann, "Pair", "Dee Eli")}")
     expect tab.is_visible("On at 10:12")
     warning = "Pair would no longer compete in Junior Duo/Trio. It wouldn't wait, and the show would end 4 min earlier."
@@ -146,20 +146,20 @@ test "a swap that's declined leaves the stand-ins open, and the next one asks af
 
 test "a swap doesn't undo a change that was made while its advice was being read" {
   play(() => {
-    show = four_routines()
-    tab = show.ann.open_tab("/routines/{show.pair}")
+    show = four_routines_on_the_day()
+    tab = show.ann.open_tab("/routines/{show.id("Pair")}")
     tab.click("Swap Eli")
     tab.click("Fay, 11")
-    show.office.send(recast(show.office, show.pair, "Dee Eli Gus"))
+    show.office.send(recast(show.office, show.id("Pair"), "Dee Eli Gus"))
     expect becomes_true(15s, () => tab.count(css(".cast li")) == 3)
     tab.click("Save")
-    expect names_in(show.ann, show.pair) == "Dee Eli Gus"
+    expect names_in(show.ann, show.id("Pair")) == "Dee Eli Gus"
   })
 }
 
 test "anyone with a role gets a sheet for each dancer who is on" {
   play(() => {
-    show = four_routines()
+    show = four_routines_on_the_day()
     tab = each(show.office, show.ann, show.bo, show.jo).open_tab("/order")
     tab.click("Call sheets")
     expect tab.texts(css(".call-sheet h2")) == ["Dee", "Eli", "Jun"]
@@ -176,7 +176,7 @@ test "anyone with a role gets a sheet for each dancer who is on" {
 
 test "waits and gaps are written in hours, minutes and seconds, and a length isn't" {
   play(() => {
-    show = five_routines()
+    show = five_routines_the_day_before()
     expect times_for(show.ann).ends_with("end 10:21:30")
     (order, sheets) = (show.ann.open_tab("/order"), show.ann.open_tab("/order/sheets"))
     expect order.texts(css(".wait")) == ["Waits 4 min for Dee and Eli"]
@@ -185,7 +185,7 @@ test "waits and gaps are written in hours, minutes and seconds, and a length isn
     expect gaps(sheets) == ["8 min 30 s", "5 min"]
 
     lunch = show.office.send(Server.breaks.add(breaks.Details { title: "Lunch", minutes: 60 }))
-    show.office.send(Server.running_order.move(lunch, show.pair))
+    show.office.send(Server.running_order.move(lunch, show.id("Pair")))
     order.reload()
     expect order.texts(css(".totals dd")) == ["10:00", "11:16", "0 min"]
     expect order.texts(css(".length"))[1] == "2:30 long"
@@ -205,7 +205,7 @@ fn gaps(sheets: BrowserTab) -> List<Text> {
 
 test "the sheets go by name, whatever its capitals and accents" {
   play(() => {
-    show = four_routines()
+    show = four_routines_on_the_day()
     for name in ["Émile", "abe"] {
       _ = show.office.send(Server.dancers.add(born(name, "2017-06-01")))
     }
@@ -218,7 +218,7 @@ test "the sheets go by name, whatever its capitals and accents" {
 
 test "someone with no role gets no timetable and no sheet" {
   play(() => {
-    _ = four_routines()
+    _ = four_routines_on_the_day()
     newcomer = joined("new")
     expect newcomer.send(Server.running_order.current()) fails e and e.kind is :forbidden
     tab = newcomer.open_tab(each("/order", "/order/sheets"))

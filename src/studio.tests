@@ -56,77 +56,71 @@ pub fn open_studio() -> (TestClient, TestClient) {
 
 pub fn wait_for_the_day() { wait(15h) }
 
-pub data ContestDay {
+// Ann and Bo are teachers, and Jo and Kit are judges. `ids` has the routines that the scene began
+// with, by title.
+pub data Scene {
   office: TestClient,
   ann: TestClient,
   bo: TestClient,
   jo: TestClient,
   kit: TestClient,
-  firefly: Text,
-  comet: Text,
+  ids: Map<Text, Text> = Map(),
 }
 
-// It's the contest date. Ann has entered Firefly for Dee and Bo has entered Comet for Eli, both in
-// Junior Solo. Jo and Kit are judges, and haven't scored yet.
-pub fn contest_day() -> ContestDay {
-  ((office, ann), bo, jo, kit) = (open_studio(), teacher("Bo"), judge("Jo"), judge("Kit"))
-  (firefly, comet) = (enter(ann, "Firefly", "Dee"), enter(bo, "Comet", "Eli"))
+pub fn Scene.id(self, title: Str) -> Text {
+  @ids.get(title) else panic("{title} isn't in this scene")
+}
+
+// Each scene below is named for what has been entered, and for how far the contest has got.
+pub fn no_routines_the_day_before() -> Scene {
+  (office, ann) = open_studio()
+  Scene { office, ann, bo: teacher("Bo"), jo: judge("Jo"), kit: judge("Kit") }
+}
+
+// These are rivals in Junior Solo, and each has its own teacher.
+pub fn two_solos_on_the_day() -> Scene {
+  var scene = no_routines_the_day_before()
+  scene.ids["Firefly"] = enter(scene.ann, "Firefly", "Dee")
+  scene.ids["Comet"] = enter(scene.bo, "Comet", "Eli")
   wait_for_the_day()
-  ContestDay { office, ann, bo, jo, kit, firefly, comet }
+  scene
 }
 
-pub data Show {
-  office: TestClient,
-  ann: TestClient,
-  bo: TestClient,
-  jo: TestClient,
-  firefly: Text,
-  comet: Text,
-  pair: Text,
-  storm: Text,
+// Pair has to wait for its dancers to change.
+fn firefly_comet_and_pair() -> Scene {
+  var scene = no_routines_the_day_before()
+  scene.ids["Firefly"] = enter(scene.ann, "Firefly", "Dee", length: "2:00")
+  scene.ids["Comet"] = enter(scene.ann, "Comet", "Eli", length: "2:30")
+  scene.ids["Pair"] = enter(scene.ann, "Pair", "Dee Eli")
+  scene
 }
 
-// It's the contest date, and Ann has entered four routines. Bo is a teacher, and Jo a judge.
-pub fn four_routines() -> Show {
-  ((office, ann), bo, jo) = (open_studio(), teacher("Bo"), judge("Jo"))
-  firefly = enter(ann, "Firefly", "Dee", length: "2:00")
-  comet = enter(ann, "Comet", "Eli", length: "2:30")
-  (pair, storm) = (enter(ann, "Pair", "Dee Eli"), enter(ann, "Storm", "Jun"))
+// All four are Ann's.
+pub fn four_routines_on_the_day() -> Scene {
+  var scene = firefly_comet_and_pair()
+  scene.ids["Storm"] = enter(scene.ann, "Storm", "Jun")
   wait_for_the_day()
-  Show { office, ann, bo, jo, firefly, comet, pair, storm }
+  scene
 }
 
-pub data Eve {
-  office: TestClient,
-  ann: TestClient,
-  bo: TestClient,
-  firefly: Text,
-  comet: Text,
-  pair: Text,
-  storm: Text,
-  trio: Text,
+// Dee and Eli are each in both teachers' routines.
+pub fn five_routines_the_day_before() -> Scene {
+  var scene = firefly_comet_and_pair()
+  scene.ids["Storm"] = enter(scene.bo, "Storm", "Jun")
+  scene.ids["Trio"] = enter(scene.bo, "Trio", "Cal Dee Eli")
+  scene
 }
 
-// It's the day before the contest. Ann has entered three routines, and then Bo two.
-pub fn five_routines() -> Eve {
-  ((office, ann), bo) = (open_studio(), teacher("Bo"))
-  firefly = enter(ann, "Firefly", "Dee", length: "2:00")
-  comet = enter(ann, "Comet", "Eli", length: "2:30")
-  pair = enter(ann, "Pair", "Dee Eli")
-  (storm, trio) = (enter(bo, "Storm", "Jun"), enter(bo, "Trio", "Cal Dee Eli"))
-  Eve { office, ann, bo, firefly, comet, pair, storm, trio }
-}
-
+// What `casts_for` gives for those five.
 pub const as_entered = "Dee, Eli, Dee Eli, Jun, Cal Dee Eli"
 
-// Returns the director, Ann and the judge, and the id of Ann's solo for Dee.
-pub fn after_the_show() -> (TestClient, TestClient, TestClient, Text) {
-  ((office, ann), jo) = (open_studio(), judge("jo"))
-  id = enter(ann, "Firefly", "Dee")
+pub fn one_solo_after_publishing() -> Scene {
+  var scene = no_routines_the_day_before()
+  scene.ids["Firefly"] = enter(scene.ann, "Firefly", "Dee")
   wait_for_the_day()
-  give_score(jo, id, 80, "Lovely arms.")
-  office.send(publishing(office))
-  (office, ann, jo, id)
+  give_score(scene.jo, scene.id("Firefly"), 80, "Lovely arms.")
+  scene.office.send(publishing(scene.office))
+  scene
 }
 
 // ## People and the contest

@@ -3,7 +3,7 @@ import test_tabs { BrowserTab, css }
 import server/scenarios { becomes_true, wait }
 import ./main { play }
 import ./studio {
-  ContestDay, clearing, contest_day, enter, give_score, mark, publishing, standings,
+  Scene, clearing, enter, give_score, mark, publishing, standings, two_solos_on_the_day,
 }
 
 with scenarios, test_tabs
@@ -11,11 +11,11 @@ with scenarios, test_tabs
 const nothing_left = "There's nothing left for you to score."
 
 // Jo has scored Firefly 70 (40, 30 and 0) and Comet 80, and has Firefly's sheet open.
-fn all_scored() -> (ContestDay, BrowserTab) {
-  day = contest_day()
-  give_score(day.jo, day.firefly, 70)
-  give_score(day.jo, day.comet, 80)
-  tab = day.jo.open_tab("/scoring/{day.firefly}")
+fn all_scored() -> (Scene, BrowserTab) {
+  day = two_solos_on_the_day()
+  give_score(day.jo, day.id("Firefly"), 70)
+  give_score(day.jo, day.id("Comet"), 80)
+  tab = day.jo.open_tab("/scoring/{day.id("Firefly")}")
   (day, tab)
 }
 
@@ -58,7 +58,7 @@ test "a correction says that it isn't saved, all over the desk, until it is" {
 }
 
 // The same, but Jo has changed Firefly to 90 and gone to the desk's first screen.
-fn left_unsaved() -> (ContestDay, BrowserTab) {
+fn left_unsaved() -> (Scene, BrowserTab) {
   (day, tab) = all_scored()
   tab.type("Choreography", "20")
   tab.click("Scoring")
@@ -97,7 +97,7 @@ test "a discarded correction leaves the score as it was" {
 test "a correction ends with its score, and doesn't come back over a fresh one" {
   play(() => {
     (day, tab) = left_unsaved()
-    day.office.send(clearing(day.office, day.firefly))
+    day.office.send(clearing(day.office, day.id("Firefly")))
     expect becomes_true(15s, () => tab.is_visible("Next up is Firefly."))
     expect not tab.has_text(css("main"), each("saved", "correction"))
 
@@ -127,7 +127,7 @@ test "an unsaved correction doesn't stop publishing, which ends it" {
 test "any change to a card counts, however its address was written" {
   play(() => {
     (day, tab) = all_scored()
-    tab.visit("/scoring/{day.firefly}{each("", "/", "?from=mail")}")
+    tab.visit("/scoring/{day.id("Firefly")}{each("", "/", "?from=mail")}")
     (field, text) = each(
       ("A few words for the dancers", "Lovely arms."),
       ("Technique slider", "12"),
@@ -179,7 +179,7 @@ data Marking { id: Text, title: Text, saved: Int?, typed: Int? = none }
 
 fn Marking.is_correcting(self) -> Bool { @saved is not none and @typed is not none }
 
-fn Marking.carry_out(edit self, step: Step, day: ContestDay, tab: BrowserTab) {
+fn Marking.carry_out(edit self, step: Step, day: Scene, tab: BrowserTab) {
   other_mark = ((@typed else @saved else 0) + 1) % 31
   match step {
     :change => {
@@ -218,8 +218,8 @@ test "the desk points out just the corrections that could still be saved" (steps
   play(() => {
     (day, tab) = all_scored()
     var sheets = [
-      Marking { id: day.firefly, title: "Firefly", saved: 0 },
-      Marking { id: day.comet, title: "Comet", saved: 10 },
+      Marking { id: day.id("Firefly"), title: "Firefly", saved: 0 },
+      Marking { id: day.id("Comet"), title: "Comet", saved: 10 },
     ]
 
     for (piece, step) in steps {
