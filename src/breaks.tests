@@ -4,13 +4,12 @@ import time { TimeOfDay }
 import server/scenarios { TestClient, kill, start }
 import ../share/timetable { Settings, usual_settings }
 import ./contest
-import ./dancers
 import ./main { play }
 import ./routines
 import ./running_order
 import ./studio {
-  enter, find_dancer, four_routines_on_the_day, give_score, publishing, resizing, seen_by,
-  showcase_on, snack, times_for, timing,
+  enter, four_routines_on_the_day, give_score, publishing, removing, resizing, seen_by, showcase_on,
+  snack, times_for, timing,
 }
 
 with scenarios
@@ -110,7 +109,7 @@ test "publishing fixes every time, and the next contest starts afresh" with test
     expect office.send(resizing(office, show.id("Pair"), "4:00")) fails e
       and e.message.contains("The results have been published")
 
-    office.send(Server.dancers.remove(Seen.of(find_dancer(office, "Eli").dancer)))
+    office.send(removing(office, "Eli"))
     expect times_for(show.jo)
       == "Firefly 14:00:00, Comet 14:03:00, Pair 14:10:30, Storm 14:14:30, Snack 14:17:30, end 14:27:30"
     tab = show.ann.open_tab("/order/sheets")

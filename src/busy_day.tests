@@ -1,16 +1,14 @@
 // The contest's day, with everything happening in a generated order. Whatever is refused, the rules
 // have to hold after each step, and the server mustn't fail.
-import calls { Edit, Seen }
-import time { Date }
 import server/scenarios
-import ./dancers { Details, ListedDancer }
+import ./dancers { ListedDancer }
 import ./entries { Entry }
 import ./main { play }
 import ./results
 import ./routines
 import ./studio {
-  Scene, clearing, enter, entries_closed, entry_of, give_score, no_routines_the_day_before,
-  publishing, recast, replacing, seen_by, wait_for_the_day,
+  Scene, clearing, correct_birth_date, enter, entries_closed, entry_of, give_score,
+  no_routines_the_day_before, publishing, recast, removing, replacing, seen_by, wait_for_the_day,
 }
 
 // Few values are used, so that steps often meet at the same routine or dancer.
@@ -126,13 +124,9 @@ fn take_step(people: Scene, step: Step, scored: [Entry]) {
     :score(at) => give_score(jo, picked(entered, at).id, 80) catch refusal {
       if refusal.kind is not :forbidden { fail refusal }  // The results have been published.
     }
-    :correct_birth_year(at, year) => {
-      listed = picked(roster, at)
-      saved = listed.details else panic("the director sees birth dates")
-      corrected = Details { ..saved, birth_date: Date { year, month: 6, day: 1 } }
-      _ = office.send(Server.dancers.update(listed.dancer.id, Edit.of(saved, corrected)))
-    }
-    :remove_dancer(at) => office.send(Server.dancers.remove(Seen.of(picked(roster, at).dancer)))
+    :correct_birth_year(at, year) =>
+      correct_birth_date(office, picked(roster, at).dancer.name, "{year}-06-01")
+    :remove_dancer(at) => office.send(removing(office, picked(roster, at).dancer.name))
     :publish => office.send(publishing(office))
   }
 }

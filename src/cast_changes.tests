@@ -1,13 +1,11 @@
 // Scenes in which a cast changes, often while someone else is changing something too.
-import calls { Edit }
 import tasks
 import test_tabs { css }
 import server/scenarios { becomes_true, wait }
-import ./dancers
 import ./main { play }
 import ./routines { Details }
 import ./studio {
-  add_to_cast, born, cast_of, enter, entry_of, find_dancer, judge, names_in, open_studio, proposed,
+  add_to_cast, cast_of, correct_birth_date, enter, entry_of, judge, names_in, open_studio, proposed,
   recast, seen_by, teacher,
 }
 
@@ -102,8 +100,7 @@ test "a change that looked harmless is refused if a corrected age makes it a mov
     (office, ann) = open_studio()
     id = enter(ann, "Firefly", "Eli")
     as_previewed = recast(ann, id, "Fay")
-    correction = Edit.of(born("Fay", "2015-06-01"), born("Fay", "2015-01-06"))
-    _ = office.send(Server.dancers.update(find_dancer(office, "Fay").dancer.id, correction))
+    correct_birth_date(office, "Fay", "2015-01-06")
     expect ann.send(as_previewed) fails e and e.message.contains("would now be in Teen Solo")
     expect entry_of(ann, id).division.label() == "Junior Solo"
   })

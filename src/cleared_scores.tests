@@ -5,15 +5,14 @@ import test_tabs { css }
 import server/scenarios { TestClient, becomes_true, kill, start, wait }
 import ../share/awards { Marks }
 import ./contest
-import ./dancers
 import ./entries
 import ./main { play }
-import ./people { account_id }
 import ./routines
 import ./scoring { Card }
 import ./studio {
-  born, card, choosing, clearing, enter, entries_closed, entry_of, find_dancer, give_score, mark,
-  names_in, publishing, recast, resizing, seen_by, showcase_on, standings, two_solos_on_the_day,
+  card, choosing, clearing, correct_birth_date, enter, entries_closed, entry_of, give_role,
+  give_score, mark, names_in, publishing, recast, resizing, seen_by, showcase_on, standings,
+  two_solos_on_the_day,
 }
 
 with scenarios
@@ -38,10 +37,8 @@ test "a cleared routine stays locked, and keeps the entries closed until it's wi
 
     expect ann.send(Server.routines.withdraw(seen_by(ann, id))) fails e
       and e.message == "That routine's score was cleared, so only the director can withdraw it."
-    (dee, on_file) = (find_dancer(office, "Dee").dancer.id, born("Dee", "2017-06-01"))
-    expect office.send(
-      Server.dancers.update(dee, Edit.of(on_file, born("Dee", "2014-06-01")))
-    ) fails e and e.message.contains("Firefly has been scored in Junior Solo")
+    expect correct_birth_date(office, "Dee", "2014-06-01") fails e
+      and e.message.contains("Firefly has been scored in Junior Solo")
     postponing =
       Server.contest.update(Edit.of(showcase_on("2027-03-02"), showcase_on("2027-03-09")))
     expect office.send(postponing) fails e
@@ -152,7 +149,7 @@ test "a cleared score doesn't stop its judge from entering as a director" {
   play(() => {
     day = two_solos_on_the_day()
     give_score(day.jo, day.id("Firefly"), 80)
-    day.office.send(Server.people.set_role(account_id(day.office, "Jo"), :director))
+    give_role(day.office, "Jo", :director)
     day.office.send(clearing(day.office, day.id("Firefly")))
     _ = enter(day.jo, "Late", "Fay")
   })

@@ -8,7 +8,8 @@ import ./pasted_roster
 import ./roles { Role }
 import ./state { sample_state }
 import ./studio {
-  Apostrophe, Gap, born, cells, day, find_dancer, judge, set_up_contest, showcase_on, teacher,
+  Apostrophe, Gap, born, cells, dancer_id, day, find_dancer, judge, removing, set_up_contest,
+  showcase_on, teacher,
 }
 
 test "the director adds, corrects and removes a dancer" with scenarios, test_tabs {
@@ -53,8 +54,7 @@ test "a teacher can't change the roster" with scenarios {
     id = office.send(Server.dancers.add(mia))
     expect ann.send(Server.dancers.add(born("Leo", "2020-11-30"))) fails e and e.kind is :forbidden
     expect ann.send(Server.dancers.update(id, Edit.of(mia, mia))) fails e and e.kind is :forbidden
-    expect ann.send(Server.dancers.remove(Seen.of(find_dancer(ann, "Mia").dancer))) fails e
-      and e.kind is :forbidden
+    expect ann.send(removing(ann, "Mia")) fails e and e.kind is :forbidden
   })
 }
 
@@ -156,7 +156,7 @@ test "every apostrophe is the same one, but a name keeps the one that was typed"
     _ = office.send(Server.dancers.add(born("Mia OBrien", "2015-03-24")))
     respelled = born("Mia O\u{2bc}Brien", "2015-03-24")
     _ = office.send(Server.dancers.update(mia_id, Edit.of(mia, respelled)))
-    expect find_dancer(office, respelled.name).dancer.id == mia_id
+    expect dancer_id(office, respelled.name) == mia_id
   })
 }
 

@@ -2,7 +2,7 @@ import calls { Edit }
 import test_tabs { css }
 import server/scenarios { TestClient, wait }
 import ./main { play }
-import ./studio { enter, find_dancer, open_studio, recast, teacher, unseen_by }
+import ./studio { dancer_id, enter, open_studio, recast, teacher, unseen_by }
 
 with scenarios
 
@@ -64,7 +64,7 @@ test "a teacher is told of the director's cast change, and not of their own" {
 test "a teacher can't use the director's previews to find a birthday" {
   play(() => {
     (_, ann) = open_studio()
-    (fay, guess) = (find_dancer(ann, "Fay").dancer.id, Date.parse("2027-06-01"))
+    (fay, guess) = (dancer_id(ann, "Fay"), Date.parse("2027-06-01"))
     expect ann.send(Server.moves.if_held_on(guess)) fails e and e.kind is :forbidden
     expect ann.send(Server.moves.if_born_on(fay, guess)) fails e and e.kind is :forbidden
   })

@@ -1,13 +1,10 @@
 // Scenes in which the director replaces a dancer from the Dancers screen.
-import calls { Seen }
 import test_tabs { BrowserTab, css }
 import server/scenarios { TestClient, becomes_true, kill, start, wait }
-import ./dancers
 import ./main { play }
 import ./studio {
-  as_entered, casts_for, choose_stand_in, choosing, enter, find_dancer,
-  five_routines_the_day_before, give_score, publishing, recast, times_for, unseen_by,
-  wait_for_the_day,
+  as_entered, casts_for, choose_stand_in, choosing, enter, five_routines_the_day_before, give_score,
+  publishing, recast, removing, times_for, unseen_by, wait_for_the_day,
 }
 
 with scenarios, test_tabs
@@ -158,7 +155,7 @@ test "the list goes if the stand-in leaves the roster, and another can be chosen
   play(() => {
     office = five_routines_the_day_before().office
     tab = choosing(office, "Dee", "Fay")
-    office.send(Server.dancers.remove(Seen.of(find_dancer(office, "Fay").dancer)))
+    office.send(removing(office, "Fay"))
     expect becomes_true(15s, () => tab.is_visible("Nobody else on the roster has that name."))
     expect not tab.is_visible("Save")
     choose_stand_in(tab, "Gus")

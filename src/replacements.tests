@@ -3,14 +3,13 @@ import calls { Edit, ExportCall }
 import tasks
 import server/scenarios { TestClient }
 import ./account { joined }
-import ./dancers
 import ./main { play }
 import ./running_order
 import ./breaks
 import ./studio {
-  as_entered, born, cast_of, casts_for, clearing, dancer_id, enter, find_dancer,
-  five_routines_the_day_before, give_score, previewed, publishing, recast, replacing, resizing,
-  seen_by, snack, unseen_by, wait_for_the_day,
+  as_entered, cast_of, casts_for, clearing, correct_birth_date, dancer_id, enter,
+  five_routines_the_day_before, give_score, previewed, publishing, recast, removing, replacing,
+  resizing, seen_by, snack, unseen_by, wait_for_the_day,
 }
 
 with scenarios
@@ -149,17 +148,11 @@ test "nothing is saved if the list's routines, casts or divisions have changed" 
   })
 }
 
-fn correct_birth_date(office: TestClient, name: Str, date: Str) {
-  found = find_dancer(office, name)
-  saved = found.details else panic("the director sees birth dates")
-  _ = office.send(Server.dancers.update(found.dancer.id, Edit.of(saved, born(name, date))))
-}
-
 test "nothing is saved if the stand-in has left the roster" {
   play(() => {
     office = five_routines_the_day_before().office
     call = replacing(office, "Dee", "Fay")
-    office.send(Server.dancers.remove(Seen.of(find_dancer(office, "Fay").dancer)))
+    office.send(removing(office, "Fay"))
     expect office.send(call) fails e and e.message == "That stand-in is no longer on the roster."
     expect casts_for(office) == as_entered
   })

@@ -13,8 +13,9 @@ import ./routines { Details }
 import ./running_order
 import ./scoring
 import ./studio {
-  born, card, enter, entry_of, find_dancer, give_score, judge, names_in, one_solo_after_publishing,
-  open_studio, proposed, publishing, showcase_on, standings, teacher, wait_for_the_day,
+  card, correct_birth_date, dancer_id, day, enter, entry_of, give_score, judge, names_in,
+  one_solo_after_publishing, open_studio, proposed, publishing, removing, showcase_on, standings,
+  teacher, wait_for_the_day,
 }
 
 with scenarios
@@ -175,14 +176,14 @@ test "afterward, the roster can change without touching the results" {
   play(() => {
     show = one_solo_after_publishing()
     (office, ann, id) = (show.office, show.ann, show.id("Firefly"))
-    (dee, older) = (find_dancer(office, "Dee").dancer.id, born("Dee", "2011-06-01"))
-    expect office.send(Server.moves.if_born_on(dee, older.birth_date)).is_empty()
-    _ = office.send(Server.dancers.update(dee, Edit.of(born("Dee", "2017-06-01"), older)))
+    older = "2011-06-01"
+    expect office.send(Server.moves.if_born_on(dancer_id(office, "Dee"), day(older))).is_empty()
+    correct_birth_date(office, "Dee", older)
 
     // Her new age would contradict the division that she danced in, so it isn't shown beside it.
     expect ann.send(Server.entries.one(id)).dancers.is_empty()
     expect entry_of(ann, id).division.label() == "Junior Solo"
-    office.send(Server.dancers.remove(Seen.of(find_dancer(office, "Dee").dancer)))
+    office.send(removing(office, "Dee"))
     expect names_in(ann, id) == "A former dancer"
       and entry_of(ann, id).division.label() == "Junior Solo"
   })
@@ -259,7 +260,7 @@ test "a removed dancer stays in the results, but gets no certificate" with test_
     wait_for_the_day()
     for id in ids { give_score(jo, id, 80) }
     office.send(publishing(office))
-    office.send(Server.dancers.remove(Seen.of(find_dancer(office, "Dee").dancer)))
+    office.send(removing(office, "Dee"))
 
     tab = ann.open_tab("/results")
     expect tab.texts(css(".placing :is(a, small)"))
@@ -270,7 +271,7 @@ test "a removed dancer stays in the results, but gets no certificate" with test_
     desk = office.open_tab("/results/1/certificates", browser: "office")
     expect desk.texts(css(".certificate h2")) == ["Eli", "Fay"]
 
-    office.send(Server.dancers.remove(Seen.of(find_dancer(office, "Fay").dancer)))
+    office.send(removing(office, "Fay"))
     tab.reload()
     expect tab.is_visible("The dancers in these routines are no longer on the roster.")
     expect tab.count(css(".certificate")) == 0 and tab.is_disabled("Print")

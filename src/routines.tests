@@ -1,10 +1,9 @@
 import test_tabs { BrowserTab, css }
 import server/scenarios { kill, start, wait }
-import ./dancers
 import ./entries
 import ./main { play }
 import ./studio {
-  add_to_cast, cast_of, cells, enter, entry_of, find_dancer, judge, open_studio, proposed, seen_by,
+  add_to_cast, cast_of, cells, enter, entry_of, judge, open_studio, proposed, removing, seen_by,
   teacher,
 }
 
@@ -64,7 +63,7 @@ test "a dancer who is in a routine stays on the roster" with scenarios {
   play(() => {
     (office, ann) = open_studio()
     _ = enter(ann, "Firefly", "Dee Eli")
-    expect office.send(Server.dancers.remove(Seen.of(find_dancer(office, "Eli").dancer))) fails e
+    expect office.send(removing(office, "Eli")) fails e
       and e.message == "Eli is in the cast of Firefly, so they have to stay on the roster."
   })
 }

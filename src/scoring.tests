@@ -1,13 +1,11 @@
 import tasks
 import server/scenarios { kill, start, wait }
 import ./contest
-import ./dancers
 import ./main { play }
-import ./people { account_id }
 import ./routines
 import ./studio {
-  born, card, enter, entry_of, find_dancer, give_score, judge, names_in, open_studio, recast,
-  seen_by, showcase_on, wait_for_the_day,
+  born, card, correct_birth_date, enter, entry_of, find_dancer, give_role, give_score, judge,
+  names_in, open_studio, recast, seen_by, showcase_on, wait_for_the_day,
 }
 
 with scenarios
@@ -50,7 +48,7 @@ test "only a judge scores, and not a routine that they entered" {
     wait_for_the_day()
     expect give_score(office, id, 100) fails e and e.kind is :forbidden
     expect give_score(ann, id, 100) fails e and e.kind is :forbidden
-    office.send(Server.people.set_role(account_id(office, "Ann"), :judge))
+    give_role(office, "Ann", :judge)
     expect give_score(ann, id, 100) fails e
       and e.message == "You can't score, because you have a routine in this contest."
   })
@@ -125,12 +123,11 @@ test "no change of date can move a routine that has been scored" {
     expect office.send(Server.contest.update(postponing)) fails e
       and e.message == "Scoring has begun, so the date can't change."
 
-    (eli, on_file) = (find_dancer(office, "Eli").dancer.id, born("Eli", "2016-06-01"))
-    expect office.send(
-      Server.dancers.update(eli, Edit.of(on_file, born("Eli", "2014-06-01")))
-    ) fails e and e.message.contains("Firefly has been scored in Junior Solo")
+    expect correct_birth_date(office, "Eli", "2014-06-01") fails e
+      and e.message.contains("Firefly has been scored in Junior Solo")
+    expect find_dancer(office, "Eli").details == born("Eli", "2016-06-01")
 
     // A correction that leaves it in Junior Solo is fine.
-    _ = office.send(Server.dancers.update(eli, Edit.of(on_file, born("Eli", "2015-06-01"))))
+    correct_birth_date(office, "Eli", "2015-06-01")
   })
 }

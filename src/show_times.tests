@@ -7,7 +7,7 @@ import ./dancers
 import ./main { play }
 import ./running_order
 import ./studio {
-  add_to_cast, born, enter, find_dancer, five_routines_the_day_before, four_routines_on_the_day,
+  add_to_cast, born, dancer_id, enter, five_routines_the_day_before, four_routines_on_the_day,
   give_score, names_in, recast, times_for, two_solos_on_the_day,
 }
 
@@ -94,7 +94,7 @@ test "a change of cast says what it would do to the show, and then every screen 
     expect tab.texts(css(".clock")) == ["10:00", "10:03", "10:07", "10:11"]
     tab.visit("/routines/{show.id("Storm")}")
     expect tab.texts(css(".on-at")) == ["On at 10:11"]
-    tab.visit("/order/sheets?dancer={find_dancer(show.ann, "Jun").dancer.id}")
+    tab.visit("/order/sheets?dancer={dancer_id(show.ann, "Jun")}")
     expect tab.texts(css(".clock")) == ["10:11"]
     expect becomes_true(15s, () => desk.is_visible("On at 10:11"))
     expect desk.is_visible("10:11 · Senior Solo")

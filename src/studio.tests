@@ -16,9 +16,10 @@ import ./dancers { ListedDancer }
 import ./entries { Entry, Lineup }
 import ./moves
 import ./pasted_roster
-import ./people { invited }
+import ./people { account_id, invited }
 import ./replacements { Preview }
 import ./results { Verdict }
+import ./roles { Role }
 import ./routines { Cast, Details, Proposal }
 import ./running_order
 import ./scoring { Card }
@@ -128,6 +129,10 @@ pub fn one_solo_after_publishing() -> Scene {
 pub fn teacher(name: Str) -> TestClient { invited(name, :teacher).0 }
 pub fn judge(name: Str) -> TestClient { invited(name, :judge).0 }
 
+pub fn give_role(office: TestClient, name: Str, role: Role) {
+  office.send(Server.people.set_role(account_id(office, name), role))
+}
+
 pub fn day(text: Str) -> Date { Date.parse(text) else panic("{text} isn't a date") }
 
 pub fn showcase_on(date: Str, time_zone: Str = "UTC") -> contest.Details {
@@ -146,6 +151,17 @@ pub fn find_dancer(viewer: TestClient, name: Str) -> ListedDancer {
 }
 
 pub fn dancer_id(viewer: TestClient, name: Str) -> Text { find_dancer(viewer, name).dancer.id }
+
+// The call that `viewer`'s page would make now, to take a dancer off the roster.
+pub fn removing(viewer: TestClient, name: Str) -> ExportCall<()> {
+  Server.dancers.remove(Seen.of(find_dancer(viewer, name).dancer))
+}
+
+pub fn correct_birth_date(office: TestClient, name: Str, date: Str) {
+  found = find_dancer(office, name)
+  saved = found.details else panic("the director sees birth dates")
+  _ = office.send(Server.dancers.update(found.dancer.id, Edit.of(saved, born(name, date))))
+}
 
 // Each of these looks like one space on a page.
 pub table Gap | text: Str {

@@ -1,25 +1,20 @@
 // Scenes in which someone's role changes, so that they could both compete and judge.
 import calls { Edit }
 import test_tabs { css }
-import server/scenarios { TestClient, becomes_true }
+import server/scenarios { becomes_true }
 import ./contest
 import ./main { play }
-import ./people { account_id }
-import ./roles { Role }
 import ./routines
 import ./scoring
 import ./studio {
-  card, enter, entry_of, give_score, publishing, seen_by, showcase_on, two_solos_on_the_day,
+  card, enter, entry_of, give_role, give_score, publishing, seen_by, showcase_on,
+  two_solos_on_the_day,
 }
 
 with scenarios
 
 const has_routine = "You can't score, because you have a routine in this contest."
 const has_score = "You can't enter a routine, because you've given a score in this contest."
-
-fn give_role(office: TestClient, name: Str, role: Role) {
-  office.send(Server.people.set_role(account_id(office, name), role))
-}
 
 test "a teacher who is made a judge scores nothing until her routine is withdrawn" with test_tabs {
   play(() => {
