@@ -61,36 +61,23 @@ test "a teacher can't change the roster" with scenarios {
 test "a repeated name or an unlikely birth date is refused" with scenarios {
   play(() => {
     office = set_up_contest()
-    _ = office.send(Server.dancers.add(born("Mia Park", "2015-07-19")))
+    for name in ["Mia Park", "Sam van ’t Hof"] {
+      _ = office.send(Server.dancers.add(born(name, "2015-07-19")))
+    }
+
     leo = born("Leo", "2005-03-02")
     leo_id = office.send(Server.dancers.add(leo))
 
     (details, reason) = each(
       (born("MIA PARK", "2016-01-01"), "is already on the roster"),
+      (born("Mia  Park", "2011-01-01"), "is already on the roster"),
+      (born("Sam van ‘t Hof", "2015-07-19"), "is already on the roster"),
       (born("Zoe", "2027-03-02"), "in the future"),
       (born("Zoe", "2005-03-01"), "Check the year"),
     )
     expect office.send(Server.dancers.add(details)) fails e and e.message.contains(reason)
     expect office.send(Server.dancers.update(leo_id, Edit.of(leo, details))) fails e
       and e.message.contains(reason)
-  })
-}
-
-test "a second space doesn't make a name another dancer's" with scenarios {
-  play(() => {
-    office = set_up_contest()
-    _ = office.send(Server.dancers.add(born("Mia Park", "2015-07-19")))
-    expect office.send(Server.dancers.add(born("Mia  Park", "2011-01-01"))) fails e
-      and e.message.contains("is already on the roster")
-  })
-}
-
-test "a curl the other way doesn't make a name another dancer's" with scenarios {
-  play(() => {
-    office = set_up_contest()
-    _ = office.send(Server.dancers.add(born("Sam van ’t Hof", "2015-07-19")))
-    expect office.send(Server.dancers.add(born("Sam van ‘t Hof", "2015-07-19"))) fails e
-      and e.message.contains("is already on the roster")
   })
 }
 

@@ -1,6 +1,6 @@
 import calls { Edit }
 import test_tabs { css }
-import server/scenarios
+import server/scenarios { TestClient }
 import ./dancers
 import ./main { play }
 import ./studio { born, cells, find_dancer, set_up_contest, teacher }
@@ -37,17 +37,40 @@ test "all the columns before a row's date are the name" (
     == if Name.of(name) is not none { some(born(name, "2015-03-24")) } else { none }
 }
 
-test "a row is added just when its name has no digit" with scenarios {
+// The whole list is refused, whether this is its only row or follows a good one.
+fn expect_digit_refused(office: TestClient, ann: TestClient, row: Str) {
+  before = [office, ann].map(viewer => viewer.send(Server.dancers.list()))
+  for (above, number) in [("", 1), ("Ada Roy, 2016-01-05\n", 2)] {
+    expect office.send(Server.pasted_roster.add("{above}{row}")) fails e
+      and e.message.starts_with("Line {number}: A pasted name can't have a digit.")
+    expect [office, ann].map(viewer => viewer.send(Server.dancers.list())) == before
+  }
+}
+
+test "a row is added just when its name has no digit, whatever sets that off" with scenarios {
   play(() => {
-    office = set_up_contest()
+    (office, ann) = (set_up_contest(), teacher("ann"))
+    odd_rows = [
+      "Mia Park\t2015-03-24\t2021-09-01",
+      "Mia, 2015-03-24, Leo, 2020-11-30",
+      "Zoe Park 2015-03-24, 2023-09-01",
+      "Zoe Park 2015-03-24\t2023-09-01",
+      "Zoe Park;2015-03-24, 2023-09-01",
+      "Zed Park (9)\t2017-03-24",
+      "Mia Park 2, 2015-03-24",
+    ]
+    for row in odd_rows { expect_digit_refused(office, ann, row) }
+    expect ann.send(Server.dancers.list()) == []
+
     (between, before_date) = each(("\t", "\t"), (",", ","), (" ", "\t"), (";", ", "))
     for column in Column.all {
       name = "Zoe{between}{column.cell}"
-      reply = office.post_call(Server.pasted_roster.add("{name}{before_date}2015-03-24"))
-      expect if column is :given_name | :family_name | :note {
-        find_dancer(office, name).details == born(name, "2015-03-24")
+      row = "{name}{before_date}2015-03-24"
+      if column is :given_name | :family_name | :note {
+        _ = office.send(Server.pasted_roster.add(row))
+        expect find_dancer(office, name).details == born(name, "2015-03-24")
       } else {
-        reply.contains("Line 1: A pasted name can't have a digit.")
+        expect_digit_refused(office, ann, row)
       }
     }
   })
@@ -69,31 +92,6 @@ test "a pasted list is added whole, or not at all" with scenarios, test_tabs {
     tab.click("Add them")
     expect tab.is_visible("2 dancers added.")
     expect cells(tab) == ["Leo", "6", "Mini", "Nov 30, 2020", "Mia", "11", "Junior", "Jul 19, 2015"]
-  })
-}
-
-test "a column too many doesn't put a birth date in a dancer's name" with scenarios {
-  play(() => {
-    lines = each("Mia Park\t2015-03-24\t2021-09-01", "Mia, 2015-03-24, Leo, 2020-11-30")
-    reply = set_up_contest().post_call(Server.pasted_roster.add(lines))
-    expect teacher("ann").send(Server.dancers.list()) == []
-    expect reply.contains("Line 1: A pasted name can't have a digit.")
-  })
-}
-
-test "a list is refused for a digit in a name, whatever sets that off" with scenarios {
-  play(() => {
-    office = set_up_contest()
-    line = each(
-      "Zoe Park 2015-03-24, 2023-09-01",
-      "Zoe Park 2015-03-24\t2023-09-01",
-      "Zoe Park;2015-03-24, 2023-09-01",
-      "Zed Park (9)\t2017-03-24",
-      "Mia Park 2, 2015-03-24",
-    )
-    expect office.send(Server.pasted_roster.add("Ada Roy, 2016-01-05\n{line}")) fails e
-      and e.message.starts_with("Line 2: A pasted name can't have a digit.")
-    expect office.send(Server.dancers.list()) == []
   })
 }
 
