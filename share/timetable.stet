@@ -61,6 +61,16 @@ pub fn slot_of(slots: [Slot], routine_id: Str) -> Slot {
   slots[at]
 }
 
+// The number that every screen and sheet gives each routine, by its id. A break has none.
+pub fn routine_numbers(slots: [Slot]) -> Map<Text, Int> {
+  var numbers = Map<Text, Int>()
+  for slot in slots {
+    if not slot.item.is_break { numbers[slot.item.id] = numbers.size + 1 }
+  }
+
+  numbers
+}
+
 // Gives "10:10", or "00:00 next day".
 pub fn clock(seconds: Int) -> Text {
   face = "{(seconds / 3600 % 24).zero_pad(2)}:{(seconds / 60 % 60).zero_pad(2)}"

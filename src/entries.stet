@@ -106,7 +106,7 @@ export query list(user: User, db: State) -> List<Entry> {
 
   caller = access.reader(user)
   if not caller.may(:see_contest) { return [] }
-  db.program().map(((id, routine)) => entry(db, caller, id, routine))
+  db.routines_in_order().map(((id, routine)) => entry(db, caller, id, routine))
 }
 
 export query one(user: User, db: State, id: Text) -> RoutinePage {

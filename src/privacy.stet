@@ -138,12 +138,12 @@ pub fn roster_agrees(a: State, b: State, user: User) -> ProofOnly<Bool> fails no
   agree(a, b, db => dancers.list(user, db))
 }
 
-pub fn program_agrees(a: State, b: State, user: User) -> ProofOnly<Bool> fails nothing {
+pub fn entries_agree(a: State, b: State, user: User) -> ProofOnly<Bool> fails nothing {
   proved require look_alike(a, b, user.id, roles.with_rank(user.role))
   claim result
 
   proof same_entries(a, b, access.reader(user))
-  proof same_program(a, b)
+  proof same_order(a, b)
   agree(a, b, db => entries.list(user, db))
 }
 
@@ -200,7 +200,7 @@ pub fn panel_agrees(a: State, b: State, user: User, now: Now) -> ProofOnly<Bool>
   claim result
 
   proof same_entries(a, b, access.reader(user))
-  proof same_program(a, b)
+  proof same_order(a, b)
   proof same_timetable(a, b, a.contests.size())
   agree(a, b, db => scoring.panel(user, db, now))
 }
@@ -281,13 +281,13 @@ proof fn same_entries(a: State, b: State, caller: Caller) {
   }
 }
 
-proof fn same_program(a: State, b: State) {
+proof fn same_order(a: State, b: State) {
   require identical(
     (a.contests, a.routines, a.running_orders),
     (b.contests, b.routines, b.running_orders),
   )
-  claim if a.program() returns first {
-    if b.program() returns second { identical(first, second) }
+  claim if a.routines_in_order() returns first {
+    if b.routines_in_order() returns second { identical(first, second) }
   }
 }
 

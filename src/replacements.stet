@@ -5,7 +5,7 @@ import ./access
 import ./entries
 import ./roles
 import ./routines
-import ./state { Cast, Proposal, Routine, State }
+import ./state { Cast, Proposal, Routine, State, in_running_order }
 
 pub type Change = state.Change
 pub type Replacement = state.Replacement
@@ -71,10 +71,9 @@ export query preview(user: User, db: State, absent_id: Text, stand_in_id: Text) 
 
   _ = access.open_contest(db, access.reader(user), :run_contest)
   planned = replacement(db, absent_id, stand_in_id)
-  order = db.program().map(((id, _)) => id)
   lines = planned.changes.map(change => line(db, change))
   Preview {
-    lines: lines.sorted_by(it => order.find(it.change.lineup.id) else order.size),
+    lines: in_running_order(lines, db.saved_order(db.contest_number()), it => it.change.lineup.id),
     shift: shift(db, planned),
     replacement: planned,
   }

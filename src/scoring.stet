@@ -38,7 +38,7 @@ export query panel(user: User, db: State, now: Now) -> Panel {
 
   caller = access.reader(user)
   held = access.contest(db, caller, :score)
-  sheets = db.program().map(((id, routine)) => Sheet {
+  sheets = db.routines_in_order().map(((id, routine)) => Sheet {
     entry: entries.entry(db, caller, id, routine),
     lineup: entries.lineup(db, id, routine),
     card: access.score(db, caller, id).map(score => card_of(score)),

@@ -236,12 +236,27 @@ pub fn State.entered_in(self, contest_number: Int) -> List<(Text, Routine)> {
 
 pub fn State.entered(self) -> List<(Text, Routine)> { @entered_in(@contest_number()) }
 
-// The same routines in running order. Any that the director hasn't placed yet come last.
-pub fn State.program(self) -> List<(Text, Routine)> {
+pub fn State.saved_order(self, contest_number: Int) -> List<Text> {
+  @running_orders.get(contest_number) else List<Text>()
+}
+
+// Every list that's in running order is sorted by this. Rows that haven't been placed yet come
+// last, in the order they're given. It isn't given the State, so privacy.stet's proofs don't have
+// to follow the sort.
+pub fn in_running_order<T: Owned + Copy>(
+  take rows: List<T>,
+  saved_order: [Text],
+  id_of: fn(T) -> Str,
+) -> List<T> {
+  rows.sort_by(row => saved_order.find(id_of(row)) else saved_order.size)
+  rows
+}
+
+// The routines of the contest that's being held, without its breaks.
+pub fn State.routines_in_order(self) -> List<(Text, Routine)> {
   claim is_permutation(result, @entered())
 
-  order = @running_orders.get(@contest_number()) else List<Text>()
-  @entered().sorted_by(((id, _)) => order.find(id) else order.size)
+  in_running_order(@entered(), @saved_order(@contest_number()), row => row.0)
 }
 
 pub fn State.plan(self, contest_number: Int) -> Plan {
@@ -252,7 +267,7 @@ pub fn State.has_break(self, contest_number: Int, id: Str) -> Bool {
   @plans.get(contest_number) is some(plan) and plan.breaks.any(pause => pause.id == id)
 }
 
-// A contest's routines and breaks in running order. Any that haven't been placed yet come last.
+// A contest's routines and breaks in running order.
 pub fn State.items(self, contest_number: Int) -> List<Item> {
   claim every item in result { @is_in_show(contest_number, item) }
   claim every id: Text {
@@ -267,12 +282,11 @@ pub fn State.items(self, contest_number: Int) -> List<Item> {
     }
   }
 
-  order = @running_orders.get(contest_number) else List<Text>()
-  in_order(@entered_in(contest_number), @plan(contest_number).breaks, order)
+  unsorted = as_items(@entered_in(contest_number), @plan(contest_number).breaks)
+  in_running_order(unsorted, @saved_order(contest_number), item => item.id)
 }
 
-// This isn't given the State, so privacy.stet's proofs don't have to follow the sort.
-fn in_order(entered: [(Text, Routine)], breaks: [Break], order: [Text]) -> List<Item> {
+fn as_items(entered: [(Text, Routine)], breaks: [Break]) -> List<Item> {
   dances = entered.map(((id, routine)) => {
     Item { id, is_break: false, seconds: routine.length.seconds, cast: routine.cast }
   })
@@ -284,7 +298,7 @@ fn in_order(entered: [(Text, Routine)], breaks: [Break], order: [Text]) -> List<
     cast: [],
   })
 
-  (dances + pauses).sorted_by(item => order.find(item.id) else order.size)
+  dances + pauses
 }
 
 // Every time that's shown comes from here. None is saved, so none can be out of date.

@@ -3,7 +3,7 @@ import icons { Icon }
 import locale
 import extra/text_order
 import ../../share/lengths { span }
-import ../../share/timetable { clock }
+import ../../share/timetable { clock, routine_numbers }
 import ../../src/contest { Details }
 import ../../src/running_order { Row }
 import ./shell { Shell }
@@ -13,11 +13,11 @@ data Call { key number: Int, title: Text, begins: Int, ends: Int, rest: Int? }
 data CallSheet { key dancer_id: Text, name: Text, calls: List<Call> }
 
 fn call_sheets(rows: [Row]) -> List<CallSheet> {
-  var by_dancer = Map<Text, CallSheet>(), number = 0
+  numbers = routine_numbers(rows.map(row => copy row.slot))
+  var by_dancer = Map<Text, CallSheet>()
   for row in rows {
     :routine(entry) = row.billing else continue
-    number += 1
-    (begins, ends) = (row.slot.begins, row.slot.ends())
+    (number, begins, ends) = (numbers[row.id], row.slot.begins, row.slot.ends())
     for performer in entry.cast {
       if not performer.is_on_roster { continue }
       blank = CallSheet { dancer_id: performer.id, name: performer.name, calls: [] }

@@ -5,7 +5,7 @@ import locale
 import extra/sortable { Sortable }
 import widgets/dialog
 import ../../share/lengths { span }
-import ../../share/timetable { Slot, clock }
+import ../../share/timetable { Slot, clock, routine_numbers }
 import ../../src/account
 import ../../src/breaks { ListedBreak }
 import ../../src/contest
@@ -26,12 +26,12 @@ view OrderScreen() at "/order" in Shell {
   var editing_id: Text? = none
 
   // A dropped row stays where it was put while the move is being saved.
-  live program = with_moves(
+  live rows = with_moves(
     @saved.rows,
     Server.running_order.move.pending.map(call => (copy call.args.id, copy call.args.before)),
   )
 
-  live routine_ids = @program.filter(it => not it.slot.item.is_break).map(it => it.id)
+  live numbers = routine_numbers(@rows.map(it => copy it.slot))
 
   fn arrange() {
     is_sure = await dialog.confirm(
@@ -70,11 +70,11 @@ view OrderScreen() at "/order" in Shell {
       <small class="muted">"Drag a routine or a break to move it. New ones go last."</small>
     </div>
   }
-  if @program.is_empty() {
+  if @rows.is_empty() {
     <p class="empty">"No routines have been entered yet."</p>
   } else if @may_arrange {
     <Sortable
-      items={@program}
+      items={@rows}
       id={it => copy it.id}
       name={it => title_of(it)}
       label="Routines and breaks"
@@ -83,7 +83,7 @@ view OrderScreen() at "/order" in Shell {
       view row(shown) {
         <Line
           shown={shown}
-          position={@routine_ids.find(shown.id)}
+          number={@numbers.get(shown.id)}
           may_edit={true}
           on.edit={@editing_id = shown.id}
         />
@@ -91,11 +91,11 @@ view OrderScreen() at "/order" in Shell {
     </Sortable>
   } else {
     <ol class="list">
-      for shown in @program {
+      for shown in @rows {
         <li>
           <Line
             shown={shown}
-            position={@routine_ids.find(shown.id)}
+            number={@numbers.get(shown.id)}
             may_edit={false}
             on.edit={@editing_id = shown.id}
           />
@@ -115,13 +115,13 @@ view OrderScreen() at "/order" in Shell {
 }
 
 fn with_moves(saved: [Row], moves: [(Text, Text?)]) -> List<Row> {
-  var program: List<Row> = saved
+  var rows: List<Row> = saved
   for (id, before) in moves {
-    moved = program.remove(program.find_where(row => row.id == id) else continue)
-    program.insert(program.find_where(row => row.id == before) else program.size, moved)
+    moved = rows.remove(rows.find_where(row => row.id == id) else continue)
+    rows.insert(rows.find_where(row => row.id == before) else rows.size, moved)
   }
 
-  program
+  rows
 }
 
 fn title_of(row: Row) -> Text {
@@ -131,11 +131,10 @@ fn title_of(row: Row) -> Text {
   }
 }
 
-// `position` is among the routines, so a break has none.
-view Line(shown: Row, position: Size?, may_edit: Bool, on.edit) {
+view Line(shown: Row, number: Int?, may_edit: Bool, on.edit) {
   match shown.billing {
-    :routine(entry) => if position is some(at) {
-      <Act entry={entry} number={at + 1} timed={shown.slot}/>
+    :routine(entry) => if number is some(cue) {
+      <Act entry={entry} number={cue} timed={shown.slot}/>
     }
     :pause(pause) => <Pause
       pause={pause}

@@ -2,7 +2,7 @@
 import locale
 import router
 import widgets/toasts
-import ../../share/timetable { clock, slot_of }
+import ../../share/timetable { clock, routine_numbers, slot_of }
 import ../../src/scoring { Panel, Sheet }
 import ./badges { BandBadge, DivisionBadge, NotSavedBadge }
 import ./corrections { is_unsaved }
@@ -64,11 +64,10 @@ view SheetScreen(id: Text) at "/scoring/{id}" in Shell {
   }
 
   <Desk panel={@panel} open_id={id}>
-    if @panel.sheets.find_where(it => it.entry.id == id) is some(position) {
-      sheet = @panel.sheets[position]
+    if @panel.sheets.first_where(it => it.entry.id == id) is some(sheet) {
       <ScoreSheet
         sheet={sheet}
-        number={position + 1}
+        number={routine_numbers(@panel.slots)[id]}
         begins={slot_of(@panel.slots, id).begins}
         on.scored={go_on(sheet.entry.title)}
       />
@@ -87,6 +86,7 @@ fn next_to_score(sheets: [Sheet], after: Text?) -> Sheet? {
 
 view Desk(panel: Panel, open_id: Text?, children: view()) {
   live scored = panel.sheets.count(sheet => sheet.card is not none)
+  live numbers = routine_numbers(panel.slots)
 
   // Nothing is saved when the day begins, so the server has no change to tell the page of.
   task watch_for_the_day {
@@ -105,14 +105,14 @@ view Desk(panel: Panel, open_id: Text?, children: view()) {
   <div class="desk">
     <div>children()</div>
     <ol class="queue">
-      for i, sheet in panel.sheets key sheet.entry.id {
+      for sheet in panel.sheets key sheet.entry.id {
         begins = slot_of(panel.slots, sheet.entry.id).begins
         <li>
           <a
             href="/scoring/{sheet.entry.id}"
             aria-current={if sheet.entry.id == open_id { "page" }}
           >
-            <span class="cue">"{i + 1}"</span>
+            <span class="cue">"{@numbers[sheet.entry.id]}"</span>
             <div>
               <b>{sheet.entry.title}</b>
               <small>"{clock(begins)} · {sheet.entry.division.label()}"</small>
