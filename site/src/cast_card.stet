@@ -10,7 +10,8 @@ import ../../src/entries { Performer, RoutinePage }
 import ../../src/routines
 import ../../src/running_order
 import ./badges { DivisionBadge }
-import ./cast_picker { proposal }
+import ./casts { proposal }
+import ./dancer_choices { name_and_age }
 import ./stand_ins { Outcome, cast_with, leeway, outcomes }
 import ./waits { advice }
 
@@ -144,11 +145,7 @@ view OutcomeGroup(outcome: Outcome, current: Division, on.pick: Dancer?) {
     <div class="row">
       for stand_in in outcome.stand_ins key (stand_in?.id else "") {
         <button class="small" on.click={await on.pick(stand_in)}>
-          if stand_in is some(dancer) {
-            "{dancer.name}, {dancer.age}"
-          } else {
-            "Go on without them"
-          }
+          if stand_in is some(dancer) { {name_and_age(dancer)} } else { "Go on without them" }
         </button>
       }
     </div>

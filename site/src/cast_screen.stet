@@ -12,7 +12,8 @@ import ../../src/entries { RoutinePage }
 import ../../src/routines
 import ../../src/running_order { Timetable }
 import ./cast_card { ClearedNotice }
-import ./cast_picker { CastPicker, dancers_with, placement_of, proposal }
+import ./cast_picker { CastPicker }
+import ./casts { dancers_with, placement_of, proposal }
 import ./division_card { DivisionCard }
 import ./shell { Shell }
 import ./waits { advice }

@@ -2,7 +2,7 @@
 import ../../share/ages { Age }
 import ../../share/divisions { AgeGroup, Placement, age_group_of }
 import ../../src/dancers { Dancer }
-import ./cast_picker { placement_of }
+import ./casts { placement_of }
 
 pub view DivisionCard(cast: List<Dancer>) {
   <div class="card stack division">

@@ -8,7 +8,8 @@ import ../../share/styles { Style }
 import ../../src/contest { Overview }
 import ../../src/dancers
 import ../../src/routines { Details }
-import ./cast_picker { CastPicker, dancers_with, proposal }
+import ./cast_picker { CastPicker }
+import ./casts { dancers_with, proposal }
 import ./division_card { DivisionCard }
 import ./layout { Field }
 import ./shell { Shell }

@@ -5,9 +5,9 @@ import icons { Icon }
 import widgets/combobox { Combobox }
 import widgets/dialog
 import widgets/toasts
-import ../../share/dancer_names { is_found }
 import ../../src/dancers { Dancer }
 import ../../src/replacements { Line, Preview }
+import ./dancer_choices { name_and_age, nobody_found, search_roster }
 import ./waits { shift_in_words }
 
 // A save that has been sent can't be called off, so the dialog doesn't offer to.
@@ -17,9 +17,7 @@ pub view ReplaceDialog(absent: Dancer, roster: List<Dancer>, on.close) {
   var search = ""
   var stand_in_id: Text? = none
   live stand_in = roster.first_where(dancer => dancer.id == @stand_in_id)
-  live matches = roster
-    .filter(dancer => dancer.id != absent.id and is_found(dancer.name, @search))
-    .sorted_by(dancer => (dancer.age, dancer.name[..]))
+  live matches = search_roster(roster, @search).filter(dancer => dancer.id != absent.id)
 
   <dialog.Dialog
     class="replace"
@@ -39,7 +37,7 @@ pub view ReplaceDialog(absent: Dancer, roster: List<Dancer>, on.close) {
           mode={if @stand_in is none { :always_open } else { :suggest }}
           text={@search}
           options={@matches}
-          no_options="Nobody else on the roster has that name."
+          no_options={nobody_found}
           on.input={
             @search = value
             @stand_in_id = none
@@ -49,7 +47,7 @@ pub view ReplaceDialog(absent: Dancer, roster: List<Dancer>, on.close) {
             @stand_in_id = value.id
           }
         >
-          view row(dancer) { "{dancer.name}, {dancer.age}" }
+          view row(dancer) { {name_and_age(dancer)} }
         </Combobox>
       </div>
       if @stand_in is some(chosen) {

@@ -1,7 +1,8 @@
 // What would happen to a routine if one of its dancers were out.
 import ../../share/divisions { Division }
 import ../../src/dancers { Dancer }
-import ./cast_picker { placement_of }
+import ./casts { placement_of }
+import ./dancer_choices { by_age_and_name }
 
 // The stand-ins who would all put the routine in one division. None stands for going on without.
 pub data Outcome { division: Division, stand_ins: List<Dancer?> }
@@ -13,8 +14,7 @@ pub fn cast_with(cast: [Dancer], absent_id: Str, stand_in: Dancer?) -> List<Danc
 
 // The routine's own division comes first, and each outcome has its youngest stand-ins first.
 pub fn outcomes(cast: [Dancer], absent_id: Str, available: [Dancer]) -> List<Outcome> {
-  var choices =
-    available.sorted_by(dancer => (dancer.age, dancer.name[..])).map(it => some(copy it))
+  var choices = by_age_and_name(available).map(it => some(copy it))
   choices.push(none)
 
   var found = List<Outcome>()

@@ -1,0 +1,21 @@
+// Where a chosen cast would compete, and what the server is sent for it.
+import calls { Seen }
+import ../../share/divisions { Placement, place }
+import ../../src/dancers { Dancer }
+import ../../src/routines { Cast, Proposal }
+
+// Leaves out anyone who has been taken off the roster since they were chosen.
+pub fn dancers_with(ids: [Text], roster: [Dancer]) -> List<Dancer> {
+  ids.filter_map(id => roster.first_where(dancer => dancer.id == id).map(dancer => copy dancer))
+}
+
+pub fn placement_of(cast: [Dancer]) -> Placement? { place(cast.map(dancer => dancer.age)) }
+
+// What the server is sent for a cast: its ids, and the division that the person is being shown.
+pub fn proposal(routine_id: Text?, cast: [Dancer]) -> Seen<Proposal> {
+  placement = placement_of(cast) else fail calls.invalid("Choose at least one dancer.")
+  ids = Cast.of(cast.map(dancer => dancer.id)) else panic("the page offers each dancer once")
+
+  // allow(unchecked-edit): The division is meant to change as they choose, and the server checks it.
+  Seen.of(Proposal { routine_id, cast: ids, division: placement.division })
+}
