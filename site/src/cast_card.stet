@@ -1,22 +1,22 @@
 // A routine's cast. For each dancer, it shows which substitutions would move the routine.
 import avatar { Avatar }
-import calls
+import calls { Seen }
 import icons { Icon }
 import widgets/dialog
-import widgets/toasts
 import ../../share/divisions { Division }
 import ../../src/dancers { Dancer }
 import ../../src/entries { Performer, RoutinePage }
-import ../../src/routines
+import ../../src/routines { Proposal }
 import ../../src/running_order
 import ./badges { DivisionBadge }
-import ./casts { proposal }
+import ./casts { proposal, save_cast }
 import ./dancer_choices { name_and_age }
 import ./stand_ins { Outcome, cast_with, leeway, outcomes }
 import ./waits { advice }
 
-// Keeping the cast calls off each swap that hasn't been sent, even one from a screen that has gone.
-var times_kept = 0
+// This counts the presses of "Keep the cast". Each calls off any swap that hasn't been sent, even
+// one from a screen that has gone.
+var cancellations = 0
 
 pub view CastCard(shown: RoutinePage) {
   live decision = calls.deciding_on(shown.lineup)
@@ -25,43 +25,34 @@ pub view CastCard(shown: RoutinePage) {
 
   fn keep_cast() {
     if @is_too_late { return }
-    @times_kept += 1
+    @cancellations += 1
     @absent_id = none
   }
 
   fn substitute(absent: Dancer, stand_in: Dancer?) {
     cast = cast_with(shown.dancers, absent.id, stand_in)
     proposed = proposal(shown.entry.id, cast)
-    division = proposed.value.division
-    kept_before = @times_kept
-    times = await Server.running_order.current()
-    if @times_kept != kept_before { return }
+    cancellations_before = @cancellations
+    timetable = await Server.running_order.current()
+    if @cancellations != cancellations_before { return }
 
-    timing = advice(times, shown.entry.id, cast)
-    if division != shown.lineup.division {
-      warning = "{shown.entry.title} would no longer compete in {shown.lineup.division.label()}."
-      is_sure = await dialog.confirm(
-        "Move it to {division.label()}?",
-        detail: if timing is some(words) { "{warning} {words}" } else { warning },
-        accept: "Save and move it",
-      )
-      if not is_sure { return }
-    } else if timing is some(words) {
-      is_sure = await dialog.confirm(
-        "Save this cast?",
-        detail: "It stays in {division.label()}. {words}",
-        accept: "Save",
-      )
+    timing = advice(timetable, shown.entry.id, cast)
+    if question_for(shown, proposed.value.division, timing) is some(question) {
+      is_sure =
+        await dialog.confirm(question.title, detail: question.detail, accept: question.accept)
       if not is_sure { return }
     }
 
-    await Server.routines.change_cast(@decision.seen, proposed) catch error {
+    await save_and_close(proposed)
+  }
+
+  fn save_and_close(proposed: Seen<Proposal>) {
+    await save_cast(@decision.seen, proposed) catch error {
       // It may have been saved, so the dialog can't go back to offering to keep the cast.
       if error.kind is :uncertain { @absent_id = none }
       fail error
     }
 
-    toasts.show("The cast is saved. It competes in {division.label()}.", kind: :success)
     @absent_id = none
   }
 
@@ -90,6 +81,25 @@ pub view CastCard(shown: RoutinePage) {
         <button disabled={@is_too_late} on.click={keep_cast()}>"Keep the cast"</button>
       </footer>
     </dialog.Dialog>
+  }
+}
+
+data Question { title: Text, detail: Text, accept: Text }
+
+// What's asked before a swap is saved. There's nothing to ask if it keeps the division, and there's
+// no advice on its `timing`.
+fn question_for(shown: RoutinePage, division: Division, timing: Text?) -> Question? {
+  if division == shown.lineup.division {
+    words = timing else return none
+    detail = "It stays in {division.label()}. {words}"
+    return Question { title: "Save this cast?", detail, accept: "Save" }
+  }
+
+  warning = "{shown.entry.title} would no longer compete in {shown.lineup.division.label()}."
+  Question {
+    title: "Move it to {division.label()}?",
+    detail: if timing is some(words) { "{warning} {words}" } else { warning },
+    accept: "Save and move it",
   }
 }
 

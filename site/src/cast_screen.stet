@@ -5,27 +5,25 @@ import editing { Draft }
 import icons { Icon }
 import locale
 import router
-import widgets/toasts
 import ../../share/divisions { Division }
 import ../../src/dancers { Dancer }
 import ../../src/entries { RoutinePage }
-import ../../src/routines
 import ../../src/running_order { Timetable }
 import ./cast_card { ClearedNotice }
 import ./cast_picker { CastPicker }
-import ./casts { dancers_with, placement_of, proposal }
+import ./casts { dancers_with, placement_of, proposal, save_cast }
 import ./division_card { DivisionCard }
 import ./shell { Shell }
 import ./waits { advice }
 
 view CastScreen(id: Text) at "/routines/{id}/cast" in Shell {
   live shown = await Server.entries.one(id)
-  live times = await Server.running_order.current()
+  live timetable = await Server.running_order.current()
 
   <title>"Cast of {@shown.entry.title}"</title>
   <header><hgroup><h1>"Change the cast"</h1><p>{@shown.entry.title}</p></hgroup></header>
   if @shown.may_recast {
-    <CastEditor shown={@shown} times={@times}/>
+    <CastEditor shown={@shown} timetable={@timetable}/>
   } else if @shown.entry.is_scored {
     <p class="alert">"This routine has been scored, so its cast is locked."</p>
   } else if @shown.is_cleared {
@@ -39,7 +37,7 @@ data Changes { joining: List<Text>, leaving: List<Text> }
 
 // This keeps who is joining and leaving, and not the whole cast. So if someone else changes the
 // cast meanwhile, their change shows here and isn't undone.
-view CastEditor(shown: RoutinePage, times: Timetable) {
+view CastEditor(shown: RoutinePage, timetable: Timetable) {
   var draft = Draft<Changes>.blank()
   live joining = @draft.joining.value() else List<Text>()
   live leaving = @draft.leaving.value() else List<Text>()
@@ -56,20 +54,14 @@ view CastEditor(shown: RoutinePage, times: Timetable) {
     @draft.leaving.set(@saved.filter(id => not chosen.has(id)))
   }
 
-  fn save() {
-    proposed = proposal(shown.entry.id, @cast)
-    new_division = proposed.value.division
-    await Server.routines.change_cast(@decision.seen, proposed)
-    toasts.show("The cast is saved. It competes in {new_division.label()}.", kind: :success)
-  }
-
   <div class="workbench">
     <form
       class="card"
       edits={edit @draft}
       key={shown.entry.id}
       on.submit={
-        await save()
+        proposed = proposal(shown.entry.id, @cast)
+        await save_cast(@decision.seen, proposed)
         form.reset()
         router.push("/routines/{shown.entry.id}")
       }
@@ -82,7 +74,7 @@ view CastEditor(shown: RoutinePage, times: Timetable) {
         <p class="alert advice" role="status">
           <Icon name={icons.timer}/>
           {
-            advice(times, shown.entry.id, @cast)
+            advice(timetable, shown.entry.id, @cast)
               else "It wouldn't wait, and the show would end at the same time."
           }
         </p>

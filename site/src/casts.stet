@@ -1,7 +1,9 @@
-// Where a chosen cast would compete, and what the server is sent for it.
+// Where a chosen cast would compete, and how it's saved.
 import calls { Seen }
+import widgets/toasts
 import ../../share/divisions { Placement, place }
 import ../../src/dancers { Dancer }
+import ../../src/entries { Lineup }
 import ../../src/routines { Cast, Proposal }
 
 // Leaves out anyone who has been taken off the roster since they were chosen.
@@ -18,4 +20,10 @@ pub fn proposal(routine_id: Text?, cast: [Dancer]) -> Seen<Proposal> {
 
   // allow(unchecked-edit): The division is meant to change as they choose, and the server checks it.
   Seen.of(Proposal { routine_id, cast: ids, division: placement.division })
+}
+
+pub fn save_cast(seen: Seen<Lineup>, proposed: Seen<Proposal>) {
+  division = proposed.value.division
+  await Server.routines.change_cast(seen, proposed)
+  toasts.show("The cast is saved. It competes in {division.label()}.", kind: :success)
 }
