@@ -120,14 +120,14 @@ pub fn card_is_hidden(
 
 // ## The queries
 
-type Outcome<T, E> = replied(T) | refused(E)
+type Answer<T, E> = replied(T) | refused(E)
 
-fn outcome<T, E>(db: State, ask: fn(State) -> T fails E) -> Outcome<T, E> {
+fn answer<T, E>(db: State, ask: fn(State) -> T fails E) -> Answer<T, E> {
   :replied(ask(db) catch refusal { return :refused(refusal) })
 }
 
 fn agree<T, E>(a: State, b: State, ask: fn(State) -> T fails E) -> ProofOnly<Bool> {
-  (first, second) = (outcome(a, ask), outcome(b, ask))
+  (first, second) = (answer(a, ask), answer(b, ask))
   proof_only(identical(first, second))
 }
 

@@ -11,7 +11,7 @@ import ../../src/running_order
 import ./badges { DivisionBadge }
 import ./casts { proposal, save_cast }
 import ./dancer_choices { name_and_age }
-import ./stand_ins { Outcome, cast_with, leeway, outcomes }
+import ./stand_ins { StandInGroup, cast_with, leeway, stand_in_groups }
 import ./waits { advice }
 
 // This counts the presses of "Keep the cast". Each calls off any swap that hasn't been sent, even
@@ -131,29 +131,29 @@ view CastRow(shown: RoutinePage, performer: Performer, on.swap) {
 }
 
 view StandIns(shown: RoutinePage, absent: Dancer, on.pick: Dancer?) {
-  live found = outcomes(shown.dancers, absent.id, shown.available)
+  live found = stand_in_groups(shown.dancers, absent.id, shown.available)
 
   <hgroup>
     <h2>"If {absent.name} is out"</h2>
     <p>"Choose who takes their place in {shown.entry.title}."</p>
   </hgroup>
   if @found.is_empty() { <p class="empty">"There's nobody else on the roster."</p> }
-  for outcome in @found key outcome.division.label() {
-    <OutcomeGroup outcome={outcome} current={shown.lineup.division} on.pick={await on.pick(value)}/>
+  for group in @found key group.division.label() {
+    <StandInButtons group={group} current={shown.lineup.division} on.pick={await on.pick(value)}/>
   }
 }
 
-view OutcomeGroup(outcome: Outcome, current: Division, on.pick: Dancer?) {
-  live is_move = outcome.division != current
+view StandInButtons(group: StandInGroup, current: Division, on.pick: Dancer?) {
+  live is_move = group.division != current
 
   <div class="outcome" class.moves={@is_move}>
     <h3 class={if @is_move { "warning" } else { "success" }}>
       <Icon name={if @is_move { icons.triangle_alert } else { icons.check }}/>
       {if @is_move { "Moves to " } else { "Stays in " }}
-      <DivisionBadge division={outcome.division}/>
+      <DivisionBadge division={group.division}/>
     </h3>
     <div class="row">
-      for stand_in in outcome.stand_ins key (stand_in?.id else "") {
+      for stand_in in group.stand_ins key (stand_in?.id else "") {
         <button class="small" on.click={await on.pick(stand_in)}>
           if stand_in is some(dancer) { {name_and_age(dancer)} } else { "Go on without them" }
         </button>

@@ -33,12 +33,12 @@ view CastScreen(id: Text) at "/routines/{id}/cast" in Shell {
   }
 }
 
-data Changes { joining: List<Text>, leaving: List<Text> }
+data CastChanges { joining: List<Text>, leaving: List<Text> }
 
 // This keeps who is joining and leaving, and not the whole cast. So if someone else changes the
 // cast meanwhile, their change shows here and isn't undone.
 view CastEditor(shown: RoutinePage, timetable: Timetable) {
-  var draft = Draft<Changes>.blank()
+  var draft = Draft<CastChanges>.blank()
   live joining = @draft.joining.value() else List<Text>()
   live leaving = @draft.leaving.value() else List<Text>()
   live roster = shown.dancers + shown.available
@@ -70,7 +70,7 @@ view CastEditor(shown: RoutinePage, timetable: Timetable) {
       <Names label="Joining" who={dancers_with(@joining, @roster)}/>
       <Names label="Leaving" who={dancers_with(@leaving, @roster)}/>
       if @division is some(division) {
-        <Verdict from={shown.lineup.division} to={division}/>
+        <DivisionAlert from={shown.lineup.division} to={division}/>
         <p class="alert advice" role="status">
           <Icon name={icons.timer}/>
           {
@@ -105,7 +105,7 @@ view Names(label: Str, who: List<Dancer>) {
   }
 }
 
-view Verdict(from: Division, to: Division) {
+view DivisionAlert(from: Division, to: Division) {
   if from == to {
     <p class="alert success" role="status">
       <Icon name={icons.check}/>

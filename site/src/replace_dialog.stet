@@ -63,14 +63,14 @@ view Proposed(absent: Dancer, stand_in: Dancer, on.close) {
   live preview = Server.replacements.preview(absent.id, stand_in.id)
 
   if @preview is some(shown) {
-    <Changes shown={shown} absent={absent} stand_in={stand_in} on.close={on.close()}/>
+    <ReplacementList shown={shown} absent={absent} stand_in={stand_in} on.close={on.close()}/>
   } else {
     if @preview.failure is some(error) { <p class="alert danger" role="alert">{error.message}</p> }
     <footer><button disabled={@is_too_late} on.click={on.close()}>"Cancel"</button></footer>
   }
 }
 
-view Changes(shown: Preview, absent: Dancer, stand_in: Dancer, on.close) {
+view ReplacementList(shown: Preview, absent: Dancer, stand_in: Dancer, on.close) {
   live decision = calls.deciding_on(shown.replacement)
   live count = shown.lines.count(line => line.change.proposal is not none)
 
@@ -83,7 +83,7 @@ view Changes(shown: Preview, absent: Dancer, stand_in: Dancer, on.close) {
 
   <ul class="list replaced">
     for line in shown.lines key line.change.lineup.id {
-      <li><div><b>{line.title}</b><Outcome line={line} stand_in={stand_in}/></div></li>
+      <li><div><b>{line.title}</b><EffectOnRoutine line={line} stand_in={stand_in}/></div></li>
     }
   </ul>
   if @count == 0 {
@@ -100,7 +100,7 @@ view Changes(shown: Preview, absent: Dancer, stand_in: Dancer, on.close) {
   </footer>
 }
 
-view Outcome(line: Line, stand_in: Dancer) {
+view EffectOnRoutine(line: Line, stand_in: Dancer) {
   live from = line.change.lineup.division
 
   match line.change.proposal?.division {

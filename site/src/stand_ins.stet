@@ -5,30 +5,30 @@ import ./casts { placement_of }
 import ./dancer_choices { by_age_and_name }
 
 // The stand-ins who would all put the routine in one division. None stands for going on without.
-pub data Outcome { division: Division, stand_ins: List<Dancer?> }
+pub data StandInGroup { division: Division, stand_ins: List<Dancer?> }
 
 // The stand-in takes the absent dancer's place in the list.
 pub fn cast_with(cast: [Dancer], absent_id: Str, stand_in: Dancer?) -> List<Dancer> {
   cast.filter_map(dancer => if dancer.id == absent_id { copy stand_in } else { some(copy dancer) })
 }
 
-// The routine's own division comes first, and each outcome has its youngest stand-ins first.
-pub fn outcomes(cast: [Dancer], absent_id: Str, available: [Dancer]) -> List<Outcome> {
+// The routine's own division comes first, and each group has its youngest stand-ins first.
+pub fn stand_in_groups(cast: [Dancer], absent_id: Str, available: [Dancer]) -> List<StandInGroup> {
   var choices = by_age_and_name(available).map(it => some(copy it))
   choices.push(none)
 
-  var found = List<Outcome>()
+  var found = List<StandInGroup>()
   for stand_in in choices {
     division = placement_of(cast_with(cast, absent_id, stand_in))?.division else continue
-    if edit found.first_where(outcome => outcome.division == division) is some(outcome) {
-      outcome.stand_ins.push(stand_in)
+    if edit found.first_where(group => group.division == division) is some(group) {
+      group.stand_ins.push(stand_in)
     } else {
-      found.push(Outcome { division, stand_ins: [stand_in] })
+      found.push(StandInGroup { division, stand_ins: [stand_in] })
     }
   }
 
   current = placement_of(cast)?.division
-  found.sort_by(outcome => (outcome.division != current, outcome.division.order()))
+  found.sort_by(group => (group.division != current, group.division.order()))
   found
 }
 

@@ -15,7 +15,7 @@ test "the leeway names the ages of the stand-ins who'd keep the division" {
 }
 
 test "a soloist can be replaced, but not left out" {
-  expect outcomes(aged("cast", [11]), "cast0", []).is_empty()
+  expect stand_in_groups(aged("cast", [11]), "cast0", []).is_empty()
 }
 
 test "each stand-in is offered once, and those who keep a division are a range of ages" (
@@ -23,10 +23,10 @@ test "each stand-in is offered once, and those who keep a division are a range o
   others: List<ChildAge>,
   free: List<ChildAge>,
 ) {
-  found = outcomes(aged("cast", [first] + others), "cast0", aged("free", free))
-  expect found.sum(outcome => outcome.stand_ins.count(it => it is not none)) == free.size
-  for outcome in found {
-    ages = outcome.stand_ins.filter_map(it => it?.age)
+  found = stand_in_groups(aged("cast", [first] + others), "cast0", aged("free", free))
+  expect found.sum(group => group.stand_ins.count(it => it is not none)) == free.size
+  for group in found {
+    ages = group.stand_ins.filter_map(it => it?.age)
     (some(youngest), some(oldest)) = (ages.min(), ages.max()) else continue
     expect free.count(age => youngest <= age <= oldest) == ages.size
   }
