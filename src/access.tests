@@ -4,17 +4,18 @@ import server/scenarios { TestClient, anonymous, wait }
 import server/two_worlds
 import ../share/awards { Marks }
 import ./account { director, joined }
+import ./cast_requests { Change, Lineup, Replacement }
 import ./contest
 import ./dancers
 import ./main { play }
 import ./moves
 import ./pasted_roster
-import ./entries { Lineup }
 import ./people { invited }
 import ./replacements
 import ./results
 import ./routines
 import ./scoring
+import ./state { Cast }
 import ./studio {
   born, card, cast_of, clearing, day, enter, give_score, judge, open_studio, proposed, publishing,
   recast, replacing, seen_by, set_up_contest, showcase_on, teacher, wait_for_the_day,
@@ -124,7 +125,7 @@ fn try_writes(outsider: TestClient, seen: Seen<Lineup>) {
   _ = outsider.post_call(
     Server.routines.change_cast(
       seen,
-      proposed(routines.Cast.of(cast) else panic("not a cast"), division, routine_id: id),
+      proposed(Cast.of(cast) else panic("not a cast"), division, routine_id: id),
     )
   )
   was = routines.Details { title: "Firefly", style: :jazz }
@@ -133,10 +134,10 @@ fn try_writes(outsider: TestClient, seen: Seen<Lineup>) {
     style: :tap,
   })))
 
-  _ = outsider.post_call(Server.replacements.save(Seen.of(replacements.Replacement {
+  _ = outsider.post_call(Server.replacements.save(Seen.of(Replacement {
     absent_id: cast[0],
     stand_in_id: cast[cast.size - 1],
-    changes: [replacements.Change { lineup: seen.value, proposal: none }],
+    changes: [Change { lineup: seen.value, proposal: none }],
   })))
 
   _ = outsider.post_call(Server.scoring.score(seen, card(80)))

@@ -6,14 +6,12 @@ import ./access
 import ./access { Action }
 import ./account_mail
 import ./roles { Role }
-import ./state { database, State }
-
-pub type UserName = state.Name
+import ./state { Name, State, database }
 
 pub fn name_of(db: State, user_id: Str) -> Text { db.names.get(user_id) else "" }
 
 // The page goes by `allowed`, so it offers just what the server would accept.
-pub data Me { name: UserName, role: Role, allowed: List<Action> }
+pub data Me { name: Name, role: Role, allowed: List<Action> }
 
 export query me(user: User, db: State) -> Me {
   caller = access.reader(user)
@@ -21,7 +19,7 @@ export query me(user: User, db: State) -> Me {
   Me { name, role: caller.role, allowed: Action.all.filter(action => caller.may(action)) }
 }
 
-export mutation rename(user: User, edit db: State, name: Edit<UserName>) -> UserName {
+export mutation rename(user: User, edit db: State, name: Edit<Name>) -> Name {
   new_name = name.over(db.names.get(user.id) else panic("every account is given a name"))
   db.names.put(user.id, new_name)
   new_name
@@ -33,7 +31,7 @@ export mutation rename(user: User, edit db: State, name: Edit<UserName>) -> User
 // save rows.
 export mutation join(
   edit session: Session,
-  name: UserName,
+  name: Name,
   email: Text,
   password: Password,
   code: Text?,

@@ -2,12 +2,9 @@
 import calls { Edit, Seen }
 import server/backend { Tx }
 import ./access
-import ./state { Break, State }
+import ./state { Break, BreakMinutes, State, Title }
 
-pub type Minutes = state.BreakMinutes
-pub type Title = state.Title
-
-pub data Details { title: Title, minutes: Minutes }
+pub data Details { title: Title, minutes: BreakMinutes }
 pub data ListedBreak { key id: Text, details: Details }
 
 // With this, a refusal can say that it's a break that has gone, and not a routine.

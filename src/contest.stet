@@ -5,9 +5,7 @@ import time { Date }
 import tzdata
 import server/backend { Now, Tx, User }
 import ./access
-import ./state { Contest, State }
-
-pub type Name = state.Name
+import ./state { Contest, Name, State }
 
 pub data Details { name: Name, date: Date, time_zone: Text? }
 

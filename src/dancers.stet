@@ -6,9 +6,7 @@ import ../share/ages { Age, age_on }
 import ../share/dancer_names { name_key }
 import ./access
 import ./contest
-import ./state { Contest, State }
-
-pub type Name = state.Name
+import ./state { Contest, Name, State }
 
 // `age` is on the contest date.
 pub data Dancer { key id: Text, name: Name, age: Age }

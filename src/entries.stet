@@ -7,15 +7,13 @@ import ../share/timetable { Slot, slot_of }
 import ./access
 import ./access { Caller }
 import ./account
+import ./cast_requests { Lineup }
 import ./dancers
 import ./dancers { Dancer }
 import ./roles
 import ./scoring
 import ./scoring { Card, GivenScore }
-import ./state { Routine, State }
-
-pub type Lineup = state.Lineup
-pub type Title = state.Title
+import ./state { Routine, State, Title }
 
 pub data Performer { key id: Text, name: Text, is_on_roster: Bool }
 

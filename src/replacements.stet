@@ -2,14 +2,11 @@
 import calls { Seen }
 import server/backend { Tx, User }
 import ./access
+import ./cast_requests { Change, Proposal, Replacement }
 import ./entries
 import ./roles
 import ./routines
-import ./state { Cast, Proposal, Routine, State, in_running_order }
-
-pub type Change = state.Change
-pub type Replacement = state.Replacement
-pub type Title = state.Title
+import ./state { Cast, Routine, State, Title, in_running_order }
 
 // `was_scored` says that it's locked. Any other that's left alone has the stand-in already.
 pub data Line { title: Title, change: Change, was_scored: Bool }

@@ -12,6 +12,7 @@ import ./routines
 import ./routines { Details }
 import ./running_order
 import ./scoring
+import ./state { Cast }
 import ./studio {
   card, correct_birth_date, dancer_id, day, enter, entry_of, give_score, judge, names_in,
   one_solo_after_publishing, open_studio, proposed, publishing, removing, showcase_on, standings,
@@ -115,7 +116,7 @@ fn score_big_numbers(routine_count: Int, cast_size: Int, name_length: Int) -> Te
 
   _ = office.send(Server.pasted_roster.add(names.map(name => "{name}, 2015-06-01").join("\n")))
   roster = ann.send(Server.dancers.list()).filter(it => names.has(it.dancer.name))
-  cast = routines.Cast.of(roster.map(it => it.dancer.id)) else panic("each is listed once")
+  cast = Cast.of(roster.map(it => it.dancer.id)) else panic("each is listed once")
   division = place(roster.map(it => it.dancer.age))?.division else panic("the cast isn't empty")
   wait_for_the_day()
   details = Details { title: "Finale", style: :jazz }

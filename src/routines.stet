@@ -5,13 +5,9 @@ import ../share/lengths { Length, usual_length }
 import ../share/styles { Style }
 import ./access
 import ./access { Caller }
+import ./cast_requests { Lineup, Proposal }
 import ./entries
-import ./entries { Lineup }
-import ./state { Routine, State }
-
-pub type Cast = state.Cast
-pub type Proposal = state.Proposal
-pub type Title = state.Title
+import ./state { Routine, State, Title }
 
 pub data Details { title: Title, style: Style, length: Length = usual_length }
 

@@ -2,6 +2,7 @@ import test_tabs { BrowserTab, css }
 import server/scenarios { kill, start, wait }
 import ./entries
 import ./main { play }
+import ./state { Cast }
 import ./studio {
   add_to_cast, cast_of, cells, enter, entry_of, judge, open_studio, proposed, removing, seen_by,
   teacher,

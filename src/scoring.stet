@@ -5,11 +5,10 @@ import ../share/awards { Marks }
 import ../share/timetable { Slot }
 import ./access
 import ./account
+import ./cast_requests { Lineup }
 import ./entries
-import ./entries { Entry, Lineup }
-import ./state { Routine, Score, State }
-
-pub type Comment = state.Comment
+import ./entries { Entry }
+import ./state { Comment, Routine, Score, State }
 
 pub data Card { marks: Marks, comment: Comment = "" }
 

@@ -1,5 +1,6 @@
 // These tests break each rule in rules.stet on purpose. The mutations never do, so nothing else
 // would notice if a rule were weakened or removed.
+import ./cast_requests { Change, Lineup }
 import ./studio
 
 const contest_day = Date { year: 2027, month: 3, day: 20 }

@@ -10,19 +10,21 @@ import ../share/lengths { Length }
 import ../share/timetable { Settings }
 import ./account { director }
 import ./breaks
+import ./cast_requests { Lineup, Proposal }
 import ./contest
 import ./dancers
 import ./dancers { ListedDancer }
-import ./entries { Entry, Lineup }
+import ./entries { Entry }
 import ./moves
 import ./pasted_roster
 import ./people { account_id, invited }
 import ./replacements { Preview }
 import ./results { Verdict }
 import ./roles { Role }
-import ./routines { Cast, Details, Proposal }
+import ./routines { Details }
 import ./running_order
 import ./scoring { Card }
+import ./state { Cast }
 
 // ## Where a scene starts
 

@@ -4,9 +4,10 @@ import calls { Seen }
 import icons { Icon }
 import widgets/dialog
 import ../../share/divisions { Division }
+import ../../src/cast_requests { Proposal }
 import ../../src/dancers { Dancer }
 import ../../src/entries { Performer, RoutinePage }
-import ../../src/routines { Proposal }
+import ../../src/routines
 import ../../src/running_order
 import ./badges { DivisionBadge }
 import ./casts { proposal, save_cast }

@@ -2,9 +2,10 @@
 import calls { Seen }
 import widgets/toasts
 import ../../share/divisions { Placement, place }
+import ../../src/cast_requests { Lineup, Proposal }
 import ../../src/dancers { Dancer }
-import ../../src/entries { Lineup }
-import ../../src/routines { Cast, Proposal }
+import ../../src/routines
+import ../../src/state { Cast }
 
 // Leaves out anyone who has been taken off the roster since they were chosen.
 pub fn dancers_with(ids: [Text], roster: [Dancer]) -> List<Dancer> {

@@ -4,7 +4,7 @@ import drafts
 import editing { Draft }
 import widgets/toasts
 import ../../share/awards { Band, max_choreography, max_performance, max_technique }
-import ../../src/entries { Lineup }
+import ../../src/cast_requests { Lineup }
 import ../../src/scoring { Card }
 import ./badges { BandBadge, NotSavedBadge }
 import ./corrections
