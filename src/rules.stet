@@ -1,5 +1,8 @@
 // The rules that every change has to follow, whichever mutation makes it. If one is broken, nothing
 // is saved. `stet prove` also shows that no mutation breaks one that has a `proved require`.
+//
+// `State.rules` names them, and the functions below it follow in the same order, under the same
+// headings. In their `all_changes`, a row is none before it's added and after it's removed.
 part of state
 
 pub State is saved_state.Stored {
@@ -23,6 +26,8 @@ pub State is saved_state.Stored {
     } = after
 
     role = roles.with_rank(tx.role)
+
+    // ## Who may change what
 
     only_own_name = names.all_changes(before.names, (member_id, _, _) => member_id == tx.user_id)
     tx.guard_rule(
@@ -48,6 +53,8 @@ pub State is saved_state.Stored {
     )
     proved require kept_routines
 
+    // ## Entries
+
     kept_entries = tx.keeps_rule(
       "a routine stays with the contest and the teacher that it was entered with",
       keeps_entries(before, after, tx.user_id),
@@ -60,25 +67,31 @@ pub State is saved_state.Stored {
     )
     proved require kept_closing
 
+    // ## Casts
+
     tx.guard_rule("everyone in a cast is on the roster", casts_from_roster(before, after))
 
     kept_warnings = tx.keeps_rule(
       "a new cast lands in the division that was shown for it",
-      casts_as_shown(before, after),
+      casts_fit_shown_divisions(before, after),
     )
     proved require kept_warnings
 
     kept_proposals = tx.keeps_rule(
       "a new cast and its division are the ones that a page sent for that routine",
-      casts_as_sent(before, after, role),
+      casts_come_from_pages(before, after, role),
     )
     proved require kept_proposals
+
+    // ## The running order
 
     kept_orders = tx.keeps_rule(
       "a running order lists its own contest's routines and breaks",
       orders_own_items(before, after),
     )
     proved require kept_orders
+
+    // ## Who scores and clears
 
     kept_judges = tx.keeps_rule(
       "a judge scores other people's routines, and only they can correct that",
@@ -93,6 +106,8 @@ pub State is saved_state.Stored {
     kept_clearing =
       tx.keeps_rule("only the director clears a score", clears_as_director(before, after, role))
     proved require kept_clearing
+
+    // ## The day
 
     kept_starts = tx.keeps_rule(
       "a contest starts when its date begins in its time zone",
@@ -110,6 +125,8 @@ pub State is saved_state.Stored {
       tx.keeps_rule("nothing is scored before the day", scores_in_time(before, after, tx.now))
     proved require kept_day
 
+    // ## What a score locks
+
     kept_casts = tx.keeps_rule(
       "a routine that was scored keeps its cast and its division",
       keeps_what_was_scored(before, after, role),
@@ -122,13 +139,18 @@ pub State is saved_state.Stored {
     )
     proved require kept_lengths
 
+    tx.guard_rule("a routine is scored in its cast's division", scores_fit_ages(before, after))
+
+    // ## Publishing
+
     kept_results =
       tx.keeps_rule("published results are final", keeps_what_was_published(before, after))
     proved require kept_results
 
     tx.guard_rule("results are published once all are in", publishes_in_full(before, after))
-    tx.guard_rule("one contest is held at a time", holds_one_contest(before, after))
-    tx.guard_rule("a routine is scored in its cast's division", scores_fit_ages(before, after))
+    tx.guard_rule("one contest is held at a time", changes_only_latest_contest(before, after))
+
+    // ## What follows from them all
 
     // No mutation leaves the rows invalid, even without the guards above.
     if not tx.skips_proof {
@@ -161,15 +183,20 @@ pub State is saved_state.Stored {
     proved require kept_pairs
 
     // `before` is empty when a release starts, so this walks the rows only then.
-    do_agree = before.contests.size() > 0 or rows_agree(after)
-    checks.guard_rule("the saved contests, casts and scores agree", do_agree)
+    stored_rows_agree = before.contests.size() > 0 or rows_agree(after)
+    checks.guard_rule("the saved contests, casts and scores agree", stored_rows_agree)
 
-    // The prover can't tell `do_agree` from `have_passed` here, so state.tests checks that guard.
-    proved require if before.is_valid() and checks.have_passed() and do_agree { after.is_valid() }
+    // The prover can't work out from `have_passed` that the rows agree, so this line assumes it.
+    // That leaves the guard above trusted: without it everything would still be proved, but a
+    // release could start on invalid rows, of which the claims that ask `is_valid` say nothing.
+    // Only state.tests checks that it's there.
+    proved require if before.is_valid() and checks.have_passed() and stored_rows_agree {
+      after.is_valid()
+    }
   }
 }
 
-// In `all_changes`, a row is none before it's added and after it's removed.
+// ## Who may change what
 
 fn leaves_contests(before: State, after: State) -> Bool {
   after.contests.all_changes(before.contests, (_, _, _) => false)
@@ -190,6 +217,8 @@ fn changes_own_routines(before: State, after: State, role: Role, user_id: Str) -
   })
 }
 
+// ## Entries
+
 // This binds the director too. A routine's teacher is who may read its comments, and may not score
 // it.
 fn keeps_entries(before: State, after: State, user_id: Str) -> Bool {
@@ -207,7 +236,25 @@ fn enters_before_scoring(before: State, after: State) -> Bool {
   })
 }
 
-fn casts_as_shown(before: State, after: State) -> Bool {
+// ## Casts
+
+fn casts_from_roster(before: State, after: State) -> Bool {
+  casts_known_dancers = after.routines.all_new_values(
+    before.routines,
+    routine => routine.cast,
+    cast => cast.all(id => after.dancers.has(id)),
+  )
+
+  removes_idle_dancers = after.dancers.all_changes(before.dancers, (id, _, name) => {
+    name is not none or after.routines_with(id).is_empty()
+  })
+
+  casts_known_dancers and removes_idle_dancers
+}
+
+// A cast never moves unwarned, and that takes two rules. This one says that the routine's
+// `shown_division` is where its new cast really lands.
+fn casts_fit_shown_divisions(before: State, after: State) -> Bool {
   after.routines.all_new_values(
     before.routines,
     routine => (routine.cast, routine.shown_division),
@@ -215,9 +262,9 @@ fn casts_as_shown(before: State, after: State) -> Bool {
   )
 }
 
-// Without this, a mutation could work out the division for itself and save that as what was shown.
-// Only the director's page can send casts in a replacement's list.
-fn casts_as_sent(before: State, after: State, role: Role) -> Bool {
+// This one says that a page sent both. Otherwise a mutation could work out the division for itself
+// and save that as what was shown. Only the director's page can send casts in a replacement's list.
+fn casts_come_from_pages(before: State, after: State, role: Role) -> Bool {
   after.routines.all_changes(before.routines, (id, was, now) => {
     new = now else return true
     if was?.cast == new.cast and was?.shown_division == new.shown_division { return true }
@@ -232,6 +279,8 @@ fn casts_as_sent(before: State, after: State, role: Role) -> Bool {
   })
 }
 
+// ## The running order
+
 // One that's withdrawn or removed later stays in the saved order, where it's skipped.
 fn orders_own_items(before: State, after: State) -> Bool {
   after.running_orders.all_changes(before.running_orders, (number, _, now) => {
@@ -239,6 +288,8 @@ fn orders_own_items(before: State, after: State) -> Bool {
       and order.all(id => after.routines.get(id)?.contest == number or after.has_break(number, id))
   })
 }
+
+// ## Who scores and clears
 
 fn scores_as_judge(before: State, after: State, role: Role, user_id: Str) -> Bool {
   after.scores.all_changes(before.scores, (id, was, now) => {
@@ -282,6 +333,25 @@ fn clears_as_director(before: State, after: State, role: Role) -> Bool {
   removes_scores and marks_routines
 }
 
+// ## The day
+
+// This isn't an invariant, since a later release may have newer data about the time zone.
+fn starts_with_its_day(before: State, after: State) -> Bool {
+  after.contests.all_new_values(
+    before.contests,
+    contest => (contest.date, contest.time_zone, contest.starts_at),
+    ((date, time_zone, starts_at)) => tzdata.load(time_zone)?.start_of_day(date) == starts_at,
+  )
+}
+
+fn keeps_scored_dates(before: State, after: State) -> Bool {
+  after.contests.all_changes(before.contests, (number, was, now) => {
+    was is none
+      or (now?.date, now?.time_zone, now?.starts_at) == (was?.date, was?.time_zone, was?.starts_at)
+      or not after.has_scoring_begun(number)
+  })
+}
+
 fn scores_in_time(before: State, after: State, now: Moment) -> Bool {
   after.scores.all_changes(before.scores, (id, _, score) => {
     score is none
@@ -290,6 +360,8 @@ fn scores_in_time(before: State, after: State, now: Moment) -> Bool {
         and contest.starts_at <= now)
   })
 }
+
+// ## What a score locks
 
 // This doesn't ask `State.lock_on`, or a mistake there would change the rule along with the code.
 fn keeps_what_was_scored(before: State, after: State, role: Role) -> Bool {
@@ -317,6 +389,23 @@ fn keeps_scored_lengths(before: State, after: State) -> Bool {
     new.length == saved.length or (not before.scores.has(id) and saved.cleared_in is none)
   })
 }
+
+// A score and a cast's ages could be made to disagree by saving either of them.
+fn scores_fit_ages(before: State, after: State) -> Bool {
+  scores_fit = after.scores.all_changes(before.scores, (id, _, score) => {
+    score is none
+      or (after.routines.get(id) is some(routine)
+        and score?.division == after.division_for(routine.cast))
+  })
+
+  ages_fit = after.birth_dates.all_changes(before.birth_dates, (dancer_id, _, _) => {
+    after.displaced_by(dancer_id) is none
+  })
+
+  scores_fit and ages_fit
+}
+
+// ## Publishing
 
 fn keeps_what_was_published(before: State, after: State) -> Bool {
   keeps_routines = after.routines.all_changes(before.routines, (_, was, now) => {
@@ -346,57 +435,13 @@ fn publishes_in_full(before: State, after: State) -> Bool {
   })
 }
 
-fn holds_one_contest(before: State, after: State) -> Bool {
+fn changes_only_latest_contest(before: State, after: State) -> Bool {
   after.contests.all_changes(before.contests, (number, _, _) => {
     number == after.contest_number() and (number == 1 or after.is_published(number - 1))
   })
 }
 
-fn casts_from_roster(before: State, after: State) -> Bool {
-  casts_known_dancers = after.routines.all_new_values(
-    before.routines,
-    routine => routine.cast,
-    cast => cast.all(id => after.dancers.has(id)),
-  )
-
-  removes_idle_dancers = after.dancers.all_changes(before.dancers, (id, _, name) => {
-    name is not none or after.routines_with(id).is_empty()
-  })
-
-  casts_known_dancers and removes_idle_dancers
-}
-
-fn keeps_scored_dates(before: State, after: State) -> Bool {
-  after.contests.all_changes(before.contests, (number, was, now) => {
-    was is none
-      or (now?.date, now?.time_zone, now?.starts_at) == (was?.date, was?.time_zone, was?.starts_at)
-      or not after.has_scoring_begun(number)
-  })
-}
-
-// This isn't an invariant, since a later release may have newer data about the time zone.
-fn starts_with_its_day(before: State, after: State) -> Bool {
-  after.contests.all_new_values(
-    before.contests,
-    contest => (contest.date, contest.time_zone, contest.starts_at),
-    ((date, time_zone, starts_at)) => tzdata.load(time_zone)?.start_of_day(date) == starts_at,
-  )
-}
-
-// A score and a cast's ages could be made to disagree by saving either of them.
-fn scores_fit_ages(before: State, after: State) -> Bool {
-  scores_fit = after.scores.all_changes(before.scores, (id, _, score) => {
-    score is none
-      or (after.routines.get(id) is some(routine)
-        and score?.division == after.division_for(routine.cast))
-  })
-
-  ages_fit = after.birth_dates.all_changes(before.birth_dates, (dancer_id, _, _) => {
-    after.displaced_by(dancer_id) is none
-  })
-
-  scores_fit and ages_fit
-}
+// ## The rows that a release starts with
 
 // Once a contest is published, the roster may move on without it.
 fn rows_agree(db: State) -> Bool {

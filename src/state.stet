@@ -1,5 +1,6 @@
-// What the server saves. Rows are held in memory, and each change is synced to a log on disk before
-// the reply is sent. rules.stet has the rules that every change has to follow.
+// What the server saves, and what follows from it. Rows are held in memory, and each change is
+// synced to a log on disk before the reply is sent. rules.stet has the rules that every change has
+// to follow, and by_the_book.stet has the definitions that the claims go by.
 part by_the_book
 part rules
 
@@ -20,6 +21,8 @@ import ./access { Caller }
 import ./cast_requests { Proposal, Replacement }
 import ./roles
 import ./roles { Role }
+
+// ## The saved types
 
 // A form shows the message that follows each `where`.
 pub type Name = Text
@@ -121,6 +124,8 @@ pub type State {
 
 pub State is store.Tables
 
+// ## Contests
+
 pub fn State.contest_number(self) -> Int { @contests.size() }
 pub fn State.contest(self) -> Contest? { @contests.get(@contest_number()) }
 
@@ -141,6 +146,8 @@ pub fn State.put_contest(edit self, director: Caller, take contest: Contest) {
 
   @contests.put(@contest_number(), contest)
 }
+
+// ## Dancers and their birth dates
 
 // Birth dates belong to the director's office, and not to whoever typed them.
 const office = "director"
@@ -201,6 +208,8 @@ pub fn State.remove_dancer(edit self, id: Str) {
   @birth_dates.remove(id)
 }
 
+// ## Routines and their divisions
+
 // A contest's routines with their ids, in the order they were entered.
 pub fn State.entered_in(self, contest_number: Int) -> List<(Text, Routine)> {
   claim every (id, routine) in result {
@@ -221,6 +230,103 @@ pub fn State.entered_in(self, contest_number: Int) -> List<(Text, Routine)> {
 }
 
 pub fn State.entered(self) -> List<(Text, Routine)> { @entered_in(@contest_number()) }
+
+// The routines that still depend on this dancer, which none does once the results are published.
+pub fn State.routines_with(self, dancer_id: Str) -> List<(Text, Routine)> {
+  if @is_published(@contest_number()) { return [] }
+  @entered().filter(((_, routine)) => routine.cast.any(id => id == dancer_id))
+}
+
+pub fn State.has_routine_in(self, contest_number: Int, user_id: Str) -> Bool {
+  claim result == any id: Text {
+    @routines.row(id) is some(routine)
+      and routine.contest == contest_number
+      and routine.teacher_id == user_id
+  }
+
+  @routines.count_by(it => it.entrant, (contest_number, user_id)) > 0
+}
+
+// Returns none if someone in the cast isn't on the roster.
+pub fn State.division_for(self, cast: [Text]) -> Division? {
+  claim result == @due_division(@contests.size(), cast)
+
+  cast_ages = cast.filter_map(id => @age_of(id))
+  if cast_ages.size < cast.size { return none }
+  place(cast_ages)?.division
+}
+
+pub fn State.division_of(self, id: Str, routine: Routine) -> Division {
+  claim result
+    == if @scores.row(id) is some(score) {
+      some(score.division)
+    } else if routine.cleared_in is not none {
+      routine.cleared_in
+    } else {
+      @due_division(@contests.size(), routine.cast)
+    }
+
+  claim if @is_valid() and identical(@routines.row(id), some(routine)) {
+    result == @competes_in(id)
+  }
+
+  if @lock_on(id, routine) is some(lock) { return lock.division }
+  @division_for(routine.cast) else panic("a cast's dancers are on the roster")
+}
+
+// ## Scores and locks
+
+// A score locks a routine's cast, length and division, and they stay locked if it's cleared.
+pub data Lock { division: Division, is_cleared: Bool }
+
+// All the code asks this whether a routine is locked. The claims and rules.stet spell it out again,
+// so that a mistake here doesn't change them too.
+pub fn State.lock_on(self, id: Str, routine: Routine) -> Lock? {
+  if @scores.get(id) is some(score) { return Lock { division: score.division, is_cleared: false } }
+  Lock { division: try routine.cleared_in, is_cleared: true }
+}
+
+pub fn State.is_locked(self, id: Str, routine: Routine) -> Bool {
+  @lock_on(id, routine) is not none
+}
+
+pub fn State.has_scoring_begun(self, contest_number: Int) -> Bool {
+  claim result == any id: Text {
+    @routines.row(id) is some(routine)
+      and routine.contest == contest_number
+      and (@scores.row(id) is not none or routine.cleared_in is not none)
+  }
+
+  @entered_in(contest_number).any(((id, routine)) => @is_locked(id, routine))
+}
+
+pub fn State.has_score_in(self, contest_number: Int, user_id: Str) -> Bool {
+  claim result == any id: Text {
+    @routines.row(id)?.contest == contest_number and @scores.row(id)?.judge_id == user_id
+  }
+
+  @entered_in(contest_number).any(((id, _)) => @scores.get(id)?.judge_id == user_id)
+}
+
+// Finds a routine of this dancer's whose ages no longer fit the division that it was scored in.
+pub fn State.displaced_by(self, dancer_id: Str) -> (Text, Routine)? {
+  claim every id: Text {
+    if result is none
+        and not @is_published(@contests.size())
+        and @routines.row(id) is some(routine)
+        and routine.contest == @contests.size()
+        and routine.cast.has(dancer_id)
+        and (@scores.row(id)?.division else routine.cleared_in) is some(division) {
+      @due_division(routine.contest, routine.cast) == division
+    }
+  }
+
+  @routines_with(dancer_id).first_where(((id, routine)) => {
+    @lock_on(id, routine) is some(lock) and @division_for(routine.cast) != lock.division
+  })
+}
+
+// ## The running order and its times
 
 pub fn State.saved_order(self, contest_number: Int) -> List<Text> {
   @running_orders.get(contest_number) else List<Text>()
@@ -294,98 +400,7 @@ pub fn State.timetable(self, contest_number: Int) -> List<Slot> {
   schedule(@plan(contest_number).settings, @items(contest_number))
 }
 
-// The routines that still depend on this dancer, which none does once the results are published.
-pub fn State.routines_with(self, dancer_id: Str) -> List<(Text, Routine)> {
-  if @is_published(@contest_number()) { return [] }
-  @entered().filter(((_, routine)) => routine.cast.any(id => id == dancer_id))
-}
-
-// Returns none if someone in the cast isn't on the roster.
-pub fn State.division_for(self, cast: [Text]) -> Division? {
-  claim result == @due_division(@contests.size(), cast)
-
-  cast_ages = cast.filter_map(id => @age_of(id))
-  if cast_ages.size < cast.size { return none }
-  place(cast_ages)?.division
-}
-
-// A score locks a routine's cast, length and division, and they stay locked if it's cleared.
-pub data Lock { division: Division, is_cleared: Bool }
-
-// The code only asks this whether a routine is locked. The rules and the claims work it out for
-// themselves, or a mistake here would change them too.
-pub fn State.lock_on(self, id: Str, routine: Routine) -> Lock? {
-  if @scores.get(id) is some(score) { return Lock { division: score.division, is_cleared: false } }
-  Lock { division: try routine.cleared_in, is_cleared: true }
-}
-
-pub fn State.is_locked(self, id: Str, routine: Routine) -> Bool {
-  @lock_on(id, routine) is not none
-}
-
-pub fn State.division_of(self, id: Str, routine: Routine) -> Division {
-  claim result
-    == if @scores.row(id) is some(score) {
-      some(score.division)
-    } else if routine.cleared_in is not none {
-      routine.cleared_in
-    } else {
-      @due_division(@contests.size(), routine.cast)
-    }
-
-  claim if @is_valid() and identical(@routines.row(id), some(routine)) {
-    result == @competes_in(id)
-  }
-
-  if @lock_on(id, routine) is some(lock) { return lock.division }
-  @division_for(routine.cast) else panic("a cast's dancers are on the roster")
-}
-
-pub fn State.has_scoring_begun(self, contest_number: Int) -> Bool {
-  claim result == any id: Text {
-    @routines.row(id) is some(routine)
-      and routine.contest == contest_number
-      and (@scores.row(id) is not none or routine.cleared_in is not none)
-  }
-
-  @entered_in(contest_number).any(((id, routine)) => @is_locked(id, routine))
-}
-
-pub fn State.has_routine_in(self, contest_number: Int, user_id: Str) -> Bool {
-  claim result == any id: Text {
-    @routines.row(id) is some(routine)
-      and routine.contest == contest_number
-      and routine.teacher_id == user_id
-  }
-
-  @routines.count_by(it => it.entrant, (contest_number, user_id)) > 0
-}
-
-pub fn State.has_score_in(self, contest_number: Int, user_id: Str) -> Bool {
-  claim result == any id: Text {
-    @routines.row(id)?.contest == contest_number and @scores.row(id)?.judge_id == user_id
-  }
-
-  @entered_in(contest_number).any(((id, _)) => @scores.get(id)?.judge_id == user_id)
-}
-
-// Finds a routine of this dancer's whose ages no longer fit the division that it was scored in.
-pub fn State.displaced_by(self, dancer_id: Str) -> (Text, Routine)? {
-  claim every id: Text {
-    if result is none
-        and not @is_published(@contests.size())
-        and @routines.row(id) is some(routine)
-        and routine.contest == @contests.size()
-        and routine.cast.has(dancer_id)
-        and (@scores.row(id)?.division else routine.cleared_in) is some(division) {
-      @due_division(routine.contest, routine.cast) == division
-    }
-  }
-
-  @routines_with(dancer_id).first_where(((id, routine)) => {
-    @lock_on(id, routine) is some(lock) and @division_for(routine.cast) != lock.division
-  })
-}
+// ## The store
 
 pub const database = saved_state.Database<State>.new()
 
