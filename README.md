@@ -9,7 +9,8 @@ The director keeps the roster, sets the running order and publishes the results.
 ## Running a contest
 The app is written in Stet, and its tests and `--watch` need Node 22.15 or later. Start the server:
 
-    ADMIN_EMAIL=you@example.com ADMIN_PASSWORD=a-long-password stet run --watch
+    ADMIN_EMAIL=you@example.com ADMIN_PASSWORD=a-long-password \
+      SMTP=log SITE_URL=http://127.0.0.1:8081 stet run --watch
 
 1. Open http://127.0.0.1:8081, and sign in with that address and password. You're the director. Give the contest a name and today's date, and press **Set up the contest**.
 2. On **Dancers**, press **Paste a list**. Paste what this command prints, which is three dancers aged 9, 10 and 15, and press **Add them**.
@@ -18,7 +19,7 @@ The app is written in Stet, and its tests and `--watch` need Node 22.15 or later
 
 3. On **Routines**, press **Enter a routine**, as a teacher would. Call it Firefly, choose Dee for its cast, and press **Enter it**. It's in Junior Solo.
 4. Press **Swap** beside Dee. Eli would keep Firefly where it is, but Jun wouldn't. Press **Jun, 15**, and you're asked "Move it to Senior Solo?" Press **Save and move it**.
-5. On **People**, press **Invite someone**, and invite Jo, at jo@example.com, as a judge. There are no mail settings, so her link is printed in the terminal. Open it in a private window, choose a password, and sign in as her.
+5. On **People**, press **Invite someone**, and invite Jo, at jo@example.com, as a judge. `SMTP=log` prints her link in the terminal, in place of mailing it. Open it in a private window, choose a password, and sign in as her.
 6. As Jo, go to **Scoring** and press **Start scoring**. Give marks of 35, 26 and 24, and press **Save and go on**.
 7. As the director, go to **Results**, press **Publish the results**, and confirm. Firefly has Gold 85 in Senior Solo, where it's the only entry, so there's no winner. Publishing can't be undone.
 
