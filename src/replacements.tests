@@ -8,8 +8,8 @@ import ./running_order
 import ./breaks
 import ./studio {
   as_entered, cast_of, casts_for, clearing, correct_birth_date, dancer_id, enter,
-  five_routines_the_day_before, give_score, previewed, publishing, recast, removing, replacing,
-  resizing, seen_by, snack, unseen_by, wait_for_the_day,
+  five_routines_the_day_before, give_score, open_studio, previewed, publishing, recast, removing,
+  replacing, resizing, seen_by, snack, teacher, unseen_by, wait_for_the_day,
 }
 
 with scenarios
@@ -196,13 +196,18 @@ test "a list that has been tampered with is refused" {
   })
 }
 
+// The shared scene's judges would make each run longer, so that fewer orders were tried.
 test "of two replacements and a cast change that are sent at once, one is saved in full" {
   play(() => {
-    show = five_routines_the_day_before()
+    (office, ann) = open_studio()
+    bo = teacher("Bo")
+    _ = (enter(ann, "Firefly", "Dee", length: "2:00"), enter(ann, "Comet", "Eli", length: "2:30"))
+    _ = (enter(ann, "Pair", "Dee Eli"), enter(bo, "Storm", "Jun"))
+    trio = enter(bo, "Trio", "Cal Dee Eli")
     sends = [
-      show.office.new_call(replacing(show.office, "Dee", "Fay")),
-      show.office.new_call(replacing(show.office, "Eli", "Gus")),
-      show.bo.new_call(recast(show.bo, show.id("Trio"), "Cal Dee")),
+      office.new_call(replacing(office, "Dee", "Fay")),
+      office.new_call(replacing(office, "Eli", "Gus")),
+      bo.new_call(recast(bo, trio, "Cal Dee")),
     ]
 
     outcomes = [
@@ -215,7 +220,7 @@ test "of two replacements and a cast change that are sent at once, one is saved 
       replies = tasks.map_index(3, i => sends[i].send())
       expect replies.count(reply => reply.contains("changed_elsewhere")) == 2
       winner = replies.find_where(reply => reply.status() == 200) else panic("one is saved")
-      expect casts_for(show.office) == outcomes[winner]
+      expect casts_for(office) == outcomes[winner]
     })
   })
 }
